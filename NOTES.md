@@ -1,0 +1,52 @@
+# Notes
+
+## Open questions
+- **May the public see the results?** We assume not. Where a station has few replies, its estimate
+  is someone's journey, and anyone who watched the chart move could read each new one.
+- **Is one reply for each device enough?** Riders have no accounts, so a determined person can reply
+  many times. The head counts still fix the totals, but such a person could skew where they go.
+- **Are riders at the last stop but one unallocated if none of them replies?** They can only be going
+  to the terminus, but the brief makes no exception, so they are.
+
+## Rules that always hold
+Each role may do all that the ones above it may.
+
+| Who | May |
+|-|-|
+| A rider, with no account | See the trains that are open for replies. Send one reply for each, and read, change or withdraw it |
+| A viewer | Read every line, survey and result |
+| Staff | Enter, correct and clear head counts. Invite and disable viewers |
+| A planner | List a line's stations. Set up, open, close and delete surveys. Disable staff |
+| An admin | Invite anyone, and give roles |
+
+1. Only staff can enter, change or clear a head count.
+2. A visitor can't read anyone else's journey, or any figure that's worked out from journeys.
+3. Nobody can change or withdraw someone else's reply. It only goes if its whole survey is deleted.
+4. A station's estimated trips are whole numbers that add up exactly to its head count.
+5. Each destination gets its share of the head count, in proportion to the replies, to within one
+   rider. Nobody is sent to a station that no reply named.
+6. Riders from a station with no replies are shown as unallocated. They're never guessed at or dropped.
+7. The load on a stretch is everyone who is estimated to board before it and get off after it.
+8. A journey goes forward, between two stops that the train makes. Nobody boards at the last stop.
+9. Only a planner can change a line or a survey.
+10. A survey's stops never change, even if its line does.
+11. Replies and head counts only change while their survey is open.
+
+## Other rules that a user would notice
+- A line has 2 to 40 stations, and no two of them, or two lines, have the same name.
+- A morning train leaves its first stop before noon. It may run either way, and may skip stations.
+- A train can't have two surveys. It's known by its line, date, time and first stop.
+- A survey is planned, open or closed, and only a planner moves it on. Its date does nothing by
+  itself, so late replies and counts are taken until it's closed. A closed survey can be reopened.
+- An open survey can't be deleted. Deleting a line leaves its surveys as they are.
+- A head count is from 0 to 9,999. Zero means that nobody boarded. A station that hasn't been counted
+  adds nobody to the load, whatever its replies say, and the results name it.
+- Riders who are left over after rounding down go to the destinations with the largest fractions. A
+  tie goes to the farther one, so that crowding isn't understated.
+- Unallocated riders aren't part of any load. They're drawn beside it, from where they boarded to the
+  end of the line, since they may still be aboard.
+- If several stretches tie as the most crowded, they're all marked.
+- The aim is one reply for every ten riders at each station. One reply is enough at the last stop but
+  one. Stations with no replies are the most in need, and then those with the most riders per reply.
+- A reply belongs to the browser that sent it. Whoever uses that browser can see it, until they
+  choose "Reply for another rider". After that nobody can change it.
