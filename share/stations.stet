@@ -20,3 +20,32 @@ pub fn repeated_name(names: [Text]) -> Text? {
 
 expect repeated_name(["Élan", "Moor", "élan"]) == "élan"
 expect repeated_name(["Moor", "Moor End"]) is none
+
+// Reads a list that has a station on each row, as it's typed or pasted from a timetable.
+pub fn read_names(typed: Str) -> List<Text> {
+  typed.lines().map(row => Text(unicode.trim(row))).filter(name => not name.is_empty())
+}
+
+expect read_names(" Ash \r\n\n\u{a0}\nBirch Vale\n") == ["Ash", "Birch Vale"]
+
+// Says what's wrong with a line's stations, if anything is.
+pub fn problem_with(names: [Text]) -> Text? {
+  if names.size < 2 {
+    return "List at least two stations, each on a row of its own."
+  }
+
+  if names.size > max_stations { return "A line can have up to {max_stations} stations." }
+  if not names.all(name => is_name(name)) {
+    return "Keep each station's name to {max_name_length} characters."
+  }
+
+  repeated_name(names).map(name => "{name} is listed twice.")
+}
+
+test "a line has from 2 to 40 stations" {
+  size = each(0, 1, 2, 40, 41)
+  expect (problem_with(List.filled_by(size, i => "Stop {i}")) is none) == (size is 2 | 40)
+}
+
+expect problem_with(["Ash", "x".repeat(60)]) is none
+expect problem_with(["Ash", "x".repeat(61)]) == "Keep each station's name to 60 characters."

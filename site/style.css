@@ -25,3 +25,7 @@
 .sign-in-again > .row { order: -1 }
 .sign-in-again::backdrop { background: var(--background) }
 fieldset[name=code] { display: contents }
+
+.form-with-map { display: grid; gap: 2rem; align-items: start; max-width: 56rem }
+.station-list { min-height: 14rem; max-height: none }
+@media (min-width: 48rem) { .form-with-map { grid-template-columns: 3fr 2fr } }

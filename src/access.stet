@@ -2,7 +2,7 @@
 // test the user themselves. One that takes a `User` can only be called for someone on the team,
 // since nobody else has an account.
 import calls
-import server/backend { User }
+import server/backend { Tx, User }
 import ./roles { Role }
 import ./state { Line, State }
 
@@ -15,6 +15,15 @@ pub table Action | least_role: Role | refusal: Str {
 
 pub fn may(rank: Int, action: Action) -> Bool { rank >= action.least_role.rank() }
 
+// This asks the transaction who is calling, since that's what `State.rules` goes by.
+pub fn permit(tx: Tx, action: Action) {
+  if not may(tx.role, action) { fail calls.forbidden(action.refusal) }
+}
+
 // ## Lines
 
 pub fn lines(db: State, _user: User) -> List<(Text, Line)> { db.lines.all().to_list() }
+
+pub fn line(db: State, _user: User, id: Str) -> Line {
+  db.lines.get(id) else fail calls.not_found("There's no such line. It may have been deleted.")
+}

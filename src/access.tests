@@ -2,6 +2,7 @@ import server/access_test { Customer }
 import server/scenarios { anonymous }
 import server/two_worlds
 import ./account { joined, signed_in }
+import ./lines { add_line }
 import ./main { play }
 import ./people { invited }
 
@@ -37,6 +38,8 @@ const only_for_admins = """
   /_calls/people/set_disabled
   """
 
+const only_for_planners = "/_calls/lines/* except /_calls/lines/list /_calls/lines/form_for"
+
 // This is called for each of two users, on one server. If the test can't make an export work, it
 // prints a line to add here, and a release waits for that.
 fn set_up_users(name: Str) -> Customer {
@@ -44,11 +47,18 @@ fn set_up_users(name: Str) -> Customer {
   expect signed_out.post("/_calls/sign_out", "").status() == 204
   ((clerk, _), (leaver, leaver_id)) =
     (invited("clerk-{name}", :staff), invited("left-{name}", :staff))
+  (planner, _) = invited("planner-{name}", :planner)
+  _ = add_line(planner, "{name} line")
   Customer {
     people: [user],
-    staff: [copy admin, copy clerk],  // They may see every user's data.
-    staff_only: ["/_calls/people/*"],
-    refused: [(signed_out, "/_calls/account/my_name"), (clerk, only_for_admins)],
+    staff: [copy admin, copy planner, copy clerk],  // They may see every user's data.
+    staff_only: ["/_calls/people/*", only_for_planners],
+    refused: [
+      (signed_out, "/_calls/account/my_name"),
+      (copy clerk, only_for_planners),
+      (clerk, only_for_admins),
+      (planner, only_for_admins),
+    ],
     leavers: [(leaver, admin.new_call(Server.people.set_disabled(leaver_id, true)))],
   }
 }

@@ -1,8 +1,15 @@
 // The railway's lines, each with its stations.
+import calls { Edit, Seen }
 import unicode
-import server/backend { User }
+import server/backend { Tx, User }
+import ../share/stations
 import ./access
 import ./state { State }
+
+pub type LineName = state.LineName
+
+// A line as it's typed. `stations` has one on each row.
+pub data LineForm { name: LineName, stations: Text }
 
 pub data Line { key id: Text, name: Text, stations: List<Text> }
 
@@ -13,4 +20,59 @@ fn shown(id: Str, saved: state.Line) -> Line {
 export query list(user: User, db: State) -> List<Line> {
   lines = access.lines(db, user).map(((id, saved)) => shown(id, saved))
   lines.sorted_by(line => unicode.name_key(line.name))
+}
+
+export query form_for(user: User, db: State, id: Text) -> LineForm {
+  as_typed(access.line(db, user, id))
+}
+
+// Returns the new line's id.
+export mutation add(user: User, edit db: State, edit tx: Tx, typed: LineForm) -> Text {
+  access.permit(tx, :plan)
+  id = tx.new_id()
+  save(edit db, user, id, read_line(typed))
+  id
+}
+
+export mutation update(
+  user: User,
+  edit db: State,
+  edit tx: Tx,
+  id: Text,
+  change: Edit<LineForm>,
+) -> LineForm {
+  access.permit(tx, :plan)
+  line = read_line(change.over(as_typed(access.line(db, user, id))))
+  save(edit db, user, id, line)
+  as_typed(line)
+}
+
+export mutation delete(user: User, edit db: State, edit tx: Tx, seen: Seen<Line>) {
+  access.permit(tx, :plan)
+  id = seen.value.id
+  seen.check_unchanged(shown(id, access.line(db, user, id)))
+  db.lines.remove(id)
+}
+
+fn as_typed(line: state.Line) -> LineForm {
+  LineForm { name: line.name, stations: line.stations.join("\n") }
+}
+
+fn read_line(typed: LineForm) -> state.Line {
+  names = stations.read_names(typed.stations)
+  if stations.problem_with(names) is some(problem) {
+    fail calls.invalid(problem, field: "stations")
+  }
+
+  state.Line { name: Text(unicode.trim(typed.name)), stations: names }
+}
+
+fn save(edit db: State, user: User, id: Str, line: state.Line) {
+  for (other_id, other) in access.lines(db, user) {
+    if other_id != id and unicode.name_key(other.name) == unicode.name_key(line.name) {
+      fail calls.invalid("There's already a line called {other.name}.", field: "name")
+    }
+  }
+
+  db.lines.put(id, line)
 }

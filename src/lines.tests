@@ -1,12 +1,81 @@
-import test_tabs { open_tab }
-import server/scenarios { anonymous }
-import ./account { joined }
+import test_tabs { css, open_tab }
+import server/scenarios { TestClient, anonymous }
+import ./account { joined, signed_in }
 import ./main { play }
+import ./people { invited }
+
+// Adds a line of five stations, and returns its id.
+pub fn add_line(planner: TestClient, name: LineName = "Wood Line") -> Text {
+  planner.send(Server.lines.add(LineForm { name, stations: "Ash\nBirch\nCedar\nDale\nElm" }))
+}
 
 test "the team sees the lines, and a visitor is asked to sign in" with scenarios, test_tabs {
   play(() => {
     expect joined("vi").open_tab("/lines").is_visible("No lines yet")
     expect open_tab("/lines").is_visible("Team sign-in")
     expect anonymous().send(Server.lines.list()) fails e and e.kind is :signed_out
+  })
+}
+
+test "a planner lists a line's stations, edits them, and deletes it" with scenarios, test_tabs {
+  play(() => {
+    tab = invited("pat", :planner).0.open_tab("/lines")
+    tab.click("Add a line")
+    tab.type("Name", "Wood Line")
+    tab.paste("Stations", " Ash\n\nBirch \nCedar\n")
+    expect tab.texts(css("aside li")) == ["Ash", "Birch", "Cedar"]
+    tab.click("Save line")
+    expect tab.texts(css("article li")) == ["Ash", "Birch", "Cedar"]
+
+    tab.click("Edit Wood Line")
+    tab.type("Stations", "Cedar\nAsh")
+    tab.click("Save line")
+    expect tab.texts(css("article li")) == ["Cedar", "Ash"]
+
+    tab.click("Delete Wood Line")
+    tab.click("Delete")
+    expect tab.is_visible("No lines yet")
+  })
+}
+
+test "a mistake in a line is explained, and what was typed stays" with scenarios, test_tabs {
+  play(() => {
+    admin = signed_in("admin")
+    _ = add_line(admin)
+    tab = admin.open_tab("/new-line")
+    tab.type("Name", "wood line ")
+    for (typed, problem) in [
+      ("Ash", "List at least two stations, each on a row of its own."),
+      ("Ash\nBirch\nASH", "ASH is listed twice."),
+      ("Ash\nBirch", "There's already a line called Wood Line."),
+    ] {
+      tab.type("Stations", typed)
+      tab.click("Save line")
+      expect tab.is_visible(problem) and tab.value("Stations") == typed
+    }
+  })
+}
+
+test "a line isn't edited or deleted from a screen that's out of date" with scenarios {
+  play(() => {
+    admin = signed_in("admin")
+    id = add_line(admin)
+    (listed, typed) = (admin.send(Server.lines.list()), admin.send(Server.lines.form_for(id)))
+    shortening = Server.lines.update(id, Edit.of(typed, LineForm { ..typed, stations: "Ash\nElm" }))
+    renaming = Server.lines.update(id, Edit.of(typed, LineForm { ..typed, name: "Forest Line" }))
+    _ = admin.send(shortening)
+    expect admin.send(renaming) fails e and e.code == "changed_elsewhere"
+    expect admin.send(Server.lines.delete(Seen.of(listed[0]))) fails e
+      and e.code == "changed_elsewhere"
+  })
+}
+
+test "staff aren't offered changes to a line, and can't make them" with scenarios, test_tabs {
+  play(() => {
+    (_, (sam, _)) = (add_line(signed_in("admin")), invited("sam", :staff))
+    tab = sam.open_tab("/lines")
+    expect tab.is_visible("Wood Line") and tab.count(css("main a, main button")) == 0
+    expect add_line(sam, "Mine") fails e
+      and e.message == "Only a planner can change lines and surveys."
   })
 }

@@ -56,6 +56,7 @@ pub State is saved_state.Stored {
 
     is_planner = tx.role >= Role.planner.rank()
     only_planners = lines.all_changes(before.lines, (_, _, _) => is_planner)
-    tx.guard_rule("only a planner can change a line", only_planners)
+    kept_only_planners = tx.keeps_rule("only a planner can change a line", only_planners)
+    proved require kept_only_planners
   }
 }
