@@ -2,9 +2,11 @@
 // test the user themselves. One that takes a `User` can only be called for someone on the team,
 // since nobody else has an account.
 import calls
+import time
 import server/backend { Tx, User }
+import server/store
 import ./roles { Role }
-import ./state { Line, State }
+import ./state { Line, State, Survey }
 
 pub table Action | least_role: Role | refusal: Str {
   count          | :staff           | "Only staff can enter head counts."
@@ -26,4 +28,22 @@ pub fn lines(db: State, _user: User) -> List<(Text, Line)> { db.lines.all().to_l
 
 pub fn line(db: State, _user: User, id: Str) -> Line {
   db.lines.get(id) else fail calls.not_found("There's no such line. It may have been deleted.")
+}
+
+// ## Surveys
+
+const surveys_per_page = 12
+
+pub fn survey(db: State, _user: User, id: Int) -> Survey {
+  db.surveys.get(id) else fail calls.not_found("There's no such survey. It may have been deleted.")
+}
+
+// The latest trains come first.
+pub fn surveys(db: State, _user: User, cursor: Str) -> store.Page<(Int, Survey)> {
+  latest_first = db.surveys.all_by(it => it.date).reversed()
+  latest_first.page(cursor, surveys_per_page, (id, saved) => some((id, copy saved)))
+}
+
+pub fn surveys_on(db: State, _user: User, date: time.Date) -> List<(Int, Survey)> {
+  db.surveys.all_with_key(it => it.date, date).to_list()
 }

@@ -5,6 +5,7 @@ import ./account { joined, signed_in }
 import ./lines { add_line }
 import ./main { play }
 import ./people { invited }
+import ./surveys { add_survey }
 
 // This fails if someone can use what's above their role, or what they've lost by leaving. It finds
 // each export by itself. The team all work on the same lines and surveys, so those are shared.
@@ -14,6 +15,7 @@ test "each route keeps users apart" with scenarios {
     :shared("/_calls/account/join"),
     :shared("/_calls/reset/*"),
     :shared("/_calls/lines/*"),
+    :shared("/_calls/surveys/*"),
   ])
 }
 
@@ -38,7 +40,10 @@ const only_for_admins = """
   /_calls/people/set_disabled
   """
 
-const only_for_planners = "/_calls/lines/* except /_calls/lines/list /_calls/lines/form_for"
+const only_for_planners = """
+  /_calls/lines/* /_calls/surveys/* except /_calls/lines/list /_calls/lines/form_for
+  /_calls/surveys/list /_calls/surveys/one
+  """
 
 // This is called for each of two users, on one server. If the test can't make an export work, it
 // prints a line to add here, and a release waits for that.
@@ -48,7 +53,9 @@ fn set_up_users(name: Str) -> Customer {
   ((clerk, _), (leaver, leaver_id)) =
     (invited("clerk-{name}", :staff), invited("left-{name}", :staff))
   (planner, _) = invited("planner-{name}", :planner)
-  _ = add_line(planner, "{name} line")
+  line_id = add_line(planner, "{name} line")
+  _ = add_survey(planner, line_id, "08:10", is_open: false)
+  _ = add_survey(planner, line_id)
   Customer {
     people: [user],
     staff: [copy admin, copy planner, copy clerk],  // They may see every user's data.

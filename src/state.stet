@@ -1,5 +1,6 @@
 // What the server saves, and the rules that it follows. Rows are held in memory, and each change is
 // synced to a log on disk before the reply is sent.
+import time
 import server/members
 import server/saved_state
 import server/store
@@ -18,10 +19,35 @@ pub type Stations = List<Text>
 
 pub data Line { name: LineName, stations: Stations }
 
+pub type MorningTime = time.TimeOfDay where it.hour < 12, "Pick a train that leaves before noon."
+pub type Seats = Int where 1 <= it <= 9_999, "Enter a number from 1 to 9,999, or leave it blank."
+
+// `departs` is when it leaves its first stop, by the station's clock.
+pub data Train { date: time.Date, departs: MorningTime, seats: Seats? = none }
+
+pub type Stage = planned | open | closed
+
+// A survey has its own copy of the stops, in the order that the train makes them. Replies and head
+// counts refer to those by position, so editing the line can't give them another meaning.
+pub data Survey { line_id: Text, line_name: LineName, stops: Stations, train: Train, stage: Stage }
+
+pub data SurveyIndexes { date: store.Index<time.Date>, stage: store.Index<Text> }
+
+pub SurveyIndexes is store.Indexes<Int, Survey> {
+  fn add_keys(edit self, _id: Int, survey: Survey) {
+    @date.add(survey.train.date)
+    @stage.add(survey.stage.name)
+  }
+}
+
 pub type State {
   // By user id. Show these to others, and not email addresses.
   pub names: store.Table<Text, UserName> = store.Table(),
   pub lines: store.Table<Text, Line> = store.Table(),  // by id
+
+  // Surveys are numbered, so that a link to one is short enough to put on a poster.
+  pub surveys: store.Table<Int, Survey, store.InMemory, SurveyIndexes> = store.Table(),
+  pub last_survey_id: Int = 0,
 }
 
 pub State is store.Tables
@@ -46,7 +72,7 @@ pub State is saved_state.Stored {
   // This runs after every change, whichever mutation, job or sign-up made it. If a rule is broken,
   // nothing is saved. state.tests breaks each one on purpose.
   fn rules(before: State, after: State, edit tx: saved_state.Tx) {
-    State { names, lines } = after
+    State { names, lines, surveys, last_survey_id: _ } = after
 
     only_own_name = names.all_changes(before.names, (member_id, _, _) => member_id == tx.user_id)
     tx.guard_rule(
@@ -56,7 +82,16 @@ pub State is saved_state.Stored {
 
     is_planner = tx.role >= Role.planner.rank()
     only_planners = lines.all_changes(before.lines, (_, _, _) => is_planner)
-    kept_only_planners = tx.keeps_rule("only a planner can change a line", only_planners)
+      and surveys.all_changes(before.surveys, (_, _, _) => is_planner)
+    kept_only_planners =
+      tx.keeps_rule("only a planner can change a line or a survey", only_planners)
     proved require kept_only_planners
+
+    same_stops = surveys.all_changes(before.surveys, (_, old_survey, new_survey) => {
+      old_survey is none or new_survey is none or old_survey?.stops == new_survey?.stops
+    })
+
+    kept_same_stops = tx.keeps_rule("a survey's stops never change", same_stops)
+    proved require kept_same_stops
   }
 }

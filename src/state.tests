@@ -3,9 +3,28 @@
 
 fn a_line(name: LineName) -> Line { Line { name, stations: ["Ash", "Birch", "Cedar"] } }
 
+fn a_survey(stage: Stage) -> Survey {
+  date = time.Date.parse("2027-03-01") else panic("that's a date")
+  departs = time.TimeOfDay.of(7, 42, 0) else panic("that's a time")
+  Survey {
+    line_id: "wood",
+    line_name: "Wood Line",
+    stops: ["Ash", "Birch", "Cedar"],
+    train: Train { date, departs },
+    stage,
+  }
+}
+
+const open_id = 1
+const closed_id = 2
+const planned_id = 3
+
 fn sample_state() -> State {
   var sample = State {}
   sample.lines.insert("wood", a_line("Wood Line"))
+  sample.surveys.insert(open_id, a_survey(:open))
+  sample.surveys.insert(closed_id, a_survey(:closed))
+  sample.surveys.insert(planned_id, a_survey(:planned))
   sample
 }
 
@@ -29,4 +48,15 @@ test "only a planner can change a line" {
   expect is_allowed(:planner, db => db.lines.put(id, a_line("Forest Line")))
   expect not is_allowed(:staff, db => db.lines.put(id, a_line("Forest Line")))
   expect not is_allowed(:staff, db => db.lines.remove("wood"))
+}
+
+test "only a planner can change a survey" {
+  expect is_allowed(:planner, db => db.surveys.put(open_id, a_survey(:closed)))
+  expect not is_allowed(:staff, db => db.surveys.put(each(open_id, 9), a_survey(:closed)))
+  expect not is_allowed(:staff, db => db.surveys.remove(planned_id))
+}
+
+test "a survey's stops never change" {
+  reversed = Survey { ..a_survey(:open), stops: ["Cedar", "Birch", "Ash"] }
+  expect not is_allowed(:admin, db => db.surveys.put(open_id, reversed))
 }

@@ -1,0 +1,121 @@
+// Setting up a survey of one morning train, and taking it through its stages.
+import calls { Edit, Seen }
+import server/backend { Tx, User }
+import ./access
+import ./state { State }
+
+pub type Train = state.Train
+pub type Stage = state.Stage
+
+pub data Survey { key id: Int, line_name: Text, stops: List<Text>, train: Train, stage: Stage }
+
+// `next` is the cursor of the following page, if there is one.
+pub data SurveyPage { surveys: List<Survey>, next: Text? }
+
+pub fn shown(id: Int, saved: state.Survey) -> Survey {
+  Survey {
+    id,
+    line_name: saved.line_name,
+    stops: saved.stops,
+    train: saved.train,
+    stage: saved.stage,
+  }
+}
+
+export query list(user: User, db: State, cursor: Text?) -> SurveyPage {
+  page = access.surveys(db, user, cursor else "")
+  SurveyPage { surveys: page.items.map(((id, saved)) => shown(id, saved)), next: page.next }
+}
+
+export query one(user: User, db: State, id: Int) -> Survey {
+  shown(id, access.survey(db, user, id))
+}
+
+// `stops` names the stations that the train calls at, in order. Returns the new survey's id.
+export mutation add(
+  user: User,
+  edit db: State,
+  edit tx: Tx,
+  line_id: Text,
+  stops: List<Text>,
+  train: Train,
+  is_open: Bool,
+) -> Int {
+  access.permit(tx, :plan)
+  line = access.line(db, user, line_id)
+  if stops.size < 2 {
+    fail calls.invalid("Tick at least two stops.", field: "stops")
+  }
+
+  if not runs_along(stops, line.stations) {
+    fail calls.invalid("The line's stations have changed. Check the stops.", field: "stops")
+  }
+
+  stage: Stage = if is_open { :open } else { :planned }
+  survey = state.Survey { line_id, line_name: line.name, stops, train, stage }
+  id = db.last_survey_id + 1
+  check_is_only_survey(db, user, id, survey)
+  db.surveys.insert(id, survey)
+  db.last_survey_id = id
+  id
+}
+
+export mutation correct_train(
+  user: User,
+  edit db: State,
+  edit tx: Tx,
+  id: Int,
+  change: Edit<Train>,
+) -> Train {
+  access.permit(tx, :plan)
+  var survey = access.survey(db, user, id)
+  survey.train = change.over(survey.train)
+  check_is_only_survey(db, user, id, survey)
+  db.surveys.put(id, survey)
+  survey.train
+}
+
+export mutation set_open(
+  user: User,
+  edit db: State,
+  edit tx: Tx,
+  seen: Seen<Survey>,
+  is_open: Bool,
+) {
+  access.permit(tx, :plan)
+  var survey = as_seen(db, user, seen)
+  survey.stage = if is_open { :open } else { :closed }
+  db.surveys.put(seen.value.id, survey)
+}
+
+export mutation delete(user: User, edit db: State, edit tx: Tx, seen: Seen<Survey>) {
+  access.permit(tx, :plan)
+  if as_seen(db, user, seen).stage is :open {
+    fail calls.invalid("Riders may be replying to this survey. Close it first.")
+  }
+
+  db.surveys.remove(seen.value.id)
+}
+
+// Returns the saved survey, unless it has changed since the planner saw it.
+fn as_seen(db: State, user: User, seen: Seen<Survey>) -> state.Survey {
+  saved = access.survey(db, user, seen.value.id)
+  seen.check_unchanged(shown(seen.value.id, saved))
+  saved
+}
+
+// Whether a train could make these stops, by running one way or the other.
+fn runs_along(stops: [Text], stations: [Text]) -> Bool {
+  called_at = stations.filter(station => stops.has(station))
+  stops == called_at or stops == called_at.reversed()
+}
+
+// Two surveys of one train would split its riders' replies between them.
+fn check_is_only_survey(db: State, user: User, id: Int, survey: state.Survey) {
+  for (other_id, other) in access.surveys_on(db, user, survey.train.date) {
+    is_same_train = other.line_id == survey.line_id
+      and other.train.departs == survey.train.departs
+      and other.stops[0] == survey.stops[0]
+    if other_id != id and is_same_train { fail calls.invalid("That train already has a survey.") }
+  }
+}

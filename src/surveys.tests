@@ -1,0 +1,141 @@
+import tasks
+import time
+import server/scenarios { TestClient }
+import ./account { signed_in }
+import ./lines { LineForm, add_line }
+import ./main { play }
+import ./people { invited }
+
+const every_stop: List<Text> = ["Ash", "Birch", "Cedar", "Dale", "Elm"]
+
+fn train_at(departs: Str, date: Str = "2027-03-01") -> Train {
+  Train {
+    date: time.Date.parse(date) else panic("that isn't a date"),
+    departs: time.TimeOfDay.parse(departs) else panic("that isn't a time"),
+    seats: 120,
+  }
+}
+
+// Adds a survey of a train that has 120 seats and calls at Ash, Birch, Cedar, Dale and Elm.
+pub fn add_survey(
+  planner: TestClient,
+  line_id: Str,
+  departs: Str = "07:42",
+  is_open: Bool = true,
+) -> Int {
+  planner.send(Server.surveys.add(line_id, every_stop, train_at(departs), is_open))
+}
+
+// Has the admin add a line and open a survey on it.
+pub fn open_survey() -> Int {
+  admin = signed_in("admin")
+  add_survey(admin, add_line(admin))
+}
+
+pub fn seen_by(client: TestClient, id: Int) -> Seen<Survey> {
+  Seen.of(client.send(Server.surveys.one(id)))
+}
+
+pub fn set_open_as_admin(id: Int, is_open: Bool) {
+  admin = signed_in("admin")
+  admin.send(Server.surveys.set_open(seen_by(admin, id), is_open))
+}
+
+test "a train may run either way and skip stations, but can't double back or leave the line" {
+  expect runs_along(["Ash", "Cedar", "Elm"], every_stop)
+  expect runs_along(["Dale", "Birch"], every_stop)
+  expect not runs_along(["Ash", "Dale", "Birch"], every_stop)
+  expect not runs_along(["Ash", "Ash"], every_stop)
+  expect not runs_along(["Ash", "Fir"], every_stop)
+}
+
+test "a survey keeps its stops when its line is edited or deleted" with scenarios {
+  play(() => {
+    admin = signed_in("admin")
+    line_id = add_line(admin)
+    id = add_survey(admin, line_id)
+    typed = admin.send(Server.lines.form_for(line_id))
+    _ = admin.send(Server.lines.update(line_id, Edit.of(typed, LineForm {
+      ..typed,
+      stations: "Elm\nAsh",
+    })))
+
+    expect add_survey(admin, line_id, "08:10") fails e
+      and e.message.contains("stations have changed")
+    admin.send(Server.lines.delete(Seen.of(admin.send(Server.lines.list())[0])))
+    expect admin.send(Server.surveys.one(id)).stops == every_stop
+  })
+}
+
+test "of two planners who pick the same train at once, one is told so" with scenarios {
+  play(() => {
+    planners = [signed_in("admin"), invited("pat", :planner).0]
+    adding = Server.surveys.add(add_line(planners[0]), every_stop, train_at("07:42"), true)
+    replies = tasks.map_index(2, i => planners[i].post_call(adding))
+    expect replies.count(reply => reply.status() == 200) == 1
+    expect replies.any(reply => reply.contains("That train already has a survey."))
+  })
+}
+
+test "a train is known by its line, date, time and first stop" with scenarios {
+  play(() => {
+    admin = signed_in("admin")
+    line_id = add_line(admin)
+    _ = add_survey(admin, line_id)
+    _ = add_survey(admin, add_line(admin, "Other Line"))
+    _ = admin.send(Server.surveys.add(line_id, every_stop.reversed(), train_at("07:42"), true))
+    _ = admin.send(Server.surveys.add(line_id, every_stop, train_at("07:42", "2027-03-02"), true))
+    later = add_survey(admin, line_id, "08:10")
+    onto_the_first = Edit.of(train_at("08:10"), train_at("07:42"))
+    expect admin.send(Server.surveys.correct_train(later, onto_the_first)) fails e
+      and e.message == "That train already has a survey."
+  })
+}
+
+test "a survey is only deleted once it's closed, and its number isn't used again" with scenarios {
+  play(() => {
+    admin = signed_in("admin")
+    line_id = add_line(admin)
+    id = add_survey(admin, line_id)
+    expect admin.send(Server.surveys.delete(seen_by(admin, id))) fails e
+      and e.message.contains("Close it first")
+    set_open_as_admin(id, false)
+    admin.send(Server.surveys.delete(seen_by(admin, id)))
+    expect admin.send(Server.surveys.one(id)) fails e and e.kind is :not_found
+    expect add_survey(admin, line_id) == id + 1
+  })
+}
+
+test "a survey isn't opened from a screen that's out of date" with scenarios {
+  play(() => {
+    admin = signed_in("admin")
+    id = add_survey(admin, add_line(admin), is_open: false)
+    while_planned = seen_by(admin, id)
+    set_open_as_admin(id, true)
+    set_open_as_admin(id, false)
+    expect admin.send(Server.surveys.set_open(while_planned, true)) fails e
+      and e.code == "changed_elsewhere"
+  })
+}
+
+test "the list has the latest trains first, a page at a time" with scenarios {
+  play(() => {
+    admin = signed_in("admin")
+    line_id = add_line(admin)
+    for day in reverse 1..=13 {
+      _ = admin.send(
+        Server.surveys.add(
+          line_id,
+          every_stop,
+          train_at("07:42", "2026-05-{day.zero_pad(2)}"),
+          true,
+        )
+      )
+    }
+
+    first = admin.send(Server.surveys.list(none))
+    second = admin.send(Server.surveys.list(first.next))
+    expect first.surveys.map(survey => survey.train.date.day) == List.filled_by(12, i => 13 - i)
+    expect second.surveys.map(survey => survey.train.date.day) == [1] and second.next is none
+  })
+}
