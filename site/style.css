@@ -29,3 +29,12 @@ fieldset[name=code] { display: contents }
 .form-with-map { display: grid; gap: 2rem; align-items: start; max-width: 56rem }
 .station-list { min-height: 14rem; max-height: none }
 @media (min-width: 48rem) { .form-with-map { grid-template-columns: 3fr 2fr } }
+
+.spaced { --gap: 2rem }
+.spaced > * { --gap: 1rem }
+
+/* The link in this card's heading covers all of it. */
+.card.linked { position: relative }
+.card.linked:hover { border-color: var(--ring) }
+.card.linked h2 a { color: inherit; text-decoration: none }
+.card.linked h2 a::after { content: ""; position: absolute; inset: 0 }

@@ -1,4 +1,5 @@
 import tasks
+import test_tabs { css }
 import time
 import server/scenarios { TestClient }
 import ./account { signed_in }
@@ -137,5 +138,66 @@ test "the list has the latest trains first, a page at a time" with scenarios {
     second = admin.send(Server.surveys.list(first.next))
     expect first.surveys.map(survey => survey.train.date.day) == List.filled_by(12, i => 13 - i)
     expect second.surveys.map(survey => survey.train.date.day) == [1] and second.next is none
+  })
+}
+
+// ## Through the page
+
+test "a planner picks a morning train that runs back up the line and skips a station"
+    with scenarios, test_tabs {
+  play(() => {
+    (pat, _) = invited("pat", :planner)
+    _ = (add_line(pat, "Another Line"), add_line(pat))
+    tab = pat.open_tab("/lines")
+    tab.click("Survey a train on Wood Line")
+    tab.type("Direction", "Toward Ash")
+    tab.click("Cedar")
+    tab.type("Date", "2027-03-02")
+    tab.type("Leaves its first stop at", "12:00")
+    tab.click("Create survey")
+    expect tab.is_visible("Pick a train that leaves before noon.")
+
+    tab.type("Leaves its first stop at", "08:05")
+    tab.click("Create survey")
+    expect tab.texts(css("h1")) == ["08:05 Elm to Ash"]
+    expect tab.is_visible("Wood Line · Tuesday, March 2, 2027") and tab.is_visible("Open")
+    expect pat.send(Server.surveys.one(1)).stops == ["Elm", "Dale", "Birch", "Ash"]
+  })
+}
+
+test "a planner opens a survey, corrects its train, closes it and deletes it"
+    with scenarios, test_tabs {
+  play(() => {
+    admin = signed_in("admin")
+    _ = add_survey(admin, add_line(admin), is_open: false)
+    tab = admin.open_tab("/surveys")
+    expect tab.is_visible("Planned")
+    tab.click("07:42 Ash to Elm")
+    tab.click("Open survey")
+    tab.type("Leaves its first stop at", "07:45")
+    tab.click("Save train")
+    expect tab.is_visible("07:45 Ash to Elm") and tab.is_disabled("Delete survey")
+    tab.click("Close survey")
+    tab.click("Delete survey")
+    tab.click("Delete")
+    expect tab.is_visible("No surveys yet")
+  })
+}
+
+test "staff aren't offered a planner's buttons, and can't make their calls"
+    with scenarios, test_tabs {
+  play(() => {
+    (id, (sam, _)) = (open_survey(), invited("sam", :staff))
+    tab = sam.open_tab("/surveys")
+    expect not tab.is_visible("New survey")
+    tab.click("07:42 Ash to Elm")
+    expect not tab.is_visible("Close survey") and not tab.is_visible("Save train")
+
+    (seen, line_id) = (seen_by(sam, id), copy sam.send(Server.lines.list())[0].id)
+    correction = Edit.of(train_at("07:42"), train_at("07:45"))
+    expect add_survey(sam, line_id, "08:10") fails e and e.kind is :forbidden
+    expect sam.send(Server.surveys.correct_train(id, correction)) fails e and e.kind is :forbidden
+    expect sam.send(Server.surveys.set_open(seen, false)) fails e and e.kind is :forbidden
+    expect sam.send(Server.surveys.delete(seen)) fails e and e.kind is :forbidden
   })
 }

@@ -4,9 +4,12 @@ import site
 import ./layout { PublicLayout }
 import ./account_screen
 import ./line_screens
+import ./new_survey_screen
 import ./people_screen
 import ./reset_screens
 import ./sign_in { SignInForm }
+import ./survey_screen
+import ./surveys_screen
 
 const config = site.Config {}
 

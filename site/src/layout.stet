@@ -25,7 +25,7 @@ pub view PublicLayout(children: view()) in Layout {
   <div class="shell">
     <header>
       <a class="brand" href="/"><Icon name={icons.train_front}/>"Where Riders Get Off"</a>
-      <div class="row end"><a href="/lines">"For the team"</a></div>
+      <div class="row end"><a href="/surveys">"For the team"</a></div>
     </header>
     <main class="flow narrow">children()</main>
   </div>
@@ -41,11 +41,14 @@ pub view TeamLayout(children: view()) in Layout {
 
   <div class="shell">
     <header>
-      <a class="brand" href="/lines">
+      <a class="brand" href="/surveys">
         <Icon name={icons.train_front}/>
         <span class="wide-only">"Where Riders Get Off"</span>
       </a>
       <nav>
+        <a href="/surveys" aria-current={if is_in("surveys") { "page" }}>
+          <Icon name={icons.chart_column}/>"Surveys"
+        </a>
         <a href="/lines" aria-current={if is_in("lines") { "page" }}>
           <Icon name={icons.route}/>"Lines"
         </a>

@@ -47,6 +47,13 @@ view LineCard(line: Line, may_plan: Bool) {
     <Route stations={line.stations}/>
     if may_plan {
       <div class="row">
+        <a
+          class="button"
+          href="/new-survey?line={line.id}"
+          aria-label="Survey a train on {line.name}"
+        >
+          "Survey a train"
+        </a>
         <a class="button ghost" href="/lines/{line.id}" aria-label="Edit {line.name}">"Edit"</a>
         <button class="ghost" aria-label="Delete {line.name}" on.click={await delete()}>
           "Delete"

@@ -1,0 +1,75 @@
+// Where a planner picks a train to study.
+import editing { Draft }
+import router
+import ../../src/lines { Line }
+import ../../src/surveys { Train }
+import ./layout { Field, TeamLayout }
+
+view NewSurveyScreen(edit line: Text = "") at "/new-survey" in TeamLayout {
+  live all_lines = await Server.lines.list()
+  live chosen = @all_lines.get(@all_lines.find_where(it => it.id == @line) else 0)
+
+  <title>"New survey"</title>
+  <h1>"Pick a train to study"</h1>
+  if @chosen is some(chosen) {
+    <label class="form-card">
+      "Line"
+      <select value={chosen.id} on.change={@line = value}>
+        for choice in @all_lines { <option value={choice.id}>{choice.name}</option> }
+      </select>
+    </label>
+    <NewSurveyForm line={chosen} key={chosen.id}/>
+  } else {
+    <div class="empty">
+      <h2>"There's no line to survey yet"</h2>
+      <a class="button primary" href="/new-line">"Add a line"</a>
+    </div>
+  }
+}
+
+view NewSurveyForm(line: Line) {
+  var draft = Draft<Train>.blank()
+  var is_reversed = false
+  live stations = if @is_reversed { line.stations.reversed() } else { copy line.stations }
+
+  <form
+    class="form-with-map"
+    edits={edit @draft}
+    key={line.id}
+    on.submit={
+      id = await Server.surveys.add(line.id, form)
+      router.push("/surveys/{id}")
+    }
+  >
+    <div class="stack">
+      <label>
+        "Direction"
+        <select value={@is_reversed} on.change={@is_reversed = value}>
+          <option value="false">"Toward {line.stations.last() else ""}"</option>
+          <option value="true">"Toward {line.stations.first() else ""}"</option>
+        </select>
+      </label>
+      <TrainFields train={edit @draft}/>
+      <label>
+        <input type="checkbox" name="is_open" checked/> "Open it for replies and head counts now"
+      </label>
+    </div>
+    <fieldset class="card" name="stops">
+      <legend>"Calls at"</legend>
+      for station in @stations key station {
+        <label><input type="checkbox" name="stops" value={station} checked/> {station}</label>
+      }
+      <p class="muted">"Untick any that the train skips. The stops can't be changed later."</p>
+    </fieldset>
+    <div class="row">
+      <button class="primary">"Create survey"</button>
+      <button type="button" on.click={router.push("/surveys")}>"Cancel"</button>
+    </div>
+  </form>
+}
+
+pub view TrainFields(edit train: Draft<Train>) {
+  <Field label="Date" type="date" value={edit @train.date} required/>
+  <Field label="Leaves its first stop at" type="time" value={edit @train.departs} required/>
+  <Field label="Seats (optional)" inputmode="numeric" value={edit @train.seats}/>
+}

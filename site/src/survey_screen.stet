@@ -1,0 +1,43 @@
+// One survey, as the team sees it.
+import calls
+import widgets/toasts
+import ../../src/account
+import ../../src/surveys { Survey }
+import ./layout { TeamLayout }
+import ./surveys_screen { StageBadge }
+import ./train_panel { TrainPanel }
+import ./wording
+
+view SurveyScreen(id: Int) at "/surveys/{id}" in TeamLayout {
+  live survey = await Server.surveys.one(id)
+  live allowed = await Server.account.allowed()
+
+  <title>{wording.train_name(@survey)}</title>
+  <header>
+    <hgroup>
+      <h1>{wording.train_name(@survey)}</h1>
+      <p class="row">
+        <span>{wording.line_and_date(@survey)}</span><StageBadge stage={@survey.stage}/>
+      </p>
+    </hgroup>
+    if @allowed.has(:plan) { <StageButton survey={@survey}/> }
+  </header>
+  if @allowed.has(:plan) { <TrainPanel survey={@survey}/> }
+}
+
+view StageButton(survey: Survey) {
+  live decision = calls.deciding_on(survey)
+
+  fn set_open(is_open: Bool) {
+    await Server.surveys.set_open(@decision.seen, is_open)
+    toasts.show(
+      if is_open { "Riders can reply now." } else { "Replies and head counts have stopped." }
+    )
+  }
+
+  match survey.stage {
+    :planned => <button class="primary" on.click={await set_open(true)}>"Open survey"</button>
+    :open => <button on.click={await set_open(false)}>"Close survey"</button>
+    :closed => <button on.click={await set_open(true)}>"Reopen survey"</button>
+  }
+}

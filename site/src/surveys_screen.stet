@@ -1,0 +1,52 @@
+// The team's first screen, which lists the surveys.
+import icons { Icon }
+import ../../src/account
+import ../../src/surveys { Stage, Survey }
+import ./layout { TeamLayout }
+import ./wording
+
+view SurveysScreen(page: Text? = none) at "/surveys" in TeamLayout {
+  live listed = await Server.surveys.list(page)
+  live allowed = await Server.account.allowed()
+
+  <title>"Surveys"</title>
+  <header>
+    <h1>"Surveys"</h1>
+    if @allowed.has(:plan) {
+      <a class="button primary" href="/new-survey"><Icon name={icons.plus}/>"New survey"</a>
+    }
+  </header>
+  if @listed.surveys.is_empty() {
+    <div class="empty">
+      <h2>"No surveys yet"</h2>
+      <p>"A planner lists a line's stations, and then picks a morning train to study."</p>
+    </div>
+  }
+  <div class="cards">
+    for survey in @listed.surveys { <SurveyCard survey={survey}/> }
+  </div>
+  <nav class="row" aria-label="Pages">
+    if page is not none { <a href="/surveys">"Latest trains"</a> }
+    if @listed.next is some(next) {
+      <a class="end" href="/surveys?page={next}">"Earlier trains"</a>
+    }
+  </nav>
+}
+
+view SurveyCard(survey: Survey) {
+  <article class="card stack linked">
+    <hgroup>
+      <h2><a href="/surveys/{survey.id}">{wording.train_name(survey)}</a></h2>
+      <p>{wording.line_and_date(survey)}</p>
+    </hgroup>
+    <div class="row"><StageBadge stage={survey.stage}/></div>
+  </article>
+}
+
+pub view StageBadge(stage: Stage) {
+  match stage {
+    :planned => <span class="badge warning">"Planned"</span>
+    :open => <span class="badge success">"Open"</span>
+    :closed => <span class="badge">"Closed"</span>
+  }
+}
