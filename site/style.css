@@ -38,3 +38,10 @@ fieldset[name=code] { display: contents }
 .card.linked:hover { border-color: var(--ring) }
 .card.linked h2 a { color: inherit; text-decoration: none }
 .card.linked h2 a::after { content: ""; position: absolute; inset: 0 }
+
+.counts { max-width: 38rem }
+.counts .route > li { display: flex; align-items: center; gap: 1rem; min-height: 4rem }
+.count-station { display: grid; flex: 1; min-width: 0 }
+.count-form { display: grid; grid-template-columns: 5.5rem auto; gap: .5rem; align-items: start; justify-content: end; max-width: 60% }
+.count-form input { width: 5.5rem; min-width: 0; text-align: end; font-variant-numeric: tabular-nums }
+.count-form > :not(:first-child, button) { grid-column: 1 / -1 }

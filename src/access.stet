@@ -6,7 +6,7 @@ import time
 import server/backend { Tx, User }
 import server/store
 import ./roles { Role }
-import ./state { Line, State, Survey }
+import ./state { HeadCount, Line, State, Survey }
 
 pub table Action | least_role: Role | refusal: Str {
   count          | :staff           | "Only staff can enter head counts."
@@ -46,4 +46,8 @@ pub fn surveys(db: State, _user: User, cursor: Str) -> store.Page<(Int, Survey)>
 
 pub fn surveys_on(db: State, _user: User, date: time.Date) -> List<(Int, Survey)> {
   db.surveys.all_with_key(it => it.date, date).to_list()
+}
+
+pub fn head_count(db: State, _user: User, survey_id: Int, stop: Int) -> HeadCount? {
+  db.counts.get((survey_id, stop))
 }

@@ -2,6 +2,7 @@ import server/access_test { Customer }
 import server/scenarios { anonymous }
 import server/two_worlds
 import ./account { joined, signed_in }
+import ./counts { enter_count }
 import ./lines { add_line }
 import ./main { play }
 import ./people { invited }
@@ -14,6 +15,7 @@ test "each route keeps users apart" with scenarios {
   access_test.run(play, set_up_users, [
     :shared("/_calls/account/join"),
     :shared("/_calls/reset/*"),
+    :shared("/_calls/counts/*"),
     :shared("/_calls/lines/*"),
     :shared("/_calls/surveys/*"),
   ])
@@ -55,11 +57,11 @@ fn set_up_users(name: Str) -> Customer {
   (planner, _) = invited("planner-{name}", :planner)
   line_id = add_line(planner, "{name} line")
   _ = add_survey(planner, line_id, "08:10", is_open: false)
-  _ = add_survey(planner, line_id)
+  enter_count(clerk, add_survey(planner, line_id), 0, 40)
   Customer {
     people: [user],
     staff: [copy admin, copy planner, copy clerk],  // They may see every user's data.
-    staff_only: ["/_calls/people/*", only_for_planners],
+    staff_only: ["/_calls/people/*", "/_calls/counts/save", only_for_planners],
     refused: [
       (signed_out, "/_calls/account/my_name"),
       (copy clerk, only_for_planners),

@@ -31,6 +31,8 @@ pub type Stage = planned | open | closed
 // counts refer to those by position, so editing the line can't give them another meaning.
 pub data Survey { line_id: Text, line_name: LineName, stops: Stations, train: Train, stage: Stage }
 
+pub fn Survey.boards_at(self, stop: Int) -> Bool { 0 <= stop < @stops.size - 1 }
+
 pub data SurveyIndexes { date: store.Index<time.Date>, stage: store.Index<Text> }
 
 pub SurveyIndexes is store.Indexes<Int, Survey> {
@@ -40,6 +42,10 @@ pub SurveyIndexes is store.Indexes<Int, Survey> {
   }
 }
 
+pub type Riders = Int where 0 <= it <= 9_999, "Enter a whole number from 0 to 9,999."
+
+pub data HeadCount { riders: Riders, counted_by: Text, counted_at: Moment }
+
 pub type State {
   // By user id. Show these to others, and not email addresses.
   pub names: store.Table<Text, UserName> = store.Table(),
@@ -48,6 +54,7 @@ pub type State {
   // Surveys are numbered, so that a link to one is short enough to put on a poster.
   pub surveys: store.Table<Int, Survey, store.InMemory, SurveyIndexes> = store.Table(),
   pub last_survey_id: Int = 0,
+  pub counts: store.Table<(Int, Int), HeadCount> = store.Table(),  // by survey and stop
 }
 
 pub State is store.Tables
@@ -72,7 +79,7 @@ pub State is saved_state.Stored {
   // This runs after every change, whichever mutation, job or sign-up made it. If a rule is broken,
   // nothing is saved. state.tests breaks each one on purpose.
   fn rules(before: State, after: State, edit tx: saved_state.Tx) {
-    State { names, lines, surveys, last_survey_id: _ } = after
+    State { names, lines, surveys, last_survey_id: _, counts } = after
 
     only_own_name = names.all_changes(before.names, (member_id, _, _) => member_id == tx.user_id)
     tx.guard_rule(
@@ -93,5 +100,39 @@ pub State is saved_state.Stored {
 
     kept_same_stops = tx.keeps_rule("a survey's stops never change", same_stops)
     proved require kept_same_stops
+
+    only_staff = counts.all_changes(before.counts, (_, _, _) => tx.role >= Role.staff.rank())
+    kept_only_staff = tx.keeps_rule("only staff can change a head count", only_staff)
+    proved require kept_only_staff
+
+    only_while_open =
+      counts.all_changes(before.counts, ((id, _), _, _) => after.is_open_or_gone(id))
+    kept_only_while_open =
+      tx.keeps_rule("figures only change while their survey is open", only_while_open)
+    proved require kept_only_while_open
   }
+
+  // These are true of all the rows. A new release also tests them on those that it starts with.
+  fn invariants(before: State, after: State, edit checks: saved_state.Checks) {
+    State { surveys, counts, .. } = after
+
+    counts_fit = counts.all_changes(before.counts, ((id, stop), _, count) => {
+      count is none or (surveys.get(id) is some(survey) and survey.boards_at(stop))
+    })
+
+    kept_counts_fit = checks.keeps_rule("a head count is for a stop where people board", counts_fit)
+    proved require kept_counts_fit
+
+    nothing_left = surveys.all_changes(before.surveys, (id, _, survey) => {
+      survey is not none or counts.count_under(id) == 0
+    })
+
+    kept_nothing_left = checks.keeps_rule("a deleted survey leaves nothing behind", nothing_left)
+    proved require kept_nothing_left
+  }
+}
+
+// A survey's rows go when it does, whatever its stage.
+fn State.is_open_or_gone(self, survey_id: Int) -> Bool {
+  @surveys.get(survey_id)?.stage is some(:open) | none
 }

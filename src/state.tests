@@ -19,12 +19,17 @@ const open_id = 1
 const closed_id = 2
 const planned_id = 3
 
+fn a_count(riders: Riders) -> HeadCount {
+  HeadCount { riders, counted_by: "ann", counted_at: Moment.epoch() }
+}
+
 fn sample_state() -> State {
   var sample = State {}
   sample.lines.insert("wood", a_line("Wood Line"))
   sample.surveys.insert(open_id, a_survey(:open))
   sample.surveys.insert(closed_id, a_survey(:closed))
   sample.surveys.insert(planned_id, a_survey(:planned))
+  for id in [open_id, closed_id] { sample.counts.insert((id, 0), a_count(50)) }
   sample
 }
 
@@ -59,4 +64,29 @@ test "only a planner can change a survey" {
 test "a survey's stops never change" {
   reversed = Survey { ..a_survey(:open), stops: ["Cedar", "Birch", "Ash"] }
   expect not is_allowed(:admin, db => db.surveys.put(open_id, reversed))
+}
+
+test "only staff can enter, change or clear a head count" {
+  stop = each(0, 1)
+  expect is_allowed(:staff, db => db.counts.put((open_id, stop), a_count(7)))
+  expect not is_allowed(:viewer, db => db.counts.put((open_id, stop), a_count(7)))
+  expect not is_allowed(:viewer, db => db.counts.remove((open_id, 0)))
+}
+
+test "a head count only changes while its survey is open" {
+  expect not is_allowed(:admin, db => db.counts.put((each(closed_id, planned_id), 0), a_count(7)))
+  expect not is_allowed(:admin, db => db.counts.remove((closed_id, 0)))
+}
+
+test "a head count is for a stop where people board" {
+  key = each((open_id, -1), (open_id, 2), (9, 0))
+  expect not is_allowed(:admin, db => db.counts.put(key, a_count(7)))
+}
+
+test "a deleted survey leaves nothing behind" {
+  expect not is_allowed(:planner, db => db.surveys.remove(closed_id))
+  expect is_allowed(:planner, db => {
+    db.surveys.remove(closed_id)
+    db.counts.remove((closed_id, 0))
+  })
 }

@@ -94,7 +94,9 @@ export mutation delete(user: User, edit db: State, edit tx: Tx, seen: Seen<Surve
     fail calls.invalid("Riders may be replying to this survey. Close it first.")
   }
 
-  db.surveys.remove(seen.value.id)
+  id = seen.value.id
+  db.surveys.remove(id)
+  _ = db.counts.remove_range(:under(id))
 }
 
 // Returns the saved survey, unless it has changed since the planner saw it.

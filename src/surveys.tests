@@ -174,6 +174,7 @@ test "a planner opens a survey, corrects its train, closes it and deletes it"
     expect tab.is_visible("Planned")
     tab.click("07:42 Ash to Elm")
     tab.click("Open survey")
+    tab.click("Train")
     tab.type("Leaves its first stop at", "07:45")
     tab.click("Save train")
     expect tab.is_visible("07:45 Ash to Elm") and tab.is_disabled("Delete survey")
@@ -191,7 +192,7 @@ test "staff aren't offered a planner's buttons, and can't make their calls"
     tab = sam.open_tab("/surveys")
     expect not tab.is_visible("New survey")
     tab.click("07:42 Ash to Elm")
-    expect not tab.is_visible("Close survey") and not tab.is_visible("Save train")
+    expect not tab.is_visible("Close survey") and not tab.is_visible("Train")
 
     (seen, line_id) = (seen_by(sam, id), copy sam.send(Server.lines.list())[0].id)
     correction = Edit.of(train_at("07:42"), train_at("07:45"))

@@ -1,16 +1,26 @@
 // One survey, as the team sees it.
 import calls
+import widgets/tabs
 import widgets/toasts
 import ../../src/account
+import ../../src/counts
 import ../../src/surveys { Survey }
+import ./counts_panel { CountsPanel }
 import ./layout { TeamLayout }
 import ./surveys_screen { StageBadge }
 import ./train_panel { TrainPanel }
 import ./wording
 
-view SurveyScreen(id: Int) at "/surveys/{id}" in TeamLayout {
+table Tab | label: Str {
+  counts  | "Head counts"
+  train   | "Train"
+}
+
+view SurveyScreen(id: Int, edit tab: Tab = :counts) at "/surveys/{id}" in TeamLayout {
   live survey = await Server.surveys.one(id)
   live allowed = await Server.account.allowed()
+  live stop_counts = await Server.counts.list(id)
+  live offered = Tab.all.filter(it => it is not :train or @allowed.has(:plan))
 
   <title>{wording.train_name(@survey)}</title>
   <header>
@@ -22,7 +32,25 @@ view SurveyScreen(id: Int) at "/surveys/{id}" in TeamLayout {
     </hgroup>
     if @allowed.has(:plan) { <StageButton survey={@survey}/> }
   </header>
-  if @allowed.has(:plan) { <TrainPanel survey={@survey}/> }
+  <tabs.Tabs
+    id="survey"
+    aria-label="Parts of this survey"
+    items={@offered}
+    selected={@tab}
+    on.select={@tab = value}
+  >
+    view label(item) { {item.label} }
+  </tabs.Tabs>
+  <tabs.Panel id="survey">
+    match @tab {
+      :counts => <CountsPanel
+        survey={@survey}
+        stops={@stop_counts}
+        may_count={@allowed.has(:count)}
+      />
+      :train => if @allowed.has(:plan) { <TrainPanel survey={@survey}/> }
+    }
+  </tabs.Panel>
 }
 
 view StageButton(survey: Survey) {
