@@ -2,11 +2,14 @@
 // test the user themselves. One that takes a `User` can only be called for someone on the team,
 // since nobody else has an account.
 import calls
+import codec
+import sha256
 import time
 import server/backend { Tx, User }
+import server/private_rows
 import server/store
 import ./roles { Role }
-import ./state { HeadCount, Line, State, Survey }
+import ./state { HeadCount, Line, Reply, State, Survey }
 
 pub table Action | least_role: Role | refusal: Str {
   count          | :staff           | "Only staff can enter head counts."
@@ -34,8 +37,15 @@ pub fn line(db: State, _user: User, id: Str) -> Line {
 
 const surveys_per_page = 12
 
-pub fn survey(db: State, _user: User, id: Int) -> Survey {
+pub fn survey(db: State, _user: User, id: Int) -> Survey { public_survey(db, id) }
+
+// A survey's own row is only its train and its stops, which anyone may see.
+pub fn public_survey(db: State, id: Int) -> Survey {
   db.surveys.get(id) else fail calls.not_found("There's no such survey. It may have been deleted.")
+}
+
+pub fn open_surveys(db: State) -> List<(Int, Survey)> {
+  db.surveys.all_with_key(it => it.stage, state.Stage.open.name).to_list()
 }
 
 // The latest trains come first.
@@ -50,4 +60,20 @@ pub fn surveys_on(db: State, _user: User, date: time.Date) -> List<(Int, Survey)
 
 pub fn head_count(db: State, _user: User, survey_id: Int, stop: Int) -> HeadCount? {
   db.counts.get((survey_id, stop))
+}
+
+// ## Replies
+
+// Sixteen random bytes in hex, which only the rider's browser keeps.
+pub type Ticket = Text where it.size == 32
+
+// Only this hash is saved, so a copy of the data doesn't let anyone pose as a rider.
+pub fn rider_id(survey_id: Int, ticket: Ticket) -> Text {
+  codec.hex(sha256.sha256("{survey_id} {ticket}"))
+}
+
+pub fn own_journey(db: State, survey_id: Int, ticket: Ticket) -> Reply? {
+  rider = rider_id(survey_id, ticket)
+  stored = try db.replies.get((survey_id, rider))
+  copy try stored.read(private_rows.read_as(rider))
 }

@@ -2,11 +2,12 @@ import server/access_test { Customer }
 import server/scenarios { anonymous }
 import server/two_worlds
 import ./account { joined, signed_in }
-import ./counts { enter_count }
+import ./counts { enter_count, first_count }
 import ./lines { add_line }
 import ./main { play }
 import ./people { invited }
-import ./surveys { add_survey }
+import ./rides { Journey, send_reply, ticket_of }
+import ./surveys { add_survey, open_survey }
 
 // This fails if someone can use what's above their role, or what they've lost by leaving. It finds
 // each export by itself. The team all work on the same lines and surveys, so those are shared.
@@ -18,6 +19,7 @@ test "each route keeps users apart" with scenarios {
     :shared("/_calls/counts/*"),
     :shared("/_calls/lines/*"),
     :shared("/_calls/surveys/*"),
+    :shared("/_calls/rides/*"),  // These go by a ticket and not an account, and are tested below.
   ])
 }
 
@@ -34,6 +36,44 @@ test "only staff can tell what a member's email address is" with scenarios {
       () => admin.post_call(Server.people.invite("Ann", "amy@example.com", :viewer)),
     )
   })
+}
+
+test "a visitor can't tell what a head count is" with scenarios {
+  set_time_limit(5m)
+  two_worlds.run(play, worlds => {
+    (id, admin) = (open_survey(), signed_in("admin"))
+    send_reply(id, "bo", 0, 2)
+    _ = worlds.secretly(
+      owner: admin,
+      outsiders: [anonymous()],
+      () => admin.post_call(first_count(id, 0, 40)),
+    )
+  })
+}
+
+// two_worlds can't test this one. It gives its outsiders every word in the scene, which would
+// include Ann's ticket, and whoever has that is Ann.
+test "a visitor can't tell whether someone else has replied" with scenarios {
+  play(() => {
+    id = open_survey()
+    before = all_that_bo_is_told(id)
+    send_reply(id, "ann", 1, 3)
+    expect all_that_bo_is_told(id) == before
+  })
+}
+
+fn all_that_bo_is_told(id: Int) -> List<Text> {
+  (bo, ticket) = (anonymous(), ticket_of("bo"))
+  replies = [
+    bo.post_call(Server.rides.open_trains()),
+    bo.post_call(Server.rides.train(id)),
+    bo.post_call(Server.rides.my_journey(id, ticket)),
+    bo.post_call(Server.rides.reply(id, ticket, Journey { from: 1, to: 3 })),
+    bo.post_call(Server.rides.my_journey(id, ticket)),
+    bo.post_call(Server.rides.withdraw(id, ticket)),
+  ]
+
+  replies.map(reply => "{reply.status()} {reply.body}")
 }
 
 // List what a lower role may use after `except`, so that a route that's added later is refused too.
@@ -57,7 +97,10 @@ fn set_up_users(name: Str) -> Customer {
   (planner, _) = invited("planner-{name}", :planner)
   line_id = add_line(planner, "{name} line")
   _ = add_survey(planner, line_id, "08:10", is_open: false)
-  enter_count(clerk, add_survey(planner, line_id), 0, 40)
+  survey_id = add_survey(planner, line_id)
+  enter_count(clerk, survey_id, 0, 40)
+  send_reply(survey_id, name, 0, 2)
+  _ = user.send(Server.rides.my_journey(survey_id, ticket_of(name)))
   Customer {
     people: [user],
     staff: [copy admin, copy planner, copy clerk],  // They may see every user's data.

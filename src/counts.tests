@@ -7,7 +7,7 @@ import ./people { invited }
 import ./surveys { open_survey, set_open_as_admin }
 
 // The call that gives a stop its first count.
-fn first_count(survey_id: Int, stop: Int, riders: Riders) -> calls.ExportCall<CountForm> {
+pub fn first_count(survey_id: Int, stop: Int, riders: Riders) -> calls.ExportCall<CountForm> {
   Server.counts.save(survey_id, stop, Edit.of(CountForm { riders: none }, CountForm { riders }))
 }
 

@@ -2,6 +2,7 @@
 // synced to a log on disk before the reply is sent.
 import time
 import server/members
+import server/private_rows { Private }
 import server/saved_state
 import server/store
 import ../share/stations { is_name, max_stations, repeated_name }
@@ -46,6 +47,9 @@ pub type Riders = Int where 0 <= it <= 9_999, "Enter a whole number from 0 to 9,
 
 pub data HeadCount { riders: Riders, counted_by: Text, counted_at: Moment }
 
+// Where a rider boarded and got off, as positions among the survey's stops.
+pub data Reply { from: Size, to: Size } where from < to
+
 pub type State {
   // By user id. Show these to others, and not email addresses.
   pub names: store.Table<Text, UserName> = store.Table(),
@@ -55,6 +59,9 @@ pub type State {
   pub surveys: store.Table<Int, Survey, store.InMemory, SurveyIndexes> = store.Table(),
   pub last_survey_id: Int = 0,
   pub counts: store.Table<(Int, Int), HeadCount> = store.Table(),  // by survey and stop
+
+  // By survey and rider, who is also the row's owner. Only access.stet can give one to a query.
+  pub replies: store.Table<(Int, Text), Private<Reply>> = store.Table(),
 }
 
 pub State is store.Tables
@@ -79,7 +86,7 @@ pub State is saved_state.Stored {
   // This runs after every change, whichever mutation, job or sign-up made it. If a rule is broken,
   // nothing is saved. state.tests breaks each one on purpose.
   fn rules(before: State, after: State, edit tx: saved_state.Tx) {
-    State { names, lines, surveys, last_survey_id: _, counts } = after
+    State { names, lines, surveys, last_survey_id: _, counts, replies } = after
 
     only_own_name = names.all_changes(before.names, (member_id, _, _) => member_id == tx.user_id)
     tx.guard_rule(
@@ -105,8 +112,10 @@ pub State is saved_state.Stored {
     kept_only_staff = tx.keeps_rule("only staff can change a head count", only_staff)
     proved require kept_only_staff
 
-    only_while_open =
-      counts.all_changes(before.counts, ((id, _), _, _) => after.is_open_or_gone(id))
+    only_while_open = counts.all_changes(
+      before.counts,
+      ((id, _), _, _) => after.is_open_or_gone(id),
+    ) and replies.all_changes(before.replies, ((id, _), _, _) => after.is_open_or_gone(id))
     kept_only_while_open =
       tx.keeps_rule("figures only change while their survey is open", only_while_open)
     proved require kept_only_while_open
@@ -114,7 +123,7 @@ pub State is saved_state.Stored {
 
   // These are true of all the rows. A new release also tests them on those that it starts with.
   fn invariants(before: State, after: State, edit checks: saved_state.Checks) {
-    State { surveys, counts, .. } = after
+    State { surveys, counts, replies, .. } = after
 
     counts_fit = counts.all_changes(before.counts, ((id, stop), _, count) => {
       count is none or (surveys.get(id) is some(survey) and survey.boards_at(stop))
@@ -123,8 +132,18 @@ pub State is saved_state.Stored {
     kept_counts_fit = checks.keeps_rule("a head count is for a stop where people board", counts_fit)
     proved require kept_counts_fit
 
+    journeys_fit = replies.all_changes(before.replies, ((id, _), _, reply) => {
+      stored = reply else return true
+      journey = stored.read(private_rows.read_as(stored.owner)) else return false
+      surveys.get(id) is some(survey) and journey.to < survey.stops.size
+    })
+
+    kept_journeys_fit =
+      checks.keeps_rule("a journey is between two of its train's stops", journeys_fit)
+    proved require kept_journeys_fit
+
     nothing_left = surveys.all_changes(before.surveys, (id, _, survey) => {
-      survey is not none or counts.count_under(id) == 0
+      survey is not none or (counts.count_under(id) == 0 and replies.count_under(id) == 0)
     })
 
     kept_nothing_left = checks.keeps_rule("a deleted survey leaves nothing behind", nothing_left)

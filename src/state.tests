@@ -3,7 +3,7 @@
 
 fn a_line(name: LineName) -> Line { Line { name, stations: ["Ash", "Birch", "Cedar"] } }
 
-fn a_survey(stage: Stage) -> Survey {
+pub fn a_survey(stage: Stage) -> Survey {
   date = time.Date.parse("2027-03-01") else panic("that's a date")
   departs = time.TimeOfDay.of(7, 42, 0) else panic("that's a time")
   Survey {
@@ -23,13 +23,19 @@ fn a_count(riders: Riders) -> HeadCount {
   HeadCount { riders, counted_by: "ann", counted_at: Moment.epoch() }
 }
 
+fn a_reply(to: Size) -> Private<Reply> { Private("rider", Reply { from: 0, to }) }
+
 fn sample_state() -> State {
   var sample = State {}
   sample.lines.insert("wood", a_line("Wood Line"))
   sample.surveys.insert(open_id, a_survey(:open))
   sample.surveys.insert(closed_id, a_survey(:closed))
   sample.surveys.insert(planned_id, a_survey(:planned))
-  for id in [open_id, closed_id] { sample.counts.insert((id, 0), a_count(50)) }
+  for id in [open_id, closed_id] {
+    sample.counts.insert((id, 0), a_count(50))
+    sample.replies.insert((id, "rider"), a_reply(1))
+  }
+
   sample
 }
 
@@ -83,10 +89,27 @@ test "a head count is for a stop where people board" {
   expect not is_allowed(:admin, db => db.counts.put(key, a_count(7)))
 }
 
+test "a reply only changes while its survey is open" {
+  expect is_allowed(:viewer, db => db.replies.put((open_id, "rider"), a_reply(2)))
+  expect not is_allowed(
+    :admin,
+    db => db.replies.put((each(closed_id, planned_id), "rider"), a_reply(2)),
+  )
+  expect not is_allowed(:admin, db => db.replies.remove((closed_id, "rider")))
+}
+
+test "a journey is between two of its train's stops" {
+  expect not is_allowed(:viewer, db => db.replies.put((open_id, "rider"), a_reply(3)))
+  expect not is_allowed(:viewer, db => db.replies.put((9, "rider"), a_reply(2)))
+}
+
 test "a deleted survey leaves nothing behind" {
-  expect not is_allowed(:planner, db => db.surveys.remove(closed_id))
-  expect is_allowed(:planner, db => {
+  (removes_count, removes_reply) = (each(true, false), each(true, false))
+  is_deleted = is_allowed(:planner, db => {
     db.surveys.remove(closed_id)
-    db.counts.remove((closed_id, 0))
+    if removes_count { db.counts.remove((closed_id, 0)) }
+    if removes_reply { db.replies.remove((closed_id, "rider")) }
   })
+
+  expect is_deleted == (removes_count and removes_reply)
 }

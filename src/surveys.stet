@@ -97,6 +97,7 @@ export mutation delete(user: User, edit db: State, edit tx: Tx, seen: Seen<Surve
   id = seen.value.id
   db.surveys.remove(id)
   _ = db.counts.remove_range(:under(id))
+  _ = db.replies.remove_range(:under(id))
 }
 
 // Returns the saved survey, unless it has changed since the planner saw it.
