@@ -45,3 +45,38 @@ fieldset[name=code] { display: contents }
 .count-form { display: grid; grid-template-columns: 5.5rem auto; gap: .5rem; align-items: start; justify-content: end; max-width: 60% }
 .count-form input { width: 5.5rem; min-width: 0; text-align: end; font-variant-numeric: tabular-nums }
 .count-form > :not(:first-child, button) { grid-column: 1 / -1 }
+
+/* The riders' pages */
+.hero { padding-block: 1.5rem .5rem }
+.hero h1 { font-size: clamp(1.9rem, 7vw, 2.75rem); line-height: 1.1; letter-spacing: -.02em }
+.hero p { margin-top: .75rem; font-size: 1.1rem }
+.departure { display: flex; align-items: center; justify-content: space-between; gap: 1rem; border-inline-start: 6px solid var(--chart-1) }
+
+.journey-form .route > li { display: grid; grid-template-columns: 1fr 5.5rem 5.5rem; align-items: center; gap: .5rem; min-height: 3.25rem }
+.journey-form .route > li { --track-above: var(--border); --track-below: var(--border) }
+.journey-form .route > .ridden:not(.boarded) { --track-above: var(--chart-1) }
+.journey-form .route > .ridden:not(.got-off) { --track-below: var(--chart-1) }
+.journey-form .route > li::before { background: linear-gradient(var(--track-above) 50%, var(--track-below) 50%) }
+.journey-form .route > li:first-child::before { background: var(--track-below) }
+.journey-form .route > li:last-child::before { background: var(--track-above) }
+.journey-form .route > li:not(.ridden, .boarded, .got-off)::after { border-color: var(--input) }
+.journey-form .route > :is(.boarded, .got-off) { font-weight: 600 }
+.journey-form .route > :is(.boarded, .got-off)::after { background: var(--chart-1) }
+
+/* A radio button that looks like a button. The input itself covers it, unseen. */
+.pill {
+  position: relative; display: grid; grid-template-columns: 1fr; place-items: center; min-height: 2.6rem; margin: 0; padding: 0;
+  border: 1px solid var(--input); border-radius: 2rem; font-size: .9rem; font-weight: 500;
+}
+.pill.last { grid-column: 3 }
+.pill input { position: absolute; inset: 0; width: 100%; height: 100%; margin: 0; opacity: 0; cursor: pointer }
+.pill:hover { background: var(--selected) }
+.pill:has(:checked) { border-color: var(--primary); background: var(--primary); color: var(--primary-foreground) }
+.pill:has(:focus-visible) { outline: 2px solid var(--ring); outline-offset: 2px }
+.pill:has(:disabled) { opacity: .25; pointer-events: none }
+
+.send-bar { position: sticky; bottom: 0; flex-wrap: nowrap; padding-block: .75rem; border-top: 1px solid var(--border); background: var(--background) }
+.send-bar strong { flex: 1 }
+.send-bar .primary { min-width: 7rem; min-height: 2.75rem }
+.receipt h2 { display: flex; align-items: center; gap: .5rem; color: var(--success) }
+.receipt .journey { font-size: 1.5rem; font-weight: 650; line-height: 1.2 }

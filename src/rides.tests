@@ -1,3 +1,4 @@
+import test_tabs { BrowserTab, css, open_blank_tab, open_tab }
 import server/scenarios { anonymous, kill, start, wait }
 import ./account { signed_in }
 import ./lines { add_line }
@@ -84,4 +85,100 @@ test "a full survey takes no new rider, but lets one change their reply" {
   expect save_reply(edit db, 1, ticket_of("late"), journey) fails e
     and e.message.contains("all the replies")
   save_reply(edit db, 1, ticket_of("7"), Journey { from: 0, to: 2 })
+}
+
+// ## Through the page
+
+pub fn reply_by_form(tab: BrowserTab, boarded: Str, got_off: Str) {
+  tab.click("Boarded at {boarded}")
+  tab.click("Got off at {got_off}")
+  tab.click("Send")
+}
+
+test "a rider picks an open train, replies, changes their reply and withdraws it"
+    with scenarios, test_tabs {
+  play(() => {
+    tab = open_tab("/")
+    expect tab.has_text(css("main"), "No train is being surveyed")
+    admin = signed_in("admin")
+    line_id = add_line(admin)
+    _ = (
+      add_survey(admin, line_id, "08:10"),
+      add_survey(admin, line_id),
+      add_survey(admin, line_id, "09:00", is_open: false),
+    )
+    tab.reload()
+    expect tab.texts(css("article a")) == ["08:10 Ash to Elm", "07:42 Ash to Elm"]
+
+    tab.click("07:42 Ash to Elm")
+    reply_by_form(tab, "Birch", "Dale")
+    tab.reload()
+    expect tab.is_visible("Birch to Dale")
+      and tab.texts(css(".receipt li")) == ["Birch", "Cedar", "Dale"]
+
+    tab.click("Change")
+    expect tab.is_checked("Boarded at Birch") and tab.is_checked("Got off at Dale")
+    tab.click("Got off at Elm")
+    tab.click("Send")
+    expect tab.texts(css(".receipt .journey")) == ["Birch to Elm"]
+
+    tab.click("Withdraw")
+    tab.reload()
+    expect tab.is_visible("Mark where you boarded.")
+  })
+}
+
+test "the form can't send a journey that goes backward" with scenarios, test_tabs {
+  play(() => {
+    tab = open_tab("/ride/{open_survey()}")
+    tab.click("Got off at Cedar")
+    tab.click("Boarded at Cedar")
+    expect tab.is_disabled("Send") and tab.is_visible("Now mark where you got off.")
+    expect tab.is_disabled("Got off at Cedar") and tab.is_enabled("Got off at Dale")
+  })
+}
+
+test "a station's link marks where the rider boarded, unless nobody boards there"
+    with scenarios, test_tabs {
+  play(() => {
+    id = open_survey()
+    expect open_tab("/ride/{id}?from=3").is_checked("Boarded at Dale")
+    expect open_tab("/ride/{id}?from=4").is_visible("Mark where you boarded.")
+  })
+}
+
+test "a journey isn't shown in another browser, or once the device is handed over"
+    with scenarios, test_tabs {
+  play(() => {
+    address = "/ride/{open_survey()}"
+    tab = open_tab(address)
+    reply_by_form(tab, "Birch", "Dale")
+    expect open_tab(address).is_visible("Birch to Dale")
+    expect open_tab(address, browser: "phone").is_visible("Mark where you boarded.")
+    tab.click("Reply for another rider")
+    tab.click("Start")
+    tab.reload()
+    expect tab.is_visible("Mark where you boarded.")
+  })
+}
+
+test "a rider can reply from a browser that stores nothing" with scenarios, test_tabs {
+  play(() => {
+    (id, tab) = (open_survey(), open_blank_tab())
+    tab.set_storage_full(true)
+    tab.visit("/ride/{id}")
+    reply_by_form(tab, "Ash", "Elm")
+    expect tab.is_visible("Thank you. Your journey is in.")
+  })
+}
+
+test "a rider is told if the survey closed while their page was open" with scenarios, test_tabs {
+  play(() => {
+    id = open_survey()
+    tab = open_tab("/ride/{id}")
+    set_open_as_admin(id, false)
+    reply_by_form(tab, "Ash", "Elm")
+    expect tab.is_visible("This survey has closed. Thank you to everyone who replied.")
+    expect tab.has_text(css("body"), "its replies can't change any more")
+  })
 }

@@ -7,6 +7,7 @@ import ./line_screens
 import ./new_survey_screen
 import ./people_screen
 import ./reset_screens
+import ./ride_screens
 import ./sign_in { SignInForm }
 import ./survey_screen
 import ./surveys_screen
