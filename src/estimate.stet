@@ -1,0 +1,91 @@
+// Scales a survey's replies up to its head counts, and works out the load between its stops.
+import ./apportion { apportion }
+import ./state { Reply }
+
+// The riders who boarded at one stop. `replies` and `trips` have an entry for each of the train's
+// stops, by where they got off. `counted` is none until staff have entered it.
+pub data Origin { counted: Size?, replies: List<Size>, trips: List<Size>, unallocated: Size }
+
+// The track from one stop to the next.
+pub data Stretch {
+  load: Int,
+  unallocated: Int,  // those who have boarded so far. They may be aboard, and aren't in `load`.
+  getting_off: Int,  // at its far end
+  is_most_crowded: Bool,
+}
+
+// `counts` has an entry for every stop but the last, and so does the result.
+pub fn origins(counts: [Size?], replies: [Reply]) -> List<Origin> {
+  claim result.size == counts.size
+  claim every stop in 0..counts.size {
+    is_right(result[stop], stop, counts[stop], counts.size + 1, replies)
+  }
+
+  List.filled_by(counts.size, stop => origin(stop, counts[stop], counts.size + 1, replies))
+}
+
+// What the brief asks of each station's estimate.
+spec fn is_right(
+  found: Origin,
+  stop: Int,
+  counted: Size?,
+  stop_count: Int,
+  replies: [Reply],
+) -> Bool {
+  (riders, total) = (counted else 0, found.replies.sum())
+  found.counted == counted
+    and found.replies.size == stop_count
+    and found.trips.size == stop_count
+    and (every to in 0..stop_count {
+      found.replies[to]
+        == replies.filter(reply => reply.from == stop).count(reply => reply.to == to)
+    })
+    and found.unallocated == (if total == 0 { riders } else { 0 })
+    and found.trips.sum() + found.unallocated == riders
+    and (every to in 0..stop_count {
+      if found.replies[to] == 0 { found.trips[to] == 0 }
+    })
+    and (every to in 0..stop_count {
+      if total > 0 {
+        -total < riders * found.replies[to] - found.trips[to] * total < total
+      }
+    })
+}
+
+fn origin(stop: Size, counted: Size?, stop_count: Size, all_replies: [Reply]) -> Origin {
+  claim is_right(result, stop, counted, stop_count, all_replies)
+
+  from_here = all_replies.filter(reply => reply.from == stop)
+  replies: List<Size> = List.filled_by(stop_count, to => from_here.count(reply => reply.to == to))
+  riders = counted else 0
+  if replies.sum() == 0 {
+    Origin { counted, replies, trips: List.filled(stop_count, Size(0)), unallocated: riders }
+  } else {
+    Origin { counted, replies, trips: apportion(riders, replies), unallocated: 0 }
+  }
+}
+
+// Returns the stretch that begins at each origin.
+pub fn stretches(origins: [Origin]) -> List<Stretch> {
+  claim result.size == origins.size
+
+  // Nothing is marked on an empty train. Otherwise just the fullest stretches are.
+  claim every stretch in result {
+    stretch.is_most_crowded
+      == (stretch.load > 0 and every other in result { other.load <= stretch.load })
+  }
+
+  loads = List.filled_by(origins.size, stop => load_after(stop, origins))
+  highest = loads.max() else 0
+  List.filled_by(origins.size, stop => Stretch {
+    load: loads[stop],
+    unallocated: origins[..stop + 1].sum(origin => origin.unallocated),
+    getting_off: origins.sum(origin => origin.trips[stop + 1]),
+    is_most_crowded: highest > 0 and loads[stop] == highest,
+  })
+}
+
+// Everyone who has boarded by this stop, and gets off at a later one.
+fn load_after(stop: Size, origins: [Origin]) -> Int {
+  origins[..stop + 1].sum(origin => origin.trips[stop + 1..].sum())
+}
