@@ -18,6 +18,7 @@ test "each route keeps users apart" with scenarios {
     :shared("/_calls/reset/*"),
     :shared("/_calls/counts/*"),
     :shared("/_calls/lines/*"),
+    :shared("/_calls/results/*"),
     :shared("/_calls/surveys/*"),
     :shared("/_calls/rides/*"),  // These go by a ticket and not an account, and are tested below.
   ])

@@ -1,0 +1,41 @@
+// What a survey has found. Only the team can ask.
+import server/backend { User }
+import ./access
+import ./estimate
+import ./needs
+import ./state { State }
+
+pub type Origin = estimate.Origin
+pub type Stretch = estimate.Stretch
+pub type Need = needs.Need
+
+pub data Summary {
+  stretches: List<Stretch>,
+  riders: Int,
+  replies: Int,
+  unallocated: Int,
+  uncounted_stops: List<Int>,
+}
+
+pub data Results { summary: Summary, origins: List<Origin>, needs: List<Need> }
+
+export query of_survey(user: User, db: State, id: Int) -> Results {
+  boarding_stops = access.survey(db, user, id).stops.size - 1
+  counts: List<Size?> = List.filled_by(
+    boarding_stops,
+    stop => access.head_count(db, user, id, stop).map(count => Size(count.riders)),
+  )
+  origins = estimate.origins(counts, access.all_journeys(db, user, id))
+  Results { summary: summarize(origins), needs: needs.needs(origins), origins }
+}
+
+fn summarize(origins: [Origin]) -> Summary {
+  stops = List.filled_by(origins.size, stop => Int(stop))
+  Summary {
+    stretches: estimate.stretches(origins),
+    riders: origins.sum(origin => origin.counted else 0),
+    replies: origins.sum(origin => origin.replies.sum()),
+    unallocated: origins.sum(origin => origin.unallocated),
+    uncounted_stops: stops.filter(stop => origins[stop].counted is none),
+  }
+}
