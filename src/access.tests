@@ -84,7 +84,7 @@ const only_for_admins = """
   """
 
 const only_for_planners = """
-  /_calls/lines/* /_calls/surveys/* except /_calls/lines/list /_calls/lines/form_for
+  /_calls/lines/* /_calls/sample/* /_calls/surveys/* except /_calls/lines/list /_calls/lines/form_for
   /_calls/surveys/list /_calls/surveys/one
   """
 

@@ -9,6 +9,7 @@ import ./people
 import ./reset
 import ./results
 import ./rides
+import ./sample
 import ./state { database }
 import ./surveys
 
@@ -28,6 +29,7 @@ pub fn add(edit router: backend.Router) {
   reset.add_routes(edit router)
   results.add_routes(edit router)
   rides.add_routes(edit router)
+  sample.add_routes(edit router)
   surveys.add_routes(edit router)
   backend.add_sign_out(edit router, database)
   router.background(() => account_mail.send_codes(database))

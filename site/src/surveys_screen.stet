@@ -1,6 +1,8 @@
 // The team's first screen, which lists the surveys.
 import icons { Icon }
+import router
 import ../../src/account
+import ../../src/sample
 import ../../src/surveys { Stage, Survey }
 import ./layout { TeamLayout }
 import ./wording
@@ -20,6 +22,19 @@ view SurveysScreen(page: Text? = none) at "/surveys" in TeamLayout {
     <div class="empty">
       <h2>"No surveys yet"</h2>
       <p>"A planner lists a line's stations, and then picks a morning train to study."</p>
+      if @allowed.has(:plan) {
+        <div class="row">
+          <a class="button" href="/new-line">"Add a line"</a>
+          <button
+            on.click={
+              id = await Server.sample.load()
+              router.push("/surveys/{id}")
+            }
+          >
+            "Load a sample survey"
+          </button>
+        </div>
+      }
     </div>
   }
   <div class="cards">
