@@ -3,6 +3,11 @@
 /* The blue of station signs. The build works out the page's other colors from it. */
 @palette { color: #1d4f9c; gray: cool }
 
+:root {
+  --crowded: light-dark(#e8590c, #ff8f4d);
+  --crowded-text: light-dark(#b8430a, #ffa570);
+}
+
 .cards { display: grid; gap: 1rem; grid-template-columns: repeat(auto-fill, minmax(min(19rem, 100%), 1fr)); align-items: start }
 .form-card { max-width: 32rem }
 
@@ -80,3 +85,14 @@ fieldset[name=code] { display: contents }
 .send-bar .primary { min-width: 7rem; min-height: 2.75rem }
 .receipt h2 { display: flex; align-items: center; gap: .5rem; color: var(--success) }
 .receipt .journey { font-size: 1.5rem; font-weight: 650; line-height: 1.2 }
+
+/* A survey's main finding is set like a station's sign. */
+.headline {
+  display: flex; flex-wrap: wrap; align-items: center; justify-content: space-between; gap: 1.25rem 3rem; padding: 1.5rem;
+  border-radius: var(--radius); border-bottom: 5px solid var(--crowded); background: #14315f; color: #fff; print-color-adjust: exact;
+}
+.headline :is(p, dt) { margin: 0; color: #c9d8f2 }
+.headline h2 { margin: .1rem 0 .25rem; font-size: clamp(1.5rem, 4vw, 2.1rem); line-height: 1.15; color: inherit }
+.headline dl { display: flex; gap: .5rem clamp(1.25rem, 4vw, 2.5rem); margin: 0 }
+.headline dt { font-size: .85rem; font-weight: 400 }
+.headline dd { margin: 0; font-size: 1.6rem; font-weight: 600; color: inherit; font-variant-numeric: tabular-nums }

@@ -9,13 +9,7 @@ pub type Origin = estimate.Origin
 pub type Stretch = estimate.Stretch
 pub type Need = needs.Need
 
-pub data Summary {
-  stretches: List<Stretch>,
-  riders: Int,
-  replies: Int,
-  unallocated: Int,
-  uncounted_stops: List<Int>,
-}
+pub data Summary { stretches: List<Stretch>, riders: Int, replies: Int, unallocated: Int }
 
 pub data Results { summary: Summary, origins: List<Origin>, needs: List<Need> }
 
@@ -30,12 +24,10 @@ export query of_survey(user: User, db: State, id: Int) -> Results {
 }
 
 fn summarize(origins: [Origin]) -> Summary {
-  stops = List.filled_by(origins.size, stop => Int(stop))
   Summary {
     stretches: estimate.stretches(origins),
     riders: origins.sum(origin => origin.counted else 0),
     replies: origins.sum(origin => origin.replies.sum()),
     unallocated: origins.sum(origin => origin.unallocated),
-    uncounted_stops: stops.filter(stop => origins[stop].counted is none),
   }
 }

@@ -1,6 +1,6 @@
 import tasks
-import test_tabs { open_tab }
-import server/scenarios { anonymous, wait }
+import test_tabs { BrowserTab, css, open_tab }
+import server/scenarios { anonymous, becomes_true, wait }
 import ./account { joined, signed_in }
 import ./counts { enter_count }
 import ./lines { add_line }
@@ -46,7 +46,8 @@ test "one survey's figures never reach another's, and deleting it leaves the oth
     send_reply(second, "0", 2, 4)
     enter_count(admin, second, 2, 5)
     expect results_of(second).summary.stretches.map(stretch => stretch.load) == [0, 0, 5, 5]
-    expect results_of(second).summary.uncounted_stops == [0, 1, 3]
+    expect results_of(second).origins.map(origin => origin.counted is none)
+      == [true, true, false, true]
 
     set_open_as_admin(second, false)
     admin.send(Server.surveys.delete(seen_by(admin, second)))
@@ -85,5 +86,85 @@ test "a reply counts once, even if the server crashes or its disk fails" with sc
     _ = simulate(() => anonymous().post_call(replying))
     anonymous().send(replying)
     expect results_of(id).summary.replies == 1
+  })
+}
+
+// ## Through the page
+
+// The width of each bar of this kind, as a percentage of the chart's.
+fn bar_widths(tab: BrowserTab, kind: Str) -> List<Text> {
+  List.filled_by(4, stop => {
+    style = tab.attribute(css(".chart > :nth-child({2 * stop + 2}) .{kind}"), "style") else ""
+    Text(style.replace("width:", "").replace(";", "").trim())
+  })
+}
+
+test "the results name the most crowded stretch, and chart each load" with scenarios, test_tabs {
+  play(() => {
+    tab = joined("vi").open_tab("/surveys/{worked_example()}")
+    expect tab.texts(css(".finding h2")) == ["Birch to Cedar"]
+    expect tab.is_visible("About 131 riders for 120 seats, so 11 standing.")
+    expect tab.texts(css(".headline dl > div"))
+      == ["Riders counted 213", "Replies 10", "Unallocated 60"]
+    expect tab.texts(css(".alert")).size == 1
+    expect tab.has_text(
+      css(".alert"),
+      "Nobody has replied from Cedar, which leaves 60 riders unallocated.",
+    )
+
+    expect tab.texts(css(".stop strong")) == ["Ash", "Birch", "Cedar", "Dale", "Elm"]
+    expect tab.texts(css(".stop small"))
+      == ["100 on", "45 on · 14 off", "60 on · 22 off", "8 on · 80 off", "37 off"]
+    expect tab.texts(css(".figure strong")) == ["100", "131", "109", "37"]
+    expect tab.texts(css(".figure small")) == ["+ up to 60", "+ up to 60"]
+    expect tab.texts(css(".stretch.peak strong")) == ["131"]
+
+    // The longest bar is the third, with 109 + 60 = 169 riders.
+    expect bar_widths(tab, "load") == ["59.2%", "77.5%", "64.5%", "21.9%"]
+    expect bar_widths(tab, "unallocated") == ["0%", "0%", "35.5%", "35.5%"]
+    expect bar_widths(tab, "seats")[0].contains(" 71%")
+  })
+}
+
+test "the chart follows one station's riders down the line" with scenarios, test_tabs {
+  play(() => {
+    tab = joined("vi").open_tab("/surveys/{worked_example()}")
+    tab.type("Follow riders", "Riders from Birch")
+    expect tab.texts(css(".figure strong")) == ["0", "45", "23", "0"]
+    expect tab.texts(css(".figure small")) == ["of 100", "of 131", "of 109", "of 37"]
+    expect bar_widths(tab, "followed") == ["0%", "26.6%", "13.6%", "0%"]
+    expect bar_widths(tab, "load") == ["59.2%", "50.9%", "50.9%", "21.9%"]
+  })
+}
+
+test "a new reply allocates its station's riders on a screen that's open"
+    with scenarios, test_tabs {
+  play(() => {
+    id = worked_example()
+    tab = joined("vi").open_tab("/surveys/{id}")
+    reply_by_form(open_tab("/ride/{id}", browser: "phone"), "Cedar", "Dale")
+    expect becomes_true(5s, () => tab.texts(css(".finding h2")) == ["Cedar to Dale"])
+    expect tab.texts(css(".figure")) == ["100", "131", "169", "37"]
+      and tab.count(css(".alert")) == 0
+  })
+}
+
+test "the results say what's missing or doubtful, and name stretches that tie"
+    with scenarios, test_tabs {
+  play(() => {
+    (id, admin) = (open_survey(), signed_in("admin"))
+    tab = admin.open_tab("/surveys/{id}")
+    expect tab.is_visible("Not known yet") and tab.count(css(".stretch.peak")) == 0
+
+    for stop in [0, 3] { enter_count(admin, id, stop, 1) }
+    for rider, (from, to) in [(0, 2), (3, 4), (3, 4), (1, 4)] {
+      send_reply(id, "{rider}", from, to)
+    }
+
+    tab.reload()
+    expect tab.texts(css(".finding h2")) == ["Ash to Cedar and Dale to Elm"]
+    expect tab.is_visible("About 1 rider for 120 seats.") and tab.is_visible("not counted · 0 off")
+    expect tab.has_text(css(".alert"), "There's no head count for Birch and Cedar,")
+    expect tab.has_text(css(".alert"), "There are more replies than riders at Dale.")
   })
 }

@@ -4,22 +4,26 @@ import widgets/tabs
 import widgets/toasts
 import ../../src/account
 import ../../src/counts
+import ../../src/results
 import ../../src/surveys { Survey }
 import ./counts_panel { CountsPanel }
 import ./layout { TeamLayout }
+import ./results_panel { ResultsPanel }
 import ./surveys_screen { StageBadge }
 import ./train_panel { TrainPanel }
 import ./wording
 
 table Tab | label: Str {
+  results | "Results"
   counts  | "Head counts"
   train   | "Train"
 }
 
-view SurveyScreen(id: Int, edit tab: Tab = :counts) at "/surveys/{id}" in TeamLayout {
+view SurveyScreen(id: Int, edit tab: Tab = :results) at "/surveys/{id}" in TeamLayout {
   live survey = await Server.surveys.one(id)
   live allowed = await Server.account.allowed()
   live stop_counts = await Server.counts.list(id)
+  live found = await Server.results.of_survey(id)
   live offered = Tab.all.filter(it => it is not :train or @allowed.has(:plan))
 
   <title>{wording.train_name(@survey)}</title>
@@ -43,6 +47,7 @@ view SurveyScreen(id: Int, edit tab: Tab = :counts) at "/surveys/{id}" in TeamLa
   </tabs.Tabs>
   <tabs.Panel id="survey">
     match @tab {
+      :results => <ResultsPanel survey={@survey} found={@found}/>
       :counts => <CountsPanel
         survey={@survey}
         stops={@stop_counts}

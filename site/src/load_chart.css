@@ -1,0 +1,32 @@
+select { width: auto; max-width: 100% }
+
+.chart { display: grid; grid-template-columns: fit-content(42%) 1fr; grid-auto-rows: minmax(1.5rem, auto) }
+
+/* The track runs down between the names and the bars, with a ring at each stop. */
+.stop { grid-column: 1; position: relative; display: grid; align-content: center; padding-inline-end: 1.25rem; text-align: end; line-height: 1.25; overflow-wrap: anywhere }
+.stop strong { font-weight: 600 }
+.stop::after {
+  content: ""; position: absolute; z-index: 1; box-sizing: border-box;
+  top: calc(50% - 7px); inset-inline-end: -9px; width: 14px; height: 14px;
+  border: 3px solid var(--foreground); border-radius: 50%; background: var(--card);
+}
+.stretch { grid-column: 2; display: grid; grid-template-columns: 1fr 4.75rem; gap: .5rem; border-inline-start: 4px solid var(--foreground) }
+small { color: var(--muted-foreground); font-size: .78rem }
+
+.bars { position: relative; display: flex; align-items: center }
+.bars > span { flex: none; height: 1.75rem; transition: width .3s }
+.figure { display: grid; align-content: center; text-align: end; line-height: 1.15; white-space: nowrap; font-variant-numeric: tabular-nums }
+.chart:not(.following) .peak .figure strong { color: var(--crowded-text) }
+
+.load, .followed, .swatch { background: var(--chart-1); print-color-adjust: exact }
+.peak .load, .swatch.peak { background: var(--crowded) }
+.following .stretch .load, .swatch.others { background: var(--accent) }
+.unallocated { background: repeating-linear-gradient(135deg, var(--input) 0 1.5px, transparent 1.5px 5px); print-color-adjust: exact }
+.bars > .seats { position: absolute; top: 0; height: 100%; border-inline-start: 2px dashed var(--foreground); opacity: .6 }
+
+.legend { display: flex; flex-wrap: wrap; gap: .25rem 1.25rem; margin: 0; padding: 0; list-style: none; font-size: .85rem; color: var(--muted-foreground) }
+.legend li { display: flex; align-items: center; gap: .4rem; margin: 0 }
+.swatch { width: .9rem; height: .9rem; border-radius: 2px }
+.swatch.seats { width: 0; border-radius: 0; background: none; border-inline-start: 2px dashed var(--foreground) }
+
+@media (prefers-reduced-motion: reduce) { .bars > span { transition: none } }

@@ -1,0 +1,115 @@
+// The load between stations, as bars that grow out of a strip map.
+import ../../src/results { Origin, Results, Stretch }
+import ../../src/surveys { Survey }
+
+pub view LoadChart(survey: Survey, found: Results) {
+  var followed = -1
+  live stretches = found.summary.stretches
+  live scale = full_scale(@stretches, survey.train.seats else 0)
+
+  <div class="card stack">
+    <div class="row">
+      <h2>"Load between stations"</h2>
+      <select class="end" aria-label="Follow riders" value={edit @followed}>
+        <option value="-1">"All riders"</option>
+        for stop, origin in found.origins key stop {
+          if origin.trips.sum() > 0 {
+            <option value="{stop}">"Riders from {survey.stops[stop]}"</option>
+          }
+        }
+      </select>
+    </div>
+    <div class="chart" class.following={@followed >= 0}>
+      // Each stop and each stretch takes two of the grid's rows, so a bar lies between its stops.
+      for stop, station in survey.stops key stop {
+        <div class="stop" style.grid-row="{2 * stop + 1} / span 2">
+          <strong>{station}</strong>
+          <small>{on_and_off(found, stop)}</small>
+        </div>
+        if @stretches.get(stop) is some(stretch) {
+          <div
+            class="stretch"
+            class.peak={stretch.is_most_crowded}
+            style.grid-row="{2 * stop + 2} / span 2"
+          >
+            <Bar
+              stretch={stretch}
+              followed={still_aboard(found.origins, @followed, stop)}
+              seats={survey.train.seats}
+              scale={@scale}
+            />
+          </div>
+        }
+      }
+    </div>
+    <ul class="legend">
+      if @followed >= 0 {
+        <li><span class="swatch followed"></span>"Boarded at {survey.stops[@followed]}"</li>
+        <li><span class="swatch others"></span>"Other riders"</li>
+      } else {
+        <li><span class="swatch"></span>"Estimated riders"</li>
+        <li><span class="swatch peak"></span>"Most crowded"</li>
+      }
+      if found.summary.unallocated > 0 {
+        <li><span class="swatch unallocated"></span>"Unallocated, may be aboard"</li>
+      }
+      if survey.train.seats is some(seats) {
+        <li><span class="swatch seats"></span>{seats.with_noun("seat", "seats")}</li>
+      }
+    </ul>
+  </div>
+}
+
+view Bar(stretch: Stretch, followed: Int?, seats: Int?, scale: Int) {
+  <div class="bars" aria-hidden="true">
+    if followed is some(riders) {
+      <span class="followed" style.width="{percent(riders, scale)}%"></span>
+    }
+    <span class="load" style.width="{percent(stretch.load - (followed else 0), scale)}%"></span>
+    <span class="unallocated" style.width="{percent(stretch.unallocated, scale)}%"></span>
+    if seats is some(count) {
+      <span class="seats" style.inset-inline-start="{percent(count, scale)}%"></span>
+    }
+  </div>
+  <div class="figure">
+    if followed is some(riders) {
+      <strong>{riders.with_commas()}</strong>
+      <small>"of {stretch.load.with_commas()}"</small>
+    } else {
+      <strong>{stretch.load.with_commas()}</strong>
+      if stretch.unallocated > 0 { <small>"+ up to {stretch.unallocated.with_commas()}"</small> }
+    }
+  </div>
+}
+
+// The number of riders that a bar of the full length stands for.
+pub fn full_scale(stretches: [Stretch], seats: Int) -> Int {
+  longest = stretches.map(stretch => stretch.load + stretch.unallocated).max() else 0
+  max(1, max(longest, seats))
+}
+
+// Rounded to a tenth, which is finer than the eye can tell.
+pub fn percent(riders: Int, scale: Int) -> F64 {
+  (1000.0 * F64(riders) / F64(scale)).round() / 10.0
+}
+
+// How many of those who boarded at `followed` leave `stop` on the train. It's none if nobody is
+// being followed.
+fn still_aboard(origins: [Origin], followed: Int, stop: Size) -> Int? {
+  origin = try origins.get(followed)
+  if stop < followed { 0 } else { origin.trips[stop + 1..].sum() }
+}
+
+// As in "45 on · 14 off".
+fn on_and_off(found: Results, stop: Size) -> Text {
+  var parts = List<Text>()
+  if found.origins.get(stop) is some(origin) {
+    parts.push(origin.counted.map(riders => "{riders.with_commas()} on") else "not counted")
+  }
+
+  if found.summary.stretches.get(stop - 1) is some(arriving) {
+    parts.push("{arriving.getting_off.with_commas()} off")
+  }
+
+  parts.join(" · ")
+}

@@ -1,0 +1,78 @@
+// A survey's findings: the most crowded stretch, how far to trust that, and the chart.
+import locale
+import ../../src/results { Results, Summary }
+import ../../src/surveys { Survey }
+import ./load_chart { LoadChart }
+import ./wording
+
+pub view ResultsPanel(survey: Survey, found: Results) {
+  <div class="stack results">
+    <Headline survey={survey} summary={found.summary}/>
+    <Caveats survey={survey} found={found}/>
+    <LoadChart survey={survey} found={found}/>
+  </div>
+}
+
+view Headline(survey: Survey, summary: Summary) {
+  <div class="headline">
+    <div class="finding">
+      <p>"Most crowded stretch"</p>
+      if summary.stretches.first_where(stretch => stretch.is_most_crowded) is some(peak) {
+        <h2>{wording.most_crowded(survey, summary)}</h2>
+        <p>{crowding(peak.load, survey.train.seats)}</p>
+      } else {
+        <h2>"Not known yet"</h2>
+        <p>"It shows once a station has both riders counted and a reply."</p>
+      }
+    </div>
+    <dl>
+      <div><dt>"Riders counted"</dt><dd>{summary.riders.with_commas()}</dd></div>
+      <div><dt>"Replies"</dt><dd>{summary.replies.with_commas()}</dd></div>
+      <div><dt>"Unallocated"</dt><dd>{summary.unallocated.with_commas()}</dd></div>
+    </dl>
+  </div>
+}
+
+fn crowding(load: Int, seats: Int?) -> Text {
+  aboard = "About {load.with_noun("rider", "riders")}"
+  count = seats else return "{aboard} aboard."
+  against = "{aboard} for {count.with_noun("seat", "seats")}"
+  if load > count { "{against}, so {(load - count).with_commas()} standing." } else { "{against}." }
+}
+
+// What the chart leaves out, and figures that can't both be right.
+view Caveats(survey: Survey, found: Results) {
+  live unallocated = stations_where(survey, found, origin => origin.unallocated > 0)
+  live uncounted = stations_where(survey, found, origin => origin.counted is none)
+  live doubtful = stations_where(
+    survey,
+    found,
+    origin => origin.counted is some(riders) and origin.replies.sum() > riders,
+  )
+
+  if @unallocated is some(stations) {
+    <p class="alert warning">
+      "Nobody has replied from {stations}, which leaves {found.summary.unallocated.with_noun("rider", "riders")} unallocated. They aren't in the loads, so the train may be fuller, or fullest somewhere else."
+    </p>
+  }
+  if @uncounted is some(stations) {
+    <p class="alert warning">
+      "There's no head count for {stations}, so whoever boarded there is missing from the loads."
+    </p>
+  }
+  if @doubtful is some(stations) {
+    <p class="alert warning">
+      "There are more replies than riders at {stations}. The head count may be too low, or someone may have replied twice."
+    </p>
+  }
+}
+
+// Lists them in a sentence, or returns none if there aren't any.
+fn stations_where(survey: Survey, found: Results, is_wanted: fn(results.Origin) -> Bool) -> Text? {
+  var names = List<Text>()
+  for stop, origin in found.origins {
+    if is_wanted(origin) { names.push(survey.stops[stop]) }
+  }
+
+  if names.is_empty() { none } else { locale.list(names) }
+}
