@@ -96,3 +96,6 @@ fieldset[name=code] { display: contents }
 .headline dl { display: flex; gap: .5rem clamp(1.25rem, 4vw, 2.5rem); margin: 0 }
 .headline dt { font-size: .85rem; font-weight: 400 }
 .headline dd { margin: 0; font-size: 1.6rem; font-weight: 600; color: inherit; font-variant-numeric: tabular-nums }
+
+.chart-and-needs { display: grid; grid-template-columns: minmax(0, 1fr); gap: 1rem; align-items: start }
+@media (min-width: 60rem) { .chart-and-needs { grid-template-columns: minmax(0, 1fr) 21rem } }

@@ -155,6 +155,7 @@ test "the results say what's missing or doubtful, and name stretches that tie"
     (id, admin) = (open_survey(), signed_in("admin"))
     tab = admin.open_tab("/surveys/{id}")
     expect tab.is_visible("Not known yet") and tab.count(css(".stretch.peak")) == 0
+    expect tab.is_visible("This shows once riders have been counted.")
 
     for stop in [0, 3] { enter_count(admin, id, stop, 1) }
     for rider, (from, to) in [(0, 2), (3, 4), (3, 4), (1, 4)] {
@@ -166,5 +167,26 @@ test "the results say what's missing or doubtful, and name stretches that tie"
     expect tab.is_visible("About 1 rider for 120 seats.") and tab.is_visible("not counted · 0 off")
     expect tab.has_text(css(".alert"), "There's no head count for Birch and Cedar,")
     expect tab.has_text(css(".alert"), "There are more replies than riders at Dale.")
+    expect tab.is_visible("Every station that's been counted has enough replies.")
+  })
+}
+
+test "the stations that need replies are ranked, each with a link for its riders"
+    with scenarios, test_tabs {
+  play(() => {
+    id = worked_example()
+    tab = joined("vi").open_tab("/surveys/{id}")
+    expect tab.texts(css(".needs li strong")) == ["Cedar", "Birch", "Ash"]
+    expect tab.texts(css(".needs li .badge")) == ["6 more", "3 more", "3 more"]
+    expect tab.texts(css(".needs li small"))
+      == ["No replies for 60 riders", "2 replies for 45 riders", "7 replies for 100 riders"]
+    expect (tab.attribute(css(".needs li:last-child .meter span"), "style") else "").contains(
+      " 70%"
+    )
+
+    tab.click("Copy the link for Cedar")
+    expect (tab.copied() else "").ends_with("/ride/{id}?from=2")
+    tab.click("Copy riders' link")
+    expect (tab.copied() else "").ends_with("/ride/{id}")
   })
 }

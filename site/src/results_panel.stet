@@ -1,15 +1,20 @@
-// A survey's findings: the most crowded stretch, how far to trust that, and the chart.
+// A survey's findings: the most crowded stretch, how far to trust that, the chart, and where to
+// ask for more replies.
 import locale
 import ../../src/results { Results, Summary }
 import ../../src/surveys { Survey }
 import ./load_chart { LoadChart }
+import ./needs_card { NeedsCard }
 import ./wording
 
 pub view ResultsPanel(survey: Survey, found: Results) {
   <div class="stack results">
     <Headline survey={survey} summary={found.summary}/>
     <Caveats survey={survey} found={found}/>
-    <LoadChart survey={survey} found={found}/>
+    <div class="chart-and-needs">
+      <LoadChart survey={survey} found={found}/>
+      <NeedsCard survey={survey} found={found}/>
+    </div>
   </div>
 }
 

@@ -1,5 +1,6 @@
 // One survey, as the team sees it.
 import calls
+import icons { Icon }
 import widgets/tabs
 import widgets/toasts
 import ../../src/account
@@ -9,6 +10,7 @@ import ../../src/surveys { Survey }
 import ./counts_panel { CountsPanel }
 import ./layout { TeamLayout }
 import ./results_panel { ResultsPanel }
+import ./sharing
 import ./surveys_screen { StageBadge }
 import ./train_panel { TrainPanel }
 import ./wording
@@ -34,7 +36,14 @@ view SurveyScreen(id: Int, edit tab: Tab = :results) at "/surveys/{id}" in TeamL
         <span>{wording.line_and_date(@survey)}</span><StageBadge stage={@survey.stage}/>
       </p>
     </hgroup>
-    if @allowed.has(:plan) { <StageButton survey={@survey}/> }
+    <div class="row">
+      if @survey.stage is not :closed {
+        <button on.click={await sharing.copy_link(id)}>
+          <Icon name={icons.link}/>"Copy riders' link"
+        </button>
+      }
+      if @allowed.has(:plan) { <StageButton survey={@survey}/> }
+    </div>
   </header>
   <tabs.Tabs
     id="survey"

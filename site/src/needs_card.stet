@@ -1,0 +1,60 @@
+// The stations where more replies would help most.
+import icons { Icon }
+import ../../src/results { Need, Results }
+import ../../src/surveys { Survey }
+import ./load_chart { percent }
+import ./sharing
+
+pub view NeedsCard(survey: Survey, found: Results) {
+  <div class="card stack needs">
+    <hgroup>
+      <h2>"Where replies are needed most"</h2>
+      <p>"The aim is one reply for every ten riders."</p>
+    </hgroup>
+    if found.summary.riders == 0 {
+      <p class="empty">"This shows once riders have been counted."</p>
+    } else if found.needs.is_empty() {
+      <p class="alert success">"Every station that's been counted has enough replies."</p>
+    } else {
+      <ol>
+        for need in found.needs { <NeedRow survey={survey} need={need}/> }
+      </ol>
+    }
+  </div>
+}
+
+view NeedRow(survey: Survey, need: Need) {
+  live station = survey.stops[need.stop]
+
+  <li>
+    <div class="row">
+      <strong>{@station}</strong>
+      <span class="badge end" class.warning={need.replies == 0}>"{need.more_wanted} more"</span>
+    </div>
+    <div class="meter" aria-hidden="true">
+      <span style.width="{percent(need.replies, need.replies + need.more_wanted)}%"></span>
+    </div>
+    <div class="row">
+      <small class="muted">{coverage(need)}</small>
+      if survey.stage is :open {
+        <button
+          class="link end"
+          aria-label="Copy the link for {@station}"
+          on.click={await sharing.copy_link(survey.id, need.stop)}
+        >
+          <Icon name={icons.link}/>"Copy link"
+        </button>
+      }
+    </div>
+  </li>
+}
+
+fn coverage(need: Need) -> Text {
+  replies = if need.replies == 0 {
+    Text("No replies")
+  } else {
+    need.replies.with_noun("reply", "replies")
+  }
+
+  "{replies} for {need.riders.with_noun("rider", "riders")}"
+}
