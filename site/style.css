@@ -99,3 +99,5 @@ fieldset[name=code] { display: contents }
 
 .chart-and-needs { display: grid; grid-template-columns: minmax(0, 1fr); gap: 1rem; align-items: start }
 @media (min-width: 60rem) { .chart-and-needs { grid-template-columns: minmax(0, 1fr) 21rem } }
+
+.heat { display: inline-block; min-width: 3rem; padding: .3rem .5rem; border-radius: 4px; background: color-mix(in srgb, var(--chart-1) var(--heat), transparent) }

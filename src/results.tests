@@ -168,6 +168,8 @@ test "the results say what's missing or doubtful, and name stretches that tie"
     expect tab.has_text(css(".alert"), "There's no head count for Birch and Cedar,")
     expect tab.has_text(css(".alert"), "There are more replies than riders at Dale.")
     expect tab.is_visible("Every station that's been counted has enough replies.")
+    tab.click("Trips")
+    expect trip_rows(tab)[1] == "Birch 0 0 0 0 not counted"
   })
 }
 
@@ -188,5 +190,44 @@ test "the stations that need replies are ranked, each with a link for its riders
     expect (tab.copied() else "").ends_with("/ride/{id}?from=2")
     tab.click("Copy riders' link")
     expect (tab.copied() else "").ends_with("/ride/{id}")
+  })
+}
+
+test "the table has each station's trips beside its head count, or else its replies"
+    with scenarios, test_tabs {
+  play(() => {
+    tab = joined("vi").open_tab("/surveys/{worked_example()}")
+    tab.click("Trips")
+    expect tab.texts(css("thead th"))
+      == ["From ↓ To →", "Birch", "Cedar", "Dale", "Elm", "Unallocated", "Head count"]
+    expect trip_rows(tab)
+      == ["Ash 14 0 57 29 0 100", "Birch 22 23 0 0 45", "Cedar 0 0 60 60", "Dale 8 0 8"]
+    tab.click("Replies")
+    expect trip_rows(tab) == ["Ash 1 0 4 2 7", "Birch 1 1 0 2", "Cedar 0 0 0", "Dale 1 1"]
+  })
+}
+
+fn trip_rows(tab: BrowserTab) -> List<Text> {
+  tab.texts(css("tbody tr")).filter(row => not row.is_empty())
+}
+
+test "the download has every trip, and the unallocated riders" with scenarios, test_tabs {
+  play(() => {
+    tab = joined("vi").open_tab("/surveys/{worked_example()}?tab=trips")
+    tab.click("Download CSV")
+    expect tab.downloads()[0].text().replace("\"", "").replace("\u{feff}", "").lines() == [
+      "Boarded at,Got off at,Replies,Estimated riders",
+      "Ash,Birch,1,14",
+      "Ash,Cedar,0,0",
+      "Ash,Dale,4,57",
+      "Ash,Elm,2,29",
+      "Birch,Cedar,1,22",
+      "Birch,Dale,1,23",
+      "Birch,Elm,0,0",
+      "Cedar,Dale,0,0",
+      "Cedar,Elm,0,0",
+      "Cedar,(unallocated),0,60",
+      "Dale,Elm,1,8",
+    ]
   })
 }

@@ -13,10 +13,12 @@ import ./results_panel { ResultsPanel }
 import ./sharing
 import ./surveys_screen { StageBadge }
 import ./train_panel { TrainPanel }
+import ./trips_panel { TripsPanel }
 import ./wording
 
 table Tab | label: Str {
   results | "Results"
+  trips   | "Trips"
   counts  | "Head counts"
   train   | "Train"
 }
@@ -57,6 +59,7 @@ view SurveyScreen(id: Int, edit tab: Tab = :results) at "/surveys/{id}" in TeamL
   <tabs.Panel id="survey">
     match @tab {
       :results => <ResultsPanel survey={@survey} found={@found}/>
+      :trips => <TripsPanel survey={@survey} origins={@found.origins}/>
       :counts => <CountsPanel
         survey={@survey}
         stops={@stop_counts}

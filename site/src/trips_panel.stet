@@ -1,0 +1,120 @@
+// Every estimated trip, in a table of where riders boarded by where they got off.
+import browser
+import csv
+import fields
+import icons { Icon }
+import extra/data_table
+import ../../src/results { Origin }
+import ../../src/surveys { Survey }
+
+// `cells` has an entry for each of the train's stops.
+data TripsRow { stop: Int, station: Text, cells: List<Int>, unallocated: Int, total: Int? }
+
+TripsRow is fields.Fields
+
+pub view TripsPanel(survey: Survey, origins: [Origin]) {
+  var shows_replies = false
+  live rows =
+    List.filled_by(origins.size, stop => row_for(survey, stop, origins[stop], @shows_replies))
+  live columns = columns_for(survey, @shows_replies)
+  live table = data_table.table(@rows, row => "{row.stop}", @columns, is_paged: false)
+  live largest = @rows.flat_map(row => row.cells).max() else 0
+
+  <div class="stack trips">
+    <div class="row">
+      <div class="segmented" role="group" aria-label="Figures to show">
+        <button aria-pressed={not @shows_replies} on.click={@shows_replies = false}>
+          "Estimated trips"
+        </button>
+        <button aria-pressed={@shows_replies} on.click={@shows_replies = true}>"Replies"</button>
+      </div>
+      <button
+        class="end"
+        on.click={Files.download(
+          File([as_csv(survey, origins)], "trips-{survey.train.date}-survey-{survey.id}.csv")
+        )}
+      >
+        <Icon name={icons.download}/>"Download CSV"
+      </button>
+    </div>
+    <p class="muted">
+      if @shows_replies {
+        "Each row has the replies from one station, by where those riders got off."
+      } else {
+        "Each row spreads one station's head count over where its riders got off, in proportion to its replies."
+      }
+    </p>
+    <data_table.Table table={@table} label="Trips" cards={false} class="pin-first">
+      view cell(row, field) {
+        if field.to_int() is some(to) {
+          if to > row.stop { <Heat riders={row.cells[to]} largest={@largest}/> }
+        } else if field == "total" {
+          <strong>{row.total.map(total => total.with_commas()) else "not counted"}</strong>
+        } else if field == "unallocated" {
+          <span
+            class.badge={row.unallocated > 0}
+            class={if row.unallocated > 0 { "warning" } else { "muted" }}
+          >
+            {row.unallocated.with_commas()}
+          </span>
+        } else {
+          {row.station}
+        }
+      }
+    </data_table.Table>
+  </div>
+}
+
+// The busier a trip, the deeper its color.
+view Heat(riders: Int, largest: Int) {
+  <span class="heat" class.muted={riders == 0} style.--heat="{45 * riders / max(largest, 1)}%">
+    {riders.with_commas()}
+  </span>
+}
+
+fn row_for(survey: Survey, stop: Int, origin: Origin, shows_replies: Bool) -> TripsRow {
+  TripsRow {
+    stop,
+    station: survey.stops[stop],
+    cells: (if shows_replies { origin.replies } else { origin.trips }).map(n => Int(n)),
+    unallocated: origin.unallocated,
+    total: if shows_replies { Int(origin.replies.sum()) } else { origin.counted.map(n => Int(n)) },
+  }
+}
+
+// A destination's column is named by its position. The rows stay in the line's order.
+fn columns_for(survey: Survey, shows_replies: Bool) -> List<data_table.Column> {
+  var columns: List<data_table.Column> = [
+    data_table.column("station", "From ↓  To →", sortable: false),
+  ]
+  for to in 1..survey.stops.size {
+    columns.push(data_table.column("{to}", survey.stops[to], numeric: true, has_data: false))
+  }
+
+  if not shows_replies {
+    columns.push(data_table.column("unallocated", "Unallocated", sortable: false))
+  }
+
+  total_label = if shows_replies { "All replies" } else { "Head count" }
+  columns.push(data_table.column("total", total_label, sortable: false))
+  columns
+}
+
+// A row for each pair of stops, and one for each stop's unallocated riders. A station that hasn't
+// been counted has blanks, so that nobody takes it for an empty one.
+fn as_csv(survey: Survey, origins: [Origin]) -> Text {
+  var sheet = csv.Writer.for_people(',', [:words, :words, :general, :general])
+  sheet.write_row(["Boarded at", "Got off at", "Replies", "Estimated riders"])
+  for from, origin in origins {
+    for to in from + 1..survey.stops.size {
+      riders = if origin.counted is none { Text("") } else { "{origin.trips[to]}" }
+      sheet.write_row([survey.stops[from], survey.stops[to], "{origin.replies[to]}", riders])
+    }
+
+    if origin.unallocated > 0 {
+      sheet.write_row([survey.stops[from], "(unallocated)", "0", "{origin.unallocated}"])
+    }
+  }
+
+  "\u{feff}{sheet.take_text()}"  // Excel needs this mark to read accents.
+}
