@@ -101,3 +101,7 @@ fieldset[name=code] { display: contents }
 @media (min-width: 60rem) { .chart-and-needs { grid-template-columns: minmax(0, 1fr) 21rem } }
 
 .heat { display: inline-block; min-width: 3rem; padding: .3rem .5rem; border-radius: 4px; background: color-mix(in srgb, var(--chart-1) var(--heat), transparent) }
+
+.profile { display: flex; align-items: end; gap: 2px; height: 4.5rem; border-bottom: 3px solid var(--foreground) }
+.profile span { flex: 1; background: var(--chart-1) }
+.profile .peak { background: var(--crowded) }

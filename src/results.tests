@@ -231,3 +231,13 @@ test "the download has every trip, and the unallocated riders" with scenarios, t
     ]
   })
 }
+
+test "the list of surveys sums each one up" with scenarios, test_tabs {
+  play(() => {
+    _ = worked_example()
+    tab = joined("vi").open_tab("/surveys")
+    expect tab.is_visible("131 at the fullest, Birch to Cedar")
+    expect tab.is_visible("213 riders · 10 replies · 60 unallocated")
+    expect (tab.attribute(css(".profile .peak:nth-child(2)"), "style") else "").contains(" 77.5%")
+  })
+}

@@ -2,6 +2,8 @@
 import calls { Edit, Seen }
 import server/backend { Tx, User }
 import ./access
+import ./results
+import ./results { Summary }
 import ./state { State }
 
 pub type Train = state.Train
@@ -9,8 +11,10 @@ pub type Stage = state.Stage
 
 pub data Survey { key id: Int, line_name: Text, stops: List<Text>, train: Train, stage: Stage }
 
+pub data ListedSurvey { survey: Survey, summary: Summary }
+
 // `next` is the cursor of the following page, if there is one.
-pub data SurveyPage { surveys: List<Survey>, next: Text? }
+pub data SurveyPage { surveys: List<ListedSurvey>, next: Text? }
 
 pub fn shown(id: Int, saved: state.Survey) -> Survey {
   Survey {
@@ -24,7 +28,12 @@ pub fn shown(id: Int, saved: state.Survey) -> Survey {
 
 export query list(user: User, db: State, cursor: Text?) -> SurveyPage {
   page = access.surveys(db, user, cursor else "")
-  SurveyPage { surveys: page.items.map(((id, saved)) => shown(id, saved)), next: page.next }
+  surveys = page.items.map(((id, saved)) => ListedSurvey {
+    survey: shown(id, saved),
+    summary: results.of_survey(user, db, id).summary,
+  })
+
+  SurveyPage { surveys, next: page.next }
 }
 
 export query one(user: User, db: State, id: Int) -> Survey {

@@ -136,8 +136,8 @@ test "the list has the latest trains first, a page at a time" with scenarios {
 
     first = admin.send(Server.surveys.list(none))
     second = admin.send(Server.surveys.list(first.next))
-    expect first.surveys.map(survey => survey.train.date.day) == List.filled_by(12, i => 13 - i)
-    expect second.surveys.map(survey => survey.train.date.day) == [1] and second.next is none
+    expect first.surveys.map(it => it.survey.train.date.day) == List.filled_by(12, i => 13 - i)
+    expect second.surveys.map(it => it.survey.train.date.day) == [1] and second.next is none
   })
 }
 

@@ -2,9 +2,11 @@
 import icons { Icon }
 import router
 import ../../src/account
+import ../../src/results { Summary }
 import ../../src/sample
 import ../../src/surveys { Stage, Survey }
 import ./layout { TeamLayout }
+import ./load_chart { full_scale, percent }
 import ./wording
 
 view SurveysScreen(page: Text? = none) at "/surveys" in TeamLayout {
@@ -38,7 +40,9 @@ view SurveysScreen(page: Text? = none) at "/surveys" in TeamLayout {
     </div>
   }
   <div class="cards">
-    for survey in @listed.surveys { <SurveyCard survey={survey}/> }
+    for item in @listed.surveys key item.survey.id {
+      <SurveyCard survey={item.survey} summary={item.summary}/>
+    }
   </div>
   <nav class="row" aria-label="Pages">
     if page is not none { <a href="/surveys">"Latest trains"</a> }
@@ -48,14 +52,49 @@ view SurveysScreen(page: Text? = none) at "/surveys" in TeamLayout {
   </nav>
 }
 
-view SurveyCard(survey: Survey) {
+view SurveyCard(survey: Survey, summary: Summary) {
   <article class="card stack linked">
     <hgroup>
       <h2><a href="/surveys/{survey.id}">{wording.train_name(survey)}</a></h2>
       <p>{wording.line_and_date(survey)}</p>
     </hgroup>
-    <div class="row"><StageBadge stage={survey.stage}/></div>
+    <Profile summary={summary}/>
+    <p class="peak-line">
+      if summary.stretches.first_where(stretch => stretch.is_most_crowded) is some(peak) {
+        <strong>{peak.load.with_commas()}</strong>
+        " at the fullest, {wording.most_crowded(survey, summary)}"
+      } else {
+        <span class="muted">"No estimate yet"</span>
+      }
+    </p>
+    <div class="row">
+      <StageBadge stage={survey.stage}/>
+      <small class="muted">{totals(summary)}</small>
+    </div>
   </article>
+}
+
+// The load along the line, in miniature.
+view Profile(summary: Summary) {
+  live scale = full_scale(summary.stretches, 0)
+
+  <div class="profile" aria-hidden="true">
+    for stop, stretch in summary.stretches key stop {
+      <span
+        class.peak={stretch.is_most_crowded}
+        style.height="{percent(stretch.load, @scale)}%"
+      ></span>
+    }
+  </div>
+}
+
+fn totals(summary: Summary) -> Text {
+  both = "{summary.riders.with_noun("rider", "riders")} · {summary.replies.with_noun("reply", "replies")}"
+  if summary.unallocated == 0 {
+    both
+  } else {
+    "{both} · {summary.unallocated.with_commas()} unallocated"
+  }
 }
 
 pub view StageBadge(stage: Stage) {
