@@ -10,16 +10,20 @@
 
 .cards { display: grid; gap: 1rem; grid-template-columns: repeat(auto-fill, minmax(min(19rem, 100%), 1fr)); align-items: start }
 .form-card { max-width: 32rem }
+:is(.stack, .departure) > :is(hgroup, p) { margin: 0 }
+.empty > .row { margin-top: 1rem }
+.results > .alert { max-width: none }
 
 /* A strip map. Each stop has a ring, and the track runs behind it from the first ring to the last. */
 .route { list-style: none; margin: 0; padding: 0 }
-.route > li { position: relative; margin: 0; padding-block: .25rem; padding-inline-start: 1.75rem; overflow-wrap: anywhere }
+.route > li { --ring-at: 50%; position: relative; margin: 0; padding-block: .25rem; padding-inline-start: 1.75rem; overflow-wrap: anywhere }
 .route > li::before, .route > li::after { content: ""; position: absolute; box-sizing: border-box }
 .route > li::before { inset-block: 0; inset-inline-start: 6px; width: 4px; background: var(--chart-1) }
-.route > li:first-child::before { top: 50% }
-.route > li:last-child::before { bottom: 50% }
+.route > li:first-child::before { top: var(--ring-at) }
+.route > li:last-child::before { height: var(--ring-at) }
+.route > li:only-child::before { content: none }
 .route > li::after {
-  top: calc(50% - 7px); inset-inline-start: 1px; width: 14px; height: 14px;
+  top: calc(var(--ring-at) - 7px); inset-inline-start: 1px; width: 14px; height: 14px;
   border: 3px solid var(--chart-1); border-radius: 50%; background: var(--card);
 }
 
@@ -31,6 +35,7 @@
 .sign-in-again::backdrop { background: var(--background) }
 fieldset[name=code] { display: contents }
 
+form:has(> .form-with-map) { max-width: none }
 .form-with-map { display: grid; gap: 2rem; align-items: start; max-width: 56rem }
 .station-list { min-height: 14rem; max-height: none }
 @media (min-width: 48rem) { .form-with-map { grid-template-columns: 3fr 2fr } }
@@ -44,14 +49,18 @@ fieldset[name=code] { display: contents }
 .card.linked h2 a { color: inherit; text-decoration: none }
 .card.linked h2 a::after { content: ""; position: absolute; inset: 0 }
 
+/* Head counts. A form's messages go under its row, at the full width. */
 .counts { max-width: 38rem }
-.counts .route > li { display: flex; align-items: center; gap: 1rem; min-height: 4rem }
-.count-station { display: grid; flex: 1; min-width: 0 }
-.count-form { display: grid; grid-template-columns: 5.5rem auto; gap: .5rem; align-items: start; justify-content: end; max-width: 60% }
-.count-form input { width: 5.5rem; min-width: 0; text-align: end; font-variant-numeric: tabular-nums }
-.count-form > :not(:first-child, button) { grid-column: 1 / -1 }
+.counts .route > li { --ring-at: 2rem; display: grid; grid-template-columns: 1fr 5.5rem auto; align-items: center; gap: 0 .5rem }
+.counts .number { grid-column: 2 / -1; text-align: end }
+.count-station { display: grid; align-content: center; min-height: 3.5rem }
+.count-form { display: contents }
+.count-form > input { grid-area: 1 / 2; width: 100%; min-width: 0; text-align: end; font-variant-numeric: tabular-nums }
+.count-form > button { grid-area: 1 / 3; align-self: center }
+.count-form > :not(input, button) { grid-column: 1 / -1; margin-bottom: .5rem }
 
 /* The riders' pages */
+main.public { width: 100%; max-width: 36rem; margin-inline: auto; padding-inline: 1rem }
 .hero { padding-block: 1.5rem .5rem }
 .hero h1 { font-size: clamp(1.9rem, 7vw, 2.75rem); line-height: 1.1; letter-spacing: -.02em }
 .hero p { margin-top: .75rem; font-size: 1.1rem }
@@ -70,7 +79,7 @@ fieldset[name=code] { display: contents }
 
 /* A radio button that looks like a button. The input itself covers it, unseen. */
 .pill {
-  position: relative; display: grid; grid-template-columns: 1fr; place-items: center; min-height: 2.6rem; margin: 0; padding: 0;
+  position: relative; display: flex; align-items: center; justify-content: center; min-height: 2.6rem; margin: 0; padding: 0;
   border: 1px solid var(--input); border-radius: 2rem; font-size: .9rem; font-weight: 500;
 }
 .pill.last { grid-column: 3 }
@@ -100,6 +109,8 @@ fieldset[name=code] { display: contents }
 .chart-and-needs { display: grid; grid-template-columns: minmax(0, 1fr); gap: 1rem; align-items: start }
 @media (min-width: 60rem) { .chart-and-needs { grid-template-columns: minmax(0, 1fr) 21rem } }
 
+.trips th { white-space: normal; vertical-align: bottom; padding-block: .4rem }
+.trips th * { white-space: inherit }
 .heat { display: inline-block; min-width: 3rem; padding: .3rem .5rem; border-radius: 4px; background: color-mix(in srgb, var(--chart-1) var(--heat), transparent) }
 
 .profile { display: flex; align-items: end; gap: 2px; height: 4.5rem; border-bottom: 3px solid var(--foreground) }

@@ -114,10 +114,10 @@ test "the results name the most crowded stretch, and chart each load" with scena
 
     expect tab.texts(css(".stop strong")) == ["Ash", "Birch", "Cedar", "Dale", "Elm"]
     expect tab.texts(css(".stop small"))
-      == ["100 on", "45 on · 14 off", "60 on · 22 off", "8 on · 80 off", "37 off"]
+      == ["100 on", "45 on · 14 off", "60 unallocated · 22 off", "8 on · 80 off", "37 off"]
     expect tab.texts(css(".figure strong")) == ["100", "131", "109", "37"]
     expect tab.texts(css(".figure small")) == ["+ up to 60", "+ up to 60"]
-    expect tab.texts(css(".stretch.peak strong")) == ["131"]
+    expect tab.texts(css(".stretch.peak")) == ["Aboard from Birch to Cedar: 131"]
 
     // The longest bar is the third, with 109 + 60 = 169 riders.
     expect bar_widths(tab, "load") == ["59.2%", "77.5%", "64.5%", "21.9%"]
@@ -169,7 +169,7 @@ test "the results say what's missing or doubtful, and name stretches that tie"
     expect tab.has_text(css(".alert"), "There are more replies than riders at Dale.")
     expect tab.is_visible("Every station that's been counted has enough replies.")
     tab.click("Trips")
-    expect trip_rows(tab)[1] == "Birch 0 0 0 0 not counted"
+    expect trip_rows(tab)[1] == "Birch not counted 0 0 0 0"
   })
 }
 
@@ -199,17 +199,15 @@ test "the table has each station's trips beside its head count, or else its repl
     tab = joined("vi").open_tab("/surveys/{worked_example()}")
     tab.click("Trips")
     expect tab.texts(css("thead th"))
-      == ["From ↓ To →", "Birch", "Cedar", "Dale", "Elm", "Unallocated", "Head count"]
+      == ["From ↓ To →", "Head count", "Unallocated", "Birch", "Cedar", "Dale", "Elm"]
     expect trip_rows(tab)
-      == ["Ash 14 0 57 29 0 100", "Birch 22 23 0 0 45", "Cedar 0 0 60 60", "Dale 8 0 8"]
+      == ["Ash 100 0 14 0 57 29", "Birch 45 0 22 23 0", "Cedar 60 60 0 0", "Dale 8 0 8"]
     tab.click("Replies")
-    expect trip_rows(tab) == ["Ash 1 0 4 2 7", "Birch 1 1 0 2", "Cedar 0 0 0", "Dale 1 1"]
+    expect trip_rows(tab) == ["Ash 7 1 0 4 2", "Birch 2 1 1 0", "Cedar 0 0 0", "Dale 1 1"]
   })
 }
 
-fn trip_rows(tab: BrowserTab) -> List<Text> {
-  tab.texts(css("tbody tr")).filter(row => not row.is_empty())
-}
+fn trip_rows(tab: BrowserTab) -> List<Text> { tab.texts(css("tbody tr")) }
 
 test "the download has every trip, and the unallocated riders" with scenarios, test_tabs {
   play(() => {

@@ -149,7 +149,9 @@ test "a planner picks a morning train that runs back up the line and skips a sta
     (pat, _) = invited("pat", :planner)
     _ = (add_line(pat, "Another Line"), add_line(pat))
     tab = pat.open_tab("/lines")
-    tab.click("Survey a train on Wood Line")
+    tab.click("Survey a train on Another Line")
+    tab.click("Birch")
+    tab.type("Line", "Wood Line")
     tab.type("Direction", "Toward Ash")
     tab.click("Cedar")
     tab.type("Date", "2027-03-02")

@@ -1,7 +1,7 @@
 // The page. Each screen is a view with an address, in one of the files that's imported here.
 import calls { CallError }
 import site
-import ./layout { PublicLayout }
+import ./layout { PublicFrame, PublicLayout }
 import ./account_screen
 import ./line_screens
 import ./new_survey_screen
@@ -19,7 +19,8 @@ const config = site.Config {}
 view ErrorPage(error: CallError) at else in PublicLayout {
   // If a session has just ended, the layout is already offering a sign-in.
   if error.kind is :signed_out and not Server.session_ended {
-    <SignInForm/>
+    // The team's layout has been refused too, so this brings a frame of its own.
+    <PublicFrame><SignInForm/></PublicFrame>
   } else {
     <h1>{error.message}</h1>
     <p><a href="/">"See the trains that are being surveyed"</a></p>

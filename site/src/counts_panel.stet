@@ -67,14 +67,12 @@ view CountEditor(survey_id: Int, stop: StopCount) {
       toasts.show("The count for {stop.station} has been saved.", kind: :success)
     }
   >
-    <div>
-      <input
-        inputmode="numeric"
-        autocomplete="off"
-        aria-label="Boarded at {stop.station}"
-        value={edit @draft.riders}
-      />
-    </div>
+    <input
+      inputmode="numeric"
+      autocomplete="off"
+      aria-label="Boarded at {stop.station}"
+      value={edit @draft.riders}
+    />
     <button class.primary={@draft.value() != stop.count} aria-label="Save {stop.station}">
       "Save"
     </button>

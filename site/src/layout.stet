@@ -21,13 +21,15 @@ view Layout(children: view()) {
 }
 
 // Goes around the screens that need no account.
-pub view PublicLayout(children: view()) in Layout {
+pub view PublicLayout(children: view()) in Layout { <PublicFrame>children()</PublicFrame> }
+
+pub view PublicFrame(children: view()) {
   <div class="shell">
     <header>
       <a class="brand" href="/"><Icon name={icons.train_front}/>"Where Riders Get Off"</a>
       <div class="row end"><a href="/surveys">"For the team"</a></div>
     </header>
-    <main class="flow narrow">children()</main>
+    <main class="flow public">children()</main>
   </div>
 }
 
@@ -41,19 +43,19 @@ pub view TeamLayout(children: view()) in Layout {
 
   <div class="shell">
     <header>
-      <a class="brand" href="/surveys">
+      <a class="brand" href="/surveys" aria-label="Where Riders Get Off">
         <Icon name={icons.train_front}/>
         <span class="wide-only">"Where Riders Get Off"</span>
       </a>
       <nav>
-        <a href="/surveys" aria-current={if is_in("surveys") { "page" }}>
+        <a href="/surveys" aria-current={if section() is "surveys" | "new-survey" { "page" }}>
           <Icon name={icons.chart_column}/>"Surveys"
         </a>
-        <a href="/lines" aria-current={if is_in("lines") { "page" }}>
+        <a href="/lines" aria-current={if section() is "lines" | "new-line" { "page" }}>
           <Icon name={icons.route}/>"Lines"
         </a>
         if @allowed.has(:invite) {
-          <a href="/people" aria-current={if is_in("people") { "page" }}>
+          <a href="/people" aria-current={if section() is "people" { "page" }}>
             <Icon name={icons.users}/>"People"
           </a>
         }
@@ -67,7 +69,7 @@ pub view TeamLayout(children: view()) in Layout {
   </div>
 }
 
-fn is_in(section: Str) -> Bool { router.segments().first() == section }
+fn section() -> Text { router.segments().first() else "" }
 
 // An input and its label. If what's typed is refused, Stet puts the reason after the label, inside
 // the div.

@@ -10,7 +10,7 @@ select { width: auto; max-width: 100% }
   top: calc(50% - 7px); inset-inline-end: -9px; width: 14px; height: 14px;
   border: 3px solid var(--foreground); border-radius: 50%; background: var(--card);
 }
-.stretch { grid-column: 2; display: grid; grid-template-columns: 1fr 4.75rem; gap: .5rem; border-inline-start: 4px solid var(--foreground) }
+.stretch { grid-column: 2; position: relative; display: grid; grid-template-columns: 1fr 4.75rem; gap: .5rem; border-inline-start: 4px solid var(--foreground) }
 small { color: var(--muted-foreground); font-size: .78rem }
 
 .bars { position: relative; display: flex; align-items: center }

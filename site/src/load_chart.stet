@@ -32,6 +32,7 @@ pub view LoadChart(survey: Survey, found: Results) {
             class.peak={stretch.is_most_crowded}
             style.grid-row="{2 * stop + 2} / span 2"
           >
+            <span class="sr-only">"Aboard from {station} to {survey.stops[stop + 1]}:"</span>
             <Bar
               stretch={stretch}
               followed={still_aboard(found.origins, @followed, stop)}
@@ -104,7 +105,11 @@ fn still_aboard(origins: [Origin], followed: Int, stop: Size) -> Int? {
 fn on_and_off(found: Results, stop: Size) -> Text {
   var parts = List<Text>()
   if found.origins.get(stop) is some(origin) {
-    parts.push(origin.counted.map(riders => "{riders.with_commas()} on") else "not counted")
+    parts.push(match origin.counted {
+      none => "not counted"
+      some(riders) if origin.unallocated > 0 => "{riders.with_commas()} unallocated"
+      some(riders) => "{riders.with_commas()} on"
+    })
   }
 
   if found.summary.stretches.get(stop - 1) is some(arriving) {

@@ -1,5 +1,4 @@
 // The stations where more replies would help most.
-import icons { Icon }
 import ../../src/results { Need, Results }
 import ../../src/surveys { Survey }
 import ./load_chart { percent }
@@ -42,7 +41,7 @@ view NeedRow(survey: Survey, need: Need) {
           aria-label="Copy the link for {@station}"
           on.click={await sharing.copy_link(survey.id, need.stop)}
         >
-          <Icon name={icons.link}/>"Copy link"
+          "Copy link"
         </button>
       }
     </div>

@@ -12,13 +12,14 @@ view NewSurveyScreen(edit line: Text = "") at "/new-survey" in TeamLayout {
   <title>"New survey"</title>
   <h1>"Pick a train to study"</h1>
   if @chosen is some(chosen) {
-    <label class="form-card">
-      "Line"
-      <select value={chosen.id} on.change={@line = value}>
-        for choice in @all_lines { <option value={choice.id}>{choice.name}</option> }
-      </select>
-    </label>
-    <NewSurveyForm line={chosen} key={chosen.id}/>
+    <NewSurveyForm line={chosen}>
+      <label>
+        "Line"
+        <select value={chosen.id} on.change={@line = value}>
+          for choice in @all_lines { <option value={choice.id}>{choice.name}</option> }
+        </select>
+      </label>
+    </NewSurveyForm>
   } else {
     <div class="empty">
       <h2>"There's no line to survey yet"</h2>
@@ -27,7 +28,8 @@ view NewSurveyScreen(edit line: Text = "") at "/new-survey" in TeamLayout {
   }
 }
 
-view NewSurveyForm(line: Line) {
+// `children` is the field that picks the line.
+view NewSurveyForm(line: Line, children: view()) {
   var draft = Draft<Train>.blank()
   var is_reversed = false
   live stations = if @is_reversed { line.stations.reversed() } else { copy line.stations }
@@ -35,13 +37,14 @@ view NewSurveyForm(line: Line) {
   <form
     class="form-with-map"
     edits={edit @draft}
-    key={line.id}
+    key={1}
     on.submit={
       id = await Server.surveys.add(line.id, form)
       router.push("/surveys/{id}")
     }
   >
     <div class="stack">
+      children()
       <label>
         "Direction"
         <select value={@is_reversed} on.change={@is_reversed = value}>
@@ -54,7 +57,7 @@ view NewSurveyForm(line: Line) {
         <input type="checkbox" name="is_open" checked/> "Open it for replies and head counts now"
       </label>
     </div>
-    <fieldset class="card" name="stops">
+    <fieldset name="stops" key={line.id}>
       <legend>"Calls at"</legend>
       for station in @stations key station {
         <label><input type="checkbox" name="stops" value={station} checked/> {station}</label>

@@ -8,7 +8,10 @@ pub view SignInForm() {
   var is_joining = false
 
   <div class="card stack sign-in">
-    <h1>"Team sign-in"</h1>
+    <hgroup>
+      <h1>"Team sign-in"</h1>
+      <p>"For planners and staff. Riders don't need an account."</p>
+    </hgroup>
     if @is_joining {
       <JoinForm/>
     } else {

@@ -3,7 +3,8 @@ import browser
 import csv
 import fields
 import icons { Icon }
-import extra/data_table
+import extra/data_table { Query }
+import ../../share/stations { max_stations }
 import ../../src/results { Origin }
 import ../../src/surveys { Survey }
 
@@ -17,7 +18,8 @@ pub view TripsPanel(survey: Survey, origins: [Origin]) {
   live rows =
     List.filled_by(origins.size, stop => row_for(survey, stop, origins[stop], @shows_replies))
   live columns = columns_for(survey, @shows_replies)
-  live table = data_table.table(@rows, row => "{row.stop}", @columns, is_paged: false)
+  live table =
+    data_table.table(@rows, row => "{row.stop}", @columns, Query { page_size: max_stations })
   live largest = @rows.flat_map(row => row.cells).max() else 0
 
   <div class="stack trips">
@@ -85,18 +87,22 @@ fn row_for(survey: Survey, stop: Int, origin: Origin, shows_replies: Bool) -> Tr
 // A destination's column is named by its position. The rows stay in the line's order.
 fn columns_for(survey: Survey, shows_replies: Bool) -> List<data_table.Column> {
   var columns: List<data_table.Column> = [
-    data_table.column("station", "From ↓  To →", sortable: false),
+    data_table.column("station", "From ↓ To →", sortable: false),
+    data_table.column(
+      "total",
+      if shows_replies { "All replies" } else { "Head count" },
+      sortable: false,
+    ),
   ]
-  for to in 1..survey.stops.size {
-    columns.push(data_table.column("{to}", survey.stops[to], numeric: true, has_data: false))
-  }
 
   if not shows_replies {
     columns.push(data_table.column("unallocated", "Unallocated", sortable: false))
   }
 
-  total_label = if shows_replies { "All replies" } else { "Head count" }
-  columns.push(data_table.column("total", total_label, sortable: false))
+  for to in 1..survey.stops.size {
+    columns.push(data_table.column("{to}", survey.stops[to], numeric: true, has_data: false))
+  }
+
   columns
 }
 
