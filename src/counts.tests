@@ -119,3 +119,14 @@ test "a count survives a lost reply and a restart" with scenarios, test_tabs {
     expect saved_counts(id) == [none, 64, none, none]
   })
 }
+
+test "a count that's been typed is still there after a look at the results"
+    with scenarios, test_tabs {
+  play(() => {
+    tab = signed_in("admin").open_tab("/surveys/{open_survey()}?tab=counts")
+    tab.type("Boarded at Birch", "64")
+    tab.click("Results")
+    tab.click("Head counts")
+    expect tab.value("Boarded at Birch") == "64"
+  })
+}

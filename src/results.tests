@@ -106,9 +106,9 @@ test "the results name the most crowded stretch, and chart each load" with scena
     expect tab.is_visible("About 131 riders for 120 seats, so 11 standing.")
     expect tab.texts(css(".headline dl > div"))
       == ["Riders counted 213", "Replies 10", "Unallocated 60"]
-    expect tab.texts(css(".alert")).size == 1
+    expect tab.texts(css(".results > .alert")).size == 1
     expect tab.has_text(
-      css(".alert"),
+      css(".results > .alert"),
       "Nobody has replied from Cedar, which leaves 60 riders unallocated.",
     )
 
@@ -145,7 +145,7 @@ test "a new reply allocates its station's riders on a screen that's open"
     reply_by_form(open_tab("/ride/{id}", browser: "phone"), "Cedar", "Dale")
     expect becomes_true(5s, () => tab.texts(css(".finding h2")) == ["Cedar to Dale"])
     expect tab.texts(css(".figure")) == ["100", "131", "169", "37"]
-      and tab.count(css(".alert")) == 0
+      and tab.count(css(".results > .alert")) == 0
   })
 }
 
@@ -165,8 +165,8 @@ test "the results say what's missing or doubtful, and name stretches that tie"
     tab.reload()
     expect tab.texts(css(".finding h2")) == ["Ash to Cedar and Dale to Elm"]
     expect tab.is_visible("About 1 rider for 120 seats.") and tab.is_visible("not counted · 0 off")
-    expect tab.has_text(css(".alert"), "There's no head count for Birch and Cedar,")
-    expect tab.has_text(css(".alert"), "There are more replies than riders at Dale.")
+    expect tab.has_text(css(".results > .alert"), "There's no head count for Birch and Cedar,")
+    expect tab.has_text(css(".results > .alert"), "There are more replies than riders at Dale.")
     expect tab.is_visible("Every station that's been counted has enough replies.")
     tab.click("Trips")
     expect trip_rows(tab)[1] == "Birch not counted 0 0 0 0"

@@ -60,13 +60,14 @@ view SurveyScreen(id: Int, edit tab: Tab = :results) at "/surveys/{id}" in TeamL
     match @tab {
       :results => <ResultsPanel survey={@survey} found={@found}/>
       :trips => <TripsPanel survey={@survey} origins={@found.origins}/>
-      :counts => <CountsPanel
-        survey={@survey}
-        stops={@stop_counts}
-        may_count={@allowed.has(:count)}
-      />
+      :counts => {}
       :train => if @allowed.has(:plan) { <TrainPanel survey={@survey}/> }
     }
+
+    // This is only hidden, so that a count that hasn't been saved outlasts a look at another tab.
+    <div hidden={@tab is not :counts}>
+      <CountsPanel survey={@survey} stops={@stop_counts} may_count={@allowed.has(:count)}/>
+    </div>
   </tabs.Panel>
 }
 
