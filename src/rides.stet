@@ -57,8 +57,13 @@ NewReply is backend.Change {
 }
 
 pub fn save_reply(edit db: State, survey_id: Int, ticket: Ticket, journey: Journey) {
-  // Nobody else's reply is touched.
-  claim db.replies.differs_only_at(old db.replies, (survey_id, access.rider_id(survey_id, ticket)))
+  // The journey is saved as it was sent, and nobody else's is touched.
+  spec rider = access.rider_id(survey_id, ticket)
+  claim db.replies.differs_only_at(old db.replies, (survey_id, rider))
+  claim if succeeds {
+    db.replies.row((survey_id, rider)) is some(stored)
+      and identical(stored, Private(rider, state.Reply { from: journey.from, to: journey.to }))
+  }
 
   if journey.to >= survey_taking_replies(db, survey_id).stops.size {
     fail calls.invalid("This train doesn't go that far.")

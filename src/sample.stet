@@ -3,6 +3,7 @@ import calls { Edit }
 import codec
 import time
 import server/backend { Tx, User }
+import server/private_rows
 import ./access
 import ./counts { CountForm, Riders }
 import ./lines { LineForm }
@@ -43,17 +44,41 @@ export mutation load(user: User, edit db: State, edit tx: Tx) -> Int {
     if stop.boarded is none { continue }
     count = Edit.of(CountForm { riders: none }, CountForm { riders: stop.boarded })
     _ = counts.save(user, edit db, edit tx, id, from, count)
-    add_replies(edit db, id, from, stop.replies)
   }
 
+  add_replies(edit db, id)
   id
 }
 
-fn add_replies(edit db: State, survey_id: Int, from: Size, replies: [Int]) {
-  for stops_passed, count in replies {
-    journey = Journey { from, to: from + stops_passed + 1 }
-    for _ in 0..count {
-      rides.save_reply(edit db, survey_id, codec.hex(Random.bytes(16)), journey)
+fn add_replies(edit db: State, survey_id: Int) {
+  claim adds_only_fitting_replies(old db, db, survey_id)
+
+  for journey in journeys() {
+    invariant adds_only_fitting_replies(old db, db, survey_id)
+
+    rides.save_reply(edit db, survey_id, codec.hex(Random.bytes(16)), journey)
+  }
+}
+
+// The proof of `State.invariants` can't follow the loop above without this.
+spec fn adds_only_fitting_replies(before: State, after: State, survey_id: Int) -> Bool {
+  every key: (Int, Text) {
+    identical(after.replies.row(key), before.replies.row(key))
+      or (key.0 == survey_id
+        and after.surveys.row(survey_id) is some(survey)
+        and after.replies.row(key) is some(stored)
+        and stored.read(private_rows.read_as(stored.owner)) is some(reply)
+        and reply.to < survey.stops.size)
+  }
+}
+
+fn journeys() -> List<Journey> {
+  var all = List<Journey>()
+  for from, stop in stops {
+    for stops_passed, count in stop.replies {
+      all.grow_by(count, Journey { from, to: from + stops_passed + 1 })
     }
   }
+
+  all
 }
