@@ -111,6 +111,7 @@ main.public { width: 100%; max-width: 36rem; margin-inline: auto; padding-inline
 
 .trips th { white-space: normal; vertical-align: bottom; padding-block: .4rem }
 .trips th * { white-space: inherit }
+.trips .origin { display: block; width: max-content; max-width: min(14rem, 36vw); padding-block: .25rem; white-space: normal; overflow-wrap: anywhere }
 .heat { display: inline-block; min-width: 3rem; padding: .3rem .5rem; border-radius: 4px; background: color-mix(in srgb, var(--chart-1) var(--heat), transparent) }
 
 .profile { display: flex; align-items: end; gap: 2px; height: 4.5rem; border-bottom: 3px solid var(--foreground) }

@@ -15,6 +15,7 @@ test "each route keeps users apart" with scenarios {
   set_time_limit(5m)
   access_test.run(play, set_up_users, [
     :shared("/_calls/account/join"),
+    :shared("/_calls/account/allowed"),  // Everyone who has the same role gets the same answer.
     :shared("/_calls/reset/*"),
     :shared("/_calls/counts/*"),
     :shared("/_calls/lines/*"),

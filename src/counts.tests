@@ -5,6 +5,7 @@ import ./account { joined, signed_in }
 import ./main { play }
 import ./people { invited }
 import ./surveys { open_survey, set_open_as_admin }
+import ./results
 
 // The call that gives a stop its first count.
 pub fn first_count(survey_id: Int, stop: Int, riders: Riders) -> calls.ExportCall<CountForm> {
@@ -128,5 +129,15 @@ test "a count that's been typed is still there after a look at the results"
     tab.click("Results")
     tab.click("Head counts")
     expect tab.value("Boarded at Birch") == "64"
+  })
+}
+
+test "someone who has been demoted or disabled can't go on counting" with scenarios {
+  play(() => {
+    (id, admin, (sam, sam_id)) = (open_survey(), signed_in("admin"), invited("sam", :staff))
+    admin.send(Server.people.set_role(sam_id, :viewer))
+    expect enter_count(sam, id, 0, 5) fails e and e.kind is :forbidden
+    admin.send(Server.people.set_disabled(sam_id, true))
+    expect sam.send(Server.results.of_survey(id)) fails e and e.kind is :signed_out
   })
 }

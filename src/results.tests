@@ -3,10 +3,10 @@ import test_tabs { BrowserTab, css, open_tab }
 import server/scenarios { anonymous, becomes_true, wait }
 import ./account { joined, signed_in }
 import ./counts { enter_count }
-import ./lines { add_line }
+import ./lines { LineForm, add_line }
 import ./main { play }
 import ./rides { Journey, reply_by_form, send_reply, ticket_of }
-import ./surveys { add_survey, open_survey, seen_by, set_open_as_admin }
+import ./surveys { add_survey, open_survey, seen_by, set_open_as_admin, train_at }
 
 // Opens a survey whose results were worked out by hand:
 //
@@ -237,5 +237,35 @@ test "the list of surveys sums each one up" with scenarios, test_tabs {
     expect tab.is_visible("131 at the fullest, Birch to Cedar")
     expect tab.is_visible("213 riders · 10 replies · 60 unallocated")
     expect (tab.attribute(css(".profile .peak:nth-child(2)"), "style") else "").contains(" 77.5%")
+  })
+}
+
+test "the longest line has all its rows, and fits on a phone" with scenarios, test_tabs {
+  set_time_limit(2m)
+  play(() => {
+    admin = signed_in("admin")
+    stops: List<Text> =
+      List.filled_by(40, i => "Llanfairpwllgwyngyll International Airport Terminal {i}")
+    line_id =
+      admin.send(Server.lines.add(LineForm { name: "Long Line", stations: stops.join("\n") }))
+    id = admin.send(Server.surveys.add(line_id, stops, train_at("07:42"), true))
+    for stop in 0..3 { enter_count(admin, id, stop, 9_999) }
+    send_reply(id, "ann", 0, 39)
+
+    tab = admin.open_tab("/surveys/{id}?tab=trips")
+    tab.resize(360, 740)
+    expect trip_rows(tab).size == 39
+    expect tab.bounding_boxes(css("tbody tr > :first-child"))[0].width < 180.0  // It's pinned.
+    for address in [
+      "/surveys/{id}?tab=trips",
+      "/surveys/{id}",
+      "/surveys/{id}?tab=counts",
+      "/surveys",
+      "/new-survey",
+      "/ride/{id}",
+    ] {
+      tab.visit(address)
+      expect not tab.overflows_horizontally(css("html"))
+    }
   })
 }

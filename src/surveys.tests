@@ -9,7 +9,7 @@ import ./people { invited }
 
 const every_stop: List<Text> = ["Ash", "Birch", "Cedar", "Dale", "Elm"]
 
-fn train_at(departs: Str, date: Str = "2027-03-01") -> Train {
+pub fn train_at(departs: Str, date: Str = "2027-03-01") -> Train {
   Train {
     date: time.Date.parse(date) else panic("that isn't a date"),
     departs: time.TimeOfDay.parse(departs) else panic("that isn't a time"),

@@ -60,7 +60,7 @@ pub view TripsPanel(survey: Survey, origins: [Origin]) {
             {row.unallocated.with_commas()}
           </span>
         } else {
-          {row.station}
+          <span class="origin">{row.station}</span>
         }
       }
     </data_table.Table>

@@ -1,0 +1,104 @@
+#!/usr/bin/env python3
+"""Runs the largest survey through the built server: 40 stops, 9,999 riders at each, 10,000 replies."""
+import http.client
+import json
+import os
+import subprocess
+import time
+import uuid
+from concurrent.futures import ThreadPoolExecutor
+
+STOPS, RIDERS, REPLIES = 40, 9_999, 10_000
+SILENT_STOP = 7  # Nobody replies from here.
+
+
+class Client:
+    def __init__(self, address="10.0.0.1"):
+        self.connection = http.client.HTTPConnection("127.0.0.1", int(os.environ["PORT"]), timeout=30)
+        self.headers = {"content-type": "application/json", "x-forwarded-for": address}
+
+    def call(self, export, status=200, **arguments):
+        headers = {**self.headers, "idempotency-key": str(uuid.uuid4())}
+        self.connection.request("POST", f"/_calls/{export}", json.dumps(arguments), headers)
+        response = self.connection.getresponse()
+        body = response.read()
+        assert response.status == status, (export, response.status, body)
+        if cookie := response.getheader("set-cookie"):
+            self.headers["cookie"] = cookie.split(";")[0]
+        return json.loads(body or "null")
+
+
+def sign_in():
+    for _ in range(300):
+        try:
+            admin = Client()
+            admin.call("account/sign_in", email="admin@example.com", password="a-long-password")
+            return admin
+        except ConnectionError:
+            time.sleep(0.1)
+    raise SystemExit("The server didn't start.")
+
+
+def set_up_survey(admin):
+    stops = [f"Stop {number}" for number in range(STOPS)]
+    line = admin.call("lines/add", typed={"name": "Long Line", "stations": "\n".join(stops)})
+    train = {"date": "2027-03-01", "departs": "07:42"}
+    survey = admin.call("surveys/add", line_id=line, stops=stops, train=train, is_open=True)
+    for stop in range(STOPS - 1):
+        change = {"was": {"riders": None}, "now": {"riders": RIDERS}}
+        admin.call("counts/save", survey_id=survey, stop=stop, change=change)
+    return survey
+
+
+def reply(client, survey, rider, status=200):
+    boarding_stops = [stop for stop in range(STOPS - 1) if stop != SILENT_STOP]
+    start = boarding_stops[rider % len(boarding_stops)]
+    journey = {"from": start, "to": start + 1 + rider * 7919 % 101 % (STOPS - 1 - start)}
+    client.call("rides/reply", status, survey_id=survey, ticket=f"{rider:032}", journey=journey)
+
+
+def send_replies(survey, networks=40):
+    def send_share(network):
+        client = Client(f"10.0.1.{network + 1}")
+        for rider in range(network, REPLIES, networks):
+            reply(client, survey, rider)
+
+    with ThreadPoolExecutor(networks) as pool:
+        list(pool.map(send_share, range(networks)))
+
+
+def check_results(admin, survey):
+    started = time.monotonic()
+    results = admin.call("results/of_survey", id=survey)
+    print(f"The results took {time.monotonic() - started:.3f} s.")
+    assert results["summary"]["replies"] == REPLIES
+    for stop, origin in enumerate(results["origins"]):
+        expected = (0, RIDERS) if stop == SILENT_STOP else (RIDERS, 0)
+        assert (sum(origin["trips"]), origin["unallocated"]) == expected, origin
+
+
+def main():
+    settings = {
+        "ADMIN_EMAIL": "admin@example.com",
+        "ADMIN_PASSWORD": "a-long-password",
+        "STET_BEHIND_PROXY": "http",  # so that the riders can come from several addresses
+        "HOSTS": "localhost",
+    }
+    with open("server.log", "w") as log:
+        server = subprocess.Popen([os.environ["PROGRAM"]], env={**os.environ, **settings}, stderr=log)
+    try:
+        admin = sign_in()
+        survey = set_up_survey(admin)
+        send_replies(survey)
+        reply(Client(), survey, REPLIES, status=400)
+        check_results(admin, survey)
+
+        admin.call("surveys/set_open", seen=admin.call("surveys/one", id=survey), is_open=False)
+        admin.call("surveys/delete", seen=admin.call("surveys/one", id=survey))
+        admin.call("results/of_survey", 404, id=survey)
+    finally:
+        server.terminate()
+        server.wait()
+
+
+main()
