@@ -126,6 +126,20 @@ test "the results name the most crowded stretch, and chart each load" with scena
   })
 }
 
+test "the chart is long enough for the seats, and nobody stands until they're all taken"
+    with scenarios, test_tabs {
+  play(() => {
+    (id, admin) = (open_survey(), signed_in("admin"))
+    for stop in [0, 1] { send_reply(id, "{stop}", stop, 2) }
+    enter_count(admin, id, 0, 30)
+    tab = admin.open_tab("/surveys/{id}")
+    expect bar_widths(tab, "load") == ["25%", "25%", "0%", "0%"]
+    enter_count(admin, id, 1, 90)
+    tab.reload()
+    expect tab.is_visible("About 120 riders for 120 seats.")
+  })
+}
+
 test "the chart follows one station's riders down the line" with scenarios, test_tabs {
   play(() => {
     tab = joined("vi").open_tab("/surveys/{worked_example()}")
@@ -170,6 +184,8 @@ test "the results say what's missing or doubtful, and name stretches that tie"
     expect tab.is_visible("Every station that's been counted has enough replies.")
     tab.click("Trips")
     expect trip_rows(tab)[1] == "Birch not counted 0 0 0 0"
+    tab.click("Download CSV")
+    expect downloaded_rows(tab).has("Birch,Elm,1,")
   })
 }
 
@@ -207,13 +223,17 @@ test "the table has each station's trips beside its head count, or else its repl
   })
 }
 
+fn downloaded_rows(tab: BrowserTab) -> List<Text> {
+  tab.downloads()[0].text().replace("\"", "").replace("\u{feff}", "").lines().map(row => Text(row))
+}
+
 fn trip_rows(tab: BrowserTab) -> List<Text> { tab.texts(css("tbody tr")) }
 
 test "the download has every trip, and the unallocated riders" with scenarios, test_tabs {
   play(() => {
     tab = joined("vi").open_tab("/surveys/{worked_example()}?tab=trips")
     tab.click("Download CSV")
-    expect tab.downloads()[0].text().replace("\"", "").replace("\u{feff}", "").lines() == [
+    expect downloaded_rows(tab) == [
       "Boarded at,Got off at,Replies,Estimated riders",
       "Ash,Birch,1,14",
       "Ash,Cedar,0,0",

@@ -162,6 +162,23 @@ test "a journey isn't shown in another browser, or once the device is handed ove
   })
 }
 
+test "handing a device over for one train keeps its owner's reply for another"
+    with scenarios, test_tabs {
+  play(() => {
+    admin = signed_in("admin")
+    line_id = add_line(admin)
+    (early, late) = (add_survey(admin, line_id), add_survey(admin, line_id, "08:10"))
+    tab = open_tab("/ride/{early}")
+    reply_by_form(tab, "Ash", "Dale")
+    tab.visit("/ride/{late}")
+    reply_by_form(tab, "Birch", "Cedar")
+    tab.click("Reply for another rider")
+    tab.click("Start")
+    tab.visit("/ride/{early}")
+    expect tab.is_visible("Ash to Dale")
+  })
+}
+
 test "a rider can reply from a browser that stores nothing" with scenarios, test_tabs {
   play(() => {
     (id, tab) = (open_survey(), open_blank_tab())

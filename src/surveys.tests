@@ -50,6 +50,14 @@ test "a train may run either way and skip stations, but can't double back or lea
   expect not runs_along(["Ash", "Fir"], every_stop)
 }
 
+test "a survey needs two stops" with scenarios {
+  play(() => {
+    admin = signed_in("admin")
+    adding = Server.surveys.add(add_line(admin), ["Ash"], train_at("07:42"), true)
+    expect admin.send(adding) fails e and e.message == "Tick at least two stops."
+  })
+}
+
 test "a survey keeps its stops when its line is edited or deleted" with scenarios {
   play(() => {
     admin = signed_in("admin")
