@@ -13,7 +13,7 @@ Each role may do all that the ones above it may.
 
 | Who | May |
 |-|-|
-| A rider, with no account | See the trains that are open for replies. Send one reply for each, and read, change or withdraw it |
+| A rider, with no account | See any survey's train and stops. Send one reply to each that's open, and read, change or withdraw it |
 | A viewer | Read every line, survey and result |
 | Staff | Enter, correct and clear head counts. Invite and disable viewers |
 | A planner | List a line's stations. Set up, open, close and delete surveys. Disable staff |
@@ -30,7 +30,7 @@ Each role may do all that the ones above it may.
 8. A journey goes forward, between two stops that the train makes. Nobody boards at the last stop.
 9. Only a planner can change a line or a survey.
 10. A survey's stops never change, even if its line does.
-11. Replies and head counts only change while their survey is open.
+11. Replies and head counts only change while their survey is open, or go when it's deleted.
 
 ## Other rules that a user would notice
 - A line has 2 to 40 stations, and no two of them, or two lines, have the same name.
@@ -38,7 +38,7 @@ Each role may do all that the ones above it may.
 - A train can't have two surveys. It's known by its line, date, time and first stop.
 - A survey is planned, open or closed, and only a planner moves it on. Its date does nothing by
   itself, so late replies and counts are taken until it's closed. A closed survey can be reopened.
-- An open survey can't be deleted. Deleting a line leaves its surveys as they are.
+- An open survey can't be deleted. Renaming or deleting a line leaves its surveys as they are.
 - A head count is from 0 to 9,999. Zero means that nobody boarded. A station that hasn't been counted
   adds nobody to the load, whatever its replies say, and the results name it.
 - Riders who are left over after rounding down go to the destinations with the largest fractions. A
@@ -48,5 +48,7 @@ Each role may do all that the ones above it may.
 - If several stretches tie as the most crowded, they're all marked.
 - The aim is one reply for every ten riders at each station. One reply is enough at the last stop but
   one. Stations with no replies are the most in need, and then those with the most riders per reply.
+- A station may have more replies than riders. Its count still decides, and the results point it out.
+- A survey takes up to 10,000 replies, and one network can send up to 1,000 in ten minutes.
 - A reply belongs to the browser that sent it. Whoever uses that browser can see it, until they
   choose "Reply for another rider". After that nobody can change it.

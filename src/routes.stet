@@ -13,10 +13,9 @@ import ./sample
 import ./state { database }
 import ./surveys
 
-// To keep one user from filling the server, add `calls_per_tenant` (`stet doc OVERLOAD`).
 pub fn config() -> http.Config {
   http.Config {
-    logged_params: ["id"],  // The log shows each mutation's id, so it mustn't be a secret.
+    logged_params: ["id", "survey_id", "stop"],  // The log shows these, so never list a ticket.
   }
 }
 
