@@ -1,4 +1,6 @@
 // Scales a survey's replies up to its head counts, and works out the load between its stops.
+part proofs/estimate
+
 import ./apportion { apportion }
 import ./state { Reply }
 
@@ -17,6 +19,7 @@ pub data Stretch {
 // `counts` has an entry for every stop but the last, and so does the result.
 pub fn origins(counts: [Size?], replies: [Reply]) -> List<Origin> {
   claim result.size == counts.size
+  claim are_balanced(result)
   claim every stop in 0..counts.size {
     is_right(result[stop], stop, counts[stop], counts.size + 1, replies)
   }
@@ -67,25 +70,70 @@ fn origin(stop: Size, counted: Size?, stop_count: Size, all_replies: [Reply]) ->
 
 // Returns the stretch that begins at each origin.
 pub fn stretches(origins: [Origin]) -> List<Stretch> {
-  claim result.size == origins.size
-
-  // Nothing is marked on an empty train. Otherwise just the fullest stretches are.
-  claim every stretch in result {
-    stretch.is_most_crowded
-      == (stretch.load > 0 and every other in result { other.load <= stretch.load })
-  }
+  proved require are_balanced(origins)
+  claim are_right_stretches(result, origins)
+  claim accounts_for_everyone(result, origins)
 
   loads = List.filled_by(origins.size, stop => load_after(stop, origins))
   highest = loads.max() else 0
-  List.filled_by(origins.size, stop => Stretch {
+  found = List.filled_by(origins.size, stop => Stretch {
     load: loads[stop],
     unallocated: origins[..stop + 1].sum(origin => origin.unallocated),
     getting_off: origins.sum(origin => origin.trips[stop + 1]),
     is_most_crowded: highest > 0 and loads[stop] == highest,
   })
+
+  prove are_right_stretches(found, origins)
+  proof everyone_is_accounted_for(found, origins)
+  found
 }
 
 // Everyone who has boarded by this stop, and gets off at a later one.
 fn load_after(stop: Size, origins: [Origin]) -> Int {
+  proved require are_balanced(origins) and stop < origins.size
+  claim result == riders_across(stop, origins)
+
+  proof across_by_origin(stop, origins)
   origins[..stop + 1].sum(origin => origin.trips[stop + 1..].sum())
+}
+
+// Each origin's riders are all on a trip to a later stop, or unallocated.
+pub spec fn are_balanced(origins: [Origin]) -> Bool {
+  every from, origin in origins {
+    origin.trips.size == origins.size + 1
+      and (every to in 0..=from { origin.trips[to] == 0 })
+      and origin.trips.sum() + origin.unallocated == (origin.counted else 0)
+  }
+}
+
+// Nothing is marked on an empty train. Otherwise just the fullest stretches are.
+pub spec fn are_right_stretches(found: [Stretch], origins: [Origin]) -> Bool {
+  found.size == origins.size and every stop, stretch in found {
+    stretch.load == riders_across(stop, origins)
+      and stretch.unallocated == origins[..stop + 1].sum(origin => origin.unallocated)
+      and stretch.getting_off == origins.sum(origin => origin.trips[stop + 1])
+      and stretch.is_most_crowded
+        == (stretch.load > 0 and every other in found { other.load <= stretch.load })
+  }
+}
+
+// Rule 7 in NOTES.md. Of all the trips in the table, it adds up those that begin before the stretch
+// that leaves `stop`, and end after it.
+spec fn riders_across(stop: Int, origins: [Origin]) -> Int {
+  range_list(0, origins.size).sum(from => {
+    range_list(0, origins.size + 1).sum(to => trip_across(stop, origins, from, to))
+  })
+}
+
+spec fn trip_across(stop: Int, origins: [Origin], from: Int, to: Int) -> Int {
+  if from <= stop < to { origins.get(from)?.trips.get(to) else 0 } else { 0 }
+}
+
+// Nobody appears or vanishes on the way. On each stretch, everyone who has been counted boarding is
+// aboard, or unallocated, or has got off. The last of them get off at the terminus.
+pub spec fn accounts_for_everyone(found: [Stretch], origins: [Origin]) -> Bool {
+  (every stop, stretch in found {
+    stretch.load + stretch.unallocated + found[..stop].sum(earlier => earlier.getting_off)
+      == origins[..stop + 1].sum(origin => origin.counted else 0)
+  }) and (if found.last() is some(last) { last.getting_off == last.load })
 }

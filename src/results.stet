@@ -24,6 +24,8 @@ export query of_survey(user: User, db: State, id: Int) -> Results {
 }
 
 fn summarize(origins: [Origin]) -> Summary {
+  proved require estimate.are_balanced(origins)
+
   Summary {
     stretches: estimate.stretches(origins),
     riders: origins.sum(origin => origin.counted else 0),
