@@ -1,15 +1,12 @@
 // Who may see and do what. Queries and mutations get their rows from these functions, and don't
 // test the user themselves. One that takes a `User` can only be called for someone on the team,
-// since nobody else has an account.
+// since nobody else has an account. Riders' replies have their own door, in replies.stet.
 import calls
-import codec
-import sha256
 import time
 import server/backend { Tx, User }
-import server/private_rows
 import server/store
 import ./roles { Role }
-import ./state { HeadCount, Line, Reply, State, Survey }
+import ./state { HeadCount, Line, State, Survey }
 
 pub table Action | least_role: Role | refusal: Str {
   count          | :staff           | "Only staff can enter head counts."
@@ -60,27 +57,4 @@ pub fn surveys_on(db: State, _user: User, date: time.Date) -> List<(Int, Survey)
 
 pub fn head_count(db: State, _user: User, survey_id: Int, stop: Int) -> HeadCount? {
   db.counts.get((survey_id, stop))
-}
-
-// ## Replies
-
-// Sixteen random bytes in hex, which only the rider's browser keeps.
-pub type Ticket = Text where it.size == 32
-
-// Only this hash is saved, so a copy of the data doesn't let anyone pose as a rider.
-pub fn rider_id(survey_id: Int, ticket: Ticket) -> Text {
-  codec.hex(sha256.sha256("{survey_id} {ticket}"))
-}
-
-pub fn own_journey(db: State, survey_id: Int, ticket: Ticket) -> Reply? {
-  rider = rider_id(survey_id, ticket)
-  stored = try db.replies.get((survey_id, rider))
-  copy try stored.read(private_rows.read_as(rider))
-}
-
-// Says where the riders went, and not who they were.
-pub fn all_journeys(db: State, _user: User, survey_id: Int) -> List<Reply> {
-  db.replies.all().under(survey_id).values().map(stored => {
-    copy (stored.read(private_rows.read_as(stored.owner)) else panic("its owner can read it"))
-  })
 }

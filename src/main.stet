@@ -12,18 +12,21 @@ import server/earlier_pages
 import server/http
 import server/private_rows
 import server/saved_state
-import ./access
 import ./people
 import ./privacy  // so that a release proves it
+import ./results
 import ./routes
 import ./state { database }
 
 // Nothing else can look inside a saved reply.
 claim never uses private_rows.read_as except [
-  access.own_journey,
-  access.all_journeys,
+  state.State.own_journey,
+  state.State.all_journeys,
   state.State.invariants,
 ]
+
+// The team only see replies as the totals in a survey's results.
+claim never uses state.State.all_journeys except [results.of_survey]
 
 fn main() {
   system.private_file_modes()  // so that this machine's other users can't read what it saves

@@ -19,7 +19,7 @@ export query of_survey(user: User, db: State, id: Int) -> Results {
     boarding_stops,
     stop => access.head_count(db, user, id, stop).map(count => Size(count.riders)),
   )
-  origins = estimate.origins(counts, access.all_journeys(db, user, id))
+  origins = estimate.origins(counts, db.all_journeys(user, id))
   Results { summary: summarize(origins), needs: needs.needs(origins), origins }
 }
 

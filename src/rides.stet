@@ -2,20 +2,16 @@
 // ticket, and whoever shows that ticket again is the same rider.
 import calls
 import server/backend { After, Request, Tx, User }
-import server/private_rows { Private }
 import server/rate
 import ./access
 import ./state { State }
 import ./surveys
 import ./surveys { Survey }
 
-pub type Ticket = access.Ticket
+pub type Ticket = state.Ticket
 
 pub data Journey { from: Size, to: Size }
   where from < to, "Pick a station after the one where you boarded."
-
-// Far more than any train holds. It bounds what strangers can make the server store and add up.
-const max_replies = 10_000
 
 // A whole train may share its Wi-Fi's address, so this only stops a flood.
 const replies_per_address = rate.Rate { name: "replies", n: 1_000, per: 10m }
@@ -31,7 +27,12 @@ export query train(db: State, survey_id: Int) -> Survey by anyone {
 }
 
 export query my_journey(db: State, survey_id: Int, ticket: Ticket) -> Journey? by anyone {
-  access.own_journey(db, survey_id, ticket).map(saved => Journey { from: saved.from, to: saved.to })
+  claim succeeds and match db.journey_for(survey_id, ticket) {
+    some(saved) => result is some(shown) and (shown.from, shown.to) == (saved.from, saved.to)
+    none => result is none
+  }
+
+  db.own_journey(survey_id, ticket).map(saved => Journey { from: saved.from, to: saved.to })
 }
 
 // A second reply with the same ticket replaces the first.
@@ -57,34 +58,37 @@ NewReply is backend.Change {
 }
 
 pub fn save_reply(edit db: State, survey_id: Int, ticket: Ticket, journey: Journey) {
-  // The journey is saved as it was sent, and nobody else's is touched.
-  spec rider = access.rider_id(survey_id, ticket)
-  claim db.replies.differs_only_at(old db.replies, (survey_id, rider))
+  // The journey is saved as it was sent, and nothing else is touched.
+  claim db.differs_only_in_reply(old db, survey_id, ticket)
   claim if succeeds {
-    db.replies.row((survey_id, rider)) is some(stored)
-      and identical(stored, Private(rider, state.Reply { from: journey.from, to: journey.to }))
+    db.journey_for(survey_id, ticket) is some(saved)
+      and (saved.from, saved.to) == (journey.from, journey.to)
   }
+
+  // It's only refused for a reason that NOTES.md gives.
+  claim succeeds
+    == (old db.surveys.row(survey_id) is some(survey)
+      and survey.stage is :open
+      and journey.to < survey.stops.size
+      and ((old db).has_reply_for(survey_id, ticket) or not (old db).is_full(survey_id)))
 
   if journey.to >= survey_taking_replies(db, survey_id).stops.size {
     fail calls.invalid("This train doesn't go that far.")
   }
 
-  rider_id = access.rider_id(survey_id, ticket)
-  if not db.replies.has((survey_id, rider_id))
-      and db.replies.count_under(survey_id) >= max_replies {
+  if not db.save_journey(survey_id, ticket, state.Reply { from: journey.from, to: journey.to }) {
     fail calls.invalid("This survey has all the replies that it can take. Thank you anyway.")
   }
-
-  saved = state.Reply { from: journey.from, to: journey.to }
-  db.replies.put((survey_id, rider_id), Private(rider_id, saved))
 }
 
 // This succeeds whether or not the ticket has a reply.
 export mutation withdraw(edit db: State, survey_id: Int, ticket: Ticket) by anyone {
-  claim db.replies.differs_only_at(old db.replies, (survey_id, access.rider_id(survey_id, ticket)))
+  claim succeeds == (old db.surveys.row(survey_id)?.stage is some(:open))
+  claim if succeeds { not db.has_reply_for(survey_id, ticket) }
+  claim db.differs_only_in_reply(old db, survey_id, ticket)
 
   _ = survey_taking_replies(db, survey_id)
-  db.replies.remove((survey_id, access.rider_id(survey_id, ticket)))
+  db.remove_journey(survey_id, ticket)
 }
 
 fn survey_taking_replies(db: State, id: Int) -> state.Survey {

@@ -3,7 +3,7 @@ import server/scenarios { anonymous, kill, start, wait }
 import ./account { signed_in }
 import ./lines { add_line }
 import ./main { play }
-import ./state { a_survey }
+import ./state { a_survey, empty_state }
 import ./surveys { add_survey, open_survey, set_open_as_admin }
 
 pub fn ticket_of(rider: Str) -> Ticket { rider.pad_start(32, '0') }
@@ -78,7 +78,7 @@ test "a flood of replies from one address is stopped for a while" with scenarios
 }
 
 test "a full survey takes no new rider, but lets one change their reply" {
-  var db = State {}
+  var db = empty_state()
   db.surveys.insert(1, a_survey(:open))
   journey = Journey { from: 0, to: 1 }
   for rider in 0..10_000 { save_reply(edit db, 1, ticket_of("{rider}"), journey) }

@@ -3,7 +3,6 @@ import calls { Edit }
 import codec
 import time
 import server/backend { Tx, User }
-import server/private_rows
 import ./access
 import ./counts { CountForm, Riders }
 import ./lines { LineForm }
@@ -51,24 +50,12 @@ export mutation load(user: User, edit db: State, edit tx: Tx) -> Int {
 }
 
 fn add_replies(edit db: State, survey_id: Int) {
-  claim adds_only_fitting_replies(old db, db, survey_id)
+  claim db.adds_only_fitting_replies(old db, survey_id)
 
   for journey in journeys() {
-    invariant adds_only_fitting_replies(old db, db, survey_id)
+    invariant db.adds_only_fitting_replies(old db, survey_id)
 
     rides.save_reply(edit db, survey_id, codec.hex(Random.bytes(16)), journey)
-  }
-}
-
-// The proof of `State.invariants` can't follow the loop above without this.
-spec fn adds_only_fitting_replies(before: State, after: State, survey_id: Int) -> Bool {
-  every key: (Int, Text) {
-    identical(after.replies.row(key), before.replies.row(key))
-      or (key.0 == survey_id
-        and after.surveys.row(survey_id) is some(survey)
-        and after.replies.row(key) is some(stored)
-        and stored.read(private_rows.read_as(stored.owner)) is some(reply)
-        and reply.to < survey.stops.size)
   }
 }
 

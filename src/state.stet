@@ -1,6 +1,11 @@
 // What the server saves, and the rules that it follows. Rows are held in memory, and each change is
 // synced to a log on disk before the reply is sent.
+part replies
+
+import codec
+import sha256
 import time
+import server/backend { User }
 import server/members
 import server/private_rows { Private }
 import server/saved_state
@@ -60,8 +65,8 @@ pub type State {
   pub last_survey_id: Int = 0,
   pub counts: store.Table<(Int, Int), HeadCount> = store.Table(),  // by survey and stop
 
-  // By survey and rider, who is also the row's owner. Only access.stet can give one to a query.
-  pub replies: store.Table<(Int, Text), Private<Reply>> = store.Table(),
+  // By survey and rider, who is also the row's owner. It's private, so use replies.stet.
+  replies: store.Table<(Int, Text), Private<Reply>> = store.Table(),
 }
 
 pub State is store.Tables

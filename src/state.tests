@@ -15,6 +15,8 @@ pub fn a_survey(stage: Stage) -> Survey {
   }
 }
 
+pub fn empty_state() -> State { State {} }
+
 const open_id = 1
 const closed_id = 2
 const planned_id = 3

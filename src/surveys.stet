@@ -103,10 +103,7 @@ export mutation delete(user: User, edit db: State, edit tx: Tx, seen: Seen<Surve
     fail calls.invalid("Riders may be replying to this survey. Close it first.")
   }
 
-  id = seen.value.id
-  db.surveys.remove(id)
-  _ = db.counts.remove_range(:under(id))
-  _ = db.replies.remove_range(:under(id))
+  db.remove_survey(seen.value.id)
 }
 
 // Returns the saved survey, unless it has changed since the planner saw it.

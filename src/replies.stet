@@ -1,0 +1,103 @@
+// The only way to the saved replies. Their table is private to this module, so other code can't
+// even count them. It gets one reply by showing that rider's ticket, or all of a survey's by
+// showing a `User`, and only the team have accounts.
+part of state
+
+// Sixteen random bytes in hex, which only the rider's browser keeps.
+pub type Ticket = Text where it.size == 32
+
+// Far more than any train holds. It bounds what strangers can make the server store and add up.
+const max_replies = 10_000
+
+// Only this hash is saved, so a copy of the data doesn't let anyone pose as a rider.
+fn rider_id(survey_id: Int, ticket: Ticket) -> Text {
+  codec.hex(sha256.sha256("{survey_id} {ticket}"))
+}
+
+pub fn State.own_journey(self, survey_id: Int, ticket: Ticket) -> Reply? {
+  rider = rider_id(survey_id, ticket)
+  stored = try @replies.get((survey_id, rider))
+  copy try stored.read(private_rows.read_as(rider))
+}
+
+// Says where the riders went, and not who they were.
+pub fn State.all_journeys(self, _user: User, survey_id: Int) -> List<Reply> {
+  @replies.all().under(survey_id).values().map(stored => {
+    copy (stored.read(private_rows.read_as(stored.owner)) else panic("its owner can read it"))
+  })
+}
+
+// Returns false, and saves nothing, if this is a new rider and the survey is full.
+pub fn State.save_journey(edit self, survey_id: Int, ticket: Ticket, reply: Reply) -> Bool {
+  rider = rider_id(survey_id, ticket)
+  if not @replies.has((survey_id, rider)) and @replies.count_under(survey_id) >= max_replies {
+    return false
+  }
+
+  @replies.put((survey_id, rider), Private(rider, reply))
+  true
+}
+
+pub fn State.remove_journey(edit self, survey_id: Int, ticket: Ticket) {
+  @replies.remove((survey_id, rider_id(survey_id, ticket)))
+}
+
+// This is the one way that replies go without their tickets.
+pub fn State.remove_survey(edit self, id: Int) {
+  @surveys.remove(id)
+  _ = @counts.remove_range(:under(id))
+  _ = @replies.remove_range(:under(id))
+}
+
+// ## For claims
+
+// The journey that's saved under this ticket, if there is one.
+pub spec fn State.journey_for(self, survey_id: Int, ticket: Ticket) -> Reply? {
+  rider = rider_id(survey_id, ticket)
+  (try @replies.row((survey_id, rider))).read(private_rows.read_as(rider))
+}
+
+pub spec fn State.has_reply_for(self, survey_id: Int, ticket: Ticket) -> Bool {
+  @replies.row((survey_id, rider_id(survey_id, ticket))) is not none
+}
+
+// NOTES.md gives this limit.
+pub spec fn State.is_full(self, survey_id: Int) -> Bool {
+  @replies.count_in(:under(survey_id)) >= 10_000
+}
+
+// Whether all that has changed since `before` is this ticket's reply to this survey.
+pub spec fn State.differs_only_in_reply(
+  self,
+  before: State,
+  survey_id: Int,
+  ticket: Ticket,
+) -> Bool {
+  @replies.differs_only_at(before.replies, (survey_id, rider_id(survey_id, ticket)))
+    and identical(self, State { ..before, replies: @replies })
+}
+
+// Whether the two are the same, apart from the replies of riders who don't hold this ticket.
+pub spec fn State.differs_only_in_others_replies(
+  self,
+  other: State,
+  survey_id: Int,
+  ticket: Ticket,
+) -> Bool {
+  key = (survey_id, rider_id(survey_id, ticket))
+  identical(@replies.row(key), other.replies.row(key))
+    and identical(self, State { ..other, replies: @replies })
+}
+
+// Whether each reply that has changed since `before` is a journey on this survey's train. A loop
+// that saves replies needs this, for the proof of `State.invariants`.
+pub spec fn State.adds_only_fitting_replies(self, before: State, survey_id: Int) -> Bool {
+  every key: (Int, Text) {
+    identical(@replies.row(key), before.replies.row(key))
+      or (key.0 == survey_id
+        and @surveys.row(survey_id) is some(survey)
+        and @replies.row(key) is some(stored)
+        and stored.read(private_rows.read_as(stored.owner)) is some(reply)
+        and reply.to < survey.stops.size)
+  }
+}
