@@ -34,12 +34,15 @@ pub fn State.save_journey(edit self, survey_id: Int, ticket: Ticket, reply: Repl
     return false
   }
 
+  @shown_tickets.put((survey_id, rider), ticket)
   @replies.put((survey_id, rider), Private(rider, reply))
   true
 }
 
 pub fn State.remove_journey(edit self, survey_id: Int, ticket: Ticket) {
-  @replies.remove((survey_id, rider_id(survey_id, ticket)))
+  rider = rider_id(survey_id, ticket)
+  @shown_tickets.put((survey_id, rider), ticket)
+  @replies.remove((survey_id, rider))
 }
 
 // This is the one way that replies go without their tickets.
@@ -74,7 +77,7 @@ pub spec fn State.differs_only_in_reply(
   ticket: Ticket,
 ) -> Bool {
   @replies.differs_only_at(before.replies, (survey_id, rider_id(survey_id, ticket)))
-    and identical(self, State { ..before, replies: @replies })
+    and identical(self, State { ..before, replies: @replies, shown_tickets: @shown_tickets })
 }
 
 // Whether the two are the same, apart from the replies of riders who don't hold this ticket.
@@ -95,6 +98,8 @@ pub spec fn State.adds_only_fitting_replies(self, before: State, survey_id: Int)
   every key: (Int, Text) {
     identical(@replies.row(key), before.replies.row(key))
       or (key.0 == survey_id
+        and @shown_tickets.row(key) is some(ticket)
+        and rider_id(survey_id, ticket) == key.1
         and @surveys.row(survey_id) is some(survey)
         and @replies.row(key) is some(stored)
         and stored.read(private_rows.read_as(stored.owner)) is some(reply)

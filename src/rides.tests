@@ -1,5 +1,5 @@
 import test_tabs { BrowserTab, css, open_blank_tab, open_tab }
-import server/scenarios { anonymous, kill, start, wait }
+import server/scenarios { anonymous, checkpoint, count_writes_containing, kill, start, wait }
 import ./account { signed_in }
 import ./lines { add_line }
 import ./main { play }
@@ -33,6 +33,18 @@ test "a ticket reads, changes and withdraws its own reply, and nobody else's" wi
     expect journey_of(id, "ann") == (0, 2) and journey_of(id, "bo") == (1, 4)
     withdraw_reply(id, "bo")
     expect journey_of(id, "ann") == (0, 2) and journey_of(id, "bo") is none
+  })
+}
+
+test "a ticket is never written to the disk or the log" with scenarios {
+  play(() => {
+    (id, since) = (open_survey(), checkpoint())
+    send_reply(id, "ann", 0, 2)
+    expect journey_of(id, "ann") == (0, 2)
+    withdraw_reply(id, "ann")
+    expect count_writes_containing("Wood Line") > 0  // So it would find a text that was saved.
+    expect count_writes_containing(ticket_of("ann")) == 0
+    expect since.places_reached(ticket_of("ann")).is_empty()
   })
 }
 

@@ -67,6 +67,9 @@ pub type State {
 
   // By survey and rider, who is also the row's owner. It's private, so use replies.stet.
   replies: store.Table<(Int, Text), Private<Reply>> = store.Table(),
+
+  // The tickets that have been shown in the change that's under way, by the keys of their replies.
+  shown_tickets: store.Table<(Int, Text), Ticket, store.Unsaved> = store.Table(),
 }
 
 pub State is store.Tables
@@ -88,10 +91,29 @@ pub State is saved_state.Stored {
   keeps_jobs = true
   staff_role = Role.staff.rank()  // The lowest rank for an export that takes `Staff`.
 
+  // This runs just before `rules`, after every change. Its rule is here and not there because it
+  // ends by forgetting the tickets, so that a later change can't use them.
+  fn add_to_change(before: State, edit after: State, edit tx: saved_state.Tx) {
+    only_own_reply = after.replies.all_changes(before.replies, ((id, rider), _, _) => {
+      not after.surveys.has(id)
+        or (after.shown_tickets.get((id, rider)) is some(ticket) and rider_id(id, ticket) == rider)
+    })
+
+    kept_only_own_reply =
+      tx.keeps_rule("a reply only changes for whoever shows its ticket", only_own_reply)
+    proved require kept_only_own_reply
+
+    _ = after.shown_tickets.remove_range(:all)
+  }
+
   // This runs after every change, whichever mutation, job or sign-up made it. If a rule is broken,
   // nothing is saved. state.tests breaks each one on purpose.
   fn rules(before: State, after: State, edit tx: saved_state.Tx) {
-    State { names, lines, surveys, last_survey_id: _, counts, replies } = after
+    State { names, lines, surveys, last_survey_id: _, counts, replies, shown_tickets } = after
+
+    kept_no_tickets =
+      tx.keeps_rule("a ticket isn't kept after its change", shown_tickets.size() == 0)
+    proved require kept_no_tickets
 
     only_own_name = names.all_changes(before.names, (member_id, _, _) => member_id == tx.user_id)
     tx.guard_rule(
@@ -112,6 +134,14 @@ pub State is saved_state.Stored {
 
     kept_same_stops = tx.keeps_rule("a survey's stops never change", same_stops)
     proved require kept_same_stops
+
+    // Deleting a survey is the one way to remove replies without their tickets.
+    open_ones_stay = surveys.all_changes(before.surveys, (_, old_survey, new_survey) => {
+      new_survey is not none or old_survey?.stage is not some(:open)
+    })
+
+    kept_open_ones_stay = tx.keeps_rule("an open survey isn't deleted", open_ones_stay)
+    proved require kept_open_ones_stay
 
     only_staff = counts.all_changes(before.counts, (_, _, _) => tx.role >= Role.staff.rank())
     kept_only_staff = tx.keeps_rule("only staff can change a head count", only_staff)

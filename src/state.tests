@@ -25,7 +25,18 @@ fn a_count(riders: Riders) -> HeadCount {
   HeadCount { riders, counted_by: "ann", counted_at: Moment.epoch() }
 }
 
-fn a_reply(to: Size) -> Private<Reply> { Private("rider", Reply { from: 0, to }) }
+const rider = "0123456789abcdef0123456789abcdef"
+const stranger = "fedcba9876543210fedcba9876543210"
+
+fn key_of(id: Int, ticket: Ticket) -> (Int, Text) { (id, rider_id(id, ticket)) }
+
+fn a_reply(id: Int, to: Size) -> Private<Reply> {
+  Private(rider_id(id, rider), Reply { from: 0, to })
+}
+
+fn send(edit db: State, id: Int, to: Size) {
+  expect db.save_journey(id, rider, Reply { from: 0, to })
+}
 
 fn sample_state() -> State {
   var sample = State {}
@@ -35,83 +46,113 @@ fn sample_state() -> State {
   sample.surveys.insert(planned_id, a_survey(:planned))
   for id in [open_id, closed_id] {
     sample.counts.insert((id, 0), a_count(50))
-    sample.replies.insert((id, "rider"), a_reply(1))
+    sample.replies.insert(key_of(id, rider), a_reply(id, 1))
   }
 
   sample
 }
 
-// Returns whether the rules let Ann make this edit to the sample, if she has that role.
-fn is_allowed(role: Role, make_edit: fn(edit State)) -> Bool {
+// Returns the rule that stops Ann from making this edit to the sample, if she has that role. The
+// tests name it, or one rule could hide the loss of another.
+fn broken_by(role: Role, make_edit: fn(edit State)) -> Text? {
   before = sample_state()
   var after = copy before, tx = saved_state.fake_tx("ann", Moment.epoch(), role.rank())
   make_edit(edit after)
   saved_state.run_rules(before, after, edit tx)
-  tx.broken_rule is none
+  tx.broken_rule.map(failure => "{failure.text()}")
 }
 
 test "only staff can set someone else's name" {
-  expect is_allowed(:viewer, db => db.names.put("ann", "Ann"))
-  expect not is_allowed(:viewer, db => db.names.put("bo", "Bo"))
-  expect is_allowed(:staff, db => db.names.put("bo", "Bo"))
+  rule = "only staff can set someone else's name"
+  expect broken_by(:viewer, db => db.names.put("ann", "Ann")) is none
+  expect broken_by(:viewer, db => db.names.put("bo", "Bo")) == rule
+  expect broken_by(:staff, db => db.names.put("bo", "Bo")) is none
 }
 
 test "only a planner can change a line" {
-  id = each("wood", "new")
-  expect is_allowed(:planner, db => db.lines.put(id, a_line("Forest Line")))
-  expect not is_allowed(:staff, db => db.lines.put(id, a_line("Forest Line")))
-  expect not is_allowed(:staff, db => db.lines.remove("wood"))
+  (rule, id) = ("only a planner can change a line or a survey", each("wood", "new"))
+  expect broken_by(:planner, db => db.lines.put(id, a_line("Forest Line"))) is none
+  expect broken_by(:staff, db => db.lines.put(id, a_line("Forest Line"))) == rule
+  expect broken_by(:staff, db => db.lines.remove("wood")) == rule
 }
 
 test "only a planner can change a survey" {
-  expect is_allowed(:planner, db => db.surveys.put(open_id, a_survey(:closed)))
-  expect not is_allowed(:staff, db => db.surveys.put(each(open_id, 9), a_survey(:closed)))
-  expect not is_allowed(:staff, db => db.surveys.remove(planned_id))
+  rule = "only a planner can change a line or a survey"
+  expect broken_by(:planner, db => db.surveys.put(open_id, a_survey(:closed))) is none
+  expect broken_by(:staff, db => db.surveys.put(each(open_id, 9), a_survey(:closed))) == rule
+  expect broken_by(:staff, db => db.surveys.remove(planned_id)) == rule
 }
 
 test "a survey's stops never change" {
   reversed = Survey { ..a_survey(:open), stops: ["Cedar", "Birch", "Ash"] }
-  expect not is_allowed(:admin, db => db.surveys.put(open_id, reversed))
+  expect broken_by(:admin, db => db.surveys.put(open_id, reversed))
+    == "a survey's stops never change"
+}
+
+test "an open survey isn't deleted" {
+  expect broken_by(:planner, db => db.remove_survey(each(closed_id, planned_id))) is none
+  expect broken_by(:admin, db => db.remove_survey(open_id)) == "an open survey isn't deleted"
 }
 
 test "only staff can enter, change or clear a head count" {
-  stop = each(0, 1)
-  expect is_allowed(:staff, db => db.counts.put((open_id, stop), a_count(7)))
-  expect not is_allowed(:viewer, db => db.counts.put((open_id, stop), a_count(7)))
-  expect not is_allowed(:viewer, db => db.counts.remove((open_id, 0)))
+  (rule, stop) = ("only staff can change a head count", each(0, 1))
+  expect broken_by(:staff, db => db.counts.put((open_id, stop), a_count(7))) is none
+  expect broken_by(:viewer, db => db.counts.put((open_id, stop), a_count(7))) == rule
+  expect broken_by(:viewer, db => db.counts.remove((open_id, 0))) == rule
 }
 
 test "a head count only changes while its survey is open" {
-  expect not is_allowed(:admin, db => db.counts.put((each(closed_id, planned_id), 0), a_count(7)))
-  expect not is_allowed(:admin, db => db.counts.remove((closed_id, 0)))
+  (rule, id) = ("figures only change while their survey is open", each(closed_id, planned_id))
+  expect broken_by(:admin, db => db.counts.put((id, 0), a_count(7))) == rule
+  expect broken_by(:admin, db => db.counts.remove((closed_id, 0))) == rule
 }
 
 test "a head count is for a stop where people board" {
   key = each((open_id, -1), (open_id, 2), (9, 0))
-  expect not is_allowed(:admin, db => db.counts.put(key, a_count(7)))
+  expect broken_by(:admin, db => db.counts.put(key, a_count(7)))
+    == "a head count is for a stop where people board"
+}
+
+test "not even an admin can rewrite or remove a reply without its ticket" {
+  (rule, key) = ("a reply only changes for whoever shows its ticket", key_of(open_id, rider))
+  expect broken_by(:viewer, db => send(edit db, open_id, 2)) is none
+  expect broken_by(:viewer, db => db.remove_journey(open_id, rider)) is none
+  expect broken_by(:admin, db => db.replies.put(key, a_reply(open_id, 2))) == rule
+  expect broken_by(:admin, db => db.replies.remove(key)) == rule
+
+  // Someone else's ticket won't do, even if it's passed off as this rider's.
+  shown_as = each(key_of(open_id, stranger), key_of(open_id, rider))
+  with_wrong_ticket = broken_by(:admin, db => {
+    db.shown_tickets.put(shown_as, stranger)
+    db.replies.remove(key)
+  })
+
+  expect with_wrong_ticket == rule
 }
 
 test "a reply only changes while its survey is open" {
-  expect is_allowed(:viewer, db => db.replies.put((open_id, "rider"), a_reply(2)))
-  expect not is_allowed(
-    :admin,
-    db => db.replies.put((each(closed_id, planned_id), "rider"), a_reply(2)),
-  )
-  expect not is_allowed(:admin, db => db.replies.remove((closed_id, "rider")))
+  rule = "figures only change while their survey is open"
+  expect broken_by(:admin, db => send(edit db, each(closed_id, planned_id), 2)) == rule
+  expect broken_by(:admin, db => db.remove_journey(closed_id, rider)) == rule
 }
 
 test "a journey is between two of its train's stops" {
-  expect not is_allowed(:viewer, db => db.replies.put((open_id, "rider"), a_reply(3)))
-  expect not is_allowed(:viewer, db => db.replies.put((9, "rider"), a_reply(2)))
+  rule = "a journey is between two of its train's stops"
+  expect broken_by(:viewer, db => send(edit db, open_id, 3)) == rule
+  expect broken_by(:viewer, db => send(edit db, 9, 2)) == rule
 }
 
 test "a deleted survey leaves nothing behind" {
   (removes_count, removes_reply) = (each(true, false), each(true, false))
-  is_deleted = is_allowed(:planner, db => {
+  broken = broken_by(:planner, db => {
     db.surveys.remove(closed_id)
     if removes_count { db.counts.remove((closed_id, 0)) }
-    if removes_reply { db.replies.remove((closed_id, "rider")) }
+    if removes_reply { db.replies.remove(key_of(closed_id, rider)) }
   })
 
-  expect is_deleted == (removes_count and removes_reply)
+  if removes_count and removes_reply {
+    expect broken is none
+  } else {
+    expect broken == "a deleted survey leaves nothing behind"
+  }
 }
