@@ -28,7 +28,7 @@ pub fn origins(counts: [Size?], replies: [Reply]) -> List<Origin> {
 }
 
 // What the brief asks of each station's estimate.
-spec fn is_right(
+pub spec fn is_right(
   found: Origin,
   stop: Int,
   counted: Size?,

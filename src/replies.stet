@@ -22,9 +22,23 @@ pub fn State.own_journey(self, survey_id: Int, ticket: Ticket) -> Reply? {
 
 // Says where the riders went, and not who they were.
 pub fn State.all_journeys(self, _user: User, survey_id: Int) -> List<Reply> {
-  @replies.all().under(survey_id).values().map(stored => {
-    copy (stored.read(private_rows.read_as(stored.owner)) else panic("its owner can read it"))
-  })
+  claim identical(result, @journeys_of(survey_id))
+
+  spec var seen: List<ReplyRow> = []
+  var journeys = List<Reply>()
+  for row in @replies.all().under(survey_id) {
+    invariant identical(journeys, seen.map(((_, stored)) => journey_in(stored)))
+    invariant @has_walked(survey_id, seen, _rest.rows_left())
+
+    stored = row.value()
+    spec seen += [(row.key(), stored)]
+    journeys.push(
+      stored.read(private_rows.read_as(stored.owner)) else panic("its owner can read it")
+    )
+  }
+
+  proof same_rows(self, survey_id, seen)
+  journeys
 }
 
 // Returns false, and saves nothing, if this is a new rider and the survey is full.
@@ -53,6 +67,22 @@ pub fn State.remove_survey(edit self, id: Int) {
 }
 
 // ## For claims
+
+type ReplyRow = ((Int, Text), Private<Reply>)
+
+// Every row of the whole table that belongs to this survey.
+spec fn State.rows_of(self, survey_id: Int) -> List<ReplyRow> {
+  @replies.entries().filter(((key, _)) => key.0 == survey_id)
+}
+
+pub spec fn State.journeys_of(self, survey_id: Int) -> List<Reply> {
+  @rows_of(survey_id).map(((_, stored)) => journey_in(stored))
+}
+
+// A row's owner can always read it, so the `else` never applies.
+spec fn journey_in(stored: Private<Reply>) -> Reply {
+  stored.read(private_rows.read_as(stored.owner)) else Reply { from: 0, to: 1 }
+}
 
 // The journey that's saved under this ticket, if there is one.
 pub spec fn State.journey_for(self, survey_id: Int, ticket: Ticket) -> Reply? {

@@ -14,6 +14,25 @@ pub data Summary { stretches: List<Stretch>, riders: Int, replies: Int, unalloca
 pub data Results { summary: Summary, origins: List<Origin>, needs: List<Need> }
 
 export query of_survey(user: User, db: State, id: Int) -> Results {
+  claim succeeds == (db.surveys.row(id) is not none)
+
+  // Each estimate is made from this survey's own head count, and all of its own replies.
+  claim if succeeds {
+    db.surveys.row(id) is some(survey)
+      and result.origins.size == survey.stops.size - 1
+      and every stop, origin in result.origins {
+        estimate.is_right(
+          origin,
+          stop,
+          db.counts.row((id, stop)).map(count => Size(count.riders)),
+          survey.stops.size,
+          db.journeys_of(id),
+        )
+      }
+  }
+
+  claim if succeeds { is_right_summary(result.summary, result.origins) }
+
   boarding_stops = access.survey(db, user, id).stops.size - 1
   counts: List<Size?> = List.filled_by(
     boarding_stops,
@@ -25,6 +44,7 @@ export query of_survey(user: User, db: State, id: Int) -> Results {
 
 fn summarize(origins: [Origin]) -> Summary {
   proved require estimate.are_balanced(origins)
+  claim is_right_summary(result, origins)
 
   Summary {
     stretches: estimate.stretches(origins),
@@ -32,4 +52,13 @@ fn summarize(origins: [Origin]) -> Summary {
     replies: origins.sum(origin => origin.replies.sum()),
     unallocated: origins.sum(origin => origin.unallocated),
   }
+}
+
+pub spec fn is_right_summary(summary: Summary, origins: [Origin]) -> Bool {
+  estimate.are_balanced(origins)
+    and estimate.are_right_stretches(summary.stretches, origins)
+    and estimate.accounts_for_everyone(summary.stretches, origins)
+    and summary.riders == origins.sum(origin => origin.counted else 0)
+    and summary.replies == origins.sum(origin => origin.replies.sum())
+    and summary.unallocated == origins.sum(origin => origin.unallocated)
 }
