@@ -3,6 +3,7 @@ import calls { Edit }
 import server/backend { Tx, User }
 import ./access
 import ./account
+import ./roles { Role }
 import ./state { HeadCount, State }
 
 pub type Riders = state.Riders
@@ -42,6 +43,22 @@ export mutation save(
   stop: Int,
   change: Edit<CountForm>,
 ) -> CountForm {
+  // What was typed is saved for that stop of that survey, and no other count is touched.
+  spec was = CountForm { riders: old db.counts.row((survey_id, stop))?.riders }
+  claim db.counts.differs_only_at(old db.counts, (survey_id, stop))
+  claim if succeeds {
+    result == change.over(was) and db.counts.row((survey_id, stop))?.riders == result.riders
+  }
+
+  // Staff are never turned away from an open survey's stop, unless a colleague got there first.
+  claim if old tx.role >= Role.staff.rank()
+      and old db.surveys.row(survey_id) is some(survey)
+      and survey.stage is :open
+      and 0 <= stop < survey.stops.size - 1
+      and change.over(was) returns _ {
+    succeeds
+  }
+
   access.permit(tx, :count)
   survey = access.survey(db, user, survey_id)
   if survey.stage is not :open {

@@ -61,6 +61,15 @@ pub fn State.remove_journey(edit self, survey_id: Int, ticket: Ticket) {
 
 // This is the one way that replies go without their tickets.
 pub fn State.remove_survey(edit self, id: Int) {
+  // Every other survey keeps its counts and its replies.
+  claim every key: (Int, Int) {
+    key.0 == id or identical(@counts.row(key), old @counts.row(key))
+  }
+
+  claim every key: (Int, Text) {
+    key.0 == id or identical(@replies.row(key), old @replies.row(key))
+  }
+
   @surveys.remove(id)
   _ = @counts.remove_range(:under(id))
   _ = @replies.remove_range(:under(id))

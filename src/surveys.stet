@@ -27,6 +27,15 @@ pub fn shown(id: Int, saved: state.Survey) -> Survey {
 }
 
 export query list(user: User, db: State, cursor: Text?) -> SurveyPage {
+  // Each summary is that of the survey beside it.
+  claim if succeeds {
+    every listed in result.surveys {
+      if results.of_survey(user, db, listed.survey.id) returns found {
+        identical(listed.summary, found.summary)
+      }
+    }
+  }
+
   page = access.surveys(db, user, cursor else "")
   surveys = page.items.map(((id, saved)) => ListedSurvey {
     survey: shown(id, saved),
