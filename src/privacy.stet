@@ -1,5 +1,5 @@
 // The proof that visitors can't read others' journeys. Nothing calls this.
-import ./rides { Ticket }
+import ./rides { Journey, Ticket }
 import ./state { State }
 
 // Whatever replies other riders have sent, it makes no difference to any query that's open to
@@ -26,6 +26,44 @@ pub fn queries_keep_journeys_secret(
   )
 
   proof_only(identical(here, there))
+}
+
+// Nor does it make a difference to what sending a reply answers, apart from whether the survey is
+// full (NOTES.md). The two are still alike afterward, so the next call can't tell them apart
+// either.
+pub fn replying_keeps_journeys_secret(
+  edit db: State,
+  edit other_db: State,
+  survey_id: Int,
+  ticket: Ticket,
+  journey: Journey,
+) -> ProofOnly<Bool> fails nothing {
+  proved require db.differs_only_in_others_replies(other_db, survey_id, ticket)
+  proved require db.is_full(survey_id) == other_db.is_full(survey_id)
+  claim result
+
+  here = outcome(() => rides.save_reply(edit db, survey_id, ticket, journey))
+  there = outcome(() => rides.save_reply(edit other_db, survey_id, ticket, journey))
+  proof_only(
+    identical(here, there) and db.differs_only_in_others_replies(other_db, survey_id, ticket)
+  )
+}
+
+// The same goes for withdrawing one, with no exception.
+pub fn withdrawing_keeps_journeys_secret(
+  edit db: State,
+  edit other_db: State,
+  survey_id: Int,
+  ticket: Ticket,
+) -> ProofOnly<Bool> fails nothing {
+  proved require db.differs_only_in_others_replies(other_db, survey_id, ticket)
+  claim result
+
+  here = outcome(() => rides.withdraw(edit db, survey_id, ticket))
+  there = outcome(() => rides.withdraw(edit other_db, survey_id, ticket))
+  proof_only(
+    identical(here, there) and db.differs_only_in_others_replies(other_db, survey_id, ticket)
+  )
 }
 
 // A refusal could give something away too, so it's compared as well.
