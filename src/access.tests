@@ -1,5 +1,5 @@
 import server/access_test { Customer }
-import server/scenarios { anonymous }
+import server/scenarios { anonymous, served_routes }
 import server/two_worlds
 import ./account { joined, signed_in }
 import ./counts { enter_count, first_count }
@@ -21,8 +21,40 @@ test "each route keeps users apart" with scenarios {
     :shared("/_calls/lines/*"),
     :shared("/_calls/results/*"),
     :shared("/_calls/surveys/*"),
-    :shared("/_calls/rides/*"),  // These go by a ticket and not an account, and are tested below.
+    // These go by a ticket and not an account, and are tested below.
+    :shared(for_riders.join(" ")),
   ])
+}
+
+// src/privacy.stet proves that none of these gives away another rider's reply. Before you list one
+// more, add it to that proof.
+const for_riders: List<Text> = [
+  "/_calls/rides/open_trains",
+  "/_calls/rides/train",
+  "/_calls/rides/my_journey",
+  "/_calls/rides/reply",
+  "/_calls/rides/withdraw",
+]
+
+const for_accounts: List<Text> = [
+  "/_calls/account/join",
+  "/_calls/account/sign_in",
+  "/_calls/reset/send_link",
+  "/_calls/reset/set_password",
+]
+
+// These serve the page, and run its queries again as whoever is looking at it.
+const for_the_page: List<Text> = ["/*", "/assets/*", "/_calls/live", "/healthz"]
+
+// This asks the server for its routes, so one that's opened to visitors later fails it.
+test "a visitor is refused by every route but these" with scenarios {
+  play(() => {
+    (_, visitor) = (open_survey(), anonymous().with_header("idempotency-key", "any-call"))
+    open =
+      served_routes().filter(((method, path)) => visitor.call(method, path, "\{}").status() != 401)
+    expect open.map(((_, path)) => copy path).sorted()
+      == (for_riders + for_accounts + for_the_page).sorted()
+  })
 }
 
 // The test above lets a `:shared` route send anything. This one plays a scene twice, changing only
@@ -31,6 +63,9 @@ test "only staff can tell what a member's email address is" with scenarios {
   set_time_limit(5m)
   two_worlds.run(play, worlds => {
     (admin, (bo, _)) = (signed_in("admin"), invited("bo"))
+    id = open_survey()  // So that the outsiders have counts and replies to try.
+    enter_count(admin, id, 0, 40)
+    send_reply(id, "cy", 0, 2)
     _ = worlds.secretly_either(
       owner: admin,
       outsiders: [bo, anonymous()],
@@ -43,18 +78,41 @@ test "only staff can tell what a member's email address is" with scenarios {
 test "a visitor can't tell what a head count is" with scenarios {
   set_time_limit(5m)
   two_worlds.run(play, worlds => {
-    (id, admin) = (open_survey(), signed_in("admin"))
+    (id, admin, (sam, _)) = (open_survey(), signed_in("admin"), invited("sam", :staff))
     send_reply(id, "bo", 0, 2)
     _ = worlds.secretly(
       owner: admin,
       outsiders: [anonymous()],
-      () => admin.post_call(first_count(id, 0, 40)),
+      () => sam.post_call(first_count(id, 0, 40)),
     )
   })
 }
 
-// two_worlds can't test this one. It gives its outsiders every word in the scene, which would
-// include Ann's ticket, and whoever has that is Ann.
+// two_worlds gives its outsiders every word in the scene, and whoever has Ann's ticket is Ann. So
+// hers is all spaces, which has no word in it.
+test "no route tells a visitor that someone else has replied, changed a reply or withdrawn it"
+    with scenarios {
+  set_time_limit(5m)
+  (ann, had_replied) = (" ".repeat(32), each(false, true))
+  is_withdrawing = had_replied and each(false, true)
+  two_worlds.run(play, worlds => {
+    (id, admin, (sam, _)) = (open_survey(), signed_in("admin"), invited("sam", :staff))
+    enter_count(sam, id, 1, 40)
+    send_reply(id, "bo", 0, 2)
+    if had_replied {
+      anonymous().send(Server.rides.reply(id, ann, Journey { from: 1, to: 2 }))
+    }
+
+    secret = if is_withdrawing {
+      Server.rides.withdraw(id, ann)
+    } else {
+      Server.rides.reply(id, ann, Journey { from: 1, to: 3 })
+    }
+
+    _ = worlds.secretly(owner: admin, outsiders: [anonymous()], () => anonymous().post_call(secret))
+  })
+}
+
 test "a visitor can't tell whether someone else has replied" with scenarios {
   play(() => {
     id = open_survey()
