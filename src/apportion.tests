@@ -21,7 +21,7 @@ test "there may be more replies than riders" {
 }
 
 // Hands out the riders one at a time, each to the last stop that's furthest below its exact share.
-fn one_at_a_time(riders: Int, replies: [Size]) -> List<Size> {
+pub fn one_at_a_time(riders: Int, replies: [Size]) -> List<Size> {
   var shares = List.filled(replies.size, Size(0))
   for _ in 0..riders {
     gaps = List.filled_by(replies.size, i => riders * replies[i] - shares[i] * replies.sum())

@@ -1,6 +1,14 @@
 // Scenes run the real main on a simulated network, disk and clock.
+import calls { Edit }
 import server/scenarios
+import server/scenarios { TestClient, anonymous, kill, start }
 import ./account { joined, signed_in }  // so that stet eval has them
+import ./apportion { one_at_a_time }
+import ./counts { CountForm }
+import ./lines { add_line }
+import ./people { invited }
+import ./rides { Journey, ticket_of }
+import ./surveys { add_survey, seen_by }
 
 // Starts the server and runs a scene. Put any settings that the server needs here, as in "LIMIT=5".
 pub fn play(scene: fn()) {
@@ -13,4 +21,141 @@ pub fn play(scene: fn()) {
   ]
 
   scenarios.run(main, settings: settings, scene)
+}
+
+// ## Against a plain model
+
+// Two surveys of five stops, and three riders, so that steps often meet.
+type SurveyId = Int where 1 <= it <= 2
+type Rider = ann | bo | cy
+type Stop = Int where 0 <= it <= 4
+type Hops = Int where 1 <= it <= 3
+
+type Step =
+  | reply(Rider, Stop, Hops)
+  | withdraw(Rider)
+  | count(Stop, u8?)
+  | count_as_viewer(Stop)
+  | set_open(Bool)
+  | delete
+  | crash
+
+type Steps = List<(SurveyId, Step)> where it.size <= 24
+
+data ModelSurvey {
+  is_open: Bool = true,
+  is_deleted: Bool = false,
+  counts: List<Int?> = [none, none, none, none],
+  journeys: Map<Rider, (Int, Int)> = Map(),
+}
+
+data Team { planner: TestClient, staff: TestClient, viewer: TestClient }
+
+test "the server agrees with a plain model of two surveys" (steps: Steps) with scenarios {
+  set_time_limit(5m)
+  play(() => {
+    team = Team {
+      planner: invited("pat", :planner).0,
+      staff: invited("sam", :staff).0,
+      viewer: joined("vi"),
+    }
+
+    line_id = add_line(team.planner)
+    _ = (add_survey(team.planner, line_id), add_survey(team.planner, line_id, "08:10"))
+    var model = [ModelSurvey {}, ModelSurvey {}]
+
+    // Each survey begins with figures of its own, which a short run could then lose or mix up.
+    opening: List<(SurveyId, Step)> = [
+      (1, :reply(:ann, 0, 2)), (1, :reply(:bo, 0, 3)), (1, :count(0, 7)), (1, :count(1, 5)),
+      (2, :reply(:ann, 1, 3)), (2, :count(1, 9)),
+    ]
+
+    for (id, step) in opening + steps {
+      is_taken = send_step(team, id, step, model[id - 1])
+      expect is_taken == model[id - 1].take_step(step)
+      for index, survey in model { compare(team, index + 1, survey) }
+    }
+  })
+}
+
+// Returns whether NOTES.md allows the step.
+fn ModelSurvey.take_step(edit self, step: Step) -> Bool {
+  match step {
+    :crash => {}
+    _ if @is_deleted => return false
+    :reply(rider, from, hops) if @is_open and from + hops <= 4 =>
+      @journeys[rider] = (from, from + hops)
+    :withdraw(rider) if @is_open => _ = @journeys.swap_remove(rider)
+    :count(stop, riders) if @is_open and stop < 4 => @counts[stop] = riders.map(n => Int(n))
+    :set_open(is_open) => @is_open = is_open
+    :delete if not @is_open => self = ModelSurvey { is_deleted: true }
+    else => return false
+  }
+
+  true
+}
+
+// Returns whether the server took the step.
+fn send_step(team: Team, id: Int, step: Step, survey: ModelSurvey) -> Bool {
+  {
+    match step {
+      :reply(rider, from, hops) => anonymous()
+        .send(Server.rides.reply(id, ticket_of(rider.name), Journey { from, to: from + hops }))
+      :withdraw(rider) => anonymous().send(Server.rides.withdraw(id, ticket_of(rider.name)))
+      :count(stop, riders) =>
+        _ = team.staff.send(Server.counts.save(id, stop, recount(survey, stop, riders)))
+      :count_as_viewer(stop) =>
+        _ = team.viewer.send(Server.counts.save(id, stop, recount(survey, stop, 3)))
+      :set_open(is_open) =>
+        team.planner.send(Server.surveys.set_open(seen_by(team.planner, id), is_open))
+      :delete => team.planner.send(Server.surveys.delete(seen_by(team.planner, id)))
+      :crash => {
+        kill()
+        start([])
+      }
+    }
+  } catch refusal {
+    expect refusal.kind is :invalid | :forbidden | :not_found
+    return false
+  }
+
+  true
+}
+
+fn recount(survey: ModelSurvey, stop: Int, riders: u8?) -> Edit<CountForm> {
+  was = survey.counts.get(stop) else none
+  Edit.of(
+    CountForm { riders: was.map(n => state.Riders(n)) },
+    CountForm { riders: riders.map(n => state.Riders(n)) },
+  )
+}
+
+fn compare(team: Team, id: Int, survey: ModelSurvey) {
+  for rider in Rider.all {
+    shown = anonymous().send(Server.rides.my_journey(id, ticket_of(rider.name)))
+    expect shown.map(it => (Int(it.from), Int(it.to))) == survey.journeys.get(rider)
+  }
+
+  if survey.is_deleted {
+    expect team.viewer.send(Server.results.of_survey(id)) fails e and e.kind is :not_found
+    return
+  }
+
+  found = team.viewer.send(Server.results.of_survey(id))
+  expect found.origins.map(origin => origin.counted.map(n => Int(n))) == survey.counts
+  var loads = [0, 0, 0, 0]
+  for from, origin in found.origins {
+    replies: List<Size> =
+      List.filled_by(5, to => survey.journeys.count((_, journey) => journey == (from, to)))
+    riders = survey.counts[from] else 0
+    allocated = if replies.sum() > 0 { riders } else { 0 }
+    trips = one_at_a_time(allocated, replies)
+    expect origin.replies == replies and origin.trips == trips
+    expect origin.unallocated == riders - allocated
+    for to, on_trip in trips {
+      for stop in from..to { loads[stop] += on_trip }
+    }
+  }
+
+  expect found.summary.stretches.map(stretch => stretch.load) == loads
 }
