@@ -2,7 +2,7 @@ import tasks
 import test_tabs { BrowserTab, css, open_tab }
 import server/scenarios { anonymous, becomes_true, wait }
 import ./account { joined, signed_in }
-import ./counts { enter_count }
+import ./counts { enter_count, first_count }
 import ./lines { LineForm, add_line }
 import ./main { play }
 import ./rides { Journey, reply_by_form, send_reply, ticket_of }
@@ -64,6 +64,28 @@ test "riders who reply at once are each counted once" with scenarios {
     })
 
     expect results_of(id).origins[0].replies == [0, 0, 12, 0, 0]
+  })
+}
+
+test "replies and a count that arrive as a survey closes are either in its results or refused"
+    with scenarios {
+  play(() => {
+    (id, admin) = (open_survey(), signed_in("admin"))
+    closing = Server.surveys.set_open(seen_by(admin, id), false)
+    closes_at = each(0, 2, 4)
+    statuses = simulate(only: [], () => tasks.map_index(5, i => {
+      if i == closes_at { return admin.post_call(closing).status() }
+      if i == 1 { return admin.post_call(first_count(id, 0, 30)).status() }
+      anonymous()
+        .post_call(Server.rides.reply(id, ticket_of("{i}"), Journey { from: 0, to: 2 }))
+        .status()
+    }))
+
+    expect statuses[closes_at] == 200 and statuses.all(status => status is 200 | 400)
+    replies = [0, 2, 3, 4].count(i => i != closes_at and statuses[i] == 200)
+    summary = results_of(id).summary
+    expect summary.replies == replies
+      and summary.riders == (if statuses[1] == 200 { 30 } else { 0 })
   })
 }
 

@@ -130,6 +130,12 @@ test "not even an admin can rewrite or remove a reply without its ticket" {
   expect with_wrong_ticket == rule
 }
 
+// The proofs go by whatever `rider_id` returns, so they'd pass if it gave two tickets one id. And
+// if it changed, every rider would lose their saved reply. This hash is from Python's hashlib.
+test "a rider is known by the SHA-256 of their survey and their whole ticket" {
+  expect rider_id(12, rider) == "7c7665ecfecaa3c957e44f24fab3aadefa9487f90d5da5079e00139fd75707fa"
+}
+
 test "a reply only changes while its survey is open" {
   rule = "figures only change while their survey is open"
   expect broken_by(:admin, db => send(edit db, each(closed_id, planned_id), 2)) == rule
