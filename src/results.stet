@@ -32,6 +32,7 @@ export query of_survey(user: User, db: State, id: Int) -> Results {
   }
 
   claim if succeeds { is_right_summary(result.summary, result.origins) }
+  claim if succeeds { identical(result.needs, needs.needs(result.origins)) }
 
   boarding_stops = access.survey(db, user, id).stops.size - 1
   counts: List<Size?> = List.filled_by(

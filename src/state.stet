@@ -108,10 +108,11 @@ pub State is saved_state.Stored {
   }
 
   // This runs after every change, whichever mutation, job or sign-up made it. If a rule is broken,
-  // nothing is saved. state.tests breaks each one on purpose.
+  // nothing is saved. state.tests breaks them on purpose.
   fn rules(before: State, after: State, edit tx: saved_state.Tx) {
     State { names, lines, surveys, last_survey_id: _, counts, replies, shown_tickets } = after
 
+    // Only a slip in `add_to_change` could break this one, so it has no test.
     kept_no_tickets =
       tx.keeps_rule("a ticket isn't kept after its change", shown_tickets.size() == 0)
     proved require kept_no_tickets
