@@ -3,6 +3,10 @@
 ## Open questions
 - **May the public see the results?** We assume not. Where a station has few replies, its estimate
   is someone's journey, and anyone who watched the chart move could read each new one.
+- **May a visitor learn that a survey is full?** A new rider is told so at 10,000 replies, which is
+  a fact about others' replies, though not about where anyone went. Someone who filled a survey up
+  could work out how many it had. It's a gap in rule 2, and so is being told that one's network has
+  sent too many. We keep both, since the other choices are no limit, or dropping replies silently.
 - **Is one reply for each device enough?** Riders have no accounts, so a determined person can reply
   many times. The head counts still fix the totals, but such a person could skew where they go.
 - **Are riders at the last stop but one unallocated if none of them replies?** They can only be going

@@ -13,26 +13,46 @@ It's written in Stet. Its tests and `stet run --watch` need Node 22.15 or later,
 Riders use http://127.0.0.1:8081. Follow "For the team" to sign in, and load the sample survey or add a line of your own. The sample is open to riders like any other survey, so close it before you go live. Invite colleagues from People, and `stet run` prints the mail. Any admin can demote or disable any other.
 
 ## What's proved
-- **A station's estimated trips are whole numbers that add up exactly to its count.** Each is less than one rider from the exact proportion, and none goes to a stop that no reply named. With no replies, the whole count is unallocated. Fetching the counts and replies for this is only tested.
-- **Only staff, planners and admins can change a head count,** and only planners and admins can change a line or a survey. That's for every mutation.
-- **Nobody else's reply makes any difference to the three queries that visitors can call.** That the other queries refuse visitors, and that sending or withdrawing a reply gives nothing away, is only tested. A rider is known by a random ticket in their browser, so this trusts that nobody can guess one, or find another with the same hash.
-- **Sending or withdrawing a reply touches no one else's.**
-- **A survey's stops never change, and its replies and counts only change while it's open,** unless it's being deleted, when they all go. Every saved journey ends at one of its stops. That's for every mutation too.
-- **The stretches that are marked as most crowded are exactly those with the highest load,** unless the train is empty.
+**The results,** from the saved rows to the answer that the page is sent:
+- **A survey's results use its own head counts and every one of its own replies,** and no other survey's. The list of surveys shows each one's own summary.
+- **A station's estimated trips are whole numbers that add up exactly to its count.** Each is less than one rider from the exact proportion, and none goes to a stop that no reply named. With no replies, the whole count is unallocated.
+- **The load on a stretch is everyone who is estimated to board before it and get off after it.** The stretches with the highest load are marked as most crowded, and no others, unless the train is empty.
+- **Nobody appears or vanishes.** On every stretch, the load, the unallocated riders and those who have got off add up to all who have been counted boarding. The whole of the last load gets off at the terminus.
+- **The stations that are listed as needing replies are exactly those that are short,** and none has more riders to a reply than one above it. So those with no replies come first.
 
-The proofs take the store and Stet's sign-in on trust.
+**Every mutation,** including any that's added later. These are also checked on each save:
+- **Only staff, planners and admins can change a head count,** and only planners and admins can change a line or a survey.
+- **A reply is only added, changed or removed by whoever shows its ticket,** or when its survey is deleted. An open survey can't be deleted.
+- **A survey's stops never change, and its replies and counts only change while it's open,** unless it's being deleted, when they all go. Every saved journey ends at one of its stops, and no head count is for the last.
+
+**Saving:**
+- **A reply is saved as it was sent, a withdrawn one is gone, and neither touches anyone else's.** An open survey takes every withdrawal, and every journey between its stops, unless it's full and the rider is new. This starts after the limit on replies from one network.
+- **A head count is saved as it was typed, and changes no other.** Staff's count for an open survey's stop is taken, unless a colleague has changed it meanwhile.
+- **Deleting a survey leaves every other's counts and replies alone.**
+
+**Privacy:**
+- **Other riders' replies make no difference to a visitor's three queries, or to what withdrawing answers,** even in a refusal. Nor do they to what sending answers, with one exception: a new rider is told if the survey is full (see NOTES.md).
+- **No other code can read or count replies.** The compiler keeps their table private to src/state.stet and src/replies.stet. Those give out one reply for its ticket, and give a survey's replies only to the results, for someone who is signed in.
+
+The proofs take Stet's store, sign-in and live updates on trust, and say nothing of how long an answer takes. They cover the calls that finish, and don't rule out a panic. A rider is known by a random ticket in their browser, so they also trust that nobody can guess one, or find another with the same hash.
 
 ## What's only tested
-- The loads themselves, against a model that follows each rider, and which destination gets a rider who is left over.
-- The ranking of where replies are needed.
+- That only a listed few routes let a visitor in, and that no route tells a visitor of someone else's reply or a head count. Both tests find the routes by themselves, so a new one that's open to anyone fails until it's listed.
+- That the call to send a reply passes it on unchanged to the proved code, and the limit on replies from one network.
+- That a rider's id is the SHA-256 of their whole ticket, and that the ticket never reaches the disk or the log.
+- Which destination gets a rider who is left over, and the order of stations whose need is equal.
+- Setting up lines and surveys, and who may invite, promote or disable whom.
+- The whole server against a plain model, over generated replies, counts, closings, deletions and crashes.
 - Everything on the page. Tests read back the chart, the table and the download, and compare them with a survey that was worked out by hand.
 - Stale screens, people acting at once, lost replies and crashes.
 - The largest survey, which has 40 stops and 10,000 replies, through the built server.
 
+That only staff can set someone else's name is checked on each save, and isn't proved.
+
 Nothing stops one person from replying from several browsers. The team can see how many replies named each trip, so a lone reply is one person's journey, though with no name.
 
 ## Finding your way
-- src/ is the server. Start with state.stet for the data and its rules, access.stet for who may see it, and estimate.stet for the sums. privacy.stet is the proof about visitors.
+- src/ is the server. Start with state.stet for the data and its rules, access.stet and replies.stet for who may see it, and estimate.stet for the sums. privacy.stet is the proof about visitors, and src/proofs/ has the lemmas.
 - site/src/ is the page, and share/ has what both sides use. package.stet limits what each can access.
 
 The page uses Stet's look, tabs, dialogs, toasts, icons and data table. It leaves extra/sortable, because a line's stations are pasted as a list in a text box, and widgets/combobox, because a rider finds their stations faster on a strip map. Stet has no part for charts, so those are plain HTML.
