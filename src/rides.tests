@@ -89,6 +89,17 @@ test "a flood of replies from one address is stopped for a while" with scenarios
   })
 }
 
+test "a flood of withdrawals from one address is stopped for a while" with scenarios {
+  set_time_limit(2m)
+  play(() => {
+    id = open_survey()
+    for _ in 0..1_000 { withdraw_reply(id, "mal") }
+    expect withdraw_reply(id, "mal") fails e and e.message.contains("Try again in a few minutes.")
+    wait(11m)
+    withdraw_reply(id, "mal")
+  })
+}
+
 test "a full survey takes no new rider, but lets one change their reply" {
   var db = empty_state()
   db.surveys.insert(1, a_survey(:open))
