@@ -1,12 +1,13 @@
+import test_tabs { open_tab }
 import server/access_test { Customer }
-import server/scenarios { anonymous, served_routes }
+import server/scenarios { anonymous, served_routes, stored_rows, wait }
 import server/two_worlds
 import ./account { joined, signed_in }
 import ./counts { enter_count, first_count }
 import ./lines { add_line }
 import ./main { play }
 import ./people { invited }
-import ./rides { Journey, send_reply, ticket_of }
+import ./rides { Journey, reply_by_form, send_reply, ticket_of }
 import ./surveys { add_survey, open_survey }
 
 // This fails if someone can use what's above their role, or what they've lost by leaving. It finds
@@ -57,7 +58,44 @@ test "a visitor is refused by every route but these" with scenarios {
   })
 }
 
-// The test above lets a `:shared` route send anything. This one plays a scene twice, changing only
+// Even a call that changes nothing is saved, so that a repeat of it can be recognized.
+test "once a network has used its allowance, nothing that a visitor sends from it is saved"
+    with scenarios, test_tabs {
+  set_time_limit(5m)
+  play(() => {
+    id = open_survey()
+    tab = open_tab("/ride/{id}")
+    reply_by_form(tab, "Ash", "Elm")
+    for _ in 1..1_000 { send_reply(id, "mal", 0, 1) }
+    rows_before = stored_rows().size
+
+    (survey, ticket) = ("\"survey_id\":{id}", "\"ticket\":\"{ticket_of("mal")}\"")
+    journey = `"journey":{"from":0,"to":2}`
+    bodies: List<Text> = ["", survey, "{survey},{ticket}", "{survey},{ticket},{journey}"]
+    for route, (method, path) in served_routes() {
+      for i, body in bodies {
+        visitor = anonymous().with_header("idempotency-key", "call-{route}-{i}")
+        _ = visitor.call(method, path, "\{{body}}")
+      }
+    }
+
+    expect stored_rows().size == rows_before
+
+    // A page that gets no answer cancels its call, and a cancellation is saved too.
+    tab.set_network(:lost_request(1_000))
+    tab.click("Withdraw")
+    wait(40s)
+    tab.set_network(:ok)
+    wait(20s)
+    expect stored_rows().size == rows_before
+
+    // Riders on that network can still read, and staff can still sign in and count.
+    expect open_tab("/ride/{id}").is_visible("Thank you. Your journey is in.")
+    enter_count(signed_in("admin"), id, 0, 40)
+  })
+}
+
+// The first test lets a `:shared` route send anything. This one plays a scene twice, changing only
 // a secret, and fails if any route then sends an outsider something different.
 test "only staff can tell what a member's email address is" with scenarios {
   set_time_limit(5m)
