@@ -53,6 +53,7 @@ Each role may do all that the ones above it may.
 - The aim is one reply for every ten riders at each station. One reply is enough at the last stop but
   one. Stations with no replies are the most in need, and then those with the most riders per reply.
 - A station may have more replies than riders. Its count still decides, and the results point it out.
-- A survey takes up to 10,000 replies, and one network can send up to 1,000 in ten minutes.
+- A survey takes up to 10,000 replies. One network can send or withdraw 1,000 times in ten minutes,
+  counting those that are refused, and 100,000 times in a day.
 - A reply belongs to the browser that sent it. Whoever uses that browser can see it, until they
   choose "Reply for another rider". After that nobody can change it.

@@ -90,7 +90,8 @@ test "once a network has used its allowance, nothing that a visitor sends from i
     expect stored_rows().size == rows_before
 
     // Riders on that network can still read, and staff can still sign in and count.
-    expect open_tab("/ride/{id}").is_visible("Thank you. Your journey is in.")
+    tab.reload()
+    expect tab.is_visible("Thank you. Your journey is in.")
     enter_count(signed_in("admin"), id, 0, 40)
   })
 }

@@ -12,6 +12,7 @@ import server/earlier_pages
 import server/http
 import server/private_rows
 import server/saved_state
+import ./flood_limit { FloodLimit }
 import ./people
 import ./privacy  // so that a release proves it
 import ./results
@@ -55,7 +56,7 @@ fn main() {
           router.public_page("GET /*", page)
           router.health("/healthz", () => true)
         },
-        order: compression.Gzipped(),
+        order: compression.Gzipped(FloodLimit {}),
       )
     })
   }

@@ -1,8 +1,7 @@
 // Everything that a rider can do. None of it needs an account. A rider's browser makes up a secret
 // ticket, and whoever shows that ticket again is the same rider.
 import calls
-import server/backend { After, Request, Tx, User }
-import server/rate
+import server/backend { After, Tx, User }
 import ./access
 import ./state { State }
 import ./surveys
@@ -12,9 +11,6 @@ pub type Ticket = state.Ticket
 
 pub data Journey { from: Size, to: Size }
   where from < to, "Pick a station after the one where you boarded."
-
-// A whole train may share its Wi-Fi's address, so this only stops a flood.
-const replies_per_address = rate.Rate { name: "replies", n: 1_000, per: 10m }
 
 // The latest trains come first.
 export query open_trains(db: State) -> List<Survey> by anyone {
@@ -37,15 +33,10 @@ export query my_journey(db: State, survey_id: Int, ticket: Ticket) -> Journey? b
 
 // A second reply with the same ticket replaces the first.
 export mutation reply(
-  request: Request,
   survey_id: Int,
   ticket: Ticket,
   journey: Journey,
 ) -> After<NewReply, ()> by anyone {
-  if not rate.spend(replies_per_address, "{request.source()}", 1) {
-    fail calls.invalid("A lot of replies have come from this network. Try again in a few minutes.")
-  }
-
   After(NewReply { survey_id, ticket, journey })
 }
 
