@@ -222,3 +222,37 @@ test "a rider is told if the survey closed while their page was open" with scena
     expect tab.has_text(css("body"), "its replies can't change any more")
   })
 }
+
+// The train is in a tunnel for 40 seconds, and what was sent as it went in arrives after a minute.
+pub fn send_into_tunnel(tab: BrowserTab, button: Str) {
+  tab.set_network(:late_request(60s))
+  tab.click(button)
+  wait(1s)
+  tab.set_network(:offline)
+  wait(40s)
+  tab.set_network(:ok)
+  wait(6s)
+}
+
+// The page may stop the first press, if it can't tell what became of an earlier one.
+fn insist_on_sending(tab: BrowserTab) {
+  for _ in 0..2 {
+    if tab.is_visible("Send") { tab.click("Send") }
+    wait(2s)
+  }
+}
+
+test "a reply that was held up in a tunnel doesn't replace a later one" with scenarios, test_tabs {
+  play(() => {
+    tab = open_tab("/ride/{open_survey()}")
+    tab.click("Boarded at Ash")
+    tab.click("Got off at Birch")
+    send_into_tunnel(tab, "Send")
+    tab.click("Got off at Elm")
+    insist_on_sending(tab)
+    expect tab.texts(css(".journey")) == ["Ash to Elm"]
+    wait(1m)
+    tab.reload()
+    expect tab.texts(css(".journey")) == ["Ash to Elm"]
+  })
+}
