@@ -1,14 +1,15 @@
 // Scenes run the real main on a simulated network, disk and clock.
 import calls { Edit }
+import test_tabs { BrowserTab, open_tab }
 import server/scenarios
-import server/scenarios { TestClient, anonymous, kill, start }
+import server/scenarios { StoredRow, TestClient, anonymous, kill, start, stored_rows, wait }
 import ./account { joined, signed_in }  // so that stet eval has them
 import ./apportion { one_at_a_time }
 import ./counts { CountForm }
 import ./lines { add_line }
 import ./people { invited }
-import ./rides { Journey, ticket_of }
-import ./surveys { add_survey, seen_by }
+import ./rides { Journey, reply_by_form, send_into_tunnel, ticket_of }
+import ./surveys { add_survey, open_survey, seen_by }
 
 // Starts the server and runs a scene. Put any settings that the server needs here, as in "LIMIT=5".
 pub fn play(scene: fn()) {
@@ -21,6 +22,61 @@ pub fn play(scene: fn()) {
   ]
 
   scenarios.run(main, settings: settings, scene)
+}
+
+// ## On a bad network
+
+type Save = reply | changed_reply | withdrawal | head_count | closing | line | invitation
+
+// Returns a page that's ready to make this save, and the button that makes it.
+fn ready_for(save: Save) -> (BrowserTab, Text) {
+  (id, admin) = (open_survey(), signed_in("admin"))
+  match save {
+    :reply | :changed_reply | :withdrawal => {
+      tab = open_tab("/ride/{id}")
+      if save is not :reply { reply_by_form(tab, "Ash", "Elm") }
+      if save is :withdrawal { return (tab, "Withdraw") }
+      if save is :changed_reply { tab.click("Change") }
+      tab.click("Boarded at Birch")
+      tab.click("Got off at Dale")
+      (tab, "Send")
+    }
+    :head_count => {
+      tab = admin.open_tab("/surveys/{id}?tab=counts")
+      tab.type("Boarded at Ash", "40")
+      (tab, "Save Ash")
+    }
+    :closing => (admin.open_tab("/surveys/{id}"), "Close survey")
+    :line => {
+      tab = admin.open_tab("/new-line")
+      tab.type("Name", "Coast Line")
+      tab.type("Stations", "Bay\nCove")
+      (tab, "Save line")
+    }
+    :invitation => {
+      tab = admin.open_tab("/people")
+      tab.type("Their name", "ann")
+      tab.type("Their email", "ann@example.com")
+      (tab, "Invite")
+    }
+  }
+}
+
+// Leaves out sessions, since the server notes when each was last used in its own time.
+fn saved_rows() -> List<StoredRow> {
+  stored_rows().filter(row => not row.table.starts_with("kit_member_sessions"))
+}
+
+// Otherwise it could undo whatever the person did next.
+test "a save that the page has given up on changes nothing when it arrives"
+    with scenarios, test_tabs {
+  play(() => {
+    (tab, button) = ready_for(each(Save.all))
+    send_into_tunnel(tab, button)
+    rows_before = saved_rows()
+    wait(1m)
+    expect saved_rows() == rows_before
+  })
 }
 
 // ## Against a plain model
