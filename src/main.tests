@@ -13,15 +13,18 @@ import ./surveys { add_survey, open_survey, seen_by }
 
 // Starts the server and runs a scene. Put any settings that the server needs here, as in "LIMIT=5".
 pub fn play(scene: fn()) {
-  settings: [Str] = [
-    "ADMIN_EMAIL=admin@example.com",
-    "ADMIN_PASSWORD=a-password",
+  mail: List<Text> = [
     "SMTP={scenarios.mail_relay_address("smtp")}",
     "MAIL_FROM=app@example.com",
     "SITE_URL=https://app.example",
   ]
 
-  scenarios.run(main, settings: settings, scene)
+  play_with(mail, scene)
+}
+
+pub fn play_with(settings: List<Text>, scene: fn()) {
+  all = settings + ["ADMIN_EMAIL=admin@example.com", "ADMIN_PASSWORD=a-password"]
+  scenarios.run(main, settings: all.map(setting => setting[..]), scene)
 }
 
 // ## On a bad network

@@ -4,7 +4,7 @@
 //
 // Nothing here sets a password or an address, since whoever can do that can sign in as anyone, and
 // read what's private to them. People choose their own passwords, by a link that's mailed to them.
-import server/backend { After, Staff, Tx }
+import server/backend { Staff, Tx }
 import server/members
 import server/password_reset
 import ./account
@@ -50,22 +50,19 @@ export query list(staff: Staff) -> List<Person> {
 }
 
 // Adds a member, and mails them a link. Until they've used it, inviting them again sends a new one.
-// Checking the mail settings needs a port, which a transaction can't use. So this returns `After`,
-// and Invitation's `save` is the transaction.
-export mutation invite(_: Staff, name: UserName, email: Text, role: Role) -> After<Invitation, ()> {
+export mutation invite(
+  staff: Staff,
+  edit db: State,
+  edit tx: Tx,
+  name: UserName,
+  email: Text,
+  role: Role,
+) {
   account_mail.check_can_send()
-  After(Invitation { name, email, role })
-}
-
-data Invitation { name: UserName, email: Text, role: Role }
-
-Invitation is backend.Change {
-  fn save(self, staff: Staff, edit db: State, edit tx: Tx) {
-    if @role is not :viewer { roles.check_at_least(staff.role, :admin) }
-    member = password_reset.invite(edit tx, @email, members.as_staff(staff), database)
-    members.set_role(edit tx, member.id, @role.rank(), members.as_staff(staff), database)
-    db.names.put(member.id, @name)
-  }
+  if role is not :viewer { roles.check_at_least(staff.role, :admin) }
+  member = password_reset.invite(edit tx, email, members.as_staff(staff), database)
+  members.set_role(edit tx, member.id, role.rank(), members.as_staff(staff), database)
+  db.names.put(member.id, name)
 }
 
 // Removes someone who hasn't accepted, which ends their link and frees their address.

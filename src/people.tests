@@ -1,7 +1,7 @@
 import test_tabs { open_tab }
 import server/scenarios { TestClient, anonymous, checkpoint }
 import ./account { mailed_code, signed_in }
-import ./main { play }
+import ./main { play, play_with }
 import ./people
 import ./reset
 import ./roles { Role }
@@ -56,5 +56,14 @@ test "an admin can disable another, even the first, but not themselves" with sce
     ann.send(Server.people.set_disabled(id_of(ann, "admin"), true))
     expect first.send(Server.people.list()) fails e and e.kind is :signed_out
     expect ann.send(Server.people.set_disabled(ann_id, true)) fails e and e.kind is :forbidden
+  })
+}
+
+test "nobody is invited if the site can't send mail" with scenarios {
+  play_with(["MAIL_FROM=app@example.com"], () => {
+    admin = signed_in("admin")
+    expect admin.send(Server.people.invite("Ann", "ann@example.com", :viewer)) fails e
+      and e.message == "This site can't send email yet."
+    expect admin.send(Server.people.list()).size == 1
   })
 }

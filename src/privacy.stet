@@ -42,8 +42,8 @@ pub fn replying_keeps_journeys_secret(
   proved require db.is_full(survey_id) == other_db.is_full(survey_id)
   claim result
 
-  here = outcome(() => rides.save_reply(edit db, survey_id, ticket, journey))
-  there = outcome(() => rides.save_reply(edit other_db, survey_id, ticket, journey))
+  here = outcome(() => rides.reply(edit db, survey_id, ticket, journey))
+  there = outcome(() => rides.reply(edit other_db, survey_id, ticket, journey))
   proof_only(
     identical(here, there) and db.differs_only_in_others_replies(other_db, survey_id, ticket)
   )

@@ -1,7 +1,6 @@
 // Everything that a rider can do. None of it needs an account. A rider's browser makes up a secret
 // ticket, and whoever shows that ticket again is the same rider.
 import calls
-import server/backend { After, Tx, User }
 import ./access
 import ./state { State }
 import ./surveys
@@ -32,23 +31,7 @@ export query my_journey(db: State, survey_id: Int, ticket: Ticket) -> Journey? b
 }
 
 // A second reply with the same ticket replaces the first.
-export mutation reply(
-  survey_id: Int,
-  ticket: Ticket,
-  journey: Journey,
-) -> After<NewReply, ()> by anyone {
-  After(NewReply { survey_id, ticket, journey })
-}
-
-data NewReply { survey_id: Int, ticket: Ticket, journey: Journey }
-
-NewReply is backend.Change {
-  fn save(self, _user: User?, edit db: State, edit _tx: Tx) {
-    save_reply(edit db, @survey_id, @ticket, @journey)
-  }
-}
-
-pub fn save_reply(edit db: State, survey_id: Int, ticket: Ticket, journey: Journey) {
+export mutation reply(edit db: State, survey_id: Int, ticket: Ticket, journey: Journey) by anyone {
   // The journey is saved as it was sent, and nothing else is touched.
   claim db.differs_only_in_reply(old db, survey_id, ticket)
   claim if succeeds {

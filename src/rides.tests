@@ -104,10 +104,10 @@ test "a full survey takes no new rider, but lets one change their reply" {
   var db = empty_state()
   db.surveys.insert(1, a_survey(:open))
   journey = Journey { from: 0, to: 1 }
-  for rider in 0..10_000 { save_reply(edit db, 1, ticket_of("{rider}"), journey) }
-  expect save_reply(edit db, 1, ticket_of("late"), journey) fails e
+  for rider in 0..10_000 { reply(edit db, 1, ticket_of("{rider}"), journey) }
+  expect reply(edit db, 1, ticket_of("late"), journey) fails calls.CallError(e)
     and e.message.contains("all the replies")
-  save_reply(edit db, 1, ticket_of("7"), Journey { from: 0, to: 2 })
+  reply(edit db, 1, ticket_of("7"), Journey { from: 0, to: 2 })
 }
 
 // ## Through the page

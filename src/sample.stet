@@ -55,7 +55,7 @@ fn add_replies(edit db: State, survey_id: Int) {
   for journey in journeys() {
     invariant db.adds_only_fitting_replies(old db, survey_id)
 
-    rides.save_reply(edit db, survey_id, codec.hex(Random.bytes(16)), journey)
+    rides.reply(edit db, survey_id, codec.hex(Random.bytes(16)), journey)
   }
 }
 
