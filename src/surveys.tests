@@ -1,5 +1,5 @@
 import tasks
-import test_tabs { css }
+import test_tabs { BrowserTab, css, wait }
 import time
 import server/scenarios { TestClient }
 import ./account { signed_in }
@@ -172,6 +172,25 @@ test "a planner picks a morning train that runs back up the line and skips a sta
     expect tab.texts(css("h1")) == ["08:05 Elm to Ash"]
     expect tab.is_visible("Wood Line · Tuesday, March 2, 2027") and tab.is_visible("Open")
     expect pat.send(Server.surveys.one(1)).stops == ["Elm", "Dale", "Birch", "Ash"]
+  })
+}
+
+fn type_train(tab: BrowserTab) {
+  tab.type("Date", "2027-03-02")
+  tab.type("Leaves its first stop at", "08:05")
+}
+
+test "a new survey stays on its line when a colleague adds one that's listed first"
+    with scenarios, test_tabs {
+  play(() => {
+    (admin, (pat, _)) = (signed_in("admin"), invited("pat", :planner))
+    _ = add_line(pat)
+    tab = pat.open_tab("/new-survey")
+    type_train(tab)
+    _ = add_line(admin, "Coast Line")
+    wait(3s)
+    tab.click("Create survey")
+    expect pat.send(Server.surveys.one(1)).line_name == "Wood Line"
   })
 }
 
