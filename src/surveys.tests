@@ -3,7 +3,7 @@ import test_tabs { BrowserTab, css, wait }
 import time
 import server/scenarios { TestClient }
 import ./account { signed_in }
-import ./lines { LineForm, add_line }
+import ./lines { LineForm, LineName, add_line }
 import ./main { play }
 import ./people { invited }
 
@@ -191,6 +191,48 @@ test "a new survey stays on its line when a colleague adds one that's listed fir
     wait(3s)
     tab.click("Create survey")
     expect pat.send(Server.surveys.one(1)).line_name == "Wood Line"
+  })
+}
+
+type Arrival = by_default | by_link | by_choice
+type LineChange = add | rename | delete
+
+test "whatever a colleague does to the lines, a survey is of the one that its planner chose"
+    with scenarios, test_tabs {
+  set_time_limit(2m)
+  play(() => {
+    (admin, (pat, _)) = (signed_in("admin"), invited("pat", :planner))
+    ids = [add_line(pat, "Moor Line"), add_line(pat, "Wood Line")]
+    arrival = each(Arrival.all)
+    tab = pat.open_tab(
+      if arrival is :by_link { "/new-survey?line={ids[1]}" } else { "/new-survey" }
+    )
+    if arrival is :by_choice { tab.type("Line", "Wood Line") }
+    chosen = if arrival is :by_default { 0 } else { 1 }
+    type_train(tab)
+
+    // The new name moves a line to the other end of the list.
+    (change, changed) = (each(LineChange.all), each(0, 1))
+    name: LineName = if changed == 0 { "Yew Line" } else { "Coast Line" }
+    typed = admin.send(Server.lines.form_for(ids[changed]))
+    match change {
+      :add => _ = add_line(admin, name)
+      :rename => _ =
+        admin.send(Server.lines.update(ids[changed], Edit.of(typed, LineForm { ..typed, name })))
+      :delete => admin.send(Server.lines.delete(Seen.of(admin.send(Server.lines.list())[changed])))
+    }
+
+    wait(3s)
+    if each(false, true) { tab.reload() }
+    if change is :delete and changed == chosen {
+      expect not tab.is_visible("Create survey")
+      return
+    }
+
+    type_train(tab)
+    tab.click("Create survey")
+    expect pat.send(Server.surveys.one(1)).line_name
+      == pat.send(Server.lines.form_for(ids[chosen])).name
   })
 }
 
