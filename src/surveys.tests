@@ -225,7 +225,9 @@ test "whatever a colleague does to the lines, a survey is of the one that its pl
     wait(3s)
     if each(false, true) { tab.reload() }
     if change is :delete and changed == chosen {
-      expect not tab.is_visible("Create survey")
+      expect tab.is_visible("That line has been deleted") and not tab.is_visible("Create survey")
+      tab.click("Pick another line")
+      expect tab.value("Line") == ids[1 - chosen]
       return
     }
 

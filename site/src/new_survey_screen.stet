@@ -7,7 +7,14 @@ import ./layout { Field, TeamLayout }
 
 view NewSurveyScreen(edit line: Text = "") at "/new-survey" in TeamLayout {
   live all_lines = await Server.lines.list()
-  live chosen = @all_lines.get(@all_lines.find_where(it => it.id == @line) else 0)
+  live chosen = @all_lines.first_where(it => @line.is_empty() or it.id == @line)
+
+  // The list follows colleagues' changes, so the first line is only a default until it's been shown.
+  task keep_default {
+    run while @line.is_empty() and @chosen is not none
+
+    if @chosen is some(first) { @line = first.id }
+  }
 
   <title>"New survey"</title>
   <h1>"Pick a train to study"</h1>
@@ -20,6 +27,11 @@ view NewSurveyScreen(edit line: Text = "") at "/new-survey" in TeamLayout {
         </select>
       </label>
     </NewSurveyForm>
+  } else if not @all_lines.is_empty() {
+    <div class="empty">
+      <h2>"That line has been deleted"</h2>
+      <a class="button primary" href="/new-survey">"Pick another line"</a>
+    </div>
   } else {
     <div class="empty">
       <h2>"There's no line to survey yet"</h2>
