@@ -173,6 +173,24 @@ test "the chart follows one station's riders down the line" with scenarios, test
   })
 }
 
+test "the chart stops following a station whose only reply is withdrawn" with scenarios, test_tabs {
+  play(() => {
+    id = worked_example()
+    tab = joined("vi").open_tab("/surveys/{id}")
+    tab.type("Follow riders", "Riders from Dale")
+    anonymous().send(Server.rides.withdraw(id, ticket_of("9")))
+    wait(3s)
+    expect tab.texts(css(".figure strong")) == ["100", "131", "109", "29"]
+  })
+}
+
+test "a viewer who is sent the link to a planner's tab gets the results" with scenarios, test_tabs {
+  play(() => {
+    tab = joined("vi").open_tab("/surveys/{worked_example()}?tab=train")
+    expect tab.is_visible("Birch to Cedar")
+  })
+}
+
 test "a new reply allocates its station's riders on a screen that's open"
     with scenarios, test_tabs {
   play(() => {
