@@ -1,10 +1,12 @@
+import calls { Edit }
 import tasks
-import test_tabs { BrowserTab, css, open_tab }
+import test_tabs { BrowserTab, css, open_tab, role }
 import server/scenarios { anonymous, becomes_true, wait }
 import ./account { joined, signed_in }
-import ./counts { enter_count, first_count }
+import ./counts { CountForm, enter_count, first_count }
 import ./lines { LineForm, add_line }
 import ./main { play }
+import ./people { invited }
 import ./rides { Journey, reply_by_form, send_reply, ticket_of }
 import ./surveys { add_survey, open_survey, seen_by, set_open_as_admin, train_at }
 
@@ -189,6 +191,43 @@ test "a viewer who is sent the link to a planner's tab gets the results" with sc
     tab = joined("vi").open_tab("/surveys/{worked_example()}?tab=train")
     expect tab.is_visible("Birch to Cedar")
   })
+}
+
+type Loss = reply_withdrawn | reply_moved | count_cleared | count_zeroed | role_lowered
+
+// Someone who opens the screen afresh can only choose from what it offers now.
+test "a screen that's left open shows what a new one would, whatever was chosen on it"
+    with scenarios, test_tabs {
+  set_time_limit(2m)
+  play(() => {
+    (id, admin, (pat, pat_id)) = (worked_example(), signed_in("admin"), invited("pat", :planner))
+    choice: Text = each("Riders from Ash", "Riders from Dale", "Trips", "Head counts", "Train")
+    left_open = pat.open_tab("/surveys/{id}")
+    choose_if_offered(left_open, choice)
+
+    was = CountForm { riders: 8 }
+    match each(Loss.all) {
+      :reply_withdrawn => anonymous().send(Server.rides.withdraw(id, ticket_of("9")))
+      :reply_moved => send_reply(id, "9", 2, 4)
+      :count_cleared =>
+        _ = admin.send(Server.counts.save(id, 3, Edit.of(was, CountForm { riders: none })))
+      :count_zeroed =>
+        _ = admin.send(Server.counts.save(id, 3, Edit.of(was, CountForm { riders: 0 })))
+      :role_lowered => admin.send(Server.people.set_role(pat_id, :viewer))
+    }
+
+    wait(3s)
+    fresh = pat.open_tab("/surveys/{id}", browser: "phone")
+    choose_if_offered(fresh, choice)
+    for part in ["main", "[aria-selected=true]"] {
+      expect left_open.texts(css(part)) == fresh.texts(css(part))
+    }
+  })
+}
+
+fn choose_if_offered(tab: BrowserTab, choice: Str) {
+  if tab.count(css("option", text: choice)) > 0 { tab.type("Follow riders", choice) }
+  if tab.is_visible(role(:tab, choice)) { tab.click(role(:tab, choice)) }
 }
 
 test "a new reply allocates its station's riders on a screen that's open"
