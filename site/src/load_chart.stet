@@ -3,17 +3,20 @@ import ../../src/results { Origin, Results, Stretch }
 import ../../src/surveys { Survey }
 
 pub view LoadChart(survey: Survey, found: Results) {
-  var followed = -1
+  var picked = -1
+
+  // A station's riders can become unallocated, or lose their count, while they're being followed.
+  live followed = if found.origins.get(@picked) is some(it) and has_trips(it) { @picked } else { -1 }
   live stretches = found.summary.stretches
   live scale = full_scale(@stretches, survey.train.seats else 0)
 
   <div class="card stack">
     <div class="row">
       <h2>"Load between stations"</h2>
-      <select class="end" aria-label="Follow riders" value={edit @followed}>
+      <select class="end" aria-label="Follow riders" value={@followed} on.change={@picked = value}>
         <option value="-1">"All riders"</option>
         for stop, origin in found.origins key stop {
-          if origin.trips.sum() > 0 {
+          if has_trips(origin) {
             <option value="{stop}">"Riders from {survey.stops[stop]}"</option>
           }
         }
@@ -82,6 +85,8 @@ view Bar(stretch: Stretch, followed: Int?, seats: Int?, scale: Int) {
     }
   </div>
 }
+
+fn has_trips(origin: Origin) -> Bool { origin.trips.sum() > 0 }
 
 // The number of riders that a bar of the full length stands for.
 pub fn full_scale(stretches: [Stretch], seats: Int) -> Int {

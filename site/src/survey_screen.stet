@@ -29,6 +29,7 @@ view SurveyScreen(id: Int, edit tab: Tab = :results) at "/surveys/{id}" in TeamL
   live stop_counts = await Server.counts.list(id)
   live found = await Server.results.of_survey(id)
   live offered = Tab.all.filter(it => it is not :train or @allowed.has(:plan))
+  live shown: Tab = if @offered.has(@tab) { @tab } else { :results }
 
   <title>{wording.train_name(@survey)}</title>
   <header>
@@ -51,21 +52,21 @@ view SurveyScreen(id: Int, edit tab: Tab = :results) at "/surveys/{id}" in TeamL
     id="survey"
     aria-label="Parts of this survey"
     items={@offered}
-    selected={@tab}
+    selected={@shown}
     on.select={@tab = value}
   >
     view label(item) { {item.label} }
   </tabs.Tabs>
   <tabs.Panel id="survey">
-    match @tab {
+    match @shown {
       :results => <ResultsPanel survey={@survey} found={@found}/>
       :trips => <TripsPanel survey={@survey} origins={@found.origins}/>
       :counts => {}
-      :train => if @allowed.has(:plan) { <TrainPanel survey={@survey}/> }
+      :train => <TrainPanel survey={@survey}/>
     }
 
     // This is only hidden, so that a count that hasn't been saved outlasts a look at another tab.
-    <div hidden={@tab is not :counts}>
+    <div hidden={@shown is not :counts}>
       <CountsPanel survey={@survey} stops={@stop_counts} may_count={@allowed.has(:count)}/>
     </div>
   </tabs.Panel>
