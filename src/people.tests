@@ -67,3 +67,13 @@ test "nobody is invited if the site can't send mail" with scenarios {
     expect admin.send(Server.people.list()).size == 1
   })
 }
+
+test "a planner can't turn someone who's invited as staff into a viewer" with scenarios {
+  play(() => {
+    (admin, (pat, _)) = (signed_in("admin"), invited("pat", :planner))
+    admin.send(Server.people.invite("Sam", "sam@example.com", :staff))
+    expect pat.send(Server.people.invite("Sam", "sam@example.com", :viewer)) fails e
+      and e.kind is :forbidden
+    expect admin.send(Server.people.list()).map(it => it.role) == [:admin, :planner, :staff]
+  })
+}
