@@ -10,6 +10,7 @@ import server/compression
 import server/config
 import server/earlier_pages
 import server/http
+import server/members
 import server/private_rows
 import server/saved_state
 import ./account_mail
@@ -29,6 +30,9 @@ claim never uses private_rows.read_as except [
 
 // The team only see replies as the totals in a survey's results.
 claim never uses state.State.all_journeys except [results.of_survey]
+
+// Only an admin can give a role, or take one away.
+claim never uses members.set_role except [people.give_role]
 
 fn main() {
   system.private_file_modes()  // so that this machine's other users can't read what it saves
