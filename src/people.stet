@@ -61,7 +61,9 @@ export mutation invite(
   account_mail.check_can_send()
   if role is not :viewer { roles.check_at_least(staff.role, :admin) }
   member = password_reset.invite(edit tx, email, members.as_staff(staff), database)
-  members.set_role(edit tx, member.id, role.rank(), members.as_staff(staff), database)
+
+  // Someone who was invited before may have another role already.
+  if member.role != role.rank() { give_role(staff, edit tx, member.id, role) }
   db.names.put(member.id, name)
 }
 

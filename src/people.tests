@@ -75,5 +75,11 @@ test "a planner can't turn someone who's invited as staff into a viewer" with sc
     expect pat.send(Server.people.invite("Sam", "sam@example.com", :viewer)) fails e
       and e.kind is :forbidden
     expect admin.send(Server.people.list()).map(it => it.role) == [:admin, :planner, :staff]
+
+    // An admin can, and the planner may then send them a new link.
+    for inviter in [admin, pat] {
+      inviter.send(Server.people.invite("Sam", "sam@example.com", :viewer))
+      expect pat.send(Server.people.list()).map(it => it.role) == [:admin, :planner, :viewer]
+    }
   })
 }
