@@ -101,6 +101,19 @@ test "a train is known by its line, date, time and first stop" with scenarios {
   })
 }
 
+fn delete_only_line(planner: TestClient) {
+  planner.send(Server.lines.delete(Seen.of(planner.send(Server.lines.list())[0])))
+}
+
+test "a train can't get a second survey when its line is deleted and listed again" with scenarios {
+  play(() => {
+    (_, admin) = (open_survey(), signed_in("admin"))
+    delete_only_line(admin)
+    expect add_survey(admin, add_line(admin)) fails e
+      and e.message == "That train already has a survey."
+  })
+}
+
 test "a survey is only deleted once it's closed, and its number isn't used again" with scenarios {
   play(() => {
     admin = signed_in("admin")
