@@ -1,5 +1,5 @@
 import tasks
-import test_tabs { BrowserTab, css, wait }
+import test_tabs { BrowserTab, css, open_tab, wait }
 import time
 import server/scenarios { TestClient }
 import ./account { signed_in }
@@ -111,6 +111,37 @@ test "a train can't get a second survey when its line is deleted and listed agai
     delete_only_line(admin)
     expect add_survey(admin, add_line(admin)) fails e
       and e.message == "That train already has a survey."
+  })
+}
+
+test "a second survey is taken just when riders could tell its train from the first's"
+    with scenarios, test_tabs {
+  set_time_limit(2m)
+  play(() => {
+    admin = signed_in("admin")
+    var line_id = add_line(admin)
+    _ = add_survey(admin, line_id)
+
+    (name, first_stop) = (each("Wood Line", "WOOD LINE", "Moor Line"), each("Ash", "ASH", "Birch"))
+    retyped = LineForm { name, stations: "{first_stop}\nElm" }
+    is_new_line = each(true, false)
+    if is_new_line {
+      delete_only_line(admin)
+      line_id = admin.send(Server.lines.add(retyped))
+    } else {
+      was = admin.send(Server.lines.form_for(line_id))
+      _ = admin.send(Server.lines.update(line_id, Edit.of(was, retyped)))
+    }
+
+    departs = each("07:42", "07:42:30", "07:43")
+    adding = Server.surveys.add(line_id, [first_stop, "Elm"], train_at(departs), true)
+
+    // A line that has only been renamed still has the same trains.
+    is_another =
+      (is_new_line and name == "Moor Line") or first_stop == "Birch" or departs == "07:43"
+    expect (admin.post_call(adding).status() == 200) == is_another
+    offered = open_tab("/").texts(css("article")).map(card => card.lower_ascii())
+    expect Set.of(offered).size == offered.size
   })
 }
 
