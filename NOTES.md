@@ -39,7 +39,8 @@ Each role may do all that the ones above it may.
 ## Other rules that a user would notice
 - A line has 2 to 40 stations, and no two of them, or two lines, have the same name.
 - A morning train leaves its first stop before noon. It may run either way, and may skip stations.
-- A train can't have two surveys. It's known by its line, date, time and first stop.
+- A train can't have two surveys. It's known by its line, date, time and first stop, in any mix of
+  capitals. A line is still the same one if it's renamed, or deleted and listed again.
 - A survey is planned, open or closed, and only a planner moves it on. Its date does nothing by
   itself, so late replies and counts are taken until it's closed. A closed survey can be reopened.
 - An open survey can't be deleted. Renaming or deleting a line leaves its surveys as they are.

@@ -8,6 +8,8 @@ pub fn is_name(text: Str) -> Bool {
   not unicode.trim(text).is_empty() and text.char_count() <= max_name_length
 }
 
+pub fn is_same_name(a: Str, b: Str) -> Bool { unicode.name_key(a) == unicode.name_key(b) }
+
 // Returns the first name that's been used earlier in the list, in any mix of capitals.
 pub fn repeated_name(names: [Text]) -> Text? {
   var seen = Set<Text>()

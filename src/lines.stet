@@ -69,7 +69,7 @@ fn read_line(typed: LineForm) -> state.Line {
 
 fn save(edit db: State, user: User, id: Str, line: state.Line) {
   for (other_id, other) in access.lines(db, user) {
-    if other_id != id and unicode.name_key(other.name) == unicode.name_key(line.name) {
+    if other_id != id and stations.is_same_name(other.name, line.name) {
       fail calls.invalid("There's already a line called {other.name}.", field: "name")
     }
   }

@@ -32,7 +32,7 @@ export mutation load(user: User, edit db: State, edit tx: Tx) -> Int {
   line = LineForm { name: "Sample Line", stations: names.join("\n") }
   line_id = lines.add(user, edit db, edit tx, line) catch _ {
     fail calls.invalid(
-      "The sample is already here. To load it again, delete the Sample Line first."
+      "The sample is already here. To load it again, delete the Sample Line and its survey."
     )
   }
 

@@ -1,6 +1,7 @@
 // Setting up a survey of one morning train, and taking it through its stages.
 import calls { Edit, Seen }
 import server/backend { Tx, User }
+import ../share/stations { is_same_name }
 import ./access
 import ./results
 import ./results { Summary }
@@ -131,9 +132,16 @@ fn runs_along(stops: [Text], stations: [Text]) -> Bool {
 // Two surveys of one train would split its riders' replies between them.
 fn check_is_only_survey(db: State, user: User, id: Int, survey: state.Survey) {
   for (other_id, other) in access.surveys_on(db, user, survey.train.date) {
-    is_same_train = other.line_id == survey.line_id
-      and other.train.departs == survey.train.departs
-      and other.stops[0] == survey.stops[0]
-    if other_id != id and is_same_train { fail calls.invalid("That train already has a survey.") }
+    if other_id != id and is_same_train(survey, other) {
+      fail calls.invalid("That train already has a survey.")
+    }
   }
+}
+
+// For two surveys on one date. A line may have been renamed, or deleted and listed again.
+fn is_same_train(a: state.Survey, b: state.Survey) -> Bool {
+  (a.line_id == b.line_id or is_same_name(a.line_name, b.line_name))
+    and a.train.departs.hour == b.train.departs.hour
+    and a.train.departs.minute == b.train.departs.minute
+    and is_same_name(a.stops[0], b.stops[0])
 }

@@ -6,7 +6,12 @@ pub view LoadChart(survey: Survey, found: Results) {
   var picked = -1
 
   // A station's riders can become unallocated, or lose their count, while they're being followed.
-  live followed = if found.origins.get(@picked) is some(it) and has_trips(it) { @picked } else { -1 }
+  live followed = if found.origins.get(@picked) is some(it) and has_trips(it) {
+    @picked
+  } else {
+    -1
+  }
+
   live stretches = found.summary.stretches
   live scale = full_scale(@stretches, survey.train.seats else 0)
 
