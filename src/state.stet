@@ -151,8 +151,12 @@ pub State is saved_state.Stored {
 
     only_while_open = counts.all_changes(
       before.counts,
-      ((id, _), _, _) => after.is_open_or_gone(id),
-    ) and replies.all_changes(before.replies, ((id, _), _, _) => after.is_open_or_gone(id))
+      ((id, _), _, _) => may_change_figures(before, after, id),
+    )
+      and replies.all_changes(
+        before.replies,
+        ((id, _), _, _) => may_change_figures(before, after, id),
+      )
     kept_only_while_open =
       tx.keeps_rule("figures only change while their survey is open", only_while_open)
     proved require kept_only_while_open
@@ -188,7 +192,9 @@ pub State is saved_state.Stored {
   }
 }
 
-// A survey's rows go when it does, whatever its stage.
-fn State.is_open_or_gone(self, survey_id: Int) -> Bool {
-  @surveys.get(survey_id)?.stage is some(:open) | none
+// A survey's figures go when it does. Otherwise it has to be open throughout the change, or made by
+// it, so opening one can't alter them.
+fn may_change_figures(before: State, after: State, survey_id: Int) -> Bool {
+  now = after.surveys.get(survey_id) else return true
+  now.stage is :open and before.surveys.get(survey_id)?.stage is some(:open) | none
 }

@@ -107,6 +107,15 @@ test "a head count only changes while its survey is open" {
   expect broken_by(:admin, db => db.counts.remove((closed_id, 0))) == rule
 }
 
+test "opening a survey can't change its figures" {
+  broken = broken_by(:admin, db => {
+    db.surveys.put(closed_id, a_survey(:open))
+    if each(true, false) { db.counts.remove((closed_id, 0)) } else { send(edit db, closed_id, 2) }
+  })
+
+  expect broken == "figures only change while their survey is open"
+}
+
 test "a head count is for a stop where people board" {
   key = each((open_id, -1), (open_id, 2), (9, 0))
   expect broken_by(:admin, db => db.counts.put(key, a_count(7)))
