@@ -61,14 +61,7 @@ pub fn State.remove_journey(edit self, survey_id: Int, ticket: Ticket) {
 
 // This is the one way that replies go without their tickets.
 pub fn State.remove_survey(edit self, id: Int) {
-  // Every other survey keeps its counts and its replies.
-  claim every key: (Int, Int) {
-    key.0 == id or identical(@counts.row(key), old @counts.row(key))
-  }
-
-  claim every key: (Int, Text) {
-    key.0 == id or identical(@replies.row(key), old @replies.row(key))
-  }
+  claim @surveys.row(id) is none and @has_same_other_surveys(old self, id)
 
   @surveys.remove(id)
   _ = @counts.remove_range(:under(id))
@@ -106,6 +99,17 @@ pub spec fn State.has_reply_for(self, survey_id: Int, ticket: Ticket) -> Bool {
 // NOTES.md gives this limit.
 pub spec fn State.is_full(self, survey_id: Int) -> Bool {
   @replies.count_in(:under(survey_id)) >= 10_000
+}
+
+// Whether every survey but this one is as it was in `before`, with the same counts and replies.
+pub spec fn State.has_same_other_surveys(self, before: State, survey_id: Int) -> Bool {
+  @surveys.differs_only_at(before.surveys, survey_id)
+    and (every key: (Int, Int) {
+      key.0 == survey_id or identical(@counts.row(key), before.counts.row(key))
+    })
+    and (every key: (Int, Text) {
+      key.0 == survey_id or identical(@replies.row(key), before.replies.row(key))
+    })
 }
 
 // Whether all that has changed since `before` is this ticket's reply to this survey.

@@ -108,6 +108,9 @@ export mutation set_open(
 }
 
 export mutation delete(user: User, edit db: State, edit tx: Tx, seen: Seen<Survey>) {
+  claim if succeeds { db.surveys.row(seen.value.id) is none }
+  claim db.has_same_other_surveys(old db, seen.value.id)
+
   access.permit(tx, :plan)
   if as_seen(db, user, seen).stage is :open {
     fail calls.invalid("Riders may be replying to this survey. Close it first.")
