@@ -1,6 +1,6 @@
 import test_tabs { open_tab }
 import server/access_test { Customer }
-import server/scenarios { anonymous, served_routes, stored_rows, wait }
+import server/scenarios { TestClient, anonymous, served_routes, stored_rows, wait }
 import server/two_worlds
 import ./account { joined, signed_in }
 import ./counts { enter_count, first_count }
@@ -47,14 +47,30 @@ const for_accounts: List<Text> = [
 // These serve the page, and run its queries again as whoever is looking at it.
 const for_the_page: List<Text> = ["/*", "/assets/*", "/_calls/live", "/healthz"]
 
-// This asks the server for its routes, so one that's opened to visitors later fails it.
+// This asks the server for its routes, so it covers those that are added later.
+fn routes_open_to(client: TestClient) -> List<Text> {
+  caller = client.with_header("idempotency-key", "any-call")
+  open =
+    served_routes().filter(((method, path)) => caller.call(method, path, "\{}").status() != 401)
+  open.map(((_, path)) => copy path).sorted()
+}
+
 test "a visitor is refused by every route but these" with scenarios {
   play(() => {
-    (_, visitor) = (open_survey(), anonymous().with_header("idempotency-key", "any-call"))
-    open =
-      served_routes().filter(((method, path)) => visitor.call(method, path, "\{}").status() != 401)
-    expect open.map(((_, path)) => copy path).sorted()
-      == (for_riders + for_accounts + for_the_page).sorted()
+    _ = open_survey()
+    expect routes_open_to(anonymous()) == (for_riders + for_accounts + for_the_page).sorted()
+  })
+}
+
+test "someone who has been disabled can only use a visitor's routes" with scenarios {
+  play(() => {
+    (_, (leaver, leaver_id)) = (open_survey(), invited("al", :admin))
+    signed_in("admin").send(Server.people.set_disabled(leaver_id, true))
+
+    // Their cookie gets a rider's writes refused too, and the page sends those again without it.
+    writes: List<Text> = ["/_calls/rides/reply", "/_calls/rides/withdraw"]
+    expect routes_open_to(leaver)
+      == routes_open_to(anonymous()).filter(path => not writes.has(path))
   })
 }
 
