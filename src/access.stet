@@ -45,7 +45,7 @@ pub fn open_surveys(db: State) -> List<(Int, Survey)> {
   db.surveys.all_with_key(it => it.stage, state.Stage.open.name).to_list()
 }
 
-// The latest trains come first.
+// The latest dates come first, and within a day, the surveys that were added last.
 pub fn surveys(db: State, _user: User, cursor: Str) -> store.Page<(Int, Survey)> {
   latest_first = db.surveys.all_by(it => it.date).reversed()
   latest_first.page(cursor, surveys_per_page, (id, saved) => some((id, copy saved)))

@@ -9,8 +9,7 @@ view NewSurveyScreen(edit line: Text = "") at "/new-survey" in TeamLayout {
   live all_lines = await Server.lines.list()
   live chosen = @all_lines.first_where(it => @line.is_empty() or it.id == @line)
 
-  // The list follows colleagues' changes, so the first line is only a default until it's been
-  // shown.
+  // The default goes in the address, since a colleague may put another line first at any time.
   task keep_default {
     run while @line.is_empty() and @chosen is not none
 
