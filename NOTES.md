@@ -1,24 +1,10 @@
 # Notes
 
 ## Open questions
-- **May the public see the results?** We assume not. Where a station has few replies, its estimate
-  is someone's journey, and anyone who watched the chart move could read each new one.
-- **Should a planner be able to remove false replies?** Riders have no accounts, so one person can
-  reply many times, and nobody can remove a reply without its ticket. The head counts still fix the
-  totals, but such a person can decide where the riders go. They can also fill a survey, in 90
-  minutes from one network or in seconds from ten, and then no real rider can reply. The only cure
-  today is to delete it and start again. The other choices are a code that's handed out on the
-  train, or letting a planner discard the replies from a span of time, which changes rule 3.
-- **May a visitor learn how many others have replied?** There are two gaps in rule 2, and neither
-  tells where anyone went. Someone who fills a survey to its 10,000 can work out exactly how many
-  replies it had. Someone who uses up their network's allowance can work out how many others sent
-  from it in the last ten minutes, and blocks them for the next ten. We keep both, since the other
-  choices are no limit, or dropping replies silently.
-- **Should a reply be anonymous to whoever runs the server?** It isn't, though no screen shows who
-  sent one. For a day the data folder has a record of each call, under a number that stands for its
-  network, or under the account if the rider is signed in to the team. The log names that account
-  too. So someone with those files could tell a colleague's journey. The other choice is to serve
-  riders under a host name of their own, where nobody is signed in.
+- **Is it all right that a planner can work out a minute's journeys?** No screen or call gives
+  them. But a planner who sets a minute aside can compare the results before and after, so a reply
+  that was alone in its minute is then tied to its time, though to no name. We accept that, since the
+  other choice is to refuse spans that have few replies.
 - **May whoever can disable someone also enable them?** They can. So a planner can let a member of
   staff back in whom an admin has disabled. The other choice is to leave enabling to admins.
 - **Are riders at the last stop but one unallocated if none of them replies?** They can only be going
@@ -33,11 +19,13 @@ Each role may do all that the ones above it may.
 | A rider, with no account | See any survey's train and stops. Send one reply to each that's open, and read, change or withdraw it |
 | A viewer | Read every line, survey and result |
 | Staff | Enter, correct and clear head counts. Invite and disable viewers |
-| A planner | List a line's stations. Set up, open, close and delete surveys. Disable staff |
+| A planner | List a line's stations. Set up, open, close and delete surveys. See the replies by minute, set them aside and put them back. Disable staff |
 | An admin | Invite anyone, and give roles |
 
 1. Only staff can enter, change or clear a head count.
-2. A visitor can't read anyone else's journey, or any figure that's worked out from journeys.
+2. Results are for the team only. A visitor can't read anyone else's journey, or any figure that's
+   worked out from journeys. They may learn that a survey is full, or that their network has sent too
+   much, and whatever number of replies follows from that.
 3. Nobody can change or withdraw someone else's reply. It only goes if its whole survey is deleted.
 4. A station's estimated trips are whole numbers that add up exactly to its head count.
 5. Each destination gets its share of the head count, in proportion to the replies, to within one
@@ -47,8 +35,11 @@ Each role may do all that the ones above it may.
 8. A journey goes forward, between two stops that the train makes. Nobody boards at the last stop.
 9. Only a planner can change a line or a survey.
 10. A survey's stops never change, even if its line does.
-11. Replies and head counts only change while their survey is open, or go when it's deleted.
+11. Replies and head counts only change while their survey is open, or go when it's deleted. That
+    includes setting replies aside and putting them back.
 12. Only an admin can change someone's role, even while they're only invited.
+13. Only a planner or an admin can set replies aside or put them back, and neither act alters or
+    loses anyone's journey.
 
 ## Other rules that a user would notice
 - Whoever may disable someone may also delete their invitation.
@@ -71,7 +62,26 @@ Each role may do all that the ones above it may.
   one. Stations with no replies are the most in need, and then those with the most riders per reply.
   A station isn't listed as in need until it's been counted.
 - A station may have more replies than riders. Its count still decides, and the results point it out.
-- A survey takes up to 10,000 replies. One network can send or withdraw 1,000 times in ten minutes,
-  counting those that are refused, and 100,000 times in a day.
+- Up to 10,000 of a survey's replies can count. One network can send or withdraw 1,000 times in ten
+  minutes, counting those that are refused, and 100,000 times in a day.
+- Riders need no account or code, and one reply for each browser is enough.
+- Replies needn't be anonymous to whoever holds the server's files.
 - A reply belongs to the browser that sent it. Whoever uses that browser can see it, until they
   choose "Reply for another rider". After that nobody can change it.
+
+### Setting replies aside
+- A planner sees how many replies were last sent in each minute that has any, and how many of those
+  are set aside, but not their journeys. Minutes are shown and typed in the planner's own time zone.
+- They pick a first and a last minute, both included, are told how many replies that would set aside
+  or put back, and confirm. A span that runs backward is refused.
+- Confirming never moves more replies than they were told. Those that have arrived since are left
+  alone, and those that have been withdrawn or sent again are skipped, so a flood can't hold it up.
+  It's refused if a colleague has meanwhile made the number larger.
+- A reply that's set aside is left out of every figure, the download and the limit of 10,000. The
+  results tell the whole team how many are set aside.
+- Putting back is refused, and nothing changes, if more than 10,000 would then count.
+- A rider can still read or withdraw a reply that's set aside, and isn't told that it is. Sending
+  again replaces it with a new reply, which counts. If the survey is full, that's refused, and the old
+  one stays aside.
+- Replies that were saved before times were kept have no time, and always count. One that's sent
+  again gets a time.
