@@ -1,4 +1,4 @@
-import test_tabs { open_tab }
+import test_tabs { css, open_tab }
 import server/scenarios { TestClient, anonymous, checkpoint }
 import ./account { mailed_code, signed_in }
 import ./main { play, play_with }
@@ -81,5 +81,62 @@ test "a planner can't turn someone who's invited as staff into a viewer" with sc
       inviter.send(Server.people.invite("Sam", "sam@example.com", :viewer))
       expect pat.send(Server.people.list()).map(it => it.role) == [:admin, :planner, :viewer]
     }
+  })
+}
+
+fn is_disabled(name: Str) -> Bool {
+  signed_in("admin")
+    .send(Server.people.list())
+    .any(it => it.email == "{name}@example.com" and it.is_disabled)
+}
+
+fn can_sign_in(name: Str) -> Bool {
+  anonymous().post_call(Server.account.sign_in("{name}@example.com", "a-password")).status() == 200
+}
+
+test "only an admin can enable someone, whoever disabled them" with scenarios, test_tabs {
+  play(() => {
+    (admin, (pat, _), (cy, _)) =
+      (signed_in("admin"), invited("pat", :planner), invited("cy", :staff))
+    ((_, sam_id), (_, vi_id)) = (invited("sam", :staff), invited("vi"))
+    admin.send(Server.people.set_disabled(sam_id, true))
+    cy.send(Server.people.set_disabled(vi_id, true))
+
+    for colleague in [pat, cy] {
+      for (name, id) in [("sam", sam_id), ("vi", vi_id)] {
+        expect colleague.send(Server.people.set_disabled(id, false)) fails e
+          and e.kind is :forbidden
+        expect colleague.send(Server.people.invite(name, "{name}@example.com", :viewer)) fails _
+        expect is_disabled(name) and not can_sign_in(name)
+      }
+
+      tab = colleague.open_tab("/people")
+      expect tab.count(css("button", text: "Enable")) == 0
+      expect tab.texts(css("li small"))[3..] == ["staff, disabled", "viewer, disabled"]
+    }
+
+    office = admin.open_tab("/people")
+    for name in ["sam", "vi"] { office.click("Enable {name}@example.com") }
+    expect signed_in("sam").send(Server.account.allowed()) == [:count, :invite]
+    expect signed_in("vi").send(Server.account.allowed()).is_empty()
+  })
+}
+
+test "a planner can't get round a disabled invitation by deleting it" with scenarios, test_tabs {
+  play(() => {
+    (admin, (pat, _)) = (signed_in("admin"), invited("pat", :planner))
+    for name in ["sam", "vi"] {
+      admin.send(Server.people.invite(name, "{name}@example.com", :viewer))
+    }
+
+    sam_id = id_of(admin, "sam")
+    admin.send(Server.people.set_disabled(sam_id, true))
+    expect pat.send(Server.people.withdraw(sam_id)) fails e and e.kind is :forbidden
+    tab = pat.open_tab("/people")
+    expect not tab.is_visible("Delete sam@example.com")
+
+    tab.click("Delete vi@example.com")
+    admin.open_tab("/people").click("Delete sam@example.com")
+    expect admin.send(Server.people.list()).map(it => it.role) == [:admin, :planner]
   })
 }
