@@ -34,6 +34,12 @@ claim never uses state.State.all_journeys except [results.of_survey]
 // Only an admin can give a role, or take one away.
 claim never uses members.set_role except [people.give_role]
 
+// Only an admin can let a disabled person back in. That takes enabling them, or else removing their
+// account, which frees their address for a new one.
+claim never uses members.enable except [people.set_disabled]
+claim never uses members.withdraw_invitation except [people.withdraw]
+claim never uses members.remove_account except [people.withdraw]
+
 fn main() {
   system.private_file_modes()  // so that this machine's other users can't read what it saves
   host = settings.host("HOST") else "127.0.0.1"

@@ -69,6 +69,10 @@ export mutation invite(
 
 // Removes someone who hasn't accepted, which ends their link and frees their address.
 export mutation withdraw(staff: Staff, edit db: State, edit tx: Tx, id: Text) {
+  claim if old tx.role < Role.admin.rank() and (old tx).members.get(id)?.disabled == true {
+    members.withdraw_invitation never called
+  }
+
   members.withdraw_invitation(edit tx, id, members.as_staff(staff), database)
   db.names.remove(id)
 }
@@ -93,6 +97,8 @@ export mutation set_disabled(
   id: Text,
   is_disabled: Bool,
 ) {
+  claim if old tx.role < Role.admin.rank() { members.enable never called }
+
   if is_disabled {
     members.disable(edit tx, id, members.as_staff(staff), database)
   } else {
