@@ -5,8 +5,6 @@
   them. But a planner who sets a minute aside can compare the results before and after, so a reply
   that was alone in its minute is then tied to its time, though to no name. We accept that, since the
   other choice is to refuse spans that have few replies.
-- **May whoever can disable someone also enable them?** They can. So a planner can let a member of
-  staff back in whom an admin has disabled. The other choice is to leave enabling to admins.
 - **Are riders at the last stop but one unallocated if none of them replies?** They can only be going
   to the terminus, but the brief makes no exception, so they are. If 500 board there, the results
   may name a quieter stretch as the most crowded, with a warning.
@@ -20,7 +18,7 @@ Each role may do all that the ones above it may.
 | A viewer | Read every line, survey and result |
 | Staff | Enter, correct and clear head counts. Invite and disable viewers |
 | A planner | List a line's stations. Set up, open, close and delete surveys. See the replies by minute, set them aside and put them back. Disable staff |
-| An admin | Invite anyone, and give roles |
+| An admin | Invite anyone, give roles, and enable someone who is disabled |
 
 1. Only staff can enter, change or clear a head count.
 2. Results are for the team only. A visitor can't read anyone else's journey, or any figure that's
@@ -40,9 +38,11 @@ Each role may do all that the ones above it may.
 12. Only an admin can change someone's role, even while they're only invited.
 13. Only a planner or an admin can set replies aside or put them back, and neither act alters or
     loses anyone's journey.
+14. Only an admin can let a disabled person back in, whoever disabled them.
 
 ## Other rules that a user would notice
-- Whoever may disable someone may also delete their invitation.
+- Whoever may disable someone may also delete their invitation. Once they're disabled, only an admin
+  may, since that frees their address to be invited again.
 - A line has 2 to 40 stations, and no two of them, or two lines, have the same name.
 - A morning train leaves its first stop before noon. It may run either way, and may skip stations.
 - A train can't have two surveys. It's known by its line, date, time and first stop, in any mix of

@@ -30,6 +30,7 @@ Riders use http://127.0.0.1:8081. Follow "For the team" to sign in, and load the
 - **A head count is saved as it was typed, and changes no other.** Staff's count for an open survey's stop is taken, unless a colleague has changed it meanwhile.
 - **Deleting a survey removes it, and leaves every other one alone,** with its counts and replies.
 - **Only an admin can change someone's role.** That's proved of one function, and the compiler lets no other set a role, apart from adding the admin in ADMIN_EMAIL.
+- **Only an admin can enable someone, or delete a disabled person's invitation,** which would free their address. Each is proved of one function, and the compiler lets no other enable or remove anyone.
 
 **Privacy:**
 - **Other riders' replies make no difference to a visitor's three queries, or to what withdrawing answers,** even in a refusal. Nor do they to what sending answers, except that a new rider is told if the survey is full. The proof leaves out the limit on one network, which others on that network do use up. So a visitor can learn how many have replied, though not where they went (see NOTES.md).
@@ -43,7 +44,7 @@ The proofs take Stet's store, sign-in and live updates on trust, and say nothing
 - That a rider's id is the SHA-256 of their whole ticket, and that the ticket never reaches the disk or the log.
 - Which destination gets a rider who is left over, and the order of stations whose need is equal.
 - Setting up lines and surveys, that a train has only one survey, and which surveys are listed.
-- Who may invite or disable whom, and that someone who's disabled can only use a visitor's routes.
+- Who may invite or disable whom, that an admin can enable them, and that someone who's disabled can only use a visitor's routes, and can't be invited again.
 - The whole server against a plain model, over generated replies, counts, closings, deletions and crashes.
 - Everything on the page. Tests read back the chart, the table and the download, and compare them with a survey that was worked out by hand.
 - Stale screens, people acting at once, lost replies and crashes, and that a save which arrives after the page has given up changes nothing.

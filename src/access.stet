@@ -13,6 +13,7 @@ pub table Action | least_role: Role | refusal: Str {
   invite         | :staff           | "Only staff can invite people."
   plan           | :planner         | "Only a planner can change lines and surveys."
   give_roles     | :admin           | "Only an admin can give roles."
+  let_back_in    | :admin           | "Only an admin can let a disabled person back in."
 }
 
 pub fn may(rank: Int, action: Action) -> Bool { rank >= action.least_role.rank() }

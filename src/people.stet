@@ -1,12 +1,13 @@
 // What staff and admins do to other people's accounts. Each can change those of a lower rank, and
 // admins can also demote or disable each other. Nobody can change their own, so an admin is always
-// left.
+// left. Only an admin can let a disabled person back in.
 //
 // Nothing here sets a password or an address, since whoever can do that can sign in as anyone, and
 // read what's private to them. People choose their own passwords, by a link that's mailed to them.
 import server/backend { Staff, Tx }
 import server/members
 import server/password_reset
+import ./access
 import ./account
 import ./account { UserName }
 import ./account_mail
@@ -73,6 +74,8 @@ export mutation withdraw(staff: Staff, edit db: State, edit tx: Tx, id: Text) {
     members.withdraw_invitation never called
   }
 
+  // Anyone could then invite them again.
+  if tx.members.get(id)?.disabled == true { access.permit(tx, :let_back_in) }
   members.withdraw_invitation(edit tx, id, members.as_staff(staff), database)
   db.names.remove(id)
 }
@@ -102,6 +105,7 @@ export mutation set_disabled(
   if is_disabled {
     members.disable(edit tx, id, members.as_staff(staff), database)
   } else {
+    access.permit(tx, :let_back_in)
     members.enable(edit tx, id, members.as_staff(staff), database)
   }
 }

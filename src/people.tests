@@ -132,6 +132,10 @@ test "a planner can't get round a disabled invitation by deleting it" with scena
     sam_id = id_of(admin, "sam")
     admin.send(Server.people.set_disabled(sam_id, true))
     expect pat.send(Server.people.withdraw(sam_id)) fails e and e.kind is :forbidden
+    for address in ["sam@example.com", "Sam@Example.com"] {
+      expect pat.send(Server.people.invite("Sam", address, :viewer)) fails _
+    }
+
     tab = pat.open_tab("/people")
     expect not tab.is_visible("Delete sam@example.com")
 

@@ -17,7 +17,9 @@ view PeopleScreen() at "/people" in TeamLayout {
     </p>
   </hgroup>
   <ul class="list">
-    for person in @everyone { <PersonRow person={person} is_admin={@is_admin}/> }
+    for person in @everyone {
+      <PersonRow person={person} is_admin={@is_admin} may_let_in={@allowed.has(:let_back_in)}/>
+    }
   </ul>
   <h2>"Invite someone"</h2>
   <form
@@ -44,16 +46,17 @@ view PeopleScreen() at "/people" in TeamLayout {
   </form>
 }
 
-view PersonRow(person: Person, is_admin: Bool) {
+view PersonRow(person: Person, is_admin: Bool, may_let_in: Bool) {
   <li tabindex="-1">
     <div>
       "{person.name} ({person.email})"
       <small>
         {person.role.name}
         if person.is_invited { ", invited" }
+        if person.is_disabled { ", disabled" }
       </small>
     </div>
-    if person.may_change {
+    if person.may_change and (may_let_in or not person.is_disabled) {
       for role in Role.all.filter(it => is_admin and it != person.role) key role {
         <button
           aria-label="Make {person.email} {role.name}"
