@@ -268,6 +268,32 @@ test "the results say what's missing or doubtful, and name stretches that tie"
   })
 }
 
+// Opens a survey with these head counts, and a reply for each of these journeys.
+pub fn survey_with(counts: [Int], journeys: [(Size, Size)]) -> Int {
+  (id, admin) = (open_survey(), signed_in("admin"))
+  for stop, riders in counts { enter_count(admin, id, stop, riders) }
+  for rider, (from, to) in journeys { send_reply(id, "{rider}", from, to) }
+  id
+}
+
+test "riders with no reply make the stretch where they board the most crowded"
+    with scenarios, test_tabs {
+  play(() => {
+    (id, vi) = (survey_with([100, 0, 0, 500], [(0, 1)]), joined("vi"))
+    (tab, list) = (vi.open_tab("/surveys/{id}"), vi.open_tab("/surveys"))
+    expect tab.texts(css(".finding h2")) == ["Dale to Elm"]
+    expect tab.is_visible("At least 500 riders for 120 seats, so at least 380 standing.")
+    expect list.is_visible("At least 500 at the fullest, Dale to Elm")
+    summary = results_of(id).summary
+    expect summary.stretches.map(it => it.load) == [100, 0, 0, 0] and summary.unallocated == 500
+
+    send_reply(id, "ann", 3, 4)
+    wait(3s)
+    expect tab.is_visible("About 500 riders for 120 seats, so 380 standing.")
+    expect list.is_visible("500 at the fullest, Dale to Elm")
+  })
+}
+
 test "the stations that need replies are ranked, each with a link for its riders"
     with scenarios, test_tabs {
   play(() => {
