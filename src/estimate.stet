@@ -73,6 +73,7 @@ pub fn stretches(origins: [Origin]) -> List<Stretch> {
   proved require are_balanced(origins)
   claim are_right_stretches(result, origins)
   claim accounts_for_everyone(result, origins)
+  claim hides_no_crowd(result, origins)
 
   loads = List.filled_by(origins.size, stop => load_after(stop, origins))
   highest = loads.max() else 0
@@ -115,6 +116,24 @@ pub spec fn are_right_stretches(found: [Stretch], origins: [Origin]) -> Bool {
       and stretch.is_most_crowded
         == (stretch.load > 0 and every other in found { other.load <= stretch.load })
   }
+}
+
+// No stretch has more known riders than one that's marked. Nor did more board at any one station,
+// whatever the replies say.
+pub spec fn hides_no_crowd(found: [Stretch], origins: [Origin]) -> Bool {
+  every peak, stretch in found {
+    if stretch.is_most_crowded {
+      every stop, origin in origins {
+        known_riders(stop, origins) <= known_riders(peak, origins)
+          and (origin.counted else 0) <= known_riders(peak, origins)
+      }
+    }
+  }
+}
+
+// Whoever boards rides at least to the next stop.
+spec fn known_riders(stop: Int, origins: [Origin]) -> Int {
+  riders_across(stop, origins) + (origins.get(stop)?.unallocated else 0)
 }
 
 // Rule 7 in NOTES.md. Of all the trips in the table, it adds up those that begin before the stretch

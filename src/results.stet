@@ -59,6 +59,7 @@ pub spec fn is_right_summary(summary: Summary, origins: [Origin]) -> Bool {
   estimate.are_balanced(origins)
     and estimate.are_right_stretches(summary.stretches, origins)
     and estimate.accounts_for_everyone(summary.stretches, origins)
+    and estimate.hides_no_crowd(summary.stretches, origins)
     and summary.riders == origins.sum(origin => origin.counted else 0)
     and summary.replies == origins.sum(origin => origin.replies.sum())
     and summary.unallocated == origins.sum(origin => origin.unallocated)
