@@ -5,9 +5,6 @@
   them. But a planner who sets a minute aside can compare the results before and after, so a reply
   that was alone in its minute is then tied to its time, though to no name. We accept that, since the
   other choice is to refuse spans that have few replies.
-- **Are riders at the last stop but one unallocated if none of them replies?** They can only be going
-  to the terminus, but the brief makes no exception, so they are. If 500 board there, the results
-  may name a quieter stretch as the most crowded, with a warning.
 
 ## Rules that always hold
 Each role may do all that the ones above it may.
@@ -39,6 +36,7 @@ Each role may do all that the ones above it may.
 13. Only a planner or an admin can set replies aside or put them back, and neither act alters or
     loses anyone's journey.
 14. Only an admin can let a disabled person back in, whoever disabled them.
+15. No stretch has more known riders than one that's named most crowded.
 
 ## Other rules that a user would notice
 - Whoever may disable someone may also delete their invitation. Once they're disabled, only an admin
@@ -55,9 +53,13 @@ Each role may do all that the ones above it may.
   adds nobody to the load, whatever its replies say, and the results name it.
 - Riders who are left over after rounding down go to the destinations with the largest fractions. A
   tie goes to the farther one, so that crowding isn't understated.
-- Unallocated riders aren't part of any load. They're drawn beside it, from where they boarded to the
-  end of the line, since they may still be aboard.
-- If several stretches tie as the most crowded, they're all marked.
+- Unallocated riders aren't part of any load, even at the last stop but one. They're drawn beside it,
+  as surely aboard on their first stretch, and then as perhaps aboard to the end of the line.
+- The riders known to be on a stretch are its load, and the unallocated riders who boarded at its own
+  first stop. The most crowded stretch has the most of those, and ties are all marked. While every
+  load is zero, nothing is marked.
+- The headline, its number standing and the team's list go by known riders. They say "at least"
+  whenever the survey has unallocated riders.
 - The aim is one reply for every ten riders at each station. One reply is enough at the last stop but
   one. Stations with no replies are the most in need, and then those with the most riders per reply.
   A station isn't listed as in need until it's been counted.

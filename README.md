@@ -16,7 +16,8 @@ Riders use http://127.0.0.1:8081. Follow "For the team" to sign in, and load the
 **The results,** from the saved rows to the answer that the page is sent:
 - **A survey's results use its own head counts and every one of its own replies,** and no other survey's. Each survey in the team's list has its own summary.
 - **A station's estimated trips are whole numbers that add up exactly to its count.** Each is less than one rider from the exact proportion, and none goes to a stop that no reply named. With no replies, the whole count is unallocated.
-- **The load on a stretch is everyone who is estimated to board before it and get off after it.** The stretches with the highest load are marked as most crowded, and no others, unless the train is empty.
+- **The load on a stretch is everyone who is estimated to board before it and get off after it.**
+- **No stretch has more known riders than one that's marked most crowded,** and no station has more boarding. A stretch's known riders are its load, and the unallocated riders who boarded at its first stop. All that tie for the most are marked, unless every load is zero.
 - **Nobody appears or vanishes.** On every stretch, the load, the unallocated riders and those who have got off add up to all who have been counted boarding. The whole of the last load gets off at the terminus.
 - **The stations that are listed as needing replies are exactly those that are short,** and none has more riders to a reply than one above it. So those with no replies come first.
 

@@ -12,6 +12,7 @@ pub data Origin { counted: Size?, replies: List<Size>, trips: List<Size>, unallo
 pub data Stretch {
   load: Int,
   unallocated: Int,  // those who have boarded so far. They may be aboard, and aren't in `load`.
+  known: Int,  // `load`, and the unallocated who boarded at its own first stop, so must be aboard
   getting_off: Int,  // at its far end
   is_most_crowded: Bool,
 }
@@ -76,16 +77,22 @@ pub fn stretches(origins: [Origin]) -> List<Stretch> {
   claim hides_no_crowd(result, origins)
 
   loads = List.filled_by(origins.size, stop => load_after(stop, origins))
-  highest = loads.max() else 0
+  known = List.filled_by(origins.size, stop => loads[stop] + origins[stop].unallocated)
+  (highest, has_load) = (known.max() else 0, loads.any(load => load > 0))
   found = List.filled_by(origins.size, stop => Stretch {
     load: loads[stop],
     unallocated: origins[..stop + 1].sum(origin => origin.unallocated),
+    known: known[stop],
     getting_off: origins.sum(origin => origin.trips[stop + 1]),
-    is_most_crowded: highest > 0 and loads[stop] == highest,
+    is_most_crowded: has_load and known[stop] == highest,
   })
 
   prove are_right_stretches(found, origins)
   proof everyone_is_accounted_for(found, origins)
+  prove every stop, origin in origins { (origin.counted else 0) <= found[stop].known } by {
+    boarders_are_known(stop, origins)
+  }
+
   found
 }
 
@@ -107,14 +114,16 @@ pub spec fn are_balanced(origins: [Origin]) -> Bool {
   }
 }
 
-// Nothing is marked on an empty train. Otherwise just the fullest stretches are.
+// Nothing is marked while every load is zero. Otherwise just those with the most known riders are.
 pub spec fn are_right_stretches(found: [Stretch], origins: [Origin]) -> Bool {
   found.size == origins.size and every stop, stretch in found {
     stretch.load == riders_across(stop, origins)
       and stretch.unallocated == origins[..stop + 1].sum(origin => origin.unallocated)
+      and stretch.known == known_riders(stop, origins)
       and stretch.getting_off == origins.sum(origin => origin.trips[stop + 1])
       and stretch.is_most_crowded
-        == (stretch.load > 0 and every other in found { other.load <= stretch.load })
+        == ((any other in found { other.load > 0 })
+          and every other in found { other.known <= stretch.known })
   }
 }
 

@@ -43,6 +43,7 @@ test "the loads are what a conductor would count, on a train of six stops" (
     for to, riders in found[stop].trips { aboard.grow_by(riders, to) }
     boarded += counts[stop] else 0
     expect stretch.load == aboard.size
+    expect stretch.known == aboard.size + found[stop].unallocated
     expect stretch.load + stretch.unallocated + alighted == boarded
 
     aboard.retain(to => to != stop + 1)

@@ -217,4 +217,8 @@ fn compare(team: Team, id: Int, survey: ModelSurvey) {
   }
 
   expect found.summary.stretches.map(stretch => stretch.load) == loads
+
+  known = List.filled_by(4, stop => loads[stop] + found.origins[stop].unallocated)
+  expect found.summary.stretches.map(stretch => (stretch.known, stretch.is_most_crowded))
+    == known.map(riders => (riders, loads != [0, 0, 0, 0] and riders == known.max()))
 }

@@ -18,7 +18,7 @@ import ./surveys { add_survey, open_survey, seen_by, set_open_as_admin, train_at
 //     Cedar  60    none                         60 unallocated
 //     Dale    8    Elm 1                        Elm 8
 //
-// So the loads are 100, 131, 109 and 37.
+// So the loads are 100, 131, 109 and 37, and Cedar's 60 make 169 known riders on the third stretch.
 pub fn worked_example() -> Int {
   (id, admin) = (open_survey(), signed_in("admin"))
   for stop, riders in [100, 45, 60, 8] { enter_count(admin, id, stop, riders) }
@@ -126,26 +126,25 @@ fn bar_widths(tab: BrowserTab, kind: Str) -> List<Text> {
 test "the results name the most crowded stretch, and chart each load" with scenarios, test_tabs {
   play(() => {
     tab = joined("vi").open_tab("/surveys/{worked_example()}")
-    expect tab.texts(css(".finding h2")) == ["Birch to Cedar"]
-    expect tab.is_visible("About 131 riders for 120 seats, so 11 standing.")
+    expect tab.texts(css(".finding h2")) == ["Cedar to Dale"]
+    expect tab.is_visible("At least 169 riders for 120 seats, so at least 49 standing.")
     expect tab.texts(css(".headline dl > div"))
       == ["Riders counted 213", "Replies 10", "Unallocated 60"]
-    expect tab.texts(css(".results > .alert")).size == 1
-    expect tab.has_text(
-      css(".results > .alert"),
-      "Nobody has replied from Cedar, which leaves 60 riders unallocated.",
-    )
+    expect tab.texts(css(".results > .alert")) == [
+      "Nobody has replied from Cedar, which leaves 60 riders unallocated. They aren't in the loads, but each is surely aboard as far as the next stop. They may ride on, so the train may be fuller, or fullest somewhere else.",
+    ]
 
     expect tab.texts(css(".stop strong")) == ["Ash", "Birch", "Cedar", "Dale", "Elm"]
     expect tab.texts(css(".stop small"))
       == ["100 on", "45 on · 14 off", "60 unallocated · 22 off", "8 on · 80 off", "37 off"]
     expect tab.texts(css(".figure strong")) == ["100", "131", "109", "37"]
-    expect tab.texts(css(".figure small")) == ["+ up to 60", "+ up to 60"]
-    expect tab.texts(css(".stretch.peak")) == ["Aboard from Birch to Cedar: 131"]
+    expect tab.texts(css(".figure small")) == ["+ 60 surely", "+ up to 60"]
+    expect tab.texts(css(".stretch.peak")) == ["Aboard from Cedar to Dale: 109 + 60 surely"]
 
     // The longest bar is the third, with 109 + 60 = 169 riders.
     expect bar_widths(tab, "load") == ["59.2%", "77.5%", "64.5%", "21.9%"]
-    expect bar_widths(tab, "unallocated") == ["0%", "0%", "35.5%", "35.5%"]
+    expect bar_widths(tab, "surely") == ["0%", "0%", "35.5%", "0%"]
+    expect bar_widths(tab, "unallocated") == ["0%", "0%", "0%", "35.5%"]
     expect bar_widths(tab, "seats")[0].contains(" 71%")
   })
 }
@@ -189,7 +188,7 @@ test "the chart stops following a station whose only reply is withdrawn" with sc
 test "a viewer who is sent the link to a planner's tab gets the results" with scenarios, test_tabs {
   play(() => {
     tab = joined("vi").open_tab("/surveys/{worked_example()}?tab=train")
-    expect tab.is_visible("Birch to Cedar")
+    expect tab.is_visible("Cedar to Dale")
   })
 }
 
@@ -236,7 +235,8 @@ test "a new reply allocates its station's riders on a screen that's open"
     id = worked_example()
     tab = joined("vi").open_tab("/surveys/{id}")
     reply_by_form(open_tab("/ride/{id}", browser: "phone"), "Cedar", "Dale")
-    expect becomes_true(5s, () => tab.texts(css(".finding h2")) == ["Cedar to Dale"])
+    expect becomes_true(5s, () => tab.is_visible("About 169 riders for 120 seats, so 49 standing."))
+    expect tab.texts(css(".finding h2")) == ["Cedar to Dale"]
     expect tab.texts(css(".figure")) == ["100", "131", "169", "37"]
       and tab.count(css(".results > .alert")) == 0
   })
@@ -287,10 +287,41 @@ test "riders with no reply make the stretch where they board the most crowded"
     summary = results_of(id).summary
     expect summary.stretches.map(it => it.load) == [100, 0, 0, 0] and summary.unallocated == 500
 
+    // They can only be going to the terminus, so nothing is left in doubt.
+    expect tab.texts(css(".figure")) == ["100", "0", "0", "0 + 500 surely"]
+    expect not tab.screen().contains("may be")
+
     send_reply(id, "ann", 3, 4)
     wait(3s)
     expect tab.is_visible("About 500 riders for 120 seats, so 380 standing.")
     expect list.is_visible("500 at the fullest, Dale to Elm")
+  })
+}
+
+test "stretches that tie on known riders are named together" with scenarios, test_tabs {
+  (at_birch, named, riders) =
+    each((50, "Ash to Cedar", 100), (51, "Birch to Cedar", 101), (49, "Ash to Birch", 100))
+  play(() => {
+    tab = joined("vi").open_tab("/surveys/{survey_with([100, at_birch, 0, 0], [(0, 1), (0, 3)])}")
+    expect tab.texts(css(".finding h2")) == [Text(named)]
+    expect tab.is_visible("At least {riders} riders for 120 seats.")
+  })
+}
+
+test "unallocated riders are only known on their first stretch, and can't mark one by themselves"
+    with scenarios, test_tabs {
+  play(() => {
+    id = survey_with([10, 60, 70, 0], [(0, 4)])
+    tab = joined("vi").open_tab("/surveys/{id}")
+    expect results_of(id).summary.stretches.map(it => it.known) == [10, 70, 80, 10]
+    expect tab.texts(css(".finding h2")) == ["Cedar to Dale"]
+    expect tab.is_visible("At least 80 riders for 120 seats.")
+    expect tab.texts(css(".figure"))
+      == ["10", "10 + 60 surely", "10 + 70 surely + up to 60", "10 + up to 130"]
+
+    anonymous().send(Server.rides.withdraw(id, ticket_of("0")))
+    wait(3s)
+    expect tab.is_visible("Not known yet") and tab.count(css(".stretch.peak")) == 0
   })
 }
 
@@ -359,9 +390,9 @@ test "the list of surveys sums each one up" with scenarios, test_tabs {
   play(() => {
     _ = worked_example()
     tab = joined("vi").open_tab("/surveys")
-    expect tab.is_visible("131 at the fullest, Birch to Cedar")
+    expect tab.is_visible("At least 169 at the fullest, Cedar to Dale")
     expect tab.is_visible("213 riders · 10 replies · 60 unallocated")
-    expect (tab.attribute(css(".profile .peak:nth-child(2)"), "style") else "").contains(" 77.5%")
+    expect (tab.attribute(css(".profile .peak:nth-child(3)"), "style") else "").contains(" 100%")
   })
 }
 

@@ -10,17 +10,22 @@ select { width: auto; max-width: 100% }
   top: calc(50% - 7px); inset-inline-end: -9px; width: 14px; height: 14px;
   border: 3px solid var(--foreground); border-radius: 50%; background: var(--card);
 }
-.stretch { grid-column: 2; position: relative; display: grid; grid-template-columns: 1fr 4.75rem; gap: .5rem; border-inline-start: 4px solid var(--foreground) }
+.stretch { grid-column: 2; position: relative; display: grid; grid-template-columns: 1fr 5.5rem; gap: .5rem; border-inline-start: 4px solid var(--foreground) }
 small { color: var(--muted-foreground); font-size: .78rem }
 
 .bars { position: relative; display: flex; align-items: center }
 .bars > span { flex: none; height: 1.75rem; transition: width .3s }
 .figure { display: grid; align-content: center; text-align: end; line-height: 1.15; white-space: nowrap; font-variant-numeric: tabular-nums }
-.chart:not(.following) .peak .figure strong { color: var(--crowded-text) }
+.figure .sure { color: inherit; font-weight: 600 }
+.chart:not(.following) .peak .figure :is(strong, .sure) { color: var(--crowded-text) }
 
 .load, .followed, .swatch { background: var(--chart-1); print-color-adjust: exact }
 .peak .load, .swatch.peak { background: var(--crowded) }
 .following .stretch .load, .swatch.others { background: var(--accent) }
+/* Riders who are surely aboard have the bar's own color, and are striped since they're unallocated. */
+.surely { --stripe: var(--chart-1); background: repeating-linear-gradient(135deg, var(--stripe) 0 4px, color-mix(in srgb, var(--stripe) 55%, transparent) 4px 6px); print-color-adjust: exact }
+.peak .surely { --stripe: var(--crowded) }
+.following .stretch .surely { --stripe: var(--accent) }
 .unallocated { background: repeating-linear-gradient(135deg, var(--input) 0 1.5px, transparent 1.5px 5px); print-color-adjust: exact }
 .bars > .seats { position: absolute; top: 0; height: 100%; border-inline-start: 2px dashed var(--foreground); opacity: .6 }
 

@@ -60,6 +60,9 @@ pub view LoadChart(survey: Survey, found: Results) {
         <li><span class="swatch peak"></span>"Most crowded"</li>
       }
       if found.summary.unallocated > 0 {
+        <li><span class="swatch surely"></span>"Unallocated, surely aboard"</li>
+      }
+      if @stretches.any(stretch => maybe_aboard(stretch) > 0) {
         <li><span class="swatch unallocated"></span>"Unallocated, may be aboard"</li>
       }
       if survey.train.seats is some(seats) {
@@ -70,12 +73,15 @@ pub view LoadChart(survey: Survey, found: Results) {
 }
 
 view Bar(stretch: Stretch, followed: Int?, seats: Int?, scale: Int) {
+  (surely, maybe) = (stretch.known - stretch.load, maybe_aboard(stretch))
+
   <div class="bars" aria-hidden="true">
     if followed is some(riders) {
       <span class="followed" style.width="{percent(riders, scale)}%"></span>
     }
     <span class="load" style.width="{percent(stretch.load - (followed else 0), scale)}%"></span>
-    <span class="unallocated" style.width="{percent(stretch.unallocated, scale)}%"></span>
+    <span class="surely" style.width="{percent(surely, scale)}%"></span>
+    <span class="unallocated" style.width="{percent(maybe, scale)}%"></span>
     if seats is some(count) {
       <span class="seats" style.inset-inline-start="{percent(count, scale)}%"></span>
     }
@@ -86,10 +92,16 @@ view Bar(stretch: Stretch, followed: Int?, seats: Int?, scale: Int) {
       <small>"of {stretch.load.with_commas()}"</small>
     } else {
       <strong>{stretch.load.with_commas()}</strong>
-      if stretch.unallocated > 0 { <small>"+ up to {stretch.unallocated.with_commas()}"</small> }
+      if surely > 0 {
+        <small class="sure">"+ {surely.with_commas()} surely"</small>
+      }
+      if maybe > 0 { <small>"+ up to {maybe.with_commas()}"</small> }
     }
   </div>
 }
+
+// The unallocated riders who boarded at earlier stops, and so may have got off.
+pub fn maybe_aboard(stretch: Stretch) -> Int { stretch.load + stretch.unallocated - stretch.known }
 
 fn has_trips(origin: Origin) -> Bool { origin.trips.sum() > 0 }
 

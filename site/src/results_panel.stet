@@ -3,7 +3,7 @@
 import locale
 import ../../src/results { Results, Summary }
 import ../../src/surveys { Survey }
-import ./load_chart { LoadChart }
+import ./load_chart { LoadChart, maybe_aboard }
 import ./needs_card { NeedsCard }
 import ./wording
 
@@ -24,7 +24,7 @@ view Headline(survey: Survey, summary: Summary) {
       <p>"Most crowded stretch"</p>
       if summary.stretches.first_where(stretch => stretch.is_most_crowded) is some(peak) {
         <h2>{wording.most_crowded(survey, summary)}</h2>
-        <p>{crowding(peak.load, survey.train.seats)}</p>
+        <p>{crowding(peak.known, survey.train.seats, is_minimum: summary.unallocated > 0)}</p>
       } else {
         <h2>"Not known yet"</h2>
         <p>"It shows once a station has both riders counted and a reply."</p>
@@ -38,11 +38,12 @@ view Headline(survey: Survey, summary: Summary) {
   </div>
 }
 
-fn crowding(load: Int, seats: Int?) -> Text {
-  aboard = "About {load.with_noun("rider", "riders")}"
+fn crowding(known: Int, seats: Int?, is_minimum: Bool) -> Text {
+  aboard = "{if is_minimum { "At least" } else { "About" }} {known.with_noun("rider", "riders")}"
   count = seats else return "{aboard} aboard."
   against = "{aboard} for {count.with_noun("seat", "seats")}"
-  if load > count { "{against}, so {(load - count).with_commas()} standing." } else { "{against}." }
+  if known <= count { return "{against}." }
+  "{against}, so {if is_minimum { "at least " } else { "" }}{(known - count).with_commas()} standing."
 }
 
 // What the chart leaves out, and figures that can't both be right.
@@ -57,7 +58,10 @@ view Caveats(survey: Survey, found: Results) {
 
   if @unallocated is some(stations) {
     <p class="alert warning">
-      "Nobody has replied from {stations}, which leaves {found.summary.unallocated.with_noun("rider", "riders")} unallocated. They aren't in the loads, so the train may be fuller, or fullest somewhere else."
+      "Nobody has replied from {stations}, which leaves {found.summary.unallocated.with_noun("rider", "riders")} unallocated. They aren't in the loads, but each is surely aboard as far as the next stop."
+      if found.summary.stretches.any(stretch => maybe_aboard(stretch) > 0) {
+        " They may ride on, so the train may be fuller, or fullest somewhere else."
+      }
     </p>
   }
   if @uncounted is some(stations) {

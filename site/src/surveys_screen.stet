@@ -61,7 +61,8 @@ view SurveyCard(survey: Survey, summary: Summary) {
     <Profile summary={summary}/>
     <p class="peak-line">
       if summary.stretches.first_where(stretch => stretch.is_most_crowded) is some(peak) {
-        <strong>{peak.load.with_commas()}</strong>
+        if summary.unallocated > 0 { "At least " }
+        <strong>{peak.known.with_commas()}</strong>
         " at the fullest, {wording.most_crowded(survey, summary)}"
       } else {
         <span class="muted">"No estimate yet"</span>
@@ -74,7 +75,7 @@ view SurveyCard(survey: Survey, summary: Summary) {
   </article>
 }
 
-// The load along the line, in miniature.
+// The riders known to be aboard along the line, in miniature.
 view Profile(summary: Summary) {
   live scale = full_scale(summary.stretches, 0)
 
@@ -82,7 +83,7 @@ view Profile(summary: Summary) {
     for stop, stretch in summary.stretches key stop {
       <span
         class.peak={stretch.is_most_crowded}
-        style.height="{percent(stretch.load, @scale)}%"
+        style.height="{percent(stretch.known, @scale)}%"
       ></span>
     }
   </div>

@@ -116,3 +116,14 @@ proof fn everyone_is_accounted_for(found: [Stretch], origins: [Origin]) {
     sum_bounds(origins, origin => riders_beyond(origins.size, origin), 0, 0)
   }
 }
+
+// Whoever boards at a stop is among the known riders of the stretch that leaves it.
+proof fn boarders_are_known(stop: Int, origins: [Origin]) {
+  require are_balanced(origins) and 0 <= stop < origins.size
+  claim (origins[stop].counted else 0) <= known_riders(stop, origins)
+
+  across_by_origin(stop, origins)
+  prove origins[stop].trips[..stop + 1].sum() == 0
+  prove origins[stop].trips[stop + 1..].sum() == origins[stop].trips.sum()
+  prove going_beyond(stop, origins[..stop]) >= 0
+}
