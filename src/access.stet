@@ -6,12 +6,13 @@ import time
 import server/backend { Tx, User }
 import server/store
 import ./roles { Role }
-import ./state { HeadCount, Line, State, Survey }
+import ./state { HeadCount, Line, Sending, State, Survey }
 
 pub table Action | least_role: Role | refusal: Str {
   count          | :staff           | "Only staff can enter head counts."
   invite         | :staff           | "Only staff can invite people."
   plan           | :planner         | "Only a planner can change lines and surveys."
+  moderate       | :planner         | "Only a planner can set replies aside or put them back."
   give_roles     | :admin           | "Only an admin can give roles."
   let_back_in    | :admin           | "Only an admin can let a disabled person back in."
 }
@@ -58,4 +59,13 @@ pub fn surveys_on(db: State, _user: User, date: time.Date) -> List<(Int, Survey)
 
 pub fn head_count(db: State, _user: User, survey_id: Int, stop: Int) -> HeadCount? {
   db.counts.get((survey_id, stop))
+}
+
+// Even without their journeys, the times of replies are only for those who may set them aside.
+pub fn sendings(db: State, user: User, survey_id: Int) -> List<Sending> {
+  claim if succeeds { user.role >= Role.planner.rank() }
+
+  if not may(user.role, :moderate) { fail calls.forbidden(Action.moderate.refusal) }
+  _ = survey(db, user, survey_id)
+  db.all_sendings(user, survey_id)
 }

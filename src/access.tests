@@ -20,6 +20,7 @@ test "each route keeps users apart" with scenarios {
     :shared("/_calls/reset/*"),
     :shared("/_calls/counts/*"),
     :shared("/_calls/lines/*"),
+    :shared("/_calls/moderation/*"),
     :shared("/_calls/results/*"),
     :shared("/_calls/surveys/*"),
     // These go by a ticket and not an account, and are tested below.
@@ -198,8 +199,8 @@ const only_for_admins = """
   """
 
 const only_for_planners = """
-  /_calls/lines/* /_calls/sample/* /_calls/surveys/* except /_calls/lines/list /_calls/lines/form_for
-  /_calls/surveys/list /_calls/surveys/one
+  /_calls/lines/* /_calls/moderation/* /_calls/sample/* /_calls/surveys/* except /_calls/lines/list
+  /_calls/lines/form_for /_calls/surveys/list /_calls/surveys/one
   """
 
 // This is called for each of two users, on one server. If the test can't make an export work, it

@@ -13,6 +13,7 @@ import server/http
 import server/members
 import server/private_rows
 import server/saved_state
+import ./access
 import ./account_mail
 import ./flood_limit { FloodLimit }
 import ./people
@@ -30,6 +31,9 @@ claim never uses private_rows.read_as except [
 
 // The team only see replies as the totals in a survey's results.
 claim never uses state.State.all_journeys except [results.of_survey]
+
+// Only planners and admins see when replies were sent.
+claim never uses state.State.all_sendings except [access.sendings]
 
 // Only an admin can give a role, or take one away.
 claim never uses members.set_role except [people.give_role]

@@ -1,4 +1,5 @@
 // The proof that visitors can't read others' journeys. Nothing calls this.
+import server/backend { Now }
 import ./rides { Journey, Ticket }
 import ./state { State }
 
@@ -37,13 +38,14 @@ pub fn replying_keeps_journeys_secret(
   survey_id: Int,
   ticket: Ticket,
   journey: Journey,
+  now: Now,
 ) -> ProofOnly<Bool> fails nothing {
   proved require db.differs_only_in_others_replies(other_db, survey_id, ticket)
   proved require db.is_full(survey_id) == other_db.is_full(survey_id)
   claim result
 
-  here = outcome(() => rides.reply(edit db, survey_id, ticket, journey))
-  there = outcome(() => rides.reply(edit other_db, survey_id, ticket, journey))
+  here = outcome(() => rides.reply(edit db, now, survey_id, ticket, journey))
+  there = outcome(() => rides.reply(edit other_db, now, survey_id, ticket, journey))
   proof_only(
     identical(here, there) and db.differs_only_in_others_replies(other_db, survey_id, ticket)
   )

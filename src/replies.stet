@@ -41,8 +41,19 @@ pub fn State.all_journeys(self, _user: User, survey_id: Int) -> List<Reply> {
   journeys
 }
 
+// Says when the replies were sent, and nothing else about them.
+pub fn State.all_sendings(self, _user: User, survey_id: Int) -> List<Sending> {
+  @sendings.all().under(survey_id).values()
+}
+
 // Returns false, and saves nothing, if this is a new rider and the survey is full.
-pub fn State.save_journey(edit self, survey_id: Int, ticket: Ticket, reply: Reply) -> Bool {
+pub fn State.save_journey(
+  edit self,
+  survey_id: Int,
+  ticket: Ticket,
+  reply: Reply,
+  now: Moment,
+) -> Bool {
   rider = rider_id(survey_id, ticket)
   if not @replies.has((survey_id, rider)) and @replies.count_under(survey_id) >= max_replies {
     return false
@@ -50,6 +61,7 @@ pub fn State.save_journey(edit self, survey_id: Int, ticket: Ticket, reply: Repl
 
   @shown_tickets.put((survey_id, rider), ticket)
   @replies.put((survey_id, rider), Private(rider, reply))
+  @sendings.put((survey_id, rider), Sending { at: now })
   true
 }
 
@@ -57,6 +69,7 @@ pub fn State.remove_journey(edit self, survey_id: Int, ticket: Ticket) {
   rider = rider_id(survey_id, ticket)
   @shown_tickets.put((survey_id, rider), ticket)
   @replies.remove((survey_id, rider))
+  @sendings.remove((survey_id, rider))
 }
 
 // This is the one way that replies go without their tickets.
@@ -66,6 +79,7 @@ pub fn State.remove_survey(edit self, id: Int) {
   @surveys.remove(id)
   _ = @counts.remove_range(:under(id))
   _ = @replies.remove_range(:under(id))
+  _ = @sendings.remove_range(:under(id))
 }
 
 // ## For claims
@@ -92,6 +106,10 @@ pub spec fn State.journey_for(self, survey_id: Int, ticket: Ticket) -> Reply? {
   (try @replies.row((survey_id, rider))).read(private_rows.read_as(rider))
 }
 
+pub spec fn State.sending_for(self, survey_id: Int, ticket: Ticket) -> Sending? {
+  @sendings.row((survey_id, rider_id(survey_id, ticket)))
+}
+
 pub spec fn State.has_reply_for(self, survey_id: Int, ticket: Ticket) -> Bool {
   @replies.row((survey_id, rider_id(survey_id, ticket))) is not none
 }
@@ -101,15 +119,18 @@ pub spec fn State.is_full(self, survey_id: Int) -> Bool {
   @replies.count_in(:under(survey_id)) >= 10_000
 }
 
+spec fn State.has_same_reply(self, other: State, key: (Int, Text)) -> Bool {
+  identical(@replies.row(key), other.replies.row(key))
+    and identical(@sendings.row(key), other.sendings.row(key))
+}
+
 // Whether every survey but this one is as it was in `before`, with the same counts and replies.
 pub spec fn State.has_same_other_surveys(self, before: State, survey_id: Int) -> Bool {
   @surveys.differs_only_at(before.surveys, survey_id)
     and (every key: (Int, Int) {
       key.0 == survey_id or identical(@counts.row(key), before.counts.row(key))
     })
-    and (every key: (Int, Text) {
-      key.0 == survey_id or identical(@replies.row(key), before.replies.row(key))
-    })
+    and (every key: (Int, Text) { key.0 == survey_id or @has_same_reply(before, key) })
 }
 
 // Whether all that has changed since `before` is this ticket's reply to this survey.
@@ -119,8 +140,15 @@ pub spec fn State.differs_only_in_reply(
   survey_id: Int,
   ticket: Ticket,
 ) -> Bool {
-  @replies.differs_only_at(before.replies, (survey_id, rider_id(survey_id, ticket)))
-    and identical(self, State { ..before, replies: @replies, shown_tickets: @shown_tickets })
+  key = (survey_id, rider_id(survey_id, ticket))
+  @replies.differs_only_at(before.replies, key)
+    and @sendings.differs_only_at(before.sendings, key)
+    and identical(self, State {
+      ..before,
+      replies: @replies,
+      sendings: @sendings,
+      shown_tickets: @shown_tickets,
+    })
 }
 
 // Whether the two are the same, apart from the replies of riders who don't hold this ticket.
@@ -130,16 +158,15 @@ pub spec fn State.differs_only_in_others_replies(
   survey_id: Int,
   ticket: Ticket,
 ) -> Bool {
-  key = (survey_id, rider_id(survey_id, ticket))
-  identical(@replies.row(key), other.replies.row(key))
-    and identical(self, State { ..other, replies: @replies })
+  @has_same_reply(other, (survey_id, rider_id(survey_id, ticket)))
+    and identical(self, State { ..other, replies: @replies, sendings: @sendings })
 }
 
 // Whether each reply that has changed since `before` is a journey on this survey's train. A loop
 // that saves replies needs this, for the proof of `State.invariants`.
 pub spec fn State.adds_only_fitting_replies(self, before: State, survey_id: Int) -> Bool {
   every key: (Int, Text) {
-    identical(@replies.row(key), before.replies.row(key))
+    @has_same_reply(before, key)
       or (key.0 == survey_id
         and @shown_tickets.row(key) is some(ticket)
         and rider_id(survey_id, ticket) == key.1

@@ -1,6 +1,7 @@
 // Everything that a rider can do. None of it needs an account. A rider's browser makes up a secret
 // ticket, and whoever shows that ticket again is the same rider.
 import calls
+import server/backend { Now }
 import ./access
 import ./state { State }
 import ./surveys
@@ -31,12 +32,19 @@ export query my_journey(db: State, survey_id: Int, ticket: Ticket) -> Journey? b
 }
 
 // A second reply with the same ticket replaces the first.
-export mutation reply(edit db: State, survey_id: Int, ticket: Ticket, journey: Journey) by anyone {
+export mutation reply(
+  edit db: State,
+  now: Now,
+  survey_id: Int,
+  ticket: Ticket,
+  journey: Journey,
+) by anyone {
   // The journey is saved as it was sent, and nothing else is touched.
   claim db.differs_only_in_reply(old db, survey_id, ticket)
   claim if succeeds {
     db.journey_for(survey_id, ticket) is some(saved)
       and (saved.from, saved.to) == (journey.from, journey.to)
+      and db.sending_for(survey_id, ticket) == state.Sending { at: now }
   }
 
   // It's only refused for a reason that NOTES.md gives.
@@ -50,7 +58,8 @@ export mutation reply(edit db: State, survey_id: Int, ticket: Ticket, journey: J
     fail calls.invalid("This train doesn't go that far.")
   }
 
-  if not db.save_journey(survey_id, ticket, state.Reply { from: journey.from, to: journey.to }) {
+  sent = state.Reply { from: journey.from, to: journey.to }
+  if not db.save_journey(survey_id, ticket, sent, now) {
     fail calls.invalid("This survey has all the replies that it can take. Thank you anyway.")
   }
 }

@@ -103,11 +103,11 @@ test "a flood of withdrawals from one address is stopped for a while" with scena
 test "a full survey takes no new rider, but lets one change their reply" {
   var db = empty_state()
   db.surveys.insert(1, a_survey(:open))
-  journey = Journey { from: 0, to: 1 }
-  for rider in 0..10_000 { reply(edit db, 1, ticket_of("{rider}"), journey) }
-  expect reply(edit db, 1, ticket_of("late"), journey) fails calls.CallError(e)
+  (journey, now) = (Journey { from: 0, to: 1 }, Moment.epoch())
+  for rider in 0..10_000 { reply(edit db, now, 1, ticket_of("{rider}"), journey) }
+  expect reply(edit db, now, 1, ticket_of("late"), journey) fails calls.CallError(e)
     and e.message.contains("all the replies")
-  reply(edit db, 1, ticket_of("7"), Journey { from: 0, to: 2 })
+  reply(edit db, now, 1, ticket_of("7"), Journey { from: 0, to: 2 })
 }
 
 // ## Through the page

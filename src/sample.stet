@@ -2,7 +2,7 @@
 import calls { Edit }
 import codec
 import time
-import server/backend { Tx, User }
+import server/backend { Now, Tx, User }
 import ./access
 import ./counts { CountForm, Riders }
 import ./lines { LineForm }
@@ -45,17 +45,17 @@ export mutation load(user: User, edit db: State, edit tx: Tx) -> Int {
     _ = counts.save(user, edit db, edit tx, id, from, count)
   }
 
-  add_replies(edit db, id)
+  add_replies(edit db, tx.now, id)
   id
 }
 
-fn add_replies(edit db: State, survey_id: Int) {
+fn add_replies(edit db: State, now: Now, survey_id: Int) {
   claim db.adds_only_fitting_replies(old db, survey_id)
 
   for journey in journeys() {
     invariant db.adds_only_fitting_replies(old db, survey_id)
 
-    rides.reply(edit db, survey_id, codec.hex(Random.bytes(16)), journey)
+    rides.reply(edit db, now, survey_id, codec.hex(Random.bytes(16)), journey)
   }
 }
 

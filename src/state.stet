@@ -56,6 +56,10 @@ pub data HeadCount { riders: Riders, counted_by: Text, counted_at: Moment }
 // Where a rider boarded and got off, as positions among the survey's stops.
 pub data Reply { from: Size, to: Size } where from < to
 
+// When a reply was last sent. It's saved apart from the reply, so that code which goes by the time
+// has no need to read or write a journey.
+pub data Sending { at: Moment }
+
 pub type State {
   // By user id. Show these to others, and not email addresses.
   pub names: store.Table<Text, UserName> = store.Table(),
@@ -68,6 +72,9 @@ pub type State {
 
   // By survey and rider, who is also the row's owner. It's private, so use replies.stet.
   replies: store.Table<(Int, Text), Private<Reply>> = store.Table(),
+
+  // By the keys of their replies, and private too. A reply that's older than this table has no row.
+  sendings: store.Table<(Int, Text), Sending> = store.Table(),
 
   // The tickets that have been shown in the change that's under way, by the keys of their replies.
   shown_tickets: store.Table<(Int, Text), Ticket, store.Unsaved> = store.Table(),
@@ -92,17 +99,24 @@ pub State is saved_state.Stored {
   keeps_jobs = true
   staff_role = Role.staff.rank()  // The lowest rank for an export that takes `Staff`.
 
-  // This runs just before `rules`, after every change. Its rule is here and not there because it
+  // This runs just before `rules`, after every change. Its rules are here and not there because it
   // ends by forgetting the tickets, so that a later change can't use them.
   fn add_to_change(before: State, edit after: State, edit tx: saved_state.Tx) {
-    only_own_reply = after.replies.all_changes(before.replies, ((id, rider), _, _) => {
-      not after.surveys.has(id)
-        or (after.shown_tickets.get((id, rider)) is some(ticket) and rider_id(id, ticket) == rider)
+    only_own_reply = after.replies.all_changes(before.replies, (key, _, _) => {
+      not after.surveys.has(key.0) or after.was_shown_ticket(key)
     })
 
     kept_only_own_reply =
       tx.keeps_rule("a reply only changes for whoever shows its ticket", only_own_reply)
     proved require kept_only_own_reply
+
+    only_own_time = after.sendings.all_changes(before.sendings, (key, was, now) => {
+      was?.at == now?.at or not after.surveys.has(key.0) or after.was_shown_ticket(key)
+    })
+
+    kept_only_own_time =
+      tx.keeps_rule("a reply's time only changes for whoever shows its ticket", only_own_time)
+    proved require kept_only_own_time
 
     _ = after.shown_tickets.remove_range(:all)
   }
@@ -110,7 +124,8 @@ pub State is saved_state.Stored {
   // This runs after every change, whichever mutation, job or sign-up made it. If a rule is broken,
   // nothing is saved. state.tests breaks them on purpose.
   fn rules(before: State, after: State, edit tx: saved_state.Tx) {
-    State { names, lines, surveys, last_survey_id: _, counts, replies, shown_tickets } = after
+    State { names, lines, surveys, last_survey_id: _, counts, replies, sendings, shown_tickets } =
+      after
 
     // Only a slip in `add_to_change` could break this one, so it has no test.
     kept_no_tickets =
@@ -157,6 +172,10 @@ pub State is saved_state.Stored {
         before.replies,
         ((id, _), _, _) => may_change_figures(before, after, id),
       )
+      and sendings.all_changes(
+        before.sendings,
+        ((id, _), _, _) => may_change_figures(before, after, id),
+      )
     kept_only_while_open =
       tx.keeps_rule("figures only change while their survey is open", only_while_open)
     proved require kept_only_while_open
@@ -164,7 +183,7 @@ pub State is saved_state.Stored {
 
   // These are true of all the rows. A new release also tests them on those that it starts with.
   fn invariants(before: State, after: State, edit checks: saved_state.Checks) {
-    State { surveys, counts, replies, .. } = after
+    State { surveys, counts, replies, sendings, .. } = after
 
     counts_fit = counts.all_changes(before.counts, ((id, stop), _, count) => {
       count is none or (surveys.get(id) is some(survey) and survey.boards_at(stop))
@@ -183,6 +202,18 @@ pub State is saved_state.Stored {
       checks.keeps_rule("a journey is between two of its train's stops", journeys_fit)
     proved require kept_journeys_fit
 
+    times_have_replies = sendings.all_changes(
+      before.sendings,
+      (key, _, sending) => sending is none or replies.has(key),
+    )
+      and replies.all_changes(
+        before.replies,
+        (key, _, reply) => reply is not none or not sendings.has(key),
+      )
+    kept_times_have_replies =
+      checks.keeps_rule("a time is only kept with its reply", times_have_replies)
+    proved require kept_times_have_replies
+
     nothing_left = surveys.all_changes(before.surveys, (id, _, survey) => {
       survey is not none or (counts.count_under(id) == 0 and replies.count_under(id) == 0)
     })
@@ -190,6 +221,10 @@ pub State is saved_state.Stored {
     kept_nothing_left = checks.keeps_rule("a deleted survey leaves nothing behind", nothing_left)
     proved require kept_nothing_left
   }
+}
+
+fn State.was_shown_ticket(self, key: (Int, Text)) -> Bool {
+  @shown_tickets.get(key) is some(ticket) and rider_id(key.0, ticket) == key.1
 }
 
 // A survey's figures go when it does. Otherwise it has to be open throughout the change, or made by

@@ -35,7 +35,7 @@ fn a_reply(id: Int, to: Size) -> Private<Reply> {
 }
 
 fn send(edit db: State, id: Int, to: Size) {
-  expect db.save_journey(id, rider, Reply { from: 0, to })
+  expect db.save_journey(id, rider, Reply { from: 0, to }, Moment.from_seconds(120))
 }
 
 fn sample_state() -> State {
@@ -48,6 +48,8 @@ fn sample_state() -> State {
     sample.counts.insert((id, 0), a_count(50))
     sample.replies.insert(key_of(id, rider), a_reply(id, 1))
   }
+
+  sample.sendings.insert(key_of(open_id, rider), Sending { at: Moment.from_seconds(60) })
 
   sample
 }
@@ -137,6 +139,27 @@ test "not even an admin can rewrite or remove a reply without its ticket" {
   })
 
   expect with_wrong_ticket == rule
+}
+
+test "not even an admin can change or remove a reply's time without its ticket" {
+  (rule, key) = ("a reply's time only changes for whoever shows its ticket", key_of(open_id, rider))
+  expect broken_by(:admin, db => db.sendings.put(key, Sending { at: Moment.epoch() })) == rule
+  expect broken_by(:admin, db => db.sendings.remove(key)) == rule
+}
+
+test "a time is only kept with its reply" {
+  (ticket, is_new) = each((rider, false), (stranger, true))
+  key = key_of(open_id, ticket)
+  broken = broken_by(:viewer, db => {
+    db.shown_tickets.put(key, ticket)
+    if is_new {
+      db.sendings.put(key, Sending { at: Moment.epoch() })
+    } else {
+      db.replies.remove(key)
+    }
+  })
+
+  expect broken == "a time is only kept with its reply"
 }
 
 // The proofs go by whatever `rider_id` returns, so they'd pass if it gave two tickets one id. And
