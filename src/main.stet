@@ -16,6 +16,7 @@ import server/saved_state
 import ./access
 import ./account_mail
 import ./flood_limit { FloodLimit }
+import ./moderation
 import ./people
 import ./privacy  // so that a release proves it
 import ./results
@@ -32,8 +33,9 @@ claim never uses private_rows.read_as except [
 // The team only see replies as the totals in a survey's results.
 claim never uses state.State.all_journeys except [results.of_survey]
 
-// Only planners and admins see when replies were sent.
+// Only planners and admins see when replies were sent, and only one call moves them.
 claim never uses state.State.all_sendings except [access.sendings]
+claim never uses state.State.mark_replies except [moderation.confirm]
 
 // Only an admin can give a role, or take one away.
 claim never uses members.set_role except [people.give_role]

@@ -1,10 +1,18 @@
 // How a planner deals with false replies. It goes by when they were sent, and never reads a
 // journey.
-import server/backend { User }
+import calls
+import server/backend { Tx, User }
 import ./access
-import ./state { State }
+import ./state { Sending, State }
 
-pub data Minute { start: Moment, replies: Int = 0 }
+// `replies` includes those that are set aside.
+pub data Minute { start: Moment, replies: Int = 0, set_aside: Int = 0 }
+
+pub type Act = set_aside | put_back
+
+// What a planner is told before they confirm. The replies in it were last sent from `first` through
+// `last`, which is the time of the latest, so one that arrives afterward is never among them.
+pub data Batch { survey_id: Int, act: Act, first: Moment, last: Moment, replies: Int }
 
 // Has each minute in which any of the survey's replies were last sent, in order.
 export query by_minute(user: User, db: State, survey_id: Int) -> List<Minute> {
@@ -13,7 +21,58 @@ export query by_minute(user: User, db: State, survey_id: Int) -> List<Minute> {
     start = sending.at.round_down(1m)
     edit minute = minutes.get_or_insert(start, Minute { start })
     minute.replies += 1
+    if sending.is_set_aside { minute.set_aside += 1 }
   }
 
   minutes.values().sorted_by(minute => minute.start)
+}
+
+// Finds the replies that `act` would move in a span of whole minutes, which includes both ends.
+export query pick(
+  user: User,
+  db: State,
+  survey_id: Int,
+  act: Act,
+  first_minute: Moment,
+  last_minute: Moment,
+) -> Batch {
+  sendings = access.sendings(db, user, survey_id)
+  (first, last) = (first_minute.round_down(1m), last_minute.round_down(1m))
+  check_runs_forward(first, last)
+  times = movable_times(sendings, act).filter(at => first <= at < last + 1m)
+  Batch { survey_id, act, first, last: times.max() else first, replies: times.size }
+}
+
+// Returns how many it moved. It goes ahead if the batch has shrunk. Otherwise whoever sent the
+// false replies could hold it up for good, by withdrawing one every second.
+export mutation confirm(user: User, edit db: State, edit tx: Tx, batch: Batch) -> Int {
+  access.permit(tx, :moderate)
+  if access.survey(db, user, batch.survey_id).stage is not :open {
+    fail calls.invalid("This survey isn't open, so its replies can't be set aside or put back.")
+  }
+
+  check_runs_forward(batch.first, batch.last)
+  times = movable_times(access.sendings(db, user, batch.survey_id), batch.act)
+  moved = times.count(at => batch.first <= at <= batch.last)
+  if moved > batch.replies {
+    fail calls.invalid(
+      "Those minutes now have more replies to move than you were told. Nothing has changed, so try again."
+    )
+  }
+
+  if not db.mark_replies(batch.survey_id, batch.first, batch.last, batch.act is :set_aside) {
+    fail calls.invalid("More than 10,000 replies would then count, so none have been put back.")
+  }
+
+  moved
+}
+
+fn check_runs_forward(first: Moment, last: Moment) {
+  if last < first {
+    fail calls.invalid("The last minute can't be before the first.")
+  }
+}
+
+fn movable_times(sendings: [Sending], act: Act) -> List<Moment> {
+  sendings.filter(sending => sending.is_set_aside == (act is :put_back)).map(sending => sending.at)
 }

@@ -6,7 +6,8 @@ part of state
 // Sixteen random bytes in hex, which only the rider's browser keeps.
 pub type Ticket = Text where it.size == 32
 
-// Far more than any train holds. It bounds what strangers can make the server store and add up.
+// Far more than any train holds. It bounds what strangers can make the server store and add up,
+// until a planner sets some aside.
 const max_replies = 10_000
 
 // Only this hash is saved, so a copy of the data doesn't let anyone pose as a rider.
@@ -20,18 +21,19 @@ pub fn State.own_journey(self, survey_id: Int, ticket: Ticket) -> Reply? {
   copy try stored.read(private_rows.read_as(rider))
 }
 
-// Says where the riders went, and not who they were.
+// Says where the riders went, and not who they were. It leaves out the replies that are set aside.
 pub fn State.all_journeys(self, _user: User, survey_id: Int) -> List<Reply> {
   claim identical(result, @journeys_of(survey_id))
 
   spec var seen: List<ReplyRow> = []
   var journeys = List<Reply>()
   for row in @replies.all().under(survey_id) {
-    invariant identical(journeys, seen.map(((_, stored)) => journey_in(stored)))
+    invariant identical(journeys, @counting_journeys(seen))
     invariant @has_walked(survey_id, seen, _rest.rows_left())
 
     stored = row.value()
     spec seen += [(row.key(), stored)]
+    if @is_set_aside(row.key()) { continue }
     journeys.push(
       stored.read(private_rows.read_as(stored.owner)) else panic("its owner can read it")
     )
@@ -46,7 +48,19 @@ pub fn State.all_sendings(self, _user: User, survey_id: Int) -> List<Sending> {
   @sendings.all().under(survey_id).values()
 }
 
-// Returns false, and saves nothing, if this is a new rider and the survey is full.
+pub fn State.count_set_aside(self, _user: User, survey_id: Int) -> Int {
+  @sendings.count_by(it => it.set_aside, survey_id)
+}
+
+fn State.is_set_aside(self, key: (Int, Text)) -> Bool { @sendings.get(key)?.is_set_aside == true }
+
+// How many more replies could count.
+fn State.room_left(self, survey_id: Int) -> Int {
+  max_replies
+    - (@replies.count_under(survey_id) - @sendings.count_by(it => it.set_aside, survey_id))
+}
+
+// Returns false, and saves nothing, if the survey is full and this rider has no reply that counts.
 pub fn State.save_journey(
   edit self,
   survey_id: Int,
@@ -55,9 +69,8 @@ pub fn State.save_journey(
   now: Moment,
 ) -> Bool {
   rider = rider_id(survey_id, ticket)
-  if not @replies.has((survey_id, rider)) and @replies.count_under(survey_id) >= max_replies {
-    return false
-  }
+  is_new = not @replies.has((survey_id, rider)) or @is_set_aside((survey_id, rider))
+  if is_new and @room_left(survey_id) <= 0 { return false }
 
   @shown_tickets.put((survey_id, rider), ticket)
   @replies.put((survey_id, rider), Private(rider, reply))
@@ -70,6 +83,24 @@ pub fn State.remove_journey(edit self, survey_id: Int, ticket: Ticket) {
   @shown_tickets.put((survey_id, rider), ticket)
   @replies.remove((survey_id, rider))
   @sendings.remove((survey_id, rider))
+}
+
+// Sets aside or puts back the survey's replies that were last sent from `first` through `last`.
+// Returns false, and changes nothing, if too many would then count.
+pub fn State.mark_replies(
+  edit self,
+  survey_id: Int,
+  first: Moment,
+  last: Moment,
+  is_set_aside: Bool,
+) -> Bool {
+  picked = @sendings.all().under(survey_id).to_list().filter(((_, sending)) => {
+    first <= sending.at <= last and sending.is_set_aside != is_set_aside
+  })
+
+  if not is_set_aside and picked.size > @room_left(survey_id) { return false }
+  for (key, sending) in picked { @sendings.put(key, Sending { ..sending, is_set_aside }) }
+  true
 }
 
 // This is the one way that replies go without their tickets.
@@ -92,7 +123,18 @@ spec fn State.rows_of(self, survey_id: Int) -> List<ReplyRow> {
 }
 
 pub spec fn State.journeys_of(self, survey_id: Int) -> List<Reply> {
-  @rows_of(survey_id).map(((_, stored)) => journey_in(stored))
+  @counting_journeys(@rows_of(survey_id))
+}
+
+spec fn State.counting_journeys(self, rows: [ReplyRow]) -> List<Reply> {
+  rows
+    .filter(((key, _)) => @sendings.row(key)?.is_set_aside != true)
+    .map(((_, stored)) => journey_in(stored))
+}
+
+// How many of the survey's replies aren't set aside.
+pub spec fn State.counting(self, survey_id: Int) -> Int {
+  @replies.count_in(:under(survey_id)) - @sendings.count_by(it => it.set_aside, survey_id)
 }
 
 // A row's owner can always read it, so the `else` never applies.
@@ -115,9 +157,7 @@ pub spec fn State.has_reply_for(self, survey_id: Int, ticket: Ticket) -> Bool {
 }
 
 // NOTES.md gives this limit.
-pub spec fn State.is_full(self, survey_id: Int) -> Bool {
-  @replies.count_in(:under(survey_id)) >= 10_000
-}
+pub spec fn State.is_full(self, survey_id: Int) -> Bool { @counting(survey_id) >= 10_000 }
 
 spec fn State.has_same_reply(self, other: State, key: (Int, Text)) -> Bool {
   identical(@replies.row(key), other.replies.row(key))

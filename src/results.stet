@@ -9,14 +9,15 @@ pub type Origin = estimate.Origin
 pub type Stretch = estimate.Stretch
 pub type Need = needs.Need
 
-pub data Summary { stretches: List<Stretch>, riders: Int, replies: Int, unallocated: Int }
+// The replies that are set aside aren't in `replies`, or in any other figure.
+pub data Summary { stretches: List<Stretch>, riders: Int, replies: Int, set_aside: Int, unallocated: Int }
 
 pub data Results { summary: Summary, origins: List<Origin>, needs: List<Need> }
 
 export query of_survey(user: User, db: State, id: Int) -> Results {
   claim succeeds == (db.surveys.row(id) is not none)
 
-  // Each estimate is made from this survey's own head count, and all of its own replies.
+  // Each estimate is made from this survey's own head count, and all of its own replies that count.
   claim if succeeds {
     db.surveys.row(id) is some(survey)
       and result.origins.size == survey.stops.size - 1
@@ -40,10 +41,11 @@ export query of_survey(user: User, db: State, id: Int) -> Results {
     stop => access.head_count(db, user, id, stop).map(count => Size(count.riders)),
   )
   origins = estimate.origins(counts, db.all_journeys(user, id))
-  Results { summary: summarize(origins), needs: needs.needs(origins), origins }
+  summary = summarize(origins, db.count_set_aside(user, id))
+  Results { summary, needs: needs.needs(origins), origins }
 }
 
-fn summarize(origins: [Origin]) -> Summary {
+fn summarize(origins: [Origin], set_aside: Int) -> Summary {
   proved require estimate.are_balanced(origins)
   claim is_right_summary(result, origins)
 
@@ -51,6 +53,7 @@ fn summarize(origins: [Origin]) -> Summary {
     stretches: estimate.stretches(origins),
     riders: origins.sum(origin => origin.counted else 0),
     replies: origins.sum(origin => origin.replies.sum()),
+    set_aside,
     unallocated: origins.sum(origin => origin.unallocated),
   }
 }

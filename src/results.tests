@@ -27,7 +27,7 @@ pub fn worked_example() -> Int {
   id
 }
 
-fn results_of(id: Int) -> Results { signed_in("admin").send(Server.results.of_survey(id)) }
+pub fn results_of(id: Int) -> Results { signed_in("admin").send(Server.results.of_survey(id)) }
 
 test "the team gets a survey's results, and a visitor doesn't" with scenarios {
   play(() => {

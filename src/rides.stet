@@ -31,7 +31,7 @@ export query my_journey(db: State, survey_id: Int, ticket: Ticket) -> Journey? b
   db.own_journey(survey_id, ticket).map(saved => Journey { from: saved.from, to: saved.to })
 }
 
-// A second reply with the same ticket replaces the first.
+// A second reply with the same ticket replaces the first, and counts even if that was set aside.
 export mutation reply(
   edit db: State,
   now: Now,
@@ -44,15 +44,17 @@ export mutation reply(
   claim if succeeds {
     db.journey_for(survey_id, ticket) is some(saved)
       and (saved.from, saved.to) == (journey.from, journey.to)
-      and db.sending_for(survey_id, ticket) == state.Sending { at: now }
+      and db.sending_for(survey_id, ticket) == state.Sending { at: now, is_set_aside: false }
   }
 
   // It's only refused for a reason that NOTES.md gives.
+  spec had_counted = (old db).has_reply_for(survey_id, ticket)
+    and (old db).sending_for(survey_id, ticket)?.is_set_aside != true
   claim succeeds
     == (old db.surveys.row(survey_id) is some(survey)
       and survey.stage is :open
       and journey.to < survey.stops.size
-      and ((old db).has_reply_for(survey_id, ticket) or not (old db).is_full(survey_id)))
+      and (had_counted or not (old db).is_full(survey_id)))
 
   if journey.to >= survey_taking_replies(db, survey_id).stops.size {
     fail calls.invalid("This train doesn't go that far.")

@@ -12,11 +12,11 @@ pub fn send_reply(survey_id: Int, rider: Str, from: Size, to: Size) {
   anonymous().send(Server.rides.reply(survey_id, ticket_of(rider), Journey { from, to }))
 }
 
-fn withdraw_reply(survey_id: Int, rider: Str) {
+pub fn withdraw_reply(survey_id: Int, rider: Str) {
   anonymous().send(Server.rides.withdraw(survey_id, ticket_of(rider)))
 }
 
-fn journey_of(survey_id: Int, rider: Str) -> (Size, Size)? {
+pub fn journey_of(survey_id: Int, rider: Str) -> (Size, Size)? {
   anonymous().send(Server.rides.my_journey(survey_id, ticket_of(rider))).map(it => (it.from, it.to))
 }
 

@@ -56,9 +56,17 @@ pub data HeadCount { riders: Riders, counted_by: Text, counted_at: Moment }
 // Where a rider boarded and got off, as positions among the survey's stops.
 pub data Reply { from: Size, to: Size } where from < to
 
-// When a reply was last sent. It's saved apart from the reply, so that code which goes by the time
-// has no need to read or write a journey.
-pub data Sending { at: Moment }
+// When a reply was last sent, and whether a planner has set it aside since. It's saved apart from
+// the reply, so that doing so has no need to read or write a journey.
+pub data Sending { at: Moment, is_set_aside: Bool = false }
+
+data SendingIndexes { set_aside: store.Index<Int> }  // by survey
+
+SendingIndexes is store.Indexes<(Int, Text), Sending> {
+  fn add_keys(edit self, key: (Int, Text), sending: Sending) {
+    if sending.is_set_aside { @set_aside.add(key.0) }
+  }
+}
 
 pub type State {
   // By user id. Show these to others, and not email addresses.
@@ -73,8 +81,9 @@ pub type State {
   // By survey and rider, who is also the row's owner. It's private, so use replies.stet.
   replies: store.Table<(Int, Text), Private<Reply>> = store.Table(),
 
-  // By the keys of their replies, and private too. A reply that's older than this table has no row.
-  sendings: store.Table<(Int, Text), Sending> = store.Table(),
+  // By the keys of their replies, and private too. A reply that's older than this table has no row,
+  // and so always counts.
+  sendings: store.Table<(Int, Text), Sending, store.InMemory, SendingIndexes> = store.Table(),
 
   // The tickets that have been shown in the change that's under way, by the keys of their replies.
   shown_tickets: store.Table<(Int, Text), Ticket, store.Unsaved> = store.Table(),
@@ -117,6 +126,18 @@ pub State is saved_state.Stored {
     kept_only_own_time =
       tx.keeps_rule("a reply's time only changes for whoever shows its ticket", only_own_time)
     proved require kept_only_own_time
+
+    // A rider may still replace or withdraw a reply that's set aside.
+    only_planners = after.sendings.all_changes(before.sendings, (key, was, now) => {
+      (was_aside, is_aside) = (was?.is_set_aside == true, now?.is_set_aside == true)
+      was_aside == is_aside
+        or tx.role >= Role.planner.rank()
+        or (not is_aside and after.was_shown_ticket(key))
+    })
+
+    kept_only_planners =
+      tx.keeps_rule("only a planner can set a reply aside or put it back", only_planners)
+    proved require kept_only_planners
 
     _ = after.shown_tickets.remove_range(:all)
   }

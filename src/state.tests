@@ -47,9 +47,15 @@ fn sample_state() -> State {
   for id in [open_id, closed_id] {
     sample.counts.insert((id, 0), a_count(50))
     sample.replies.insert(key_of(id, rider), a_reply(id, 1))
+    sample.sendings.insert(key_of(id, rider), Sending { at: Moment.from_seconds(60) })
   }
 
-  sample.sendings.insert(key_of(open_id, rider), Sending { at: Moment.from_seconds(60) })
+  // The stranger's reply has been set aside.
+  sample.replies.insert(key_of(open_id, stranger), a_reply(open_id, 1))
+  sample.sendings.insert(key_of(open_id, stranger), Sending {
+    at: Moment.from_seconds(60),
+    is_set_aside: true,
+  })
 
   sample
 }
@@ -147,8 +153,30 @@ test "not even an admin can change or remove a reply's time without its ticket" 
   expect broken_by(:admin, db => db.sendings.remove(key)) == rule
 }
 
+fn mark(edit db: State, id: Int, is_set_aside: Bool) {
+  expect db.mark_replies(id, Moment.epoch(), Moment.from_seconds(60), is_set_aside)
+}
+
+test "only a planner can set a reply aside or put it back" {
+  (rule, is_set_aside) = ("only a planner can set a reply aside or put it back", each(true, false))
+  expect broken_by(:planner, db => mark(edit db, open_id, is_set_aside)) is none
+  expect broken_by(:staff, db => mark(edit db, open_id, is_set_aside)) == rule
+
+  // A ticket lets a rider replace a reply that's set aside, but not set one aside.
+  expect broken_by(
+    :viewer,
+    db => expect db.save_journey(open_id, stranger, Reply { from: 0, to: 2 }, Moment.epoch()),
+  ) is none
+  with_own_ticket = broken_by(:viewer, db => {
+    db.shown_tickets.put(key_of(open_id, rider), rider)
+    mark(edit db, open_id, true)
+  })
+
+  expect with_own_ticket == rule
+}
+
 test "a time is only kept with its reply" {
-  (ticket, is_new) = each((rider, false), (stranger, true))
+  (ticket, is_new) = each((rider, false), ("0".repeat(32), true))
   key = key_of(open_id, ticket)
   broken = broken_by(:viewer, db => {
     db.shown_tickets.put(key, ticket)
@@ -172,6 +200,7 @@ test "a reply only changes while its survey is open" {
   rule = "figures only change while their survey is open"
   expect broken_by(:admin, db => send(edit db, each(closed_id, planned_id), 2)) == rule
   expect broken_by(:admin, db => db.remove_journey(closed_id, rider)) == rule
+  expect broken_by(:admin, db => mark(edit db, closed_id, true)) == rule
 }
 
 test "a journey is between two of its train's stops" {
@@ -185,6 +214,7 @@ test "a deleted survey leaves nothing behind" {
   broken = broken_by(:planner, db => {
     db.surveys.remove(closed_id)
     if removes_count { db.counts.remove((closed_id, 0)) }
+    db.sendings.remove(key_of(closed_id, rider))
     if removes_reply { db.replies.remove(key_of(closed_id, rider)) }
   })
 
@@ -193,4 +223,26 @@ test "a deleted survey leaves nothing behind" {
   } else {
     expect broken == "a deleted survey leaves nothing behind"
   }
+}
+
+test "a reply that has no time always counts" {
+  var db = sample_state()
+  db.sendings.remove(key_of(open_id, rider))
+  mark(edit db, open_id, true)
+  expect not db.is_set_aside(key_of(open_id, rider)) and db.room_left(open_id) == 9_999
+}
+
+test "only replies that count fill a survey, and none comes back beyond the limit" {
+  var db = State {}
+  (journey, later) = (Reply { from: 0, to: 1 }, Moment.from_seconds(120))
+  for ticket in [rider, stranger] { expect db.save_journey(1, ticket, journey, Moment.epoch()) }
+  mark(edit db, 1, true)
+  for i in 0..10_000 { expect db.save_journey(1, i.zero_pad(32), journey, later) }
+  expect not db.save_journey(1, rider, Reply { from: 0, to: 2 }, later)
+  expect db.own_journey(1, rider) == journey and db.is_set_aside(key_of(1, rider))
+
+  db.remove_journey(1, 0.zero_pad(32))
+  expect not db.mark_replies(1, Moment.epoch(), later, false) and db.room_left(1) == 1
+  db.remove_journey(1, stranger)
+  expect db.mark_replies(1, Moment.epoch(), later, false) and db.room_left(1) == 0
 }
