@@ -59,6 +59,8 @@ form:has(> .form-with-map) { max-width: none }
 .count-form > button { grid-area: 1 / 3; align-self: center }
 .count-form > :not(input, button) { grid-column: 1 / -1; margin-bottom: .5rem }
 
+.reply-times { max-width: 44rem }
+
 /* The riders' pages */
 main.public { width: 100%; max-width: 36rem; margin-inline: auto; padding-inline: 1rem }
 .hero { padding-block: 1.5rem .5rem }
@@ -102,7 +104,7 @@ main.public { width: 100%; max-width: 36rem; margin-inline: auto; padding-inline
 }
 .headline :is(p, dt) { margin: 0; color: #c9d8f2 }
 .headline h2 { margin: .1rem 0 .25rem; font-size: clamp(1.5rem, 4vw, 2.1rem); line-height: 1.15; color: inherit }
-.headline dl { display: flex; gap: .5rem clamp(1.25rem, 4vw, 2.5rem); margin: 0 }
+.headline dl { display: flex; flex-wrap: wrap; gap: .5rem clamp(1.25rem, 4vw, 2.5rem); margin: 0 }
 .headline dt { font-size: .85rem; font-weight: 400 }
 .headline dd { margin: 0; font-size: 1.6rem; font-weight: 600; color: inherit; font-variant-numeric: tabular-nums }
 

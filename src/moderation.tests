@@ -1,11 +1,12 @@
 import tasks
+import test_tabs { BrowserTab, css, open_blank_tab, role }
 import time
-import server/scenarios { anonymous, checkpoint, kill, move_clock, start }
-import ./account { joined, signed_in }
+import server/scenarios { anonymous, checkpoint, kill, move_clock, start, wait }
+import ./account { joined, sign_in_by_form, signed_in }
 import ./lines { add_line }
 import ./main { play }
 import ./people { invited }
-import ./results { results_of, survey_with }
+import ./results { downloaded_rows, results_of, survey_with }
 import ./rides { Journey, journey_of, send_reply, ticket_of, withdraw_reply }
 import ./surveys { add_survey, open_survey, set_open_as_admin }
 
@@ -169,5 +170,126 @@ test "two planners and some riders who act at once lose nothing" with scenarios 
     expect results_of(id).origins[0].replies == [0, 0, 0, 0, 2]
     expect trips_and_set_aside(id) == ([0, 0, 0, 10], 2)
     expect journey_of(id, "3") == (0, 3) and journey_of(id, "4") == (0, 4)
+  })
+}
+
+// ## Through the page
+
+pub fn ask_to(tab: BrowserTab, button: Str, first: Str, last: Str) {
+  tab.type("First minute", "2027-03-02T{first}")
+  tab.type("Last minute", "2027-03-02T{last}")
+  tab.click("{button}…")
+}
+
+fn minute_rows(tab: BrowserTab) -> List<Text> {
+  tab.texts(css("tbody tr")).map(row => row.replace("Mar 2, 2027, ", "").replace(" First Last", ""))
+}
+
+test "a planner picks a span, is told how many replies it has, and confirms"
+    with scenarios, test_tabs {
+  play(() => {
+    (id, (pat, _), vi) = (survey_with([10], []), invited("pat", :planner), joined("vi"))
+    reply_around_two_minutes(id)
+    send_reply(id, "ann", 0, 4)
+    (tab, watching) = (pat.open_tab("/surveys/{id}"), vi.open_tab("/surveys/{id}"))
+    tab.click("Reply times")
+    expect minute_rows(tab) == ["8:00 AM 1 0", "8:01 AM 1 0", "8:02 AM 1 0", "8:03 AM 2 0"]
+    expect not tab.screen().contains("always count")
+
+    tab.click("First minute: Mar 2, 2027, 8:01 AM")
+    tab.click("Last minute: Mar 2, 2027, 8:03 AM")
+    tab.click("Set aside…")
+    expect tab.is_visible("Set aside 4 replies?")
+    tab.click("Cancel")
+    expect results_of(id).summary.set_aside == 0
+    for other_tab in ["Results", "Reply times"] { tab.click(other_tab) }  // The span stays.
+    tab.click("Set aside…")
+    tab.click(css("dialog button", text: "Set aside"))
+    expect tab.is_visible("4 replies were set aside.")
+    expect minute_rows(tab) == ["8:00 AM 1 0", "8:01 AM 1 1", "8:02 AM 1 1", "8:03 AM 2 2"]
+
+    ask_to(tab, "Put back", "08:02", "08:02")
+    expect tab.is_visible("Put back 1 reply?")
+    tab.click("Put back")
+    wait(3s)
+    expect watching.texts(css(".headline dl > div"))
+      == ["Riders counted 10", "Replies 2", "Replies set aside 3", "Unallocated 0"]
+    watching.click("Trips")
+    watching.click("Download CSV")
+    expect downloaded_rows(watching)[1..5]
+      == ["Ash,Birch,1,5", "Ash,Cedar,0,0", "Ash,Dale,1,5", "Ash,Elm,0,0"]
+    watching.visit("/surveys")
+    expect watching.is_visible("10 riders · 2 replies · 3 set aside")
+  })
+}
+
+test "the page says why a span can't be moved" with scenarios, test_tabs {
+  play(() => {
+    id = survey_with([40], [])
+    tab = signed_in("admin").open_tab("/surveys/{id}?tab=times")
+    expect tab.is_visible("No replies to list.") and tab.is_disabled("Set aside…")
+    set_clock("08:00")
+    send_reply(id, "ann", 0, 2)
+    ask_to(tab, "Set aside", "08:01", "08:00")
+    expect tab.is_visible("The last minute can't be before the first.")
+    ask_to(tab, "Put back", "08:00", "08:00")
+    expect tab.is_visible("Those minutes have no replies to be put back.")
+
+    tab.click("Close survey")
+    expect not tab.is_visible("Set aside…") and tab.screen().contains("isn't open")
+    tab.click("Reopen survey")
+    ask_to(tab, "Set aside", "08:00", "08:00")
+    tab.click(css("dialog button", text: "Set aside"))
+    tab.click("Results")
+    expect tab.has_text(
+      css(".results > .alert"),
+      "No reply that counts is from Ash, which leaves 40 riders unallocated.",
+    )
+    expect tab.texts(css(".needs li .badge")) == ["4 more"]
+  })
+}
+
+fn times_tab_in(zone: Str, id: Int) -> BrowserTab {
+  tab = open_blank_tab()
+  tab.set_time_zone(zone)
+  tab.visit("/surveys/{id}?tab=times")
+  sign_in_by_form(tab, "admin", "a-password")
+  tab
+}
+
+test "minutes are shown and typed in the planner's time zone" with scenarios, test_tabs {
+  play(() => {
+    id = survey_with([10], [])
+    reply_around_two_minutes(id)
+    tab = times_tab_in("Asia/Kolkata", id)
+    ask_to(tab, "Set aside", "13:31", "13:32")
+    tab.click(css("dialog button", text: "Set aside"))
+    expect minute_rows(tab) == ["1:30 PM 1 0", "1:31 PM 1 1", "1:32 PM 1 1", "1:33 PM 1 0"]
+  })
+}
+
+test "a minute that comes twice as the clocks go back can be picked from its row"
+    with scenarios, test_tabs {
+  play(() => {
+    id = survey_with([10], [])
+    set_clock("15:30")
+    move_clock(24h * 32)  // It's 02:30 on April 4 in Sydney, and will be again in an hour.
+    send_reply(id, "ann", 0, 1)
+    move_clock(1h)
+    send_reply(id, "bo", 0, 4)
+    tab = times_tab_in("Australia/Sydney", id)
+    expect minute_rows(tab) == ["Apr 4, 2027, 2:30 AM 1 0", "Apr 4, 2027, 2:30 AM 1 0"]
+    for end in ["First", "Last"] { tab.click(css("tbody tr:last-child button", text: end)) }
+    tab.click("Set aside…")
+    tab.click(css("dialog button", text: "Set aside"))
+    expect trips_and_set_aside(id) == ([10, 0, 0, 0], 1)
+  })
+}
+
+test "staff aren't offered the reply times, even by a link" with scenarios, test_tabs {
+  play(() => {
+    tab = invited("sam", :staff).0.open_tab("/surveys/{open_survey()}?tab=times")
+    expect tab.texts(role(:tab)) == ["Results", "Trips", "Head counts"]
+    expect tab.is_visible("Not known yet")
   })
 }

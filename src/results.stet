@@ -10,7 +10,13 @@ pub type Stretch = estimate.Stretch
 pub type Need = needs.Need
 
 // The replies that are set aside aren't in `replies`, or in any other figure.
-pub data Summary { stretches: List<Stretch>, riders: Int, replies: Int, set_aside: Int, unallocated: Int }
+pub data Summary {
+  stretches: List<Stretch>,
+  riders: Int,
+  replies: Int,
+  set_aside: Int,
+  unallocated: Int,
+}
 
 pub data Results { summary: Summary, origins: List<Origin>, needs: List<Need> }
 

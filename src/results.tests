@@ -200,7 +200,8 @@ test "a screen that's left open shows what a new one would, whatever was chosen 
   set_time_limit(2m)
   play(() => {
     (id, admin, (pat, pat_id)) = (worked_example(), signed_in("admin"), invited("pat", :planner))
-    choice: Text = each("Riders from Ash", "Riders from Dale", "Trips", "Head counts", "Train")
+    choice: Text =
+      each("Riders from Ash", "Riders from Dale", "Trips", "Head counts", "Reply times", "Train")
     left_open = pat.open_tab("/surveys/{id}")
     choose_if_offered(left_open, choice)
 
@@ -359,7 +360,7 @@ test "the table has each station's trips beside its head count, or else its repl
   })
 }
 
-fn downloaded_rows(tab: BrowserTab) -> List<Text> {
+pub fn downloaded_rows(tab: BrowserTab) -> List<Text> {
   tab.downloads()[0].text().replace("\"", "").replace("\u{feff}", "").lines().map(row => Text(row))
 }
 
@@ -416,6 +417,7 @@ test "the longest line has all its rows, and fits on a phone" with scenarios, te
       "/surveys/{id}?tab=trips",
       "/surveys/{id}",
       "/surveys/{id}?tab=counts",
+      "/surveys/{id}?tab=times",
       "/surveys",
       "/new-survey",
       "/ride/{id}",

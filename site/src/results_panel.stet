@@ -33,6 +33,9 @@ view Headline(survey: Survey, summary: Summary) {
     <dl>
       <div><dt>"Riders counted"</dt><dd>{summary.riders.with_commas()}</dd></div>
       <div><dt>"Replies"</dt><dd>{summary.replies.with_commas()}</dd></div>
+      if summary.set_aside > 0 {
+        <div><dt>"Replies set aside"</dt><dd>{summary.set_aside.with_commas()}</dd></div>
+      }
       <div><dt>"Unallocated"</dt><dd>{summary.unallocated.with_commas()}</dd></div>
     </dl>
   </div>
@@ -58,7 +61,13 @@ view Caveats(survey: Survey, found: Results) {
 
   if @unallocated is some(stations) {
     <p class="alert warning">
-      "Nobody has replied from {stations}, which leaves {found.summary.unallocated.with_noun("rider", "riders")} unallocated. They aren't in the loads, but each is surely aboard as far as the next stop."
+      // Their replies may be among those that are set aside.
+      if found.summary.set_aside > 0 {
+        "No reply that counts is from"
+      } else {
+        "Nobody has replied from"
+      }
+      " {stations}, which leaves {found.summary.unallocated.with_noun("rider", "riders")} unallocated. They aren't in the loads, but each is surely aboard as far as the next stop."
       if found.summary.stretches.any(stretch => maybe_aboard(stretch) > 0) {
         " They may ride on, so the train may be fuller, or fullest somewhere else."
       }

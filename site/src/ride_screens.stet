@@ -109,7 +109,7 @@ view Receipt(survey: Survey, ticket: Ticket, journey: Journey, on.change, on.han
   }
 
   fn hand_over() {
-    detail = "This reply still counts, but nobody will be able to see or change it here again."
+    detail = "This reply is kept, but nobody will be able to see or change it here again."
     if await dialog.confirm("Start a reply for another rider?", detail, accept: "Start") {
       await on.hand_over()
     }

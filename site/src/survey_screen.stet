@@ -9,6 +9,7 @@ import ../../src/results
 import ../../src/surveys { Survey }
 import ./counts_panel { CountsPanel }
 import ./layout { TeamLayout }
+import ./reply_times_panel { ReplyTimesPanel }
 import ./results_panel { ResultsPanel }
 import ./sharing
 import ./surveys_screen { StageBadge }
@@ -20,6 +21,7 @@ table Tab | label: Str {
   results | "Results"
   trips   | "Trips"
   counts  | "Head counts"
+  times   | "Reply times"
   train   | "Train"
 }
 
@@ -28,8 +30,17 @@ view SurveyScreen(id: Int, edit tab: Tab = :results) at "/surveys/{id}" in TeamL
   live allowed = await Server.account.allowed()
   live stop_counts = await Server.counts.list(id)
   live found = await Server.results.of_survey(id)
-  live offered = Tab.all.filter(it => it is not :train or @allowed.has(:plan))
+  live offered = Tab.all.filter(it => match it {
+    :times => @allowed.has(:moderate)
+    :train => @allowed.has(:plan)
+    else => true
+  })
+
   live shown: Tab = if @offered.has(@tab) { @tab } else { :results }
+
+  // These are kept here, so that a planner can look at the results and come back to the same span.
+  var first_minute: Moment? = none
+  var last_minute: Moment? = none
 
   <title>{wording.train_name(@survey)}</title>
   <header>
@@ -62,6 +73,12 @@ view SurveyScreen(id: Int, edit tab: Tab = :results) at "/surveys/{id}" in TeamL
       :results => <ResultsPanel survey={@survey} found={@found}/>
       :trips => <TripsPanel survey={@survey} origins={@found.origins}/>
       :counts => {}
+      :times => <ReplyTimesPanel
+        survey={@survey}
+        summary={@found.summary}
+        first={edit @first_minute}
+        last={edit @last_minute}
+      />
       :train => <TrainPanel survey={@survey}/>
     }
 

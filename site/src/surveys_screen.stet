@@ -90,12 +90,13 @@ view Profile(summary: Summary) {
 }
 
 fn totals(summary: Summary) -> Text {
-  both = "{summary.riders.with_noun("rider", "riders")} · {summary.replies.with_noun("reply", "replies")}"
-  if summary.unallocated == 0 {
-    both
-  } else {
-    "{both} · {summary.unallocated.with_commas()} unallocated"
+  var text = "{summary.riders.with_noun("rider", "riders")} · {summary.replies.with_noun("reply", "replies")}"
+  if summary.set_aside > 0 { text.add(" · {summary.set_aside.with_commas()} set aside") }
+  if summary.unallocated > 0 {
+    text.add(" · {summary.unallocated.with_commas()} unallocated")
   }
+
+  text
 }
 
 pub view StageBadge(stage: Stage) {
