@@ -6,6 +6,7 @@ import ./account { joined, signed_in }
 import ./counts { enter_count, first_count }
 import ./lines { add_line }
 import ./main { play }
+import ./moderation { at }
 import ./people { invited }
 import ./rides { Journey, reply_by_form, send_reply, ticket_of }
 import ./surveys { add_survey, open_survey }
@@ -216,6 +217,8 @@ fn set_up_users(name: Str) -> Customer {
   survey_id = add_survey(planner, line_id)
   enter_count(clerk, survey_id, 0, 40)
   send_reply(survey_id, name, 0, 2)
+  batch = planner.send(Server.moderation.pick(survey_id, :put_back, Moment.epoch(), at("08:00")))
+  _ = planner.send(Server.moderation.confirm(batch))
   _ = user.send(Server.rides.my_journey(survey_id, ticket_of(name)))
   Customer {
     people: [user],

@@ -1,14 +1,15 @@
 // Scenes run the real main on a simulated network, disk and clock.
 import calls { Edit }
-import test_tabs { BrowserTab, open_tab }
+import test_tabs { BrowserTab, css, open_tab }
 import server/scenarios
 import server/scenarios { StoredRow, TestClient, anonymous, kill, start, stored_rows, wait }
 import ./account { joined, signed_in }  // so that stet eval has them
 import ./apportion { one_at_a_time }
 import ./counts { CountForm }
 import ./lines { add_line }
+import ./moderation { Act, Minute, ask_to, at, set_clock }
 import ./people { invited }
-import ./rides { Journey, reply_by_form, send_into_tunnel, ticket_of }
+import ./rides { Journey, reply_by_form, send_into_tunnel, send_reply, ticket_of }
 import ./surveys { add_survey, open_survey, seen_by }
 
 // Starts the server and runs a scene. Put any settings that the server needs here, as in "LIMIT=5".
@@ -29,7 +30,15 @@ pub fn play_with(settings: List<Text>, scene: fn()) {
 
 // ## On a bad network
 
-type Save = reply | changed_reply | withdrawal | head_count | closing | line | invitation
+type Save =
+  | reply
+  | changed_reply
+  | withdrawal
+  | head_count
+  | setting_aside
+  | closing
+  | line
+  | invitation
 
 // Returns a page that's ready to make this save, and the button that makes it.
 fn ready_for(save: Save) -> (BrowserTab, Text) {
@@ -48,6 +57,13 @@ fn ready_for(save: Save) -> (BrowserTab, Text) {
       tab = admin.open_tab("/surveys/{id}?tab=counts")
       tab.type("Boarded at Ash", "40")
       (tab, "Save Ash")
+    }
+    :setting_aside => {
+      set_clock("08:00")
+      send_reply(id, "ann", 0, 2)
+      tab = admin.open_tab("/surveys/{id}?tab=times")
+      ask_to(tab, "Set aside", "08:00", "08:00")
+      (tab, css("dialog button", text: "Set aside"))
     }
     :closing => (admin.open_tab("/surveys/{id}"), "Close survey")
     :line => {
@@ -90,11 +106,15 @@ type Rider = ann | bo | cy
 type Stop = Int where 0 <= it <= 4
 type Hops = Int where 1 <= it <= 3
 
+// Each step is taken in a minute of its own, counting from 08:00.
+type StepMinute = Int where 0 <= it <= 31
+
 type Step =
   | reply(Rider, Stop, Hops)
   | withdraw(Rider)
   | count(Stop, u8?)
   | count_as_viewer(Stop)
+  | move(Act, StepMinute, StepMinute)
   | set_open(Bool)
   | delete
   | crash
@@ -106,7 +126,11 @@ data ModelSurvey {
   is_deleted: Bool = false,
   counts: List<Int?> = [none, none, none, none],
   journeys: Map<Rider, (Int, Int)> = Map(),
+  sent_in: Map<Rider, Int> = Map(),
+  set_aside: Set<Rider> = Set(),
 }
+
+fn clock_at(minute: Int) -> Text { "08:{minute.zero_pad(2)}" }
 
 data Team { planner: TestClient, staff: TestClient, viewer: TestClient }
 
@@ -126,25 +150,35 @@ test "the server agrees with a plain model of two surveys" (steps: Steps) with s
     // Each survey begins with figures of its own, which a short run could then lose or mix up.
     opening: List<(SurveyId, Step)> = [
       (1, :reply(:ann, 0, 2)), (1, :reply(:bo, 0, 3)), (1, :count(0, 7)), (1, :count(1, 5)),
-      (2, :reply(:ann, 1, 3)), (2, :count(1, 9)),
+      (2, :reply(:ann, 1, 3)), (2, :count(1, 9)), (1, :reply(:cy, 1, 1)),
+      (1, :move(:set_aside, 1, 4)),
     ]
 
-    for (id, step) in opening + steps {
+    for minute, (id, step) in opening + steps {
+      set_clock("{clock_at(minute)}:30")
       is_taken = send_step(team, id, step, model[id - 1])
-      expect is_taken == model[id - 1].take_step(step)
+      expect is_taken == model[id - 1].take_step(step, minute)
       for index, survey in model { compare(team, index + 1, survey) }
     }
   })
 }
 
 // Returns whether NOTES.md allows the step.
-fn ModelSurvey.take_step(edit self, step: Step) -> Bool {
+fn ModelSurvey.take_step(edit self, step: Step, minute: Int) -> Bool {
   match step {
     :crash => {}
     _ if @is_deleted => return false
-    :reply(rider, from, hops) if @is_open and from + hops <= 4 =>
+    :reply(rider, from, hops) if @is_open and from + hops <= 4 => {
       @journeys[rider] = (from, from + hops)
-    :withdraw(rider) if @is_open => _ = @journeys.swap_remove(rider)
+      @sent_in[rider] = minute
+      _ = @set_aside.swap_remove(rider)
+    }
+    :withdraw(rider) if @is_open =>
+      _ = (@journeys.swap_remove(rider), @sent_in.swap_remove(rider), @set_aside.swap_remove(rider))
+    :move(act, first, last) if @is_open and first <= last => for rider, sent in @sent_in {
+      if not (first <= sent <= last) { continue }
+      _ = if act is :set_aside { @set_aside.add(rider) } else { @set_aside.swap_remove(rider) }
+    }
     :count(stop, riders) if @is_open and stop < 4 => @counts[stop] = riders.map(n => Int(n))
     :set_open(is_open) => @is_open = is_open
     :delete if not @is_open => self = ModelSurvey { is_deleted: true }
@@ -165,6 +199,16 @@ fn send_step(team: Team, id: Int, step: Step, survey: ModelSurvey) -> Bool {
         _ = team.staff.send(Server.counts.save(id, stop, recount(survey, stop, riders)))
       :count_as_viewer(stop) =>
         _ = team.viewer.send(Server.counts.save(id, stop, recount(survey, stop, 3)))
+      :move(act, first, last) => {
+        batch = team.planner.send(
+          Server.moderation.pick(id, act, at(clock_at(first)), at(clock_at(last)))
+        )
+        expect batch.replies == survey.sent_in.count((rider, sent) => {
+          first <= sent <= last and survey.set_aside.has(rider) == (act is :put_back)
+        })
+
+        expect team.planner.send(Server.moderation.confirm(batch)) == batch.replies
+      }
       :set_open(is_open) =>
         team.planner.send(Server.surveys.set_open(seen_by(team.planner, id), is_open))
       :delete => team.planner.send(Server.surveys.delete(seen_by(team.planner, id)))
@@ -200,12 +244,25 @@ fn compare(team: Team, id: Int, survey: ModelSurvey) {
     return
   }
 
+  minutes = survey.sent_in.map((rider, sent) => Minute {
+    start: at(clock_at(sent)),
+    replies: 1,
+    set_aside: if survey.set_aside.has(rider) { 1 } else { 0 },
+  })
+
+  expect team.planner.send(Server.moderation.by_minute(id)) == minutes.sorted_by(it => it.start)
+
   found = team.viewer.send(Server.results.of_survey(id))
+  expect found.summary.set_aside == survey.set_aside.size
   expect found.origins.map(origin => origin.counted.map(n => Int(n))) == survey.counts
   var loads = [0, 0, 0, 0]
   for from, origin in found.origins {
-    replies: List<Size> =
-      List.filled_by(5, to => survey.journeys.count((_, journey) => journey == (from, to)))
+    replies: List<Size> = List.filled_by(
+      5,
+      to => survey.journeys.count(
+        (rider, journey) => journey == (from, to) and not survey.set_aside.has(rider)
+      ),
+    )
     riders = survey.counts[from] else 0
     allocated = if replies.sum() > 0 { riders } else { 0 }
     trips = one_at_a_time(allocated, replies)

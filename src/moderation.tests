@@ -4,19 +4,19 @@ import time
 import server/scenarios { anonymous, checkpoint, kill, move_clock, start, wait }
 import ./account { joined, sign_in_by_form, signed_in }
 import ./lines { add_line }
-import ./main { play }
+import ./main { play, play_with }
 import ./people { invited }
 import ./results { downloaded_rows, results_of, survey_with }
 import ./rides { Journey, journey_of, send_reply, ticket_of, withdraw_reply }
 import ./surveys { add_survey, open_survey, set_open_as_admin }
 
 // A time on the morning after a scene starts, in UTC, as in "08:01" or "08:00:59".
-fn at(clock: Str) -> Moment {
+pub fn at(clock: Str) -> Moment {
   seconds = if clock.size == 5 { ":00" } else { "" }
   time.parse("2027-03-02T{clock}{seconds}Z") else panic("that isn't a time")
 }
 
-fn set_clock(clock: Str) { move_clock(at(clock) - Moment.from_ms(checkpoint().at)) }
+pub fn set_clock(clock: Str) { move_clock(at(clock) - Moment.from_ms(checkpoint().at)) }
 
 fn minutes_of(id: Int) -> List<Minute> { signed_in("admin").send(Server.moderation.by_minute(id)) }
 
@@ -53,6 +53,37 @@ fn confirmed(batch: Batch) -> Int { signed_in("admin").send(Server.moderation.co
 fn trips_and_set_aside(id: Int) -> (List<Size>, Int) {
   found = results_of(id)
   (copy found.origins[0].trips[1..], found.summary.set_aside)
+}
+
+test "a flood is set aside, and can only be put back while there's room" with scenarios {
+  set_time_limit(5m)
+  play_with(["STET_BEHIND_PROXY=http", "HOSTS=localhost"], () => {
+    id = survey_with([300], [])
+    set_clock("07:50")
+    for rider in 0..30 { send_reply(id, "{rider}", 0, 4) }
+    for network in 0..11 {
+      set_clock(if network < 6 { "09:00" } else { "09:01" })
+      flooder = anonymous().with_header("x-forwarded-for", "10.0.1.{network + 1}")
+      for rider in network..9_970 by 11 {
+        flooder.send(Server.rides.reply(id, ticket_of("mal{rider}"), Journey { from: 0, to: 1 }))
+      }
+    }
+
+    set_clock("09:10")
+    expect trips_and_set_aside(id) == ([299, 0, 0, 1], 0)
+    expect send_reply(id, "new", 0, 4) fails e and e.message.contains("all the replies")
+    batch = picked(id, :set_aside, "09:00", "09:01")
+    expect batch.replies == 9_970 and confirmed(batch) == 9_970
+    expect trips_and_set_aside(id) == ([0, 0, 0, 300], 9_970)
+    expect results_of(id).summary.replies == 30 and results_of(id).needs.is_empty()
+    send_reply(id, "new", 0, 4)
+
+    (before, back) = (results_of(id), picked(id, :put_back, "09:00", "09:01"))
+    expect confirmed(back) fails e and e.message.contains("More than 10,000")
+    expect results_of(id) == before
+    withdraw_reply(id, "new")
+    expect confirmed(back) == 9_970 and trips_and_set_aside(id) == ([299, 0, 0, 1], 0)
+  })
 }
 
 test "a span includes both its minutes, and a rider can still read and replace a reply in it"

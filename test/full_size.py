@@ -1,5 +1,8 @@
 #!/usr/bin/env python3
-"""Runs the largest survey through the built server: 40 stops, 9,999 riders at each, 10,000 replies."""
+"""Runs the largest survey through the built server: 40 stops, 9,999 riders at each, 10,000 replies.
+
+It then sets them all aside, and fills the survey again.
+"""
 import http.client
 import json
 import os
@@ -57,21 +60,34 @@ def reply(client, survey, rider, status=200):
     client.call("rides/reply", status, survey_id=survey, ticket=f"{rider:032}", journey=journey)
 
 
-def send_replies(survey, networks=40):
+def send_replies(survey, first_rider=0, networks=40):
     def send_share(network):
         client = Client(f"10.0.1.{network + 1}")
-        for rider in range(network, REPLIES, networks):
+        for rider in range(first_rider + network, first_rider + REPLIES, networks):
             reply(client, survey, rider)
 
     with ThreadPoolExecutor(networks) as pool:
         list(pool.map(send_share, range(networks)))
 
 
-def check_results(admin, survey):
+def timed(admin, export, status=200, **arguments):
     started = time.monotonic()
-    results = admin.call("results/of_survey", id=survey)
-    print(f"The results took {time.monotonic() - started:.3f} s.")
-    assert results["summary"]["replies"] == REPLIES
+    answer = admin.call(export, status, **arguments)
+    print(f"{export} took {time.monotonic() - started:.3f} s.")
+    return answer
+
+
+def move_all(admin, survey, act, status=200):
+    minutes = timed(admin, "moderation/by_minute", survey_id=survey)
+    span = {"first_minute": minutes[0]["start"], "last_minute": minutes[-1]["start"]}
+    batch = timed(admin, "moderation/pick", survey_id=survey, act=act, **span)
+    assert batch["replies"] == REPLIES, batch
+    timed(admin, "moderation/confirm", status, batch=batch)
+
+
+def check_results(admin, survey, set_aside=0):
+    results = timed(admin, "results/of_survey", id=survey)
+    assert (results["summary"]["replies"], results["summary"]["set_aside"]) == (REPLIES, set_aside)
     for stop, origin in enumerate(results["origins"]):
         expected = (0, RIDERS) if stop == SILENT_STOP else (RIDERS, 0)
         assert (sum(origin["trips"]), origin["unallocated"]) == expected, origin
@@ -92,6 +108,12 @@ def main():
         send_replies(survey)
         reply(Client(), survey, REPLIES, status=400)
         check_results(admin, survey)
+
+        for act in ["set_aside", "put_back", "set_aside"]:
+            move_all(admin, survey, act)
+        send_replies(survey, first_rider=REPLIES)
+        move_all(admin, survey, "put_back", status=400)
+        check_results(admin, survey, set_aside=REPLIES)
 
         admin.call("surveys/set_open", seen=admin.call("surveys/one", id=survey), is_open=False)
         admin.call("surveys/delete", seen=admin.call("surveys/one", id=survey))
