@@ -3,7 +3,7 @@
 import calls
 import server/backend { Tx, User }
 import ./access
-import ./state { Sending, State }
+import ./state { State }
 
 // `replies` includes those that are set aside.
 pub data Minute { start: Moment, replies: Int = 0, set_aside: Int = 0 }
@@ -39,29 +39,36 @@ export query pick(
   sendings = access.sendings(db, user, survey_id)
   (first, last) = (first_minute.round_down(1m), last_minute.round_down(1m))
   check_runs_forward(first, last)
-  times = movable_times(sendings, act).filter(at => first <= at < last + 1m)
+  times = sendings
+    .filter(it => first <= it.at < last + 1m and it.is_set_aside == (act is :put_back))
+    .map(it => it.at)
   Batch { survey_id, act, first, last: times.max() else first, replies: times.size }
 }
 
 // Returns how many it moved. It goes ahead if the batch has shrunk. Otherwise whoever sent the
 // false replies could hold it up for good, by withdrawing one every second.
 export mutation confirm(user: User, edit db: State, edit tx: Tx, batch: Batch) -> Int {
+  claim if succeeds {
+    db.has_marked(old db, batch.survey_id, batch.first, batch.last, batch.act is :set_aside)
+      and result <= batch.replies
+  }
+
+  claim if succeeds and batch.act is :put_back { db.counting(batch.survey_id) <= 10_000 }
+
   access.permit(tx, :moderate)
   if access.survey(db, user, batch.survey_id).stage is not :open {
     fail calls.invalid("This survey isn't open, so its replies can't be set aside or put back.")
   }
 
   check_runs_forward(batch.first, batch.last)
-  times = movable_times(access.sendings(db, user, batch.survey_id), batch.act)
-  moved = times.count(at => batch.first <= at <= batch.last)
+  moved = db.mark_replies(batch.survey_id, batch.first, batch.last, batch.act is :set_aside)
+    else fail calls.invalid(
+      "More than 10,000 replies would then count, so none have been put back."
+    )
   if moved > batch.replies {
     fail calls.invalid(
       "Those minutes now have more replies to move than you were told. Nothing has changed, so try again."
     )
-  }
-
-  if not db.mark_replies(batch.survey_id, batch.first, batch.last, batch.act is :set_aside) {
-    fail calls.invalid("More than 10,000 replies would then count, so none have been put back.")
   }
 
   moved
@@ -71,8 +78,4 @@ fn check_runs_forward(first: Moment, last: Moment) {
   if last < first {
     fail calls.invalid("The last minute can't be before the first.")
   }
-}
-
-fn movable_times(sendings: [Sending], act: Act) -> List<Moment> {
-  sendings.filter(sending => sending.is_set_aside == (act is :put_back)).map(sending => sending.at)
 }

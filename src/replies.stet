@@ -48,7 +48,11 @@ pub fn State.all_sendings(self, _user: User, survey_id: Int) -> List<Sending> {
   @sendings.all().under(survey_id).values()
 }
 
-pub fn State.count_set_aside(self, _user: User, survey_id: Int) -> Int {
+pub fn State.count_set_aside(self, _user: User, survey_id: Int) -> Int { @set_aside_in(survey_id) }
+
+fn State.set_aside_in(self, survey_id: Int) -> Int {
+  claim result == @not_counting(survey_id)
+
   @sendings.count_by(it => it.set_aside, survey_id)
 }
 
@@ -56,8 +60,7 @@ fn State.is_set_aside(self, key: (Int, Text)) -> Bool { @sendings.get(key)?.is_s
 
 // How many more replies could count.
 fn State.room_left(self, survey_id: Int) -> Int {
-  max_replies
-    - (@replies.count_under(survey_id) - @sendings.count_by(it => it.set_aside, survey_id))
+  max_replies - (@replies.count_under(survey_id) - @set_aside_in(survey_id))
 }
 
 // Returns false, and saves nothing, if the survey is full and this rider has no reply that counts.
@@ -86,21 +89,43 @@ pub fn State.remove_journey(edit self, survey_id: Int, ticket: Ticket) {
 }
 
 // Sets aside or puts back the survey's replies that were last sent from `first` through `last`.
-// Returns false, and changes nothing, if too many would then count.
+// Returns how many that moved, or changes nothing and returns none if too many would then count.
 pub fn State.mark_replies(
   edit self,
   survey_id: Int,
   first: Moment,
   last: Moment,
   is_set_aside: Bool,
-) -> Bool {
-  picked = @sendings.all().under(survey_id).to_list().filter(((_, sending)) => {
-    first <= sending.at <= last and sending.is_set_aside != is_set_aside
+) -> Int? {
+  claim if result is none {
+    identical(self, old self) and not is_set_aside
+  } else {
+    @has_marked(old self, survey_id, first, last, is_set_aside)
+  }
+
+  claim if result is not none and not is_set_aside { @counting(survey_id) <= 10_000 }
+
+  picked = @sendings.keys_in(:under(survey_id)).filter(key => {
+    @sendings.get(key) is some(it) and first <= it.at <= last and it.is_set_aside != is_set_aside
   })
 
-  if not is_set_aside and picked.size > @room_left(survey_id) { return false }
-  for (key, sending) in picked { @sendings.put(key, Sending { ..sending, is_set_aside }) }
-  true
+  if not is_set_aside and picked.size > @room_left(survey_id) { return none }
+  for done, key in picked {
+    invariant identical(self, State { ..old self, sendings: @sendings })
+    invariant every other: (Int, Text) {
+      if picked[..done].has(other) and (old @sendings).row(other) is some(was) {
+        @sendings.row(other) == Sending { at: was.at, is_set_aside }
+      } else {
+        identical(@sendings.row(other), (old @sendings).row(other))
+      }
+    }
+
+    invariant @counting(survey_id) <= (old self).counting(survey_id) + done
+
+    _ = @sendings.update(key, sending => { sending.is_set_aside = is_set_aside })
+  }
+
+  picked.size
 }
 
 // This is the one way that replies go without their tickets.
@@ -134,7 +159,12 @@ spec fn State.counting_journeys(self, rows: [ReplyRow]) -> List<Reply> {
 
 // How many of the survey's replies aren't set aside.
 pub spec fn State.counting(self, survey_id: Int) -> Int {
-  @replies.count_in(:under(survey_id)) - @sendings.count_by(it => it.set_aside, survey_id)
+  @replies.count_in(:under(survey_id)) - @not_counting(survey_id)
+}
+
+// The store stops counting at 2^50.
+pub spec fn State.not_counting(self, survey_id: Int) -> Int {
+  min(@sendings.rows_with(it => it.set_aside, survey_id).size(), 1 << 50)
 }
 
 // A row's owner can always read it, so the `else` never applies.
@@ -171,6 +201,25 @@ pub spec fn State.has_same_other_surveys(self, before: State, survey_id: Int) ->
       key.0 == survey_id or identical(@counts.row(key), before.counts.row(key))
     })
     and (every key: (Int, Text) { key.0 == survey_id or @has_same_reply(before, key) })
+}
+
+// Whether all that has changed since `before` is that the survey's replies from this span have been
+// set aside, or put back.
+pub spec fn State.has_marked(
+  self,
+  before: State,
+  survey_id: Int,
+  first: Moment,
+  last: Moment,
+  is_set_aside: Bool,
+) -> Bool {
+  identical(self, State { ..before, sendings: @sendings }) and every key: (Int, Text) {
+    if key.0 == survey_id and before.sendings.row(key) is some(was) and first <= was.at <= last {
+      @sendings.row(key) == Sending { at: was.at, is_set_aside }
+    } else {
+      identical(@sendings.row(key), before.sendings.row(key))
+    }
+  }
 }
 
 // Whether all that has changed since `before` is this ticket's reply to this survey.

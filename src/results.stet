@@ -39,6 +39,7 @@ export query of_survey(user: User, db: State, id: Int) -> Results {
   }
 
   claim if succeeds { is_right_summary(result.summary, result.origins) }
+  claim if succeeds { result.summary.set_aside == db.not_counting(id) }
   claim if succeeds { identical(result.needs, needs.needs(result.origins)) }
 
   boarding_stops = access.survey(db, user, id).stops.size - 1

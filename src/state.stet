@@ -225,7 +225,7 @@ pub State is saved_state.Stored {
 
     times_have_replies = sendings.all_changes(
       before.sendings,
-      (key, _, sending) => sending is none or replies.has(key),
+      (key, was, now) => was is not none or now is none or replies.has(key),
     )
       and replies.all_changes(
         before.replies,

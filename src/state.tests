@@ -154,7 +154,7 @@ test "not even an admin can change or remove a reply's time without its ticket" 
 }
 
 fn mark(edit db: State, id: Int, is_set_aside: Bool) {
-  expect db.mark_replies(id, Moment.epoch(), Moment.from_seconds(60), is_set_aside)
+  expect db.mark_replies(id, Moment.epoch(), Moment.from_seconds(60), is_set_aside) is not none
 }
 
 test "only a planner can set a reply aside or put it back" {
@@ -242,7 +242,7 @@ test "only replies that count fill a survey, and none comes back beyond the limi
   expect db.own_journey(1, rider) == journey and db.is_set_aside(key_of(1, rider))
 
   db.remove_journey(1, 0.zero_pad(32))
-  expect not db.mark_replies(1, Moment.epoch(), later, false) and db.room_left(1) == 1
+  expect db.mark_replies(1, Moment.epoch(), later, false) is none and db.room_left(1) == 1
   db.remove_journey(1, stranger)
-  expect db.mark_replies(1, Moment.epoch(), later, false) and db.room_left(1) == 0
+  expect db.mark_replies(1, Moment.epoch(), later, false) == 1 and db.room_left(1) == 0
 }
