@@ -65,6 +65,8 @@ export mutation confirm(user: User, edit db: State, edit tx: Tx, batch: Batch) -
     else fail calls.invalid(
       "More than 10,000 replies would then count, so none have been put back."
     )
+
+  // Failing undoes the marks, since the call is one transaction.
   if moved > batch.replies {
     fail calls.invalid(
       "Those minutes now have more replies to move than you were told. Nothing has changed, so try again."

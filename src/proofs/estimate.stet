@@ -123,7 +123,5 @@ proof fn boarders_are_known(stop: Int, origins: [Origin]) {
   claim (origins[stop].counted else 0) <= known_riders(stop, origins)
 
   across_by_origin(stop, origins)
-  prove origins[stop].trips[..stop + 1].sum() == 0
-  prove origins[stop].trips[stop + 1..].sum() == origins[stop].trips.sum()
   prove going_beyond(stop, origins[..stop]) >= 0
 }
