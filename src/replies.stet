@@ -25,6 +25,8 @@ pub fn State.own_journey(self, survey_id: Int, ticket: Ticket) -> Reply? {
 pub fn State.all_journeys(self, _user: User, survey_id: Int) -> List<Reply> {
   claim identical(result, @journeys_of(survey_id))
 
+  // Most have none, which saves a search for each row.
+  has_set_aside = @set_aside_in(survey_id) > 0
   spec var seen: List<ReplyRow> = []
   var journeys = List<Reply>()
   for row in @replies.all().under(survey_id) {
@@ -33,7 +35,7 @@ pub fn State.all_journeys(self, _user: User, survey_id: Int) -> List<Reply> {
 
     stored = row.value()
     spec seen += [(row.key(), stored)]
-    if @is_set_aside(row.key()) { continue }
+    if has_set_aside and @is_set_aside(row.key()) { continue }
     journeys.push(
       stored.read(private_rows.read_as(stored.owner)) else panic("its owner can read it")
     )
