@@ -207,7 +207,8 @@ fn send_step(team: Team, id: Int, step: Step, survey: ModelSurvey) -> Bool {
           first <= sent <= last and survey.set_aside.has(rider) == (act is :put_back)
         })
 
-        expect team.planner.send(Server.moderation.confirm(batch)) == batch.replies
+        moved = team.planner.send(Server.moderation.confirm(batch))
+        expect moved == batch.replies
       }
       :set_open(is_open) =>
         team.planner.send(Server.surveys.set_open(seen_by(team.planner, id), is_open))
