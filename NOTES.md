@@ -1,10 +1,7 @@
 # Notes
 
 ## Open questions
-- **Is it all right that a planner can work out a minute's journeys?** No screen or call gives
-  them. But a planner who sets a minute aside can compare the results before and after, so a reply
-  that was alone in its minute is then tied to its time, though to no name. We accept that, since the
-  other choice is to refuse spans that have few replies.
+There are none.
 
 ## Rules that always hold
 Each role may do all that the ones above it may.
@@ -12,9 +9,9 @@ Each role may do all that the ones above it may.
 | Who | May |
 |-|-|
 | A rider, with no account | See any survey's train and stops. Send one reply to each that's open, and read, change or withdraw it |
-| A viewer | Read every line, survey and result |
+| A viewer | Read every line, survey, study and result |
 | Staff | Enter, correct and clear head counts. Invite and disable viewers |
-| A planner | List a line's stations. Set up, open, close and delete surveys. See the replies by minute, set them aside and put them back. Disable staff |
+| A planner | List a line's stations. Set up, open, close and delete surveys. See the replies by minute, set them aside and put them back. Make, change and delete studies. Disable staff |
 | An admin | Invite anyone, give roles, and enable someone who is disabled |
 
 1. Only staff can enter, change or clear a head count.
@@ -37,6 +34,12 @@ Each role may do all that the ones above it may.
     loses anyone's journey.
 14. Only an admin can let a disabled person back in, whoever disabled them.
 15. No stretch has more known riders than one that's named most crowded.
+16. A study only ever holds different mornings of one train, whatever is corrected or deleted, and
+    only a planner or an admin changes it.
+17. A station's typical count lies between its lowest and highest counts, and its trips and
+    unallocated riders add up exactly to it.
+18. A study never changes a survey's own results, and visitors learn nothing of it. A survey that was
+    added as one of its mornings looks to them like any other.
 
 ## Other rules that a user would notice
 - Whoever may disable someone may also delete their invitation. Once they're disabled, only an admin
@@ -82,8 +85,42 @@ Each role may do all that the ones above it may.
 - A reply that's set aside is left out of every figure, the download and the limit of 10,000. The
   results tell the whole team how many are set aside.
 - Putting back is refused, and nothing changes, if more than 10,000 would then count.
+- A planner may work out a minute's journeys, by comparing the results before and after setting it
+  aside. So a span isn't refused for having few replies.
 - A rider can still read or withdraw a reply that's set aside, and isn't told that it is. Sending
   again replaces it with a new reply, which counts. If the survey is full, that's refused, and the old
   one stays aside.
 - Replies that were saved before times were kept have no time, and always count. One that's sent
   again gets a time.
+
+### Setting up a study
+- A study's name has up to 60 characters, and no two are the same, in any mix of capitals. Studies
+  are listed by name.
+- A study has 1 to 20 surveys, its mornings, at any stage. So it's made with its first, and its last
+  can't be taken out. A survey may be in several studies, and they link to each other.
+- Its mornings have different dates, the same departure time to the minute, and the same stops in the
+  same order, in any mix of capitals. Their lines needn't be the same. The study is shown with its
+  latest morning's line and spellings.
+- "Add a morning" adds a planned survey with the latest morning's line, stops, time and seats, even if
+  those seats are blank, or the line has changed or gone. A train still can't have two surveys.
+- Deleting a survey that's in a study is refused, and so is correcting its train so that it no longer
+  fits. The refusal names each study that's in the way. Deleting a study leaves its surveys.
+
+### A study's results
+- A station's typical count is the mean of the mornings when it was counted, to the nearest rider,
+  with halves going up. Zero is a count, and a blank isn't. With only blanks, it's uncounted.
+- All the mornings' replies are pooled with equal weight, even where their morning has no count. Those
+  that are set aside are left out, and their number is shown. Nobody's replies are linked.
+- From those, the typical morning shows what a survey does, by the same rules, and follows its surveys
+  live. It has the seats of the latest morning that gives any, and offers no riders' links.
+- It warns of more replies than riders at just those stations where a morning's own survey does.
+- Each morning has a row, in date order, which spreads its own head counts by the pooled replies, and
+  has its own seats. It says "at least" if it has unallocated riders or an uncounted station, and
+  names those stations. While its loads are all zero, it says "Not known yet".
+- The busiest morning has the most known riders on its most crowded stretch, and ties are all marked.
+  One that's not known yet is never marked, however many riders it has unallocated.
+- "Riders stood on 1 of 3 mornings" counts just those that have both seats and a most crowded stretch.
+  It adds "at least" if any of them says "at least" with nobody standing, and is omitted if there are
+  none to count.
+- A second download has a row for each morning and stretch. Its load and known riders are blank if
+  none of that morning's stations has been counted.
