@@ -6,13 +6,14 @@ import time
 import server/backend { Tx, User }
 import server/store
 import ./roles { Role }
-import ./state { HeadCount, Line, Sending, State, Survey }
+import ./state { HeadCount, Line, Sending, State, Study, Survey }
 
 pub table Action | least_role: Role | refusal: Str {
   count          | :staff           | "Only staff can enter head counts."
   invite         | :staff           | "Only staff can invite people."
   plan           | :planner         | "Only a planner can change lines and surveys."
   moderate       | :planner         | "Only a planner can set replies aside or put them back."
+  study          | :planner         | "Only a planner can change studies."
   give_roles     | :admin           | "Only an admin can give roles."
   let_back_in    | :admin           | "Only an admin can let a disabled person back in."
 }
@@ -68,4 +69,21 @@ pub fn sendings(db: State, user: User, survey_id: Int) -> List<Sending> {
   if not may(user.role, :moderate) { fail calls.forbidden(Action.moderate.refusal) }
   _ = survey(db, user, survey_id)
   db.all_sendings(user, survey_id)
+}
+
+// ## Studies
+
+pub fn studies(db: State, _user: User) -> List<(Text, Study)> { db.studies.all().to_list() }
+
+pub fn study(db: State, _user: User, id: Str) -> Study {
+  db.studies.get(id) else fail calls.not_found("There's no such study. It may have been deleted.")
+}
+
+pub fn studies_with(db: State, _user: User, survey_id: Int) -> List<(Text, Study)> {
+  db.studies_with(survey_id)
+}
+
+// A study's surveys, in date order.
+pub fn mornings(db: State, user: User, saved: Study) -> List<(Int, Survey)> {
+  saved.survey_ids.map(id => (id, survey(db, user, id))).sorted_by(((_, it)) => it.train.date)
 }

@@ -10,6 +10,7 @@ import ./moderation { at }
 import ./people { invited }
 import ./rides { Journey, reply_by_form, send_reply, ticket_of }
 import ./surveys { add_survey, open_survey }
+import ./studies
 
 // This fails if someone can use what's above their role, or what they've lost by leaving. It finds
 // each export by itself. The team all work on the same lines and surveys, so those are shared.
@@ -23,6 +24,7 @@ test "each route keeps users apart" with scenarios {
     :shared("/_calls/lines/*"),
     :shared("/_calls/moderation/*"),
     :shared("/_calls/results/*"),
+    :shared("/_calls/studies/*"),
     :shared("/_calls/surveys/*"),
     // These go by a ticket and not an account, and are tested below.
     :shared(for_riders.join(" ")),
@@ -200,8 +202,9 @@ const only_for_admins = """
   """
 
 const only_for_planners = """
-  /_calls/lines/* /_calls/moderation/* /_calls/sample/* /_calls/surveys/* except /_calls/lines/list
-  /_calls/lines/form_for /_calls/surveys/list /_calls/surveys/one
+  /_calls/lines/* /_calls/moderation/* /_calls/sample/* /_calls/studies/* /_calls/surveys/* except
+  /_calls/lines/list /_calls/lines/form_for /_calls/studies/list /_calls/surveys/list
+  /_calls/surveys/one
   """
 
 // This is called for each of two users, on one server. If the test can't make an export work, it
@@ -215,6 +218,7 @@ fn set_up_users(name: Str) -> Customer {
   line_id = add_line(planner, "{name} line")
   _ = add_survey(planner, line_id, "08:10", is_open: false)
   survey_id = add_survey(planner, line_id)
+  _ = planner.send(Server.studies.add("{name} study", survey_id))
   enter_count(clerk, survey_id, 0, 40)
   send_reply(survey_id, name, 0, 2)
   batch = planner.send(Server.moderation.pick(survey_id, :put_back, Moment.epoch(), at("08:00")))

@@ -12,6 +12,7 @@ import ./results
 import ./rides
 import ./sample
 import ./state { database }
+import ./studies
 import ./surveys
 
 pub fn config() -> http.Config {
@@ -31,6 +32,7 @@ pub fn add(edit router: backend.Router) {
   results.add_routes(edit router)
   rides.add_routes(edit router)
   sample.add_routes(edit router)
+  studies.add_routes(edit router)
   surveys.add_routes(edit router)
   backend.add_sign_out(edit router, database)
   router.background(() => account_mail.send_codes(database))

@@ -1,5 +1,6 @@
 // What the server saves, and the rules that it follows. Rows are held in memory, and each change is
 // synced to a log on disk before the reply is sent.
+part mornings
 part proofs/replies
 part replies
 
@@ -11,7 +12,7 @@ import server/members
 import server/private_rows { Private }
 import server/saved_state
 import server/store
-import ../share/stations { is_name, max_stations, repeated_name }
+import ../share/stations { is_name, is_same_name, max_stations, repeated_name }
 import ./roles { Role }
 
 // A form shows the message that follows each `where`.
@@ -31,6 +32,11 @@ pub type Seats = Int where 1 <= it <= 9_999, "Enter a number from 1 to 9,999, or
 
 // `departs` is when it leaves its first stop, by the station's clock.
 pub data Train { date: time.Date, departs: MorningTime, seats: Seats? = none }
+
+// Whether they leave at the same time of day. A timetable has no seconds.
+pub fn Train.leaves_with(self, other: Train) -> Bool {
+  @departs.hour == other.departs.hour and @departs.minute == other.departs.minute
+}
 
 pub type Stage = planned | open | closed
 
@@ -77,6 +83,7 @@ pub type State {
   pub surveys: store.Table<Int, Survey, store.InMemory, SurveyIndexes> = store.Table(),
   pub last_survey_id: Int = 0,
   pub counts: store.Table<(Int, Int), HeadCount> = store.Table(),  // by survey and stop
+  pub studies: store.Table<Text, Study> = store.Table(),           // by id
 
   // By survey and rider, who is also the row's owner. It's private, so use replies.stet.
   replies: store.Table<(Int, Text), Private<Reply>> = store.Table(),
@@ -145,8 +152,17 @@ pub State is saved_state.Stored {
   // This runs after every change, whichever mutation, job or sign-up made it. If a rule is broken,
   // nothing is saved. state.tests breaks them on purpose.
   fn rules(before: State, after: State, edit tx: saved_state.Tx) {
-    State { names, lines, surveys, last_survey_id: _, counts, replies, sendings, shown_tickets } =
-      after
+    State {
+      names,
+      lines,
+      surveys,
+      last_survey_id: _,
+      counts,
+      studies,
+      replies,
+      sendings,
+      shown_tickets,
+    } = after
 
     // Only a slip in `add_to_change` could break this one, so it has no test.
     kept_no_tickets =
@@ -165,6 +181,11 @@ pub State is saved_state.Stored {
     kept_only_planners =
       tx.keeps_rule("only a planner can change a line or a survey", only_planners)
     proved require kept_only_planners
+
+    only_planners_study = studies.all_changes(before.studies, (_, _, _) => is_planner)
+    kept_only_planners_study =
+      tx.keeps_rule("only a planner can change a study", only_planners_study)
+    proved require kept_only_planners_study
 
     same_stops = surveys.all_changes(before.surveys, (_, old_survey, new_survey) => {
       old_survey is none or new_survey is none or old_survey?.stops == new_survey?.stops
@@ -204,7 +225,7 @@ pub State is saved_state.Stored {
 
   // These are true of all the rows. A new release also tests them on those that it starts with.
   fn invariants(before: State, after: State, edit checks: saved_state.Checks) {
-    State { surveys, counts, replies, sendings, .. } = after
+    State { surveys, counts, studies, replies, sendings, .. } = after
 
     counts_fit = counts.all_changes(before.counts, ((id, stop), _, count) => {
       count is none or (surveys.get(id) is some(survey) and survey.boards_at(stop))
@@ -241,6 +262,20 @@ pub State is saved_state.Stored {
 
     kept_nothing_left = checks.keeps_rule("a deleted survey leaves nothing behind", nothing_left)
     proved require kept_nothing_left
+
+    // It can be broken by saving a study, or by correcting or deleting one of its surveys.
+    one_train = studies.all_changes(before.studies, (_, was, now) => {
+      study = now else return true
+      was?.survey_ids == study.survey_ids or after.clash_in(study) is none
+    })
+      and surveys.all_changes(before.surveys, (id, was, now) => {
+        was is none
+          or (was?.train == now?.train and was?.stops == now?.stops)
+          or after.studies_with(id).all(((_, study)) => after.clash_in(study) is none)
+      })
+
+    kept_one_train = checks.keeps_rule("a study has different mornings of one train", one_train)
+    proved require kept_one_train
   }
 }
 

@@ -1,5 +1,6 @@
 // These tests break each rule in `State.rules` on purpose. The mutations never do, so nothing else
 // would notice if a rule were weakened or removed.
+import ./surveys { train_at }
 
 fn a_line(name: LineName) -> Line { Line { name, stations: ["Ash", "Birch", "Cedar"] } }
 
@@ -20,6 +21,12 @@ pub fn empty_state() -> State { State {} }
 const open_id = 1
 const closed_id = 2
 const planned_id = 3
+const tuesday_id = 4
+const wednesday_id = 5
+
+fn a_morning(date: Str, departs: Str = "07:42") -> Survey {
+  Survey { ..a_survey(:planned), train: train_at(departs, date) }
+}
 
 fn a_count(riders: Riders) -> HeadCount {
   HeadCount { riders, counted_by: "ann", counted_at: Moment.epoch() }
@@ -44,6 +51,9 @@ fn sample_state() -> State {
   sample.surveys.insert(open_id, a_survey(:open))
   sample.surveys.insert(closed_id, a_survey(:closed))
   sample.surveys.insert(planned_id, a_survey(:planned))
+  sample.surveys.insert(tuesday_id, a_morning("2027-03-02"))
+  sample.surveys.insert(wednesday_id, a_morning("2027-03-03"))
+  sample.studies.insert("march", Study { name: "March", survey_ids: [tuesday_id, wednesday_id] })
   for id in [open_id, closed_id] {
     sample.counts.insert((id, 0), a_count(50))
     sample.replies.insert(key_of(id, rider), a_reply(id, 1))
@@ -100,6 +110,45 @@ test "a survey's stops never change" {
 test "an open survey isn't deleted" {
   expect broken_by(:planner, db => db.remove_survey(each(closed_id, planned_id))) is none
   expect broken_by(:admin, db => db.remove_survey(open_id)) == "an open survey isn't deleted"
+}
+
+test "only a planner can make, change or delete a study" {
+  (rule, id) = ("only a planner can change a study", each("march", "new"))
+  study = Study { name: "April", survey_ids: [open_id] }
+  expect broken_by(:planner, db => db.studies.put(id, study)) is none
+  expect broken_by(:staff, db => db.studies.put(id, study)) == rule
+  expect broken_by(:staff, db => db.studies.remove("march")) == rule
+}
+
+test "a study is only given different mornings of one train" {
+  rule = "a study has different mornings of one train"
+  (stops, date, departs, fits) = each(
+    ("ASH birch Cedar", "2027-03-05", "07:42:30", true),
+    ("Ash Birch Cedar", "2027-03-03", "07:42", false),
+    ("Ash Birch Cedar", "2027-03-05", "07:43", false),
+    ("Ash Birch Cedar", "2027-03-05", "08:42", false),
+    ("Ash Birch", "2027-03-05", "07:42", false),
+    ("Ash Birch Dale", "2027-03-05", "07:42", false),
+    ("Cedar Birch Ash", "2027-03-05", "07:42", false),
+  )
+
+  broken = broken_by(:planner, db => {
+    survey = a_morning(date, departs)
+    db.surveys.put(9, Survey { ..survey, stops: stops.words().list().map(name => Text(name)) })
+    db.studies.put("march", Study { name: "March", survey_ids: [tuesday_id, wednesday_id, 9] })
+  })
+
+  expect if fits { broken is none } else { broken == rule }
+  with_bad_id = Study { name: "April", survey_ids: [tuesday_id, each(tuesday_id, 9)] }
+  expect broken_by(:planner, db => db.studies.put("new", with_bad_id)) == rule
+}
+
+test "a study's survey isn't deleted, or corrected so that it no longer fits" {
+  rule = "a study has different mornings of one train"
+  expect broken_by(:planner, db => db.surveys.put(tuesday_id, a_morning("2027-03-09"))) is none
+  misfit = each(a_morning("2027-03-03"), a_morning("2027-03-02", "07:45"))
+  expect broken_by(:admin, db => db.surveys.put(tuesday_id, misfit)) == rule
+  expect broken_by(:admin, db => db.remove_survey(tuesday_id)) == rule
 }
 
 test "only staff can enter, change or clear a head count" {

@@ -89,8 +89,9 @@ export mutation correct_train(
   access.permit(tx, :plan)
   var survey = access.survey(db, user, id)
   survey.train = change.over(survey.train)
-  check_is_only_survey(db, user, id, survey)
   db.surveys.put(id, survey)
+  check_still_fits_studies(db, user, id)
+  check_is_only_survey(db, user, id, survey)
   survey.train
 }
 
@@ -112,7 +113,13 @@ export mutation delete(user: User, edit db: State, edit tx: Tx, seen: Seen<Surve
   claim db.has_same_other_surveys(old db, seen.value.id)
 
   access.permit(tx, :plan)
-  if as_seen(db, user, seen).stage is :open {
+  survey = as_seen(db, user, seen)
+  studies = access.studies_with(db, user, seen.value.id)
+  if not studies.is_empty() {
+    fail calls.invalid("This survey is in {named(studies)}. Take it out first.")
+  }
+
+  if survey.stage is :open {
     fail calls.invalid("Riders may be replying to this survey. Close it first.")
   }
 
@@ -144,7 +151,20 @@ fn check_is_only_survey(db: State, user: User, id: Int, survey: state.Survey) {
 // For two surveys on one date. A line may have been renamed, or deleted and listed again.
 fn is_same_train(a: state.Survey, b: state.Survey) -> Bool {
   (a.line_id == b.line_id or is_same_name(a.line_name, b.line_name))
-    and a.train.departs.hour == b.train.departs.hour
-    and a.train.departs.minute == b.train.departs.minute
+    and a.train.leaves_with(b.train)
     and is_same_name(a.stops[0], b.stops[0])
+}
+
+// For a survey that has just been corrected. Failing undoes that, since a call is one transaction.
+fn check_still_fits_studies(db: State, user: User, id: Int) {
+  broken = access.studies_with(db, user, id).filter(((_, study)) => db.clash_in(study) is not none)
+  if broken.first() is some((_, study)) and db.clash_in(study) is some(clash) {
+    fail calls.invalid("This survey would no longer fit {named(broken)}. {clash.rule}")
+  }
+}
+
+// As in "the study “March”".
+fn named(studies: [(Text, state.Study)]) -> Text {
+  names = studies.map(((_, study)) => "“{study.name}”").join(", ")
+  if studies.size == 1 { "the study {names}" } else { "the studies {names}" }
 }

@@ -7,7 +7,7 @@ import ./lines { LineForm, LineName, add_line }
 import ./main { play }
 import ./people { invited }
 
-const every_stop: List<Text> = ["Ash", "Birch", "Cedar", "Dale", "Elm"]
+pub const every_stop: List<Text> = ["Ash", "Birch", "Cedar", "Dale", "Elm"]
 
 pub fn train_at(departs: Str, date: Str = "2027-03-01") -> Train {
   Train {

@@ -1,0 +1,117 @@
+// Setting up a study, which is several mornings' surveys of one train.
+import calls { Edit, Seen }
+import time
+import unicode
+import server/backend { Tx, User }
+import ../share/stations { is_same_name }
+import ./access
+import ./state { State, max_mornings }
+import ./surveys
+import ./surveys { Survey }
+
+pub type StudyName = state.StudyName
+
+pub data NameForm { name: StudyName }
+
+pub data Study { key id: Text, name: StudyName, survey_ids: List<Int> }
+
+pub data ListedStudy { study: Study, first_date: time.Date, latest: Survey }
+
+pub fn shown(id: Str, saved: state.Study) -> Study {
+  Study { id, name: saved.name, survey_ids: saved.survey_ids }
+}
+
+export query list(user: User, db: State) -> List<ListedStudy> {
+  listed = access.studies(db, user).map(((id, saved)) => {
+    mornings = access.mornings(db, user, saved)
+    (latest_id, latest) = mornings[mornings.size - 1]
+    ListedStudy {
+      study: shown(id, saved),
+      first_date: mornings[0].1.train.date,
+      latest: surveys.shown(latest_id, latest),
+    }
+  })
+
+  listed.sorted_by(it => unicode.name_key(it.study.name))
+}
+
+// Makes a study of one morning, and returns its id.
+export mutation add(
+  user: User,
+  edit db: State,
+  edit tx: Tx,
+  name: StudyName,
+  survey_id: Int,
+) -> Text {
+  claim db.differs_only_in_studies(old db)
+
+  access.permit(tx, :study)
+  _ = access.survey(db, user, survey_id)
+  id = tx.new_id()
+  save(edit db, id, state.Study { name: free_name(db, user, id, name), survey_ids: [survey_id] })
+  id
+}
+
+export mutation rename(
+  user: User,
+  edit db: State,
+  edit tx: Tx,
+  id: Text,
+  change: Edit<NameForm>,
+) -> NameForm {
+  claim db.differs_only_in_studies(old db)
+
+  access.permit(tx, :study)
+  var study = access.study(db, user, id)
+  study.name = free_name(db, user, id, change.over(NameForm { name: study.name }).name)
+  save(edit db, id, study)
+  NameForm { name: study.name }
+}
+
+export mutation put_in(user: User, edit db: State, edit tx: Tx, id: Text, survey_id: Int) {
+  claim db.differs_only_in_studies(old db)
+
+  access.permit(tx, :study)
+  study = access.study(db, user, id)
+  _ = access.survey(db, user, survey_id)
+  if study.survey_ids.has(survey_id) { fail calls.invalid("That survey is already in this study.") }
+  survey_ids = state.SurveyIds.of(study.survey_ids + [survey_id])
+    else fail calls.invalid("A study can have up to {max_mornings} mornings.")
+  save(edit db, id, state.Study { ..study, survey_ids })
+}
+
+// This succeeds if a colleague has already taken it out.
+export mutation take_out(user: User, edit db: State, edit tx: Tx, id: Text, survey_id: Int) {
+  claim db.differs_only_in_studies(old db)
+
+  access.permit(tx, :study)
+  study = access.study(db, user, id)
+  survey_ids = state.SurveyIds.of(study.survey_ids.filter(other => other != survey_id))
+    else fail calls.invalid("A study needs at least one morning. Delete the study instead.")
+  save(edit db, id, state.Study { ..study, survey_ids })
+}
+
+export mutation delete(user: User, edit db: State, edit tx: Tx, seen: Seen<Study>) {
+  claim db.differs_only_in_studies(old db)
+
+  access.permit(tx, :study)
+  id = seen.value.id
+  seen.check_unchanged(shown(id, access.study(db, user, id)))
+  db.studies.remove(id)
+}
+
+// Returns the name as it's saved, unless another study has it.
+fn free_name(db: State, user: User, id: Str, typed: StudyName) -> StudyName {
+  for (other_id, other) in access.studies(db, user) {
+    if other_id != id and is_same_name(other.name, typed) {
+      fail calls.invalid("There's already a study called {other.name}.", field: "name")
+    }
+  }
+
+  Text(unicode.trim(typed))
+}
+
+fn save(edit db: State, id: Str, study: state.Study) {
+  if db.clash_in(study) is some(clash) { fail calls.invalid(clash.rule) }
+  db.studies.put(id, study)
+}

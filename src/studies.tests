@@ -1,0 +1,214 @@
+import tasks
+import server/scenarios { StoredRow, TestClient, anonymous, stored_rows }
+import ./account { joined, signed_in }
+import ./counts { enter_count }
+import ./lines { LineForm, add_line }
+import ./main { play }
+import ./people { invited }
+import ./results { results_of }
+import ./rides { send_reply }
+import ./surveys { every_stop, seen_by, set_open_as_admin, train_at }
+
+pub data March { id: Text, line_id: Text, monday: Int, tuesday: Int, wednesday: Int }
+
+pub fn march_day(day: Int) -> Text { "2027-03-{day.zero_pad(2)}" }
+
+// Opens a survey of the 07:42 on that day of March 2027.
+pub fn survey_on(planner: TestClient, line_id: Str, day: Int) -> Int {
+  planner.send(Server.surveys.add(line_id, every_stop, train_at("07:42", march_day(day)), true))
+}
+
+// Makes a study of three open surveys, whose results were worked out by hand. The train has 120
+// seats, and Cedar and Dale are counted as 0.
+//
+//     Morning       Ash   Birch         Replies
+//     Monday 1      100   40            Ash to Cedar
+//     Tuesday 2     121   not counted   Ash to Elm twice, Birch to Dale
+//     Wednesday 3    90   21            Ash to Birch, Birch to Elm
+pub fn march() -> March {
+  admin = signed_in("admin")
+  line_id = add_line(admin)
+
+  // Neither their numbers nor the order that they're put in is that of their dates.
+  tuesday = survey_on(admin, line_id, 2)
+  wednesday = survey_on(admin, line_id, 3)
+  monday = survey_on(admin, line_id, 1)
+  id = admin.send(Server.studies.add("March", wednesday))
+  for survey in [monday, tuesday] { admin.send(Server.studies.put_in(id, survey)) }
+  for (survey, at_ash) in [(monday, 100), (tuesday, 121), (wednesday, 90)] {
+    for (stop, riders) in [(0, at_ash), (2, 0), (3, 0)] { enter_count(admin, survey, stop, riders) }
+  }
+
+  enter_count(admin, monday, 1, 40)
+  enter_count(admin, wednesday, 1, 21)
+  send_reply(monday, "ann", 0, 2)
+  for (rider, from, to) in [("ann", 0, 4), ("bo", 0, 4), ("cy", 1, 3)] {
+    send_reply(tuesday, rider, from, to)
+  }
+
+  send_reply(wednesday, "ann", 0, 1)
+  send_reply(wednesday, "cy", 1, 4)
+  March { id, line_id, monday, tuesday, wednesday }
+}
+
+pub fn study_of(id: Str) -> Study {
+  listed = signed_in("admin").send(Server.studies.list())
+  copy (listed.first_where(it => it.study.id == id) else panic("there's no such study")).study
+}
+
+fn saved_setup() -> List<StoredRow> {
+  stored_rows().filter(row => row.table is "studies" | "surveys")
+}
+
+// Returns why the call was refused, once it has checked that nothing changed.
+fn refusal_of<T: Owned>(client: TestClient, call: calls.ExportCall<T>) -> Text {
+  before = saved_setup()
+  expect not before.is_empty()
+  reply = client.post_call(call)
+  expect reply.status() is 400 | 401 | 403 | 404 and saved_setup() == before
+  copy reply.body
+}
+
+fn renaming(id: Str, was: StudyName, name: StudyName) -> calls.ExportCall<NameForm> {
+  Server.studies.rename(id, Edit.of(NameForm { name: was }, NameForm { name }))
+}
+
+fn correcting(id: Int, day: Int, departs: Str, new_day: Int) -> calls.ExportCall<surveys.Train> {
+  change = Edit.of(train_at("07:42", march_day(day)), train_at(departs, march_day(new_day)))
+  Server.surveys.correct_train(id, change)
+}
+
+test "studies are listed by name, and no two have the same one" with scenarios {
+  play(() => {
+    (study, (pat, _)) = (march(), invited("pat", :planner))
+    other = pat.send(Server.studies.add(" early March ", study.tuesday))
+    listed = joined("vi").send(Server.studies.list())
+    expect listed.map(it => "{it.study.name}: {it.first_date} to {it.latest.train.date}")
+      == ["early March: 2027-03-02 to 2027-03-02", "March: 2027-03-01 to 2027-03-03"]
+
+    taken = "There's already a study called March."
+    expect refusal_of(pat, Server.studies.add("march", study.monday)).contains(taken)
+    expect refusal_of(pat, renaming(other, "early March", "MARCH ")).contains(taken)
+    _ = pat.send(renaming(study.id, "March", "MARCH"))
+    expect study_of(study.id).name == "MARCH"
+    expect pat.send(renaming(study.id, "March", "Spring")) fails e and e.code == "changed_elsewhere"
+  })
+}
+
+expect StudyName.of("é".repeat(60)) is not none
+expect StudyName.of("x".repeat(61)) is none and StudyName.of(" ") is none
+
+test "a survey is only put in if it's another morning of the same train" with scenarios {
+  play(() => {
+    (study, admin) = (march(), signed_in("admin"))
+    other_line = add_line(admin, "Other Line")
+    misfits: List<(Text, List<Text>, Text, Int, Text)> = [
+      (study.line_id, every_stop, "07:43", 4, "leave at the same time"),
+      (study.line_id, ["Ash", "Birch", "Dale", "Elm"], "07:42", 4, "make the same stops"),
+      (study.line_id, every_stop.reversed(), "07:42", 4, "in the same order"),
+      (other_line, every_stop, "07:42", 1, "on different dates"),
+    ]
+
+    for (line_id, stops, departs, day, reason) in misfits {
+      id = admin.send(Server.surveys.add(line_id, stops, train_at(departs, march_day(day)), true))
+      expect refusal_of(admin, Server.studies.put_in(study.id, id)).contains(reason)
+    }
+
+    expect refusal_of(admin, Server.studies.put_in(study.id, study.monday)).contains("already in")
+    expect refusal_of(admin, Server.studies.put_in(study.id, 99)).contains("no such survey")
+    expect refusal_of(admin, Server.studies.add("April", 99)).contains("no such survey")
+
+    stops = every_stop.map(name => name.upper_ascii())
+    loud = admin.send(Server.lines.add(LineForm { name: "Loud Line", stations: stops.join("\n") }))
+    planned = admin.send(Server.surveys.add(loud, stops, train_at("07:42", march_day(5)), false))
+    admin.send(Server.studies.put_in(study.id, planned))
+    expect study_of(study.id).survey_ids.has(planned)
+  })
+}
+
+test "a morning's train is only corrected while it still fits each of its studies" with scenarios {
+  play(() => {
+    (study, admin) = (march(), signed_in("admin"))
+    _ = admin.send(Server.studies.add("Tuesdays", study.tuesday))
+    for (departs, day) in [("07:45", 2), ("07:42", 1)] {
+      expect refusal_of(admin, correcting(study.tuesday, 2, departs, day))
+        .contains("would no longer fit the study “March”.")
+    }
+
+    _ = admin.send(correcting(study.tuesday, 2, "07:42", 9))
+    admin.send(Server.studies.take_out(study.id, study.tuesday))
+    _ = admin.send(correcting(study.tuesday, 9, "07:45", 9))  // It's alone in the other study.
+  })
+}
+
+test "a survey is only deleted once it's out of every study, and outlasts its study"
+    with scenarios {
+  play(() => {
+    (study, admin) = (march(), signed_in("admin"))
+    before = [study.monday, study.wednesday].map(id => (seen_by(admin, id).value, results_of(id)))
+    other = admin.send(Server.studies.add("Tuesdays", study.tuesday))
+    set_open_as_admin(study.tuesday, false)
+    deleting = Server.surveys.delete(seen_by(admin, study.tuesday))
+    expect refusal_of(admin, deleting).contains("is in the studies “March”, “Tuesdays”.")
+    admin.send(Server.studies.delete(Seen.of(study_of(other))))
+    expect refusal_of(admin, deleting).contains("is in the study “March”.")
+
+    with_three = Seen.of(study_of(study.id))
+    admin.send(Server.studies.take_out(study.id, study.tuesday))
+    admin.send(deleting)
+    admin.send(Server.studies.take_out(study.id, study.wednesday))
+    expect refusal_of(admin, Server.studies.take_out(study.id, study.monday))
+      .contains("at least one morning")
+
+    expect admin.send(Server.studies.delete(with_three)) fails e and e.code == "changed_elsewhere"
+    admin.send(Server.studies.delete(Seen.of(study_of(study.id))))
+    expect admin.send(Server.studies.list()).is_empty()
+    expect [study.monday, study.wednesday].map(id => (seen_by(admin, id).value, results_of(id)))
+      == before
+  })
+}
+
+test "viewers and staff can't change a study, and a visitor can't list them" with scenarios {
+  play(() => {
+    (study, (sam, _)) = (march(), invited("sam", each(:viewer, :staff)))
+    thursday = survey_on(signed_in("admin"), study.line_id, 4)
+    refusals = [
+      refusal_of(sam, Server.studies.add("April", thursday)),
+      refusal_of(sam, renaming(study.id, "March", "April")),
+      refusal_of(sam, Server.studies.put_in(study.id, thursday)),
+      refusal_of(sam, Server.studies.take_out(study.id, study.monday)),
+      refusal_of(sam, Server.studies.delete(Seen.of(study_of(study.id)))),
+    ]
+
+    expect refusals.all(refusal => refusal.contains("Only a planner can change studies."))
+    expect anonymous().send(Server.studies.list()) fails e and e.kind is :signed_out
+  })
+}
+
+type Rival = put_in_same_date | correct | delete
+
+test "of two planners whose changes can't both fit a study, just one gets their way"
+    with scenarios {
+  play(() => {
+    (admin, (pat, _)) = (signed_in("admin"), invited("pat", :planner))
+    line_id = add_line(admin)
+    id = admin.send(Server.studies.add("March", survey_on(admin, line_id, 1)))
+    (tuesday, twin) = (survey_on(admin, line_id, 2), survey_on(admin, add_line(admin, "Twin"), 2))
+    set_open_as_admin(tuesday, false)
+    (seen, rival, goes_first) = (seen_by(admin, tuesday), each(Rival.all), each(0, 1))
+    statuses = simulate(only: [], () => tasks.map_index(2, i => {
+      if i != goes_first {
+        return admin.post_call(Server.studies.put_in(id, tuesday)).status()
+      }
+
+      match rival {
+        :put_in_same_date => pat.post_call(Server.studies.put_in(id, twin)).status()
+        :correct => pat.post_call(correcting(tuesday, 2, "07:45", 2)).status()
+        :delete => pat.post_call(Server.surveys.delete(seen)).status()
+      }
+    }))
+
+    expect statuses.count(it => it == 200) == 1 and statuses.all(it => it is 200 | 400 | 404)
+    expect study_of(id).survey_ids.has(tuesday) == (statuses[goes_first] != 200)
+  })
+}
