@@ -55,3 +55,10 @@ pub fn State.studies_with(self, survey_id: Int) -> List<(Text, Study)> {
 pub spec fn State.differs_only_in_studies(self, before: State) -> Bool {
   identical(self, State { ..before, studies: @studies })
 }
+
+// The same, apart from one survey that's new.
+pub spec fn State.only_adds_survey(self, before: State, id: Int) -> Bool {
+  before.surveys.row(id) is none
+    and @surveys.differs_only_at(before.surveys, id)
+    and identical(self, State { ..before, studies: @studies, surveys: @surveys, last_survey_id: id })
+}

@@ -80,6 +80,26 @@ export mutation put_in(user: User, edit db: State, edit tx: Tx, id: Text, survey
   save(edit db, id, state.Study { ..study, survey_ids })
 }
 
+// Adds a planned survey that's like the latest morning, and returns its id. If it can't be put in,
+// it isn't saved either, since the call is one transaction.
+export mutation add_morning(
+  user: User,
+  edit db: State,
+  edit tx: Tx,
+  id: Text,
+  date: time.Date,
+) -> Int {
+  claim if succeeds { db.only_adds_survey(old db, result) }
+
+  access.permit(tx, :study)
+  mornings = access.mornings(db, user, access.study(db, user, id))
+  (_, latest) = mornings[mornings.size - 1]
+  train = state.Train { ..latest.train, date }
+  survey_id = surveys.save_new(edit db, user, state.Survey { ..latest, train, stage: :planned })
+  put_in(user, edit db, edit tx, id, survey_id)
+  survey_id
+}
+
 // This succeeds if a colleague has already taken it out.
 export mutation take_out(user: User, edit db: State, edit tx: Tx, id: Text, survey_id: Int) {
   claim db.differs_only_in_studies(old db)

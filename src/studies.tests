@@ -7,7 +7,7 @@ import ./main { play }
 import ./people { invited }
 import ./results { results_of }
 import ./rides { send_reply }
-import ./surveys { every_stop, seen_by, set_open_as_admin, train_at }
+import ./surveys { delete_only_line, every_stop, seen_by, set_open_as_admin, train_at }
 
 pub data March { id: Text, line_id: Text, monday: Int, tuesday: Int, wednesday: Int }
 
@@ -168,6 +168,55 @@ test "a survey is only deleted once it's out of every study, and outlasts its st
   })
 }
 
+pub fn adding_morning(id: Str, day: Int) -> calls.ExportCall<Int> {
+  Server.studies.add_morning(id, train_at("07:42", march_day(day)).date)
+}
+
+pub fn correct_seats(survey_id: Int, seats: state.Seats?) {
+  admin = signed_in("admin")
+  was = admin.send(Server.surveys.one(survey_id)).train
+  _ = admin.send(Server.surveys.correct_train(survey_id, Edit.of(was, surveys.Train {
+    ..was,
+    seats,
+  })))
+}
+
+test "an added morning is a planned survey like the latest, even once the line has gone"
+    with scenarios {
+  play(() => {
+    (study, admin) = (march(), signed_in("admin"))
+    seats: state.Seats? = each(120, 80, none)
+    correct_seats(study.wednesday, seats)
+    delete_only_line(admin)
+    id = admin.send(adding_morning(study.id, 4))
+    train = surveys.Train { ..train_at("07:42", march_day(4)), seats }
+    expect admin.send(Server.surveys.one(id))
+      == Survey { id, line_name: "Wood Line", stops: every_stop, train, stage: :planned }
+    expect study_of(study.id).survey_ids.has(id)
+    found = results_of(id)
+    expect found.summary.replies == 0 and found.origins.all(origin => origin.counted is none)
+  })
+}
+
+test "a morning that's refused leaves no survey behind" with scenarios {
+  play(() => {
+    (study, admin) = (march(), signed_in("admin"))
+    friday = survey_on(admin, study.line_id, 5)
+    for day in [2, 5] {
+      expect refusal_of(admin, adding_morning(study.id, day)).contains("already has a survey")
+    }
+
+    admin.send(Server.studies.put_in(study.id, friday))
+    admin.send(Server.studies.put_in(study.id, survey_on(admin, add_line(admin, "Twin"), 4)))
+    expect refusal_of(admin, adding_morning(study.id, 4)).contains("on different dates")
+
+    for day in 6..=20 { _ = admin.send(adding_morning(study.id, day)) }
+    expect refusal_of(admin, adding_morning(study.id, 21)).contains("up to 20 mornings")
+    expect refusal_of(admin, Server.studies.put_in(study.id, survey_on(admin, study.line_id, 21)))
+      .contains("up to 20 mornings")
+  })
+}
+
 test "viewers and staff can't change a study, and a visitor can't list them" with scenarios {
   play(() => {
     (study, (sam, _)) = (march(), invited("sam", each(:viewer, :staff)))
@@ -176,6 +225,7 @@ test "viewers and staff can't change a study, and a visitor can't list them" wit
       refusal_of(sam, Server.studies.add("April", thursday)),
       refusal_of(sam, renaming(study.id, "March", "April")),
       refusal_of(sam, Server.studies.put_in(study.id, thursday)),
+      refusal_of(sam, adding_morning(study.id, 5)),
       refusal_of(sam, Server.studies.take_out(study.id, study.monday)),
       refusal_of(sam, Server.studies.delete(Seen.of(study_of(study.id)))),
     ]

@@ -71,7 +71,11 @@ export mutation add(
   }
 
   stage: Stage = if is_open { :open } else { :planned }
-  survey = state.Survey { line_id, line_name: line.name, stops, train, stage }
+  save_new(edit db, user, state.Survey { line_id, line_name: line.name, stops, train, stage })
+}
+
+// Gives the survey the next number, and returns that.
+pub fn save_new(edit db: State, user: User, survey: state.Survey) -> Int {
   id = db.last_survey_id + 1
   check_is_only_survey(db, user, id, survey)
   db.surveys.insert(id, survey)

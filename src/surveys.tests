@@ -101,7 +101,7 @@ test "a train is known by its line, date, time and first stop" with scenarios {
   })
 }
 
-fn delete_only_line(planner: TestClient) {
+pub fn delete_only_line(planner: TestClient) {
   planner.send(Server.lines.delete(Seen.of(planner.send(Server.lines.list())[0])))
 }
 
