@@ -10,7 +10,7 @@ import ./moderation { at }
 import ./people { invited }
 import ./rides { Journey, reply_by_form, send_reply, ticket_of }
 import ./surveys { add_survey, open_survey }
-import ./studies
+import ./studies { survey_on }
 
 // This fails if someone can use what's above their role, or what they've lost by leaving. It finds
 // each export by itself. The team all work on the same lines and surveys, so those are shared.
@@ -25,6 +25,7 @@ test "each route keeps users apart" with scenarios {
     :shared("/_calls/moderation/*"),
     :shared("/_calls/results/*"),
     :shared("/_calls/studies/*"),
+    :shared("/_calls/study_results/*"),
     :shared("/_calls/surveys/*"),
     // These go by a ticket and not an account, and are tested below.
     :shared(for_riders.join(" ")),
@@ -131,6 +132,21 @@ test "only staff can tell what a member's email address is" with scenarios {
       () => admin.post_call(Server.people.invite("Ann", "ann@example.com", :viewer)),
       () => admin.post_call(Server.people.invite("Ann", "amy@example.com", :viewer)),
     )
+  })
+}
+
+test "no route tells a visitor that a study has been made, or given a survey" with scenarios {
+  set_time_limit(5m)
+  is_new = each(true, false)
+  two_worlds.run(play, worlds => {
+    (pat, _) = invited("pat", :planner)
+    line_id = add_line(pat)
+    (monday, tuesday) = (survey_on(pat, line_id, 1), survey_on(pat, line_id, 2))
+    id = pat.send(Server.studies.add("March", monday))
+    _ = worlds.secretly(owner: pat, outsiders: [anonymous()], () => {
+      if is_new { return pat.post_call(Server.studies.add("April", tuesday)) }
+      pat.post_call(Server.studies.put_in(id, tuesday))
+    })
   })
 }
 

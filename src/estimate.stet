@@ -28,6 +28,25 @@ pub fn origins(counts: [Size?], replies: [Reply]) -> List<Origin> {
   List.filled_by(counts.size, stop => origin(stop, counts[stop], counts.size + 1, replies))
 }
 
+// The same, from replies that have been added up already: for each stop, by where they got off.
+pub fn origins_from_totals(counts: [Size?], replies: [List<Size>]) -> List<Origin> {
+  proved require are_totals(replies) and replies.size == counts.size
+  claim result.size == counts.size
+  claim are_balanced(result)
+  claim every stop, origin in result {
+    origin.counted == counts[stop] and origin.replies == replies[stop] and is_spread(origin)
+  }
+
+  List.filled_by(counts.size, stop => spread(counts[stop], replies[stop]))
+}
+
+// They're for every stop but the last, and no journey goes backward.
+pub spec fn are_totals(replies: [List<Size>]) -> Bool {
+  every from, totals in replies {
+    totals.size == replies.size + 1 and every to in 0..=from { totals[to] == 0 }
+  }
+}
+
 // What the brief asks of each station's estimate.
 pub spec fn is_right(
   found: Origin,
@@ -36,20 +55,26 @@ pub spec fn is_right(
   stop_count: Int,
   replies: [Reply],
 ) -> Bool {
-  (riders, total) = (counted else 0, found.replies.sum())
   found.counted == counted
     and found.replies.size == stop_count
-    and found.trips.size == stop_count
-    and (every to in 0..stop_count {
-      found.replies[to]
-        == replies.filter(reply => reply.from == stop).count(reply => reply.to == to)
-    })
+    and (every to in 0..stop_count { found.replies[to] == times_named(stop, to, replies) })
+    and is_spread(found)
+}
+
+pub spec fn times_named(from: Int, to: Int, replies: [Reply]) -> Int {
+  replies.filter(reply => reply.from == from).count(reply => reply.to == to)
+}
+
+// Whether its trips are its count, shared out in proportion to its replies.
+pub spec fn is_spread(found: Origin) -> Bool {
+  (riders, total) = (found.counted else 0, found.replies.sum())
+  found.trips.size == found.replies.size
     and found.unallocated == (if total == 0 { riders } else { 0 })
     and found.trips.sum() + found.unallocated == riders
-    and (every to in 0..stop_count {
+    and (every to in 0..found.replies.size {
       if found.replies[to] == 0 { found.trips[to] == 0 }
     })
-    and (every to in 0..stop_count {
+    and (every to in 0..found.replies.size {
       if total > 0 {
         -total < riders * found.replies[to] - found.trips[to] * total < total
       }
@@ -60,12 +85,17 @@ fn origin(stop: Size, counted: Size?, stop_count: Size, all_replies: [Reply]) ->
   claim is_right(result, stop, counted, stop_count, all_replies)
 
   from_here = all_replies.filter(reply => reply.from == stop)
-  replies: List<Size> = List.filled_by(stop_count, to => from_here.count(reply => reply.to == to))
+  spread(counted, List.filled_by(stop_count, to => from_here.count(reply => reply.to == to)))
+}
+
+fn spread(counted: Size?, take replies: List<Size>) -> Origin {
+  claim result.counted == counted and result.replies == replies and is_spread(result)
+
   riders = counted else 0
   if replies.sum() == 0 {
-    Origin { counted, replies, trips: List.filled(stop_count, Size(0)), unallocated: riders }
+    Origin { counted, trips: List.filled(replies.size, Size(0)), replies, unallocated: riders }
   } else {
-    Origin { counted, replies, trips: apportion(riders, replies), unallocated: 0 }
+    Origin { counted, trips: apportion(riders, replies), replies, unallocated: 0 }
   }
 }
 

@@ -18,7 +18,8 @@ pub data Summary {
   unallocated: Int,
 }
 
-pub data Results { summary: Summary, origins: List<Origin>, needs: List<Need> }
+// `doubtful` has the stops where there were more replies than riders.
+pub data Results { summary: Summary, origins: List<Origin>, needs: List<Need>, doubtful: List<Int> }
 
 export query of_survey(user: User, db: State, id: Int) -> Results {
   claim succeeds == (db.surveys.row(id) is not none)
@@ -49,10 +50,18 @@ export query of_survey(user: User, db: State, id: Int) -> Results {
   )
   origins = estimate.origins(counts, db.all_journeys(user, id))
   summary = summarize(origins, db.count_set_aside(user, id))
-  Results { summary, needs: needs.needs(origins), origins }
+  doubtful = stops_where(boarding_stops, stop => {
+    origins[stop].counted is some(riders) and origins[stop].replies.sum() > riders
+  })
+
+  Results { summary, needs: needs.needs(origins), doubtful, origins }
 }
 
-fn summarize(origins: [Origin], set_aside: Int) -> Summary {
+pub fn stops_where(boarding_stops: Size, is_wanted: fn(Int) -> Bool) -> List<Int> {
+  List.filled_by(boarding_stops, stop => Int(stop)).filter(is_wanted)
+}
+
+pub fn summarize(origins: [Origin], set_aside: Int) -> Summary {
   proved require estimate.are_balanced(origins)
   claim is_right_summary(result, origins)
 

@@ -13,6 +13,7 @@ import ./rides
 import ./sample
 import ./state { database }
 import ./studies
+import ./study_results
 import ./surveys
 
 pub fn config() -> http.Config {
@@ -33,6 +34,7 @@ pub fn add(edit router: backend.Router) {
   rides.add_routes(edit router)
   sample.add_routes(edit router)
   studies.add_routes(edit router)
+  study_results.add_routes(edit router)
   surveys.add_routes(edit router)
   backend.add_sign_out(edit router, database)
   router.background(() => account_mail.send_codes(database))

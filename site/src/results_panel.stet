@@ -53,11 +53,7 @@ fn crowding(known: Int, seats: Int?, is_minimum: Bool) -> Text {
 view Caveats(survey: Survey, found: Results) {
   live unallocated = stations_where(survey, found, origin => origin.unallocated > 0)
   live uncounted = stations_where(survey, found, origin => origin.counted is none)
-  live doubtful = stations_where(
-    survey,
-    found,
-    origin => origin.counted is some(riders) and origin.replies.sum() > riders,
-  )
+  live doubtful = wording.stations(survey.stops, found.doubtful)
 
   if @unallocated is some(stations) {
     <p class="alert warning">

@@ -27,3 +27,8 @@ pub fn most_crowded(survey: Survey, summary: Summary) -> Text {
 
   locale.list(runs)
 }
+
+// Lists the stations at these positions in a sentence, or returns none if there aren't any.
+pub fn stations(stops: [Text], positions: [Int]) -> Text? {
+  if positions.is_empty() { none } else { locale.list(positions.map(stop => copy stops[stop])) }
+}

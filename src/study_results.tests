@@ -1,0 +1,125 @@
+import calls { Edit }
+import server/scenarios { anonymous, kill, start }
+import ./account { joined, signed_in }
+import ./counts { CountForm, Riders, enter_count }
+import ./lines { add_line }
+import ./main { play }
+import ./moderation { at }
+import ./results { results_of }
+import ./rides { send_reply, withdraw_reply }
+import ./studies { adding_morning, correct_seats, march, survey_on }
+
+fn found_in(id: Str) -> StudyResults { signed_in("admin").send(Server.study_results.of_study(id)) }
+
+fn loads(summary: results.Summary) -> List<Int> { summary.stretches.map(it => it.load) }
+
+fn wanted(found: Results) -> List<(Int, Int)> { found.needs.map(it => (it.stop, it.more_wanted)) }
+
+fn recount(survey_id: Int, stop: Int, was: Riders?, now: Riders?) {
+  change = Edit.of(CountForm { riders: was }, CountForm { riders: now })
+  _ = signed_in("admin").send(Server.counts.save(survey_id, stop, change))
+}
+
+fn set_all_aside(survey_id: Int) {
+  admin = signed_in("admin")
+  batch = admin.send(Server.moderation.pick(survey_id, :set_aside, Moment.epoch(), at("08:00")))
+  _ = admin.send(Server.moderation.confirm(batch))
+}
+
+test "the typical morning spreads the mean counts by all the replies, even after a restart"
+    with scenarios {
+  play(() => {
+    study = march()
+    found = joined("vi").send(Server.study_results.of_study(study.id))
+    (origins, summary) = (found.typical.origins, found.typical.summary)
+    expect origins.map(it => it.counted) == [104, 31, 0, 0] and found.seats == 120
+    expect (summary.riders, summary.replies, summary.unallocated) == (135, 6, 0)
+    expect origins[0].trips == [0, 26, 26, 0, 52] and origins[1].trips == [0, 0, 0, 15, 16]
+    expect loads(summary) == [104, 109, 83, 68] and wanted(found.typical) == [(0, 7), (1, 2)]
+
+    kill()
+    start([])
+    expect found_in(study.id) == found
+    monday = results_of(study.monday).summary
+    expect monday.stretches.map(it => it.known) == [100, 140, 0, 0] and monday.unallocated == 40
+    expect anonymous().send(Server.study_results.of_study(study.id)) fails e
+      and e.kind is :signed_out
+  })
+}
+
+test "zero is a count, and a blank isn't" with scenarios {
+  play(() => {
+    study = march()
+    recount(study.tuesday, 1, none, 0)
+    expect loads(found_in(study.id).typical.summary) == [104, 98, 72, 62]
+    recount(study.tuesday, 1, 0, none)
+    recount(study.monday, 1, 40, 46)
+    for id in [study.monday, study.tuesday, study.wednesday] { recount(id, 2, 0, none) }
+    expect found_in(study.id).typical.origins.map(it => it.counted) == [104, 34, none, 0]
+  })
+}
+
+test "replies that are set aside or withdrawn leave the pool" with scenarios {
+  play(() => {
+    study = march()
+    set_all_aside(study.tuesday)
+    summary = found_in(study.id).typical.summary
+    expect (summary.replies, summary.set_aside) == (3, 3) and loads(summary) == [104, 83, 31, 31]
+
+    withdraw_reply(study.wednesday, "cy")
+    found = found_in(study.id).typical
+    expect loads(found.summary) == [104, 52, 0, 0] and found.origins[1].unallocated == 31
+    expect wanted(found) == [(1, 4), (0, 9)]
+    set_all_aside(study.monday)
+    expect found_in(study.id).typical.summary.set_aside == 4
+  })
+}
+
+test "the seats are the latest that are given, and an empty morning changes nothing"
+    with scenarios {
+  play(() => {
+    study = march()
+    before = found_in(study.id).typical
+    correct_seats(study.monday, 60)
+    correct_seats(study.wednesday, 80)
+    expect found_in(study.id).seats == 80
+    correct_seats(study.wednesday, none)
+    _ = signed_in("admin").send(adding_morning(study.id, 4))
+    expect found_in(study.id).seats == 120 and found_in(study.id).typical == before
+    for id in [study.monday, study.tuesday] { correct_seats(id, none) }
+    expect found_in(study.id).seats is none
+  })
+}
+
+test "a study of one morning has that survey's own figures" with scenarios {
+  play(() => {
+    (study, admin) = (march(), signed_in("admin"))
+    admin.send(Server.studies.take_out(study.id, study.tuesday))
+    expect loads(found_in(study.id).typical.summary) == [95, 79, 31, 31]
+    admin.send(Server.studies.take_out(study.id, study.wednesday))
+    expect found_in(study.id).typical == results_of(study.monday)
+  })
+}
+
+test "there are only more replies than riders where one morning has more" with scenarios {
+  play(() => {
+    admin = signed_in("admin")
+    line_id = add_line(admin)
+    (first, second) = (survey_on(admin, line_id, 1), survey_on(admin, line_id, 2))
+    id = admin.send(Server.studies.add("Quiet days", first))
+    admin.send(Server.studies.put_in(id, second))
+    for (survey, to) in [(first, 1), (second, 4)] {
+      for stop, riders in [2, 0, 0, 0] { enter_count(admin, survey, stop, riders) }
+      for rider in ["ann", "bo"] { send_reply(survey, rider, 0, to) }
+    }
+
+    found = found_in(id).typical
+    expect found.origins[0].trips == [0, 1, 0, 0, 1] and found.doubtful.is_empty()
+    send_reply(first, "cy", 0, 1)
+    expect found_in(id).typical.doubtful == [0]
+
+    // A busy morning doesn't explain a quiet one's replies.
+    recount(second, 0, 2, 100)
+    expect found_in(id).typical.doubtful == [0]
+  })
+}
