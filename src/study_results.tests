@@ -123,3 +123,52 @@ test "there are only more replies than riders where one morning has more" with s
     expect found_in(id).typical.doubtful == [0]
   })
 }
+
+// ## Morning by morning
+
+// The known riders at each morning's fullest, and how many of them stood.
+fn peaks(found: StudyResults) -> List<(Int?, Int?)> {
+  found.mornings.map(it => (it.peak?.riders, it.peak?.standing))
+}
+
+fn busiest(found: StudyResults) -> List<Int> {
+  found.mornings.filter(it => it.is_busiest).map(it => it.survey.id)
+}
+
+test "each morning spreads its own counts by the pooled replies, and has its own seats"
+    with scenarios {
+  play(() => {
+    study = march()
+    found = found_in(study.id)
+    expect found.mornings.map(row => row.stretches.map(it => it.load))
+      == [[100, 115, 90, 70], [121, 91, 61, 61], [90, 89, 66, 56]]
+    expect found.mornings.map(it => (it.riders, it.is_minimum))
+      == [(140, false), (121, true), (111, false)]
+    expect peaks(found) == [(115, 0), (121, 1), (90, 0)] and busiest(found) == [study.tuesday]
+    expect found.stood == Stood { mornings: 1, out_of: 3, is_minimum: false }
+
+    correct_seats(study.monday, 115)
+    correct_seats(study.tuesday, 121)
+    correct_seats(study.wednesday, none)
+    expect peaks(found_in(study.id)) == [(115, 0), (121, 0), (90, none)]
+    expect found_in(study.id).stood == Stood { mornings: 0, out_of: 2, is_minimum: true }
+    for id in [study.monday, study.tuesday] { correct_seats(id, none) }
+    expect found_in(study.id).stood is none
+  })
+}
+
+test "a morning whose loads are all zero isn't the busiest, whoever is unallocated" with scenarios {
+  play(() => {
+    (study, admin) = (march(), signed_in("admin"))
+    thursday = survey_on(admin, study.line_id, 4)
+    admin.send(Server.studies.put_in(study.id, thursday))
+    enter_count(admin, thursday, 2, 500)
+    found = found_in(study.id)
+    expect found.mornings[3].peak is none and busiest(found) == [study.tuesday]
+    expect found.stood == Stood { mornings: 1, out_of: 3, is_minimum: false }
+
+    // One rider from Ash to Elm joins Cedar's 500.
+    enter_count(admin, thursday, 0, 1)
+    expect peaks(found_in(study.id))[3] == (501, 381) and busiest(found_in(study.id)) == [thursday]
+  })
+}

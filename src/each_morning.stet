@@ -1,0 +1,59 @@
+// How full the train was on each of a study's mornings.
+import ./estimate
+import ./results
+import ./results { Results, Stretch }
+import ./surveys { Survey }
+
+// The most crowded stretch's known riders. `standing` is none if the seats aren't given.
+pub data Peak { riders: Int, standing: Int? }
+
+// Its figures come from spreading its own head counts by the study's pooled replies.
+pub data Morning {
+  survey: Survey,
+  riders: Int,  // counted
+  stretches: List<Stretch>,
+  uncounted: List<Int>,  // stops
+  unallocated: List<Int>,  // the stops that have such riders
+  peak: Peak?,  // none while every load is zero
+  is_minimum: Bool,  // whether there may have been more riders than `peak` says
+  is_busiest: Bool = false,
+}
+
+// On how many mornings riders stood, out of those for which that can be told.
+pub data Stood { mornings: Int, out_of: Int, is_minimum: Bool }
+
+// `own` has each survey's own results, and `pooled` the typical morning's.
+pub fn rows(surveys: [Survey], own: [Results], pooled: Results) -> List<Morning> {
+  replies = pooled.origins.map(origin => copy origin.replies)
+  unmarked = List.filled_by(surveys.size, i => {
+    row(surveys[i], own[i].origins.map(origin => origin.counted), replies)
+  })
+
+  most = unmarked.filter_map(it => it.peak?.riders).max()
+  unmarked.map(it => Morning { ..it, is_busiest: it.peak is some(peak) and peak.riders == most })
+}
+
+fn row(survey: Survey, counts: [Size?], replies: [List<Size>]) -> Morning {
+  origins = estimate.origins_from_totals(counts, replies)
+  (riders, stretches) = (counts.sum(it => it else 0), estimate.stretches(origins))
+  uncounted = results.stops_where(origins.size, stop => origins[stop].counted is none)
+  unallocated = results.stops_where(origins.size, stop => origins[stop].unallocated > 0)
+  peak = stretches.first_where(it => it.is_most_crowded).map(stretch => Peak {
+    riders: stretch.known,
+    standing: survey.train.seats.map(seats => max(stretch.known - seats, 0)),
+  })
+
+  is_minimum = not uncounted.is_empty() or not unallocated.is_empty()
+  Morning { survey, riders, stretches, uncounted, unallocated, peak, is_minimum }
+}
+
+// Returns none if no morning has both seats and a most crowded stretch.
+pub fn stood(mornings: [Morning]) -> Stood? {
+  out_of = mornings.count(it => it.peak?.standing is not none)
+  if out_of == 0 { return none }
+  Stood {
+    mornings: mornings.count(it => it.peak?.standing is some(standing) and standing > 0),
+    out_of,
+    is_minimum: mornings.any(it => it.is_minimum and it.peak?.standing == 0),
+  }
+}
