@@ -12,10 +12,10 @@ pub data Morning {
   survey: Survey,
   riders: Int,  // counted
   stretches: List<Stretch>,
-  uncounted: List<Int>,  // stops
+  uncounted: List<Int>,    // stops
   unallocated: List<Int>,  // the stops that have such riders
-  peak: Peak?,  // none while every load is zero
-  is_minimum: Bool,  // whether there may have been more riders than `peak` says
+  peak: Peak?,             // none while every load is zero
+  is_minimum: Bool,        // whether there may have been more riders than `peak` says
   is_busiest: Bool = false,
 }
 

@@ -60,5 +60,10 @@ pub spec fn State.differs_only_in_studies(self, before: State) -> Bool {
 pub spec fn State.only_adds_survey(self, before: State, id: Int) -> Bool {
   before.surveys.row(id) is none
     and @surveys.differs_only_at(before.surveys, id)
-    and identical(self, State { ..before, studies: @studies, surveys: @surveys, last_survey_id: id })
+    and identical(self, State {
+      ..before,
+      studies: @studies,
+      surveys: @surveys,
+      last_survey_id: id,
+    })
 }

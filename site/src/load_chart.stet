@@ -1,8 +1,7 @@
 // The load between stations, as bars that grow out of a strip map.
 import ../../src/results { Origin, Results, Stretch }
-import ../../src/surveys { Survey }
 
-pub view LoadChart(survey: Survey, found: Results) {
+pub view LoadChart(stops: [Text], seats: Int?, found: Results) {
   var picked = -1
 
   // A station's riders can become unallocated, or lose their count, while they're being followed.
@@ -13,7 +12,7 @@ pub view LoadChart(survey: Survey, found: Results) {
   }
 
   live stretches = found.summary.stretches
-  live scale = full_scale(@stretches, survey.train.seats else 0)
+  live scale = full_scale(@stretches, seats else 0)
 
   <div class="card stack">
     <div class="row">
@@ -22,14 +21,14 @@ pub view LoadChart(survey: Survey, found: Results) {
         <option value="-1">"All riders"</option>
         for stop, origin in found.origins key stop {
           if has_trips(origin) {
-            <option value="{stop}">"Riders from {survey.stops[stop]}"</option>
+            <option value="{stop}">"Riders from {stops[stop]}"</option>
           }
         }
       </select>
     </div>
     <div class="chart" class.following={@followed >= 0}>
       // Each stop and each stretch takes two of the grid's rows, so a bar lies between its stops.
-      for stop, station in survey.stops key stop {
+      for stop, station in stops key stop {
         <div class="stop" style.grid-row="{2 * stop + 1} / span 2">
           <strong>{station}</strong>
           <small>{on_and_off(found, stop)}</small>
@@ -40,11 +39,11 @@ pub view LoadChart(survey: Survey, found: Results) {
             class.peak={stretch.is_most_crowded}
             style.grid-row="{2 * stop + 2} / span 2"
           >
-            <span class="sr-only">"Aboard from {station} to {survey.stops[stop + 1]}:"</span>
+            <span class="sr-only">"Aboard from {station} to {stops[stop + 1]}:"</span>
             <Bar
               stretch={stretch}
               followed={still_aboard(found.origins, @followed, stop)}
-              seats={survey.train.seats}
+              seats={seats}
               scale={@scale}
             />
           </div>
@@ -53,7 +52,7 @@ pub view LoadChart(survey: Survey, found: Results) {
     </div>
     <ul class="legend">
       if @followed >= 0 {
-        <li><span class="swatch followed"></span>"Boarded at {survey.stops[@followed]}"</li>
+        <li><span class="swatch followed"></span>"Boarded at {stops[@followed]}"</li>
         <li><span class="swatch others"></span>"Other riders"</li>
       } else {
         <li><span class="swatch"></span>"Estimated riders"</li>
@@ -65,8 +64,8 @@ pub view LoadChart(survey: Survey, found: Results) {
       if @stretches.any(stretch => maybe_aboard(stretch) > 0) {
         <li><span class="swatch unallocated"></span>"Unallocated, may be aboard"</li>
       }
-      if survey.train.seats is some(seats) {
-        <li><span class="swatch seats"></span>{seats.with_noun("seat", "seats")}</li>
+      if seats is some(count) {
+        <li><span class="swatch seats"></span>{count.with_noun("seat", "seats")}</li>
       }
     </ul>
   </div>

@@ -1,10 +1,10 @@
 // The stations where more replies would help most.
 import ../../src/results { Need, Results }
-import ../../src/surveys { Survey }
 import ./load_chart { percent }
 import ./sharing
 
-pub view NeedsCard(survey: Survey, found: Results) {
+// With an `open_survey_id`, each station has a link that brings its riders to that survey.
+pub view NeedsCard(stops: [Text], found: Results, open_survey_id: Int?) {
   <div class="card stack needs">
     <hgroup>
       <h2>"Where replies are needed most"</h2>
@@ -16,18 +16,18 @@ pub view NeedsCard(survey: Survey, found: Results) {
       <p class="alert success">"Every station that's been counted has enough replies."</p>
     } else {
       <ol>
-        for need in found.needs { <NeedRow survey={survey} need={need}/> }
+        for need in found.needs {
+          <NeedRow station={stops[need.stop]} need={need} open_survey_id={open_survey_id}/>
+        }
       </ol>
     }
   </div>
 }
 
-view NeedRow(survey: Survey, need: Need) {
-  live station = survey.stops[need.stop]
-
+view NeedRow(station: Str, need: Need, open_survey_id: Int?) {
   <li>
     <div class="row">
-      <strong>{@station}</strong>
+      <strong>{station}</strong>
       <span class="badge end" class.warning={need.replies == 0}>"{need.more_wanted} more"</span>
     </div>
     <div class="meter" aria-hidden="true">
@@ -35,11 +35,11 @@ view NeedRow(survey: Survey, need: Need) {
     </div>
     <div class="row">
       <small class="muted">{coverage(need)}</small>
-      if survey.stage is :open {
+      if open_survey_id is some(id) {
         <button
           class="link end"
-          aria-label="Copy the link for {@station}"
-          on.click={await sharing.copy_link(survey.id, need.stop)}
+          aria-label="Copy the link for {station}"
+          on.click={await sharing.copy_link(id, need.stop)}
         >
           "Copy link"
         </button>

@@ -1,30 +1,30 @@
-// A survey's findings: the most crowded stretch, how far to trust that, the chart, and where to
-// ask for more replies.
+// What a survey or a study has found: the most crowded stretch, how far to trust that, the chart,
+// and where to ask for more replies.
 import locale
 import ../../src/results { Results, Summary }
-import ../../src/surveys { Survey }
 import ./load_chart { LoadChart, maybe_aboard }
 import ./needs_card { NeedsCard }
 import ./wording
 
-pub view ResultsPanel(survey: Survey, found: Results) {
+// Riders' links are only offered if there's an `open_survey_id`.
+pub view ResultsPanel(stops: [Text], seats: Int?, found: Results, open_survey_id: Int? = none) {
   <div class="stack results">
-    <Headline survey={survey} summary={found.summary}/>
-    <Caveats survey={survey} found={found}/>
+    <Headline stops={stops} seats={seats} summary={found.summary}/>
+    <Caveats stops={stops} found={found}/>
     <div class="chart-and-needs">
-      <LoadChart survey={survey} found={found}/>
-      <NeedsCard survey={survey} found={found}/>
+      <LoadChart stops={stops} seats={seats} found={found}/>
+      <NeedsCard stops={stops} found={found} open_survey_id={open_survey_id}/>
     </div>
   </div>
 }
 
-view Headline(survey: Survey, summary: Summary) {
+view Headline(stops: [Text], seats: Int?, summary: Summary) {
   <div class="headline">
     <div class="finding">
       <p>"Most crowded stretch"</p>
       if summary.stretches.first_where(stretch => stretch.is_most_crowded) is some(peak) {
-        <h2>{wording.most_crowded(survey, summary)}</h2>
-        <p>{crowding(peak.known, survey.train.seats, is_minimum: summary.unallocated > 0)}</p>
+        <h2>{wording.most_crowded(stops, summary.stretches)}</h2>
+        <p>{crowding(peak.known, seats, is_minimum: summary.unallocated > 0)}</p>
       } else {
         <h2>"Not known yet"</h2>
         <p>"It shows once a station has both riders counted and a reply."</p>
@@ -50,10 +50,10 @@ fn crowding(known: Int, seats: Int?, is_minimum: Bool) -> Text {
 }
 
 // What the chart leaves out, and figures that can't both be right.
-view Caveats(survey: Survey, found: Results) {
-  live unallocated = stations_where(survey, found, origin => origin.unallocated > 0)
-  live uncounted = stations_where(survey, found, origin => origin.counted is none)
-  live doubtful = wording.stations(survey.stops, found.doubtful)
+view Caveats(stops: [Text], found: Results) {
+  live unallocated = stations_where(stops, found, origin => origin.unallocated > 0)
+  live uncounted = stations_where(stops, found, origin => origin.counted is none)
+  live doubtful = wording.stations(stops, found.doubtful)
 
   if @unallocated is some(stations) {
     <p class="alert warning">
@@ -82,10 +82,10 @@ view Caveats(survey: Survey, found: Results) {
 }
 
 // Lists them in a sentence, or returns none if there aren't any.
-fn stations_where(survey: Survey, found: Results, is_wanted: fn(results.Origin) -> Bool) -> Text? {
+fn stations_where(stops: [Text], found: Results, is_wanted: fn(results.Origin) -> Bool) -> Text? {
   var names = List<Text>()
   for stop, origin in found.origins {
-    if is_wanted(origin) { names.push(survey.stops[stop]) }
+    if is_wanted(origin) { names.push(stops[stop]) }
   }
 
   if names.is_empty() { none } else { locale.list(names) }

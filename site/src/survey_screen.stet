@@ -70,8 +70,17 @@ view SurveyScreen(id: Int, edit tab: Tab = :results) at "/surveys/{id}" in TeamL
   </tabs.Tabs>
   <tabs.Panel id="survey">
     match @shown {
-      :results => <ResultsPanel survey={@survey} found={@found}/>
-      :trips => <TripsPanel survey={@survey} origins={@found.origins}/>
+      :results => <ResultsPanel
+        stops={@survey.stops}
+        seats={@survey.train.seats}
+        found={@found}
+        open_survey_id={if @survey.stage is :open { id } else { none }}
+      />
+      :trips => <TripsPanel
+        stops={@survey.stops}
+        origins={@found.origins}
+        file_name="trips-{@survey.train.date}-survey-{id}.csv"
+      />
       :counts => {}
       :times => <ReplyTimesPanel
         survey={@survey}

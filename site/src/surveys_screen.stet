@@ -63,7 +63,7 @@ view SurveyCard(survey: Survey, summary: Summary) {
       if summary.stretches.first_where(stretch => stretch.is_most_crowded) is some(peak) {
         if summary.unallocated > 0 { "At least " }
         <strong>{peak.known.with_commas()}</strong>
-        " at the fullest, {wording.most_crowded(survey, summary)}"
+        " at the fullest, {wording.most_crowded(survey.stops, summary.stretches)}"
       } else {
         <span class="muted">"No estimate yet"</span>
       }

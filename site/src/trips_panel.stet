@@ -6,18 +6,17 @@ import icons { Icon }
 import extra/data_table { Query }
 import ../../share/stations { max_stations }
 import ../../src/results { Origin }
-import ../../src/surveys { Survey }
 
 // `cells` has an entry for each of the train's stops.
 data TripsRow { stop: Int, station: Text, cells: List<Int>, unallocated: Int, total: Int? }
 
 TripsRow is fields.Fields
 
-pub view TripsPanel(survey: Survey, origins: [Origin]) {
+pub view TripsPanel(stops: [Text], origins: [Origin], file_name: Str) {
   var shows_replies = false
   live rows =
-    List.filled_by(origins.size, stop => row_for(survey, stop, origins[stop], @shows_replies))
-  live columns = columns_for(survey, @shows_replies)
+    List.filled_by(origins.size, stop => row_for(stops, stop, origins[stop], @shows_replies))
+  live columns = columns_for(stops, @shows_replies)
   live table =
     data_table.table(@rows, row => "{row.stop}", @columns, Query { page_size: max_stations })
   live largest = @rows.flat_map(row => row.cells).max() else 0
@@ -30,12 +29,7 @@ pub view TripsPanel(survey: Survey, origins: [Origin]) {
         </button>
         <button aria-pressed={@shows_replies} on.click={@shows_replies = true}>"Replies"</button>
       </div>
-      <button
-        class="end"
-        on.click={Files.download(
-          File([as_csv(survey, origins)], "trips-{survey.train.date}-survey-{survey.id}.csv")
-        )}
-      >
+      <button class="end" on.click={Files.download(File([as_csv(stops, origins)], file_name))}>
         <Icon name={icons.download}/>"Download CSV"
       </button>
     </div>
@@ -74,10 +68,10 @@ view Heat(riders: Int, largest: Int) {
   </span>
 }
 
-fn row_for(survey: Survey, stop: Int, origin: Origin, shows_replies: Bool) -> TripsRow {
+fn row_for(stops: [Text], stop: Int, origin: Origin, shows_replies: Bool) -> TripsRow {
   TripsRow {
     stop,
-    station: survey.stops[stop],
+    station: stops[stop],
     cells: (if shows_replies { origin.replies } else { origin.trips }).map(n => Int(n)),
     unallocated: origin.unallocated,
     total: if shows_replies { Int(origin.replies.sum()) } else { origin.counted.map(n => Int(n)) },
@@ -85,7 +79,7 @@ fn row_for(survey: Survey, stop: Int, origin: Origin, shows_replies: Bool) -> Tr
 }
 
 // A destination's column is named by its position. The rows stay in the line's order.
-fn columns_for(survey: Survey, shows_replies: Bool) -> List<data_table.Column> {
+fn columns_for(stops: [Text], shows_replies: Bool) -> List<data_table.Column> {
   var columns: List<data_table.Column> = [
     data_table.column("station", "From ↓ To →", sortable: false),
     data_table.column(
@@ -99,8 +93,8 @@ fn columns_for(survey: Survey, shows_replies: Bool) -> List<data_table.Column> {
     columns.push(data_table.column("unallocated", "Unallocated", sortable: false))
   }
 
-  for to in 1..survey.stops.size {
-    columns.push(data_table.column("{to}", survey.stops[to], numeric: true, has_data: false))
+  for to in 1..stops.size {
+    columns.push(data_table.column("{to}", stops[to], numeric: true, has_data: false))
   }
 
   columns
@@ -108,17 +102,17 @@ fn columns_for(survey: Survey, shows_replies: Bool) -> List<data_table.Column> {
 
 // A row for each pair of stops, and one for each stop's unallocated riders. A station that hasn't
 // been counted has blanks, so that nobody takes it for an empty one.
-fn as_csv(survey: Survey, origins: [Origin]) -> Text {
+fn as_csv(stops: [Text], origins: [Origin]) -> Text {
   var sheet = csv.Writer.for_people(',', [:words, :words, :general, :general])
   sheet.write_row(["Boarded at", "Got off at", "Replies", "Estimated riders"])
   for from, origin in origins {
-    for to in from + 1..survey.stops.size {
+    for to in from + 1..stops.size {
       riders = if origin.counted is none { Text("") } else { "{origin.trips[to]}" }
-      sheet.write_row([survey.stops[from], survey.stops[to], "{origin.replies[to]}", riders])
+      sheet.write_row([stops[from], stops[to], "{origin.replies[to]}", riders])
     }
 
     if origin.unallocated > 0 {
-      sheet.write_row([survey.stops[from], "(unallocated)", "0", "{origin.unallocated}"])
+      sheet.write_row([stops[from], "(unallocated)", "0", "{origin.unallocated}"])
     }
   }
 

@@ -1,6 +1,6 @@
 // How every screen names a train and its stretches.
 import locale
-import ../../src/results { Summary }
+import ../../src/results { Stretch }
 import ../../src/surveys { Survey }
 
 // As in "07:42 Ash to Elm". Times are written as a timetable has them.
@@ -15,13 +15,13 @@ pub fn line_and_date(survey: Survey) -> Text {
 }
 
 // As in "Birch to Cedar". Stretches that tie are all named, and neighbors are named as one.
-pub fn most_crowded(survey: Survey, summary: Summary) -> Text {
+pub fn most_crowded(stops: [Text], stretches: [Stretch]) -> Text {
   var runs = List<Text>(), start = 0
-  for stop, stretch in summary.stretches {
+  for stop, stretch in stretches {
     if not stretch.is_most_crowded {
       start = stop + 1
-    } else if summary.stretches.get(stop + 1)?.is_most_crowded != true {
-      runs.push("{survey.stops[start]} to {survey.stops[stop + 1]}")
+    } else if stretches.get(stop + 1)?.is_most_crowded != true {
+      runs.push("{stops[start]} to {stops[stop + 1]}")
     }
   }
 
