@@ -35,6 +35,11 @@ export query list(user: User, db: State) -> List<ListedStudy> {
   listed.sorted_by(it => unicode.name_key(it.study.name))
 }
 
+export query of_survey(user: User, db: State, survey_id: Int) -> List<Study> {
+  found = access.studies_with(db, user, survey_id).map(((id, saved)) => shown(id, saved))
+  found.sorted_by(study => unicode.name_key(study.name))
+}
+
 // Makes a study of one morning, and returns its id.
 export mutation add(
   user: User,

@@ -1,11 +1,12 @@
 import calls { Edit }
-import server/scenarios { anonymous, kill, start }
+import test_tabs { BrowserTab, css, open_tab }
+import server/scenarios { anonymous, kill, start, wait }
 import ./account { joined, signed_in }
 import ./counts { CountForm, Riders, enter_count }
 import ./lines { add_line }
 import ./main { play }
 import ./moderation { at }
-import ./results { results_of }
+import ./results { downloaded_rows, results_of }
 import ./rides { send_reply, withdraw_reply }
 import ./studies { adding_morning, correct_seats, march, survey_on }
 
@@ -170,5 +171,87 @@ test "a morning whose loads are all zero isn't the busiest, whoever is unallocat
     // One rider from Ash to Elm joins Cedar's 500.
     enter_count(admin, thursday, 0, 1)
     expect peaks(found_in(study.id))[3] == (501, 381) and busiest(found_in(study.id)) == [thursday]
+  })
+}
+
+// ## Through the page
+
+fn headline(tab: BrowserTab) -> Text { tab.texts(css(".finding > :not(:first-child)")).join(": ") }
+
+test "a viewer reads a study's typical morning, which has no riders' links"
+    with scenarios, test_tabs {
+  play(() => {
+    tab = joined("vi").open_tab("/surveys")
+    tab.click("Studies")
+    expect tab.is_visible("No studies yet")
+    _ = march()
+    wait(3s)
+    expect tab.texts(css("article"))
+      == ["March 07:42 Ash to Elm · Wood Line 3 mornings, Mar 1, 2027 to Mar 3, 2027"]
+
+    tab.click("March")
+    expect headline(tab) == "Birch to Cedar: About 109 riders for 120 seats."
+    expect tab.texts(css(".headline dl > div"))
+      == ["Riders counted 135", "Replies 6", "Unallocated 0"]
+    expect tab.texts(css(".figure")) == ["104", "109", "83", "68"]
+    expect tab.texts(css(".needs li")).size == 2 and tab.count(css(".results > .alert")) == 0
+    expect tab.texts(css(".needs li strong, .needs .badge")) == ["Ash", "7 more", "Birch", "2 more"]
+    expect not tab.screen().contains("link")
+
+    tab.click("Trips")
+    expect tab.texts(css("tbody tr"))
+      == ["Ash 104 0 26 26 0 52", "Birch 31 0 0 15 16", "Cedar 0 0 0 0", "Dale 0 0 0"]
+    tab.click("Download CSV")
+    expect downloaded_rows(tab).filter(row => not row.ends_with(",0,0")) == [
+      "Boarded at,Got off at,Replies,Estimated riders",
+      "Ash,Birch,1,26",
+      "Ash,Cedar,1,26",
+      "Ash,Elm,2,52",
+      "Birch,Dale,1,15",
+      "Birch,Elm,1,16",
+    ]
+  })
+}
+
+test "the typical morning follows its surveys on a screen that's open" with scenarios, test_tabs {
+  play(() => {
+    study = march()
+    tab = joined("vi").open_tab("/studies/{study.id}")
+    correct_seats(study.wednesday, 80)
+    wait(3s)
+    expect headline(tab) == "Birch to Cedar: About 109 riders for 80 seats, so 29 standing."
+
+    correct_seats(study.wednesday, none)
+    set_all_aside(study.tuesday)
+    withdraw_reply(study.wednesday, "cy")
+    send_reply(study.monday, "di", 3, 4)
+    wait(3s)
+    expect headline(tab) == "Ash to Birch: At least 104 riders for 120 seats."
+    expect tab.texts(css(".headline dl > div"))
+      == ["Riders counted 135", "Replies 3", "Replies set aside 3", "Unallocated 31"]
+    expect tab.has_text(css(".results > .alert"), "No reply that counts is from Birch,")
+    expect tab.has_text(
+      css(".results > .alert"),
+      "There are more replies than riders at Dale, in a morning's own survey.",
+    )
+  })
+}
+
+test "a survey links to its studies, which a visitor can't open" with scenarios, test_tabs {
+  play(() => {
+    study = march()
+    _ = signed_in("admin").send(Server.studies.add("Mondays", study.monday))
+    tab = joined("vi").open_tab("/surveys/{study.tuesday}")
+    expect tab.texts(css(".in-studies a")) == ["March"]
+    tab.visit("/surveys/{study.monday}")
+    expect tab.texts(css(".in-studies a")) == ["March", "Mondays"]
+    expect headline(tab)
+      == "Birch to Cedar: At least 140 riders for 120 seats, so at least 20 standing."
+    tab.click("Mondays")
+    expect tab.is_visible("07:42 Ash to Elm · Wood Line · 1 morning, Mar 1, 2027")
+
+    for address in [Text("/studies"), "/studies/{study.id}", "/studies/none"] {
+      expect open_tab(address, browser: "phone").is_visible("Team sign-in")
+    }
   })
 }

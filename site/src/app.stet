@@ -9,6 +9,8 @@ import ./people_screen
 import ./reset_screens
 import ./ride_screens
 import ./sign_in { SignInForm }
+import ./studies_screen
+import ./study_screen
 import ./survey_screen
 import ./surveys_screen
 

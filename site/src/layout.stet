@@ -51,6 +51,9 @@ pub view TeamLayout(children: view()) in Layout {
         <a href="/surveys" aria-current={if section() is "surveys" | "new-survey" { "page" }}>
           <Icon name={icons.chart_column}/>"Surveys"
         </a>
+        <a href="/studies" aria-current={if section() is "studies" { "page" }}>
+          <Icon name={icons.calendar_range}/>"Studies"
+        </a>
         <a href="/lines" aria-current={if section() is "lines" | "new-line" { "page" }}>
           <Icon name={icons.route}/>"Lines"
         </a>

@@ -7,10 +7,16 @@ import ./needs_card { NeedsCard }
 import ./wording
 
 // Riders' links are only offered if there's an `open_survey_id`.
-pub view ResultsPanel(stops: [Text], seats: Int?, found: Results, open_survey_id: Int? = none) {
+pub view ResultsPanel(
+  stops: [Text],
+  seats: Int?,
+  found: Results,
+  open_survey_id: Int? = none,
+  is_pooled: Bool = false,
+) {
   <div class="stack results">
     <Headline stops={stops} seats={seats} summary={found.summary}/>
-    <Caveats stops={stops} found={found}/>
+    <Caveats stops={stops} found={found} is_pooled={is_pooled}/>
     <div class="chart-and-needs">
       <LoadChart stops={stops} seats={seats} found={found}/>
       <NeedsCard stops={stops} found={found} open_survey_id={open_survey_id}/>
@@ -50,7 +56,7 @@ fn crowding(known: Int, seats: Int?, is_minimum: Bool) -> Text {
 }
 
 // What the chart leaves out, and figures that can't both be right.
-view Caveats(stops: [Text], found: Results) {
+view Caveats(stops: [Text], found: Results, is_pooled: Bool) {
   live unallocated = stations_where(stops, found, origin => origin.unallocated > 0)
   live uncounted = stations_where(stops, found, origin => origin.counted is none)
   live doubtful = wording.stations(stops, found.doubtful)
@@ -76,7 +82,9 @@ view Caveats(stops: [Text], found: Results) {
   }
   if @doubtful is some(stations) {
     <p class="alert warning">
-      "There are more replies than riders at {stations}. The head count may be too low, or someone may have replied twice."
+      "There are more replies than riders at {stations}"
+      if is_pooled { ", in a morning's own survey" }
+      ". The head count may be too low, or someone may have replied twice."
     </p>
   }
 }

@@ -6,6 +6,7 @@ import widgets/toasts
 import ../../src/account
 import ../../src/counts
 import ../../src/results
+import ../../src/studies
 import ../../src/surveys { Survey }
 import ./counts_panel { CountsPanel }
 import ./layout { TeamLayout }
@@ -30,6 +31,7 @@ view SurveyScreen(id: Int, edit tab: Tab = :results) at "/surveys/{id}" in TeamL
   live allowed = await Server.account.allowed()
   live stop_counts = await Server.counts.list(id)
   live found = await Server.results.of_survey(id)
+  live in_studies = await Server.studies.of_survey(id)
   live offered = Tab.all.filter(it => match it {
     :times => @allowed.has(:moderate)
     :train => @allowed.has(:plan)
@@ -49,6 +51,12 @@ view SurveyScreen(id: Int, edit tab: Tab = :results) at "/surveys/{id}" in TeamL
       <p class="row">
         <span>{wording.line_and_date(@survey)}</span><StageBadge stage={@survey.stage}/>
       </p>
+      if not @in_studies.is_empty() {
+        <p class="row in-studies">
+          if @in_studies.size == 1 { "In the study" } else { "In the studies" }
+          for study in @in_studies { <a href="/studies/{study.id}">{study.name}</a> }
+        </p>
+      }
     </hgroup>
     <div class="row">
       if @survey.stage is not :closed {

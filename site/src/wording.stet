@@ -1,5 +1,6 @@
 // How every screen names a train and its stretches.
 import locale
+import time
 import ../../src/results { Stretch }
 import ../../src/surveys { Survey }
 
@@ -12,6 +13,17 @@ pub fn train_name(survey: Survey) -> Text {
 
 pub fn line_and_date(survey: Survey) -> Text {
   "{survey.line_name} · {locale.date(survey.train.date, :full)}"
+}
+
+// As in "3 mornings, Mar 1, 2027 to Mar 3, 2027".
+pub fn mornings(count: Int, first: time.Date, last: time.Date) -> Text {
+  dates = if first == last {
+    locale.date(first)
+  } else {
+    "{locale.date(first)} to {locale.date(last)}"
+  }
+
+  "{count.with_noun("morning", "mornings")}, {dates}"
 }
 
 // As in "Birch to Cedar". Stretches that tie are all named, and neighbors are named as one.
