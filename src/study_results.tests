@@ -255,3 +255,108 @@ test "a survey links to its studies, which a visitor can't open" with scenarios,
     }
   })
 }
+
+fn open_mornings(id: Str) -> BrowserTab { joined("vi").open_tab("/studies/{id}?tab=mornings") }
+
+// Each row's cells, with a bar between them.
+fn morning_rows(tab: BrowserTab) -> List<Text> {
+  wait(3s)
+  tab.texts(css(".mornings tbody td, .mornings tbody th")).chunks(7).map(cells => cells.join("|"))
+}
+
+fn how_often(tab: BrowserTab) -> Text { tab.texts(css(".mornings h2")).join("") }
+
+test "each morning has a row that links to its survey, and a row in the download for each stretch"
+    with scenarios, test_tabs {
+  play(() => {
+    study = march()
+    tab = open_mornings(study.id)
+    expect morning_rows(tab) == [
+      "Mon, Mar 1, 2027|140|Birch to Cedar|About 115|120|None|",
+      "Tue, Mar 2, 2027 Busiest|121|Ash to Birch|At least 121|120|At least 1|Birch not counted.",
+      "Wed, Mar 3, 2027|111|Ash to Birch|About 90|120|None|",
+    ]
+
+    expect how_often(tab) == "Riders stood on 1 of 3 mornings"
+    expect tab.screen().contains("own head counts by the pooled replies")
+    tab.click("Download CSV")
+    expect downloaded_rows(tab) == [
+      "Date,From,To,Load,Known riders,Seats",
+      "2027-03-01,Ash,Birch,100,100,120",
+      "2027-03-01,Birch,Cedar,115,115,120",
+      "2027-03-01,Cedar,Dale,90,90,120",
+      "2027-03-01,Dale,Elm,70,70,120",
+      "2027-03-02,Ash,Birch,121,121,120",
+      "2027-03-02,Birch,Cedar,91,91,120",
+      "2027-03-02,Cedar,Dale,61,61,120",
+      "2027-03-02,Dale,Elm,61,61,120",
+      "2027-03-03,Ash,Birch,90,90,120",
+      "2027-03-03,Birch,Cedar,89,89,120",
+      "2027-03-03,Cedar,Dale,66,66,120",
+      "2027-03-03,Dale,Elm,56,56,120",
+    ]
+
+    tab.click("Tue, Mar 2, 2027")
+    expect tab.address().ends_with("/surveys/{study.tuesday}")
+  })
+}
+
+test "the rows follow staff's counts, and mornings that tie are all the busiest"
+    with scenarios, test_tabs {
+  play(() => {
+    study = march()
+    tab = open_mornings(study.id)
+    recount(study.tuesday, 1, none, 0)
+    expect morning_rows(tab)[1]
+      == "Tue, Mar 2, 2027 Busiest|121|Ash to Birch|About 121|120|About 1|"
+    tab.click("Typical morning")
+    expect headline(tab) == "Ash to Birch: About 104 riders for 120 seats."
+
+    tab.click("Morning by morning")
+    recount(study.tuesday, 1, 0, none)
+    recount(study.monday, 1, 40, 46)
+    expect morning_rows(tab)[0]
+      == "Mon, Mar 1, 2027 Busiest|146|Birch to Cedar|About 121|120|About 1|"
+    expect morning_rows(tab).map(row => row.contains("Busiest")) == [true, true, false]
+    expect how_often(tab) == "Riders stood on 2 of 3 mornings"
+  })
+}
+
+test "a row names the stations whose riders are unallocated, and they may have stood"
+    with scenarios, test_tabs {
+  play(() => {
+    study = march()
+    set_all_aside(study.tuesday)
+    withdraw_reply(study.wednesday, "cy")
+    tab = open_mornings(study.id)
+    expect morning_rows(tab)[0]
+      == "Mon, Mar 1, 2027|140|Ash to Birch|At least 100|120|None known|Riders from Birch unallocated."
+    expect how_often(tab) == "Riders stood on at least 1 of 3 mornings"
+    tab.click("Download CSV")
+    expect downloaded_rows(tab).has("2027-03-01,Birch,Cedar,50,90,120")
+  })
+}
+
+test "a morning with no seats or no counts isn't among those that riders may have stood on"
+    with scenarios, test_tabs {
+  play(() => {
+    study = march()
+    tab = open_mornings(study.id)
+    _ = signed_in("admin").send(adding_morning(study.id, 4))
+    expect morning_rows(tab)[3] == "Thu, Mar 4, 2027|0|Not known yet||120||No head counts."
+    expect how_often(tab) == "Riders stood on 1 of 3 mornings"
+
+    correct_seats(study.wednesday, 80)
+    expect morning_rows(tab)[2] == "Wed, Mar 3, 2027|111|Ash to Birch|About 90|80|About 10|"
+    expect how_often(tab) == "Riders stood on 2 of 3 mornings"
+    correct_seats(study.wednesday, none)
+    expect morning_rows(tab)[2] == "Wed, Mar 3, 2027|111|Ash to Birch|About 90|Not given||"
+    expect how_often(tab) == "Riders stood on 1 of 2 mornings"
+
+    tab.click("Download CSV")
+    expect downloaded_rows(tab)[12..14]
+      == ["2027-03-03,Dale,Elm,56,56,", "2027-03-04,Ash,Birch,,,120"]
+    for id in [study.monday, study.tuesday] { correct_seats(id, none) }
+    expect morning_rows(tab).size == 4 and not tab.screen().contains("Riders stood")
+  })
+}

@@ -2,13 +2,15 @@
 import widgets/tabs
 import ../../src/study_results
 import ./layout { TeamLayout }
+import ./mornings_panel { MorningsPanel }
 import ./results_panel { ResultsPanel }
 import ./trips_panel { TripsPanel }
 import ./wording
 
-table Tab | label: Str {
-  typical | "Typical morning"
-  trips   | "Trips"
+table Tab  | label: Str {
+  typical  | "Typical morning"
+  trips    | "Trips"
+  mornings | "Morning by morning"
 }
 
 view StudyScreen(id: Text, edit tab: Tab = :typical) at "/studies/{id}" in TeamLayout {
@@ -46,6 +48,7 @@ view StudyScreen(id: Text, edit tab: Tab = :typical) at "/studies/{id}" in TeamL
         origins={@found.typical.origins}
         file_name="trips-study-{@found.study.name}.csv"
       />
+      :mornings => <MorningsPanel found={@found}/>
     }
   </tabs.Panel>
 }

@@ -15,6 +15,9 @@ pub fn line_and_date(survey: Survey) -> Text {
   "{survey.line_name} · {locale.date(survey.train.date, :full)}"
 }
 
+// As in "Mon, Mar 1, 2027".
+pub fn day(date: time.Date) -> Text { "{locale.date(date, :short_weekday)}, {locale.date(date)}" }
+
 // As in "3 mornings, Mar 1, 2027 to Mar 3, 2027".
 pub fn mornings(count: Int, first: time.Date, last: time.Date) -> Text {
   dates = if first == last {
