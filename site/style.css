@@ -59,6 +59,10 @@ form:has(> .form-with-map) { max-width: none }
 .count-form > button { grid-area: 1 / 3; align-self: center }
 .count-form > :not(input, button) { grid-column: 1 / -1; margin-bottom: .5rem }
 
+.survey-picker input { width: 100% }
+.in-studies { gap: .25rem 1rem }
+.in-studies, .study-name { overflow-wrap: anywhere }
+
 .reply-times { max-width: 44rem }
 
 /* The riders' pages */

@@ -54,6 +54,11 @@ pub fn surveys(db: State, _user: User, cursor: Str) -> store.Page<(Int, Survey)>
   latest_first.page(cursor, surveys_per_page, (id, saved) => some((id, copy saved)))
 }
 
+// In the same order.
+pub fn all_surveys(db: State, _user: User) -> List<(Int, Survey)> {
+  db.surveys.all_by(it => it.date).reversed().to_list()
+}
+
 pub fn surveys_on(db: State, _user: User, date: time.Date) -> List<(Int, Survey)> {
   db.surveys.all_with_key(it => it.date, date).to_list()
 }

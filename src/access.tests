@@ -220,7 +220,7 @@ const only_for_admins = """
 const only_for_planners = """
   /_calls/lines/* /_calls/moderation/* /_calls/sample/* /_calls/studies/* /_calls/surveys/* except
   /_calls/lines/list /_calls/lines/form_for /_calls/studies/list /_calls/studies/of_survey
-  /_calls/surveys/list /_calls/surveys/one
+  /_calls/studies/choices /_calls/surveys/list /_calls/surveys/one
   """
 
 // This is called for each of two users, on one server. If the test can't make an export work, it

@@ -9,6 +9,7 @@ import ./main { play }
 import ./people { invited }
 import ./rides { Journey, reply_by_form, send_reply, ticket_of }
 import ./surveys { add_survey, open_survey, seen_by, set_open_as_admin, train_at }
+import ./studies
 
 // Opens a survey whose results were worked out by hand:
 //
@@ -408,6 +409,7 @@ test "the longest line has all its rows, and fits on a phone" with scenarios, te
     id = admin.send(Server.surveys.add(line_id, stops, train_at("07:42"), true))
     for stop in 0..3 { enter_count(admin, id, stop, 9_999) }
     send_reply(id, "ann", 0, 39)
+    study_id = admin.send(Server.studies.add("W".repeat(60), id))
 
     tab = admin.open_tab("/surveys/{id}?tab=trips")
     tab.resize(360, 740)
@@ -421,6 +423,10 @@ test "the longest line has all its rows, and fits on a phone" with scenarios, te
       "/surveys",
       "/new-survey",
       "/ride/{id}",
+      "/studies",
+      "/studies/{study_id}",
+      "/studies/{study_id}?tab=mornings",
+      "/studies/{study_id}?tab=setup",
     ] {
       tab.visit(address)
       expect not tab.overflows_horizontally(css("html"))

@@ -17,6 +17,15 @@ pub data Study { key id: Text, name: StudyName, survey_ids: List<Int> }
 
 pub data ListedStudy { study: Study, first_date: time.Date, latest: Survey }
 
+// A survey that a planner may pick, without the stops on its way.
+pub data Choice {
+  survey_id: Int,
+  line_name: Text,
+  train: surveys.Train,
+  first_stop: Text,
+  last_stop: Text,
+}
+
 pub fn shown(id: Str, saved: state.Study) -> Study {
   Study { id, name: saved.name, survey_ids: saved.survey_ids }
 }
@@ -38,6 +47,20 @@ export query list(user: User, db: State) -> List<ListedStudy> {
 export query of_survey(user: User, db: State, survey_id: Int) -> List<Study> {
   found = access.studies_with(db, user, survey_id).map(((id, saved)) => shown(id, saved))
   found.sorted_by(study => unicode.name_key(study.name))
+}
+
+// The surveys that would fit a study, or with no `id`, all of them. The latest come first.
+export query choices(user: User, db: State, id: Text?) -> List<Choice> {
+  mornings = id.map(it => access.mornings(db, user, access.study(db, user, it))) else []
+  access.all_surveys(db, user)
+    .filter(((_, survey)) => mornings.all(((_, morning)) => survey.clash_with(morning) is none))
+    .map(((survey_id, survey)) => Choice {
+      survey_id,
+      line_name: survey.line_name,
+      train: survey.train,
+      first_stop: survey.stops[0],
+      last_stop: survey.stops[survey.stops.size - 1],
+    })
 }
 
 // Makes a study of one morning, and returns its id.

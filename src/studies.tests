@@ -1,5 +1,6 @@
 import tasks
-import server/scenarios { StoredRow, TestClient, anonymous, stored_rows }
+import test_tabs { BrowserTab, css, role }
+import server/scenarios { StoredRow, TestClient, anonymous, stored_rows, wait }
 import ./account { joined, signed_in }
 import ./counts { enter_count }
 import ./lines { LineForm, add_line }
@@ -7,7 +8,7 @@ import ./main { play }
 import ./people { invited }
 import ./results { results_of }
 import ./rides { send_reply }
-import ./surveys { delete_only_line, every_stop, seen_by, set_open_as_admin, train_at }
+import ./surveys { add_survey, delete_only_line, every_stop, seen_by, set_open_as_admin, train_at }
 
 pub data March { id: Text, line_id: Text, monday: Int, tuesday: Int, wednesday: Int }
 
@@ -260,5 +261,88 @@ test "of two planners whose changes can't both fit a study, just one gets their 
 
     expect statuses.count(it => it == 200) == 1 and statuses.all(it => it is 200 | 400 | 404)
     expect study_of(id).survey_ids.has(tuesday) == (statuses[goes_first] != 200)
+  })
+}
+
+// ## Through the page
+
+fn offered(tab: BrowserTab, typed: Str) -> List<Text> {
+  tab.type("Survey", typed)
+  tab.texts(css("[role=option]"))
+}
+
+fn listed_mornings(tab: BrowserTab) -> List<Text> { tab.texts(css("aside li a")) }
+
+test "a planner makes a study, and adds, puts in and takes out its mornings"
+    with scenarios, test_tabs {
+  play(() => {
+    (pat, _) = invited("pat", :planner)
+    line_id = add_line(pat)
+    _ = (survey_on(pat, line_id, 1), survey_on(pat, line_id, 5), add_survey(pat, line_id, "08:10"))
+    (monday, friday) = (
+      "Mon, Mar 1, 2027 · 07:42 Ash to Elm · Wood Line",
+      "Fri, Mar 5, 2027 · 07:42 Ash to Elm · Wood Line",
+    )
+    tab = pat.open_tab("/studies")
+    tab.click("New study")
+    tab.type("Name", "March")
+    expect offered(tab, "elm").size == 3 and offered(tab, "wood 07:42") == [friday, monday]
+    tab.click(css("[role=option]", text: monday))
+    tab.click("Create study")
+    expect listed_mornings(tab) == ["Mon, Mar 1, 2027"]
+    expect tab.is_disabled("Take out Mon, Mar 1, 2027")
+
+    tab.type("Date", march_day(5))
+    tab.click("Add morning")
+    expect tab.is_visible("That train already has a survey.")
+    tab.type("Date", march_day(4))
+    tab.click("Add morning")
+    expect offered(tab, "elm") == [friday]
+    tab.click(css("[role=option]", text: friday))
+    tab.click("Put in")
+    tab.click("Take out Mon, Mar 1, 2027")
+    expect listed_mornings(tab) == ["Thu, Mar 4, 2027", "Fri, Mar 5, 2027"]
+    expect tab.texts(css("aside .badge")) == ["Planned", "Open"] and offered(tab, "elm") == [monday]
+  })
+}
+
+test "a planner renames a study, is told that it holds a survey, and deletes it"
+    with scenarios, test_tabs {
+  play(() => {
+    (study, admin) = (march(), signed_in("admin"))
+    tab = admin.open_tab("/studies/{study.id}?tab=setup")
+    tab.type("Name", "Spring")
+    tab.click("Save name")
+    expect tab.texts(css("h1")) == ["Spring"]
+
+    set_open_as_admin(study.tuesday, false)
+    tab.click("Tue, Mar 2, 2027")
+    tab.click("Train")
+    tab.type("Leaves its first stop at", "07:45")
+    tab.click("Save train")
+    expect tab.screen().contains("This survey would no longer fit the study “Spring”.")
+    tab.click("Delete survey")
+    tab.click("Delete")
+    expect tab.screen().contains("This survey is in the study “Spring”. Take it out first.")
+
+    tab.visit("/studies/{study.id}?tab=setup")
+    tab.click("Take out Mon, Mar 1, 2027")
+    tab.click("Delete study")
+    tab.click("Delete")
+    expect tab.is_visible("No studies yet")
+      and admin.send(Server.surveys.list(none)).surveys.size == 3
+  })
+}
+
+test "staff aren't offered a way to change a study, and are told if it's deleted"
+    with scenarios, test_tabs {
+  play(() => {
+    (study, (sam, _)) = (march(), invited("sam", :staff))
+    expect not sam.open_tab("/studies").is_visible("New study")
+    tab = sam.open_tab("/studies/{study.id}?tab=setup")
+    expect not tab.is_visible(role(:tab, "Set up")) and tab.is_visible("Birch to Cedar")
+    signed_in("admin").send(Server.studies.delete(Seen.of(study_of(study.id))))
+    wait(3s)
+    expect tab.is_visible("There's no such study. It may have been deleted.")
   })
 }

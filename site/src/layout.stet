@@ -51,7 +51,7 @@ pub view TeamLayout(children: view()) in Layout {
         <a href="/surveys" aria-current={if section() is "surveys" | "new-survey" { "page" }}>
           <Icon name={icons.chart_column}/>"Surveys"
         </a>
-        <a href="/studies" aria-current={if section() is "studies" { "page" }}>
+        <a href="/studies" aria-current={if section() is "studies" | "new-study" { "page" }}>
           <Icon name={icons.calendar_range}/>"Studies"
         </a>
         <a href="/lines" aria-current={if section() is "lines" | "new-line" { "page" }}>

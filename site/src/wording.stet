@@ -2,13 +2,15 @@
 import locale
 import time
 import ../../src/results { Stretch }
-import ../../src/surveys { Survey }
+import ../../src/surveys { Survey, Train }
 
 // As in "07:42 Ash to Elm". Times are written as a timetable has them.
 pub fn train_name(survey: Survey) -> Text {
-  departs = survey.train.departs
-  (first, last) = (survey.stops.first() else "", survey.stops.last() else "")
-  "{departs.hour.zero_pad(2)}:{departs.minute.zero_pad(2)} {first} to {last}"
+  train_between(survey.train, survey.stops.first() else "", survey.stops.last() else "")
+}
+
+pub fn train_between(train: Train, first: Str, last: Str) -> Text {
+  "{train.departs.hour.zero_pad(2)}:{train.departs.minute.zero_pad(2)} {first} to {last}"
 }
 
 pub fn line_and_date(survey: Survey) -> Text {
