@@ -1,5 +1,5 @@
 // Scenes run the real main on a simulated network, disk and clock.
-import calls { Edit }
+import calls { Edit, Seen }
 import test_tabs { BrowserTab, css, open_tab }
 import server/scenarios
 import server/scenarios { StoredRow, TestClient, anonymous, kill, start, stored_rows, wait }
@@ -10,7 +10,9 @@ import ./lines { add_line }
 import ./moderation { Act, Minute, ask_to, at, set_clock }
 import ./people { invited }
 import ./rides { Journey, reply_by_form, send_into_tunnel, send_reply, ticket_of }
-import ./surveys { add_survey, open_survey, seen_by }
+import ./studies { survey_on }
+import ./study_results { Stood }
+import ./surveys { open_survey, seen_by }
 
 // Starts the server and runs a scene. Put any settings that the server needs here, as in "LIMIT=5".
 pub fn play(scene: fn()) {
@@ -38,6 +40,7 @@ type Save =
   | setting_aside
   | closing
   | line
+  | added_morning
   | invitation
 
 // Returns a page that's ready to make this save, and the button that makes it.
@@ -72,6 +75,11 @@ fn ready_for(save: Save) -> (BrowserTab, Text) {
       tab.type("Stations", "Bay\nCove")
       (tab, "Save line")
     }
+    :added_morning => {
+      tab = admin.open_tab("/studies/{admin.send(Server.studies.add("March", id))}?tab=setup")
+      tab.type("Date", "2027-03-02")
+      (tab, "Add morning")
+    }
     :invitation => {
       tab = admin.open_tab("/people")
       tab.type("Their name", "ann")
@@ -100,7 +108,7 @@ test "a save that the page has given up on changes nothing when it arrives"
 
 // ## Against a plain model
 
-// Two surveys of five stops, and three riders, so that steps often meet.
+// Two mornings of a train with five stops, and three riders, so that steps often meet.
 type SurveyId = Int where 1 <= it <= 2
 type Rider = ann | bo | cy
 type Stop = Int where 0 <= it <= 4
@@ -116,6 +124,8 @@ type Step =
   | count_as_viewer(Stop)
   | move(Act, StepMinute, StepMinute)
   | set_open(Bool)
+  | put_in
+  | take_out
   | delete
   | crash
 
@@ -124,6 +134,7 @@ type Steps = List<(SurveyId, Step)> where it.size <= 24
 data ModelSurvey {
   is_open: Bool = true,
   is_deleted: Bool = false,
+  is_in_study: Bool = false,
   counts: List<Int?> = [none, none, none, none],
   journeys: Map<Rider, (Int, Int)> = Map(),
   sent_in: Map<Rider, Int> = Map(),
@@ -134,7 +145,8 @@ fn clock_at(minute: Int) -> Text { "08:{minute.zero_pad(2)}" }
 
 data Team { planner: TestClient, staff: TestClient, viewer: TestClient }
 
-test "the server agrees with a plain model of two surveys" (steps: Steps) with scenarios {
+test "the server agrees with a plain model of two surveys and their study" (steps: Steps)
+    with scenarios {
   set_time_limit(5m)
   play(() => {
     team = Team {
@@ -144,7 +156,7 @@ test "the server agrees with a plain model of two surveys" (steps: Steps) with s
     }
 
     line_id = add_line(team.planner)
-    _ = (add_survey(team.planner, line_id), add_survey(team.planner, line_id, "08:10"))
+    _ = (survey_on(team.planner, line_id, 1), survey_on(team.planner, line_id, 2))
     var model = [ModelSurvey {}, ModelSurvey {}]
 
     // Each survey begins with figures of its own, which a short run could then lose or mix up.
@@ -154,11 +166,15 @@ test "the server agrees with a plain model of two surveys" (steps: Steps) with s
       (1, :move(:set_aside, 1, 4)),
     ]
 
-    for minute, (id, step) in opening + steps {
+    // So that every run ends by pooling what's left.
+    ending: List<(SurveyId, Step)> = [(2, :put_in), (1, :put_in)]
+
+    for minute, (id, step) in opening + steps + ending {
       set_clock("{clock_at(minute)}:30")
       is_taken = send_step(team, id, step, model[id - 1])
       expect is_taken == model[id - 1].take_step(step, minute)
       for index, survey in model { compare(team, index + 1, survey) }
+      compare_study(team, model.filter(survey => survey.is_in_study))
     }
   })
 }
@@ -167,6 +183,7 @@ test "the server agrees with a plain model of two surveys" (steps: Steps) with s
 fn ModelSurvey.take_step(edit self, step: Step, minute: Int) -> Bool {
   match step {
     :crash => {}
+    :take_out => @is_in_study = false
     _ if @is_deleted => return false
     :reply(rider, from, hops) if @is_open and from + hops <= 4 => {
       @journeys[rider] = (from, from + hops)
@@ -181,7 +198,8 @@ fn ModelSurvey.take_step(edit self, step: Step, minute: Int) -> Bool {
     }
     :count(stop, riders) if @is_open and stop < 4 => @counts[stop] = riders.map(n => Int(n))
     :set_open(is_open) => @is_open = is_open
-    :delete if not @is_open => self = ModelSurvey { is_deleted: true }
+    :put_in if not @is_in_study => @is_in_study = true
+    :delete if not @is_open and not @is_in_study => self = ModelSurvey { is_deleted: true }
     else => return false
   }
 
@@ -212,6 +230,17 @@ fn send_step(team: Team, id: Int, step: Step, survey: ModelSurvey) -> Bool {
       }
       :set_open(is_open) =>
         team.planner.send(Server.surveys.set_open(seen_by(team.planner, id), is_open))
+      // The study is made with its first morning, and deleted with its last.
+      :put_in => match only_study(team) {
+        some(study) => team.planner.send(Server.studies.put_in(study.id, id))
+        none => _ = team.planner.send(Server.studies.add("March", id))
+      }
+      :take_out => match only_study(team) {
+        some(study) if study.survey_ids == [id] =>
+          team.planner.send(Server.studies.delete(Seen.of(study)))
+        some(study) => team.planner.send(Server.studies.take_out(study.id, id))
+        none => {}
+      }
       :delete => team.planner.send(Server.surveys.delete(seen_by(team.planner, id)))
       :crash => {
         kill()
@@ -224,6 +253,10 @@ fn send_step(team: Team, id: Int, step: Step, survey: ModelSurvey) -> Bool {
   }
 
   true
+}
+
+fn only_study(team: Team) -> studies.Study? {
+  team.viewer.send(Server.studies.list()).first().map(listed => copy listed.study)
 }
 
 fn recount(survey: ModelSurvey, stop: Int, riders: u8?) -> Edit<CountForm> {
@@ -255,28 +288,91 @@ fn compare(team: Team, id: Int, survey: ModelSurvey) {
 
   found = team.viewer.send(Server.results.of_survey(id))
   expect found.summary.set_aside == survey.set_aside.size
-  expect found.origins.map(origin => origin.counted.map(n => Int(n))) == survey.counts
-  var loads = [0, 0, 0, 0]
-  for from, origin in found.origins {
-    replies: List<Size> = List.filled_by(
-      5,
-      to => survey.journeys.count(
-        (rider, journey) => journey == (from, to) and not survey.set_aside.has(rider)
-      ),
-    )
-    riders = survey.counts[from] else 0
+  compare_results(found, survey.counts, survey.counting())
+  expect found.doubtful == [0, 1, 2, 3].filter(stop => survey.is_doubtful(stop))
+}
+
+fn ModelSurvey.counting(self) -> List<(Int, Int)> {
+  @journeys.keys().filter(rider => not @set_aside.has(rider)).filter_map(it => @journeys.get(it))
+}
+
+fn ModelSurvey.is_doubtful(self, stop: Int) -> Bool {
+  @counts[stop] is some(riders) and @counting().count(((from, _)) => from == stop) > riders
+}
+
+data ModelEstimate {
+  origins: List<results.Origin>,
+  stretches: List<(Int, Int, Bool)>,  // the load, the known riders, and whether it's marked
+  peak: Int?,
+}
+
+fn model_estimate(counts: [Int?], journeys: [(Int, Int)]) -> ModelEstimate {
+  var loads = [0, 0, 0, 0], origins = List<results.Origin>()
+  for from, counted in counts {
+    replies: List<Size> = List.filled_by(5, to => journeys.count(journey => journey == (from, to)))
+    riders = counted else 0
     allocated = if replies.sum() > 0 { riders } else { 0 }
     trips = one_at_a_time(allocated, replies)
-    expect origin.replies == replies and origin.trips == trips
-    expect origin.unallocated == riders - allocated
     for to, on_trip in trips {
       for stop in from..to { loads[stop] += on_trip }
     }
+
+    origins.push(results.Origin {
+      counted: counted.map(n => Size(n)),
+      replies,
+      trips,
+      unallocated: riders - allocated,
+    })
   }
 
-  expect found.summary.stretches.map(stretch => stretch.load) == loads
+  known = List.filled_by(4, stop => loads[stop] + origins[stop].unallocated)
+  peak: Int? = if loads == [0, 0, 0, 0] { none } else { known.max() }
+  stretches = List.filled_by(4, stop => (loads[stop], known[stop], known[stop] == peak))
+  ModelEstimate { origins, stretches, peak }
+}
 
-  known = List.filled_by(4, stop => loads[stop] + found.origins[stop].unallocated)
-  expect found.summary.stretches.map(stretch => (stretch.known, stretch.is_most_crowded))
-    == known.map(riders => (riders, loads != [0, 0, 0, 0] and riders == known.max()))
+fn figures(stretches: [results.Stretch]) -> List<(Int, Int, Bool)> {
+  stretches.map(stretch => (stretch.load, stretch.known, stretch.is_most_crowded))
+}
+
+fn compare_results(found: results.Results, counts: [Int?], journeys: [(Int, Int)]) {
+  expected = model_estimate(counts, journeys)
+  expect found.origins == expected.origins
+    and figures(found.summary.stretches) == expected.stretches
+}
+
+// Both mornings have 120 seats.
+fn compare_study(team: Team, mornings: [ModelSurvey]) {
+  study = only_study(team)
+  expect (study is none) == mornings.is_empty()
+  found = team.viewer.send(Server.study_results.of_study(study?.id else return))
+  pooled = mornings.flat_map(morning => morning.counting())
+  typical_counts: List<Int?> = List.filled_by(4, stop => {
+    counted = mornings.filter_map(morning => morning.counts[stop])
+    if counted.is_empty() {
+      none
+    } else {
+      (F64(counted.sum()) / F64(counted.size)).round().to_int()
+    }
+  })
+
+  compare_results(found.typical, typical_counts, pooled)
+  expect found.typical.summary.set_aside == mornings.sum(morning => morning.set_aside.size)
+  expect found.typical.doubtful
+    == [0, 1, 2, 3].filter(stop => mornings.any(morning => morning.is_doubtful(stop)))
+
+  rows = mornings.map(morning => model_estimate(morning.counts, pooled))
+  expect found.mornings.map(it => figures(it.stretches)) == rows.map(row => copy row.stretches)
+  var stood = Stood { mornings: 0, out_of: 0, is_minimum: false }
+  for i, row in rows {
+    shown = found.mornings[i]
+    is_minimum = row.origins.any(origin => origin.counted is none or origin.unallocated > 0)
+    expect shown.peak?.riders == row.peak and shown.is_minimum == is_minimum
+    expect shown.is_busiest == (row.peak is some(most) and rows.all(it => (it.peak else 0) <= most))
+    peak = row.peak else continue
+    stood.out_of += 1
+    if peak > 120 { stood.mornings += 1 } else if is_minimum { stood.is_minimum = true }
+  }
+
+  expect found.stood == (if stood.out_of > 0 { some(stood) } else { none })
 }
