@@ -47,10 +47,14 @@ def set_up_survey(admin):
     line = admin.call("lines/add", typed={"name": "Long Line", "stations": "\n".join(stops)})
     train = {"date": "2027-03-01", "departs": "07:42"}
     survey = admin.call("surveys/add", line_id=line, stops=stops, train=train, is_open=True)
+    enter_counts(admin, survey)
+    return survey
+
+
+def enter_counts(admin, survey):
     for stop in range(STOPS - 1):
         change = {"was": {"riders": None}, "now": {"riders": RIDERS}}
         admin.call("counts/save", survey_id=survey, stop=stop, change=change)
-    return survey
 
 
 def reply(client, survey, rider, status=200):
@@ -62,7 +66,7 @@ def reply(client, survey, rider, status=200):
 
 def send_replies(survey, first_rider=0, networks=40):
     def send_share(network):
-        client = Client(f"10.0.1.{network + 1}")
+        client = Client(f"10.0.{survey}.{network + 1}")
         for rider in range(first_rider + network, first_rider + REPLIES, networks):
             reply(client, survey, rider)
 
@@ -88,12 +92,33 @@ def move_all(admin, survey, act, status=200):
 def check_results(admin, survey, set_aside=0):
     results = timed(admin, "results/of_survey", id=survey)
     assert (results["summary"]["replies"], results["summary"]["set_aside"]) == (REPLIES, set_aside)
+    check_origins(results)
+
+
+def check_origins(results):
     for stop, origin in enumerate(results["origins"]):
         expected = (0, RIDERS) if stop == SILENT_STOP else (RIDERS, 0)
         assert (sum(origin["trips"]), origin["unallocated"]) == expected, origin
 
 
-def main():
+def run_survey(admin):
+    survey = set_up_survey(admin)
+    send_replies(survey)
+    reply(Client(), survey, REPLIES, status=400)
+    check_results(admin, survey)
+
+    for act in ["set_aside", "put_back", "set_aside"]:
+        move_all(admin, survey, act)
+    send_replies(survey, first_rider=REPLIES)
+    move_all(admin, survey, "put_back", status=400)
+    check_results(admin, survey, set_aside=REPLIES)
+
+    admin.call("surveys/set_open", seen=admin.call("surveys/one", id=survey), is_open=False)
+    admin.call("surveys/delete", seen=admin.call("surveys/one", id=survey))
+    admin.call("results/of_survey", 404, id=survey)
+
+
+def with_server(run):
     settings = {
         "ADMIN_EMAIL": "admin@example.com",
         "ADMIN_PASSWORD": "a-long-password",
@@ -103,24 +128,11 @@ def main():
     with open("server.log", "w") as log:
         server = subprocess.Popen([os.environ["PROGRAM"]], env={**os.environ, **settings}, stderr=log)
     try:
-        admin = sign_in()
-        survey = set_up_survey(admin)
-        send_replies(survey)
-        reply(Client(), survey, REPLIES, status=400)
-        check_results(admin, survey)
-
-        for act in ["set_aside", "put_back", "set_aside"]:
-            move_all(admin, survey, act)
-        send_replies(survey, first_rider=REPLIES)
-        move_all(admin, survey, "put_back", status=400)
-        check_results(admin, survey, set_aside=REPLIES)
-
-        admin.call("surveys/set_open", seen=admin.call("surveys/one", id=survey), is_open=False)
-        admin.call("surveys/delete", seen=admin.call("surveys/one", id=survey))
-        admin.call("results/of_survey", 404, id=survey)
+        run(sign_in())
     finally:
         server.terminate()
         server.wait()
 
 
-main()
+if __name__ == "__main__":
+    with_server(run_survey)
