@@ -90,5 +90,17 @@ pub fn studies_with(db: State, _user: User, survey_id: Int) -> List<(Text, Study
 
 // A study's surveys, in date order.
 pub fn mornings(db: State, user: User, saved: Study) -> List<(Int, Survey)> {
-  saved.survey_ids.map(id => (id, survey(db, user, id))).sorted_by(((_, it)) => it.train.date)
+  claim if succeeds { is_permutation(result.map(it => it.0), saved.survey_ids) }
+  claim if succeeds {
+    every (id, it) in result { identical(db.surveys.row(id), some(it)) }
+  }
+
+  claim if succeeds {
+    every i in 1..result.size { result[i - 1].1.train.date <= result[i].1.train.date }
+  }
+
+  var found = saved.survey_ids.map(id => (id, survey(db, user, id)))
+  prove found.map(it => it.0) == saved.survey_ids
+  found.sort_by(((_, it)) => it.train.date)
+  found
 }

@@ -18,6 +18,8 @@ pub table Clash | rule: Str {
 }
 
 pub fn Survey.clash_with(self, other: Survey) -> Clash? {
+  claim (result is none) == are_two_mornings(self, other)
+
   if not @train.leaves_with(other.train) { return :other_time }
   if not are_same_stops(@stops, other.stops) { return :other_stops }
   if @train.date == other.train.date { return :same_date }
@@ -33,11 +35,22 @@ fn are_same_stops(a: [Text], b: [Text]) -> Bool {
   true
 }
 
-pub fn State.clash_in(self, study: Study) -> Clash? {
+pub fn State.clash_among(self, ids: [Int]) -> Clash? {
+  claim (result is none) == @is_one_train(ids)
+
   var earlier = List<Survey>()
-  for id in study.survey_ids {
+  for done, id in ids {
+    invariant earlier.size == done
+    invariant every i in 0..done { identical(@surveys.row(ids[i]), some(earlier[i])) }
+
+    invariant every i in 0..done {
+      every j in 0..i { are_two_mornings(earlier[i], earlier[j]) }
+    }
+
     survey = @surveys.get(id) else return :no_survey
-    for other in earlier {
+    for checked, other in earlier {
+      invariant every j in 0..checked { are_two_mornings(survey, earlier[j]) }
+
       if survey.clash_with(other) is some(clash) { return clash }
     }
 
@@ -47,8 +60,51 @@ pub fn State.clash_in(self, study: Study) -> Clash? {
   none
 }
 
+fn State.all_studies_fit(self) -> Bool {
+  claim if result { @has_sound_studies() }
+
+  for (_, study) in @studies.all().to_list() {
+    if @clash_among(study.survey_ids) is not none { return false }
+  }
+
+  true
+}
+
 pub fn State.studies_with(self, survey_id: Int) -> List<(Text, Study)> {
+  claim every id: Text {
+    if @studies.row(id) is some(study) and study.survey_ids.has(survey_id) {
+      result.has((id, study))
+    }
+  }
+
   @studies.all().to_list().filter(((_, study)) => study.survey_ids.has(survey_id))
+}
+
+// ## For claims
+
+// Rule 16 in NOTES.md.
+spec fn State.has_sound_studies(self) -> Bool {
+  every id: Text {
+    if @studies.row(id) is some(study) { @is_one_train(study.survey_ids) }
+  }
+}
+
+pub proof fn new_state_has_sound_studies() { claim State {}.has_sound_studies() }
+
+spec fn State.is_one_train(self, ids: [Int]) -> Bool {
+  every i, id in ids {
+    @surveys.row(id) is some(survey) and every j in 0..i {
+      @surveys.row(ids[j]) is some(other) and are_two_mornings(survey, other)
+    }
+  }
+}
+
+spec fn are_two_mornings(a: Survey, b: Survey) -> Bool {
+  a.train.date != b.train.date
+    and a.train.departs.hour == b.train.departs.hour
+    and a.train.departs.minute == b.train.departs.minute
+    and a.stops.size == b.stops.size
+    and every stop, name in a.stops { is_same_name(name, b.stops[stop]) }
 }
 
 // Whether every survey, count and reply is as it was in `before`.

@@ -1,17 +1,18 @@
-// The proof that visitors can't read others' journeys. Nothing calls this.
+// The proof that visitors can't read others' journeys, or learn of a study. Nothing calls this.
 import server/backend { Now }
 import ./rides { Journey, Ticket }
 import ./state { State }
 
-// Whatever replies other riders have sent, it makes no difference to any query that's open to
-// visitors, whichever survey they ask about and whichever ticket they show.
+// Whatever replies other riders have sent, and whatever studies there are, it makes no difference
+// to any query that's open to visitors, whichever survey they ask about and whichever ticket they
+// show.
 pub fn queries_keep_journeys_secret(
   db: State,
   other_db: State,
   survey_id: Int,
   ticket: Ticket,
 ) -> ProofOnly<Bool> fails nothing {
-  proved require db.differs_only_in_others_replies(other_db, survey_id, ticket)
+  proved require db.differs_only_in_secrets(other_db, survey_id, ticket)
   claim result
 
   here = (
@@ -40,15 +41,13 @@ pub fn replying_keeps_journeys_secret(
   journey: Journey,
   now: Now,
 ) -> ProofOnly<Bool> fails nothing {
-  proved require db.differs_only_in_others_replies(other_db, survey_id, ticket)
+  proved require db.differs_only_in_secrets(other_db, survey_id, ticket)
   proved require db.is_full(survey_id) == other_db.is_full(survey_id)
   claim result
 
   here = outcome(() => rides.reply(edit db, now, survey_id, ticket, journey))
   there = outcome(() => rides.reply(edit other_db, now, survey_id, ticket, journey))
-  proof_only(
-    identical(here, there) and db.differs_only_in_others_replies(other_db, survey_id, ticket)
-  )
+  proof_only(identical(here, there) and db.differs_only_in_secrets(other_db, survey_id, ticket))
 }
 
 // The same goes for withdrawing one, with no exception.
@@ -58,14 +57,12 @@ pub fn withdrawing_keeps_journeys_secret(
   survey_id: Int,
   ticket: Ticket,
 ) -> ProofOnly<Bool> fails nothing {
-  proved require db.differs_only_in_others_replies(other_db, survey_id, ticket)
+  proved require db.differs_only_in_secrets(other_db, survey_id, ticket)
   claim result
 
   here = outcome(() => rides.withdraw(edit db, survey_id, ticket))
   there = outcome(() => rides.withdraw(edit other_db, survey_id, ticket))
-  proof_only(
-    identical(here, there) and db.differs_only_in_others_replies(other_db, survey_id, ticket)
-  )
+  proof_only(identical(here, there) and db.differs_only_in_secrets(other_db, survey_id, ticket))
 }
 
 // A refusal could give something away too, so it's compared as well.

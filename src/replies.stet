@@ -242,15 +242,20 @@ pub spec fn State.differs_only_in_reply(
     })
 }
 
-// Whether the two are the same, apart from the replies of riders who don't hold this ticket.
-pub spec fn State.differs_only_in_others_replies(
+// Whether the two are the same, apart from their studies, and the replies of riders who don't hold
+// this ticket.
+pub spec fn State.differs_only_in_secrets(
   self,
   other: State,
   survey_id: Int,
   ticket: Ticket,
 ) -> Bool {
-  @has_same_reply(other, (survey_id, rider_id(survey_id, ticket)))
-    and identical(self, State { ..other, replies: @replies, sendings: @sendings })
+  @has_same_reply(other, (survey_id, rider_id(survey_id, ticket))) and identical(self, State {
+    ..other,
+    replies: @replies,
+    sendings: @sendings,
+    studies: @studies,
+  })
 }
 
 // Whether each reply that has changed since `before` is a journey on this survey's train. A loop

@@ -39,8 +39,19 @@ export query of_survey(user: User, db: State, id: Int) -> Results {
       }
   }
 
+  claim if succeeds {
+    estimate.are_totals(result.origins.map(origin => origin.replies))
+  }
+
   claim if succeeds { is_right_summary(result.summary, result.origins) }
   claim if succeeds { result.summary.set_aside == db.not_counting(id) }
+  claim if succeeds {
+    every stop, origin in result.origins {
+      result.doubtful.has(stop)
+        == (origin.counted is some(riders) and origin.replies.sum() > riders)
+    }
+  }
+
   claim if succeeds { identical(result.needs, needs.needs(result.origins)) }
 
   boarding_stops = access.survey(db, user, id).stops.size - 1
@@ -58,6 +69,10 @@ export query of_survey(user: User, db: State, id: Int) -> Results {
 }
 
 pub fn stops_where(boarding_stops: Size, is_wanted: fn(Int) -> Bool) -> List<Int> {
+  claim every stop: Int {
+    result.has(stop) == (0 <= stop < boarding_stops and is_wanted(stop))
+  }
+
   List.filled_by(boarding_stops, stop => Int(stop)).filter(is_wanted)
 }
 

@@ -264,18 +264,28 @@ pub State is saved_state.Stored {
     proved require kept_nothing_left
 
     // It can be broken by saving a study, or by correcting or deleting one of its surveys.
-    one_train = studies.all_changes(before.studies, (_, was, now) => {
-      study = now else return true
-      was?.survey_ids == study.survey_ids or after.clash_in(study) is none
-    })
+    one_train = studies.all_new_values(
+      before.studies,
+      study => study.survey_ids,
+      ids => after.clash_among(ids) is none,
+    )
       and surveys.all_changes(before.surveys, (id, was, now) => {
         was is none
           or (was?.train == now?.train and was?.stops == now?.stops)
-          or after.studies_with(id).all(((_, study)) => after.clash_in(study) is none)
+          or after.studies_with(id).all(((_, study)) => after.clash_among(study.survey_ids) is none)
       })
 
     kept_one_train = checks.keeps_rule("a study has different mornings of one train", one_train)
     proved require kept_one_train
+
+    // The proof can't follow that guard through the rows that a start finds, so this walks them.
+    checks.guard_rule(
+      "each saved study has mornings of one train",
+      before.studies.size() > 0 or after.all_studies_fit(),
+    )
+    proved require if before.has_sound_studies() and checks.have_passed() {
+      after.has_sound_studies()
+    }
   }
 }
 

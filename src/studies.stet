@@ -160,6 +160,6 @@ fn free_name(db: State, user: User, id: Str, typed: StudyName) -> StudyName {
 }
 
 fn save(edit db: State, id: Str, study: state.Study) {
-  if db.clash_in(study) is some(clash) { fail calls.invalid(clash.rule) }
+  if db.clash_among(study.survey_ids) is some(clash) { fail calls.invalid(clash.rule) }
   db.studies.put(id, study)
 }

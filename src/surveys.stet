@@ -161,8 +161,9 @@ fn is_same_train(a: state.Survey, b: state.Survey) -> Bool {
 
 // For a survey that has just been corrected. Failing undoes that, since a call is one transaction.
 fn check_still_fits_studies(db: State, user: User, id: Int) {
-  broken = access.studies_with(db, user, id).filter(((_, study)) => db.clash_in(study) is not none)
-  if broken.first() is some((_, study)) and db.clash_in(study) is some(clash) {
+  broken = access.studies_with(db, user, id)
+    .filter(((_, study)) => db.clash_among(study.survey_ids) is not none)
+  if broken.first() is some((_, study)) and db.clash_among(study.survey_ids) is some(clash) {
     fail calls.invalid("This survey would no longer fit {named(broken)}. {clash.rule}")
   }
 }

@@ -6,6 +6,33 @@ import ./results { Results }
 
 // `own` has each morning's own results. Their train has `boarding_stops` before its last.
 pub fn morning(own: [Results], boarding_stops: Size) -> Results {
+  // The store's invariant gives a study's mornings the same stops.
+  require own.all(it => it.origins.size == boarding_stops)
+  proved require every it in own {
+    estimate.are_totals(it.origins.map(origin => origin.replies))
+  }
+
+  claim result.origins.size == boarding_stops
+  claim every stop, origin in result.origins {
+    is_mean(origin.counted, own.map(it => it.origins[stop].counted))
+      and lies_between(origin.counted, own.map(it => it.origins[stop].counted))
+      and estimate.is_spread(origin)
+  }
+
+  claim every from, origin in result.origins {
+    origin.replies.size == boarding_stops + 1 and every to, replies in origin.replies {
+      replies == own.sum(it => it.origins[from].replies[to])
+    }
+  }
+
+  claim estimate.are_totals(result.origins.map(origin => origin.replies))
+  claim results.is_right_summary(result.summary, result.origins)
+  claim result.summary.set_aside == own.sum(it => it.summary.set_aside)
+  claim identical(result.needs, needs.needs(result.origins))
+  claim every stop in 0..boarding_stops {
+    result.doubtful.has(stop) == (any it in own { it.doubtful.has(stop) })
+  }
+
   counts = List.filled_by(boarding_stops, stop => count(own.map(it => it.origins[stop].counted)))
   replies: List<List<Size>> = List.filled_by(boarding_stops, from => {
     List.filled_by(boarding_stops + 1, to => own.sum(it => it.origins[from].replies[to]))
