@@ -83,13 +83,29 @@ pub fn State.studies_with(self, survey_id: Int) -> List<(Text, Study)> {
 // ## For claims
 
 // Rule 16 in NOTES.md.
-spec fn State.has_sound_studies(self) -> Bool {
+pub spec fn State.has_sound_studies(self) -> Bool {
   every id: Text {
     if @studies.row(id) is some(study) { @is_one_train(study.survey_ids) }
   }
 }
 
 pub proof fn new_state_has_sound_studies() { claim State {}.has_sound_studies() }
+
+// Correcting a survey can only break the studies that it's in.
+pub proof fn correcting_keeps_studies_sound(before: State, after: State, survey_id: Int) {
+  require identical(after.studies, before.studies)
+  require after.surveys.differs_only_at(before.surveys, survey_id)
+  require after.fits_its_studies(survey_id)
+  claim if before.has_sound_studies() { after.has_sound_studies() }
+}
+
+pub spec fn State.fits_its_studies(self, survey_id: Int) -> Bool {
+  every id: Text {
+    if @studies.row(id) is some(study) and study.survey_ids.has(survey_id) {
+      @is_one_train(study.survey_ids)
+    }
+  }
+}
 
 spec fn State.is_one_train(self, ids: [Int]) -> Bool {
   every i, id in ids {

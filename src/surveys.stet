@@ -90,11 +90,14 @@ export mutation correct_train(
   id: Int,
   change: Edit<Train>,
 ) -> Train {
+  claim if succeeds and (old db).has_sound_studies() { db.has_sound_studies() }
+
   access.permit(tx, :plan)
   var survey = access.survey(db, user, id)
   survey.train = change.over(survey.train)
   db.surveys.put(id, survey)
   check_still_fits_studies(db, user, id)
+  proof state.correcting_keeps_studies_sound(old db, db, id)
   check_is_only_survey(db, user, id, survey)
   survey.train
 }
@@ -161,6 +164,8 @@ fn is_same_train(a: state.Survey, b: state.Survey) -> Bool {
 
 // For a survey that has just been corrected. Failing undoes that, since a call is one transaction.
 fn check_still_fits_studies(db: State, user: User, id: Int) {
+  claim if succeeds { db.fits_its_studies(id) }
+
   broken = access.studies_with(db, user, id)
     .filter(((_, study)) => db.clash_among(study.survey_ids) is not none)
   if broken.first() is some((_, study)) and db.clash_among(study.survey_ids) is some(clash) {
