@@ -1,9 +1,9 @@
 # Where Riders Get Off
 
-A commuter train survey. A planner lists a line's stations and picks a morning train. Riders say where they boarded and got off, on an open page that needs no account, and staff count how many board at each station. The app scales the replies up to those counts, charts the load between stations, names the most crowded stretch, and shows where more replies are needed. If false replies come in, a planner sets them aside by the minutes when they were sent. NOTES.md has the rules, and who may do what.
+A commuter train survey. A planner lists a line's stations and picks a morning train. Riders say where they boarded and got off, on an open page that needs no account, and staff count how many board at each station. The app scales the replies up to those counts, charts the load between stations, names the most crowded stretch, and shows where more replies are needed. If false replies come in, a planner sets them aside by the minutes when they were sent. To go by more than one morning, a planner gathers up to 20 surveys of one train into a study, which shows a typical morning, and how full each morning was. NOTES.md has the rules, and who may do what.
 
 ## Starting it
-It's written in Stet. Its tests and `stet run --watch` need Node 22.15 or later, and one script needs Python 3.
+It's written in Stet. Its tests and `stet run --watch` need Node 22.15 or later, and two scripts need Python 3.
 
     ADMIN_EMAIL=you@example.com ADMIN_PASSWORD=a-long-password stet run --watch
     stet test --scripts    # runs the tests
@@ -21,8 +21,15 @@ Riders use http://127.0.0.1:8081. Follow "For the team" to sign in, and load the
 - **Nobody appears or vanishes.** On every stretch, the load, the unallocated riders and those who have got off add up to all who have been counted boarding. The whole of the last load gets off at the terminus.
 - **The stations that are listed as needing replies are exactly those that are short,** and none has more riders to a reply than one above it. So those with no replies come first.
 
+**A study's results,** likewise:
+- **They use each of the study's surveys, and no others,** with all of their replies that aren't set aside, and say how many are.
+- **A station's typical count is the mean of the mornings when it was counted,** to the nearest rider, with halves going up. It lies between the lowest and the highest of those counts, and it's only blank if they all are.
+- **Its trips and unallocated riders add up exactly to that count.** The typical morning's trips, loads, most crowded stretch and needs have all that's proved of a survey's.
+- **Each morning's loads come from spreading its own head counts by the pooled replies.** The rows are in date order. Each has the known riders of its most crowded stretch, and the number standing for its own seats. Just those with the most are marked busiest.
+
 **Every mutation,** including any that's added later. These are also checked on each save:
-- **Only staff, planners and admins can change a head count,** and only planners and admins can change a line or a survey.
+- **Only staff, planners and admins can change a head count,** and only planners and admins can change a line, a survey or a study.
+- **A study only ever holds surveys that exist, on different dates, with the same departure time and the same stops in the same order,** whatever is corrected or deleted. When two names count as the same is only tested.
 - **A reply is only added, changed or removed by whoever shows its ticket,** or when its survey is deleted. An open survey can't be deleted.
 - **Only planners and admins can set a reply aside or put it back, and that changes no journey and no time.** Its rider can still replace it or withdraw it.
 - **A survey's stops never change, and its replies and counts only change while it's open,** unless it's being deleted, when they all go. That includes setting aside and putting back. Opening one can't change them. Every saved journey ends at one of its stops, and no head count is for the last.
@@ -32,37 +39,41 @@ Riders use http://127.0.0.1:8081. Follow "For the team" to sign in, and load the
 - **Confirming sets aside or puts back all of one survey's replies between two times, and changes nothing else.** A reply with no time is never moved, and putting back never leaves more than 10,000 counting. Turning a planner's minutes into those two times is only tested, and so is that a fair request is taken.
 - **A head count is saved as it was typed, and changes no other.** Staff's count for an open survey's stop is taken, unless a colleague has changed it meanwhile.
 - **Deleting a survey removes it, and leaves every other one alone,** with its counts and replies.
+- **Making, changing or deleting a study changes no survey, count or reply,** except that adding a morning adds one new survey.
 - **Only an admin can change someone's role.** That's proved of one function, and the compiler lets no other set a role, apart from adding the admin in ADMIN_EMAIL.
 - **Only an admin can enable someone, or delete a disabled person's invitation,** which would free their address. Each is proved of one function, and the compiler lets no other enable or remove anyone.
 
 **Privacy:**
 - **Other riders' replies make no difference to a visitor's three queries, or to what withdrawing answers,** even in a refusal. Nor do they to what sending answers, except that a rider with no reply that counts is told if the survey is full. The proof leaves out the limit on one network, which others on that network do use up. So a visitor can learn how many have replied, though not where they went (see NOTES.md).
+- **Studies make no difference to any of those five calls either.** A visitor can see a survey that was added as a morning, as they can any other.
 - **No other code can read or count replies.** The compiler keeps their table private to src/state.stet and src/replies.stet. Those give out one reply for its ticket, and give a survey's replies only to the results, for someone who is signed in. They give the times of replies only to planners and admins.
 
 The proofs take Stet's store, sign-in and live updates on trust, and say nothing of how long an answer takes. They cover the calls that finish, and don't rule out a panic. A rider is known by a random ticket in their browser, so they also trust that nobody can guess one, or find another with the same hash.
 
 ## What's only tested
-- That only a listed few routes let a visitor in, and that no route tells a visitor of someone else's reply or a head count. Both tests find the routes by themselves, so a new one that's open to anyone fails until it's listed.
+- That only a listed few routes let a visitor in, and that no route tells a visitor of someone else's reply, a head count or a study. These tests find the routes by themselves, so a new one that's open to anyone fails until it's listed.
 - The limit on one network, and that no route saves a visitor's call once it's reached.
 - That a rider's id is the SHA-256 of their whole ticket, and that the ticket never reaches the disk or the log.
 - The replies by minute, and the number that a planner is told. That confirming moves no more than that number is checked on every call.
 - Which destination gets a rider who is left over, and the order of stations whose need is equal.
 - Setting up lines and surveys, that a train has only one survey, and which surveys are listed.
+- Setting up a study: its name, what an added morning copies, that a survey which fits is taken, and that a refusal names the study and leaves nothing behind.
+- Which seats a study has, and when it warns of more replies than riders. A morning's riders counted, when it says "at least" and which stations it names, and on how many mornings riders stood.
 - Who may invite or disable whom, that an admin can enable them, and that someone who's disabled can only use a visitor's routes, and can't be invited again.
-- The whole server against a plain model, over generated replies, counts, spans set aside and put back, closings, deletions and crashes.
-- Everything on the page. Tests read back the chart, the table and the download, and compare them with a survey that was worked out by hand.
+- The whole server against a plain model, over generated replies, counts, spans set aside and put back, mornings put in and taken out, closings, deletions and crashes.
+- Everything on the page. Tests read back the chart, the table and the downloads, and compare them with a survey and a study that were worked out by hand.
 - Stale screens, people acting at once, lost replies and crashes, and that a save which arrives after the page has given up changes nothing.
-- The largest survey, which has 40 stops and 10,000 replies, with 10,000 more set aside, through the built server.
+- The largest survey, which has 40 stops and 10,000 replies, with 10,000 more set aside, through the built server. So is the largest study, of 20 such mornings, whose results have to come within a second.
 
 That only staff can set someone else's name is checked on each save, and isn't proved.
 
-Nothing stops one person from replying from several browsers. The team can see how many replies named each trip, so a lone reply is one person's journey, though with no name. A planner can also work out a minute's journeys, by comparing the results before and after setting it aside. Replies aren't anonymous to whoever can read the server's data folder and log (see NOTES.md).
+Nothing stops one person from replying from several browsers. Nor does a study link anyone's replies, so a commuter who replies on five mornings is five replies. Regular repliers therefore weigh more, and a study may have heard from fewer people than it seems. The team can see how many replies named each trip, so a lone reply is one person's journey, though with no name. A planner can also work out a minute's journeys, by comparing the results before and after setting it aside. Replies aren't anonymous to whoever can read the server's data folder and log (see NOTES.md).
 
 ## Finding your way
-- src/ is the server. Start with state.stet for the data and its rules, access.stet and replies.stet for who may see it, and estimate.stet for the sums. moderation.stet sets replies aside, flood_limit.stet limits what one network can send, privacy.stet is the proof about visitors, and src/proofs/ has the lemmas.
+- src/ is the server. Start with state.stet for the data and its rules, access.stet and replies.stet for who may see it, and estimate.stet for the sums. studies.stet sets up studies, by the rule in mornings.stet, and study_results.stet pools them. moderation.stet sets replies aside, flood_limit.stet limits what one network can send, privacy.stet is the proof about visitors, and src/proofs/ has the lemmas.
 - site/src/ is the page, and share/ has what both sides use. package.stet limits what each can access.
 
-The page uses Stet's look, tabs, dialogs, toasts, icons and data table. It leaves extra/sortable, because a line's stations are pasted as a list in a text box, and widgets/combobox, because a rider finds their stations faster on a strip map. Stet has no part for charts, so those are plain HTML.
+The page uses Stet's look, tabs, dialogs, toasts, icons, data table and combobox. It leaves extra/sortable, because a line's stations are pasted as a list in a text box. The riders' form has no combobox, because they find their stations faster on a strip map. Stet has no part for charts, so those are plain HTML.
 
 ## Putting it online
 Stet's pages are experimental, and `stet doc KNOWN.pages` lists their known bugs.
