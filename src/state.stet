@@ -279,6 +279,7 @@ pub State is saved_state.Stored {
     proved require kept_one_train
 
     // The proof can't follow that guard through the rows that a start finds, so this walks them.
+    // It has no test, since that guard refuses the same rows first.
     checks.guard_rule(
       "each saved study has mornings of one train",
       before.studies.size() > 0 or after.all_studies_fit(),
