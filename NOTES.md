@@ -39,7 +39,9 @@ Each role may do all that the ones above it may.
 17. A station's typical count lies between its lowest and highest counts, and its trips and
     unallocated riders add up exactly to it.
 18. A study never changes a survey's own results, and visitors learn nothing of it. A survey that was
-    added as one of its mornings looks to them like any other.
+    added as one of its mornings, or corrected with them, looks to them like any other.
+19. Correcting a study's time gives it to every one of its mornings, or changes nothing. It changes
+    no date, seats, stage, head count or reply, and only a planner or an admin can do it.
 
 ## Other rules that a user would notice
 - Whoever may disable someone may also delete their invitation. Once they're disabled, only an admin
@@ -63,6 +65,7 @@ Each role may do all that the ones above it may.
   load is zero, nothing is marked.
 - The headline, its number standing and the team's list go by known riders. They say "at least"
   whenever the survey has unallocated riders.
+- A chart's bars take all the room that its widest figure leaves, and are all drawn to one scale.
 - The aim is one reply for every ten riders at each station. One reply is enough at the last stop but
   one. Stations with no replies are the most in need, and then those with the most riders per reply.
   A station isn't listed as in need until it's been counted.
@@ -73,6 +76,7 @@ Each role may do all that the ones above it may.
 - Replies needn't be anonymous to whoever holds the server's files.
 - A reply belongs to the browser that sent it. Whoever uses that browser can see it, until they
   choose "Reply for another rider". After that nobody can change it.
+- A rider's open page follows changes to its trains, without being reloaded.
 
 ### Setting replies aside
 - A planner sees how many replies were last sent in each minute that has any, and how many of those
@@ -106,6 +110,15 @@ Each role may do all that the ones above it may.
 - Deleting a survey that's in a study is refused, and so is correcting its train so that it no longer
   fits. The refusal names each study that's in the way. Deleting a study leaves its surveys.
 
+### Correcting a study's time
+- The new time goes to all the mornings that the study has when it's saved, at any stage, and to no
+  other survey. It has to be before noon. Saving the minute that it already has changes nothing.
+- It's refused if that would give a train two surveys, and the refusal names the earliest such date.
+- It's refused if a colleague has changed the time since the form was opened. Other changes, such as
+  a new morning, don't get in its way.
+- It's refused if another study has some of these mornings and some others, and the refusal names
+  each such study. One whose mornings are all among these gets the new time with them.
+
 ### A study's results
 - A station's typical count is the mean of the mornings when it was counted, to the nearest rider,
   with halves going up. Zero is a count, and a blank isn't. With only blanks, it's uncounted.
@@ -116,7 +129,8 @@ Each role may do all that the ones above it may.
 - It warns of more replies than riders at just those stations where a morning's own survey does.
 - Each morning has a row, in date order, which spreads its own head counts by the pooled replies, and
   has its own seats. It says "at least" if it has unallocated riders or an uncounted station, and
-  names those stations. While its loads are all zero, it says "Not known yet".
+  names those stations. While its loads are all zero, it says "Not known yet". Its riders counted are
+  blank until one of its stations has a count, even of zero.
 - The busiest morning has the most known riders on its most crowded stretch, and ties are all marked.
   One that's not known yet is never marked, however many riders it has unallocated.
 - "Riders stood on 1 of 3 mornings" counts just those that have both seats and a most crowded stretch.
