@@ -4,12 +4,14 @@ import time
 import unicode
 import server/backend { Tx, User }
 import ../share/stations { is_same_name }
+import ../share/timetable { to_the_minute }
 import ./access
 import ./state { State, max_mornings }
 import ./surveys
 import ./surveys { Survey }
 
 pub type StudyName = state.StudyName
+pub type MorningTime = state.MorningTime
 
 pub data NameForm { name: StudyName }
 
@@ -139,6 +141,36 @@ export mutation take_out(user: User, edit db: State, edit tx: Tx, id: Text, surv
   save(edit db, id, state.Study { ..study, survey_ids })
 }
 
+// Gives every morning a new departure time. `seen` is the present one, to the minute. A refusal
+// partway undoes the rest, since the call is one transaction.
+export mutation correct_time(
+  user: User,
+  edit db: State,
+  edit tx: Tx,
+  id: Text,
+  seen: Seen<MorningTime>,
+  departs: MorningTime,
+) {
+  access.permit(tx, :study)
+  study = access.study(db, user, id)
+  mornings = access.mornings(db, user, study)
+  present: MorningTime = to_the_minute(mornings[0].1.train.departs)
+  seen.check_unchanged(present)
+  if to_the_minute(departs) == present { return }
+
+  // They're in date order, so a refusal names the earliest.
+  for (survey_id, morning) in mornings {
+    corrected = state.Survey { ..morning, train: state.Train { ..morning.train, departs } }
+    if surveys.has_twin(db, user, survey_id, corrected) {
+      fail calls.invalid("That train already has a survey on {in_words(morning.train.date)}.")
+    }
+
+    db.surveys.put(survey_id, corrected)
+  }
+
+  check_others_still_fit(db, user, study.survey_ids)
+}
+
 export mutation delete(user: User, edit db: State, edit tx: Tx, seen: Seen<Study>) {
   claim db.differs_only_in_studies(old db)
 
@@ -157,6 +189,22 @@ fn free_name(db: State, user: User, id: Str, typed: StudyName) -> StudyName {
   }
 
   Text(unicode.trim(typed))
+}
+
+// Another study may have some of the corrected surveys, and some that still have the old time.
+fn check_others_still_fit(db: State, user: User, corrected: [Int]) {
+  broken = access.studies(db, user).filter(((_, study)) => {
+    study.survey_ids.any(id => corrected.has(id)) and db.clash_among(study.survey_ids) is not none
+  })
+
+  if broken.first() is some((_, study)) and db.clash_among(study.survey_ids) is some(clash) {
+    fail calls.invalid("These mornings would no longer fit {surveys.named(broken)}. {clash.rule}")
+  }
+}
+
+// As in "March 2, 2027".
+fn in_words(date: time.Date) -> Text {
+  "{time.month_names[date.month - 1]} {date.day}, {date.year}"
 }
 
 fn save(edit db: State, id: Str, study: state.Study) {

@@ -1,6 +1,6 @@
 import tasks
 import test_tabs { BrowserTab, css, role }
-import server/scenarios { StoredRow, TestClient, anonymous, stored_rows, wait }
+import server/scenarios { StoredRow, TestClient, anonymous, kill, start, stored_rows, wait }
 import ./account { joined, signed_in }
 import ./counts { enter_count }
 import ./lines { LineForm, add_line }
@@ -8,6 +8,7 @@ import ./main { play }
 import ./people { invited }
 import ./results { results_of }
 import ./rides { send_reply }
+import ./study_results { Stood }
 import ./surveys { add_survey, delete_only_line, every_stop, seen_by, set_open_as_admin, train_at }
 
 pub data March { id: Text, line_id: Text, monday: Int, tuesday: Int, wednesday: Int }
@@ -228,11 +229,14 @@ test "viewers and staff can't change a study, and a visitor can't list them" wit
       refusal_of(sam, Server.studies.put_in(study.id, thursday)),
       refusal_of(sam, adding_morning(study.id, 5)),
       refusal_of(sam, Server.studies.take_out(study.id, study.monday)),
+      refusal_of(sam, correcting_time(study.id, "07:42", "07:24")),
       refusal_of(sam, Server.studies.delete(Seen.of(study_of(study.id)))),
     ]
 
     expect refusals.all(refusal => refusal.contains("Only a planner can change studies."))
     expect anonymous().send(Server.studies.list()) fails e and e.kind is :signed_out
+    expect anonymous().send(correcting_time(study.id, "07:42", "07:24")) fails e
+      and e.kind is :signed_out
   })
 }
 
@@ -261,6 +265,167 @@ test "of two planners whose changes can't both fit a study, just one gets their 
 
     expect statuses.count(it => it == 200) == 1 and statuses.all(it => it is 200 | 400 | 404)
     expect study_of(id).survey_ids.has(tuesday) == (statuses[goes_first] != 200)
+  })
+}
+
+// ## Correcting the time
+
+// `march`, with Monday closed, and a planned morning on Thursday 4.
+pub fn march_at_every_stage() -> March {
+  study = march()
+  set_open_as_admin(study.monday, false)
+  _ = signed_in("admin").send(adding_morning(study.id, 4))
+  study
+}
+
+pub fn correcting_time(id: Str, was: Str, departs: Str) -> calls.ExportCall<()> {
+  Server.studies.correct_time(id, Seen.of(train_at(was).departs), train_at(departs).departs)
+}
+
+fn mornings_of(id: Str) -> List<Survey> {
+  signed_in("admin").send(Server.study_results.of_study(id)).mornings.map(it => copy it.survey)
+}
+
+fn all_leave_at(id: Str, departs: Str) -> Bool {
+  mornings_of(id).all(survey => survey.train.departs == train_at(departs).departs)
+}
+
+// Plans a survey outside any study.
+fn planned_on(line_id: Str, day: Int, departs: Str, stops: List<Text> = every_stop) -> Int {
+  train = train_at(departs, march_day(day))
+  signed_in("admin").send(Server.surveys.add(line_id, stops, train, false))
+}
+
+fn saved_figures() -> List<StoredRow> {
+  stored_rows().filter(row => row.table is "counts" | "replies" | "sendings")
+}
+
+test "correcting a study's time changes that alone, at every stage, and lasts" with scenarios {
+  play(() => {
+    (study, (pat, _)) = (march_at_every_stage(), invited("pat", :planner))
+    correct_seats(study.wednesday, 110)
+    (before, figures) = (mornings_of(study.id), saved_figures())
+    expect before.map(it => it.stage) == [:closed, :open, :open, :planned]
+    expect figures.size == 11 + 6 + 6
+
+    pat.send(correcting_time(study.id, "07:42", "07:24"))
+    if each(false, true) {
+      kill()
+      start([])
+    }
+
+    departs = train_at("07:24").departs
+    expect mornings_of(study.id)
+      == before.map(it => Survey { ..it, train: surveys.Train { ..it.train, departs } })
+    expect saved_figures() == figures
+    found = pat.send(Server.study_results.of_study(study.id))
+    expect found.typical.summary.stretches.map(it => it.load) == [104, 109, 83, 68]
+    expect found.stood == Stood { mornings: 1, out_of: 3, is_minimum: false }
+
+    friday = pat.send(adding_morning(study.id, 5))
+    expect pat.send(Server.surveys.one(friday)).train == train_at("07:24", march_day(5))
+  })
+}
+
+test "a new time can't give a train two surveys, and the earliest date is named" with scenarios {
+  play(() => {
+    (study, admin) = (march_at_every_stage(), signed_in("admin"))
+    correction = correcting_time(study.id, "07:42", "07:24")
+    thursday = planned_on(study.line_id, 4, "07:24")
+    tuesday = planned_on(study.line_id, 2, "07:24", ["Ash", "Elm"])
+    monday = planned_on(study.line_id, 1, "07:24")
+
+    // These two are other trains.
+    _ = planned_on(study.line_id, 3, "07:24", every_stop.reversed())
+    _ = planned_on(add_line(admin, "Other Line"), 3, "07:24")
+    for (in_the_way, day) in [(monday, 1), (tuesday, 2), (thursday, 4)] {
+      expect refusal_of(admin, correction)
+        .contains("That train already has a survey on March {day}, 2027.")
+      admin.send(Server.surveys.delete(seen_by(admin, in_the_way)))
+    }
+
+    admin.send(correction)
+    expect all_leave_at(study.id, "07:24")
+  })
+}
+
+test "surveys outside the study keep their times, and then only the new one's fits" with scenarios {
+  play(() => {
+    (study, admin) = (march_at_every_stage(), signed_in("admin"))
+    fridays = [planned_on(study.line_id, 5, "07:42"), planned_on(study.line_id, 5, "07:24")]
+    before = fridays.map(id => seen_by(admin, id).value)
+    admin.send(correcting_time(study.id, "07:42", "07:24"))
+    expect fridays.map(id => seen_by(admin, id).value) == before
+
+    expect refusal_of(admin, Server.studies.put_in(study.id, fridays[0])).contains("same time")
+    admin.send(Server.studies.put_in(study.id, fridays[1]))
+  })
+}
+
+test "a new time is refused if it would split another study" with scenarios {
+  play(() => {
+    (study, admin) = (march_at_every_stage(), signed_in("admin"))
+    correction = correcting_time(study.id, "07:42", "07:24")
+    within = admin.send(Server.studies.add("Midweek", study.tuesday))
+    admin.send(Server.studies.put_in(within, study.wednesday))
+    across = admin.send(Server.studies.add("Mondays", study.monday))
+    next_monday = admin.send(adding_morning(across, 8))
+    expect refusal_of(admin, correction).contains("would no longer fit the study “Mondays”.")
+
+    admin.send(Server.studies.take_out(across, next_monday))
+    admin.send(correction)
+    expect [study.id, within, across].all(id => all_leave_at(id, "07:24"))
+  })
+}
+
+test "any time before noon is taken, and the one that it has changes nothing" with scenarios {
+  play(() => {
+    (study, admin) = (march_at_every_stage(), signed_in("admin"))
+    _ = admin.send(correcting(study.monday, 1, "07:42:30", 1))  // Its seconds don't count.
+    before = saved_setup()
+    for same in ["07:42", "07:42:59"] { admin.send(correcting_time(study.id, "07:42", same)) }
+    expect saved_setup() == before
+
+    for i, (departs, status) in [(`"12:00"`, 400), (`""`, 400), ("null", 400), (`"11:59"`, 200)] {
+      expect saved_setup() == before
+      body = "\{\"id\":\"{study.id}\",\"seen\":\"07:42\",\"departs\":{departs}}"
+      forger = admin.with_header("idempotency-key", "forged-call-{i}")
+      expect forger.post("/_calls/studies/correct_time", body).status() == status
+    }
+
+    expect all_leave_at(study.id, "11:59")
+    admin.send(correcting_time(study.id, "11:59", "00:00"))
+    expect all_leave_at(study.id, "00:00")
+  })
+}
+
+test "of two planners who correct the time at once, one is told, and the other's stands"
+    with scenarios {
+  play(() => {
+    study = march_at_every_stage()
+    planners = [signed_in("admin"), invited("pat", :planner).0]
+    times = ["07:24", "07:30"]
+    replies = simulate(only: [], () => tasks.map_index(2, i => {
+      planners[i].post_call(correcting_time(study.id, "07:42", times[i]))
+    }))
+
+    winner = replies.find_where(it => it.status() == 200) else panic("neither was taken")
+    expect replies[1 - winner].contains("changed_elsewhere")
+    expect all_leave_at(study.id, times[winner])
+  })
+}
+
+test "a morning that's added while the time is being corrected has the new one" with scenarios {
+  play(() => {
+    (study, admin, (pat, _)) = (march(), signed_in("admin"), invited("pat", :planner))
+    goes_first = each(0, 1)
+    _ = simulate(only: [], () => tasks.map_index(2, i => {
+      if i == goes_first { return admin.send(adding_morning(study.id, 5)) }
+      pat.send(correcting_time(study.id, "07:42", "07:30"))
+      0
+    }))
+
+    expect mornings_of(study.id).size == 4 and all_leave_at(study.id, "07:30")
   })
 }
 

@@ -146,13 +146,14 @@ fn runs_along(stops: [Text], stations: [Text]) -> Bool {
   stops == called_at or stops == called_at.reversed()
 }
 
-// Two surveys of one train would split its riders' replies between them.
 fn check_is_only_survey(db: State, user: User, id: Int, survey: state.Survey) {
-  for (other_id, other) in access.surveys_on(db, user, survey.train.date) {
-    if other_id != id and is_same_train(survey, other) {
-      fail calls.invalid("That train already has a survey.")
-    }
-  }
+  if has_twin(db, user, id, survey) { fail calls.invalid("That train already has a survey.") }
+}
+
+// Whether its train has another survey, which would split the riders' replies between them.
+pub fn has_twin(db: State, user: User, id: Int, survey: state.Survey) -> Bool {
+  access.surveys_on(db, user, survey.train.date)
+    .any(((other_id, other)) => other_id != id and is_same_train(survey, other))
 }
 
 // For two surveys on one date. A line may have been renamed, or deleted and listed again.
@@ -174,7 +175,7 @@ fn check_still_fits_studies(db: State, user: User, id: Int) {
 }
 
 // As in "the study “March”".
-fn named(studies: [(Text, state.Study)]) -> Text {
+pub fn named(studies: [(Text, state.Study)]) -> Text {
   names = studies.map(((_, study)) => "“{study.name}”").join(", ")
   if studies.size == 1 { "the study {names}" } else { "the studies {names}" }
 }
