@@ -41,6 +41,7 @@ type Save =
   | closing
   | line
   | added_morning
+  | corrected_time
   | invitation
 
 // Returns a page that's ready to make this save, and the button that makes it.
@@ -79,6 +80,11 @@ fn ready_for(save: Save) -> (BrowserTab, Text) {
       tab = admin.open_tab("/studies/{admin.send(Server.studies.add("March", id))}?tab=setup")
       tab.type("Date", "2027-03-02")
       (tab, "Add morning")
+    }
+    :corrected_time => {
+      tab = admin.open_tab("/studies/{admin.send(Server.studies.add("March", id))}?tab=setup")
+      tab.type("Leaves its first stop at", "07:24")
+      (tab, "Save time")
     }
     :invitation => {
       tab = admin.open_tab("/people")

@@ -511,3 +511,100 @@ test "staff aren't offered a way to change a study, and are told if it's deleted
     expect tab.is_visible("There's no such study. It may have been deleted.")
   })
 }
+
+const time_field = "Leaves its first stop at"
+
+fn save_time(tab: BrowserTab, departs: Str) {
+  tab.type(time_field, departs)
+  tab.click("Save time")
+}
+
+test "a planner corrects a study's time, and is told why one is refused" with scenarios, test_tabs {
+  play(() => {
+    (study, (pat, _)) = (march_at_every_stage(), invited("pat", :planner))
+    _ = pat.send(correcting(study.monday, 1, "07:42:30", 1))
+    _ = planned_on(study.line_id, 2, "07:30")
+    before = saved_setup()
+    tab = pat.open_tab("/studies/{study.id}?tab=setup")
+    expect tab.is_visible("Correct the time") and tab.value(time_field) == "07:42"
+    tab.click("Save time")
+    expect tab.is_visible("The time has been saved for every morning.")
+
+    save_time(tab, "12:00")
+    expect tab.is_visible("Pick a train that leaves before noon.")
+    save_time(tab, "07:30")
+    expect tab.is_visible("That train already has a survey on March 2, 2027.")
+    save_time(tab, "")
+    expect tab.count(css(".field-error")) == 1 and saved_setup() == before
+
+    // Their own corrections don't count as a colleague's.
+    for departs in ["11:59", "00:00", "07:24"] {
+      save_time(tab, departs)
+      expect tab.screen().contains("{departs} Ash to Elm") and tab.value(time_field) == departs
+      expect all_leave_at(study.id, departs)
+    }
+
+    signed_in("admin").send(correcting_time(study.id, "07:24", "07:25"))
+    wait(3s)
+    expect tab.value(time_field) == "07:25"
+    tab.click("Surveys")
+    expect tab.texts(css("article h2")).count(name => name == "07:25 Ash to Elm") == 4
+  })
+}
+
+// When the colleague's correction is saved.
+type Meanwhile = before_typing | after_typing | while_sending
+
+test "a planner is told of a colleague's correction, and doesn't overwrite it"
+    with scenarios, test_tabs {
+  play(() => {
+    (study, (pat, _)) = (march_at_every_stage(), invited("pat", :planner))
+    address = "/studies/{study.id}?tab=setup"
+    (first, second) = (signed_in("admin").open_tab(address), pat.open_tab(address))
+    meanwhile = each(Meanwhile.all)
+    if meanwhile is not :before_typing { second.type(time_field, "07:30") }
+    if meanwhile is :while_sending {
+      second.set_network(:late_request(2s), only: "correct_time")
+      second.click("Save time")
+    }
+
+    save_time(first, "07:24")
+    wait(3s)
+    if meanwhile is :before_typing { second.type(time_field, "07:30") }
+    if meanwhile is not :while_sending { second.click("Save time") }
+
+    // The server words its refusal a little differently from the page.
+    since = if meanwhile is :while_sending { "saw" } else { "opened" }
+    expect second.has_text(css(".form-error"), "this has changed since you {since} it")
+    expect second.screen().contains("07:24 Ash to Elm") and all_leave_at(study.id, "07:24")
+
+    // Now that they know, they may insist.
+    second.click("Save time")
+    expect all_leave_at(study.id, "07:30")
+  })
+}
+
+test "a morning that's added after the form was opened gets the new time too"
+    with scenarios, test_tabs {
+  play(() => {
+    (study, (pat, _)) = (march_at_every_stage(), invited("pat", :planner))
+    tab = pat.open_tab("/studies/{study.id}?tab=setup")
+    tab.type(time_field, "07:30")
+    _ = signed_in("admin").send(adding_morning(study.id, 5))
+    wait(3s)
+    tab.click("Save time")
+    expect mornings_of(study.id).size == 5 and all_leave_at(study.id, "07:30")
+  })
+}
+
+test "viewers, staff and visitors aren't offered a way to correct the time"
+    with scenarios, test_tabs {
+  play(() => {
+    address = "/studies/{march().id}?tab=setup"
+    for client in [joined("vi"), invited("sam", :staff).0, anonymous()] {
+      tab = client.open_tab(address)
+      expect tab.is_visible("Birch to Cedar") or tab.is_visible("Team sign-in")
+      expect not tab.is_visible("Correct the time") and not tab.is_visible("Save time")
+    }
+  })
+}

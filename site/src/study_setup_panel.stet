@@ -4,7 +4,8 @@ import editing { Draft }
 import router
 import widgets/dialog
 import widgets/toasts
-import ../../src/studies { NameForm, Study }
+import ../../share/timetable { to_the_minute }
+import ../../src/studies { MorningTime, NameForm, Study }
 import ../../src/surveys { Survey }
 import ./layout { Field }
 import ./survey_picker { SurveyPicker }
@@ -16,6 +17,7 @@ pub view StudySetupPanel(study: Study, mornings: [Survey]) {
     <div class="stack spaced">
       <AddMorning id={study.id}/>
       <PutIn id={study.id}/>
+      <CorrectTime id={study.id} present={to_the_minute(mornings[0].train.departs)}/>
       <Rename study={study}/>
       <DeleteStudy study={study}/>
     </div>
@@ -79,6 +81,27 @@ view PutIn(id: Text) {
     </hgroup>
     <SurveyPicker label="Survey" study_id={id}/>
     <div class="row"><button>"Put in"</button></div>
+  </form>
+}
+
+// This is a decision and not a draft. A draft would take on a colleague's correction in silence if
+// it came before the planner began to type, and their save would then overwrite it.
+view CorrectTime(id: Text, present: MorningTime) {
+  live decision = calls.deciding_on(present)
+
+  <form
+    on.submit={
+      await Server.studies.correct_time(id, @decision.seen, form)
+      form.reset()
+      toasts.show("The time has been saved for every morning.", kind: :success)
+    }
+  >
+    <hgroup>
+      <h2>"Correct the time"</h2>
+      <p>"This changes every morning's survey, whether it's planned, open or closed."</p>
+    </hgroup>
+    <Field label="Leaves its first stop at" type="time" name="departs" value={present} required/>
+    <div class="row"><button>"Save time"</button></div>
   </form>
 }
 
