@@ -10,7 +10,7 @@ import ./moderation { at }
 import ./people { invited }
 import ./rides { Journey, reply_by_form, send_reply, ticket_of }
 import ./surveys { add_survey, open_survey }
-import ./studies { survey_on }
+import ./studies { correcting_time, survey_on }
 
 // This fails if someone can use what's above their role, or what they've lost by leaving. It finds
 // each export by itself. The team all work on the same lines and surveys, so those are shared.
@@ -126,6 +126,8 @@ test "only staff can tell what a member's email address is" with scenarios {
     id = open_survey()  // So that the outsiders have counts and replies to try.
     enter_count(admin, id, 0, 40)
     send_reply(id, "cy", 0, 2)
+    study_id = admin.send(Server.studies.add("March", id))
+    _ = bo.post_call(correcting_time(study_id, "07:42", "07:24"))
     _ = worlds.secretly_either(
       owner: admin,
       outsiders: [bo, anonymous()],
@@ -197,6 +199,25 @@ test "a visitor can't tell whether someone else has replied" with scenarios {
   })
 }
 
+test "a rider's open page is sent nothing when others reply, count or make a study"
+    with scenarios, test_tabs {
+  play(() => {
+    (id, admin) = (open_survey(), signed_in("admin"))
+    tab = open_tab(each(Text("/"), "/ride/{id}"))
+    wait(3s)
+    before = tab.received_text()
+    send_reply(id, "ann", 1, 3)
+    enter_count(admin, id, 1, 40)
+    study_id = admin.send(Server.studies.add("March", id))
+    wait(3s)
+    expect tab.received_text() == before
+
+    admin.send(correcting_time(study_id, "07:42", "07:24"))
+    wait(3s)
+    expect tab.received_text().contains("07:24") and not tab.received_text().contains(study_id)
+  })
+}
+
 fn all_that_bo_is_told(id: Int) -> List<Text> {
   (bo, ticket) = (anonymous(), ticket_of("bo"))
   replies = [
@@ -234,7 +255,8 @@ fn set_up_users(name: Str) -> Customer {
   line_id = add_line(planner, "{name} line")
   _ = add_survey(planner, line_id, "08:10", is_open: false)
   survey_id = add_survey(planner, line_id)
-  _ = planner.send(Server.studies.add("{name} study", survey_id))
+  study_id = planner.send(Server.studies.add("{name} study", survey_id))
+  planner.send(correcting_time(study_id, "07:42", "07:42"))
   enter_count(clerk, survey_id, 0, 40)
   send_reply(survey_id, name, 0, 2)
   batch = planner.send(Server.moderation.pick(survey_id, :put_back, Moment.epoch(), at("08:00")))

@@ -3,6 +3,7 @@ import server/scenarios { anonymous, checkpoint, count_writes_containing, kill, 
 import ./account { signed_in }
 import ./lines { add_line }
 import ./main { play }
+import ./people { invited }
 import ./state { a_survey, empty_state }
 import ./surveys { add_survey, open_survey, set_open_as_admin }
 
@@ -36,12 +37,20 @@ test "a ticket reads, changes and withdraws its own reply, and nobody else's" wi
   })
 }
 
-test "a ticket is never written to the disk or the log" with scenarios {
+test "a ticket is never written to the disk or the log" with scenarios, test_tabs {
   play(() => {
     (id, since) = (open_survey(), checkpoint())
     send_reply(id, "ann", 0, 2)
     expect journey_of(id, "ann") == (0, 2)
     withdraw_reply(id, "ann")
+
+    // An open page sends it too, each time it asks for changes.
+    tab = open_blank_tab()
+    tab.store(:device, "ticket-{id}", "\"{ticket_of("ann")}\"")
+    tab.visit("/ride/{id}")
+    send_reply(id, "ann", 1, 3)
+    wait(1m)
+    expect tab.is_visible("Birch to Dale")
     expect count_writes_containing("Wood Line") > 0  // So it would find a text that was saved.
     expect count_writes_containing(ticket_of("ann")) == 0
     expect since.places_reached(ticket_of("ann")).is_empty()
@@ -220,6 +229,20 @@ test "a rider is told if the survey closed while their page was open" with scena
     reply_by_form(tab, "Ash", "Elm")
     expect tab.is_visible("This survey has closed. Thank you to everyone who replied.")
     expect tab.has_text(css("body"), "its replies can't change any more")
+  })
+}
+
+test "a rider's page still follows its train once their team session has ended"
+    with scenarios, test_tabs {
+  play(() => {
+    (id, (sam, sam_id)) = (open_survey(), invited("sam", :staff))
+    tab = sam.open_tab("/ride/{id}")
+    signed_in("admin").send(Server.people.set_disabled(sam_id, true))
+    wait(1m)
+    set_open_as_admin(id, false)
+    wait(3s)
+    expect not tab.is_visible("Your session has ended.")
+    expect tab.is_visible("This survey has closed. Thank you to everyone who replied.")
   })
 }
 

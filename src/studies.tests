@@ -1,5 +1,5 @@
 import tasks
-import test_tabs { BrowserTab, css, role }
+import test_tabs { BrowserTab, css, open_tab, role }
 import server/scenarios { StoredRow, TestClient, anonymous, kill, start, stored_rows, wait }
 import ./account { joined, signed_in }
 import ./counts { enter_count }
@@ -7,7 +7,7 @@ import ./lines { LineForm, add_line }
 import ./main { play }
 import ./people { invited }
 import ./results { results_of }
-import ./rides { send_reply }
+import ./rides { journey_of, reply_by_form, send_reply, withdraw_reply }
 import ./study_results { Stood }
 import ./surveys { add_survey, delete_only_line, every_stop, seen_by, set_open_as_admin, train_at }
 
@@ -606,5 +606,33 @@ test "viewers, staff and visitors aren't offered a way to correct the time"
       expect tab.is_visible("Birch to Cedar") or tab.is_visible("Team sign-in")
       expect not tab.is_visible("Correct the time") and not tab.is_visible("Save time")
     }
+  })
+}
+
+test "open pages show the new time, and a rider still has their reply" with scenarios, test_tabs {
+  play(() => {
+    study = march_at_every_stage()
+    withdraw_reply(study.wednesday, "ann")  // She sends it again, from her own browser.
+    ann = open_tab("/ride/{study.wednesday}")
+    reply_by_form(ann, "Ash", "Birch")
+    halfway = open_tab("/ride/{study.tuesday}", browser: "phone")
+    halfway.click("Boarded at Birch")
+    picking = open_tab("/", browser: "tablet")
+    viewer = joined("vi").open_tab("/studies/{study.id}")
+
+    signed_in("admin").send(correcting_time(study.id, "07:42", "07:24"))
+    wait(3s)
+    for tab in [ann, halfway, picking, viewer] {
+      expect tab.screen().contains("07:24 Ash to Elm") and not tab.screen().contains("07:42")
+    }
+
+    expect ann.title() == "07:24 Ash to Elm" and halfway.is_checked("Boarded at Birch")
+    expect ann.texts(css(".journey")) == ["Ash to Birch"]
+    ann.click("Change")
+    ann.click("Got off at Cedar")
+    ann.click("Send")
+    expect ann.texts(css(".journey")) == ["Ash to Cedar"]
+    expect results_of(study.wednesday).summary.replies == 2
+    expect journey_of(study.monday, "ann") == (0, 2)
   })
 }

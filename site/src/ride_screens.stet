@@ -14,6 +14,8 @@ import ./wording
 view HomeScreen() at "/" in PublicLayout {
   live trains = await Server.rides.open_trains()
 
+  task live { await Server.follow_changes() }
+
   <hgroup class="hero">
     <h1>"Where did you get off this morning?"</h1>
     <p>
@@ -42,6 +44,8 @@ view HomeScreen() at "/" in PublicLayout {
 view RideScreen(id: Int, from: Size? = none) at "/ride/{id}" in PublicLayout {
   live survey = await Server.rides.train(id)
   live ticket = storage.slot("ticket-{id}", Text(""), area: :device)
+
+  task live { await Server.follow_changes() }
 
   // The ticket is stored before any reply is sent, so a reload or a second tab can't send another.
   task issue_ticket {
