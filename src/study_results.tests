@@ -8,7 +8,8 @@ import ./main { play }
 import ./moderation { at }
 import ./results { downloaded_rows, results_of }
 import ./rides { send_reply, withdraw_reply }
-import ./studies { adding_morning, correct_seats, march, survey_on }
+import ./studies { adding_morning, correct_seats, march, march_at_every_stage, survey_on }
+import ./surveys { set_open_as_admin }
 
 fn found_in(id: Str) -> StudyResults { signed_in("admin").send(Server.study_results.of_study(id)) }
 
@@ -343,7 +344,7 @@ test "a morning with no seats or no counts isn't among those that riders may hav
     study = march()
     tab = open_mornings(study.id)
     _ = signed_in("admin").send(adding_morning(study.id, 4))
-    expect morning_rows(tab)[3] == "Thu, Mar 4, 2027|0|Not known yet||120||No head counts."
+    expect morning_rows(tab)[3] == "Thu, Mar 4, 2027||Not known yet||120||No head counts."
     expect how_often(tab) == "Riders stood on 1 of 3 mornings"
 
     correct_seats(study.wednesday, 80)
@@ -359,4 +360,22 @@ test "a morning with no seats or no counts isn't among those that riders may hav
     for id in [study.monday, study.tuesday] { correct_seats(id, none) }
     expect morning_rows(tab).size == 4 and not tab.screen().contains("Riders stood")
   })
+}
+
+test "a morning's riders counted are blank until a station has a count, even of zero"
+    with scenarios, test_tabs {
+  play(() => {
+    study = march_at_every_stage()
+    (tab, thursday) = (open_mornings(study.id), found_in(study.id).mornings[3].survey.id)
+    expect riders_counted(tab) == ["140", "121", "111", ""]
+    set_open_as_admin(thursday, true)
+    for stop in 0..4 {
+      recount(thursday, stop, none, 0)
+      expect riders_counted(tab) == ["140", "121", "111", "0"]
+    }
+  })
+}
+
+fn riders_counted(tab: BrowserTab) -> List<Text> {
+  morning_rows(tab).map(row => Text(row.split('|').list()[1]))
 }

@@ -77,7 +77,7 @@ fn row_for(stops: [Text], morning: Morning) -> MorningRow {
     survey_id: survey.id,
     date: wording.day(survey.train.date),
     is_busiest: morning.is_busiest,
-    riders: morning.riders.with_commas(),
+    riders: if has_no_counts(morning) { "" } else { morning.riders.with_commas() },
     stretch: if peak is none {
       "Not known yet"
     } else {
