@@ -1,6 +1,6 @@
 import calls { Edit }
 import tasks
-import test_tabs { BrowserTab, css, open_tab, role }
+import test_tabs { BoundingBox, BrowserTab, css, open_tab, role }
 import server/scenarios { anonymous, becomes_true, wait }
 import ./account { joined, signed_in }
 import ./counts { CountForm, enter_count, first_count }
@@ -398,6 +398,45 @@ test "the list of surveys sums each one up" with scenarios, test_tabs {
   })
 }
 
+// Checks that the bars all have one scale, and take the room that the widest figure leaves, and
+// that no name or figure is cut off or covered.
+pub fn expect_bars_fill_chart(tab: BrowserTab) {
+  (chart, bars) = (tab.bounding_box(css(".chart")), tab.bounding_boxes(css(".bars")))
+  expect bars.all(bar => (bar.x, bar.width) == (bars[0].x, bars[0].width))
+  figures = tab.bounding_boxes(css(".figure > *"))
+  gap = (figures.map(it => it.x).min() else panic("there are no figures")) - right_edge(bars[0])
+  expect 0.0 < gap <= 10.0
+  expect not tab.overflows_horizontally(css(".chart"))
+
+  words = figures + tab.bounding_boxes(css(".stop > *"))
+  for i, box in words {
+    expect chart.x <= box.x and right_edge(box) <= right_edge(chart)
+    expect not (bars + words[..i]).any(other => other.overlaps(box))
+  }
+}
+
+fn right_edge(box: BoundingBox) -> F64 { box.x + box.width }
+
+test "on a phone, a survey's bars take the room that its figures don't need"
+    with scenarios, test_tabs {
+  set_time_limit(2m)
+  play(() => {
+    id = worked_example()
+    tab = joined("vi").open_tab("/surveys/{id}")
+    tab.resize(390, 800)
+    expect_bars_fill_chart(tab)
+
+    // With nobody unallocated, the figures are only numbers.
+    narrow = tab.bounding_boxes(css(".bars"))[0].width
+    send_reply(id, "cy", 2, 3)
+    wait(3s)
+    expect_bars_fill_chart(tab)
+    expect tab.bounding_boxes(css(".bars"))[0].width > narrow + 30.0
+    tab.type("Follow riders", "Riders from Ash")
+    expect_bars_fill_chart(tab)
+  })
+}
+
 test "the longest line has all its rows, and fits on a phone" with scenarios, test_tabs {
   set_time_limit(2m)
   play(() => {
@@ -431,5 +470,8 @@ test "the longest line has all its rows, and fits on a phone" with scenarios, te
       tab.visit(address)
       expect not tab.overflows_horizontally(css("html"))
     }
+
+    tab.visit("/surveys/{id}")
+    expect_bars_fill_chart(tab)
   })
 }

@@ -6,7 +6,7 @@ import ./counts { CountForm, Riders, enter_count }
 import ./lines { add_line }
 import ./main { play }
 import ./moderation { at }
-import ./results { downloaded_rows, results_of }
+import ./results { downloaded_rows, expect_bars_fill_chart, results_of }
 import ./rides { send_reply, withdraw_reply }
 import ./studies { adding_morning, correct_seats, march, march_at_every_stage, survey_on }
 import ./surveys { set_open_as_admin }
@@ -211,6 +211,18 @@ test "a viewer reads a study's typical morning, which has no riders' links"
       "Birch,Dale,1,15",
       "Birch,Elm,1,16",
     ]
+  })
+}
+
+test "on a phone, the line for the seats is at least half the chart's width from the track"
+    with scenarios, test_tabs {
+  set_time_limit(2m)
+  play(() => {
+    tab = joined("vi").open_tab("/studies/{march_at_every_stage().id}")
+    tab.resize(390, 800)
+    expect_bars_fill_chart(tab)
+    (bars, seats) = (tab.bounding_boxes(css(".bars")), tab.bounding_boxes(css(".bars .seats")))
+    expect seats[0].x - bars[0].x >= tab.bounding_box(css(".chart")).width / 2.0
   })
 }
 

@@ -1,6 +1,7 @@
 select { width: auto; max-width: 100% }
 
-.chart { display: grid; grid-template-columns: fit-content(42%) 1fr; grid-auto-rows: minmax(1.5rem, auto) }
+/* Names, bars and figures. The stretches share these columns, so that every bar has the same scale. */
+.chart { display: grid; grid-template-columns: fit-content(42%) 1fr max-content; grid-auto-rows: minmax(1.5rem, auto) }
 
 /* The track runs down between the names and the bars, with a ring at each stop. */
 .stop { grid-column: 1; position: relative; display: grid; align-content: center; padding-inline-end: 1.25rem; text-align: end; line-height: 1.25; overflow-wrap: anywhere }
@@ -10,12 +11,12 @@ select { width: auto; max-width: 100% }
   top: calc(50% - 7px); inset-inline-end: -9px; width: 14px; height: 14px;
   border: 3px solid var(--foreground); border-radius: 50%; background: var(--card);
 }
-.stretch { grid-column: 2; position: relative; display: grid; grid-template-columns: 1fr 5.5rem; gap: .5rem; border-inline-start: 4px solid var(--foreground) }
+.stretch { grid-column: 2 / span 2; position: relative; display: grid; grid-template-columns: subgrid; border-inline-start: 4px solid var(--foreground) }
 small { color: var(--muted-foreground); font-size: .78rem }
 
 .bars { position: relative; display: flex; align-items: center }
 .bars > span { flex: none; height: 1.75rem; transition: width .3s }
-.figure { display: grid; align-content: center; text-align: end; line-height: 1.15; white-space: nowrap; font-variant-numeric: tabular-nums }
+.figure { display: grid; align-content: center; padding-inline-start: .5rem; text-align: end; line-height: 1.15; white-space: nowrap; font-variant-numeric: tabular-nums }
 .figure .sure { color: inherit; font-weight: 600 }
 .chart:not(.following) .peak .figure :is(strong, .sure) { color: var(--crowded-text) }
 
