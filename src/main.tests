@@ -10,9 +10,9 @@ import ./lines { add_line }
 import ./moderation { Act, Minute, ask_to, at, set_clock }
 import ./people { invited }
 import ./rides { Journey, reply_by_form, send_into_tunnel, send_reply, ticket_of }
-import ./studies { survey_on }
+import ./studies { correcting_time, march_day, survey_on }
 import ./study_results { Stood }
-import ./surveys { open_survey, seen_by }
+import ./surveys { open_survey, seen_by, train_at }
 
 // Starts the server and runs a scene. Put any settings that the server needs here, as in "LIMIT=5".
 pub fn play(scene: fn()) {
@@ -132,6 +132,7 @@ type Step =
   | set_open(Bool)
   | put_in
   | take_out
+  | correct_time  // of the study, from 07:42 to 07:24 or back
   | delete
   | crash
 
@@ -141,6 +142,7 @@ data ModelSurvey {
   is_open: Bool = true,
   is_deleted: Bool = false,
   is_in_study: Bool = false,
+  departs: Text = "07:42",
   counts: List<Int?> = [none, none, none, none],
   journeys: Map<Rider, (Int, Int)> = Map(),
   sent_in: Map<Rider, Int> = Map(),
@@ -172,20 +174,42 @@ test "the server agrees with a plain model of two surveys and their study" (step
       (1, :move(:set_aside, 1, 4)),
     ]
 
-    // So that every run ends by pooling what's left.
-    ending: List<(SurveyId, Step)> = [(2, :put_in), (1, :put_in)]
+    // So that every run ends by pooling what's left, even if their times have come to differ.
+    ending: List<(SurveyId, Step)> = [
+      (2, :put_in), (1, :put_in), (1, :correct_time), (2, :put_in), (1, :put_in),
+    ]
 
     for minute, (id, step) in opening + steps + ending {
       set_clock("{clock_at(minute)}:30")
       is_taken = send_step(team, id, step, model[id - 1])
-      expect is_taken == model[id - 1].take_step(step, minute)
+      expect is_taken == take_step(edit model, id, step, minute)
       for index, survey in model { compare(team, index + 1, survey) }
       compare_study(team, model.filter(survey => survey.is_in_study))
     }
   })
 }
 
+fn other_time(departs: Str) -> Text {
+  if departs == "07:42" { "07:24" } else { "07:42" }
+}
+
 // Returns whether NOTES.md allows the step.
+fn take_step(edit model: [ModelSurvey], id: Int, step: Step, minute: Int) -> Bool {
+  departs = copy model[id - 1].departs
+  match step {
+    :correct_time => {
+      for edit survey in model {
+        if survey.is_in_study { survey.departs = other_time(survey.departs) }
+      }
+
+      model.any(survey => survey.is_in_study)
+    }
+    :put_in if model.any(it => it.is_in_study and it.departs != departs) => false
+    else => model[id - 1].take_step(step, minute)
+  }
+}
+
+// The same, for what depends on this survey alone.
 fn ModelSurvey.take_step(edit self, step: Step, minute: Int) -> Bool {
   match step {
     :crash => {}
@@ -247,6 +271,11 @@ fn send_step(team: Team, id: Int, step: Step, survey: ModelSurvey) -> Bool {
         some(study) => team.planner.send(Server.studies.take_out(study.id, id))
         none => {}
       }
+      :correct_time => {
+        listed = team.viewer.send(Server.studies.list()).first() else return false
+        was: Text = if listed.latest.train.departs.minute == 42 { "07:42" } else { "07:24" }
+        team.planner.send(correcting_time(listed.study.id, was, other_time(was)))
+      }
       :delete => team.planner.send(Server.surveys.delete(seen_by(team.planner, id)))
       :crash => {
         kill()
@@ -283,6 +312,10 @@ fn compare(team: Team, id: Int, survey: ModelSurvey) {
     expect team.viewer.send(Server.results.of_survey(id)) fails e and e.kind is :not_found
     return
   }
+
+  train = anonymous().send(Server.rides.train(id))
+  expect train.train == train_at(survey.departs, march_day(id))
+  expect (train.stage is :open) == survey.is_open
 
   minutes = survey.sent_in.map((rider, sent) => Minute {
     start: at(clock_at(sent)),

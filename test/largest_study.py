@@ -41,6 +41,8 @@ def run_study(admin):
     timed(admin, "studies/choices", id=study)
     timed(admin, "studies/put_in", id=study, survey_id=surveys[0])
     timed(admin, "studies/list")
+    timed(admin, "studies/correct_time", id=study, seen="07:42", departs="07:24")
+    assert [train["train"]["departs"] for train in admin.call("rides/open_trains")] == ["07:24:00"] * MORNINGS
     for survey in surveys[1:]:
         move_all(admin, survey, "set_aside")
     check_study(admin, study, set_aside=(MORNINGS - 1) * REPLIES)
