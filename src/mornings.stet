@@ -77,7 +77,26 @@ pub fn State.studies_with(self, survey_id: Int) -> List<(Text, Study)> {
     }
   }
 
+  claim every (id, study) in result {
+    identical(@studies.row(id), some(study)) and study.survey_ids.has(survey_id)
+  }
+
   @studies.all().to_list().filter(((_, study)) => study.survey_ids.has(survey_id))
+}
+
+pub fn Survey.leaving_at(self, departs: MorningTime) -> Survey {
+  Survey { ..self, train: Train { ..@train, departs } }
+}
+
+pub fn State.set_departures(edit self, ids: [Int], departs: MorningTime) {
+  claim @has_set_departures(old self, ids, departs)
+
+  for done, id in ids {
+    invariant @has_set_departures(old self, ids[..done], departs)
+
+    survey = @surveys.get(id) else panic("a study's mornings are surveys")
+    @surveys.put(id, survey.leaving_at(departs))
+  }
 }
 
 // ## For claims
@@ -138,4 +157,38 @@ pub spec fn State.only_adds_survey(self, before: State, id: Int) -> Bool {
       surveys: @surveys,
       last_survey_id: id,
     })
+}
+
+// Whether each of the study's mornings leaves in that minute.
+pub spec fn State.study_leaves_at(self, study_id: Text, departs: MorningTime) -> Bool {
+  @studies.row(study_id) is some(study) and every id in study.survey_ids {
+    @surveys.row(id) is some(survey)
+      and survey.train.departs.hour == departs.hour
+      and survey.train.departs.minute == departs.minute
+  }
+}
+
+// Whether everything is as it was in `before`, apart from when that study's mornings leave.
+pub spec fn State.differs_only_in_times(self, before: State, study_id: Text) -> Bool {
+  identical(self, State { ..before, surveys: @surveys }) and every id: Int {
+    identical(@surveys.row(id), before.surveys.row(id))
+      or (before.studies.row(study_id) is some(study)
+        and study.survey_ids.has(id)
+        and before.surveys.row(id) is some(was)
+        and @surveys.row(id) is some(now)
+        and identical(now, Survey {
+          ..was,
+          train: Train { ..was.train, departs: now.train.departs },
+        }))
+  }
+}
+
+spec fn State.has_set_departures(self, before: State, ids: [Int], departs: MorningTime) -> Bool {
+  identical(self, State { ..before, surveys: @surveys }) and every id: Int {
+    was = before.surveys.row(id)
+    identical(
+      @surveys.row(id),
+      if ids.has(id) { was.map(it => it.leaving_at(departs)) } else { was },
+    )
+  }
 }

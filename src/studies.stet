@@ -6,6 +6,7 @@ import server/backend { Tx, User }
 import ../share/stations { is_same_name }
 import ../share/timetable { to_the_minute }
 import ./access
+import ./roles { Role }
 import ./state { State, max_mornings }
 import ./surveys
 import ./surveys { Survey }
@@ -141,8 +142,8 @@ export mutation take_out(user: User, edit db: State, edit tx: Tx, id: Text, surv
   save(edit db, id, state.Study { ..study, survey_ids })
 }
 
-// Gives every morning a new departure time. `seen` is the present one, to the minute. A refusal
-// partway undoes the rest, since the call is one transaction.
+// Gives every morning a new departure time. `seen` is the present one, to the minute. If it's
+// refused, none of them changes, since the call is one transaction.
 export mutation correct_time(
   user: User,
   edit db: State,
@@ -151,6 +152,24 @@ export mutation correct_time(
   seen: Seen<MorningTime>,
   departs: MorningTime,
 ) {
+  claim if succeeds { old tx.role >= Role.planner.rank() }
+
+  // Every morning gets the new time, and nothing else changes.
+  claim if succeeds and (old db).has_sound_studies() { db.study_leaves_at(id, departs) }
+  claim db.differs_only_in_times(old db, id)
+
+  // A time that the planner hasn't seen isn't overwritten, and the same one changes nothing.
+  claim if succeeds and (old db).has_sound_studies() { (old db).study_leaves_at(id, seen.value) }
+  claim if (old db).study_leaves_at(id, departs) { identical(db, old db) }
+
+  // No other study is left with two times.
+  claim if succeeds {
+    every survey_id: Int {
+      identical(db.surveys.row(survey_id), old db.surveys.row(survey_id))
+        or db.fits_its_studies(survey_id)
+    }
+  }
+
   access.permit(tx, :study)
   study = access.study(db, user, id)
   mornings = access.mornings(db, user, study)
@@ -160,14 +179,12 @@ export mutation correct_time(
 
   // They're in date order, so a refusal names the earliest.
   for (survey_id, morning) in mornings {
-    corrected = state.Survey { ..morning, train: state.Train { ..morning.train, departs } }
-    if surveys.has_twin(db, user, survey_id, corrected) {
+    if surveys.has_twin(db, user, survey_id, morning.leaving_at(departs)) {
       fail calls.invalid("That train already has a survey on {in_words(morning.train.date)}.")
     }
-
-    db.surveys.put(survey_id, corrected)
   }
 
+  db.set_departures(study.survey_ids, departs)
   check_others_still_fit(db, user, study.survey_ids)
 }
 
@@ -193,6 +210,10 @@ fn free_name(db: State, user: User, id: Str, typed: StudyName) -> StudyName {
 
 // Another study may have some of the corrected surveys, and some that still have the old time.
 fn check_others_still_fit(db: State, user: User, corrected: [Int]) {
+  claim if succeeds {
+    every id in corrected { db.fits_its_studies(id) }
+  }
+
   broken = access.studies(db, user).filter(((_, study)) => {
     study.survey_ids.any(id => corrected.has(id)) and db.clash_among(study.survey_ids) is not none
   })
