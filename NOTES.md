@@ -114,8 +114,8 @@ Each role may do all that the ones above it may.
 - The new time goes to all the mornings that the study has when it's saved, at any stage, and to no
   other survey. It has to be before noon. Saving the minute that it already has changes nothing.
 - It's refused if that would give a train two surveys, and the refusal names the earliest such date.
-- It's refused if a colleague has changed the time since the form was opened. Other changes, such as
-  a new morning, don't get in its way.
+- It's refused if a colleague has changed the time since the form was opened, even if the page already
+  shows theirs. Once told, the planner can save again. A new morning doesn't get in its way.
 - It's refused if another study has some of these mornings and some others, and the refusal names
   each such study. One whose mornings are all among these gets the new time with them.
 

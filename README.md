@@ -1,6 +1,6 @@
 # Where Riders Get Off
 
-A commuter train survey. A planner lists a line's stations and picks a morning train. Riders say where they boarded and got off, on an open page that needs no account, and staff count how many board at each station. The app scales the replies up to those counts, charts the load between stations, names the most crowded stretch, and shows where more replies are needed. If false replies come in, a planner sets them aside by the minutes when they were sent. To go by more than one morning, a planner gathers up to 20 surveys of one train into a study, which shows a typical morning, and how full each morning was. NOTES.md has the rules, and who may do what.
+A commuter train survey. A planner lists a line's stations and picks a morning train. Riders say where they boarded and got off, on an open page that needs no account, and staff count how many board at each station. The app scales the replies up to those counts, charts the load between stations, names the most crowded stretch, and shows where more replies are needed. If false replies come in, a planner sets them aside by the minutes when they were sent. To go by more than one morning, a planner gathers up to 20 surveys of one train into a study, which shows a typical morning, and how full each morning was. A slip in its departure time can be corrected for all of them at once. NOTES.md has the rules, and who may do what.
 
 ## Starting it
 It's written in Stet. Its tests and `stet run --watch` need Node 22.15 or later, and two scripts need Python 3.
@@ -39,13 +39,14 @@ Riders use http://127.0.0.1:8081. Follow "For the team" to sign in, and load the
 - **Confirming sets aside or puts back all of one survey's replies between two times, and changes nothing else.** A reply with no time is never moved, and putting back never leaves more than 10,000 counting. Turning a planner's minutes into those two times is only tested, and so is that a fair request is taken.
 - **A head count is saved as it was typed, and changes no other.** Staff's count for an open survey's stop is taken, unless a colleague has changed it meanwhile.
 - **Deleting a survey removes it, and leaves every other one alone,** with its counts and replies.
-- **Making, changing or deleting a study changes no survey, count or reply,** except that adding a morning adds one new survey.
+- **Making, changing or deleting a study changes no survey, count or reply,** except that adding a morning adds one new survey, and correcting its time does what follows.
+- **A correction that's taken gives every one of the study's mornings the new time,** to the minute. It changes no date, seats, stage, head count or reply, and no other survey. It's only taken from a planner or an admin, and only if their page sent the time that the study still has. Saving that same time changes nothing. That a refused one changes nothing rests on the store's transactions, and is tested. So is that a fair one is taken.
 - **Only an admin can change someone's role.** That's proved of one function, and the compiler lets no other set a role, apart from adding the admin in ADMIN_EMAIL.
 - **Only an admin can enable someone, or delete a disabled person's invitation,** which would free their address. Each is proved of one function, and the compiler lets no other enable or remove anyone.
 
 **Privacy:**
 - **Other riders' replies make no difference to a visitor's three queries, or to what withdrawing answers,** even in a refusal. Nor do they to what sending answers, except that a rider with no reply that counts is told if the survey is full. The proof leaves out the limit on one network, which others on that network do use up. So a visitor can learn how many have replied, though not where they went (see NOTES.md).
-- **Studies make no difference to any of those five calls either.** A visitor can see a survey that was added as a morning, as they can any other.
+- **Studies make no difference to any of those five calls either.** A visitor can see a survey that was added as a morning, as they can any other, and may notice that several surveys got a new time together.
 - **No other code can read or count replies.** The compiler keeps their table private to src/state.stet and src/replies.stet. Those give out one reply for its ticket, and give a survey's replies only to the results, for someone who is signed in. They give the times of replies only to planners and admins.
 
 The proofs take Stet's store, sign-in and live updates on trust, and say nothing of how long an answer takes. They cover the calls that finish, and don't rule out a panic. A rider is known by a random ticket in their browser, so they also trust that nobody can guess one, or find another with the same hash.
@@ -58,10 +59,12 @@ The proofs take Stet's store, sign-in and live updates on trust, and say nothing
 - Which destination gets a rider who is left over, and the order of stations whose need is equal.
 - Setting up lines and surveys, that a train has only one survey, and which surveys are listed.
 - Setting up a study: its name, what an added morning copies, that a survey which fits is taken, and that a refusal names the study and leaves nothing behind.
+- That a study's new time gives no train a second survey, and which date or study its refusal names. That the form stops a planner's next save after a colleague's correction has reached it.
+- That a rider's open page follows its train, and is sent nothing when others reply, count or make a study.
 - Which seats a study has, and when it warns of more replies than riders. A morning's riders counted, when it says "at least" and which stations it names, and on how many mornings riders stood.
 - Who may invite or disable whom, that an admin can enable them, and that someone who's disabled can only use a visitor's routes, and can't be invited again.
-- The whole server against a plain model, over generated replies, counts, spans set aside and put back, mornings put in and taken out, closings, deletions and crashes.
-- Everything on the page. Tests read back the chart, the table and the downloads, and compare them with a survey and a study that were worked out by hand.
+- The whole server against a plain model, over generated replies, counts, spans set aside and put back, mornings put in and taken out, corrected times, closings, deletions and crashes.
+- Everything on the page. Tests read back the chart, the table and the downloads, and compare them with a survey and a study that were worked out by hand. They also measure the chart on a phone.
 - Stale screens, people acting at once, lost replies and crashes, and that a save which arrives after the page has given up changes nothing.
 - The largest survey, which has 40 stops and 10,000 replies, with 10,000 more set aside, through the built server. So is the largest study, of 20 such mornings, whose results have to come within a second.
 
@@ -80,7 +83,7 @@ Stet's pages are experimental, and `stet doc KNOWN.pages` lists their known bugs
 
 For a hosting service, run `stet release --verify --target x86_64-linux-gnu` and then `stet deploy docker`, which adds a Dockerfile and out/backup. Ship everything in out/, and give it these settings. `stet doc DEPLOY BACKUPS` has the rest.
 - HOST=0.0.0.0 serves other machines, and PORT is 8080 by default. HOSTS lists the names that people call it by, separated by commas, such as notes.example.com or a router's nas.lan or nas.fritz.box. The server refuses any other, apart from an address or a local name such as localhost.
-- STET_BEHIND_PROXY=https says that a proxy in front of it handles TLS. With no proxy, as on a local network, set it to `none`. Passwords, cookies and riders' tickets then travel unencrypted.
+- STET_BEHIND_PROXY=https says that a proxy in front of it handles TLS. With no proxy, as on a local network, set it to `none`. Passwords, cookies and riders' tickets then travel unencrypted. Every open page, including a rider's, keeps a request waiting for changes. A rider's has their ticket in a header, so don't have the proxy log headers.
 - DATA is the folder that it saves in, which has to be on a disk that lasts. After the first start, set DATA_THERE=1, so that it won't start empty if that disk is missing. Back it up with `out/backup --from FOLDER --to NEW_FOLDER`, and never with cp.
 - ADMIN_EMAIL and ADMIN_PASSWORD add an admin. Use an address that's yours, since its mail can reset the password. If no admin can sign in, a new address adds another.
 - SMTP is the mail relay's HOST:PORT, and SMTP_LOGIN is user:password@HOST if it needs a login. MAIL_FROM is the sender's address, and SITE_URL is where a mail's links lead.
