@@ -13,41 +13,46 @@ It's written in Stet. Its tests and `stet run --watch` need Node 22.15 or later,
 Riders use http://127.0.0.1:8081. Follow "For the team" to sign in, and load the sample survey or add a line of your own. The sample is open to riders like any other survey, so close it before you go live. Invite colleagues from People, and `stet run` prints the mail. Any admin can demote or disable any other.
 
 ## What's proved
-**The results,** from the saved rows to the answer that the page is sent:
+These are about the server. What the page shows and sends is only tested, and REVIEWS.md lists the known bugs.
+
+**A survey's results,** from the saved rows to the answer that the page is sent:
 - **A survey's results use its own head counts and every one of its own replies that isn't set aside,** and no others. They also say how many are set aside. Each survey in the team's list has its own summary.
 - **A station's estimated trips are whole numbers that add up exactly to its count.** Each is less than one rider from the exact proportion, and none goes to a stop that no reply named. With no replies, the whole count is unallocated.
 - **The load on a stretch is everyone who is estimated to board before it and get off after it.**
-- **No stretch has more known riders than one that's marked most crowded,** and no station has more boarding. A stretch's known riders are its load, and the unallocated riders who boarded at its first stop. All that tie for the most are marked, unless every load is zero.
+- **No stretch has more known riders than one that's marked most crowded,** nor did more riders board at any one station. A stretch's known riders are its load, plus the unallocated riders who boarded at its first stop. All that tie for the most are marked, unless every load is zero.
 - **Nobody appears or vanishes.** On every stretch, the load, the unallocated riders and those who have got off add up to all who have been counted boarding. The whole of the last load gets off at the terminus.
-- **The stations that are listed as needing replies are exactly those that are short,** and none has more riders to a reply than one above it. So those with no replies come first.
+- **The stations that are listed as needing replies are exactly those that are short,** with the most riders to a reply first. The aim is one reply for every ten riders counted, or just one at the last stop but one. So a station isn't listed until it's been counted.
 
 **A study's results,** likewise:
 - **They use each of the study's surveys, and no others,** with all of their replies that aren't set aside, and say how many are.
 - **A station's typical count is the mean of the mornings when it was counted,** to the nearest rider, with halves going up. It lies between the lowest and the highest of those counts, and it's only blank if they all are.
-- **Its trips and unallocated riders add up exactly to that count.** The typical morning's trips, loads, most crowded stretch and needs have all that's proved of a survey's.
-- **Each morning's loads come from spreading its own head counts by the pooled replies.** The rows are in date order. Each has the known riders of its most crowded stretch, and the number standing for its own seats. Just those with the most are marked busiest.
+- **Its trips and unallocated riders add up exactly to that count.** The rules above for trips, loads, the most crowded stretch and needing replies hold for the typical morning too.
+- **Each morning's loads come from spreading its own head counts by the pooled replies.** The rows are in date order. Each has the known riders of its most crowded stretch, and the number standing for its own seats.
+- **The mornings with the most known riders are marked busiest,** and no others. A morning whose loads are all zero is left out, however many unallocated riders it has.
 
-**Every mutation,** including any that's added later. These are also checked on each save:
+**Every change to the data,** even by code that's added later. These are also checked on each save:
 - **Only staff, planners and admins can change a head count,** and only planners and admins can change a line, a survey or a study.
 - **A study only ever holds surveys that exist, on different dates, with the same departure time and the same stops in the same order,** whatever is corrected or deleted. When two names count as the same is only tested.
 - **A reply is only added, changed or removed by whoever shows its ticket,** or when its survey is deleted. An open survey can't be deleted.
 - **Only planners and admins can set a reply aside or put it back, and that changes no journey and no time.** Its rider can still replace it or withdraw it.
-- **A survey's stops never change, and its replies and counts only change while it's open,** unless it's being deleted, when they all go. That includes setting aside and putting back. Opening one can't change them. Every saved journey ends at one of its stops, and no head count is for the last.
+- **A survey's replies and counts only change while it's open,** or all go when it's deleted. Setting aside and putting back count as changes. Opening a survey changes none of them.
+- **A survey's stops never change.** Every saved journey ends at one of its stops, and no head count is for the last.
 
-**Saving:**
+**Saving.** Most of these say what happens when a save goes through. Except where one says otherwise, it's only tested that a fair save does go through, and that a refused one leaves nothing behind.
 - **A reply is saved as it was sent, with its time, and counts. A withdrawn one is gone, and neither touches anyone else's.** An open survey takes every withdrawal, and every journey between its stops, unless 10,000 replies count and the rider's isn't one of them. That's for calls that get past the limit on one network.
-- **Confirming sets aside or puts back all of one survey's replies between two times, and changes nothing else.** A reply with no time is never moved, and putting back never leaves more than 10,000 counting. Turning a planner's minutes into those two times is only tested, and so is that a fair request is taken.
+- **Setting aside or putting back moves all of one survey's replies between two times, and changes nothing else.** A reply with no time is never moved, and putting back never leaves more than 10,000 counting. Turning a planner's minutes into those two times is only tested.
 - **A head count is saved as it was typed, and changes no other.** Staff's count for an open survey's stop is taken, unless a colleague has changed it meanwhile.
 - **Deleting a survey removes it, and leaves every other one alone,** with its counts and replies.
 - **Making, changing or deleting a study changes no survey, count or reply,** except that adding a morning adds one new survey, and correcting its time does what follows.
-- **A correction that's taken gives every one of the study's mornings the new time,** to the minute. It changes no date, seats, stage, head count or reply, and no other survey. It's only taken from a planner or an admin, and only if their page sent the time that the study still has. Saving that same time changes nothing. That a refused one changes nothing rests on the store's transactions, and is tested. So is that a fair one is taken.
+- **Correcting a study's time gives it to every one of its mornings,** to the minute, and only a planner or an admin can do it. It changes no date, seats, stage, head count or reply, and no other survey. Saving the time that it already has changes nothing.
+- **A correction from a page that still has an old time is refused.** That's only part of the rule that a colleague's time isn't overwritten. Once their time has reached the page, it's up to the page to stop the save. That isn't proved, and it can fail (REVIEWS.md).
 - **Only an admin can change someone's role.** That's proved of one function, and the compiler lets no other set a role, apart from adding the admin in ADMIN_EMAIL.
 - **Only an admin can enable someone, or delete a disabled person's invitation,** which would free their address. Each is proved of one function, and the compiler lets no other enable or remove anyone.
 
 **Privacy:**
-- **Other riders' replies make no difference to a visitor's three queries, or to what withdrawing answers,** even in a refusal. Nor do they to what sending answers, except that a rider with no reply that counts is told if the survey is full. The proof leaves out the limit on one network, which others on that network do use up. So a visitor can learn how many have replied, though not where they went (see NOTES.md).
-- **Studies make no difference to any of those five calls either.** A visitor can see a survey that was added as a morning, as they can any other, and may notice that several surveys got a new time together.
-- **No other code can read or count replies.** The compiler keeps their table private to src/state.stet and src/replies.stet. Those give out one reply for its ticket, and give a survey's replies only to the results, for someone who is signed in. They give the times of replies only to planners and admins.
+- **Other riders' replies make no difference to what a visitor is told** when they list the trains, open one, or read, send or withdraw their own reply. That includes refusals, apart from two: that the survey is full, and that their network has sent too much. From those, a visitor can learn how many have replied, though not where they went (see NOTES.md).
+- **Studies make no difference to those answers either.** A visitor can see a survey that was added as a morning, as they can any other, and may notice that several surveys got a new time together.
+- **A journey is only read out for its own ticket, or for a survey's results,** which need someone to be signed in. The list of when replies were sent only goes to planners and admins. The compiler keeps the replies and their times private to src/state.stet and its parts, which include replies.stet and mornings.stet. New code in those files could still count replies or read their times. That no new route passes those on to a visitor is only tested.
 
 The proofs take Stet's store, sign-in and live updates on trust, and say nothing of how long an answer takes. They cover the calls that finish, and don't rule out a panic. A rider is known by a random ticket in their browser, so they also trust that nobody can guess one, or find another with the same hash.
 
@@ -57,7 +62,7 @@ The proofs take Stet's store, sign-in and live updates on trust, and say nothing
 - That a rider's id is the SHA-256 of their whole ticket, and that the ticket never reaches the disk or the log.
 - The replies by minute, and the number that a planner is told. That confirming moves no more than that number is checked on every call.
 - Which destination gets a rider who is left over, and the order of stations whose need is equal.
-- Setting up lines and surveys, that a train has only one survey, and which surveys are listed.
+- Setting up lines and surveys, that a train has only one survey, and which surveys are listed. REVIEWS.md has a case where a train gets two.
 - Setting up a study: its name, what an added morning copies, that a survey which fits is taken, and that a refusal names the study and leaves nothing behind.
 - That a study's new time gives no train a second survey, and which date or study its refusal names. That the form stops a planner's next save after a colleague's correction has reached it.
 - That a rider's open page follows its train, and is sent nothing when others reply, count or make a study.
