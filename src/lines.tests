@@ -9,6 +9,18 @@ pub fn add_line(planner: TestClient, name: LineName = "Wood Line") -> Text {
   planner.send(Server.lines.add(LineForm { name, stations: "Ash\nBirch\nCedar\nDale\nElm" }))
 }
 
+// `stations` are separated by commas.
+pub fn restation(planner: TestClient, id: Str, stations: Str) {
+  was = planner.send(Server.lines.form_for(id))
+  now = LineForm { ..was, stations: stations.replace(", ", "\n") }
+  _ = planner.send(Server.lines.update(id, Edit.of(was, now)))
+}
+
+pub fn rename_line(planner: TestClient, id: Str, name: LineName) {
+  was = planner.send(Server.lines.form_for(id))
+  _ = planner.send(Server.lines.update(id, Edit.of(was, LineForm { ..was, name })))
+}
+
 test "the team sees the lines, and a visitor is asked to sign in" with scenarios, test_tabs {
   play(() => {
     expect joined("vi").open_tab("/lines").is_visible("No lines yet")

@@ -3,7 +3,7 @@ import test_tabs { BrowserTab, css, open_tab, wait }
 import time
 import server/scenarios { TestClient }
 import ./account { signed_in }
-import ./lines { LineForm, LineName, add_line }
+import ./lines { LineForm, LineName, add_line, rename_line, restation }
 import ./main { play }
 import ./people { invited }
 
@@ -279,6 +279,59 @@ test "whatever a colleague does to the lines, a survey is of the one that its pl
     tab.click("Create survey")
     expect pat.send(Server.surveys.one(1)).line_name
       == pat.send(Server.lines.form_for(ids[chosen])).name
+  })
+}
+
+const stations_changed = "The line's stations have changed. Check the stops."
+
+// Fills in the form for the Wood Line's 08:05 toward Elm, which skips Birch.
+fn skipping_birch(planner: TestClient) -> BrowserTab {
+  tab = planner.open_tab("/new-survey")
+  type_train(tab)
+  tab.type("Seats (optional)", "120")
+  tab.click("Birch")
+  tab
+}
+
+fn saved_stops(client: TestClient) -> List<Text> {
+  client.send(Server.surveys.list(none)).surveys.map(it => it.survey.stops.join(", "))
+}
+
+test "a planner is told that the line's stations have changed, and can then press again"
+    with scenarios, test_tabs {
+  play(() => {
+    (admin, (pat, _)) = (signed_in("admin"), invited("pat", :planner))
+    line_id = add_line(pat)
+    tab = skipping_birch(pat)
+    (stations, unwanted, stops): (Text, Text, Text) = each(
+      ("Ash, Birch Vale, Cedar, Dale, Elm", "Birch Vale", "Ash, Cedar, Dale, Elm"),
+      ("Ash, Birch, Cedar, Dale, Elm, Fir", "Fir", "Ash, Cedar, Dale, Elm"),
+      ("Elm, Dale, Cedar, Birch, Ash", "Dale", "Elm, Cedar, Ash"),
+    )
+
+    restation(admin, line_id, stations)
+    wait(3s)
+    tab.click("Create survey")
+    expect saved_stops(pat).is_empty() and tab.is_visible(stations_changed)
+    expect ["Date", "Leaves its first stop at", "Seats (optional)"].map(field => tab.value(field))
+      == ["2027-03-02", "08:05", "120"]
+
+    tab.click(unwanted)
+    tab.click("Create survey")
+    expect saved_stops(pat) == [stops]
+    expect pat.send(Server.surveys.one(1)).train == train_at("08:05", "2027-03-02")
+  })
+}
+
+test "renaming the line doesn't stop a new survey" with scenarios, test_tabs {
+  play(() => {
+    (admin, (pat, _)) = (signed_in("admin"), invited("pat", :planner))
+    line_id = add_line(pat)
+    tab = skipping_birch(pat)
+    rename_line(admin, line_id, "Forest Line")
+    wait(3s)
+    tab.click("Create survey")
+    expect saved_stops(pat) == ["Ash, Cedar, Dale, Elm"]
   })
 }
 
