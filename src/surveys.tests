@@ -335,6 +335,95 @@ test "renaming the line doesn't stop a new survey" with scenarios, test_tabs {
   })
 }
 
+type Position = Int where 0 <= it <= 4
+
+type StationEdit =
+  | respell(Position)
+  | insert(Position)
+  | append
+  | remove(Position)
+  | swap(Position, Position)
+  | reverse
+  | undo_all
+  | rename_line
+
+// A planner's press comes after each round of a colleague's edits, and this says how.
+type Press = once_shown | already_on_its_way | after_reload | after_back
+type Round { edits: List<StationEdit>, press: Press } where 1 <= edits.size <= 3
+type Rounds = List<Round> where 1 <= it.size <= 2
+
+// `spare` is a name that hasn't been used.
+fn edited(stations: [Text], change: StationEdit, spare: Str) -> List<Text> {
+  var names: List<Text> = stations
+  size = names.size
+  match change {
+    :respell(at) => names[at % size] = spare
+    :insert(at) => names.insert(at % size, spare)
+    :append => names.push(spare)
+    :remove(at) => if size > 3 { _ = names.remove(at % size) }
+    :swap(a, b) => names.swap(a % size, b % size)
+    :reverse => names.reverse()
+    :undo_all => names = every_stop
+    :rename_line => {}
+  }
+
+  names
+}
+
+fn ticked(tab: BrowserTab) -> Text {
+  tab.texts(css("fieldset label")).filter(station => tab.is_checked(station)).join(", ")
+}
+
+test "however its line is edited, a survey only gets the stops that its planner last checked" (
+  rounds: Rounds,
+  skipped: Position,
+  is_reversed: Bool,
+) with scenarios, test_tabs {
+  set_time_limit(5m)
+  play(() => {
+    (admin, (pat, _)) = (signed_in("admin"), invited("pat", :planner))
+    line_id = add_line(pat)
+    tab = pat.open_tab("/new-survey")
+    type_train(tab)
+    if is_reversed { tab.type("Direction", "Toward Ash") }
+    tab.click(every_stop[skipped])
+
+    var stations = every_stop, checked = ticked(tab)
+    for number, round in rounds {
+      if round.press is :already_on_its_way {
+        tab.set_network(:late_request(3s), only: "surveys/add")
+        tab.click("Create survey")
+      }
+
+      if round.press is :after_back { tab.click("Lines") }
+      var has_changed = false
+      for step, change in round.edits {
+        next = edited(stations, change, "Halt {number}.{step}")
+        has_changed = has_changed or next != stations
+        stations = next
+        restation(admin, line_id, stations.join(", "))
+        if change is :rename_line { rename_line(admin, line_id, "Line {number}.{step}") }
+        wait(500ms)
+      }
+
+      wait(3s)
+      if round.press is :after_reload { tab.reload() }
+      if round.press is :after_back { tab.back() }
+      if round.press is not :already_on_its_way { tab.click("Create survey") }
+      if not has_changed {
+        expect saved_stops(pat) == [checked]
+        return
+      }
+
+      expect saved_stops(pat).is_empty() and tab.is_visible(stations_changed)
+      checked = ticked(tab)
+    }
+
+    tab.click("Create survey")
+    expect saved_stops(pat) == [checked]
+  })
+}
+
 test "a planner opens a survey, corrects its train, closes it and deletes it"
     with scenarios, test_tabs {
   play(() => {
