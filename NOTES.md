@@ -42,12 +42,16 @@ Each role may do all that the ones above it may.
     added as one of its mornings, or corrected with them, looks to them like any other.
 19. Correcting a study's time gives it to every one of its mornings, or changes nothing. It changes
     no date, seats, stage, head count or reply, and only a planner or an admin can do it.
+20. A survey only gets the stops and direction that its planner saw and chose.
 
 ## Other rules that a user would notice
 - Whoever may disable someone may also delete their invitation. Once they're disabled, only an admin
   may, since that frees their address to be invited again.
 - A line has 2 to 40 stations, and no two of them, or two lines, have the same name.
 - A morning train leaves its first stop before noon. It may run either way, and may skip stations.
+- "Create survey" is refused if the line's stations have been edited since the planner picked it, even
+  if that's been undone or the page has been reloaded. What they typed stays, and once told, they can
+  press again. Renaming the line doesn't get in its way.
 - A train can't have two surveys. It's known by its line, date, time and first stop, in any mix of
   capitals. A line is still the same one if it's renamed, or deleted and listed again.
 - A survey is planned, open or closed, and only a planner moves it on. Its date does nothing by

@@ -11,10 +11,10 @@ pub type LineName = state.LineName
 // A line as it's typed. `stations` has one on each row.
 pub data LineForm { name: LineName, stations: Text }
 
-pub data Line { key id: Text, name: Text, stations: List<Text> }
+pub data Line { key id: Text, name: Text, stations: List<Text>, revision: Int }
 
 fn shown(id: Str, saved: state.Line) -> Line {
-  Line { id, name: saved.name, stations: saved.stations }
+  Line { id, name: saved.name, stations: saved.stations, revision: saved.revision }
 }
 
 export query list(user: User, db: State) -> List<Line> {
@@ -42,7 +42,9 @@ export mutation update(
   change: Edit<LineForm>,
 ) -> LineForm {
   access.permit(tx, :plan)
-  line = read_line(change.over(as_typed(access.line(db, user, id))))
+  was = access.line(db, user, id)
+  var line = read_line(change.over(as_typed(was)))
+  line.revision = if line.stations == was.stations { was.revision } else { was.revision + 1 }
   save(edit db, user, id, line)
   as_typed(line)
 }

@@ -25,7 +25,8 @@ pub type LineName = Text where is_name(it), "Enter a name of up to 60 characters
 pub type Stations = List<Text>
   where 2 <= it.size <= max_stations and it.all(name => is_name(name)) and repeated_name(it) is none
 
-pub data Line { name: LineName, stations: Stations }
+// `revision` counts the edits of its stations, so that even one that's been undone can be noticed.
+pub data Line { name: LineName, stations: Stations, revision: Int = 0 }
 
 pub type MorningTime = time.TimeOfDay where it.hour < 12, "Pick a train that leaves before noon."
 pub type Seats = Int where 1 <= it <= 9_999, "Enter a number from 1 to 9,999, or leave it blank."

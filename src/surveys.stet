@@ -50,7 +50,8 @@ export query one(user: User, db: State, id: Int) -> Survey {
   shown(id, access.survey(db, user, id))
 }
 
-// `stops` names the stations that the train calls at, in order. Returns the new survey's id.
+// `stops` names the stations that the train calls at, in order. A form whose boxes follow the line
+// also sends the revision that its planner last checked. Returns the new survey's id.
 export mutation add(
   user: User,
   edit db: State,
@@ -59,15 +60,25 @@ export mutation add(
   stops: List<Text>,
   train: Train,
   is_open: Bool,
+  checked_revision: Int? = none,
 ) -> Int {
-  access.permit(tx, :plan)
-  line = access.line(db, user, line_id)
-  if stops.size < 2 {
-    fail calls.invalid("Tick at least two stops.", field: "stops")
+  // The stops are saved as they were sent, from stations that nobody has edited since they were
+  // checked.
+  claim if succeeds { db.surveys.row(result)?.stops == stops }
+  claim if succeeds and checked_revision is some(checked) {
+    old db.lines.row(line_id)?.revision == checked
   }
 
-  if not runs_along(stops, line.stations) {
+  access.permit(tx, :plan)
+  line = access.line(db, user, line_id)
+  is_stale = checked_revision is some(checked) and checked != line.revision
+  if is_stale or not runs_along(stops, line.stations) {
     fail calls.invalid("The line's stations have changed. Check the stops.", field: "stops")
+      .with_code("stations_changed")
+  }
+
+  if stops.size < 2 {
+    fail calls.invalid("Tick at least two stops.", field: "stops")
   }
 
   stage: Stage = if is_open { :open } else { :planned }

@@ -335,6 +335,22 @@ test "renaming the line doesn't stop a new survey" with scenarios, test_tabs {
   })
 }
 
+test "edits to a line from before it was picked, or to another, don't stop a new survey"
+    with scenarios, test_tabs {
+  play(() => {
+    (admin, (pat, _)) = (signed_in("admin"), invited("pat", :planner))
+    (moor, wood) = (add_line(pat, "Moor Line"), add_line(pat))
+    tab = skipping_birch(pat)
+    restation(admin, wood, "Ash, Birch, Fir")
+    wait(3s)
+    tab.type("Line", "Wood Line")
+    for stations in ["Ash, Elm", "Elm, Ash"] { restation(admin, moor, stations) }
+    wait(3s)
+    tab.click("Create survey")
+    expect saved_stops(pat) == ["Ash, Birch, Fir"]
+  })
+}
+
 type Position = Int where 0 <= it <= 4
 
 type StationEdit =
@@ -409,6 +425,9 @@ test "however its line is edited, a survey only gets the stops that its planner 
       wait(3s)
       if round.press is :after_reload { tab.reload() }
       if round.press is :after_back { tab.back() }
+
+      // If a box that they'd unticked has gone while they were away, Stet only quotes their typing.
+      if has_changed and tab.screen().contains("You had typed") { type_train(tab) }
       if round.press is not :already_on_its_way { tab.click("Create survey") }
       if not has_changed {
         expect saved_stops(pat) == [checked]

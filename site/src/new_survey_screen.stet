@@ -5,7 +5,9 @@ import ../../src/lines { Line }
 import ../../src/surveys { Train }
 import ./layout { Field, TeamLayout }
 
-view NewSurveyScreen(edit line: Text = "") at "/new-survey" in TeamLayout {
+// `checked` is the revision of the line that the planner began with, or was last told of. It's in
+// the address, since what they've typed comes back after a reload or Back, and a var wouldn't.
+view NewSurveyScreen(edit line: Text = "", edit checked: Int? = none) at "/new-survey" in TeamLayout {
   live all_lines = await Server.lines.list()
   live chosen = @all_lines.first_where(it => @line.is_empty() or it.id == @line)
 
@@ -16,13 +18,19 @@ view NewSurveyScreen(edit line: Text = "") at "/new-survey" in TeamLayout {
     if @chosen is some(first) { @line = first.id }
   }
 
+  task keep_revision {
+    run while @checked is none and @chosen is not none
+
+    @checked = @chosen?.revision
+  }
+
   <title>"New survey"</title>
   <h1>"Pick a train to study"</h1>
   if @chosen is some(chosen) {
-    <NewSurveyForm line={chosen}>
+    <NewSurveyForm line={chosen} checked={edit @checked}>
       <label>
         "Line"
-        <select value={chosen.id} on.change={@line = value}>
+        <select value={chosen.id} on.change={@line = value; @checked = none}>
           for choice in @all_lines { <option value={choice.id}>{choice.name}</option> }
         </select>
       </label>
@@ -41,7 +49,7 @@ view NewSurveyScreen(edit line: Text = "") at "/new-survey" in TeamLayout {
 }
 
 // `children` is the field that picks the line.
-view NewSurveyForm(line: Line, children: view()) {
+view NewSurveyForm(line: Line, edit checked: Int?, children: view()) {
   var draft = Draft<Train>.blank()
   var is_reversed = false
   live stations = if @is_reversed { line.stations.reversed() } else { copy line.stations }
@@ -51,7 +59,12 @@ view NewSurveyForm(line: Line, children: view()) {
     edits={edit @draft}
     key={1}
     on.submit={
-      id = await Server.surveys.add(line.id, form)
+      id = await Server.surveys.add(line.id, form, checked_revision: @checked) catch refusal {
+        // Now that they've been told, they may go on with the stations that are shown.
+        if refusal.code == "stations_changed" { @checked = none }
+        fail refusal
+      }
+
       router.push("/surveys/{id}")
     }
   >
