@@ -9,7 +9,9 @@ import ./people { invited }
 import ./results { results_of }
 import ./rides { journey_of, reply_by_form, send_reply, withdraw_reply }
 import ./study_results { Stood }
-import ./surveys { add_survey, delete_only_line, every_stop, seen_by, set_open_as_admin, train_at }
+import ./surveys {
+  add_survey, become_heath_line, delete_only_line, every_stop, seen_by, set_open_as_admin, train_at,
+}
 
 pub data March { id: Text, line_id: Text, monday: Int, tuesday: Int, wednesday: Int }
 
@@ -346,6 +348,20 @@ test "a new time can't give a train two surveys, and the earliest date is named"
 
     admin.send(correction)
     expect all_leave_at(study.id, "07:24")
+  })
+}
+
+test "nor can it once the line has been both renamed and listed again" with scenarios {
+  play(() => {
+    admin = signed_in("admin")
+    moor = add_line(admin, "Moor Line")
+    id = admin.send(Server.studies.add("March", planned_on(moor, 10, "08:10")))
+    _ = admin.send(adding_morning(id, 11))
+    heath = become_heath_line(admin, moor, is_renamed_first: each(true, false))
+    _ = planned_on(heath, 11, "08:01")
+    expect refusal_of(admin, correcting_time(id, "08:10", "08:01"))
+      .contains("That train already has a survey on March 11, 2027.")
+    expect all_leave_at(id, "08:10")
   })
 }
 

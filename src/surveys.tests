@@ -1,7 +1,7 @@
 import tasks
 import test_tabs { BrowserTab, css, open_tab, wait }
 import time
-import server/scenarios { TestClient }
+import server/scenarios { TestClient, kill, start }
 import ./account { signed_in }
 import ./lines { LineForm, LineName, add_line, rename_line, restation }
 import ./main { play }
@@ -111,6 +111,42 @@ test "a train can't get a second survey when its line is deleted and listed agai
     delete_only_line(admin)
     expect add_survey(admin, add_line(admin)) fails e
       and e.message == "That train already has a survey."
+  })
+}
+
+// Deletes a line, lists it again under the same name, and returns its new id.
+pub fn relist(planner: TestClient, id: Str) -> Text {
+  line = planner.send(Server.lines.list()).first_where(it => it.id == id) else panic("no such line")
+  planner.send(Server.lines.delete(Seen.of(line)))
+  add_line(planner, line.name)
+}
+
+// Makes a line the Heath Line, and lists it again before or after that. Returns its new id.
+pub fn become_heath_line(planner: TestClient, id: Str, is_renamed_first: Bool) -> Text {
+  if is_renamed_first { rename_line(planner, id, "Heath Line") }
+  new_id = relist(planner, id)
+  if not is_renamed_first { rename_line(planner, new_id, "Heath Line") }
+  new_id
+}
+
+test "a train can't get a second survey when its line is both renamed and listed again"
+    with scenarios {
+  play(() => {
+    admin = signed_in("admin")
+    (moor, train) = (add_line(admin, "Moor Line"), train_at("08:10", "2027-03-10"))
+    _ = admin.send(Server.surveys.add(moor, every_stop, train, true))
+    heath = become_heath_line(admin, moor, is_renamed_first: each(true, false))
+    if each(false, true) {
+      kill()
+      start([])
+    }
+
+    for stops in [every_stop, every_stop.filter(stop => stop != "Birch")] {
+      expect admin.send(Server.surveys.add(heath, stops, train, true)) fails e
+        and e.message == "That train already has a survey."
+    }
+
+    _ = admin.send(Server.surveys.add(heath, every_stop, train_at("08:11", "2027-03-10"), true))
   })
 }
 

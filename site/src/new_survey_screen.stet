@@ -7,7 +7,10 @@ import ./layout { Field, TeamLayout }
 
 // `checked` is the revision of the line that the planner began with, or was last told of. It's in
 // the address, since what they've typed comes back after a reload or Back, and a var wouldn't.
-view NewSurveyScreen(edit line: Text = "", edit checked: Int? = none) at "/new-survey" in TeamLayout {
+view NewSurveyScreen(
+  edit line: Text = "",
+  edit checked: Int? = none,
+) at "/new-survey" in TeamLayout {
   live all_lines = await Server.lines.list()
   live chosen = @all_lines.first_where(it => @line.is_empty() or it.id == @line)
 
@@ -30,7 +33,13 @@ view NewSurveyScreen(edit line: Text = "", edit checked: Int? = none) at "/new-s
     <NewSurveyForm line={chosen} checked={edit @checked}>
       <label>
         "Line"
-        <select value={chosen.id} on.change={@line = value; @checked = none}>
+        <select
+          value={chosen.id}
+          on.change={
+            @line = value
+            @checked = none
+          }
+        >
           for choice in @all_lines { <option value={choice.id}>{choice.name}</option> }
         </select>
       </label>
