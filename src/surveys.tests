@@ -1,11 +1,12 @@
 import tasks
 import test_tabs { BrowserTab, css, open_tab, wait }
 import time
-import server/scenarios { TestClient, kill, start }
+import server/scenarios { Reply, TestClient, kill, start }
 import ./account { signed_in }
 import ./lines { LineForm, LineName, add_line, rename_line, restation }
 import ./main { play }
 import ./people { invited }
+import ./studies { correcting_time, study_of }
 
 pub const every_stop: List<Text> = ["Ash", "Birch", "Cedar", "Dale", "Elm"]
 
@@ -114,17 +115,17 @@ test "a train can't get a second survey when its line is deleted and listed agai
   })
 }
 
-// Deletes a line, lists it again under the same name, and returns its new id.
-pub fn relist(planner: TestClient, id: Str) -> Text {
+fn delete_line(planner: TestClient, id: Str) {
   line = planner.send(Server.lines.list()).first_where(it => it.id == id) else panic("no such line")
   planner.send(Server.lines.delete(Seen.of(line)))
-  add_line(planner, line.name)
 }
 
 // Makes a line the Heath Line, and lists it again before or after that. Returns its new id.
 pub fn become_heath_line(planner: TestClient, id: Str, is_renamed_first: Bool) -> Text {
   if is_renamed_first { rename_line(planner, id, "Heath Line") }
-  new_id = relist(planner, id)
+  name: LineName = planner.send(Server.lines.form_for(id)).name
+  delete_line(planner, id)
+  new_id = add_line(planner, name)
   if not is_renamed_first { rename_line(planner, new_id, "Heath Line") }
   new_id
 }
@@ -180,6 +181,132 @@ test "a second survey is taken just when riders could tell its train from the fi
     expect Set.of(offered).size == offered.size
   })
 }
+
+// ## Against a plain model of which trains are the same
+
+type LineNumber = Int where 0 <= it <= 1
+type NameNumber = Int where 0 <= it <= 3
+type SurveyNumber = Int where 0 <= it <= 7
+
+// There are just two days and two times, so that steps often meet.
+data Slot { is_second_day: Bool, is_later: Bool }
+
+type SetupStep =
+  | rename(LineNumber, NameNumber)
+  | delete_or_list_again(LineNumber)
+  | relist(LineNumber)
+  | survey(LineNumber, Slot)
+  | correct_train(SurveyNumber, Slot)
+  | correct_time(SurveyNumber)  // in a study of that survey alone
+  | add_morning(SurveyNumber)   // likewise, on the other day
+  | restart
+
+type SetupSteps = List<SetupStep> where it.size <= 16
+
+// `id` is none while it's deleted.
+data ModelLine { id: Text?, name: LineName }
+data ModelSurvey { line: Int, line_name: Text, slot: Slot }
+
+fn Slot.departs(self) -> Text {
+  if @is_later { "08:10" } else { "07:42" }
+}
+
+fn Slot.train(self) -> Train {
+  train_at(@departs(), if @is_second_day { "2027-03-02" } else { "2027-03-01" })
+}
+
+// Has the server save `wanted` as the survey at that position, unless its train has another.
+fn expect_only_survey(
+  edit model: List<ModelSurvey>,
+  position: Int,
+  wanted: ModelSurvey,
+  save: fn() -> Reply,
+) {
+  var is_taken = false
+  for i, other in model {
+    is_same_line = other.line == wanted.line or other.line_name == wanted.line_name
+    if i != position and is_same_line and other.slot == wanted.slot { is_taken = true }
+  }
+
+  reply = save()
+  if is_taken {
+    expect reply.contains("That train already has a survey")
+    return
+  }
+
+  expect reply.status() == 200
+  if position == model.size { model.push(wanted) } else { model[position] = wanted }
+}
+
+test "whatever becomes of its line, a train is refused just when it already has a survey" (
+  steps: SetupSteps,
+) with scenarios {
+  set_time_limit(5m)
+  play(() => {
+    admin = signed_in("admin")
+    names: List<LineName> = ["Moor Line", "Wood Line", "Heath Line", "Fen Line"]
+    var lines = names[..2].map(name => ModelLine { id: add_line(admin, name), name })
+    var model = List<ModelSurvey>()
+
+    // So that even a short run ends by trying a train that has a survey, under another name.
+    first = Slot { is_second_day: false, is_later: false }
+    opening: List<SetupStep> = [:survey(0, first)]
+    ending: List<SetupStep> = [:relist(0), :rename(0, 3), :survey(0, first), :survey(1, first)]
+    for number, step in opening + steps + ending {
+      match step {
+        :rename(line, to) => if lines[line].id is some(id)
+            and lines.all(it => it.name != names[to]) {
+          rename_line(admin, id, names[to])
+          lines[line].name = names[to]
+        }
+        :delete_or_list_again(line) | :relist(line) => {
+          was = copy lines[line]
+          if was.id is some(id) { delete_line(admin, id) }
+          is_listed = step is :relist(_) or was.id is none
+          lines[line].id = if is_listed { add_line(admin, was.name) } else { none }
+        }
+        :survey(line, slot) => if lines[line].id is some(id) {
+          wanted = ModelSurvey { line, line_name: lines[line].name, slot }
+          expect_only_survey(edit model, model.size, wanted, () => {
+            admin.post_call(Server.surveys.add(id, every_stop, slot.train(), true))
+          })
+        }
+        :correct_train(survey, slot) => {
+          position = survey % model.size
+          was = copy model[position]
+          change = Edit.of(was.slot.train(), slot.train())
+          expect_only_survey(edit model, position, ModelSurvey { ..was, slot }, () => {
+            admin.post_call(Server.surveys.correct_train(position + 1, change))
+          })
+        }
+        :correct_time(survey) | :add_morning(survey) => {
+          position = survey % model.size
+          was = copy model[position]
+          id = admin.send(Server.studies.add("Study {number}", position + 1))
+          if step is :correct_time(_) {
+            slot = Slot { ..was.slot, is_later: not was.slot.is_later }
+            expect_only_survey(edit model, position, ModelSurvey { ..was, slot }, () => {
+              admin.post_call(correcting_time(id, was.slot.departs(), slot.departs()))
+            })
+          } else {
+            slot = Slot { ..was.slot, is_second_day: not was.slot.is_second_day }
+            expect_only_survey(edit model, model.size, ModelSurvey { ..was, slot }, () => {
+              admin.post_call(Server.studies.add_morning(id, slot.train().date))
+            })
+          }
+
+          admin.send(Server.studies.delete(Seen.of(study_of(id))))
+        }
+        :restart => {
+          kill()
+          start([])
+        }
+      }
+    }
+  })
+}
+
+// ## Stages, and the list
 
 test "a survey is only deleted once it's closed, and its number isn't used again" with scenarios {
   play(() => {
