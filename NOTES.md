@@ -43,6 +43,7 @@ Each role may do all that the ones above it may.
 19. Correcting a study's time gives it to every one of its mornings, or changes nothing. It changes
     no date, seats, stage, head count or reply, and only a planner or an admin can do it.
 20. A survey only gets the stops and direction that its planner saw and chose.
+21. No change gives a train a second survey.
 
 ## Other rules that a user would notice
 - Whoever may disable someone may also delete their invitation. Once they're disabled, only an admin
@@ -53,7 +54,11 @@ Each role may do all that the ones above it may.
   if that's been undone or the page has been reloaded. What they typed stays, and once told, they can
   press again. Renaming the line doesn't get in its way.
 - A train can't have two surveys. It's known by its line, date, time and first stop, in any mix of
-  capitals. A line is still the same one if it's renamed, or deleted and listed again.
+  capitals. A line is still the same one however often it's renamed, or deleted and listed again
+  under its last name. Another line that's only renamed to that name doesn't become it. But two
+  surveys that were made under the same name always count as being of one line.
+- A line that was deleted before last names were kept goes by the name on its latest survey.
+- If a train already has two surveys, both go on working, and their seats can be corrected.
 - A survey is planned, open or closed, and only a planner moves it on. Its date does nothing by
   itself, so late replies and counts are taken until it's closed. A closed survey can be reopened.
 - The team's list has the latest dates first, and within a day, the surveys that were added last.

@@ -2,7 +2,6 @@
 // test the user themselves. One that takes a `User` can only be called for someone on the team,
 // since nobody else has an account. Riders' replies have their own door, in replies.stet.
 import calls
-import time
 import server/backend { Tx, User }
 import server/store
 import ./roles { Role }
@@ -57,10 +56,6 @@ pub fn surveys(db: State, _user: User, cursor: Str) -> store.Page<(Int, Survey)>
 // In the same order.
 pub fn all_surveys(db: State, _user: User) -> List<(Int, Survey)> {
   db.surveys.all_by(it => it.date).reversed().to_list()
-}
-
-pub fn surveys_on(db: State, _user: User, date: time.Date) -> List<(Int, Survey)> {
-  db.surveys.all_with_key(it => it.date, date).to_list()
 }
 
 pub fn head_count(db: State, _user: User, survey_id: Int, stop: Int) -> HeadCount? {

@@ -30,7 +30,9 @@ export query form_for(user: User, db: State, id: Text) -> LineForm {
 export mutation add(user: User, edit db: State, edit tx: Tx, typed: LineForm) -> Text {
   access.permit(tx, :plan)
   id = tx.new_id()
-  save(edit db, user, id, read_line(typed))
+  line = read_line(typed)
+  check_name_is_free(db, user, id, line.name)
+  db.add_line(id, line)
   id
 }
 
@@ -45,15 +47,17 @@ export mutation update(
   was = access.line(db, user, id)
   var line = read_line(change.over(as_typed(was)))
   line.revision = if line.stations == was.stations { was.revision } else { was.revision + 1 }
-  save(edit db, user, id, line)
+  check_name_is_free(db, user, id, line.name)
+  db.lines.put(id, line)
   as_typed(line)
 }
 
 export mutation delete(user: User, edit db: State, edit tx: Tx, seen: Seen<Line>) {
   access.permit(tx, :plan)
   id = seen.value.id
-  seen.check_unchanged(shown(id, access.line(db, user, id)))
-  db.lines.remove(id)
+  line = access.line(db, user, id)
+  seen.check_unchanged(shown(id, line))
+  db.delete_line(id, line.name)
 }
 
 fn as_typed(line: state.Line) -> LineForm {
@@ -69,12 +73,10 @@ fn read_line(typed: LineForm) -> state.Line {
   state.Line { name: Text(unicode.trim(typed.name)), stations: names }
 }
 
-fn save(edit db: State, user: User, id: Str, line: state.Line) {
+fn check_name_is_free(db: State, user: User, id: Str, name: Str) {
   for (other_id, other) in access.lines(db, user) {
-    if other_id != id and stations.is_same_name(other.name, line.name) {
+    if other_id != id and stations.is_same_name(other.name, name) {
       fail calls.invalid("There's already a line called {other.name}.", field: "name")
     }
   }
-
-  db.lines.put(id, line)
 }

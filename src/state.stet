@@ -3,6 +3,7 @@
 part mornings
 part proofs/replies
 part replies
+part twins
 
 import codec
 import sha256
@@ -37,6 +38,11 @@ pub data Train { date: time.Date, departs: MorningTime, seats: Seats? = none }
 // Whether they leave at the same time of day. A timetable has no seconds.
 pub fn Train.leaves_with(self, other: Train) -> Bool {
   @departs.hour == other.departs.hour and @departs.minute == other.departs.minute
+}
+
+// Whether they also leave on the same day.
+pub fn Train.is_same_departure(self, other: Train) -> Bool {
+  @date == other.date and @leaves_with(other)
 }
 
 pub type Stage = planned | open | closed
@@ -78,7 +84,8 @@ SendingIndexes is store.Indexes<(Int, Text), Sending> {
 pub type State {
   // By user id. Show these to others, and not email addresses.
   pub names: store.Table<Text, UserName> = store.Table(),
-  pub lines: store.Table<Text, Line> = store.Table(),  // by id
+  pub lines: store.Table<Text, Line> = store.Table(),             // by id
+  deleted_lines: store.Table<Text, DeletedLine> = store.Table(),  // by the id that each had
 
   // Surveys are numbered, so that a link to one is short enough to put on a poster.
   pub surveys: store.Table<Int, Survey, store.InMemory, SurveyIndexes> = store.Table(),
@@ -156,6 +163,7 @@ pub State is saved_state.Stored {
     State {
       names,
       lines,
+      deleted_lines,
       surveys,
       last_survey_id: _,
       counts,
@@ -182,6 +190,11 @@ pub State is saved_state.Stored {
     kept_only_planners =
       tx.keeps_rule("only a planner can change a line or a survey", only_planners)
     proved require kept_only_planners
+
+    // A start may add a line that an earlier release deleted, but can't change one.
+    only_planners_deleted =
+      deleted_lines.all_changes(before.deleted_lines, (_, was, _) => is_planner or was is none)
+    tx.guard_rule("only a planner can change a deleted line", only_planners_deleted)
 
     only_planners_study = studies.all_changes(before.studies, (_, _, _) => is_planner)
     kept_only_planners_study =

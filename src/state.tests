@@ -274,6 +274,15 @@ test "a deleted survey leaves nothing behind" {
   }
 }
 
+test "only a planner can change a deleted line" {
+  var before = sample_state()
+  before.delete_line("wood", "Wood Line")
+  var after = copy before, tx = saved_state.fake_tx("ann", Moment.epoch(), Role.staff.rank())
+  after.deleted_lines.put("wood", DeletedLine { last_name: "Wood Line", listed_again_as: "moor" })
+  saved_state.run_rules(before, after, edit tx)
+  expect tx.broken_rule.map(it => "{it.text()}") == "only a planner can change a deleted line"
+}
+
 test "a reply that has no time always counts" {
   var db = sample_state()
   db.sendings.remove(key_of(open_id, rider))

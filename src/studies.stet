@@ -126,7 +126,7 @@ export mutation add_morning(
   mornings = access.mornings(db, user, access.study(db, user, id))
   (_, latest) = mornings[mornings.size - 1]
   train = state.Train { ..latest.train, date }
-  survey_id = surveys.save_new(edit db, user, state.Survey { ..latest, train, stage: :planned })
+  survey_id = surveys.save_new(edit db, state.Survey { ..latest, train, stage: :planned })
   put_in(user, edit db, edit tx, id, survey_id)
   survey_id
 }
@@ -179,7 +179,7 @@ export mutation correct_time(
 
   // They're in date order, so a refusal names the earliest.
   for (survey_id, morning) in mornings {
-    if surveys.has_twin(db, user, survey_id, morning.leaving_at(departs)) {
+    if db.has_twin(survey_id, morning.leaving_at(departs)) {
       fail calls.invalid("That train already has a survey on {in_words(morning.train.date)}.")
     }
   }

@@ -1,7 +1,6 @@
 // Setting up a survey of one morning train, and taking it through its stages.
 import calls { Edit, Seen }
 import server/backend { Tx, User }
-import ../share/stations { is_same_name }
 import ./access
 import ./results
 import ./results { Summary }
@@ -82,13 +81,13 @@ export mutation add(
   }
 
   stage: Stage = if is_open { :open } else { :planned }
-  save_new(edit db, user, state.Survey { line_id, line_name: line.name, stops, train, stage })
+  save_new(edit db, state.Survey { line_id, line_name: line.name, stops, train, stage })
 }
 
 // Gives the survey the next number, and returns that.
-pub fn save_new(edit db: State, user: User, survey: state.Survey) -> Int {
+pub fn save_new(edit db: State, survey: state.Survey) -> Int {
   id = db.last_survey_id + 1
-  check_is_only_survey(db, user, id, survey)
+  check_is_only_survey(db, id, survey)
   db.surveys.insert(id, survey)
   db.last_survey_id = id
   id
@@ -104,12 +103,14 @@ export mutation correct_train(
   claim if succeeds and (old db).has_sound_studies() { db.has_sound_studies() }
 
   access.permit(tx, :plan)
-  var survey = access.survey(db, user, id)
-  survey.train = change.over(survey.train)
+  was = access.survey(db, user, id)
+  survey = state.Survey { ..was, train: change.over(was.train) }
   db.surveys.put(id, survey)
   check_still_fits_studies(db, user, id)
   proof state.correcting_keeps_studies_sound(old db, db, id)
-  check_is_only_survey(db, user, id, survey)
+
+  // An earlier release may have let it have a twin, which is no reason to refuse its seats.
+  if not survey.train.is_same_departure(was.train) { check_is_only_survey(db, id, survey) }
   survey.train
 }
 
@@ -157,21 +158,8 @@ fn runs_along(stops: [Text], stations: [Text]) -> Bool {
   stops == called_at or stops == called_at.reversed()
 }
 
-fn check_is_only_survey(db: State, user: User, id: Int, survey: state.Survey) {
-  if has_twin(db, user, id, survey) { fail calls.invalid("That train already has a survey.") }
-}
-
-// Whether its train has another survey, which would split the riders' replies between them.
-pub fn has_twin(db: State, user: User, id: Int, survey: state.Survey) -> Bool {
-  access.surveys_on(db, user, survey.train.date)
-    .any(((other_id, other)) => other_id != id and is_same_train(survey, other))
-}
-
-// For two surveys on one date. A line may have been renamed, or deleted and listed again.
-fn is_same_train(a: state.Survey, b: state.Survey) -> Bool {
-  (a.line_id == b.line_id or is_same_name(a.line_name, b.line_name))
-    and a.train.leaves_with(b.train)
-    and is_same_name(a.stops[0], b.stops[0])
+fn check_is_only_survey(db: State, id: Int, survey: state.Survey) {
+  if db.has_twin(id, survey) { fail calls.invalid("That train already has a survey.") }
 }
 
 // For a survey that has just been corrected. Failing undoes that, since a call is one transaction.
