@@ -9,7 +9,7 @@ import ./main { play }
 import ./moderation { at }
 import ./people { invited }
 import ./rides { Journey, reply_by_form, send_reply, ticket_of }
-import ./surveys { add_survey, open_survey }
+import ./surveys { add_survey, every_stop, open_survey, train_at }
 import ./studies { correcting_time, survey_on }
 
 // This fails if someone can use what's above their role, or what they've lost by leaving. It finds
@@ -253,7 +253,7 @@ fn set_up_users(name: Str) -> Customer {
     (invited("clerk-{name}", :staff), invited("left-{name}", :staff))
   (planner, _) = invited("planner-{name}", :planner)
   line_id = add_line(planner, "{name} line")
-  _ = add_survey(planner, line_id, "08:10", is_open: false)
+  _ = planner.send(Server.surveys.add(line_id, every_stop, train_at("08:10"), false, 0))
   survey_id = add_survey(planner, line_id)
   study_id = planner.send(Server.studies.add("{name} study", survey_id))
   planner.send(correcting_time(study_id, "07:42", "07:42"))

@@ -208,6 +208,14 @@ pub State is saved_state.Stored {
     kept_same_stops = tx.keeps_rule("a survey's stops never change", same_stops)
     proved require kept_same_stops
 
+    // This isn't an invariant, since an earlier release may have saved twins.
+    no_new_twins = surveys.all_changes(before.surveys, (id, was, now) => {
+      survey = now else return true
+      (was is some(earlier) and survey.is_like(earlier)) or not after.has_twin(id, survey)
+    })
+
+    tx.guard_rule("no change gives a train a second survey", no_new_twins)
+
     // Deleting a survey is the one way to remove replies without their tickets.
     open_ones_stay = surveys.all_changes(before.surveys, (_, old_survey, new_survey) => {
       new_survey is not none or old_survey?.stage is not some(:open)

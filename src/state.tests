@@ -28,6 +28,10 @@ fn a_morning(date: Str, departs: Str = "07:42") -> Survey {
   Survey { ..a_survey(:planned), train: train_at(departs, date) }
 }
 
+fn on_other_line(survey: Survey) -> Survey {
+  Survey { ..survey, line_id: "moor", line_name: "Moor Line" }
+}
+
 fn a_count(riders: Riders) -> HeadCount {
   HeadCount { riders, counted_by: "ann", counted_at: Moment.epoch() }
 }
@@ -107,6 +111,14 @@ test "a survey's stops never change" {
     == "a survey's stops never change"
 }
 
+test "no change gives a train a second survey, though the sample's twins can still be changed" {
+  rule = "no change gives a train a second survey"
+  expect broken_by(:planner, db => db.surveys.put(9, a_morning("2027-03-02", "07:43"))) is none
+  expect broken_by(:planner, db => db.surveys.put(planned_id, a_morning("2027-03-01"))) is none
+  expect broken_by(:admin, db => db.surveys.put(each(9, planned_id), a_morning("2027-03-02")))
+    == rule
+}
+
 test "an open survey isn't deleted" {
   expect broken_by(:planner, db => db.remove_survey(each(closed_id, planned_id))) is none
   expect broken_by(:admin, db => db.remove_survey(open_id)) == "an open survey isn't deleted"
@@ -133,7 +145,7 @@ test "a study is only given different mornings of one train" {
   )
 
   broken = broken_by(:planner, db => {
-    survey = a_morning(date, departs)
+    survey = on_other_line(a_morning(date, departs))
     db.surveys.put(9, Survey { ..survey, stops: stops.words().list().map(name => Text(name)) })
     db.studies.put("march", Study { name: "March", survey_ids: [tuesday_id, wednesday_id, 9] })
   })
@@ -146,7 +158,7 @@ test "a study is only given different mornings of one train" {
 test "a study's survey isn't deleted, or corrected so that it no longer fits" {
   rule = "a study has different mornings of one train"
   expect broken_by(:planner, db => db.surveys.put(tuesday_id, a_morning("2027-03-09"))) is none
-  misfit = each(a_morning("2027-03-03"), a_morning("2027-03-02", "07:45"))
+  misfit = each(on_other_line(a_morning("2027-03-03")), a_morning("2027-03-02", "07:45"))
   expect broken_by(:admin, db => db.surveys.put(tuesday_id, misfit)) == rule
   expect broken_by(:admin, db => db.remove_survey(tuesday_id)) == rule
 }

@@ -29,6 +29,13 @@ pub fn State.has_twin(self, id: Int, survey: Survey) -> Bool {
   })
 }
 
+// Whether it's known by the same line, date and time. Its stops can't have changed.
+fn Survey.is_like(self, earlier: Survey) -> Bool {
+  @line_id == earlier.line_id
+    and @line_name == earlier.line_name
+    and @train.is_same_departure(earlier.train)
+}
+
 fn State.is_same_line(self, a: Survey, b: Survey) -> Bool {
   is_same_name(a.line_name, b.line_name)
     or @leads_to(a.line_id, b.line_id)
