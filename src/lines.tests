@@ -68,6 +68,33 @@ test "a mistake in a line is explained, and what was typed stays" with scenarios
   })
 }
 
+test "odd spaces don't make a line's name another, or a name at all" with scenarios {
+  play(() => {
+    admin = signed_in("admin")
+    _ = add_line(admin)
+    name: LineName = each("Wood  Line", "Wood\u{a0}Line", "Wood Line\u{200b}")
+    expect add_line(admin, name) fails e and e.message == "There's already a line called Wood Line."
+    expect add_line(admin, "\u{200b}") fails e
+      and e.message == "Enter a name of up to 60 characters."
+    _ = add_line(admin, "Woodline")
+  })
+}
+
+test "nor a station's, and a row that has only a zero-width space is skipped"
+    with scenarios, test_tabs {
+  play(() => {
+    tab = signed_in("admin").open_tab("/new-line")
+    tab.type("Name", "Coast Line")
+    tab.paste("Stations", "St Ives\nBay\nSt  Ives")
+    tab.click("Save line")
+    expect tab.has_text(css(".field-error"), "Ives is listed twice.")
+    tab.type("Stations", "St Ives\n\u{200b}\nBay")
+    expect tab.is_visible("2 stations")
+    tab.click("Save line")
+    expect tab.texts(css("article li")) == ["St Ives", "Bay"]
+  })
+}
+
 test "a line isn't edited or deleted from a screen that's out of date" with scenarios {
   play(() => {
     admin = signed_in("admin")

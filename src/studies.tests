@@ -99,6 +99,20 @@ test "studies are listed by name, and no two have the same one" with scenarios {
   })
 }
 
+test "odd spaces don't make a study's name another, or a name at all" with scenarios {
+  play(() => {
+    (study, admin) = (march(), signed_in("admin"))
+    _ = admin.send(Server.studies.add("Early March", study.monday))
+    (name, refusal): (StudyName, Text) = each(
+      ("Early  March", "There's already a study called Early March."),
+      ("\u{200b}", "Enter a name of up to 60 characters."),
+    )
+
+    expect refusal_of(admin, Server.studies.add(name, study.monday)).contains(refusal)
+    expect refusal_of(admin, renaming(study.id, "March", name)).contains(refusal)
+  })
+}
+
 expect StudyName.of("é".repeat(60)) is not none
 expect StudyName.of("x".repeat(61)) is none and StudyName.of(" ") is none
 
