@@ -3,6 +3,8 @@ import server/scenarios { TestClient, anonymous }
 import ./account { joined, signed_in }
 import ./main { play }
 import ./people { invited }
+import ./studies
+import ./surveys { open_survey, train_at }
 
 // Adds a line of five stations, and returns its id.
 pub fn add_line(planner: TestClient, name: LineName = "Wood Line") -> Text {
@@ -92,6 +94,86 @@ test "nor a station's, and a row that has only a zero-width space is skipped"
     expect tab.is_visible("2 stations")
     tab.click("Save line")
     expect tab.texts(css("article li")) == ["St Ives", "Bay"]
+  })
+}
+
+// Unicode's spaces that take room, other than line breaks, and those that take none.
+const spaces: List<Text> = [
+  " ", "\t", "\u{a0}", "\u{1680}", "\u{2000}", "\u{2001}", "\u{2002}", "\u{2003}", "\u{2004}",
+  "\u{2005}", "\u{2006}", "\u{2007}", "\u{2008}", "\u{2009}", "\u{200a}", "\u{202f}", "\u{205f}",
+  "\u{3000}",
+]
+
+const zero_widths: List<Text> = [
+  "\u{180e}",
+  "\u{200b}",
+  "\u{200c}",
+  "\u{200d}",
+  "\u{2060}",
+  "\u{feff}",
+]
+
+type SpaceNumber = Int where 0 <= it < 18
+type ZeroWidthNumber = Int where 0 <= it < 6
+type Blank = space(SpaceNumber) | zero_width(ZeroWidthNumber)
+type Blanks = List<Blank> where it.size <= 4
+
+fn as_text(blanks: [Blank]) -> Text {
+  blanks
+    .map(blank => match blank {
+      :space(number) => copy spaces[number]
+      :zero_width(number) => copy zero_widths[number]
+    })
+    .join("")
+}
+
+test "wherever names are compared, they're the same just if they read the same" (
+  before: Blanks,
+  between: Blanks,
+  within: ZeroWidthNumber?,
+  after: Blanks,
+) with scenarios {
+  set_time_limit(2m)
+  play(() => {
+    admin = signed_in("admin")
+    iv = "I{within.map(number => copy zero_widths[number]) else ""}v"
+    typed = "{as_text(before)}ST{as_text(between)}{iv}es{as_text(after)}"
+    name = LineName.of(typed) else panic("that's short enough")
+    is_same = between.any(blank => blank is :space(_))  // Otherwise it reads "STIves".
+
+    line_id = add_line(admin, "St Ives")
+    restation(admin, line_id, "St Ives, Bay")
+    monday = admin.send(Server.surveys.add(line_id, ["St Ives", "Bay"], train_at("07:42"), true))
+    study_id = admin.send(Server.studies.add("St Ives", monday))
+    twice = LineForm { name: "Twice", stations: "St Ives\n{typed}" }
+    refusals = [
+      admin.post_call(Server.lines.add(LineForm { name, stations: "Ash\nElm" })),
+      admin.post_call(Server.lines.add(twice)),
+      admin.post_call(Server.studies.add(name, monday)),
+    ]
+
+    expect refusals.all(reply => reply.status() == (if is_same { 400 } else { 200 }))
+
+    // As a first stop, it tells whether it's the same train.
+    restation(admin, line_id, "{typed}, Bay")
+    stops = admin.send(Server.lines.form_for(line_id)).stations.lines().map(row => Text(row))
+    again = admin.post_call(Server.surveys.add(line_id, stops, train_at("07:42"), true))
+    expect again.contains("That train already has a survey.") == is_same
+    tuesday = admin.send(Server.surveys.add(line_id, stops, train_at("07:42", "2027-03-02"), true))
+    expect (admin.post_call(Server.studies.put_in(study_id, tuesday)).status() == 200) == is_same
+  })
+}
+
+test "whatever has only spaces is blank" (blanks: Blanks) with scenarios {
+  play(() => {
+    (survey_id, admin, blank) = (open_survey(), signed_in("admin"), as_text(blanks))
+    padded = LineForm { name: "Coast Line", stations: "Bay\n{blank}\nCove" }
+    expect admin.send(Server.lines.form_for(admin.send(Server.lines.add(padded)))).stations
+      == "Bay\nCove"
+
+    name = LineName.of(blank) else return
+    expect add_line(admin, name) fails e and e.field == "name"
+    expect admin.send(Server.studies.add(name, survey_id)) fails e and e.field == "name"
   })
 }
 
