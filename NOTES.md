@@ -43,12 +43,18 @@ Each role may do all that the ones above it may.
 19. Correcting a study's time gives it to every one of its mornings, or changes nothing. It changes
     no date, seats, stage, head count or reply, and only a planner or an admin can do it.
 20. A survey only gets the stops and direction that its planner saw and chose.
-21. No change gives a train a second survey.
+21. No change gives a train a second survey. What's already saved still opens, with the same figures,
+    even if its names now count as the same.
 
 ## Other rules that a user would notice
 - Whoever may disable someone may also delete their invitation. Once they're disabled, only an admin
   may, since that frees their address to be invited again.
 - A line has 2 to 40 stations, and no two of them, or two lines, have the same name.
+- Wherever names of lines, stations or studies are compared, capitals don't matter, any run of spaces
+  of any kind counts as one, and a zero-width space or other invisible character as nothing. A name
+  that has only those is refused, and such a row of stations is skipped. Names are kept as typed.
+- Saved names that are now blank or the same still open, but have to be mended when their line is
+  next edited or their study renamed.
 - A morning train leaves its first stop before noon. It may run either way, and may skip stations.
 - "Create survey" is refused if the line's stations have been edited since the planner picked it, even
   if that's been undone or the page has been reloaded. What they typed stays, and once told, they can

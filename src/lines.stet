@@ -19,7 +19,7 @@ fn shown(id: Str, saved: state.Line) -> Line {
 
 export query list(user: User, db: State) -> List<Line> {
   lines = access.lines(db, user).map(((id, saved)) => shown(id, saved))
-  lines.sorted_by(line => unicode.name_key(line.name))
+  lines.sorted_by(line => stations.name_key(line.name))
 }
 
 export query form_for(user: User, db: State, id: Text) -> LineForm {
@@ -65,6 +65,7 @@ fn as_typed(line: state.Line) -> LineForm {
 }
 
 fn read_line(typed: LineForm) -> state.Line {
+  stations.check_is_not_blank(typed.name)
   names = stations.read_names(typed.stations)
   if stations.problem_with(names) is some(problem) {
     fail calls.invalid(problem, field: "stations")

@@ -89,7 +89,7 @@ test "nor a station's, and a row that has only a zero-width space is skipped"
     tab.type("Name", "Coast Line")
     tab.paste("Stations", "St Ives\nBay\nSt  Ives")
     tab.click("Save line")
-    expect tab.has_text(css(".field-error"), "Ives is listed twice.")
+    expect tab.is_visible("St Ives is listed twice.")
     tab.type("Stations", "St Ives\n\u{200b}\nBay")
     expect tab.is_visible("2 stations")
     tab.click("Save line")

@@ -295,6 +295,24 @@ test "only a planner can change a deleted line" {
   expect tx.broken_rule.map(it => "{it.text()}") == "only a planner can change a deleted line"
 }
 
+test "names that an earlier release saved still open, though they're now blank or the same" {
+  var saved = State {}
+  stops = Stations.of(["St Ives", "St  Ives", "\u{200b}"]) else panic("those were allowed")
+  for id, typed in ["Wood Line", "Wood  Line", "\u{200b}"] {
+    name = LineName.of(typed) else panic("that was allowed")
+    saved.lines.put("{id}", Line { name, stations: stops })
+    saved.surveys.put(id, Survey { ..a_survey(:open), line_id: "{id}", line_name: name, stops })
+    saved.studies.put("{id}", Study { name, survey_ids: [id] })
+  }
+
+  expect saved.has_twin(0, saved.surveys.get(0) else panic("it was just saved"))
+  var after = copy saved, tx = saved_state.fake_tx("ann", Moment.epoch(), Role.planner.rank())
+  after.counts.put((0, 1), a_count(7))
+  _ = after.surveys.update(1, survey => { survey.train.seats = 80 })
+  saved_state.run_rules(saved, after, edit tx)
+  expect tx.broken_rule is none
+}
+
 test "a reply that has no time always counts" {
   var db = sample_state()
   db.sendings.remove(key_of(open_id, rider))

@@ -3,7 +3,7 @@ import calls { Edit, Seen }
 import time
 import unicode
 import server/backend { Tx, User }
-import ../share/stations { is_same_name }
+import ../share/stations { check_is_not_blank, is_same_name, name_key }
 import ../share/timetable { to_the_minute }
 import ./access
 import ./roles { Role }
@@ -44,12 +44,12 @@ export query list(user: User, db: State) -> List<ListedStudy> {
     }
   })
 
-  listed.sorted_by(it => unicode.name_key(it.study.name))
+  listed.sorted_by(it => name_key(it.study.name))
 }
 
 export query of_survey(user: User, db: State, survey_id: Int) -> List<Study> {
   found = access.studies_with(db, user, survey_id).map(((id, saved)) => shown(id, saved))
-  found.sorted_by(study => unicode.name_key(study.name))
+  found.sorted_by(study => name_key(study.name))
 }
 
 // The surveys that would fit a study, or with no `id`, all of them. The latest come first.
@@ -197,8 +197,9 @@ export mutation delete(user: User, edit db: State, edit tx: Tx, seen: Seen<Study
   db.studies.remove(id)
 }
 
-// Returns the name as it's saved, unless another study has it.
+// Returns the name as it's saved, unless it's blank or another study has it.
 fn free_name(db: State, user: User, id: Str, typed: StudyName) -> StudyName {
+  check_is_not_blank(typed)
   for (other_id, other) in access.studies(db, user) {
     if other_id != id and is_same_name(other.name, typed) {
       fail calls.invalid("There's already a study called {other.name}.", field: "name")
