@@ -614,6 +614,26 @@ test "a planner is told of a colleague's correction, and doesn't overwrite it"
   })
 }
 
+test "a colleague's correction isn't overwritten when it lands while a morning is being added"
+    with scenarios, test_tabs {
+  play(() => {
+    (study, (pat, _)) = (march(), invited("pat", :planner))
+    tab = pat.open_tab("/studies/{study.id}?tab=setup")
+    tab.type(time_field, "07:30")
+    tab.type("Date", march_day(5))
+    tab.set_network(:late_request(2s), only: "add_morning")
+    tab.click("Add morning")
+    signed_in("admin").send(correcting_time(study.id, "07:42", "07:24"))
+    wait(5s)
+    tab.click("Save time")
+    expect mornings_of(study.id).size == 4 and all_leave_at(study.id, "07:24")
+    expect tab.has_text(css(".form-error"), "this has changed since you opened it")
+
+    tab.click("Save time")
+    expect all_leave_at(study.id, "07:30")
+  })
+}
+
 test "a morning that's added after the form was opened gets the new time too"
     with scenarios, test_tabs {
   play(() => {
