@@ -634,6 +634,97 @@ test "a colleague's correction isn't overwritten when it lands while a morning i
   })
 }
 
+// Everything that a planner can save from the study's tab, and a save that's refused.
+table OwnSave | button: Str                 | export_name: Str {
+  add_morning | "Add morning"               | "add_morning"
+  refused     | "Add morning"               | "add_morning"
+  rename      | "Save name"                 | "rename"
+  put_in      | "Put in"                    | "put_in"
+  take_out    | "Take out Mon, Mar 1, 2027" | "take_out"
+  time        | "Save time"                 | "correct_time"
+}
+
+fn time_of(id: Str) -> Text {
+  departs = mornings_of(id)[0].train.departs
+  "{departs.hour.zero_pad(2)}:{departs.minute.zero_pad(2)}"
+}
+
+fn is_told(tab: BrowserTab) -> Bool {
+  tab.count(css(".form-error"), showing: "this has changed since you") == 1
+}
+
+test "whatever else they're saving, a planner is told just once, and only of a colleague's time"
+    with scenarios, test_tabs {
+  set_time_limit(5m)
+  play(() => {
+    (study, admin, (pat, _)) = (march(), signed_in("admin"), invited("pat", :planner))
+    _ = survey_on(admin, study.line_id, 4)
+    tab = pat.open_tab("/studies/{study.id}?tab=setup")
+    tab.type(time_field, "07:35")
+    save = each(OwnSave.all)
+    match save {
+      :add_morning => tab.type("Date", march_day(5))
+      :refused => tab.type("Date", march_day(4))
+      :rename => tab.type("Name", "Spring")
+      :put_in => tab.click(css("[role=option]", text: offered(tab, "wood")[0]))
+      :take_out | :time => {}
+    }
+
+    tab.set_network(each(:late_request(2s), :late_reply(2s), :lost_reply(1)), save.export_name)
+    tab.click(save.button)
+    is_corrected = each(true, false)
+    if is_corrected {
+      admin.send(correcting_time(study.id, time_of(study.id), "07:24"))
+    }
+
+    wait(15s)
+
+    // If their own time arrived second, its refusal has told them already.
+    if is_corrected and not is_told(tab) { save_time(tab, "07:30") }
+    expect is_told(tab) == is_corrected
+    if is_corrected { expect all_leave_at(study.id, "07:24") }
+    save_time(tab, "07:30")
+    expect all_leave_at(study.id, "07:30")
+  })
+}
+
+test "nor is a colleague's time overwritten after a reload, or a look at another tab"
+    with scenarios, test_tabs {
+  play(() => {
+    (study, (pat, _)) = (march(), invited("pat", :planner))
+    tab = pat.open_tab("/studies/{study.id}?tab=setup")
+    tab.type(time_field, "07:30")
+    away = each("reload", "Trips", "Lines")
+    if away != "reload" { tab.click(away) }
+    signed_in("admin").send(correcting_time(study.id, "07:42", "07:24"))
+    wait(3s)
+    match away {
+      "reload" => tab.reload()
+      "Trips" => tab.click("Set up")
+      else => tab.back()
+    }
+
+    tab.click("Save time")
+    expect all_leave_at(study.id, "07:24")
+  })
+}
+
+test "nor from a survey's own form, while the survey is being closed" with scenarios, test_tabs {
+  play(() => {
+    (admin, (pat, _)) = (signed_in("admin"), invited("pat", :planner))
+    survey_id = survey_on(admin, add_line(admin), 1)
+    id = admin.send(Server.studies.add("March", survey_id))
+    tab = pat.open_tab("/surveys/{survey_id}?tab=train")
+    tab.type(time_field, "07:30")
+    tab.set_network(each(:late_request(2s), :late_reply(2s)), only: "set_open")
+    tab.click("Close survey")
+    admin.send(correcting_time(id, "07:42", "07:24"))
+    wait(5s)
+    tab.click("Save train")
+    expect all_leave_at(id, "07:24")
+  })
+}
+
 test "a morning that's added after the form was opened gets the new time too"
     with scenarios, test_tabs {
   play(() => {
