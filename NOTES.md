@@ -45,6 +45,7 @@ Each role may do all that the ones above it may.
 20. A survey only gets the stops and direction that its planner saw and chose.
 21. No change gives a train a second survey. What's already saved still opens, with the same figures,
     even if its names now count as the same.
+22. Nobody overwrites a colleague's corrected time without first being told.
 
 ## Other rules that a user would notice
 - Whoever may disable someone may also delete their invitation. Once they're disabled, only an admin
@@ -130,7 +131,8 @@ Each role may do all that the ones above it may.
   other survey. It has to be before noon. Saving the minute that it already has changes nothing.
 - It's refused if that would give a train two surveys, and the refusal names the earliest such date.
 - It's refused if a colleague has changed the time since the form was opened, even if the page already
-  shows theirs. Once told, the planner can save again. A new morning doesn't get in its way.
+  shows theirs, and whatever else the planner was saving meanwhile. Once told, they can save again. A
+  new morning doesn't get in its way.
 - It's refused if another study has some of these mornings and some others, and the refusal names
   each such study. One whose mornings are all among these gets the new time with them.
 

@@ -84,14 +84,47 @@ view PutIn(id: Text) {
   </form>
 }
 
-// This is a decision and not a draft. A draft would take on a colleague's correction in silence if
-// it came before the planner began to type, and their save would then overwrite it.
+// What the planner knows of the study's time.
+type Awareness = knows(MorningTime) | missed_a_change | just_told
+
+// This keeps its own track of a colleague's correction, so that the planner is always told before
+// they overwrite it. A draft would miss one that came before they began to type, and
+// `calls.deciding_on` one that came during any of their other saves.
 view CorrectTime(id: Text, present: MorningTime) {
-  live decision = calls.deciding_on(present)
+  var planner: Awareness = :knows(present)
+
+  task notice_change {
+    run while @planner is :knows(known) and known != present
+
+    @planner = :missed_a_change
+  }
+
+  // A refusal comes before the colleague's time has been drawn, so `save` can't read that itself.
+  task catch_up {
+    run while @planner is :just_told
+
+    @planner = :knows(present)
+  }
+
+  fn save(departs: MorningTime) {
+    :knows(seen) = @planner else {
+      @planner = :just_told
+      fail calls.invalid(
+        "That wasn't saved, because this has changed since you opened it. Please check it and try again."
+      )
+    }
+
+    await Server.studies.correct_time(id, calls.Seen.of(seen), departs) catch refusal {
+      if refusal.code == "changed_elsewhere" { @planner = :just_told }
+      fail refusal
+    }
+
+    @planner = :knows(to_the_minute(departs))
+  }
 
   <form
     on.submit={
-      await Server.studies.correct_time(id, @decision.seen, form)
+      await save(form)
       form.reset()
       toasts.show("The time has been saved for every morning.", kind: :success)
     }
