@@ -300,6 +300,31 @@ test "riders with no reply make the stretch where they board the most crowded"
   })
 }
 
+test "a partly counted train says \"at least\", until every station but the last has a count"
+    with scenarios, test_tabs {
+  play(() => {
+    (id, admin, vi) = (survey_with([130], [(0, 2)]), signed_in("admin"), joined("vi"))
+    study_id = admin.send(Server.studies.add("March", id))
+    headlines = [vi.open_tab("/surveys/{id}"), vi.open_tab("/studies/{study_id}")]
+    list = vi.open_tab("/surveys")
+    for stop in 1..=3 {
+      for tab in headlines {
+        expect tab.is_visible("At least 130 riders for 120 seats, so at least 10 standing.")
+      }
+
+      expect list.is_visible("At least 130 at the fullest, Ash to Cedar")
+      enter_count(admin, id, stop, 0)
+      wait(3s)
+    }
+
+    for tab in headlines {
+      expect tab.is_visible("About 130 riders for 120 seats, so 10 standing.")
+    }
+
+    expect list.is_visible("130 at the fullest, Ash to Cedar")
+  })
+}
+
 test "stretches that tie on known riders are named together" with scenarios, test_tabs {
   (at_birch, named, riders) =
     each((50, "Ash to Cedar", 100), (51, "Birch to Cedar", 101), (49, "Ash to Birch", 100))
