@@ -144,6 +144,13 @@ pub spec fn are_balanced(origins: [Origin]) -> Bool {
   }
 }
 
+// Whether it's known how many boarded at every stop, and each of them is on a trip.
+pub spec fn has_whole_train(origins: [Origin]) -> Bool {
+  every origin in origins {
+    origin.counted is some(riders) and origin.trips.sum() == riders
+  }
+}
+
 // Nothing is marked while every load is zero. Otherwise just those with the most known riders are.
 pub spec fn are_right_stretches(found: [Stretch], origins: [Origin]) -> Bool {
   found.size == origins.size and every stop, stretch in found {

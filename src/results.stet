@@ -16,6 +16,7 @@ pub data Summary {
   replies: Int,
   set_aside: Int,
   unallocated: Int,
+  is_minimum: Bool,  // whether there may have been more riders aboard than its stretches show
 }
 
 // `doubtful` has the stops where there were more replies than riders.
@@ -86,6 +87,7 @@ pub fn summarize(origins: [Origin], set_aside: Int) -> Summary {
     replies: origins.sum(origin => origin.replies.sum()),
     set_aside,
     unallocated: origins.sum(origin => origin.unallocated),
+    is_minimum: origins.any(origin => origin.unallocated > 0),
   }
 }
 
@@ -97,4 +99,5 @@ pub spec fn is_right_summary(summary: Summary, origins: [Origin]) -> Bool {
     and summary.riders == origins.sum(origin => origin.counted else 0)
     and summary.replies == origins.sum(origin => origin.replies.sum())
     and summary.unallocated == origins.sum(origin => origin.unallocated)
+    and summary.is_minimum == not estimate.has_whole_train(origins)
 }

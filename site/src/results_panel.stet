@@ -30,7 +30,7 @@ view Headline(stops: [Text], seats: Int?, summary: Summary) {
       <p>"Most crowded stretch"</p>
       if summary.stretches.first_where(stretch => stretch.is_most_crowded) is some(peak) {
         <h2>{wording.most_crowded(stops, summary.stretches)}</h2>
-        <p>{crowding(peak.known, seats, is_minimum: summary.unallocated > 0)}</p>
+        <p>{crowding(peak.known, seats, is_minimum: summary.is_minimum)}</p>
       } else {
         <h2>"Not known yet"</h2>
         <p>"It shows once a station has both riders counted and a reply."</p>

@@ -61,7 +61,7 @@ view SurveyCard(survey: Survey, summary: Summary) {
     <Profile summary={summary}/>
     <p class="peak-line">
       if summary.stretches.first_where(stretch => stretch.is_most_crowded) is some(peak) {
-        if summary.unallocated > 0 { "At least " }
+        if summary.is_minimum { "At least " }
         <strong>{peak.known.with_commas()}</strong>
         " at the fullest, {wording.most_crowded(survey.stops, summary.stretches)}"
       } else {
