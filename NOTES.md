@@ -80,7 +80,8 @@ Each role may do all that the ones above it may.
   first stop. The most crowded stretch has the most of those, and ties are all marked. While every
   load is zero, nothing is marked.
 - The headline, its number standing and the team's list go by known riders. They say "at least"
-  whenever the survey has unallocated riders.
+  whenever the survey has unallocated riders, or any station but the last is uncounted. So does a
+  study's typical morning, where a station is only uncounted if it is on every morning.
 - A chart's bars take all the room that its widest figure leaves, and are all drawn to one scale.
 - The aim is one reply for every ten riders at each station. One reply is enough at the last stop but
   one. Stations with no replies are the most in need, and then those with the most riders per reply.

@@ -378,6 +378,8 @@ fn compare_results(found: results.Results, counts: [Int?], journeys: [(Int, Int)
   expected = model_estimate(counts, journeys)
   expect found.origins == expected.origins
     and figures(found.summary.stretches) == expected.stretches
+  expect found.summary.is_minimum
+    == (counts.has(none) or expected.origins.any(origin => origin.unallocated > 0))
 }
 
 // Both mornings have 120 seats.

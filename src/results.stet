@@ -87,7 +87,7 @@ pub fn summarize(origins: [Origin], set_aside: Int) -> Summary {
     replies: origins.sum(origin => origin.replies.sum()),
     set_aside,
     unallocated: origins.sum(origin => origin.unallocated),
-    is_minimum: origins.any(origin => origin.unallocated > 0),
+    is_minimum: origins.any(origin => origin.counted is none or origin.unallocated > 0),
   }
 }
 

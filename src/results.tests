@@ -160,7 +160,7 @@ test "the chart is long enough for the seats, and nobody stands until they're al
     expect bar_widths(tab, "load") == ["25%", "25%", "0%", "0%"]
     enter_count(admin, id, 1, 90)
     tab.reload()
-    expect tab.is_visible("About 120 riders for 120 seats.")
+    expect tab.is_visible("At least 120 riders for 120 seats.")
   })
 }
 
@@ -259,7 +259,8 @@ test "the results say what's missing or doubtful, and name stretches that tie"
 
     tab.reload()
     expect tab.texts(css(".finding h2")) == ["Ash to Cedar and Dale to Elm"]
-    expect tab.is_visible("About 1 rider for 120 seats.") and tab.is_visible("not counted · 0 off")
+    expect tab.is_visible("At least 1 rider for 120 seats.")
+      and tab.is_visible("not counted · 0 off")
     expect tab.has_text(css(".results > .alert"), "There's no head count for Birch and Cedar,")
     expect tab.has_text(css(".results > .alert"), "There are more replies than riders at Dale.")
     expect tab.is_visible("Every station that's been counted has enough replies.")
