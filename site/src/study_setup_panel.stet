@@ -114,6 +114,7 @@ view CorrectTime(id: Text, present: MorningTime) {
       )
     }
 
+    // allow(unchecked-edit): `seen` is the time that they know, which a refresh doesn't change.
     await Server.studies.correct_time(id, calls.Seen.of(seen), departs) catch refusal {
       if refusal.code == "changed_elsewhere" { @planner = :just_told }
       fail refusal
@@ -122,6 +123,7 @@ view CorrectTime(id: Text, present: MorningTime) {
     @planner = :knows(to_the_minute(departs))
   }
 
+  // allow(unchecked-edit): `save` refuses if the field's saved value has changed.
   <form
     on.submit={
       await save(form)
