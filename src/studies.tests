@@ -501,6 +501,33 @@ test "a planner makes a study, and adds, puts in and takes out its mornings"
   })
 }
 
+// As in "Mar 3".
+fn days_offered(tab: BrowserTab, typed: Str) -> Text {
+  offered(tab, typed).map(label => Text(label.split_text(", ").list()[1])).join(", ")
+}
+
+test "a survey is found by its date, its weekday or any of its stops" with scenarios, test_tabs {
+  play(() => {
+    admin = signed_in("admin")
+    line_id = add_line(admin)
+    for day in [1, 2, 3, 4, 11, 13] { _ = survey_on(admin, line_id, day) }
+    tab = admin.open_tab("/new-study")
+    if each(false, true) {
+      id = admin.send(Server.studies.add("March", survey_on(admin, line_id, 31)))
+      tab.visit("/studies/{id}?tab=setup")
+    }
+
+    for typed in ["March 3", "3 March", "mar 3", "Wednesday", "2027-03-03", "March 3 birch 07:42"] {
+      expect days_offered(tab, typed) == "Mar 3"
+    }
+
+    for typed in ["Mar 1", "Mar 2"] { expect days_offered(tab, typed) == typed }
+    expect days_offered(tab, "Thursday") == "Mar 11, Mar 4"
+    for typed in ["Birch", "March", "wood 07:42"] { expect offered(tab, typed).size == 6 }
+    expect offered(tab, "March 5").is_empty()
+  })
+}
+
 test "a planner renames a study, is told that it holds a survey, and deletes it"
     with scenarios, test_tabs {
   play(() => {
