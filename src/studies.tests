@@ -528,6 +528,66 @@ test "a survey is found by its date, its weekday or any of its stops" with scena
   })
 }
 
+type DayOfYear = Int where 0 <= it <= 364
+
+const weekdays = ["Monday", "Tuesday", "Wednesday", "Thursday", "Friday", "Saturday", "Sunday"]
+
+test "however a date is written, it finds just its own surveys" (day_of_year: DayOfYear)
+    with scenarios, test_tabs {
+  set_time_limit(5m)
+  play(() => {
+    // The stops' names and the time look like parts of dates, and so do the other dates.
+    stops: List<Text> = ["Market Street", "March", "Junction 12", "Mayfield 30", "Augusta"]
+    admin = signed_in("admin")
+    line_id =
+      admin.send(Server.lines.add(LineForm { name: "Wood Line", stations: stops.join("\n") }))
+    date = train_at("10:23", "2027-01-01").date.plus_days(day_of_year) else panic("that's in 2027")
+    dates = [365, 31, 30, 20, 10, 7, 1, 0, -10, -31].filter_map(days => date.plus_days(days))
+    for it in dates {
+      _ = admin.send(Server.surveys.add(line_id, stops, train_at("10:23", "{it}"), true))
+    }
+
+    tab = admin.open_tab("/new-study")
+    labels = offered(tab, "wood")
+    expect labels.size == dates.size
+    (month, day, weekday) =
+      (time.month_names[date.month - 1], date.day, weekdays[date.weekday() - 1])
+    same_day = labels_where(labels, dates, it => it.month == date.month and it.day == day)
+    for name in [Text(month), month[..3], month.upper_ascii()] {
+      for typed in [
+        "{name} {day}",
+        "{day} {name}",
+        "10:23 {name}\u{a0}{day.zero_pad(2)} junction",
+      ] {
+        expect offered(tab, typed) == same_day
+      }
+    }
+
+    own = labels_where(labels, dates, it => it == date)
+    for typed in ["{date}", "{weekday}, {month} {day}, 2027", "{day} {month} 2027", copy own[0]] {
+      expect offered(tab, typed) == own
+    }
+
+    expect offered(tab, weekday)
+      == labels_where(labels, dates, it => it.weekday() == date.weekday())
+    for stop in stops { expect offered(tab, stop) == labels }
+    for typed in ["{month} {day} birch", "{date} 10:24"] { expect offered(tab, typed).is_empty() }
+  })
+}
+
+fn labels_where(
+  labels: [Text],
+  dates: [time.Date],
+  is_wanted: fn(time.Date) -> Bool,
+) -> List<Text> {
+  var wanted = List<Text>()
+  for i, date in dates {
+    if is_wanted(date) { wanted.push(labels[i]) }
+  }
+
+  wanted
+}
+
 test "a planner renames a study, is told that it holds a survey, and deletes it"
     with scenarios, test_tabs {
   play(() => {
