@@ -122,6 +122,10 @@ Each role may do all that the ones above it may.
 - Its mornings have different dates, the same departure time to the minute, and the same stops in the
   same order, in any mix of capitals. Their lines needn't be the same. The study is shown with its
   latest morning's line and spellings.
+- Searching for a survey takes words in any order, and each narrows the list. One may be any part of
+  its time, its line or any stop, or the start of its month, its weekday or a date like 2027-03-03.
+- A month with a day beside it, in either order, finds just that day, in any year. Between two numbers
+  it takes the second. It also finds a line or a stop that has those very words in its name.
 - "Add a morning" adds a planned survey with the latest morning's line, stops, time and seats, even if
   those seats are blank, or the line has changed or gone. A train still can't have two surveys.
 - Deleting a survey that's in a study is refused, and so is correcting its train so that it no longer

@@ -20,12 +20,13 @@ pub data Study { key id: Text, name: StudyName, survey_ids: List<Int> }
 
 pub data ListedStudy { study: Study, first_date: time.Date, latest: Survey }
 
-// A survey that a planner may pick, without the stops on its way.
+// A survey that a planner may pick.
 pub data Choice {
   survey_id: Int,
   line_name: Text,
   train: surveys.Train,
   first_stop: Text,
+  stops_between: List<Text>,
   last_stop: Text,
 }
 
@@ -62,6 +63,7 @@ export query choices(user: User, db: State, id: Text?) -> List<Choice> {
       line_name: survey.line_name,
       train: survey.train,
       first_stop: survey.stops[0],
+      stops_between: survey.stops[1..survey.stops.size - 1],
       last_stop: survey.stops[survey.stops.size - 1],
     })
 }

@@ -528,20 +528,18 @@ test "a survey is found by its date, its weekday or any of its stops" with scena
   })
 }
 
-type DayOfYear = Int where 0 <= it <= 364
-
 const weekdays = ["Monday", "Tuesday", "Wednesday", "Thursday", "Friday", "Saturday", "Sunday"]
 
-test "however a date is written, it finds just its own surveys" (day_of_year: DayOfYear)
-    with scenarios, test_tabs {
-  set_time_limit(5m)
+// A list this long needs Chromium, so survey_search.tests has the rest of the year's days.
+test "however a date is written, it finds just its own surveys" with scenarios, test_tabs {
+  set_time_limit(2m)
   play(() => {
     // The stops' names and the time look like parts of dates, and so do the other dates.
     stops: List<Text> = ["Market Street", "March", "Junction 12", "Mayfield 30", "Augusta"]
     admin = signed_in("admin")
     line_id =
       admin.send(Server.lines.add(LineForm { name: "Wood Line", stations: stops.join("\n") }))
-    date = train_at("10:23", "2027-01-01").date.plus_days(day_of_year) else panic("that's in 2027")
+    date = train_at("10:23", each("2027-03-02", "2027-06-12")).date
     dates = [365, 31, 30, 20, 10, 7, 1, 0, -10, -31].filter_map(days => date.plus_days(days))
     for it in dates {
       _ = admin.send(Server.surveys.add(line_id, stops, train_at("10:23", "{it}"), true))

@@ -1,14 +1,18 @@
-// A form's field for picking a survey, by typing any part of its date, train or line.
-import text_search
+// A form's field for picking a survey, by typing its date, time, line or any of its stops.
 import widgets/combobox { Option, SearchableSelect }
 import ../../src/studies { Choice }
+import ./survey_search
 import ./wording
 
 // With a `study_id`, it only offers the surveys that would fit that study.
 pub view SurveyPicker(label: Str, study_id: Text? = none) {
   var typed = ""
   live choices = Server.studies.choices(study_id)
-  live options = @choices.map(all => all.map(option_for).filter(it => has_words(it.label, @typed)))
+  live candidates = @choices.map(all => all.map(candidate_for))
+  live terms = survey_search.read_terms(@typed)
+  live options = @candidates.map(all => {
+    all.filter(it => @terms.all(term => it.entry.fits(term))).map(it => copy it.option)
+  })
 
   <div class="survey-picker">
     <label>
@@ -26,14 +30,14 @@ pub view SurveyPicker(label: Str, study_id: Text? = none) {
   if @choices.failure is some(failure) { <p class="alert danger">{failure.message}</p> }
 }
 
-fn option_for(choice: Choice) -> Option {
-  train = wording.train_between(choice.train, choice.first_stop, choice.last_stop)
-  Option {
-    value: "{choice.survey_id}",
-    label: "{wording.day(choice.train.date)} · {train} · {choice.line_name}",
-  }
-}
+data Candidate { option: Option, entry: survey_search.Entry }
 
-fn has_words(label: Str, typed: Str) -> Bool {
-  typed.words().list().all(word => text_search.contains(label, word))
+fn candidate_for(choice: Choice) -> Candidate {
+  train = wording.train_between(choice.train, choice.first_stop, choice.last_stop)
+  label = "{wording.day(choice.train.date)} · {train} · {choice.line_name}"
+  names = [choice.line_name, choice.first_stop, choice.last_stop] + choice.stops_between
+  Candidate {
+    entry: survey_search.entry(choice.train.date, label, names),
+    option: Option { value: "{choice.survey_id}", label },
+  }
 }
