@@ -21,12 +21,13 @@ These are about the server. What the page shows and sends is only tested, and RE
 - **The load on a stretch is everyone who is estimated to board before it and get off after it.**
 - **No stretch has more known riders than one that's marked most crowded,** nor did more riders board at any one station. A stretch's known riders are its load, plus the unallocated riders who boarded at its first stop. All that tie for the most are marked, unless every load is zero.
 - **Nobody appears or vanishes.** On every stretch, the load, the unallocated riders and those who have got off add up to all who have been counted boarding. The whole of the last load gets off at the terminus.
+- **The figures are marked as a minimum just when someone may be missing from them,** which is while a station other than the last is uncounted, or a rider is unallocated. Zero is a count. That the page then says "at least" is only tested.
 - **The stations that are listed as needing replies are exactly those that are short,** with the most riders to a reply first. The aim is one reply for every ten riders counted, or just one at the last stop but one. So a station isn't listed until it's been counted.
 
 **A study's results,** likewise:
 - **They use each of the study's surveys, and no others,** with all of their replies that aren't set aside, and say how many are.
 - **A station's typical count is the mean of the mornings when it was counted,** to the nearest rider, with halves going up. It lies between the lowest and the highest of those counts, and it's only blank if they all are.
-- **Its trips and unallocated riders add up exactly to that count.** The rules above for trips, loads, the most crowded stretch and needing replies hold for the typical morning too.
+- **Its trips and unallocated riders add up exactly to that count.** The rules above for trips, loads, the most crowded stretch, being a minimum and needing replies hold for the typical morning too.
 - **Each morning's loads come from spreading its own head counts by the pooled replies.** The rows are in date order. Each has the known riders of its most crowded stretch, and the number standing for its own seats.
 - **The mornings with the most known riders are marked busiest,** and no others. A morning whose loads are all zero is left out, however many unallocated riders it has.
 
@@ -42,10 +43,11 @@ These are about the server. What the page shows and sends is only tested, and RE
 - **A reply is saved as it was sent, with its time, and counts. A withdrawn one is gone, and neither touches anyone else's.** An open survey takes every withdrawal, and every journey between its stops, unless 10,000 replies count and the rider's isn't one of them. That's for calls that get past the limit on one network.
 - **Setting aside or putting back moves all of one survey's replies between two times, and changes nothing else.** A reply with no time is never moved, and putting back never leaves more than 10,000 counting. Turning a planner's minutes into those two times is only tested.
 - **A head count is saved as it was typed, and changes no other.** Staff's count for an open survey's stop is taken, unless a colleague has changed it meanwhile.
+- **A new survey gets just the stops that were sent, in their order,** and is refused if it names another revision of its line than the saved one. That each edit of the stations makes a new revision, and that the form names the one that its planner checked, are only tested.
 - **Deleting a survey removes it, and leaves every other one alone,** with its counts and replies.
 - **Making, changing or deleting a study changes no survey, count or reply,** except that adding a morning adds one new survey, and correcting its time does what follows.
 - **Correcting a study's time gives it to every one of its mornings,** to the minute, and only a planner or an admin can do it. It changes no date, seats, stage, head count or reply, and no other survey. Saving the time that it already has changes nothing.
-- **A correction from a page that still has an old time is refused.** That's only part of the rule that a colleague's time isn't overwritten. Once their time has reached the page, it's up to the page to stop the save. That isn't proved, and it can fail (REVIEWS.md).
+- **A correction from a page that still has an old time is refused.** That's only part of the rule that a colleague's time isn't overwritten. Once their time has reached the page, it's up to the page to stop the save. That's only tested.
 - **Only an admin can change someone's role.** That's proved of one function, and the compiler lets no other set a role, apart from adding the admin in ADMIN_EMAIL.
 - **Only an admin can enable someone, or delete a disabled person's invitation,** which would free their address. Each is proved of one function, and the compiler lets no other enable or remove anyone.
 
@@ -62,9 +64,12 @@ The proofs take Stet's store, sign-in and live updates on trust, and say nothing
 - That a rider's id is the SHA-256 of their whole ticket, and that the ticket never reaches the disk or the log.
 - The replies by minute, and the number that a planner is told. That confirming moves no more than that number is checked on every call.
 - Which destination gets a rider who is left over, and the order of stations whose need is equal.
-- Setting up lines and surveys, that a train has only one survey, and which surveys are listed. REVIEWS.md has a case where a train gets two.
+- Setting up lines and surveys, and which surveys are listed. That "New survey" is refused once after any edit of its line's stations, even across a reload.
+- Which surveys are of the same train, against a plain model, over generated renames, deletions, new listings and restarts.
+- Which names count as the same or as blank, with every kind of space, and that saved ones still open.
+- Searching for a survey, with every day of a year written in several ways.
 - Setting up a study: its name, what an added morning copies, that a survey which fits is taken, and that a refusal names the study and leaves nothing behind.
-- That a study's new time gives no train a second survey, and which date or study its refusal names. That the form stops a planner's next save after a colleague's correction has reached it.
+- That a study's new time gives no train a second survey, and which date or study its refusal names. That the form stops a planner's next save after a colleague's correction has reached it, whatever else they were saving.
 - That a rider's open page follows its train, and is sent nothing when others reply, count or make a study.
 - Which seats a study has, and when it warns of more replies than riders. A morning's riders counted, when it says "at least" and which stations it names, and on how many mornings riders stood.
 - Who may invite or disable whom, that an admin can enable them, and that someone who's disabled can only use a visitor's routes, and can't be invited again.
@@ -73,12 +78,14 @@ The proofs take Stet's store, sign-in and live updates on trust, and say nothing
 - Stale screens, people acting at once, lost replies and crashes, and that a save which arrives after the page has given up changes nothing.
 - The largest survey, which has 40 stops and 10,000 replies, with 10,000 more set aside, through the built server. So is the largest study, of 20 such mornings, whose results have to come within a second.
 
-That only staff can set someone else's name is checked on each save, and isn't proved.
+Three rules are checked on each save, and aren't proved: that no change gives a train a second survey, that only staff can set someone else's name, and that only a planner can change what's kept of a deleted line.
+
+Names that differ only in capitals, spaces or invisible characters count as the same. Letters that merely look alike, such as a Latin and a Cyrillic "o", may still differ, so two lines can look alike and each have a survey of one train. Earlier releases didn't keep a deleted line's last name. So a line that was renamed after its latest survey, and then deleted under one of those, isn't recognized by that name when it's listed again.
 
 Nothing stops one person from replying from several browsers. Nor does a study link anyone's replies, so a commuter who replies on five mornings is five replies. Regular repliers therefore weigh more, and a study may have heard from fewer people than it seems. The team can see how many replies named each trip, so a lone reply is one person's journey, though with no name. A planner can also work out a minute's journeys, by comparing the results before and after setting it aside. Replies aren't anonymous to whoever can read the server's data folder and log (see NOTES.md).
 
 ## Finding your way
-- src/ is the server. Start with state.stet for the data and its rules, access.stet and replies.stet for who may see it, and estimate.stet for the sums. studies.stet sets up studies, by the rule in mornings.stet, and study_results.stet pools them. moderation.stet sets replies aside, flood_limit.stet limits what one network can send, privacy.stet is the proof about visitors, and src/proofs/ has the lemmas.
+- src/ is the server. Start with state.stet for the data and its rules, access.stet and replies.stet for who may see it, and estimate.stet for the sums. studies.stet sets up studies, by the rule in mornings.stet, and study_results.stet pools them. twins.stet says which surveys are of one train. moderation.stet sets replies aside, flood_limit.stet limits what one network can send, privacy.stet is the proof about visitors, and src/proofs/ has the lemmas.
 - site/src/ is the page, and share/ has what both sides use. package.stet limits what each can access.
 
 The page uses Stet's look, tabs, dialogs, toasts, icons, data table and combobox. It leaves extra/sortable, because a line's stations are pasted as a list in a text box. The riders' form has no combobox, because they find their stations faster on a strip map. Stet has no part for charts, so those are plain HTML.

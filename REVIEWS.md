@@ -1,5 +1,7 @@
 # Reviews
 
+Two of the bugs below are still open, and both are only about looks: a very long word on a phone, and the chart in high-contrast mode. The other five have been fixed, and a survey now says "at least" while a station is uncounted. The owner chose to leave the other questions as they are.
+
 ## 2027-01-09, of bad0430
 
 I read all of the code, and tried it in scenes, through the built server and in Chromium. I found three bugs, none of them in the sums or in who may see what. I didn't change the program.
