@@ -28,6 +28,8 @@ export query form_for(user: User, db: State, id: Text) -> LineForm {
 
 // Returns the new line's id.
 export mutation add(user: User, edit db: State, edit tx: Tx, typed: LineForm) -> Text {
+  claim db.differs_only_in_lines(old db)
+
   access.permit(tx, :plan)
   id = tx.new_id()
   line = read_line(typed)

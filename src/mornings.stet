@@ -139,7 +139,10 @@ spec fn are_two_mornings(a: Survey, b: Survey) -> Bool {
     and a.train.departs.hour == b.train.departs.hour
     and a.train.departs.minute == b.train.departs.minute
     and a.stops.size == b.stops.size
-    and every stop, name in a.stops { is_same_name(name, b.stops[stop]) }
+    and every stop, name in a.stops {
+      // Comparing names builds texts, so a proof can't take it for granted that there's room.
+      if is_same_name(name, b.stops[stop]) returns is_same { is_same }
+    }
 }
 
 // Whether every survey, count and reply is as it was in `before`.

@@ -68,6 +68,9 @@ export mutation add(
     old db.lines.row(line_id)?.revision == checked
   }
 
+  claim if succeeds { db.only_adds_survey(old db, result) }
+  claim if succeeds and is_open { db.surveys.row(result)?.stage is some(:open) }
+
   access.permit(tx, :plan)
   line = access.line(db, user, line_id)
   is_stale = checked_revision is some(checked) and checked != line.revision

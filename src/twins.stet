@@ -6,6 +6,8 @@ part of state
 pub data DeletedLine { last_name: LineName, listed_again_as: Text? = none }
 
 pub fn State.add_line(edit self, id: Str, line: Line) {
+  claim @differs_only_in_lines(old self)
+
   @lines.insert(id, line)
   for (old_id, deleted) in @deleted_lines.all().to_list() {
     if deleted.listed_again_as is none and is_same_name(deleted.last_name, line.name) {
@@ -69,4 +71,9 @@ pub fn State.recall_deleted_lines(edit self) {
     later = names_used.filter(((other_id, name)) => other_id > id and is_same_name(name, last_name))
     @deleted_lines.put(id, DeletedLine { last_name, listed_again_as: later.min()?.0 })
   }
+}
+
+// Whether every survey, count, reply and study is as it was in `before`.
+pub spec fn State.differs_only_in_lines(self, before: State) -> Bool {
+  identical(self, State { ..before, lines: @lines, deleted_lines: @deleted_lines })
 }
