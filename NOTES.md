@@ -1,99 +1,95 @@
 # Notes
 
-## Open questions
-There are none.
-
 ## Rules that always hold
-Each role may do all that the ones above it may.
+1. Nobody may do more than their row of this table, and the rows above it, allow.
 
-| Who | May |
-|-|-|
-| A rider, with no account | See any survey's train and stops. Send one reply to each that's open, and read, change or withdraw it |
-| A viewer | Read every line, survey, study and result |
-| Staff | Enter, correct and clear head counts. Invite and disable viewers |
-| A planner | List a line's stations. Set up, open, close and delete surveys. See the replies by minute, set them aside and put them back. Make, change and delete studies. Disable staff |
-| An admin | Invite anyone, give roles, and enable someone who is disabled |
+   | Who | May |
+   |-|-|
+   | A rider, with no account | See any survey's train and stops. Send one reply to each that's open, and read, change or withdraw it |
+   | A viewer | Read every line, survey, study and result |
+   | Staff | Enter, correct and clear head counts. Invite and disable viewers |
+   | A planner | Add, change and delete lines, surveys and studies. See the replies by minute, set them aside and put them back. Disable staff |
+   | An admin | Invite anyone. Disable anyone else, or change their role, even while they're only invited. Let a disabled person back in, whoever disabled them |
 
-1. Only staff can enter, change or clear a head count.
-2. Results are for the team only. A visitor can't read anyone else's journey, or any figure that's
-   worked out from journeys. They may learn that a survey is full, or that their network has sent too
-   much, and whatever number of replies follows from that.
-3. Nobody can change or withdraw someone else's reply. It only goes if its whole survey is deleted.
-4. A station's estimated trips are whole numbers that add up exactly to its head count.
-5. Each destination gets its share of the head count, in proportion to the replies, to within one
-   rider. Nobody is sent to a station that no reply named.
-6. Riders from a station with no replies are shown as unallocated. They're never guessed at or dropped.
+   Whoever may disable someone may also delete their invitation. Once they're disabled, only an admin
+   may, since that frees their address to be invited again.
+
+2. A visitor learns nothing of anyone else's journey, of a figure that's worked out from journeys, or
+   of a study, whose mornings look to them like any other surveys. They may learn that a survey is
+   full, or that their network has sent too much, and whatever number of replies follows from that.
+3. Nobody can change or withdraw someone else's reply, and setting one aside or putting it back
+   doesn't alter its journey. It only goes if its whole survey is deleted.
+4. A journey goes forward, between two stops that the train makes. Nobody boards at the last stop.
+5. Replies and head counts only change while their survey is open, or go when it's deleted. That
+   includes setting replies aside and putting them back.
+6. A station's estimated trips are whole numbers that add up exactly to its count. Each destination
+   gets its share, in proportion to the replies, to within one rider, and nobody is sent to a station
+   that no reply named. With no replies, its riders are unallocated, and never guessed at or dropped.
 7. The load on a stretch is everyone who is estimated to board before it and get off after it.
-8. A journey goes forward, between two stops that the train makes. Nobody boards at the last stop.
-9. Only a planner can change a line or a survey.
-10. A survey's stops never change, even if its line does.
-11. Replies and head counts only change while their survey is open, or go when it's deleted. That
-    includes setting replies aside and putting them back.
-12. Only an admin can change someone's role, even while they're only invited.
-13. Only a planner or an admin can set replies aside or put them back, and neither act alters or
-    loses anyone's journey.
-14. Only an admin can let a disabled person back in, whoever disabled them.
-15. No stretch has more known riders than one that's named most crowded.
-16. A study only ever holds different mornings of one train, whatever is corrected or deleted, and
-    only a planner or an admin changes it.
-17. A station's typical count lies between its lowest and highest counts, and its trips and
-    unallocated riders add up exactly to it.
-18. A study never changes a survey's own results, and visitors learn nothing of it. A survey that was
-    added as one of its mornings, or corrected with them, looks to them like any other.
-19. Correcting a study's time gives it to every one of its mornings, or changes nothing. It changes
-    no date, seats, stage, head count or reply, and only a planner or an admin can do it.
-20. A survey only gets the stops and direction that its planner saw and chose.
-21. No change gives a train a second survey. What's already saved still opens, with the same figures,
-    even if its names now count as the same.
-22. Nobody overwrites a colleague's corrected time without first being told.
+8. No stretch has more known riders than one that's named most crowded.
+9. A survey has just the stops and direction that its planner saw and chose. They never change, even
+   if its line does.
+10. No change gives a train a second survey.
+11. A study only ever holds different mornings of one train, whatever is corrected or deleted. It
+    never changes a survey's own results.
+12. A station's typical count lies between its lowest and highest counts, and rules 6 to 8 hold for
+    the typical morning too.
+13. Correcting a study's time gives it to every one of its mornings, or changes nothing. It changes
+    no date, seats, stage, head count or reply.
+14. Nobody overwrites a colleague's corrected time without first being told.
+15. What's already saved still opens, with the same figures, even if its names are now blank or count
+    as the same.
 
 ## Other rules that a user would notice
-- Whoever may disable someone may also delete their invitation. Once they're disabled, only an admin
-  may, since that frees their address to be invited again.
-- A line has 2 to 40 stations, and no two of them, or two lines, have the same name.
-- Wherever names of lines, stations or studies are compared, capitals don't matter, any run of spaces
-  of any kind counts as one, and a zero-width space or other invisible character as nothing. A name
-  that has only those is refused, and such a row of stations is skipped. Names are kept as typed.
-- Saved names that are now blank or the same still open, but have to be mended when their line is
-  next edited or their study renamed.
+
+### Names and lines
+- The name of a line, a station or a study has up to 60 characters, and is kept as typed, apart from
+  spaces at its ends. No two lines, studies or stations of one line have the same name. Lines and
+  studies are listed by name.
+- Names are always compared as they read. Capitals don't matter, any run of spaces of any kind counts
+  as one, and a zero-width space or other invisible character as nothing. A name that has only those
+  is refused, and such a row of stations is skipped.
+- Saved names that are now blank or the same have to be mended when their line is next edited or
+  their study renamed.
+- A line has 2 to 40 stations. Renaming or deleting it leaves its surveys as they are.
+
+### Setting up a survey
 - A morning train leaves its first stop before noon. It may run either way, and may skip stations.
 - "Create survey" is refused if the line's stations have been edited since the planner picked it, even
   if that's been undone or the page has been reloaded. What they typed stays, and once told, they can
   press again. Renaming the line doesn't get in its way.
-- A train can't have two surveys. It's known by its line, date, time and first stop, in any mix of
-  capitals. A line is still the same one however often it's renamed, or deleted and listed again
-  under its last name. Another line that's only renamed to that name doesn't become it. But two
-  surveys that were made under the same name always count as being of one line.
-- A line that was deleted before last names were kept goes by the name on its latest survey.
+- A train is known by its line, date, time and first stop. A line is still the same one however often
+  it's renamed, or deleted and listed again under its last name. Another line that's only renamed to
+  that name doesn't become it. But two surveys that were made under the same name always count as
+  being of one line.
 - If a train already has two surveys, both go on working, and their seats can be corrected.
-- A survey is planned, open or closed, and only a planner moves it on. Its date does nothing by
-  itself, so late replies and counts are taken until it's closed. A closed survey can be reopened.
+- A survey is planned, open or closed. Its date does nothing by itself, so late replies and counts are
+  taken until it's closed. A closed survey can be reopened, and an open one can't be deleted.
 - The team's list has the latest dates first, and within a day, the surveys that were added last.
-- An open survey can't be deleted. Renaming or deleting a line leaves its surveys as they are.
-- A head count is from 0 to 9,999. Zero means that nobody boarded. A station that hasn't been counted
-  adds nobody to the load, whatever its replies say, and the results name it.
+
+### Replies and head counts
+- A reply belongs to the browser that sent it. Whoever uses that browser can see it, until they
+  choose "Reply for another rider". After that nobody can change it.
+- A rider's open page follows changes to its trains, without being reloaded.
+- Up to 10,000 of a survey's replies can count. One network can send or withdraw 1,000 times in ten
+  minutes, counting those that are refused, and 100,000 times in a day.
+- A head count is from 0 to 9,999. Zero means that nobody boarded, and a blank that the station hasn't
+  been counted. Such a station adds nobody to the load, whatever its replies say, and is named.
+- A station may have more replies than riders. Its count still decides, and the results point it out.
+
+### A survey's results
 - Riders who are left over after rounding down go to the destinations with the largest fractions. A
   tie goes to the farther one, so that crowding isn't understated.
 - Unallocated riders aren't part of any load, even at the last stop but one. They're drawn beside it,
   as surely aboard on their first stretch, and then as perhaps aboard to the end of the line.
-- The riders known to be on a stretch are its load, and the unallocated riders who boarded at its own
-  first stop. The most crowded stretch has the most of those, and ties are all marked. While every
-  load is zero, nothing is marked.
-- The headline, its number standing and the team's list go by known riders. They say "at least"
-  whenever the survey has unallocated riders, or any station but the last is uncounted. So does a
-  study's typical morning, where a station is only uncounted if it is on every morning.
+- The headline, its number standing and the team's list go by known riders. Stretches that tie for the
+  most are all marked, and while every load is zero, none is.
+- Those figures say "at least" while any rider is unallocated, or any station but the last is
+  uncounted. So do a study's typical morning and each of its rows.
 - A chart's bars take all the room that its widest figure leaves, and are all drawn to one scale.
 - The aim is one reply for every ten riders at each station. One reply is enough at the last stop but
   one. Stations with no replies are the most in need, and then those with the most riders per reply.
   A station isn't listed as in need until it's been counted.
-- A station may have more replies than riders. Its count still decides, and the results point it out.
-- Up to 10,000 of a survey's replies can count. One network can send or withdraw 1,000 times in ten
-  minutes, counting those that are refused, and 100,000 times in a day.
-- Riders need no account or code, and one reply for each browser is enough.
-- Replies needn't be anonymous to whoever holds the server's files.
-- A reply belongs to the browser that sent it. Whoever uses that browser can see it, until they
-  choose "Reply for another rider". After that nobody can change it.
-- A rider's open page follows changes to its trains, without being reloaded.
 
 ### Setting replies aside
 - A planner sees how many replies were last sent in each minute that has any, and how many of those
@@ -103,11 +99,9 @@ Each role may do all that the ones above it may.
 - Confirming never moves more replies than they were told. Those that have arrived since are left
   alone, and those that have been withdrawn or sent again are skipped, so a flood can't hold it up.
   It's refused if a colleague has meanwhile made the number larger.
-- A reply that's set aside is left out of every figure, the download and the limit of 10,000. The
-  results tell the whole team how many are set aside.
+- A reply that's set aside is left out of every figure, the downloads and the limit of 10,000. A
+  survey's or a study's results tell the whole team how many are set aside.
 - Putting back is refused, and nothing changes, if more than 10,000 would then count.
-- A planner may work out a minute's journeys, by comparing the results before and after setting it
-  aside. So a span isn't refused for having few replies.
 - A rider can still read or withdraw a reply that's set aside, and isn't told that it is. Sending
   again replaces it with a new reply, which counts. If the survey is full, that's refused, and the old
   one stays aside.
@@ -115,26 +109,24 @@ Each role may do all that the ones above it may.
   again gets a time.
 
 ### Setting up a study
-- A study's name has up to 60 characters, and no two are the same, in any mix of capitals. Studies
-  are listed by name.
 - A study has 1 to 20 surveys, its mornings, at any stage. So it's made with its first, and its last
   can't be taken out. A survey may be in several studies, and they link to each other.
 - Its mornings have different dates, the same departure time to the minute, and the same stops in the
-  same order, in any mix of capitals. Their lines needn't be the same. The study is shown with its
-  latest morning's line and spellings.
+  same order. Their lines needn't be the same. The study is shown with its latest morning's line and
+  spellings.
 - Searching for a survey takes words in any order, and each narrows the list. One may be any part of
   its time, its line or any stop, or the start of its month, its weekday or a date like 2027-03-03.
 - A month with a day beside it, in either order, finds just that day, in any year. Between two numbers
   it takes the second. It also finds a line or a stop that has those very words in its name.
 - "Add a morning" adds a planned survey with the latest morning's line, stops, time and seats, even if
-  those seats are blank, or the line has changed or gone. A train still can't have two surveys.
+  those seats are blank, or the line has changed or gone.
 - Deleting a survey that's in a study is refused, and so is correcting its train so that it no longer
   fits. The refusal names each study that's in the way. Deleting a study leaves its surveys.
 
 ### Correcting a study's time
 - The new time goes to all the mornings that the study has when it's saved, at any stage, and to no
-  other survey. It has to be before noon. Saving the minute that it already has changes nothing.
-- It's refused if that would give a train two surveys, and the refusal names the earliest such date.
+  other survey. Saving the minute that it already has changes nothing.
+- If it would give a train two surveys, the refusal names the earliest such date.
 - It's refused if a colleague has changed the time since the form was opened, even if the page already
   shows theirs, and whatever else the planner was saving meanwhile. Once told, they can save again. A
   new morning doesn't get in its way.
@@ -143,18 +135,16 @@ Each role may do all that the ones above it may.
 
 ### A study's results
 - A station's typical count is the mean of the mornings when it was counted, to the nearest rider,
-  with halves going up. Zero is a count, and a blank isn't. With only blanks, it's uncounted.
-- All the mornings' replies are pooled with equal weight, even where their morning has no count. Those
-  that are set aside are left out, and their number is shown. Nobody's replies are linked.
+  with halves going up. It's only uncounted if it is on every morning.
+- All the mornings' replies are pooled with equal weight, even where their morning has no count.
 - From those, the typical morning shows what a survey does, by the same rules, and follows its surveys
   live. It has the seats of the latest morning that gives any, and offers no riders' links.
 - It warns of more replies than riders at just those stations where a morning's own survey does.
 - Each morning has a row, in date order, which spreads its own head counts by the pooled replies, and
-  has its own seats. It says "at least" if it has unallocated riders or an uncounted station, and
-  names those stations. While its loads are all zero, it says "Not known yet". Its riders counted are
-  blank until one of its stations has a count, even of zero.
+  has its own seats. It names the stations that are uncounted or have unallocated riders. While its
+  loads are all zero, it says "Not known yet". Its riders counted are blank until one of its stations
+  has a count.
 - The busiest morning has the most known riders on its most crowded stretch, and ties are all marked.
-  One that's not known yet is never marked, however many riders it has unallocated.
 - "Riders stood on 1 of 3 mornings" counts just those that have both seats and a most crowded stretch.
   It adds "at least" if any of them says "at least" with nobody standing, and is omitted if there are
   none to count.

@@ -101,7 +101,7 @@ pub fn State.set_departures(edit self, ids: [Int], departs: MorningTime) {
 
 // ## For claims
 
-// Rule 16 in NOTES.md.
+// Rule 11 in NOTES.md.
 pub spec fn State.has_sound_studies(self) -> Bool {
   every id: Text {
     if @studies.row(id) is some(study) { @is_one_train(study.survey_ids) }
