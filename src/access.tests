@@ -2,15 +2,16 @@ import test_tabs { open_tab }
 import server/access_test { Customer }
 import server/scenarios { TestClient, anonymous, served_routes, stored_rows, wait }
 import server/two_worlds
-import ./account { joined, signed_in }
-import ./counts { enter_count, first_count }
-import ./lines { add_line }
+import ./helpers {
+  add_line, add_survey, at, correcting_time, enter_count, every_stop, first_count, invited, joined,
+  open_survey, reply_by_form, send_reply, signed_in, survey_on, ticket_of, train_at,
+}
 import ./main { play }
-import ./moderation { at }
-import ./people { invited }
-import ./rides { Journey, reply_by_form, send_reply, ticket_of }
-import ./surveys { add_survey, every_stop, open_survey, train_at }
-import ./studies { correcting_time, survey_on }
+import ./moderation
+import ./people
+import ./rides { Journey }
+import ./surveys
+import ./studies
 
 // This fails if someone can use what's above their role, or what they've lost by leaving. It finds
 // each export by itself. The team all work on the same lines and surveys, so those are shared.

@@ -1,20 +1,12 @@
 import tasks
 import test_tabs { css }
-import server/scenarios { TestClient, anonymous, becomes_true, kill, start }
-import ./account { joined, signed_in }
+import server/scenarios { anonymous, becomes_true, kill, start }
+import ./helpers {
+  enter_count, first_count, invited, joined, open_survey, set_open_as_admin, signed_in,
+}
 import ./main { play }
-import ./people { invited }
-import ./surveys { open_survey, set_open_as_admin }
+import ./people
 import ./results
-
-// The call that gives a stop its first count.
-pub fn first_count(survey_id: Int, stop: Int, riders: Riders) -> calls.ExportCall<CountForm> {
-  Server.counts.save(survey_id, stop, Edit.of(CountForm { riders: none }, CountForm { riders }))
-}
-
-pub fn enter_count(staff: TestClient, survey_id: Int, stop: Int, riders: Riders) {
-  _ = staff.send(first_count(survey_id, stop, riders))
-}
 
 fn saved_counts(survey_id: Int) -> List<Int?> {
   signed_in("admin")

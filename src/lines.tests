@@ -1,27 +1,9 @@
 import test_tabs { css, open_tab }
-import server/scenarios { TestClient, anonymous }
-import ./account { joined, signed_in }
+import server/scenarios { anonymous }
+import ./helpers { add_line, invited, joined, open_survey, restation, signed_in, train_at }
 import ./main { play }
-import ./people { invited }
 import ./studies
-import ./surveys { open_survey, train_at }
-
-// Adds a line of five stations, and returns its id.
-pub fn add_line(planner: TestClient, name: LineName = "Wood Line") -> Text {
-  planner.send(Server.lines.add(LineForm { name, stations: "Ash\nBirch\nCedar\nDale\nElm" }))
-}
-
-// `stations` are separated by commas.
-pub fn restation(planner: TestClient, id: Str, stations: Str) {
-  was = planner.send(Server.lines.form_for(id))
-  now = LineForm { ..was, stations: stations.replace(", ", "\n") }
-  _ = planner.send(Server.lines.update(id, Edit.of(was, now)))
-}
-
-pub fn rename_line(planner: TestClient, id: Str, name: LineName) {
-  was = planner.send(Server.lines.form_for(id))
-  _ = planner.send(Server.lines.update(id, Edit.of(was, LineForm { ..was, name })))
-}
+import ./surveys
 
 test "the team sees the lines, and a visitor is asked to sign in" with scenarios, test_tabs {
   play(() => {

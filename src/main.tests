@@ -3,16 +3,17 @@ import calls { Edit, Seen }
 import test_tabs { BrowserTab, css, open_tab }
 import server/scenarios
 import server/scenarios { StoredRow, TestClient, anonymous, kill, start, stored_rows, wait }
-import ./account { joined, signed_in }  // so that stet eval has them
 import ./apportion { one_at_a_time }
 import ./counts { CountForm }
-import ./lines { add_line }
-import ./moderation { Act, Minute, ask_to, at, set_clock }
-import ./people { invited }
-import ./rides { Journey, reply_by_form, send_into_tunnel, send_reply, ticket_of }
-import ./studies { correcting_time, march_day, survey_on }
+import ./helpers {
+  add_line, ask_to, at, correcting_time, invited, joined, march_day, open_survey, reply_by_form,
+  seen_by, send_into_tunnel, send_reply, set_clock, signed_in, survey_on, ticket_of, train_at,
+}
+import ./moderation { Act, Minute }
+import ./rides { Journey }
+import ./studies
 import ./study_results { Stood }
-import ./surveys { open_survey, seen_by, train_at }
+import ./surveys
 
 // Starts the server and runs a scene. Put any settings that the server needs here, as in "LIMIT=5".
 pub fn play(scene: fn()) {

@@ -1,22 +1,13 @@
 import tasks
 import test_tabs { BrowserTab, css, open_blank_tab, role }
-import time
-import server/scenarios { anonymous, checkpoint, kill, move_clock, start, wait }
-import ./account { joined, sign_in_by_form, signed_in }
-import ./lines { add_line }
-import ./main { play, play_with }
-import ./people { invited }
-import ./results { downloaded_rows, results_of, survey_with }
-import ./rides { Journey, journey_of, send_reply, ticket_of, withdraw_reply }
-import ./surveys { add_survey, open_survey, set_open_as_admin }
-
-// A time on the morning after a scene starts, in UTC, as in "08:01" or "08:00:59".
-pub fn at(clock: Str) -> Moment {
-  seconds = if clock.size == 5 { ":00" } else { "" }
-  time.parse("2027-03-02T{clock}{seconds}Z") else panic("that isn't a time")
+import server/scenarios { anonymous, kill, move_clock, start, wait }
+import ./helpers {
+  add_line, add_survey, ask_to, at, confirmed, downloaded_rows, invited, joined, journey_of,
+  open_survey, picked, results_of, send_reply, set_clock, set_open_as_admin, sign_in_by_form,
+  signed_in, survey_with, ticket_of, withdraw_reply,
 }
-
-pub fn set_clock(clock: Str) { move_clock(at(clock) - Moment.from_ms(checkpoint().at)) }
+import ./main { play, play_with }
+import ./rides { Journey }
 
 fn minutes_of(id: Int) -> List<Minute> { signed_in("admin").send(Server.moderation.by_minute(id)) }
 
@@ -42,12 +33,6 @@ test "a reply is listed once, in the minute when it was last sent" with scenario
       == [Minute { start: at("08:01"), replies: 1 }, Minute { start: at("08:03"), replies: 2 }]
   })
 }
-
-fn picked(id: Int, act: Act, first: Str, last: Str) -> Batch {
-  signed_in("admin").send(Server.moderation.pick(id, act, at(first), at(last)))
-}
-
-fn confirmed(batch: Batch) -> Int { signed_in("admin").send(Server.moderation.confirm(batch)) }
 
 // The trips from Ash to each of the other stations, and the number of replies that are set aside.
 fn trips_and_set_aside(id: Int) -> (List<Size>, Int) {
@@ -205,12 +190,6 @@ test "two planners and some riders who act at once lose nothing" with scenarios 
 }
 
 // ## Through the page
-
-pub fn ask_to(tab: BrowserTab, button: Str, first: Str, last: Str) {
-  tab.type("First minute", "2027-03-02T{first}")
-  tab.type("Last minute", "2027-03-02T{last}")
-  tab.click("{button}…")
-}
 
 fn minute_rows(tab: BrowserTab) -> List<Text> {
   tab.texts(css("tbody tr")).map(row => row.replace("Mar 2, 2027, ", "").replace(" First Last", ""))

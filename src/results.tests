@@ -1,34 +1,19 @@
 import calls { Edit }
 import tasks
-import test_tabs { BoundingBox, BrowserTab, css, open_tab, role }
+import test_tabs { BrowserTab, css, open_tab, role }
 import server/scenarios { anonymous, becomes_true, wait }
-import ./account { joined, signed_in }
-import ./counts { CountForm, enter_count, first_count }
-import ./lines { LineForm, add_line }
-import ./main { play }
-import ./people { invited }
-import ./rides { Journey, reply_by_form, send_reply, ticket_of }
-import ./surveys { add_survey, open_survey, seen_by, set_open_as_admin, train_at }
-import ./studies
-
-// Opens a survey whose results were worked out by hand:
-//
-//     Boarded      Replies                      Trips
-//     Ash   100    Birch 1, Dale 4, Elm 2       Birch 14, Dale 57, Elm 29
-//     Birch  45    Cedar 1, Dale 1              Cedar 22, Dale 23
-//     Cedar  60    none                         60 unallocated
-//     Dale    8    Elm 1                        Elm 8
-//
-// So the loads are 100, 131, 109 and 37, and Cedar's 60 make 169 known riders on the third stretch.
-pub fn worked_example() -> Int {
-  (id, admin) = (open_survey(), signed_in("admin"))
-  for stop, riders in [100, 45, 60, 8] { enter_count(admin, id, stop, riders) }
-  journeys = [(0, 1), (0, 3), (0, 3), (0, 3), (0, 3), (0, 4), (0, 4), (1, 2), (1, 3), (3, 4)]
-  for rider, (from, to) in journeys { send_reply(id, "{rider}", from, to) }
-  id
+import ./counts { CountForm }
+import ./helpers {
+  add_line, add_survey, downloaded_rows, enter_count, expect_bars_fill_chart, first_count, invited,
+  joined, open_survey, reply_by_form, results_of, seen_by, send_reply, set_open_as_admin, signed_in,
+  survey_with, ticket_of, train_at, worked_example,
 }
-
-pub fn results_of(id: Int) -> Results { signed_in("admin").send(Server.results.of_survey(id)) }
+import ./lines { LineForm }
+import ./main { play }
+import ./people
+import ./rides { Journey }
+import ./surveys
+import ./studies
 
 test "the team gets a survey's results, and a visitor doesn't" with scenarios {
   play(() => {
@@ -271,14 +256,6 @@ test "the results say what's missing or doubtful, and name stretches that tie"
   })
 }
 
-// Opens a survey with these head counts, and a reply for each of these journeys.
-pub fn survey_with(counts: [Int], journeys: [(Size, Size)]) -> Int {
-  (id, admin) = (open_survey(), signed_in("admin"))
-  for stop, riders in counts { enter_count(admin, id, stop, riders) }
-  for rider, (from, to) in journeys { send_reply(id, "{rider}", from, to) }
-  id
-}
-
 test "riders with no reply make the stretch where they board the most crowded"
     with scenarios, test_tabs {
   play(() => {
@@ -387,10 +364,6 @@ test "the table has each station's trips beside its head count, or else its repl
   })
 }
 
-pub fn downloaded_rows(tab: BrowserTab) -> List<Text> {
-  tab.downloads()[0].text().replace("\"", "").replace("\u{feff}", "").lines().map(row => Text(row))
-}
-
 fn trip_rows(tab: BrowserTab) -> List<Text> { tab.texts(css("tbody tr")) }
 
 test "the download has every trip, and the unallocated riders" with scenarios, test_tabs {
@@ -423,25 +396,6 @@ test "the list of surveys sums each one up" with scenarios, test_tabs {
     expect (tab.attribute(css(".profile .peak:nth-child(3)"), "style") else "").contains(" 100%")
   })
 }
-
-// Checks that the bars all have one scale, and take the room that the widest figure leaves, and
-// that no name or figure is cut off or covered.
-pub fn expect_bars_fill_chart(tab: BrowserTab) {
-  (chart, bars) = (tab.bounding_box(css(".chart")), tab.bounding_boxes(css(".bars")))
-  expect bars.all(bar => (bar.x, bar.width) == (bars[0].x, bars[0].width))
-  figures = tab.bounding_boxes(css(".figure > *"))
-  gap = (figures.map(it => it.x).min() else panic("there are no figures")) - right_edge(bars[0])
-  expect 0.0 < gap <= 10.0
-  expect not tab.overflows_horizontally(css(".chart"))
-
-  words = figures + tab.bounding_boxes(css(".stop > *"))
-  for i, box in words {
-    expect chart.x <= box.x and right_edge(box) <= right_edge(chart)
-    expect not (bars + words[..i]).any(other => other.overlaps(box))
-  }
-}
-
-fn right_edge(box: BoundingBox) -> F64 { box.x + box.width }
 
 test "on a phone, a survey's bars take the room that its figures don't need"
     with scenarios, test_tabs {

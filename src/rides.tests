@@ -1,25 +1,12 @@
 import test_tabs { BrowserTab, css, open_blank_tab, open_tab }
 import server/scenarios { anonymous, checkpoint, count_writes_containing, kill, start, wait }
-import ./account { signed_in }
-import ./lines { add_line }
+import ./helpers {
+  add_line, add_survey, invited, journey_of, open_survey, reply_by_form, send_into_tunnel,
+  send_reply, set_open_as_admin, signed_in, ticket_of, withdraw_reply,
+}
 import ./main { play }
-import ./people { invited }
+import ./people
 import ./state { a_survey, empty_state }
-import ./surveys { add_survey, open_survey, set_open_as_admin }
-
-pub fn ticket_of(rider: Str) -> Ticket { rider.pad_start(32, '0') }
-
-pub fn send_reply(survey_id: Int, rider: Str, from: Size, to: Size) {
-  anonymous().send(Server.rides.reply(survey_id, ticket_of(rider), Journey { from, to }))
-}
-
-pub fn withdraw_reply(survey_id: Int, rider: Str) {
-  anonymous().send(Server.rides.withdraw(survey_id, ticket_of(rider)))
-}
-
-pub fn journey_of(survey_id: Int, rider: Str) -> (Size, Size)? {
-  anonymous().send(Server.rides.my_journey(survey_id, ticket_of(rider))).map(it => (it.from, it.to))
-}
 
 test "a ticket reads, changes and withdraws its own reply, and nobody else's" with scenarios {
   play(() => {
@@ -120,12 +107,6 @@ test "a full survey takes no new rider, but lets one change their reply" {
 }
 
 // ## Through the page
-
-pub fn reply_by_form(tab: BrowserTab, boarded: Str, got_off: Str) {
-  tab.click("Boarded at {boarded}")
-  tab.click("Got off at {got_off}")
-  tab.click("Send")
-}
 
 test "a rider picks an open train, replies, changes their reply and withdraws it"
     with scenarios, test_tabs {
@@ -244,17 +225,6 @@ test "a rider's page still follows its train once their team session has ended"
     expect not tab.is_visible("Your session has ended.")
     expect tab.is_visible("This survey has closed. Thank you to everyone who replied.")
   })
-}
-
-// The train is in a tunnel for 40 seconds, and what was sent as it went in arrives after a minute.
-pub fn send_into_tunnel(tab: BrowserTab, button: Str) {
-  tab.set_network(:late_request(60s))
-  tab.click(button)
-  wait(1s)
-  tab.set_network(:offline)
-  wait(40s)
-  tab.set_network(:ok)
-  wait(6s)
 }
 
 // The page may stop the first press, if it can't tell what became of an earlier one.

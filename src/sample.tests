@@ -1,8 +1,7 @@
 import test_tabs { css }
 import server/scenarios
-import ./account { signed_in }
+import ./helpers { invited, signed_in }
 import ./main { play }
-import ./people { invited }
 import ./results
 
 test "a planner loads the sample once, and staff can't" with scenarios, test_tabs {

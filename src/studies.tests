@@ -1,64 +1,16 @@
 import tasks
 import test_tabs { BrowserTab, css, open_tab, role }
 import server/scenarios { StoredRow, TestClient, anonymous, kill, start, stored_rows, wait }
-import ./account { joined, signed_in }
-import ./counts { enter_count }
-import ./lines { LineForm, add_line }
+import ./helpers {
+  March, add_line, add_survey, adding_morning, become_heath_line, correct_seats, correcting_time,
+  delete_only_line, every_stop, invited, joined, journey_of, march, march_at_every_stage, march_day,
+  reply_by_form, results_of, seen_by, set_open_as_admin, signed_in, study_of, survey_on, train_at,
+  withdraw_reply,
+}
+import ./lines { LineForm }
 import ./main { play }
-import ./people { invited }
-import ./results { results_of }
-import ./rides { journey_of, reply_by_form, send_reply, withdraw_reply }
 import ./study_results { Stood }
-import ./surveys {
-  add_survey, become_heath_line, delete_only_line, every_stop, seen_by, set_open_as_admin, train_at,
-}
-
-pub data March { id: Text, line_id: Text, monday: Int, tuesday: Int, wednesday: Int }
-
-pub fn march_day(day: Int) -> Text { "2027-03-{day.zero_pad(2)}" }
-
-// Opens a survey of the 07:42 on that day of March 2027.
-pub fn survey_on(planner: TestClient, line_id: Str, day: Int) -> Int {
-  planner.send(Server.surveys.add(line_id, every_stop, train_at("07:42", march_day(day)), true))
-}
-
-// Makes a study of three open surveys, whose results were worked out by hand. The train has 120
-// seats, and Cedar and Dale are counted as 0.
-//
-//     Morning       Ash   Birch         Replies
-//     Monday 1      100   40            Ash to Cedar
-//     Tuesday 2     121   not counted   Ash to Elm twice, Birch to Dale
-//     Wednesday 3    90   21            Ash to Birch, Birch to Elm
-pub fn march() -> March {
-  admin = signed_in("admin")
-  line_id = add_line(admin)
-
-  // Neither their numbers nor the order that they're put in is that of their dates.
-  tuesday = survey_on(admin, line_id, 2)
-  wednesday = survey_on(admin, line_id, 3)
-  monday = survey_on(admin, line_id, 1)
-  id = admin.send(Server.studies.add("March", wednesday))
-  for survey in [monday, tuesday] { admin.send(Server.studies.put_in(id, survey)) }
-  for (survey, at_ash) in [(monday, 100), (tuesday, 121), (wednesday, 90)] {
-    for (stop, riders) in [(0, at_ash), (2, 0), (3, 0)] { enter_count(admin, survey, stop, riders) }
-  }
-
-  enter_count(admin, monday, 1, 40)
-  enter_count(admin, wednesday, 1, 21)
-  send_reply(monday, "ann", 0, 2)
-  for (rider, from, to) in [("ann", 0, 4), ("bo", 0, 4), ("cy", 1, 3)] {
-    send_reply(tuesday, rider, from, to)
-  }
-
-  send_reply(wednesday, "ann", 0, 1)
-  send_reply(wednesday, "cy", 1, 4)
-  March { id, line_id, monday, tuesday, wednesday }
-}
-
-pub fn study_of(id: Str) -> Study {
-  listed = signed_in("admin").send(Server.studies.list())
-  copy (listed.first_where(it => it.study.id == id) else panic("there's no such study")).study
-}
+import ./surveys
 
 fn saved_setup() -> List<StoredRow> {
   stored_rows().filter(row => row.table is "studies" | "surveys")
@@ -186,19 +138,6 @@ test "a survey is only deleted once it's out of every study, and outlasts its st
   })
 }
 
-pub fn adding_morning(id: Str, day: Int) -> calls.ExportCall<Int> {
-  Server.studies.add_morning(id, train_at("07:42", march_day(day)).date)
-}
-
-pub fn correct_seats(survey_id: Int, seats: state.Seats?) {
-  admin = signed_in("admin")
-  was = admin.send(Server.surveys.one(survey_id)).train
-  _ = admin.send(Server.surveys.correct_train(survey_id, Edit.of(was, surveys.Train {
-    ..was,
-    seats,
-  })))
-}
-
 test "an added morning is a planned survey like the latest, even once the line has gone"
     with scenarios {
   play(() => {
@@ -285,18 +224,6 @@ test "of two planners whose changes can't both fit a study, just one gets their 
 }
 
 // ## Correcting the time
-
-// `march`, with Monday closed, and a planned morning on Thursday 4.
-pub fn march_at_every_stage() -> March {
-  study = march()
-  set_open_as_admin(study.monday, false)
-  _ = signed_in("admin").send(adding_morning(study.id, 4))
-  study
-}
-
-pub fn correcting_time(id: Str, was: Str, departs: Str) -> calls.ExportCall<()> {
-  Server.studies.correct_time(id, Seen.of(train_at(was).departs), train_at(departs).departs)
-}
 
 fn mornings_of(id: Str) -> List<Survey> {
   signed_in("admin").send(Server.study_results.of_study(id)).mornings.map(it => copy it.survey)

@@ -1,15 +1,16 @@
 import calls { Edit }
 import test_tabs { BrowserTab, css, open_tab }
 import server/scenarios { anonymous, kill, start, wait }
-import ./account { joined, signed_in }
-import ./counts { CountForm, Riders, enter_count }
-import ./lines { add_line }
+import ./counts { CountForm, Riders }
+import ./helpers {
+  add_line, adding_morning, at, correct_seats, downloaded_rows, enter_count, expect_bars_fill_chart,
+  joined, march, march_at_every_stage, results_of, send_reply, set_open_as_admin, signed_in,
+  survey_on, withdraw_reply,
+}
 import ./main { play }
-import ./moderation { at }
-import ./results { downloaded_rows, expect_bars_fill_chart, results_of }
-import ./rides { send_reply, withdraw_reply }
-import ./studies { adding_morning, correct_seats, march, march_at_every_stage, survey_on }
-import ./surveys { set_open_as_admin }
+import ./moderation
+import ./results
+import ./studies
 
 fn found_in(id: Str) -> StudyResults { signed_in("admin").send(Server.study_results.of_study(id)) }
 

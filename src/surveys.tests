@@ -1,47 +1,14 @@
 import tasks
 import test_tabs { BrowserTab, css, open_tab, wait }
-import time
 import server/scenarios { Reply, TestClient, kill, start }
-import ./account { signed_in }
-import ./lines { LineForm, LineName, add_line, rename_line, restation }
+import ./helpers {
+  add_line, add_survey, become_heath_line, correcting_time, delete_line, delete_only_line,
+  every_stop, invited, open_survey, rename_line, restation, seen_by, set_open_as_admin, signed_in,
+  study_of, train_at,
+}
+import ./lines { LineForm, LineName }
 import ./main { play }
-import ./people { invited }
-import ./studies { correcting_time, study_of }
-
-pub const every_stop: List<Text> = ["Ash", "Birch", "Cedar", "Dale", "Elm"]
-
-pub fn train_at(departs: Str, date: Str = "2027-03-01") -> Train {
-  Train {
-    date: time.Date.parse(date) else panic("that isn't a date"),
-    departs: time.TimeOfDay.parse(departs) else panic("that isn't a time"),
-    seats: 120,
-  }
-}
-
-// Adds a survey of a train that has 120 seats and calls at Ash, Birch, Cedar, Dale and Elm.
-pub fn add_survey(
-  planner: TestClient,
-  line_id: Str,
-  departs: Str = "07:42",
-  is_open: Bool = true,
-) -> Int {
-  planner.send(Server.surveys.add(line_id, every_stop, train_at(departs), is_open))
-}
-
-// Has the admin add a line and open a survey on it.
-pub fn open_survey() -> Int {
-  admin = signed_in("admin")
-  add_survey(admin, add_line(admin))
-}
-
-pub fn seen_by(client: TestClient, id: Int) -> Seen<Survey> {
-  Seen.of(client.send(Server.surveys.one(id)))
-}
-
-pub fn set_open_as_admin(id: Int, is_open: Bool) {
-  admin = signed_in("admin")
-  admin.send(Server.surveys.set_open(seen_by(admin, id), is_open))
-}
+import ./studies
 
 test "a train may run either way and skip stations, but can't double back or leave the line" {
   expect runs_along(["Ash", "Cedar", "Elm"], every_stop)
@@ -102,10 +69,6 @@ test "a train is known by its line, date, time and first stop" with scenarios {
   })
 }
 
-pub fn delete_only_line(planner: TestClient) {
-  planner.send(Server.lines.delete(Seen.of(planner.send(Server.lines.list())[0])))
-}
-
 test "a train can't get a second survey when its line is deleted and listed again" with scenarios {
   play(() => {
     (_, admin) = (open_survey(), signed_in("admin"))
@@ -113,21 +76,6 @@ test "a train can't get a second survey when its line is deleted and listed agai
     expect add_survey(admin, add_line(admin)) fails e
       and e.message == "That train already has a survey."
   })
-}
-
-fn delete_line(planner: TestClient, id: Str) {
-  line = planner.send(Server.lines.list()).first_where(it => it.id == id) else panic("no such line")
-  planner.send(Server.lines.delete(Seen.of(line)))
-}
-
-// Makes a line the Heath Line, and lists it again before or after that. Returns its new id.
-pub fn become_heath_line(planner: TestClient, id: Str, is_renamed_first: Bool) -> Text {
-  if is_renamed_first { rename_line(planner, id, "Heath Line") }
-  name: LineName = planner.send(Server.lines.form_for(id)).name
-  delete_line(planner, id)
-  new_id = add_line(planner, name)
-  if not is_renamed_first { rename_line(planner, new_id, "Heath Line") }
-  new_id
 }
 
 test "a train can't get a second survey when its line is both renamed and listed again"

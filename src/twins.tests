@@ -1,4 +1,4 @@
-import ./surveys { train_at }
+import ./helpers { train_at }
 
 // Ids sort in the order that they were made, so these tests' lines are "1", "2" and so on.
 fn survey_of(line_id: Str, line_name: LineName, departs: Str = "08:10") -> Survey {
