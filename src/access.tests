@@ -3,8 +3,8 @@ import server/access_test { Customer }
 import server/scenarios { TestClient, anonymous, served_routes, stored_rows, wait }
 import server/two_worlds
 import ./helpers {
-  add_line, add_survey, at, correcting_time, enter_count, every_stop, first_count, invited, joined,
-  open_survey, reply_by_form, send_reply, signed_in, survey_on, ticket_of, train_at,
+  add_line, add_survey, at, correcting_time, enter_count, every_stop, first_count, id_of, invited,
+  open_survey, reply_by_form, send_reply, signed_in, ticket_of, train_at,
 }
 import ./main { play }
 import ./moderation
@@ -70,8 +70,8 @@ test "a visitor is refused by every route but these" with scenarios {
 
 test "someone who has been disabled can only use a visitor's routes" with scenarios {
   play(() => {
-    (_, (leaver, leaver_id)) = (open_survey(), invited("al", :admin))
-    signed_in("admin").send(Server.people.set_disabled(leaver_id, true))
+    (_, leaver) = (open_survey(), invited("al", :admin))
+    signed_in("admin").send(Server.people.set_disabled(id_of("al"), true))
 
     // Their cookie gets a rider's writes refused too, and the page sends those again without it.
     writes: List<Text> = ["/_calls/rides/reply", "/_calls/rides/withdraw"]
@@ -123,7 +123,7 @@ test "once a network has used its allowance, nothing that a visitor sends from i
 test "only staff can tell what a member's email address is" with scenarios {
   set_time_limit(5m)
   two_worlds.run(play, worlds => {
-    (admin, (bo, _)) = (signed_in("admin"), invited("bo"))
+    (admin, bo) = (signed_in("admin"), invited("bo"))
     id = open_survey()  // So that the outsiders have counts and replies to try.
     enter_count(admin, id, 0, 40)
     send_reply(id, "cy", 0, 2)
@@ -142,9 +142,9 @@ test "no route tells a visitor that a study has been made, or given a survey" wi
   set_time_limit(5m)
   is_new = each(true, false)
   two_worlds.run(play, worlds => {
-    (pat, _) = invited("pat", :planner)
+    pat = invited("pat", :planner)
     line_id = add_line(pat)
-    (monday, tuesday) = (survey_on(pat, line_id, 1), survey_on(pat, line_id, 2))
+    (monday, tuesday) = (add_survey(pat, line_id, day: 1), add_survey(pat, line_id, day: 2))
     id = pat.send(Server.studies.add("March", monday))
     _ = worlds.secretly(owner: pat, outsiders: [anonymous()], () => {
       if is_new { return pat.post_call(Server.studies.add("April", tuesday)) }
@@ -156,7 +156,7 @@ test "no route tells a visitor that a study has been made, or given a survey" wi
 test "a visitor can't tell what a head count is" with scenarios {
   set_time_limit(5m)
   two_worlds.run(play, worlds => {
-    (id, admin, (sam, _)) = (open_survey(), signed_in("admin"), invited("sam", :staff))
+    (id, admin, sam) = (open_survey(), signed_in("admin"), invited("sam", :staff))
     send_reply(id, "bo", 0, 2)
     _ = worlds.secretly(
       owner: admin,
@@ -174,7 +174,7 @@ test "no route tells a visitor that someone else has replied, changed a reply or
   (ann, had_replied) = (" ".repeat(32), each(false, true))
   is_withdrawing = had_replied and each(false, true)
   two_worlds.run(play, worlds => {
-    (id, admin, (sam, _)) = (open_survey(), signed_in("admin"), invited("sam", :staff))
+    (id, admin, sam) = (open_survey(), signed_in("admin"), invited("sam", :staff))
     enter_count(sam, id, 1, 40)
     send_reply(id, "bo", 0, 2)
     if had_replied {
@@ -248,11 +248,10 @@ const only_for_planners = """
 // This is called for each of two users, on one server. If the test can't make an export work, it
 // prints a line to add here, and a release waits for that.
 fn set_up_users(name: Str) -> Customer {
-  (user, signed_out, admin) = (joined(name), joined("old-{name}"), signed_in("admin"))
+  (user, signed_out, admin) = (invited(name), invited("old-{name}"), signed_in("admin"))
   expect signed_out.post("/_calls/sign_out", "").status() == 204
-  ((clerk, _), (leaver, leaver_id)) =
-    (invited("clerk-{name}", :staff), invited("left-{name}", :staff))
-  (planner, _) = invited("planner-{name}", :planner)
+  (clerk, leaver) = (invited("clerk-{name}", :staff), invited("left-{name}", :staff))
+  planner = invited("planner-{name}", :planner)
   line_id = add_line(planner, "{name} line")
   _ = planner.send(Server.surveys.add(line_id, every_stop, train_at("08:10"), false, 0))
   survey_id = add_survey(planner, line_id)
@@ -273,6 +272,6 @@ fn set_up_users(name: Str) -> Customer {
       (clerk, only_for_admins),
       (planner, only_for_admins),
     ],
-    leavers: [(leaver, admin.new_call(Server.people.set_disabled(leaver_id, true)))],
+    leavers: [(leaver, admin.new_call(Server.people.set_disabled(id_of("left-{name}"), true)))],
   }
 }

@@ -1,6 +1,6 @@
 import test_tabs { open_tab }
 import server/scenarios { Reply, anonymous, checkpoint }
-import ./helpers { joined, mailed_code, sign_in_by_form }
+import ./helpers { invited, mailed_code, sign_in_by_form }
 import ./main { play }
 
 fn post_join(name: Str, code: Text?) -> Reply {
@@ -9,7 +9,7 @@ fn post_join(name: Str, code: Text?) -> Reply {
 
 test "signing in takes the right password, which its owner can change" with scenarios, test_tabs {
   play(() => {
-    (_, tab) = (joined("ann"), open_tab("/lines"))
+    (_, tab) = (invited("ann"), open_tab("/lines"))
     sign_in_by_form(tab, "ann", "a-wrong-one")
     expect tab.is_visible("Those details don't match an account.")
     sign_in_by_form(tab, "ann", "a-password")

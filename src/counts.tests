@@ -2,7 +2,7 @@ import tasks
 import test_tabs { css }
 import server/scenarios { anonymous, becomes_true, kill, start }
 import ./helpers {
-  enter_count, first_count, invited, joined, open_survey, set_open_as_admin, signed_in,
+  enter_count, first_count, id_of, invited, open_survey, set_open_as_admin, signed_in,
 }
 import ./main { play }
 import ./people
@@ -16,7 +16,7 @@ fn saved_counts(survey_id: Int) -> List<Int?> {
 
 test "staff enter, correct and clear head counts, and zero is a count" with scenarios, test_tabs {
   play(() => {
-    (id, (sam, _)) = (open_survey(), invited("sam", :staff))
+    (id, sam) = (open_survey(), invited("sam", :staff))
     tab = sam.open_tab("/surveys/{id}?tab=counts")
     for (station, typed) in [
       ("Ash", "1200"), ("Birch", "0"), ("Dale", "35"), ("Cedar", "9"), ("Dale", "53"),
@@ -46,7 +46,7 @@ test "a count that isn't a whole number in range is explained" with scenarios, t
 
 test "neither a visitor nor a viewer can enter a head count" with scenarios, test_tabs {
   play(() => {
-    (id, vi) = (open_survey(), joined("vi"))
+    (id, vi) = (open_survey(), invited("vi"))
     enter_count(signed_in("admin"), id, 0, 77)
     tab = vi.open_tab("/surveys/{id}?tab=counts")
     expect tab.is_visible("77") and tab.count(css("main input")) == 0
@@ -75,7 +75,7 @@ test "staff on different platforms all save at once, but only one of two at the 
     with scenarios {
   play(() => {
     id = open_survey()
-    staff = ["sam", "sue", "sid"].map(name => invited(name, :staff).0)
+    staff = ["sam", "sue", "sid"].map(name => invited(name, :staff))
     counting = [first_count(id, 0, 10), first_count(id, 1, 20), first_count(id, 1, 30)]
     statuses = tasks.map_index(3, i => staff[i].post_call(counting[i]).status())
     expect statuses[0] == 200 and (statuses[1] == 200) != (statuses[2] == 200)
@@ -86,7 +86,7 @@ test "staff on different platforms all save at once, but only one of two at the 
 test "a colleague's count isn't overwritten until the person says so" with scenarios, test_tabs {
   play(() => {
     id = open_survey()
-    tab = invited("sam", :staff).0.open_tab("/surveys/{id}?tab=counts")
+    tab = invited("sam", :staff).open_tab("/surveys/{id}?tab=counts")
     tab.type("Boarded at Ash", "80")
     enter_count(signed_in("admin"), id, 0, 75)
     expect becomes_true(5s, () => tab.has_text(css("main"), "Counted by Admin"))
@@ -126,10 +126,10 @@ test "a count that's been typed is still there after a look at the results"
 
 test "someone who has been demoted or disabled can't go on counting" with scenarios {
   play(() => {
-    (id, admin, (sam, sam_id)) = (open_survey(), signed_in("admin"), invited("sam", :staff))
-    admin.send(Server.people.set_role(sam_id, :viewer))
+    (id, admin, sam) = (open_survey(), signed_in("admin"), invited("sam", :staff))
+    admin.send(Server.people.set_role(id_of("sam"), :viewer))
     expect enter_count(sam, id, 0, 5) fails e and e.kind is :forbidden
-    admin.send(Server.people.set_disabled(sam_id, true))
+    admin.send(Server.people.set_disabled(id_of("sam"), true))
     expect sam.send(Server.results.of_survey(id)) fails e and e.kind is :signed_out
   })
 }

@@ -31,18 +31,17 @@ pub fn signed_in(name: Str) -> TestClient {
   as_user(name).with_login(anonymous().post_call(signing_in))
 }
 
-// Returns someone whom the admin has invited, and their account's id.
-pub fn invited(name: Str, role: Role = :viewer) -> (TestClient, Text) {
+// Has the admin invite someone, and signs them in. That's the only way to get an account.
+pub fn invited(name: Str, role: Role = :viewer) -> TestClient {
   (admin, since) = (signed_in("admin"), checkpoint())
   admin.send(Server.people.invite(name, "{name}@example.com", role))
   anonymous().send(Server.reset.set_password(mailed_code(name, since), "a-password"))
-  (signed_in(name), id_of(admin, name))
+  signed_in(name)
 }
 
-pub fn joined(name: Str) -> TestClient { invited(name).0 }
-
-pub fn id_of(staff: TestClient, name: Str) -> Text {
-  everyone = staff.send(Server.people.list())
+// Returns their account's id.
+pub fn id_of(name: Str) -> Text {
+  everyone = signed_in("admin").send(Server.people.list())
   copy (everyone.first_where(it => it.email == "{name}@example.com") else panic("not listed")).id
 }
 
@@ -65,9 +64,13 @@ pub fn sign_in_by_form(tab: BrowserTab, name: Str, password: Str) {
 
 pub const every_stop: List<Text> = ["Ash", "Birch", "Cedar", "Dale", "Elm"]
 
-// Adds a line of five stations, and returns its id.
-pub fn add_line(planner: TestClient, name: LineName = "Wood Line") -> Text {
-  planner.send(Server.lines.add(LineForm { name, stations: "Ash\nBirch\nCedar\nDale\nElm" }))
+// Returns the new line's id.
+pub fn add_line(
+  planner: TestClient,
+  name: LineName = "Wood Line",
+  stations: [Text] = every_stop,
+) -> Text {
+  planner.send(Server.lines.add(LineForm { name, stations: stations.join("\n") }))
 }
 
 pub fn rename_line(planner: TestClient, id: Str, name: LineName) {
@@ -85,10 +88,6 @@ pub fn restation(planner: TestClient, id: Str, stations: Str) {
 pub fn delete_line(planner: TestClient, id: Str) {
   line = planner.send(Server.lines.list()).first_where(it => it.id == id) else panic("no such line")
   planner.send(Server.lines.delete(Seen.of(line)))
-}
-
-pub fn delete_only_line(planner: TestClient) {
-  planner.send(Server.lines.delete(Seen.of(planner.send(Server.lines.list())[0])))
 }
 
 // Makes a line the Heath Line, and lists it again before or after that. Returns its new id.
@@ -113,19 +112,16 @@ pub fn train_at(departs: Str, date: Str = "2027-03-01") -> Train {
   }
 }
 
-// Adds a survey of a train that has 120 seats and calls at Ash, Birch, Cedar, Dale and Elm.
+// Adds a survey of a train that has 120 seats, on that `day` of March 2027, and returns its id.
 pub fn add_survey(
   planner: TestClient,
   line_id: Str,
   departs: Str = "07:42",
+  day: Int = 1,
+  stops: [Text] = every_stop,
   is_open: Bool = true,
 ) -> Int {
-  planner.send(Server.surveys.add(line_id, every_stop, train_at(departs), is_open))
-}
-
-// Opens a survey of the 07:42 on that day of March 2027.
-pub fn survey_on(planner: TestClient, line_id: Str, day: Int) -> Int {
-  planner.send(Server.surveys.add(line_id, every_stop, train_at("07:42", march_day(day)), true))
+  planner.send(Server.surveys.add(line_id, stops, train_at(departs, march_day(day)), is_open))
 }
 
 // Has the admin add a line and open a survey on it.
@@ -160,6 +156,12 @@ pub fn enter_count(staff: TestClient, survey_id: Int, stop: Int, riders: Riders)
   _ = staff.send(first_count(survey_id, stop, riders))
 }
 
+// Has the admin change or clear a count.
+pub fn recount(survey_id: Int, stop: Int, was: Riders?, now: Riders?) {
+  change = Edit.of(CountForm { riders: was }, CountForm { riders: now })
+  _ = signed_in("admin").send(Server.counts.save(survey_id, stop, change))
+}
+
 // ## Replies
 
 pub fn ticket_of(rider: Str) -> Ticket { rider.pad_start(32, '0') }
@@ -192,8 +194,10 @@ pub fn at(clock: Str) -> Moment {
 
 pub fn set_clock(clock: Str) { move_clock(at(clock) - Moment.from_ms(checkpoint().at)) }
 
-pub fn picked(id: Int, act: Act, first: Str, last: Str) -> Batch {
-  signed_in("admin").send(Server.moderation.pick(id, act, at(first), at(last)))
+// With no `first` minute, the span takes in every earlier reply.
+pub fn picked(id: Int, act: Act, first: Text?, last: Str) -> Batch {
+  from = first.map(clock => at(clock)) else Moment.epoch()
+  signed_in("admin").send(Server.moderation.pick(id, act, from, at(last)))
 }
 
 pub fn confirmed(batch: Batch) -> Int { signed_in("admin").send(Server.moderation.confirm(batch)) }
@@ -206,7 +210,8 @@ pub fn ask_to(tab: BrowserTab, button: Str, first: Str, last: Str) {
 
 // ## A survey's results
 
-// Opens a survey with these head counts, and a reply for each of these journeys.
+// Opens a survey with these head counts, and a reply for each of these journeys. Their riders are
+// "0", "1" and so on.
 pub fn survey_with(counts: [Int], journeys: [(Size, Size)]) -> Int {
   (id, admin) = (open_survey(), signed_in("admin"))
   for stop, riders in counts { enter_count(admin, id, stop, riders) }
@@ -224,11 +229,10 @@ pub fn survey_with(counts: [Int], journeys: [(Size, Size)]) -> Int {
 //
 // So the loads are 100, 131, 109 and 37, and Cedar's 60 make 169 known riders on the third stretch.
 pub fn worked_example() -> Int {
-  (id, admin) = (open_survey(), signed_in("admin"))
-  for stop, riders in [100, 45, 60, 8] { enter_count(admin, id, stop, riders) }
-  journeys = [(0, 1), (0, 3), (0, 3), (0, 3), (0, 3), (0, 4), (0, 4), (1, 2), (1, 3), (3, 4)]
-  for rider, (from, to) in journeys { send_reply(id, "{rider}", from, to) }
-  id
+  survey_with(
+    [100, 45, 60, 8],
+    [(0, 1), (0, 3), (0, 3), (0, 3), (0, 3), (0, 4), (0, 4), (1, 2), (1, 3), (3, 4)],
+  )
 }
 
 pub fn results_of(id: Int) -> Results { signed_in("admin").send(Server.results.of_survey(id)) }
@@ -249,9 +253,9 @@ pub fn march() -> March {
   line_id = add_line(admin)
 
   // Neither their numbers nor the order that they're put in is that of their dates.
-  tuesday = survey_on(admin, line_id, 2)
-  wednesday = survey_on(admin, line_id, 3)
-  monday = survey_on(admin, line_id, 1)
+  tuesday = add_survey(admin, line_id, day: 2)
+  wednesday = add_survey(admin, line_id, day: 3)
+  monday = add_survey(admin, line_id, day: 1)
   id = admin.send(Server.studies.add("March", wednesday))
   for survey in [monday, tuesday] { admin.send(Server.studies.put_in(id, survey)) }
   for (survey, at_ash) in [(monday, 100), (tuesday, 121), (wednesday, 90)] {

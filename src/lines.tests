@@ -1,13 +1,13 @@
 import test_tabs { css, open_tab }
 import server/scenarios { anonymous }
-import ./helpers { add_line, invited, joined, open_survey, restation, signed_in, train_at }
+import ./helpers { add_line, add_survey, invited, open_survey, restation, signed_in, train_at }
 import ./main { play }
 import ./studies
 import ./surveys
 
 test "the team sees the lines, and a visitor is asked to sign in" with scenarios, test_tabs {
   play(() => {
-    expect joined("vi").open_tab("/lines").is_visible("No lines yet")
+    expect invited("vi").open_tab("/lines").is_visible("No lines yet")
     expect open_tab("/lines").is_visible("Team sign-in")
     expect anonymous().send(Server.lines.list()) fails e and e.kind is :signed_out
   })
@@ -15,7 +15,7 @@ test "the team sees the lines, and a visitor is asked to sign in" with scenarios
 
 test "a planner lists a line's stations, edits them, and deletes it" with scenarios, test_tabs {
   play(() => {
-    tab = invited("pat", :planner).0.open_tab("/lines")
+    tab = invited("pat", :planner).open_tab("/lines")
     tab.click("Add a line")
     tab.type("Name", "Wood Line")
     tab.paste("Stations", " Ash\n\nBirch \nCedar\n")
@@ -125,7 +125,7 @@ test "wherever names are compared, they're the same just if they read the same" 
 
     line_id = add_line(admin, "St Ives")
     restation(admin, line_id, "St Ives, Bay")
-    monday = admin.send(Server.surveys.add(line_id, ["St Ives", "Bay"], train_at("07:42"), true))
+    monday = add_survey(admin, line_id, stops: ["St Ives", "Bay"])
     study_id = admin.send(Server.studies.add("St Ives", monday))
     twice = LineForm { name: "Twice", stations: "St Ives\n{typed}" }
     refusals = [
@@ -141,7 +141,7 @@ test "wherever names are compared, they're the same just if they read the same" 
     stops = admin.send(Server.lines.form_for(line_id)).stations.lines().map(row => Text(row))
     again = admin.post_call(Server.surveys.add(line_id, stops, train_at("07:42"), true))
     expect again.contains("That train already has a survey.") == is_same
-    tuesday = admin.send(Server.surveys.add(line_id, stops, train_at("07:42", "2027-03-02"), true))
+    tuesday = add_survey(admin, line_id, day: 2, stops: stops)
     expect (admin.post_call(Server.studies.put_in(study_id, tuesday)).status() == 200) == is_same
   })
 }
@@ -175,7 +175,7 @@ test "a line isn't edited or deleted from a screen that's out of date" with scen
 
 test "staff aren't offered changes to a line, and can't make them" with scenarios, test_tabs {
   play(() => {
-    (_, (sam, _)) = (add_line(signed_in("admin")), invited("sam", :staff))
+    (_, sam) = (add_line(signed_in("admin")), invited("sam", :staff))
     tab = sam.open_tab("/lines")
     expect tab.is_visible("Wood Line") and tab.count(css("main a, main button")) == 0
     expect add_line(sam, "Mine") fails e

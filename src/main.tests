@@ -6,11 +6,11 @@ import server/scenarios { StoredRow, TestClient, anonymous, kill, start, stored_
 import ./apportion { one_at_a_time }
 import ./counts { CountForm }
 import ./helpers {
-  add_line, ask_to, at, correcting_time, invited, joined, march_day, open_survey, reply_by_form,
-  seen_by, send_into_tunnel, send_reply, set_clock, signed_in, survey_on, ticket_of, train_at,
+  add_line, add_survey, ask_to, at, correcting_time, invited, march_day, open_survey, reply_by_form,
+  seen_by, send_into_tunnel, send_reply, set_clock, signed_in, ticket_of, train_at, withdraw_reply,
 }
 import ./moderation { Act, Minute }
-import ./rides { Journey }
+import ./rides
 import ./studies
 import ./study_results { Stood }
 import ./surveys
@@ -159,13 +159,13 @@ test "the server agrees with a plain model of two surveys and their study" (step
   set_time_limit(5m)
   play(() => {
     team = Team {
-      planner: invited("pat", :planner).0,
-      staff: invited("sam", :staff).0,
-      viewer: joined("vi"),
+      planner: invited("pat", :planner),
+      staff: invited("sam", :staff),
+      viewer: invited("vi"),
     }
 
     line_id = add_line(team.planner)
-    _ = (survey_on(team.planner, line_id, 1), survey_on(team.planner, line_id, 2))
+    _ = (add_survey(team.planner, line_id, day: 1), add_survey(team.planner, line_id, day: 2))
     var model = [ModelSurvey {}, ModelSurvey {}]
 
     // Each survey begins with figures of its own, which a short run could then lose or mix up.
@@ -241,13 +241,12 @@ fn ModelSurvey.take_step(edit self, step: Step, minute: Int) -> Bool {
 fn send_step(team: Team, id: Int, step: Step, survey: ModelSurvey) -> Bool {
   {
     match step {
-      :reply(rider, from, hops) => anonymous()
-        .send(Server.rides.reply(id, ticket_of(rider.name), Journey { from, to: from + hops }))
-      :withdraw(rider) => anonymous().send(Server.rides.withdraw(id, ticket_of(rider.name)))
+      :reply(rider, from, hops) => send_reply(id, rider.name, from, from + hops)
+      :withdraw(rider) => withdraw_reply(id, rider.name)
       :count(stop, riders) =>
-        _ = team.staff.send(Server.counts.save(id, stop, recount(survey, stop, riders)))
+        _ = team.staff.send(Server.counts.save(id, stop, count_edit(survey, stop, riders)))
       :count_as_viewer(stop) =>
-        _ = team.viewer.send(Server.counts.save(id, stop, recount(survey, stop, 3)))
+        _ = team.viewer.send(Server.counts.save(id, stop, count_edit(survey, stop, 3)))
       :move(act, first, last) => {
         batch = team.planner.send(
           Server.moderation.pick(id, act, at(clock_at(first)), at(clock_at(last)))
@@ -295,7 +294,7 @@ fn only_study(team: Team) -> studies.Study? {
   team.viewer.send(Server.studies.list()).first().map(listed => copy listed.study)
 }
 
-fn recount(survey: ModelSurvey, stop: Int, riders: u8?) -> Edit<CountForm> {
+fn count_edit(survey: ModelSurvey, stop: Int, riders: u8?) -> Edit<CountForm> {
   was = survey.counts.get(stop) else none
   Edit.of(
     CountForm { riders: was.map(n => state.Riders(n)) },

@@ -2,9 +2,9 @@ import tasks
 import test_tabs { BrowserTab, css, open_blank_tab, role }
 import server/scenarios { anonymous, kill, move_clock, start, wait }
 import ./helpers {
-  add_line, add_survey, ask_to, at, confirmed, downloaded_rows, invited, joined, journey_of,
-  open_survey, picked, results_of, send_reply, set_clock, set_open_as_admin, sign_in_by_form,
-  signed_in, survey_with, ticket_of, withdraw_reply,
+  add_line, add_survey, ask_to, at, confirmed, downloaded_rows, invited, journey_of, open_survey,
+  picked, results_of, send_reply, set_clock, set_open_as_admin, sign_in_by_form, signed_in,
+  survey_with, ticket_of, withdraw_reply,
 }
 import ./main { play, play_with }
 import ./rides { Journey }
@@ -96,9 +96,9 @@ test "a span includes both its minutes, and a rider can still read and replace a
 test "only a planner moves replies, in a span that runs forward, and in one open survey"
     with scenarios {
   play(() => {
-    (id, admin, (pat, _)) = (survey_with([40], []), signed_in("admin"), invited("pat", :planner))
+    (id, admin, pat) = (survey_with([40], []), signed_in("admin"), invited("pat", :planner))
     other = add_survey(admin, add_line(admin, "Other Line"))
-    outsiders = [anonymous(), joined("vi"), invited("sam", :staff).0]
+    outsiders = [anonymous(), invited("vi"), invited("sam", :staff)]
     set_clock("08:00")
     for survey in [id, other] { send_reply(survey, "ann", 0, 2) }
 
@@ -165,7 +165,7 @@ test "a confirmation is refused if a colleague has made it larger" with scenario
 test "two planners and some riders who act at once lose nothing" with scenarios {
   play(() => {
     id = survey_with([10], [])
-    planners = [signed_in("admin"), invited("pat", :planner).0]
+    planners = [signed_in("admin"), invited("pat", :planner)]
     reply_around_two_minutes(id)
     confirming = Server.moderation.confirm(picked(id, :set_aside, "08:00", "08:59"))
     set_clock("08:05")
@@ -198,7 +198,7 @@ fn minute_rows(tab: BrowserTab) -> List<Text> {
 test "a planner picks a span, is told how many replies it has, and confirms"
     with scenarios, test_tabs {
   play(() => {
-    (id, (pat, _), vi) = (survey_with([10], []), invited("pat", :planner), joined("vi"))
+    (id, pat, vi) = (survey_with([10], []), invited("pat", :planner), invited("vi"))
     reply_around_two_minutes(id)
     send_reply(id, "ann", 0, 4)
     (tab, watching) = (pat.open_tab("/surveys/{id}"), vi.open_tab("/surveys/{id}"))
@@ -298,7 +298,7 @@ test "a minute that comes twice as the clocks go back can be picked from its row
 
 test "staff aren't offered the reply times, even by a link" with scenarios, test_tabs {
   play(() => {
-    tab = invited("sam", :staff).0.open_tab("/surveys/{open_survey()}?tab=times")
+    tab = invited("sam", :staff).open_tab("/surveys/{open_survey()}?tab=times")
     expect tab.texts(role(:tab)) == ["Results", "Trips", "Head counts"]
     expect tab.is_visible("Not known yet")
   })

@@ -28,7 +28,7 @@ test "an admin invites someone as staff, demotes them, and disables them"
 
 test "staff can't give a role, or change their equals or an admin" with scenarios {
   play(() => {
-    ((ann, _), _) = (invited("ann", :staff), invited("bo", :staff))
+    (ann, _) = (invited("ann", :staff), invited("bo", :staff))
     inviting = Server.people.invite("cy", "cy@example.com", :staff)
     expect ann.send(inviting) fails e and e.kind is :forbidden
     for person in ann.send(Server.people.list()) {
@@ -39,8 +39,9 @@ test "staff can't give a role, or change their equals or an admin" with scenario
 
 test "an admin can disable another, even the first, but not themselves" with scenarios {
   play(() => {
-    ((ann, ann_id), first) = (invited("ann", :admin), signed_in("admin"))
-    ann.send(Server.people.set_disabled(id_of(ann, "admin"), true))
+    (ann, first) = (invited("ann", :admin), signed_in("admin"))
+    (ann_id, first_id) = (id_of("ann"), id_of("admin"))
+    ann.send(Server.people.set_disabled(first_id, true))
     expect first.send(Server.people.list()) fails e and e.kind is :signed_out
     expect ann.send(Server.people.set_disabled(ann_id, true)) fails e and e.kind is :forbidden
   })
@@ -57,7 +58,7 @@ test "nobody is invited if the site can't send mail" with scenarios {
 
 test "a planner can't turn someone who's invited as staff into a viewer" with scenarios {
   play(() => {
-    (admin, (pat, _)) = (signed_in("admin"), invited("pat", :planner))
+    (admin, pat) = (signed_in("admin"), invited("pat", :planner))
     admin.send(Server.people.invite("Sam", "sam@example.com", :staff))
     expect pat.send(Server.people.invite("Sam", "sam@example.com", :viewer)) fails e
       and e.kind is :forbidden
@@ -83,9 +84,9 @@ fn can_sign_in(name: Str) -> Bool {
 
 test "only an admin can enable someone, whoever disabled them" with scenarios, test_tabs {
   play(() => {
-    (admin, (pat, _), (cy, _)) =
-      (signed_in("admin"), invited("pat", :planner), invited("cy", :staff))
-    ((_, sam_id), (_, vi_id)) = (invited("sam", :staff), invited("vi"))
+    (admin, pat, cy) = (signed_in("admin"), invited("pat", :planner), invited("cy", :staff))
+    _ = (invited("sam", :staff), invited("vi"))
+    (sam_id, vi_id) = (id_of("sam"), id_of("vi"))
     admin.send(Server.people.set_disabled(sam_id, true))
     cy.send(Server.people.set_disabled(vi_id, true))
 
@@ -111,12 +112,12 @@ test "only an admin can enable someone, whoever disabled them" with scenarios, t
 
 test "a planner can't get round a disabled invitation by deleting it" with scenarios, test_tabs {
   play(() => {
-    (admin, (pat, _)) = (signed_in("admin"), invited("pat", :planner))
+    (admin, pat) = (signed_in("admin"), invited("pat", :planner))
     for name in ["sam", "vi"] {
       admin.send(Server.people.invite(name, "{name}@example.com", :viewer))
     }
 
-    sam_id = id_of(admin, "sam")
+    sam_id = id_of("sam")
     admin.send(Server.people.set_disabled(sam_id, true))
     expect pat.send(Server.people.withdraw(sam_id)) fails e and e.kind is :forbidden
     for address in ["sam@example.com", "Sam@Example.com"] {

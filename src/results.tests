@@ -1,14 +1,12 @@
-import calls { Edit }
+import calls
 import tasks
 import test_tabs { BrowserTab, css, open_tab, role }
 import server/scenarios { anonymous, becomes_true, wait }
-import ./counts { CountForm }
 import ./helpers {
-  add_line, add_survey, downloaded_rows, enter_count, expect_bars_fill_chart, first_count, invited,
-  joined, open_survey, reply_by_form, results_of, seen_by, send_reply, set_open_as_admin, signed_in,
-  survey_with, ticket_of, train_at, worked_example,
+  add_line, add_survey, downloaded_rows, enter_count, expect_bars_fill_chart, first_count, id_of,
+  invited, open_survey, recount, reply_by_form, results_of, seen_by, send_reply, set_open_as_admin,
+  signed_in, survey_with, ticket_of, withdraw_reply, worked_example,
 }
-import ./lines { LineForm }
 import ./main { play }
 import ./people
 import ./rides { Journey }
@@ -18,7 +16,7 @@ import ./studies
 test "the team gets a survey's results, and a visitor doesn't" with scenarios {
   play(() => {
     id = worked_example()
-    summary = joined("vi").send(Server.results.of_survey(id)).summary
+    summary = invited("vi").send(Server.results.of_survey(id)).summary
     expect summary.stretches.map(stretch => stretch.load) == [100, 131, 109, 37]
     expect (summary.riders, summary.replies, summary.unallocated) == (213, 10, 60)
     expect anonymous().send(Server.results.of_survey(id)) fails e and e.kind is :signed_out
@@ -111,7 +109,7 @@ fn bar_widths(tab: BrowserTab, kind: Str) -> List<Text> {
 
 test "the results name the most crowded stretch, and chart each load" with scenarios, test_tabs {
   play(() => {
-    tab = joined("vi").open_tab("/surveys/{worked_example()}")
+    tab = invited("vi").open_tab("/surveys/{worked_example()}")
     expect tab.texts(css(".finding h2")) == ["Cedar to Dale"]
     expect tab.is_visible("At least 169 riders for 120 seats, so at least 49 standing.")
     expect tab.texts(css(".headline dl > div"))
@@ -151,7 +149,7 @@ test "the chart is long enough for the seats, and nobody stands until they're al
 
 test "the chart follows one station's riders down the line" with scenarios, test_tabs {
   play(() => {
-    tab = joined("vi").open_tab("/surveys/{worked_example()}")
+    tab = invited("vi").open_tab("/surveys/{worked_example()}")
     tab.type("Follow riders", "Riders from Birch")
     expect tab.texts(css(".figure strong")) == ["0", "45", "23", "0"]
     expect tab.texts(css(".figure small")) == ["of 100", "of 131", "of 109", "of 37"]
@@ -163,9 +161,9 @@ test "the chart follows one station's riders down the line" with scenarios, test
 test "the chart stops following a station whose only reply is withdrawn" with scenarios, test_tabs {
   play(() => {
     id = worked_example()
-    tab = joined("vi").open_tab("/surveys/{id}")
+    tab = invited("vi").open_tab("/surveys/{id}")
     tab.type("Follow riders", "Riders from Dale")
-    anonymous().send(Server.rides.withdraw(id, ticket_of("9")))
+    withdraw_reply(id, "9")
     wait(3s)
     expect tab.texts(css(".figure strong")) == ["100", "131", "109", "29"]
   })
@@ -173,7 +171,7 @@ test "the chart stops following a station whose only reply is withdrawn" with sc
 
 test "a viewer who is sent the link to a planner's tab gets the results" with scenarios, test_tabs {
   play(() => {
-    tab = joined("vi").open_tab("/surveys/{worked_example()}?tab=train")
+    tab = invited("vi").open_tab("/surveys/{worked_example()}?tab=train")
     expect tab.is_visible("Cedar to Dale")
   })
 }
@@ -185,21 +183,18 @@ test "a screen that's left open shows what a new one would, whatever was chosen 
     with scenarios, test_tabs {
   set_time_limit(2m)
   play(() => {
-    (id, admin, (pat, pat_id)) = (worked_example(), signed_in("admin"), invited("pat", :planner))
+    (id, admin, pat) = (worked_example(), signed_in("admin"), invited("pat", :planner))
     choice: Text =
       each("Riders from Ash", "Riders from Dale", "Trips", "Head counts", "Reply times", "Train")
     left_open = pat.open_tab("/surveys/{id}")
     choose_if_offered(left_open, choice)
 
-    was = CountForm { riders: 8 }
     match each(Loss.all) {
-      :reply_withdrawn => anonymous().send(Server.rides.withdraw(id, ticket_of("9")))
+      :reply_withdrawn => withdraw_reply(id, "9")
       :reply_moved => send_reply(id, "9", 2, 4)
-      :count_cleared =>
-        _ = admin.send(Server.counts.save(id, 3, Edit.of(was, CountForm { riders: none })))
-      :count_zeroed =>
-        _ = admin.send(Server.counts.save(id, 3, Edit.of(was, CountForm { riders: 0 })))
-      :role_lowered => admin.send(Server.people.set_role(pat_id, :viewer))
+      :count_cleared => recount(id, 3, 8, none)
+      :count_zeroed => recount(id, 3, 8, 0)
+      :role_lowered => admin.send(Server.people.set_role(id_of("pat"), :viewer))
     }
 
     wait(3s)
@@ -220,7 +215,7 @@ test "a new reply allocates its station's riders on a screen that's open"
     with scenarios, test_tabs {
   play(() => {
     id = worked_example()
-    tab = joined("vi").open_tab("/surveys/{id}")
+    tab = invited("vi").open_tab("/surveys/{id}")
     reply_by_form(open_tab("/ride/{id}", browser: "phone"), "Cedar", "Dale")
     expect becomes_true(5s, () => tab.is_visible("About 169 riders for 120 seats, so 49 standing."))
     expect tab.texts(css(".finding h2")) == ["Cedar to Dale"]
@@ -259,7 +254,7 @@ test "the results say what's missing or doubtful, and name stretches that tie"
 test "riders with no reply make the stretch where they board the most crowded"
     with scenarios, test_tabs {
   play(() => {
-    (id, vi) = (survey_with([100, 0, 0, 500], [(0, 1)]), joined("vi"))
+    (id, vi) = (survey_with([100, 0, 0, 500], [(0, 1)]), invited("vi"))
     (tab, list) = (vi.open_tab("/surveys/{id}"), vi.open_tab("/surveys"))
     expect tab.texts(css(".finding h2")) == ["Dale to Elm"]
     expect tab.is_visible("At least 500 riders for 120 seats, so at least 380 standing.")
@@ -281,7 +276,7 @@ test "riders with no reply make the stretch where they board the most crowded"
 test "a partly counted train says \"at least\", until every station but the last has a count"
     with scenarios, test_tabs {
   play(() => {
-    (id, admin, vi) = (survey_with([130], [(0, 2)]), signed_in("admin"), joined("vi"))
+    (id, admin, vi) = (survey_with([130], [(0, 2)]), signed_in("admin"), invited("vi"))
     study_id = admin.send(Server.studies.add("March", id))
     headlines = [vi.open_tab("/surveys/{id}"), vi.open_tab("/studies/{study_id}")]
     list = vi.open_tab("/surveys")
@@ -307,7 +302,7 @@ test "stretches that tie on known riders are named together" with scenarios, tes
   (at_birch, named, riders) =
     each((50, "Ash to Cedar", 100), (51, "Birch to Cedar", 101), (49, "Ash to Birch", 100))
   play(() => {
-    tab = joined("vi").open_tab("/surveys/{survey_with([100, at_birch, 0, 0], [(0, 1), (0, 3)])}")
+    tab = invited("vi").open_tab("/surveys/{survey_with([100, at_birch, 0, 0], [(0, 1), (0, 3)])}")
     expect tab.texts(css(".finding h2")) == [Text(named)]
     expect tab.is_visible("At least {riders} riders for 120 seats.")
   })
@@ -317,14 +312,14 @@ test "unallocated riders are only known on their first stretch, and can't mark o
     with scenarios, test_tabs {
   play(() => {
     id = survey_with([10, 60, 70, 0], [(0, 4)])
-    tab = joined("vi").open_tab("/surveys/{id}")
+    tab = invited("vi").open_tab("/surveys/{id}")
     expect results_of(id).summary.stretches.map(it => it.known) == [10, 70, 80, 10]
     expect tab.texts(css(".finding h2")) == ["Cedar to Dale"]
     expect tab.is_visible("At least 80 riders for 120 seats.")
     expect tab.texts(css(".figure"))
       == ["10", "10 + 60 surely", "10 + 70 surely + up to 60", "10 + up to 130"]
 
-    anonymous().send(Server.rides.withdraw(id, ticket_of("0")))
+    withdraw_reply(id, "0")
     wait(3s)
     expect tab.is_visible("Not known yet") and tab.count(css(".stretch.peak")) == 0
   })
@@ -334,7 +329,7 @@ test "the stations that need replies are ranked, each with a link for its riders
     with scenarios, test_tabs {
   play(() => {
     id = worked_example()
-    tab = joined("vi").open_tab("/surveys/{id}")
+    tab = invited("vi").open_tab("/surveys/{id}")
     expect tab.texts(css(".needs li strong")) == ["Cedar", "Birch", "Ash"]
     expect tab.texts(css(".needs li .badge")) == ["6 more", "3 more", "3 more"]
     expect tab.texts(css(".needs li small"))
@@ -353,7 +348,7 @@ test "the stations that need replies are ranked, each with a link for its riders
 test "the table has each station's trips beside its head count, or else its replies"
     with scenarios, test_tabs {
   play(() => {
-    tab = joined("vi").open_tab("/surveys/{worked_example()}")
+    tab = invited("vi").open_tab("/surveys/{worked_example()}")
     tab.click("Trips")
     expect tab.texts(css("thead th"))
       == ["From ↓ To →", "Head count", "Unallocated", "Birch", "Cedar", "Dale", "Elm"]
@@ -368,7 +363,7 @@ fn trip_rows(tab: BrowserTab) -> List<Text> { tab.texts(css("tbody tr")) }
 
 test "the download has every trip, and the unallocated riders" with scenarios, test_tabs {
   play(() => {
-    tab = joined("vi").open_tab("/surveys/{worked_example()}?tab=trips")
+    tab = invited("vi").open_tab("/surveys/{worked_example()}?tab=trips")
     tab.click("Download CSV")
     expect downloaded_rows(tab) == [
       "Boarded at,Got off at,Replies,Estimated riders",
@@ -390,7 +385,7 @@ test "the download has every trip, and the unallocated riders" with scenarios, t
 test "the list of surveys sums each one up" with scenarios, test_tabs {
   play(() => {
     _ = worked_example()
-    tab = joined("vi").open_tab("/surveys")
+    tab = invited("vi").open_tab("/surveys")
     expect tab.is_visible("At least 169 at the fullest, Cedar to Dale")
     expect tab.is_visible("213 riders · 10 replies · 60 unallocated")
     expect (tab.attribute(css(".profile .peak:nth-child(3)"), "style") else "").contains(" 100%")
@@ -402,7 +397,7 @@ test "on a phone, a survey's bars take the room that its figures don't need"
   set_time_limit(2m)
   play(() => {
     id = worked_example()
-    tab = joined("vi").open_tab("/surveys/{id}")
+    tab = invited("vi").open_tab("/surveys/{id}")
     tab.resize(390, 800)
     expect_bars_fill_chart(tab)
 
@@ -423,9 +418,8 @@ test "the longest line has all its rows, and fits on a phone" with scenarios, te
     admin = signed_in("admin")
     stops: List<Text> =
       List.filled_by(40, i => "Llanfairpwllgwyngyll International Airport Terminal {i}")
-    line_id =
-      admin.send(Server.lines.add(LineForm { name: "Long Line", stations: stops.join("\n") }))
-    id = admin.send(Server.surveys.add(line_id, stops, train_at("07:42"), true))
+    line_id = add_line(admin, "Long Line", stops)
+    id = add_survey(admin, line_id, stops: stops)
     for stop in 0..3 { enter_count(admin, id, stop, 9_999) }
     send_reply(id, "ann", 0, 39)
     study_id = admin.send(Server.studies.add("W".repeat(60), id))

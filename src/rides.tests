@@ -1,7 +1,7 @@
 import test_tabs { BrowserTab, css, open_blank_tab, open_tab }
 import server/scenarios { anonymous, checkpoint, count_writes_containing, kill, start, wait }
 import ./helpers {
-  add_line, add_survey, invited, journey_of, open_survey, reply_by_form, send_into_tunnel,
+  add_line, add_survey, id_of, invited, journey_of, open_survey, reply_by_form, send_into_tunnel,
   send_reply, set_open_as_admin, signed_in, ticket_of, withdraw_reply,
 }
 import ./main { play }
@@ -216,9 +216,9 @@ test "a rider is told if the survey closed while their page was open" with scena
 test "a rider's page still follows its train once their team session has ended"
     with scenarios, test_tabs {
   play(() => {
-    (id, (sam, sam_id)) = (open_survey(), invited("sam", :staff))
+    (id, sam) = (open_survey(), invited("sam", :staff))
     tab = sam.open_tab("/ride/{id}")
-    signed_in("admin").send(Server.people.set_disabled(sam_id, true))
+    signed_in("admin").send(Server.people.set_disabled(id_of("sam"), true))
     wait(1m)
     set_open_as_admin(id, false)
     wait(3s)

@@ -6,7 +6,7 @@ import ./results
 
 test "a planner loads the sample once, and staff can't" with scenarios, test_tabs {
   play(() => {
-    ((sam, _), admin) = (invited("sam", :staff), signed_in("admin"))
+    (sam, admin) = (invited("sam", :staff), signed_in("admin"))
     expect not sam.open_tab("/surveys").is_visible("Load a sample survey")
     expect sam.send(Server.sample.load()) fails e and e.kind is :forbidden
 

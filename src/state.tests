@@ -1,6 +1,7 @@
+import ./helpers { train_at }
+
 // These tests break each rule in `State.rules` on purpose. The mutations never do, so nothing else
 // would notice if a rule were weakened or removed.
-import ./helpers { train_at }
 
 fn a_line(name: LineName) -> Line { Line { name, stations: ["Ash", "Birch", "Cedar"] } }
 

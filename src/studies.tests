@@ -3,11 +3,10 @@ import test_tabs { BrowserTab, css, open_tab, role }
 import server/scenarios { StoredRow, TestClient, anonymous, kill, start, stored_rows, wait }
 import ./helpers {
   March, add_line, add_survey, adding_morning, become_heath_line, correct_seats, correcting_time,
-  delete_only_line, every_stop, invited, joined, journey_of, march, march_at_every_stage, march_day,
-  reply_by_form, results_of, seen_by, set_open_as_admin, signed_in, study_of, survey_on, train_at,
+  delete_line, every_stop, invited, journey_of, march, march_at_every_stage, march_day,
+  reply_by_form, results_of, seen_by, set_open_as_admin, signed_in, study_of, train_at,
   withdraw_reply,
 }
-import ./lines { LineForm }
 import ./main { play }
 import ./study_results { Stood }
 import ./surveys
@@ -36,9 +35,9 @@ fn correcting(id: Int, day: Int, departs: Str, new_day: Int) -> calls.ExportCall
 
 test "studies are listed by name, and no two have the same one" with scenarios {
   play(() => {
-    (study, (pat, _)) = (march(), invited("pat", :planner))
+    (study, pat) = (march(), invited("pat", :planner))
     other = pat.send(Server.studies.add(" early March ", study.tuesday))
-    listed = joined("vi").send(Server.studies.list())
+    listed = invited("vi").send(Server.studies.list())
     expect listed.map(it => "{it.study.name}: {it.first_date} to {it.latest.train.date}")
       == ["early March: 2027-03-02 to 2027-03-02", "March: 2027-03-01 to 2027-03-03"]
 
@@ -80,7 +79,7 @@ test "a survey is only put in if it's another morning of the same train" with sc
     ]
 
     for (line_id, stops, departs, day, reason) in misfits {
-      id = admin.send(Server.surveys.add(line_id, stops, train_at(departs, march_day(day)), true))
+      id = add_survey(admin, line_id, departs, day, stops)
       expect refusal_of(admin, Server.studies.put_in(study.id, id)).contains(reason)
     }
 
@@ -89,8 +88,8 @@ test "a survey is only put in if it's another morning of the same train" with sc
     expect refusal_of(admin, Server.studies.add("April", 99)).contains("no such survey")
 
     stops = every_stop.map(name => name.upper_ascii())
-    loud = admin.send(Server.lines.add(LineForm { name: "Loud Line", stations: stops.join("\n") }))
-    planned = admin.send(Server.surveys.add(loud, stops, train_at("07:42", march_day(5)), false))
+    loud = add_line(admin, "Loud Line", stops)
+    planned = add_survey(admin, loud, day: 5, stops: stops, is_open: false)
     admin.send(Server.studies.put_in(study.id, planned))
     expect study_of(study.id).survey_ids.has(planned)
   })
@@ -144,7 +143,7 @@ test "an added morning is a planned survey like the latest, even once the line h
     (study, admin) = (march(), signed_in("admin"))
     seats: state.Seats? = each(120, 80, none)
     correct_seats(study.wednesday, seats)
-    delete_only_line(admin)
+    delete_line(admin, study.line_id)
     id = admin.send(adding_morning(study.id, 4))
     train = surveys.Train { ..train_at("07:42", march_day(4)), seats }
     expect admin.send(Server.surveys.one(id))
@@ -158,26 +157,28 @@ test "an added morning is a planned survey like the latest, even once the line h
 test "a morning that's refused leaves no survey behind" with scenarios {
   play(() => {
     (study, admin) = (march(), signed_in("admin"))
-    friday = survey_on(admin, study.line_id, 5)
+    friday = add_survey(admin, study.line_id, day: 5)
     for day in [2, 5] {
       expect refusal_of(admin, adding_morning(study.id, day)).contains("already has a survey")
     }
 
     admin.send(Server.studies.put_in(study.id, friday))
-    admin.send(Server.studies.put_in(study.id, survey_on(admin, add_line(admin, "Twin"), 4)))
+    admin.send(Server.studies.put_in(study.id, add_survey(admin, add_line(admin, "Twin"), day: 4)))
     expect refusal_of(admin, adding_morning(study.id, 4)).contains("on different dates")
 
     for day in 6..=20 { _ = admin.send(adding_morning(study.id, day)) }
     expect refusal_of(admin, adding_morning(study.id, 21)).contains("up to 20 mornings")
-    expect refusal_of(admin, Server.studies.put_in(study.id, survey_on(admin, study.line_id, 21)))
-      .contains("up to 20 mornings")
+    expect refusal_of(
+      admin,
+      Server.studies.put_in(study.id, add_survey(admin, study.line_id, day: 21)),
+    ).contains("up to 20 mornings")
   })
 }
 
 test "viewers and staff can't change a study, and a visitor can't list them" with scenarios {
   play(() => {
-    (study, (sam, _)) = (march(), invited("sam", each(:viewer, :staff)))
-    thursday = survey_on(signed_in("admin"), study.line_id, 4)
+    (study, sam) = (march(), invited("sam", each(:viewer, :staff)))
+    thursday = add_survey(signed_in("admin"), study.line_id, day: 4)
     refusals = [
       refusal_of(sam, Server.studies.add("April", thursday)),
       refusal_of(sam, renaming(study.id, "March", "April")),
@@ -200,10 +201,11 @@ type Rival = put_in_same_date | correct | delete
 test "of two planners whose changes can't both fit a study, just one gets their way"
     with scenarios {
   play(() => {
-    (admin, (pat, _)) = (signed_in("admin"), invited("pat", :planner))
+    (admin, pat) = (signed_in("admin"), invited("pat", :planner))
     line_id = add_line(admin)
-    id = admin.send(Server.studies.add("March", survey_on(admin, line_id, 1)))
-    (tuesday, twin) = (survey_on(admin, line_id, 2), survey_on(admin, add_line(admin, "Twin"), 2))
+    id = admin.send(Server.studies.add("March", add_survey(admin, line_id, day: 1)))
+    (tuesday, twin) =
+      (add_survey(admin, line_id, day: 2), add_survey(admin, add_line(admin, "Twin"), day: 2))
     set_open_as_admin(tuesday, false)
     (seen, rival, goes_first) = (seen_by(admin, tuesday), each(Rival.all), each(0, 1))
     statuses = simulate(only: [], () => tasks.map_index(2, i => {
@@ -233,19 +235,13 @@ fn all_leave_at(id: Str, departs: Str) -> Bool {
   mornings_of(id).all(survey => survey.train.departs == train_at(departs).departs)
 }
 
-// Plans a survey outside any study.
-fn planned_on(line_id: Str, day: Int, departs: Str, stops: List<Text> = every_stop) -> Int {
-  train = train_at(departs, march_day(day))
-  signed_in("admin").send(Server.surveys.add(line_id, stops, train, false))
-}
-
 fn saved_figures() -> List<StoredRow> {
   stored_rows().filter(row => row.table is "counts" | "replies" | "sendings")
 }
 
 test "correcting a study's time changes that alone, at every stage, and lasts" with scenarios {
   play(() => {
-    (study, (pat, _)) = (march_at_every_stage(), invited("pat", :planner))
+    (study, pat) = (march_at_every_stage(), invited("pat", :planner))
     correct_seats(study.wednesday, 110)
     (before, figures) = (mornings_of(study.id), saved_figures())
     expect before.map(it => it.stage) == [:closed, :open, :open, :planned]
@@ -274,13 +270,21 @@ test "a new time can't give a train two surveys, and the earliest date is named"
   play(() => {
     (study, admin) = (march_at_every_stage(), signed_in("admin"))
     correction = correcting_time(study.id, "07:42", "07:24")
-    thursday = planned_on(study.line_id, 4, "07:24")
-    tuesday = planned_on(study.line_id, 2, "07:24", ["Ash", "Elm"])
-    monday = planned_on(study.line_id, 1, "07:24")
+    thursday = add_survey(admin, study.line_id, "07:24", day: 4, is_open: false)
+    tuesday =
+      add_survey(admin, study.line_id, "07:24", day: 2, stops: ["Ash", "Elm"], is_open: false)
+    monday = add_survey(admin, study.line_id, "07:24", day: 1, is_open: false)
 
     // These two are other trains.
-    _ = planned_on(study.line_id, 3, "07:24", every_stop.reversed())
-    _ = planned_on(add_line(admin, "Other Line"), 3, "07:24")
+    _ = add_survey(
+      admin,
+      study.line_id,
+      "07:24",
+      day: 3,
+      stops: every_stop.reversed(),
+      is_open: false,
+    )
+    _ = add_survey(admin, add_line(admin, "Other Line"), "07:24", day: 3, is_open: false)
     for (in_the_way, day) in [(monday, 1), (tuesday, 2), (thursday, 4)] {
       expect refusal_of(admin, correction)
         .contains("That train already has a survey on March {day}, 2027.")
@@ -296,10 +300,12 @@ test "nor can it once the line has been both renamed and listed again" with scen
   play(() => {
     admin = signed_in("admin")
     moor = add_line(admin, "Moor Line")
-    id = admin.send(Server.studies.add("March", planned_on(moor, 10, "08:10")))
+    id = admin.send(
+      Server.studies.add("March", add_survey(admin, moor, "08:10", day: 10, is_open: false))
+    )
     _ = admin.send(adding_morning(id, 11))
     heath = become_heath_line(admin, moor, is_renamed_first: each(true, false))
-    _ = planned_on(heath, 11, "08:01")
+    _ = add_survey(admin, heath, "08:01", day: 11, is_open: false)
     expect refusal_of(admin, correcting_time(id, "08:10", "08:01"))
       .contains("That train already has a survey on March 11, 2027.")
     expect all_leave_at(id, "08:10")
@@ -309,7 +315,9 @@ test "nor can it once the line has been both renamed and listed again" with scen
 test "surveys outside the study keep their times, and then only the new one's fits" with scenarios {
   play(() => {
     (study, admin) = (march_at_every_stage(), signed_in("admin"))
-    fridays = [planned_on(study.line_id, 5, "07:42"), planned_on(study.line_id, 5, "07:24")]
+    fridays = ["07:42", "07:24"].map(
+      departs => add_survey(admin, study.line_id, departs, day: 5, is_open: false)
+    )
     before = fridays.map(id => seen_by(admin, id).value)
     admin.send(correcting_time(study.id, "07:42", "07:24"))
     expect fridays.map(id => seen_by(admin, id).value) == before
@@ -360,7 +368,7 @@ test "of two planners who correct the time at once, one is told, and the other's
     with scenarios {
   play(() => {
     study = march_at_every_stage()
-    planners = [signed_in("admin"), invited("pat", :planner).0]
+    planners = [signed_in("admin"), invited("pat", :planner)]
     times = ["07:24", "07:30"]
     replies = simulate(only: [], () => tasks.map_index(2, i => {
       planners[i].post_call(correcting_time(study.id, "07:42", times[i]))
@@ -374,7 +382,7 @@ test "of two planners who correct the time at once, one is told, and the other's
 
 test "a morning that's added while the time is being corrected has the new one" with scenarios {
   play(() => {
-    (study, admin, (pat, _)) = (march(), signed_in("admin"), invited("pat", :planner))
+    (study, admin, pat) = (march(), signed_in("admin"), invited("pat", :planner))
     goes_first = each(0, 1)
     _ = simulate(only: [], () => tasks.map_index(2, i => {
       if i == goes_first { return admin.send(adding_morning(study.id, 5)) }
@@ -398,9 +406,13 @@ fn listed_mornings(tab: BrowserTab) -> List<Text> { tab.texts(css("aside li a"))
 test "a planner makes a study, and adds, puts in and takes out its mornings"
     with scenarios, test_tabs {
   play(() => {
-    (pat, _) = invited("pat", :planner)
+    pat = invited("pat", :planner)
     line_id = add_line(pat)
-    _ = (survey_on(pat, line_id, 1), survey_on(pat, line_id, 5), add_survey(pat, line_id, "08:10"))
+    _ = (
+      add_survey(pat, line_id, day: 1),
+      add_survey(pat, line_id, day: 5),
+      add_survey(pat, line_id, "08:10"),
+    )
     (monday, friday) = (
       "Mon, Mar 1, 2027 · 07:42 Ash to Elm · Wood Line",
       "Fri, Mar 5, 2027 · 07:42 Ash to Elm · Wood Line",
@@ -437,10 +449,10 @@ test "a survey is found by its date, its weekday or any of its stops" with scena
   play(() => {
     admin = signed_in("admin")
     line_id = add_line(admin)
-    for day in [1, 2, 3, 4, 11, 13] { _ = survey_on(admin, line_id, day) }
+    for day in [1, 2, 3, 4, 11, 13] { _ = add_survey(admin, line_id, day: day) }
     tab = admin.open_tab("/new-study")
     if each(false, true) {
-      id = admin.send(Server.studies.add("March", survey_on(admin, line_id, 31)))
+      id = admin.send(Server.studies.add("March", add_survey(admin, line_id, day: 31)))
       tab.visit("/studies/{id}?tab=setup")
     }
 
@@ -464,8 +476,7 @@ test "however a date is written, it finds just its own surveys" with scenarios, 
     // The stops' names and the time look like parts of dates, and so do the other dates.
     stops: List<Text> = ["Market Street", "March", "Junction 12", "Mayfield 30", "Augusta"]
     admin = signed_in("admin")
-    line_id =
-      admin.send(Server.lines.add(LineForm { name: "Wood Line", stations: stops.join("\n") }))
+    line_id = add_line(admin, stations: stops)
     date = train_at("10:23", each("2027-03-02", "2027-06-12")).date
     dates = [365, 31, 30, 20, 10, 7, 1, 0, -10, -31].filter_map(days => date.plus_days(days))
     for it in dates {
@@ -544,7 +555,7 @@ test "a planner renames a study, is told that it holds a survey, and deletes it"
 test "staff aren't offered a way to change a study, and are told if it's deleted"
     with scenarios, test_tabs {
   play(() => {
-    (study, (sam, _)) = (march(), invited("sam", :staff))
+    (study, sam) = (march(), invited("sam", :staff))
     expect not sam.open_tab("/studies").is_visible("New study")
     tab = sam.open_tab("/studies/{study.id}?tab=setup")
     expect not tab.is_visible(role(:tab, "Set up")) and tab.is_visible("Birch to Cedar")
@@ -563,9 +574,9 @@ fn save_time(tab: BrowserTab, departs: Str) {
 
 test "a planner corrects a study's time, and is told why one is refused" with scenarios, test_tabs {
   play(() => {
-    (study, (pat, _)) = (march_at_every_stage(), invited("pat", :planner))
+    (study, pat) = (march_at_every_stage(), invited("pat", :planner))
     _ = pat.send(correcting(study.monday, 1, "07:42:30", 1))
-    _ = planned_on(study.line_id, 2, "07:30")
+    _ = add_survey(pat, study.line_id, "07:30", day: 2, is_open: false)
     before = saved_setup()
     tab = pat.open_tab("/studies/{study.id}?tab=setup")
     expect tab.is_visible("Correct the time") and tab.value(time_field) == "07:42"
@@ -600,7 +611,7 @@ type Meanwhile = before_typing | after_typing | while_sending
 test "a planner is told of a colleague's correction, and doesn't overwrite it"
     with scenarios, test_tabs {
   play(() => {
-    (study, (pat, _)) = (march_at_every_stage(), invited("pat", :planner))
+    (study, pat) = (march_at_every_stage(), invited("pat", :planner))
     address = "/studies/{study.id}?tab=setup"
     (first, second) = (signed_in("admin").open_tab(address), pat.open_tab(address))
     meanwhile = each(Meanwhile.all)
@@ -629,7 +640,7 @@ test "a planner is told of a colleague's correction, and doesn't overwrite it"
 test "a colleague's correction isn't overwritten when it lands while a morning is being added"
     with scenarios, test_tabs {
   play(() => {
-    (study, (pat, _)) = (march(), invited("pat", :planner))
+    (study, pat) = (march(), invited("pat", :planner))
     tab = pat.open_tab("/studies/{study.id}?tab=setup")
     tab.type(time_field, "07:30")
     tab.type("Date", march_day(5))
@@ -669,8 +680,8 @@ test "whatever else they're saving, a planner is told just once, and only of a c
     with scenarios, test_tabs {
   set_time_limit(5m)
   play(() => {
-    (study, admin, (pat, _)) = (march(), signed_in("admin"), invited("pat", :planner))
-    _ = survey_on(admin, study.line_id, 4)
+    (study, admin, pat) = (march(), signed_in("admin"), invited("pat", :planner))
+    _ = add_survey(admin, study.line_id, day: 4)
     tab = pat.open_tab("/studies/{study.id}?tab=setup")
     tab.type(time_field, "07:35")
     save = each(OwnSave.all)
@@ -703,7 +714,7 @@ test "whatever else they're saving, a planner is told just once, and only of a c
 test "nor is a colleague's time overwritten after a reload, or a look at another tab"
     with scenarios, test_tabs {
   play(() => {
-    (study, (pat, _)) = (march(), invited("pat", :planner))
+    (study, pat) = (march(), invited("pat", :planner))
     tab = pat.open_tab("/studies/{study.id}?tab=setup")
     tab.type(time_field, "07:30")
     away = each("reload", "Trips", "Lines")
@@ -723,8 +734,8 @@ test "nor is a colleague's time overwritten after a reload, or a look at another
 
 test "nor from a survey's own form, while the survey is being closed" with scenarios, test_tabs {
   play(() => {
-    (admin, (pat, _)) = (signed_in("admin"), invited("pat", :planner))
-    survey_id = survey_on(admin, add_line(admin), 1)
+    (admin, pat) = (signed_in("admin"), invited("pat", :planner))
+    survey_id = add_survey(admin, add_line(admin), day: 1)
     id = admin.send(Server.studies.add("March", survey_id))
     tab = pat.open_tab("/surveys/{survey_id}?tab=train")
     tab.type(time_field, "07:30")
@@ -740,7 +751,7 @@ test "nor from a survey's own form, while the survey is being closed" with scena
 test "a morning that's added after the form was opened gets the new time too"
     with scenarios, test_tabs {
   play(() => {
-    (study, (pat, _)) = (march_at_every_stage(), invited("pat", :planner))
+    (study, pat) = (march_at_every_stage(), invited("pat", :planner))
     tab = pat.open_tab("/studies/{study.id}?tab=setup")
     tab.type(time_field, "07:30")
     _ = signed_in("admin").send(adding_morning(study.id, 5))
@@ -754,7 +765,7 @@ test "viewers, staff and visitors aren't offered a way to correct the time"
     with scenarios, test_tabs {
   play(() => {
     address = "/studies/{march().id}?tab=setup"
-    for client in [joined("vi"), invited("sam", :staff).0, anonymous()] {
+    for client in [invited("vi"), invited("sam", :staff), anonymous()] {
       tab = client.open_tab(address)
       expect tab.is_visible("Birch to Cedar") or tab.is_visible("Team sign-in")
       expect not tab.is_visible("Correct the time") and not tab.is_visible("Save time")
@@ -771,7 +782,7 @@ test "open pages show the new time, and a rider still has their reply" with scen
     halfway = open_tab("/ride/{study.tuesday}", browser: "phone")
     halfway.click("Boarded at Birch")
     picking = open_tab("/", browser: "tablet")
-    viewer = joined("vi").open_tab("/studies/{study.id}")
+    viewer = invited("vi").open_tab("/studies/{study.id}")
 
     signed_in("admin").send(correcting_time(study.id, "07:42", "07:24"))
     wait(3s)

@@ -1,14 +1,12 @@
-import calls { Edit }
+import calls
 import test_tabs { BrowserTab, css, open_tab }
 import server/scenarios { anonymous, kill, start, wait }
-import ./counts { CountForm, Riders }
 import ./helpers {
-  add_line, adding_morning, at, correct_seats, downloaded_rows, enter_count, expect_bars_fill_chart,
-  joined, march, march_at_every_stage, results_of, send_reply, set_open_as_admin, signed_in,
-  survey_on, withdraw_reply,
+  add_line, add_survey, adding_morning, confirmed, correct_seats, downloaded_rows, enter_count,
+  expect_bars_fill_chart, invited, march, march_at_every_stage, picked, recount, results_of,
+  send_reply, set_open_as_admin, signed_in, withdraw_reply,
 }
 import ./main { play }
-import ./moderation
 import ./results
 import ./studies
 
@@ -18,22 +16,13 @@ fn loads(summary: results.Summary) -> List<Int> { summary.stretches.map(it => it
 
 fn wanted(found: Results) -> List<(Int, Int)> { found.needs.map(it => (it.stop, it.more_wanted)) }
 
-fn recount(survey_id: Int, stop: Int, was: Riders?, now: Riders?) {
-  change = Edit.of(CountForm { riders: was }, CountForm { riders: now })
-  _ = signed_in("admin").send(Server.counts.save(survey_id, stop, change))
-}
-
-fn set_all_aside(survey_id: Int) {
-  admin = signed_in("admin")
-  batch = admin.send(Server.moderation.pick(survey_id, :set_aside, Moment.epoch(), at("08:00")))
-  _ = admin.send(Server.moderation.confirm(batch))
-}
+fn set_all_aside(id: Int) { _ = confirmed(picked(id, :set_aside, none, "08:00")) }
 
 test "the typical morning spreads the mean counts by all the replies, even after a restart"
     with scenarios {
   play(() => {
     study = march()
-    found = joined("vi").send(Server.study_results.of_study(study.id))
+    found = invited("vi").send(Server.study_results.of_study(study.id))
     (origins, summary) = (found.typical.origins, found.typical.summary)
     expect origins.map(it => it.counted) == [104, 31, 0, 0] and found.seats == 120
     expect (summary.riders, summary.replies, summary.unallocated) == (135, 6, 0)
@@ -108,7 +97,7 @@ test "there are only more replies than riders where one morning has more" with s
   play(() => {
     admin = signed_in("admin")
     line_id = add_line(admin)
-    (first, second) = (survey_on(admin, line_id, 1), survey_on(admin, line_id, 2))
+    (first, second) = (add_survey(admin, line_id, day: 1), add_survey(admin, line_id, day: 2))
     id = admin.send(Server.studies.add("Quiet days", first))
     admin.send(Server.studies.put_in(id, second))
     for (survey, to) in [(first, 1), (second, 4)] {
@@ -163,7 +152,7 @@ test "each morning spreads its own counts by the pooled replies, and has its own
 test "a morning whose loads are all zero isn't the busiest, whoever is unallocated" with scenarios {
   play(() => {
     (study, admin) = (march(), signed_in("admin"))
-    thursday = survey_on(admin, study.line_id, 4)
+    thursday = add_survey(admin, study.line_id, day: 4)
     admin.send(Server.studies.put_in(study.id, thursday))
     enter_count(admin, thursday, 2, 500)
     found = found_in(study.id)
@@ -183,7 +172,7 @@ fn headline(tab: BrowserTab) -> Text { tab.texts(css(".finding > :not(:first-chi
 test "a viewer reads a study's typical morning, which has no riders' links"
     with scenarios, test_tabs {
   play(() => {
-    tab = joined("vi").open_tab("/surveys")
+    tab = invited("vi").open_tab("/surveys")
     tab.click("Studies")
     expect tab.is_visible("No studies yet")
     _ = march()
@@ -219,7 +208,7 @@ test "on a phone, the line for the seats is at least half the chart's width from
     with scenarios, test_tabs {
   set_time_limit(2m)
   play(() => {
-    tab = joined("vi").open_tab("/studies/{march_at_every_stage().id}")
+    tab = invited("vi").open_tab("/studies/{march_at_every_stage().id}")
     tab.resize(390, 800)
     expect_bars_fill_chart(tab)
     (bars, seats) = (tab.bounding_boxes(css(".bars")), tab.bounding_boxes(css(".bars .seats")))
@@ -230,7 +219,7 @@ test "on a phone, the line for the seats is at least half the chart's width from
 test "the typical morning follows its surveys on a screen that's open" with scenarios, test_tabs {
   play(() => {
     study = march()
-    tab = joined("vi").open_tab("/studies/{study.id}")
+    tab = invited("vi").open_tab("/studies/{study.id}")
     correct_seats(study.wednesday, 80)
     wait(3s)
     expect headline(tab) == "Birch to Cedar: About 109 riders for 80 seats, so 29 standing."
@@ -255,7 +244,7 @@ test "a survey links to its studies, which a visitor can't open" with scenarios,
   play(() => {
     study = march()
     _ = signed_in("admin").send(Server.studies.add("Mondays", study.monday))
-    tab = joined("vi").open_tab("/surveys/{study.tuesday}")
+    tab = invited("vi").open_tab("/surveys/{study.tuesday}")
     expect tab.texts(css(".in-studies a")) == ["March"]
     tab.visit("/surveys/{study.monday}")
     expect tab.texts(css(".in-studies a")) == ["March", "Mondays"]
@@ -270,7 +259,7 @@ test "a survey links to its studies, which a visitor can't open" with scenarios,
   })
 }
 
-fn open_mornings(id: Str) -> BrowserTab { joined("vi").open_tab("/studies/{id}?tab=mornings") }
+fn open_mornings(id: Str) -> BrowserTab { invited("vi").open_tab("/studies/{id}?tab=mornings") }
 
 // Each row's cells, with a bar between them.
 fn morning_rows(tab: BrowserTab) -> List<Text> {

@@ -2,11 +2,10 @@ import tasks
 import test_tabs { BrowserTab, css, open_tab, wait }
 import server/scenarios { Reply, TestClient, kill, start }
 import ./helpers {
-  add_line, add_survey, become_heath_line, correcting_time, delete_line, delete_only_line,
-  every_stop, invited, open_survey, rename_line, restation, seen_by, set_open_as_admin, signed_in,
-  study_of, train_at,
+  add_line, add_survey, become_heath_line, correcting_time, delete_line, every_stop, invited,
+  open_survey, rename_line, restation, seen_by, set_open_as_admin, signed_in, study_of, train_at,
 }
-import ./lines { LineForm, LineName }
+import ./lines { LineName }
 import ./main { play }
 import ./studies
 
@@ -21,8 +20,8 @@ test "a train may run either way and skip stations, but can't double back or lea
 test "a survey needs two stops" with scenarios {
   play(() => {
     admin = signed_in("admin")
-    adding = Server.surveys.add(add_line(admin), ["Ash"], train_at("07:42"), true)
-    expect admin.send(adding) fails e and e.message == "Tick at least two stops."
+    expect add_survey(admin, add_line(admin), stops: ["Ash"]) fails e
+      and e.message == "Tick at least two stops."
   })
 }
 
@@ -31,22 +30,17 @@ test "a survey keeps its stops when its line is edited or deleted" with scenario
     admin = signed_in("admin")
     line_id = add_line(admin)
     id = add_survey(admin, line_id)
-    typed = admin.send(Server.lines.form_for(line_id))
-    _ = admin.send(Server.lines.update(line_id, Edit.of(typed, LineForm {
-      ..typed,
-      stations: "Elm\nAsh",
-    })))
-
+    restation(admin, line_id, "Elm, Ash")
     expect add_survey(admin, line_id, "08:10") fails e
       and e.message.contains("stations have changed")
-    admin.send(Server.lines.delete(Seen.of(admin.send(Server.lines.list())[0])))
+    delete_line(admin, line_id)
     expect admin.send(Server.surveys.one(id)).stops == every_stop
   })
 }
 
 test "of two planners who pick the same train at once, one is told so" with scenarios {
   play(() => {
-    planners = [signed_in("admin"), invited("pat", :planner).0]
+    planners = [signed_in("admin"), invited("pat", :planner)]
     adding = Server.surveys.add(add_line(planners[0]), every_stop, train_at("07:42"), true)
     replies = tasks.map_index(2, i => planners[i].post_call(adding))
     expect replies.count(reply => reply.status() == 200) == 1
@@ -60,8 +54,8 @@ test "a train is known by its line, date, time and first stop" with scenarios {
     line_id = add_line(admin)
     _ = add_survey(admin, line_id)
     _ = add_survey(admin, add_line(admin, "Other Line"))
-    _ = admin.send(Server.surveys.add(line_id, every_stop.reversed(), train_at("07:42"), true))
-    _ = admin.send(Server.surveys.add(line_id, every_stop, train_at("07:42", "2027-03-02"), true))
+    _ = add_survey(admin, line_id, stops: every_stop.reversed())
+    _ = add_survey(admin, line_id, day: 2)
     later = add_survey(admin, line_id, "08:10")
     onto_the_first = Edit.of(train_at("08:10"), train_at("07:42"))
     expect admin.send(Server.surveys.correct_train(later, onto_the_first)) fails e
@@ -71,8 +65,10 @@ test "a train is known by its line, date, time and first stop" with scenarios {
 
 test "a train can't get a second survey when its line is deleted and listed again" with scenarios {
   play(() => {
-    (_, admin) = (open_survey(), signed_in("admin"))
-    delete_only_line(admin)
+    admin = signed_in("admin")
+    line_id = add_line(admin)
+    _ = add_survey(admin, line_id)
+    delete_line(admin, line_id)
     expect add_survey(admin, add_line(admin)) fails e
       and e.message == "That train already has a survey."
   })
@@ -82,8 +78,8 @@ test "a train can't get a second survey when its line is both renamed and listed
     with scenarios {
   play(() => {
     admin = signed_in("admin")
-    (moor, train) = (add_line(admin, "Moor Line"), train_at("08:10", "2027-03-10"))
-    _ = admin.send(Server.surveys.add(moor, every_stop, train, true))
+    moor = add_line(admin, "Moor Line")
+    _ = add_survey(admin, moor, "08:10", day: 10)
     heath = become_heath_line(admin, moor, is_renamed_first: each(true, false))
     if each(false, true) {
       kill()
@@ -91,11 +87,11 @@ test "a train can't get a second survey when its line is both renamed and listed
     }
 
     for stops in [every_stop, every_stop.filter(stop => stop != "Birch")] {
-      expect admin.send(Server.surveys.add(heath, stops, train, true)) fails e
+      expect add_survey(admin, heath, "08:10", day: 10, stops: stops) fails e
         and e.message == "That train already has a survey."
     }
 
-    _ = admin.send(Server.surveys.add(heath, every_stop, train_at("08:11", "2027-03-10"), true))
+    _ = add_survey(admin, heath, "08:11", day: 10)
   })
 }
 
@@ -108,14 +104,13 @@ test "a second survey is taken just when riders could tell its train from the fi
     _ = add_survey(admin, line_id)
 
     (name, first_stop) = (each("Wood Line", "WOOD LINE", "Moor Line"), each("Ash", "ASH", "Birch"))
-    retyped = LineForm { name, stations: "{first_stop}\nElm" }
     is_new_line = each(true, false)
     if is_new_line {
-      delete_only_line(admin)
-      line_id = admin.send(Server.lines.add(retyped))
+      delete_line(admin, line_id)
+      line_id = add_line(admin, name, stations: [first_stop, "Elm"])
     } else {
-      was = admin.send(Server.lines.form_for(line_id))
-      _ = admin.send(Server.lines.update(line_id, Edit.of(was, retyped)))
+      rename_line(admin, line_id, name)
+      restation(admin, line_id, "{first_stop}, Elm")
     }
 
     departs = each("07:42", "07:42:30", "07:43")
@@ -286,16 +281,7 @@ test "the list has the latest trains first, a page at a time" with scenarios {
   play(() => {
     admin = signed_in("admin")
     line_id = add_line(admin)
-    for day in reverse 1..=13 {
-      _ = admin.send(
-        Server.surveys.add(
-          line_id,
-          every_stop,
-          train_at("07:42", "2026-05-{day.zero_pad(2)}"),
-          true,
-        )
-      )
-    }
+    for day in reverse 1..=13 { _ = add_survey(admin, line_id, day: day) }
 
     first = admin.send(Server.surveys.list(none))
     second = admin.send(Server.surveys.list(first.next))
@@ -309,7 +295,7 @@ test "the list has the latest trains first, a page at a time" with scenarios {
 test "a planner picks a morning train that runs back up the line and skips a station"
     with scenarios, test_tabs {
   play(() => {
-    (pat, _) = invited("pat", :planner)
+    pat = invited("pat", :planner)
     _ = (add_line(pat, "Another Line"), add_line(pat))
     tab = pat.open_tab("/lines")
     tab.click("Survey a train on Another Line")
@@ -338,7 +324,7 @@ fn type_train(tab: BrowserTab) {
 test "a new survey stays on its line when a colleague adds one that's listed first"
     with scenarios, test_tabs {
   play(() => {
-    (admin, (pat, _)) = (signed_in("admin"), invited("pat", :planner))
+    (admin, pat) = (signed_in("admin"), invited("pat", :planner))
     _ = add_line(pat)
     tab = pat.open_tab("/new-survey")
     type_train(tab)
@@ -356,7 +342,7 @@ test "whatever a colleague does to the lines, a survey is of the one that its pl
     with scenarios, test_tabs {
   set_time_limit(2m)
   play(() => {
-    (admin, (pat, _)) = (signed_in("admin"), invited("pat", :planner))
+    (admin, pat) = (signed_in("admin"), invited("pat", :planner))
     ids = [add_line(pat, "Moor Line"), add_line(pat, "Wood Line")]
     arrival = each(Arrival.all)
     tab = pat.open_tab(
@@ -369,12 +355,10 @@ test "whatever a colleague does to the lines, a survey is of the one that its pl
     // The new name moves a line to the other end of the list.
     (change, changed) = (each(LineChange.all), each(0, 1))
     name: LineName = if changed == 0 { "Yew Line" } else { "Coast Line" }
-    typed = admin.send(Server.lines.form_for(ids[changed]))
     match change {
       :add => _ = add_line(admin, name)
-      :rename => _ =
-        admin.send(Server.lines.update(ids[changed], Edit.of(typed, LineForm { ..typed, name })))
-      :delete => admin.send(Server.lines.delete(Seen.of(admin.send(Server.lines.list())[changed])))
+      :rename => rename_line(admin, ids[changed], name)
+      :delete => delete_line(admin, ids[changed])
     }
 
     wait(3s)
@@ -411,7 +395,7 @@ fn saved_stops(client: TestClient) -> List<Text> {
 test "a planner is told that the line's stations have changed, and can then press again"
     with scenarios, test_tabs {
   play(() => {
-    (admin, (pat, _)) = (signed_in("admin"), invited("pat", :planner))
+    (admin, pat) = (signed_in("admin"), invited("pat", :planner))
     line_id = add_line(pat)
     tab = skipping_birch(pat)
     (stations, unwanted, stops): (Text, Text, Text) = each(
@@ -436,7 +420,7 @@ test "a planner is told that the line's stations have changed, and can then pres
 
 test "renaming the line doesn't stop a new survey" with scenarios, test_tabs {
   play(() => {
-    (admin, (pat, _)) = (signed_in("admin"), invited("pat", :planner))
+    (admin, pat) = (signed_in("admin"), invited("pat", :planner))
     line_id = add_line(pat)
     tab = skipping_birch(pat)
     rename_line(admin, line_id, "Forest Line")
@@ -449,7 +433,7 @@ test "renaming the line doesn't stop a new survey" with scenarios, test_tabs {
 test "edits to a line from before it was picked, or to another, don't stop a new survey"
     with scenarios, test_tabs {
   play(() => {
-    (admin, (pat, _)) = (signed_in("admin"), invited("pat", :planner))
+    (admin, pat) = (signed_in("admin"), invited("pat", :planner))
     (moor, wood) = (add_line(pat, "Moor Line"), add_line(pat))
     tab = skipping_birch(pat)
     restation(admin, wood, "Ash, Birch, Fir")
@@ -508,7 +492,7 @@ test "however its line is edited, a survey only gets the stops that its planner 
 ) with scenarios, test_tabs {
   set_time_limit(5m)
   play(() => {
-    (admin, (pat, _)) = (signed_in("admin"), invited("pat", :planner))
+    (admin, pat) = (signed_in("admin"), invited("pat", :planner))
     line_id = add_line(pat)
     tab = pat.open_tab("/new-survey")
     type_train(tab)
@@ -577,7 +561,7 @@ test "a planner opens a survey, corrects its train, closes it and deletes it"
 test "staff aren't offered a planner's buttons, and can't make their calls"
     with scenarios, test_tabs {
   play(() => {
-    (id, (sam, _)) = (open_survey(), invited("sam", :staff))
+    (id, sam) = (open_survey(), invited("sam", :staff))
     tab = sam.open_tab("/surveys")
     expect not tab.is_visible("New survey")
     tab.click("07:42 Ash to Elm")
