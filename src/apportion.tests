@@ -34,7 +34,11 @@ pub fn one_at_a_time(riders: Int, replies: [Size]) -> List<Size> {
 // A line has at most 40 stations.
 type OtherStops = List<u8> where it.size <= 39
 
-test "it agrees with handing out riders one at a time" (riders: u8, first: u8, others: OtherStops) {
+test "apportioning agrees with handing out riders one at a time" (
+  riders: u8,
+  first: u8,
+  others: OtherStops,
+) {
   replies: List<Size> = [Size(first % 4 + 1)] + others.map(n => Size(n % 4))
   expect apportion(riders, replies) == one_at_a_time(riders, replies)
 }

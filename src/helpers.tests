@@ -7,8 +7,8 @@ import calls { Edit, Seen }
 import test_tabs { BoundingBox, BrowserTab, css }
 import time
 import server/scenarios {
-  Checkpoint, TestClient, anonymous, as_user, becomes_true, checkpoint, last_as_reply, move_clock,
-  wait,
+  Checkpoint, StoredRow, TestClient, anonymous, as_user, becomes_true, checkpoint, last_as_reply,
+  move_clock, stored_rows, wait,
 }
 import ./account
 import ./counts { CountForm, Riders }
@@ -143,6 +143,12 @@ pub fn correct_seats(survey_id: Int, seats: Seats?) {
   admin = signed_in("admin")
   was = admin.send(Server.surveys.one(survey_id)).train
   _ = admin.send(Server.surveys.correct_train(survey_id, Edit.of(was, Train { ..was, seats })))
+}
+
+// The call that moves the 07:42's survey on that `day` of March to a new time and day.
+pub fn correcting_train(id: Int, day: Int, departs: Str, new_day: Int) -> calls.ExportCall<Train> {
+  change = Edit.of(train_at("07:42", march_day(day)), train_at(departs, march_day(new_day)))
+  Server.surveys.correct_train(id, change)
 }
 
 // ## Head counts
@@ -295,6 +301,19 @@ pub fn correcting_time(id: Str, was: Str, departs: Str) -> calls.ExportCall<()> 
   Server.studies.correct_time(id, Seen.of(train_at(was).departs), train_at(departs).departs)
 }
 
+pub fn saved_setup() -> List<StoredRow> {
+  stored_rows().filter(row => row.table is "studies" | "surveys")
+}
+
+// Returns why the call was refused, once it has checked that nothing changed.
+pub fn refusal_of<T: Owned>(client: TestClient, call: calls.ExportCall<T>) -> Text {
+  before = saved_setup()
+  expect not before.is_empty()
+  reply = client.post_call(call)
+  expect reply.status() is 400 | 401 | 403 | 404 and saved_setup() == before
+  copy reply.body
+}
+
 // ## Any page
 
 // The train is in a tunnel for 40 seconds, and what was sent as it went in arrives after a minute.
@@ -306,6 +325,12 @@ pub fn send_into_tunnel(tab: BrowserTab, button: Str) {
   wait(40s)
   tab.set_network(:ok)
   wait(6s)
+}
+
+// Types in the field that picks a survey, and returns what it then lists.
+pub fn offered(tab: BrowserTab, typed: Str) -> List<Text> {
+  tab.type("Survey", typed)
+  tab.texts(css("[role=option]"))
 }
 
 pub fn downloaded_rows(tab: BrowserTab) -> List<Text> {

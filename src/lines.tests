@@ -64,7 +64,7 @@ test "odd spaces don't make a line's name another, or a name at all" with scenar
   })
 }
 
-test "nor a station's, and a row that has only a zero-width space is skipped"
+test "odd spaces don't make a station's name another, and a row of only those is skipped"
     with scenarios, test_tabs {
   play(() => {
     tab = signed_in("admin").open_tab("/new-line")
@@ -146,7 +146,9 @@ test "wherever names are compared, they're the same just if they read the same" 
   })
 }
 
-test "whatever has only spaces is blank" (blanks: Blanks) with scenarios {
+test "a name that has only spaces is refused, and such a row of stations is skipped" (
+  blanks: Blanks,
+) with scenarios {
   play(() => {
     (survey_id, admin, blank) = (open_survey(), signed_in("admin"), as_text(blanks))
     padded = LineForm { name: "Coast Line", stations: "Bay\n{blank}\nCove" }

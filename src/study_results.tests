@@ -39,7 +39,7 @@ test "the typical morning spreads the mean counts by all the replies, even after
   })
 }
 
-test "zero is a count, and a blank isn't" with scenarios {
+test "a typical count takes zero as a count, and leaves out a blank" with scenarios {
   play(() => {
     study = march()
     recount(study.tuesday, 1, none, 0)
