@@ -79,6 +79,22 @@ test "odd spaces don't make a station's name another, and a row of only those is
   })
 }
 
+test "lines are listed as their names read, and only lose the spaces at their ends" with scenarios {
+  play(() => {
+    pat = invited("pat", :planner)
+    typed: List<LineName> = [
+      "Wood  Line",
+      "\u{200b}Yew Line",
+      "coast Line",
+      "Wood End",
+      " Ash Line ",
+    ]
+    for name in typed { _ = add_line(pat, name) }
+    expect pat.send(Server.lines.list()).map(line => copy line.name)
+      == ["Ash Line", "coast Line", "Wood End", "Wood  Line", "\u{200b}Yew Line"]
+  })
+}
+
 // Unicode's spaces that take room, other than line breaks, and those that take none.
 const spaces: List<Text> = [
   " ", "\t", "\u{a0}", "\u{1680}", "\u{2000}", "\u{2001}", "\u{2002}", "\u{2003}", "\u{2004}",

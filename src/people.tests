@@ -37,6 +37,20 @@ test "staff can't give a role, or change their equals or an admin" with scenario
   })
 }
 
+test "someone who may not invite or give a role is told that, and no more" with scenarios {
+  play(() => {
+    (vi, pat) = (invited("vi"), invited("pat", :planner))
+    expect vi.send(Server.people.invite("Cy", "cy@example.com", :viewer)) fails e
+      and e.message == "You don't have permission to do that."
+    for giving in [
+      Server.people.invite("Cy", "cy@example.com", :staff),
+      Server.people.set_role(id_of("vi"), :staff),
+    ] {
+      expect pat.send(giving) fails e and e.message == "You aren't allowed to do that."
+    }
+  })
+}
+
 test "an admin can disable another, even the first, but not themselves" with scenarios {
   play(() => {
     (ann, first) = (invited("ann", :admin), signed_in("admin"))

@@ -3,9 +3,9 @@ import tasks
 import test_tabs { BrowserTab, css, open_tab, role }
 import server/scenarios { anonymous, becomes_true, wait }
 import ./helpers {
-  add_line, add_survey, downloaded_rows, enter_count, expect_bars_fill_chart, first_count, id_of,
-  invited, open_survey, recount, reply_by_form, results_of, seen_by, send_reply, set_open_as_admin,
-  signed_in, survey_with, ticket_of, withdraw_reply, worked_example,
+  add_line, add_survey, correct_seats, downloaded_rows, enter_count, expect_bars_fill_chart,
+  first_count, id_of, invited, open_survey, recount, reply_by_form, results_of, seen_by, send_reply,
+  set_open_as_admin, signed_in, survey_with, ticket_of, withdraw_reply, worked_example,
 }
 import ./main { play }
 import ./people
@@ -295,6 +295,20 @@ test "a partly counted train says \"at least\", until every station but the last
     }
 
     expect list.is_visible("130 at the fullest, Ash to Cedar")
+  })
+}
+
+test "a train with no seats says how many are aboard, and has no seats in its legend"
+    with scenarios, test_tabs {
+  play(() => {
+    (id, admin) = (survey_with([130, 0, 0], [(0, 2)]), signed_in("admin"))
+    correct_seats(id, none)
+    tab = admin.open_tab("/surveys/{id}")
+    expect tab.is_visible("At least 130 riders aboard.")
+    expect tab.texts(css(".legend li")) == ["Estimated riders", "Most crowded"]
+    enter_count(admin, id, 3, 0)
+    wait(3s)
+    expect tab.is_visible("About 130 riders aboard.")
   })
 }
 

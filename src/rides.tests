@@ -202,6 +202,29 @@ test "a rider can reply from a browser that stores nothing" with scenarios, test
   })
 }
 
+test "a rider gets no form until a survey opens, and can only read their reply once it closes"
+    with scenarios, test_tabs {
+  play(() => {
+    admin = signed_in("admin")
+    id = add_survey(admin, add_line(admin), is_open: false)
+    tab = open_tab("/ride/{id}")
+    expect tab.is_visible(
+      "This survey hasn't opened yet. Please come back when you've made the trip."
+    )
+    expect tab.count(css("form")) == 0
+
+    set_open_as_admin(id, true)
+    wait(3s)
+    reply_by_form(tab, "Birch", "Dale")
+    expect tab.is_visible("Change") and tab.is_visible("Withdraw")
+    set_open_as_admin(id, false)
+    wait(3s)
+    expect tab.texts(css(".journey")) == ["Birch to Dale"]
+    expect tab.is_visible("This survey has closed, so your reply can't be changed.")
+    expect not tab.is_visible("Change") and not tab.is_visible("Withdraw")
+  })
+}
+
 test "a rider is told if the survey closed while their page was open" with scenarios, test_tabs {
   play(() => {
     id = open_survey()

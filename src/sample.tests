@@ -18,3 +18,18 @@ test "a planner loads the sample once, and staff can't" with scenarios, test_tab
     expect admin.send(Server.sample.load()) fails e and e.message.contains("already here")
   })
 }
+
+test "the sample's results name its most crowded stretch, and where replies are needed"
+    with scenarios, test_tabs {
+  play(() => {
+    tab = signed_in("admin").open_tab("/surveys")
+    tab.click("Load a sample survey")
+    expect tab.texts(css(".finding h2")) == ["Priory Road to University"]
+    expect tab.is_visible("At least 516 riders for 420 seats, so at least 96 standing.")
+    expect tab.texts(css(".figure strong"))
+      == ["86", "210", "202", "386", "516", "406", "402", "302"]
+    expect tab.texts(css(".needs li strong"))
+      == ["Mill Lane", "Ashgrove", "Canal Junction", "Priory Road"]
+    expect tab.texts(css(".needs li .badge")) == ["5 more", "13 more", "4 more", "5 more"]
+  })
+}

@@ -94,6 +94,27 @@ test "a morning's train is only corrected while it still fits each of its studie
   })
 }
 
+test "a refused correction names just the studies that it would break, and says why"
+    with scenarios {
+  play(() => {
+    (study, pat) = (march(), invited("pat", :planner))
+    others: List<(StudyName, Int)> = [("Mondays", 8), ("Early week", 9)]
+    for (name, day) in others {
+      _ = pat.send(adding_morning(pat.send(Server.studies.add(name, study.monday)), day))
+    }
+
+    expect pat.send(correcting_time(study.id, "07:42", "07:24")) fails e
+      and e.message
+        == "These mornings would no longer fit the studies “Mondays”, “Early week”. A study's mornings have to leave at the same time."
+    expect pat.send(correcting_train(study.monday, 1, "07:45", 1)) fails e
+      and e.message
+        == "This survey would no longer fit the studies “March”, “Mondays”, “Early week”. A study's mornings have to leave at the same time."
+    expect pat.send(correcting_train(study.monday, 1, "07:42", 8)) fails e
+      and e.message
+        == "This survey would no longer fit the study “Mondays”. A study's mornings have to be on different dates."
+  })
+}
+
 test "a survey is only deleted once it's out of every study, and outlasts its study"
     with scenarios {
   play(() => {

@@ -304,6 +304,23 @@ test "each morning has a row that links to its survey, and a row in the download
   })
 }
 
+test "each download is named for its survey or study, and begins with a byte order mark"
+    with scenarios, test_tabs {
+  play(() => {
+    (study, vi) = (march(), invited("vi"))
+    (address, name): (Text, Text) = each(
+      ("/surveys/{study.monday}?tab=trips", "trips-2027-03-01-survey-3.csv"),
+      ("/studies/{study.id}?tab=trips", "trips-study-March.csv"),
+      ("/studies/{study.id}?tab=mornings", "mornings-study-March.csv"),
+    )
+
+    tab = vi.open_tab(address)
+    tab.click("Download CSV")
+    expect tab.downloads().map(file => copy file.name) == [name]
+    expect tab.downloads()[0].text().starts_with("\u{feff}")
+  })
+}
+
 test "the rows follow staff's counts, and mornings that tie are all the busiest"
     with scenarios, test_tabs {
   play(() => {

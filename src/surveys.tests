@@ -324,6 +324,29 @@ test "however its line is edited, a survey only gets the stops that its planner 
   })
 }
 
+test "the team's list has twelve cards to a page, and links to the earlier or the latest"
+    with scenarios, test_tabs {
+  play(() => {
+    admin = signed_in("admin")
+    line_id = add_line(admin)
+    for day in 1..=12 { _ = add_survey(admin, line_id, day: day) }
+    _ = add_survey(admin, line_id, "06:15", day: 12)
+    tab = admin.open_tab("/surveys")
+    cards = tab.texts(css("article hgroup"))
+    expect cards.size == 12
+      and cards[..2] == [
+        "06:15 Ash to Elm Wood Line · Friday, March 12, 2027",
+        "07:42 Ash to Elm Wood Line · Friday, March 12, 2027",
+      ]
+    expect tab.texts(css("main nav a")) == ["Earlier trains"]
+
+    tab.click("Earlier trains")
+    expect tab.texts(css("article hgroup"))
+      == ["07:42 Ash to Elm Wood Line · Monday, March 1, 2027"]
+    expect tab.texts(css("main nav a")) == ["Latest trains"]
+  })
+}
+
 test "a planner opens a survey, corrects its train, closes it and deletes it"
     with scenarios, test_tabs {
   play(() => {

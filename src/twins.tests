@@ -67,6 +67,19 @@ test "a train can't get a second survey when its line is both renamed and listed
   })
 }
 
+test "a line that's only renamed to a deleted line's last name has trains of its own"
+    with scenarios {
+  play(() => {
+    admin = signed_in("admin")
+    (wood, moor) = (add_line(admin), add_line(admin, "Moor Line"))
+    first = add_survey(admin, moor, "08:10", day: 10)
+    rename_line(admin, moor, "Heath Line")
+    delete_line(admin, moor)
+    rename_line(admin, wood, "Heath Line")
+    expect add_survey(admin, wood, "08:10", day: 10) == first + 1
+  })
+}
+
 test "a second survey is taken just when riders could tell its train from the first's"
     with scenarios, test_tabs {
   set_time_limit(2m)
