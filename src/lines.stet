@@ -1,7 +1,7 @@
 // The railway's lines, each with its stations.
 import calls { Edit, Seen }
-import unicode
 import server/backend { Tx, User }
+import ../share/names { check_name_is_free, key_as_read, read_name }
 import ../share/stations
 import ./access
 import ./state { State }
@@ -19,7 +19,7 @@ fn shown(id: Str, saved: state.Line) -> Line {
 
 export query list(user: User, db: State) -> List<Line> {
   lines = access.lines(db, user).map(((id, saved)) => shown(id, saved))
-  lines.sorted_by(line => stations.name_key(line.name))
+  lines.sorted_by(line => key_as_read(line.name))
 }
 
 export query form_for(user: User, db: State, id: Text) -> LineForm {
@@ -33,7 +33,7 @@ export mutation add(user: User, edit db: State, edit tx: Tx, typed: LineForm) ->
   access.permit(tx, :plan)
   id = tx.new_id()
   line = read_line(typed)
-  check_name_is_free(db, user, id, line.name)
+  check_name_is_free(line.name, "line", other_names(db, user, id))
   db.add_line(id, line)
   id
 }
@@ -49,7 +49,7 @@ export mutation update(
   was = access.line(db, user, id)
   var line = read_line(change.over(as_typed(was)))
   line.revision = if line.stations == was.stations { was.revision } else { was.revision + 1 }
-  check_name_is_free(db, user, id, line.name)
+  check_name_is_free(line.name, "line", other_names(db, user, id))
   db.lines.put(id, line)
   as_typed(line)
 }
@@ -67,19 +67,15 @@ fn as_typed(line: state.Line) -> LineForm {
 }
 
 fn read_line(typed: LineForm) -> state.Line {
-  stations.check_is_not_blank(typed.name)
-  names = stations.read_names(typed.stations)
-  if stations.problem_with(names) is some(problem) {
+  name = read_name(typed.name)
+  listed = stations.read_names(typed.stations)
+  if stations.problem_with(listed) is some(problem) {
     fail calls.invalid(problem, field: "stations")
   }
 
-  state.Line { name: Text(unicode.trim(typed.name)), stations: names }
+  state.Line { name, stations: listed }
 }
 
-fn check_name_is_free(db: State, user: User, id: Str, name: Str) {
-  for (other_id, other) in access.lines(db, user) {
-    if other_id != id and stations.is_same_name(other.name, name) {
-      fail calls.invalid("There's already a line called {other.name}.", field: "name")
-    }
-  }
+fn other_names(db: State, user: User, id: Str) -> List<Text> {
+  access.lines(db, user).filter(it => it.0 != id).map(it => Text(it.1.name))
 }

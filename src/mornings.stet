@@ -3,7 +3,7 @@ part of state
 
 pub const max_mornings = 20
 
-pub type StudyName = Text where is_name(it), "Enter a name of up to 60 characters."
+pub type StudyName = Name
 pub type SurveyIds = List<Int> where 1 <= it.size <= max_mornings
 
 // Several mornings of one train. They're in no order, since a survey's date can be corrected.
@@ -29,7 +29,7 @@ pub fn Survey.clash_with(self, other: Survey) -> Clash? {
 fn are_same_stops(a: [Text], b: [Text]) -> Bool {
   if a.size != b.size { return false }
   for stop, name in a {
-    if name != b[stop] and not is_same_name(name, b[stop]) { return false }
+    if name != b[stop] and not is_same_as_read(name, b[stop]) { return false }
   }
 
   true
@@ -141,7 +141,7 @@ spec fn are_two_mornings(a: Survey, b: Survey) -> Bool {
     and a.stops.size == b.stops.size
     and every stop, name in a.stops {
       // Comparing names builds texts, so a proof can't take it for granted that there's room.
-      if is_same_name(name, b.stops[stop]) returns is_same { is_same }
+      if is_same_as_read(name, b.stops[stop]) returns is_same { is_same }
     }
 }
 

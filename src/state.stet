@@ -13,18 +13,21 @@ import server/members
 import server/private_rows { Private }
 import server/saved_state
 import server/store
-import ../share/stations { is_name, is_same_name, max_stations, repeated_name }
+import ../share/names { Name, is_name_as_saved, is_same_as_read, repeated_name_as_saved }
+import ../share/stations { max_stations }
 import ./roles { Role }
 
 // A form shows the message that follows each `where`.
 pub type UserName = Text
   where not it.is_blank() and it.char_count() <= 100, "Enter a name of up to 100 characters."
 
-pub type LineName = Text where is_name(it), "Enter a name of up to 60 characters."
+pub type LineName = Name
 
 // In the order that a train passes them.
 pub type Stations = List<Text>
-  where 2 <= it.size <= max_stations and it.all(name => is_name(name)) and repeated_name(it) is none
+  where 2 <= it.size <= max_stations
+    and it.all(name => is_name_as_saved(name))
+    and repeated_name_as_saved(it) is none
 
 // `revision` counts the edits of its stations, so that even one that's been undone can be noticed.
 pub data Line { name: LineName, stations: Stations, revision: Int = 0 }

@@ -1,9 +1,8 @@
 // Setting up a study, which is several mornings' surveys of one train.
 import calls { Edit, Seen }
 import time
-import unicode
 import server/backend { Tx, User }
-import ../share/stations { check_is_not_blank, is_same_name, name_key }
+import ../share/names { check_name_is_free, key_as_read, read_name }
 import ../share/timetable { to_the_minute }
 import ./access
 import ./roles { Role }
@@ -45,12 +44,12 @@ export query list(user: User, db: State) -> List<ListedStudy> {
     }
   })
 
-  listed.sorted_by(it => name_key(it.study.name))
+  listed.sorted_by(it => key_as_read(it.study.name))
 }
 
 export query of_survey(user: User, db: State, survey_id: Int) -> List<Study> {
   found = access.studies_with(db, user, survey_id).map(((id, saved)) => shown(id, saved))
-  found.sorted_by(study => name_key(study.name))
+  found.sorted_by(study => key_as_read(study.name))
 }
 
 // The surveys that would fit a study, or with no `id`, all of them. The latest come first.
@@ -81,7 +80,9 @@ export mutation add(
   access.permit(tx, :study)
   _ = access.survey(db, user, survey_id)
   id = tx.new_id()
-  save(edit db, id, state.Study { name: free_name(db, user, id, name), survey_ids: [survey_id] })
+  study = state.Study { name: read_name(name), survey_ids: [survey_id] }
+  check_name_is_free(study.name, "study", other_names(db, user, id))
+  save(edit db, id, study)
   id
 }
 
@@ -96,7 +97,8 @@ export mutation rename(
 
   access.permit(tx, :study)
   var study = access.study(db, user, id)
-  study.name = free_name(db, user, id, change.over(NameForm { name: study.name }).name)
+  study.name = read_name(change.over(NameForm { name: study.name }).name)
+  check_name_is_free(study.name, "study", other_names(db, user, id))
   save(edit db, id, study)
   NameForm { name: study.name }
 }
@@ -199,16 +201,8 @@ export mutation delete(user: User, edit db: State, edit tx: Tx, seen: Seen<Study
   db.studies.remove(id)
 }
 
-// Returns the name as it's saved, unless it's blank or another study has it.
-fn free_name(db: State, user: User, id: Str, typed: StudyName) -> StudyName {
-  check_is_not_blank(typed)
-  for (other_id, other) in access.studies(db, user) {
-    if other_id != id and is_same_name(other.name, typed) {
-      fail calls.invalid("There's already a study called {other.name}.", field: "name")
-    }
-  }
-
-  Text(unicode.trim(typed))
+fn other_names(db: State, user: User, id: Str) -> List<Text> {
+  access.studies(db, user).filter(it => it.0 != id).map(it => Text(it.1.name))
 }
 
 // Another study may have some of the corrected surveys, and some that still have the old time.

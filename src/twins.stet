@@ -10,7 +10,7 @@ pub fn State.add_line(edit self, id: Str, line: Line) {
 
   @lines.insert(id, line)
   for (old_id, deleted) in @deleted_lines.all().to_list() {
-    if deleted.listed_again_as is none and is_same_name(deleted.last_name, line.name) {
+    if deleted.listed_again_as is none and is_same_as_read(deleted.last_name, line.name) {
       @deleted_lines.put(old_id, DeletedLine { ..deleted, listed_again_as: id })
     }
   }
@@ -26,7 +26,7 @@ pub fn State.has_twin(self, id: Int, survey: Survey) -> Bool {
   @surveys.all_with_key(it => it.date, survey.train.date).to_list().any(((other_id, other)) => {
     other_id != id
       and survey.train.leaves_with(other.train)
-      and is_same_name(survey.stops[0], other.stops[0])
+      and is_same_as_read(survey.stops[0], other.stops[0])
       and @is_same_line(survey, other)
   })
 }
@@ -39,7 +39,7 @@ fn Survey.is_like(self, earlier: Survey) -> Bool {
 }
 
 fn State.is_same_line(self, a: Survey, b: Survey) -> Bool {
-  is_same_name(a.line_name, b.line_name)
+  is_same_as_read(a.line_name, b.line_name)
     or @leads_to(a.line_id, b.line_id)
     or @leads_to(b.line_id, a.line_id)
 }
@@ -68,7 +68,8 @@ pub fn State.recall_deleted_lines(edit self) {
 
   for id, last_name in forgotten {
     // Ids sort in the order that they were made.
-    later = names_used.filter(((other_id, name)) => other_id > id and is_same_name(name, last_name))
+    later =
+      names_used.filter(((other_id, name)) => other_id > id and is_same_as_read(name, last_name))
     @deleted_lines.put(id, DeletedLine { last_name, listed_again_as: later.min()?.0 })
   }
 }

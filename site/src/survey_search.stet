@@ -1,7 +1,7 @@
 // Which surveys fit what a planner has typed.
 import text_search
 import time
-import ../../share/stations
+import ../../share/names { as_read }
 
 // A survey as it's searched. `names` has its line and its stops, each on a row between two spaces.
 pub type Entry { date: time.Date, label: Text, names: Text }
@@ -45,7 +45,7 @@ pub fn Entry.fits(self, term: Term) -> Bool {
 const months: List<Text> = time.month_names.map(name => name.lower_ascii())
 const weekdays = ["monday", "tuesday", "wednesday", "thursday", "friday", "saturday", "sunday"]
 
-fn folded(text: Str) -> Text { text_search.fold(stations.as_read(text)) }
+fn folded(text: Str) -> Text { text_search.fold(as_read(text)) }
 
 // The month and day that these words begin with. In "Line 2 March 3", the day is the 3.
 fn day_at(words: [Text]) -> (Int, Int)? {
