@@ -1,7 +1,7 @@
 // How full the train was on each of a study's mornings.
+import ../share/figures { Origin, Stretch }
 import ./estimate
-import ./results
-import ./results { Origin, Results, Stretch }
+import ./results { Results }
 import ./surveys { Survey }
 
 // The most crowded stretch's known riders. `standing` is none if the seats aren't given.
@@ -52,16 +52,21 @@ fn row(survey: Survey, counts: [Size?], replies: [List<Size>]) -> Morning {
   claim spreads(result, counts, replies)
 
   origins = estimate.origins_from_totals(counts, replies)
-  (riders, stretches) = (counts.sum(it => it else 0), estimate.stretches(origins))
-  uncounted = results.stops_where(origins.size, stop => origins[stop].counted is none)
-  unallocated = results.stops_where(origins.size, stop => origins[stop].unallocated > 0)
-  peak = stretches.first_where(it => it.is_most_crowded).map(stretch => Peak {
-    riders: stretch.known,
-    standing: survey.train.seats.map(seats => max(stretch.known - seats, 0)),
+  summary = results.summarize(origins, set_aside: 0)  // A row doesn't show that number.
+  peak = figures.peak_riders(summary.stretches).map(riders => Peak {
+    riders,
+    standing: survey.train.seats.map(seats => max(riders - seats, 0)),
   })
 
-  is_minimum = not uncounted.is_empty() or not unallocated.is_empty()
-  Morning { survey, riders, stretches, uncounted, unallocated, peak, is_minimum }
+  Morning {
+    survey,
+    riders: summary.riders,
+    stretches: take summary.stretches,
+    uncounted: figures.uncounted_stops(origins),
+    unallocated: figures.unallocated_stops(origins),
+    peak,
+    is_minimum: summary.is_minimum,
+  }
 }
 
 // Returns none if no morning has both seats and a most crowded stretch.

@@ -1,21 +1,9 @@
 // Scales a survey's replies up to its head counts, and works out the load between its stops.
 part proofs/estimate
 
+import ../share/figures { Origin, Stretch }
 import ./apportion { apportion }
 import ./state { Reply }
-
-// The riders who boarded at one stop. `replies` and `trips` have an entry for each of the train's
-// stops, by where they got off. `counted` is none until staff have entered it.
-pub data Origin { counted: Size?, replies: List<Size>, trips: List<Size>, unallocated: Size }
-
-// The track from one stop to the next.
-pub data Stretch {
-  load: Int,
-  unallocated: Int,  // those who have boarded so far. They may be aboard, and aren't in `load`.
-  known: Int,  // `load`, and the unallocated who boarded at its own first stop, so must be aboard
-  getting_off: Int,  // at its far end
-  is_most_crowded: Bool,
-}
 
 // `counts` has an entry for every stop but the last, and so does the result.
 pub fn origins(counts: [Size?], replies: [Reply]) -> List<Origin> {

@@ -3,6 +3,7 @@ import calls { Edit, Seen }
 import test_tabs { BrowserTab, css, open_tab }
 import server/scenarios
 import server/scenarios { StoredRow, TestClient, anonymous, kill, start, stored_rows, wait }
+import ../share/figures { Origin, Stretch }
 import ./apportion { one_at_a_time }
 import ./counts { CountForm }
 import ./helpers {
@@ -340,13 +341,13 @@ fn ModelSurvey.is_doubtful(self, stop: Int) -> Bool {
 }
 
 data ModelEstimate {
-  origins: List<results.Origin>,
+  origins: List<Origin>,
   stretches: List<(Int, Int, Bool)>,  // the load, the known riders, and whether it's marked
   peak: Int?,
 }
 
 fn model_estimate(counts: [Int?], journeys: [(Int, Int)]) -> ModelEstimate {
-  var loads = [0, 0, 0, 0], origins = List<results.Origin>()
+  var loads = [0, 0, 0, 0], origins = List<Origin>()
   for from, counted in counts {
     replies: List<Size> = List.filled_by(5, to => journeys.count(journey => journey == (from, to)))
     riders = counted else 0
@@ -356,7 +357,7 @@ fn model_estimate(counts: [Int?], journeys: [(Int, Int)]) -> ModelEstimate {
       for stop in from..to { loads[stop] += on_trip }
     }
 
-    origins.push(results.Origin {
+    origins.push(Origin {
       counted: counted.map(n => Size(n)),
       replies,
       trips,
@@ -370,14 +371,14 @@ fn model_estimate(counts: [Int?], journeys: [(Int, Int)]) -> ModelEstimate {
   ModelEstimate { origins, stretches, peak }
 }
 
-fn figures(stretches: [results.Stretch]) -> List<(Int, Int, Bool)> {
+fn figures_of(stretches: [Stretch]) -> List<(Int, Int, Bool)> {
   stretches.map(stretch => (stretch.load, stretch.known, stretch.is_most_crowded))
 }
 
 fn compare_results(found: results.Results, counts: [Int?], journeys: [(Int, Int)]) {
   expected = model_estimate(counts, journeys)
   expect found.origins == expected.origins
-    and figures(found.summary.stretches) == expected.stretches
+    and figures_of(found.summary.stretches) == expected.stretches
   expect found.summary.is_minimum
     == (counts.has(none) or expected.origins.any(origin => origin.unallocated > 0))
 }
@@ -403,7 +404,7 @@ fn compare_study(team: Team, mornings: [ModelSurvey]) {
     == [0, 1, 2, 3].filter(stop => mornings.any(morning => morning.is_doubtful(stop)))
 
   rows = mornings.map(morning => model_estimate(morning.counts, pooled))
-  expect found.mornings.map(it => figures(it.stretches)) == rows.map(row => copy row.stretches)
+  expect found.mornings.map(it => figures_of(it.stretches)) == rows.map(row => copy row.stretches)
   var stood = Stood { mornings: 0, out_of: 0, is_minimum: false }
   for i, row in rows {
     shown = found.mornings[i]

@@ -1,5 +1,5 @@
 // Where more replies would do the most good.
-import ./estimate { Origin }
+import ../share/figures { Origin }
 
 const riders_per_reply = 10
 

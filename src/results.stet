@@ -1,12 +1,11 @@
 // What a survey has found. Only the team can ask.
 import server/backend { User }
+import ../share/figures { Origin, Stretch, stops_where }
 import ./access
 import ./estimate
 import ./needs
 import ./state { State }
 
-pub type Origin = estimate.Origin
-pub type Stretch = estimate.Stretch
 pub type Need = needs.Need
 
 // The replies that are set aside aren't in `replies`, or in any other figure.
@@ -69,14 +68,6 @@ export query of_survey(user: User, db: State, id: Int) -> Results {
   Results { summary, needs: needs.needs(origins), doubtful, origins }
 }
 
-pub fn stops_where(boarding_stops: Size, is_wanted: fn(Int) -> Bool) -> List<Int> {
-  claim every stop: Int {
-    result.has(stop) == (0 <= stop < boarding_stops and is_wanted(stop))
-  }
-
-  List.filled_by(boarding_stops, stop => Int(stop)).filter(is_wanted)
-}
-
 pub fn summarize(origins: [Origin], set_aside: Int) -> Summary {
   proved require estimate.are_balanced(origins)
   claim is_right_summary(result, origins)
@@ -87,7 +78,7 @@ pub fn summarize(origins: [Origin], set_aside: Int) -> Summary {
     replies: origins.sum(origin => origin.replies.sum()),
     set_aside,
     unallocated: origins.sum(origin => origin.unallocated),
-    is_minimum: origins.any(origin => origin.counted is none or origin.unallocated > 0),
+    is_minimum: figures.is_minimum(origins),
   }
 }
 

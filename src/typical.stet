@@ -1,4 +1,5 @@
 // Pools several mornings' results into those of a typical morning.
+import ../share/figures { stops_where }
 import ./estimate
 import ./needs
 import ./results
@@ -43,7 +44,7 @@ pub fn morning(own: [Results], boarding_stops: Size) -> Results {
     summary: results.summarize(origins, own.sum(it => it.summary.set_aside)),
     needs: needs.needs(origins),
     // Several mornings' replies may well outnumber one morning's riders.
-    doubtful: results.stops_where(boarding_stops, stop => own.any(it => it.doubtful.has(stop))),
+    doubtful: stops_where(boarding_stops, stop => own.any(it => it.doubtful.has(stop))),
     origins,
   }
 }

@@ -1,5 +1,6 @@
 // The load between stations, as bars that grow out of a strip map.
-import ../../src/results { Origin, Results, Stretch }
+import ../../share/figures { Origin, Stretch }
+import ../../src/results { Results }
 
 pub view LoadChart(stops: [Text], seats: Int?, found: Results) {
   var picked = -1

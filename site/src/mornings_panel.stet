@@ -1,10 +1,10 @@
 // A study's mornings, one to a row.
-import browser
 import csv
 import fields
 import icons { Icon }
 import extra/data_table { Query }
 import ../../src/study_results { Morning, Stood, StudyResults }
+import ./downloads
 import ./wording
 
 // A morning, in the words that the table shows.
@@ -42,7 +42,7 @@ pub view MorningsPanel(found: StudyResults) {
       if found.stood is some(stood) { <h2>{how_often(stood)}</h2> }
       <button
         class="end"
-        on.click={Files.download(File([as_csv(found)], "mornings-study-{found.study.name}.csv"))}
+        on.click={downloads.save_csv(as_sheet(found), "mornings-study-{found.study.name}.csv")}
       >
         <Icon name={icons.download}/>"Download CSV"
       </button>
@@ -66,13 +66,13 @@ pub view MorningsPanel(found: StudyResults) {
 }
 
 fn how_often(stood: Stood) -> Text {
-  at_least = if stood.is_minimum { "at least " } else { "" }
+  at_least = wording.hedge(stood.is_minimum, :within)
   "Riders stood on {at_least}{stood.mornings} of {stood.out_of.with_noun("morning", "mornings")}"
 }
 
 fn row_for(stops: [Text], morning: Morning) -> MorningRow {
   (survey, peak) = (morning.survey, morning.peak)
-  about = if morning.is_minimum { "At least" } else { "About" }
+  about = wording.hedge(morning.is_minimum, :opens)
   MorningRow {
     survey_id: survey.id,
     date: wording.day(survey.train.date),
@@ -83,12 +83,12 @@ fn row_for(stops: [Text], morning: Morning) -> MorningRow {
     } else {
       wording.most_crowded(stops, morning.stretches)
     },
-    known: peak.map(it => "{about} {it.riders.with_commas()}") else "",
+    known: peak.map(it => "{about}{it.riders.with_commas()}") else "",
     seats: survey.train.seats.map(seats => seats.with_commas()) else "Not given",
     standing: match peak?.standing {
       none => ""
       some(0) => if morning.is_minimum { "None known" } else { "None" }
-      some(riders) => "{about} {riders.with_commas()}"
+      some(riders) => "{about}{riders.with_commas()}"
     },
     missing: missing(stops, morning),
   }
@@ -111,7 +111,7 @@ fn missing(stops: [Text], morning: Morning) -> Text {
 fn has_no_counts(morning: Morning) -> Bool { morning.uncounted.size == morning.stretches.size }
 
 // A morning that hasn't been counted has blanks, so that nobody takes it for an empty train.
-fn as_csv(found: StudyResults) -> Text {
+fn as_sheet(found: StudyResults) -> csv.Writer {
   stops = found.latest.stops
   var sheet = csv.Writer.for_people(',', [:general, :words, :words])
   sheet.write_row(["Date", "From", "To", "Load", "Known riders", "Seats"])
@@ -129,5 +129,5 @@ fn as_csv(found: StudyResults) -> Text {
     }
   }
 
-  "\u{feff}{sheet.take_text()}"  // Excel needs this mark to read accents.
+  sheet
 }

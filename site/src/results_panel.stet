@@ -1,6 +1,6 @@
 // What a survey or a study has found: the most crowded stretch, how far to trust that, the chart,
 // and where to ask for more replies.
-import locale
+import ../../share/figures
 import ../../src/results { Results, Summary }
 import ./load_chart { LoadChart, maybe_aboard }
 import ./needs_card { NeedsCard }
@@ -28,9 +28,9 @@ view Headline(stops: [Text], seats: Int?, summary: Summary) {
   <div class="headline">
     <div class="finding">
       <p>"Most crowded stretch"</p>
-      if summary.stretches.first_where(stretch => stretch.is_most_crowded) is some(peak) {
+      if figures.peak_riders(summary.stretches) is some(known) {
         <h2>{wording.most_crowded(stops, summary.stretches)}</h2>
-        <p>{crowding(peak.known, seats, is_minimum: summary.is_minimum)}</p>
+        <p>{crowding(known, seats, is_minimum: summary.is_minimum)}</p>
       } else {
         <h2>"Not known yet"</h2>
         <p>"It shows once a station has both riders counted and a reply."</p>
@@ -48,17 +48,17 @@ view Headline(stops: [Text], seats: Int?, summary: Summary) {
 }
 
 fn crowding(known: Int, seats: Int?, is_minimum: Bool) -> Text {
-  aboard = "{if is_minimum { "At least" } else { "About" }} {known.with_noun("rider", "riders")}"
+  aboard = "{wording.hedge(is_minimum, :opens)}{known.with_noun("rider", "riders")}"
   count = seats else return "{aboard} aboard."
   against = "{aboard} for {count.with_noun("seat", "seats")}"
   if known <= count { return "{against}." }
-  "{against}, so {if is_minimum { "at least " } else { "" }}{(known - count).with_commas()} standing."
+  "{against}, so {wording.hedge(is_minimum, :within)}{(known - count).with_commas()} standing."
 }
 
 // What the chart leaves out, and figures that can't both be right.
 view Caveats(stops: [Text], found: Results, is_pooled: Bool) {
-  live unallocated = stations_where(stops, found, origin => origin.unallocated > 0)
-  live uncounted = stations_where(stops, found, origin => origin.counted is none)
+  live unallocated = wording.stations(stops, figures.unallocated_stops(found.origins))
+  live uncounted = wording.stations(stops, figures.uncounted_stops(found.origins))
   live doubtful = wording.stations(stops, found.doubtful)
 
   if @unallocated is some(stations) {
@@ -87,14 +87,4 @@ view Caveats(stops: [Text], found: Results, is_pooled: Bool) {
       ". The head count may be too low, or someone may have replied twice."
     </p>
   }
-}
-
-// Lists them in a sentence, or returns none if there aren't any.
-fn stations_where(stops: [Text], found: Results, is_wanted: fn(results.Origin) -> Bool) -> Text? {
-  var names = List<Text>()
-  for stop, origin in found.origins {
-    if is_wanted(origin) { names.push(stops[stop]) }
-  }
-
-  if names.is_empty() { none } else { locale.list(names) }
 }

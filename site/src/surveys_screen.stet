@@ -1,6 +1,7 @@
 // The team's first screen, which lists the surveys.
 import icons { Icon }
 import router
+import ../../share/figures
 import ../../src/account
 import ../../src/results { Summary }
 import ../../src/sample
@@ -60,9 +61,9 @@ view SurveyCard(survey: Survey, summary: Summary) {
     </hgroup>
     <Profile summary={summary}/>
     <p class="peak-line">
-      if summary.stretches.first_where(stretch => stretch.is_most_crowded) is some(peak) {
-        if summary.is_minimum { "At least " }
-        <strong>{peak.known.with_commas()}</strong>
+      if figures.peak_riders(summary.stretches) is some(known) {
+        {wording.hedge(summary.is_minimum, :on_card)}
+        <strong>{known.with_commas()}</strong>
         " at the fullest, {wording.most_crowded(survey.stops, summary.stretches)}"
       } else {
         <span class="muted">"No estimate yet"</span>

@@ -1,11 +1,11 @@
 // Every estimated trip, in a table of where riders boarded by where they got off.
-import browser
 import csv
 import fields
 import icons { Icon }
 import extra/data_table { Query }
+import ../../share/figures { Origin }
 import ../../share/stations { max_stations }
-import ../../src/results { Origin }
+import ./downloads
 
 // `cells` has an entry for each of the train's stops.
 data TripsRow { stop: Int, station: Text, cells: List<Int>, unallocated: Int, total: Int? }
@@ -29,7 +29,7 @@ pub view TripsPanel(stops: [Text], origins: [Origin], file_name: Str) {
         </button>
         <button aria-pressed={@shows_replies} on.click={@shows_replies = true}>"Replies"</button>
       </div>
-      <button class="end" on.click={Files.download(File([as_csv(stops, origins)], file_name))}>
+      <button class="end" on.click={downloads.save_csv(as_sheet(stops, origins), file_name)}>
         <Icon name={icons.download}/>"Download CSV"
       </button>
     </div>
@@ -102,7 +102,7 @@ fn columns_for(stops: [Text], shows_replies: Bool) -> List<data_table.Column> {
 
 // A row for each pair of stops, and one for each stop's unallocated riders. A station that hasn't
 // been counted has blanks, so that nobody takes it for an empty one.
-fn as_csv(stops: [Text], origins: [Origin]) -> Text {
+fn as_sheet(stops: [Text], origins: [Origin]) -> csv.Writer {
   var sheet = csv.Writer.for_people(',', [:words, :words, :general, :general])
   sheet.write_row(["Boarded at", "Got off at", "Replies", "Estimated riders"])
   for from, origin in origins {
@@ -116,5 +116,5 @@ fn as_csv(stops: [Text], origins: [Origin]) -> Text {
     }
   }
 
-  "\u{feff}{sheet.take_text()}"  // Excel needs this mark to read accents.
+  sheet
 }

@@ -1,7 +1,7 @@
-// How every screen names a train and its stretches.
+// How every screen names a train and its stretches, and says how sure a figure is.
 import locale
 import time
-import ../../src/results { Stretch }
+import ../../share/figures { Stretch }
 import ../../src/surveys { Survey, Train }
 
 // As in "07:42 Ash to Elm". Times are written as a timetable has them.
@@ -48,4 +48,15 @@ pub fn most_crowded(stops: [Text], stretches: [Stretch]) -> Text {
 // Lists the stations at these positions in a sentence, or returns none if there aren't any.
 pub fn stations(stops: [Text], positions: [Int]) -> Text? {
   if positions.is_empty() { none } else { locale.list(positions.map(stop => copy stops[stop])) }
+}
+
+// A figure `opens` a sentence or a cell, comes `within` a sentence, or is `on_card` in a list.
+pub type Place = opens | within | on_card
+
+// What goes before a figure, which `is_minimum` if riders may be missing from it.
+pub table hedge(is_minimum: Bool, place: Place) -> Str {
+  true  | :within => "at least "
+  true  | _       => "At least "
+  false | :opens  => "About "
+  false | _       => ""
 }
