@@ -54,7 +54,7 @@ These are about the server. What the page shows and sends is only tested, and RE
 **Privacy:**
 - **Other riders' replies make no difference to what a visitor is told** when they list the trains, open one, or read, send or withdraw their own reply. That includes refusals, apart from two: that the survey is full, and that their network has sent too much. From those, a visitor can learn how many have replied, though not where they went (see NOTES.md).
 - **Studies make no difference to those answers either.** A visitor can see a survey that was added as a morning, as they can any other, and may notice that several surveys got a new time together.
-- **A journey is only read out for its own ticket, or for a survey's results,** which need someone to be signed in. The list of when replies were sent only goes to planners and admins. The compiler keeps the replies and their times private to src/state.stet and its parts, which include replies.stet and mornings.stet. New code in those files could still count replies or read their times. That no new route passes those on to a visitor is only tested.
+- **A journey is only read out for its own ticket, or for a survey's results,** which need someone to be signed in. The list of when replies were sent only goes to planners and admins. The compiler keeps the replies and their times private to src/state.stet and its parts, which include replies.stet and study_rules.stet. New code in those files could still count replies or read their times. That no new route passes those on to a visitor is only tested.
 
 The proofs take Stet's store, sign-in and live updates on trust, and say nothing of how long an answer takes. They cover the calls that finish, and don't rule out a panic. A rider is known by a random ticket in their browser, so they also trust that nobody can guess one, or find another with the same hash.
 
@@ -85,7 +85,7 @@ Names that differ only in capitals, spaces or invisible characters count as the 
 Nothing stops one person from replying from several browsers. Nor does a study link anyone's replies, so a commuter who replies on five mornings is five replies. Regular repliers therefore weigh more, and a study may have heard from fewer people than it seems. The team can see how many replies named each trip, so a lone reply is one person's journey, though with no name. A planner can also work out a minute's journeys, by comparing the results before and after setting it aside. Replies aren't anonymous to whoever can read the server's data folder and log (see NOTES.md).
 
 ## Finding your way
-- src/ is the server. Start with state.stet for the data and its rules, access.stet and replies.stet for who may see it, and estimate.stet for the sums. studies.stet sets up studies, by the rule in mornings.stet, and study_results.stet pools them. twins.stet says which surveys are of one train. moderation.stet sets replies aside, flood_limit.stet limits what one network can send, privacy.stet is the proof about visitors, and src/proofs/ has the lemmas.
+- src/ is the server. Start with state.stet for the data and its rules, access.stet and replies.stet for who may see it, and estimate.stet for the sums. studies.stet sets up studies, by the rule in study_rules.stet, and study_results.stet pools them. twins.stet says which surveys are of one train. moderation.stet sets replies aside, flood_limit.stet limits what one network can send, privacy.stet is the proof about visitors, and src/proofs/ has the lemmas.
 - site/src/ is the page, and share/ has what both sides use. package.stet limits what each can access.
 
 The page uses Stet's look, tabs, dialogs, toasts, icons, data table and combobox. It leaves extra/sortable, because a line's stations are pasted as a list in a text box. The riders' form has no combobox, because they find their stations faster on a strip map. Stet has no part for charts, so those are plain HTML.

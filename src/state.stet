@@ -1,8 +1,8 @@
 // What the server saves, and the rules that it follows. Rows are held in memory, and each change is
 // synced to a log on disk before the reply is sent.
-part mornings
 part proofs/replies
 part replies
+part study_rules
 part twins
 
 import codec
@@ -15,6 +15,7 @@ import server/saved_state
 import server/store
 import ../share/names { Name, is_name_as_saved, is_same_as_read, repeated_name_as_saved }
 import ../share/stations { max_stations }
+import ../share/timetable { is_same_minute }
 import ./roles { Role }
 
 // A form shows the message that follows each `where`.
@@ -38,14 +39,9 @@ pub type Seats = Int where 1 <= it <= 9_999, "Enter a number from 1 to 9,999, or
 // `departs` is when it leaves its first stop, by the station's clock.
 pub data Train { date: time.Date, departs: MorningTime, seats: Seats? = none }
 
-// Whether they leave at the same time of day. A timetable has no seconds.
-pub fn Train.leaves_with(self, other: Train) -> Bool {
-  @departs.hour == other.departs.hour and @departs.minute == other.departs.minute
-}
-
-// Whether they also leave on the same day.
+// Whether they leave on the same day, in the same minute.
 pub fn Train.is_same_departure(self, other: Train) -> Bool {
-  @date == other.date and @leaves_with(other)
+  @date == other.date and is_same_minute(@departs, other.departs)
 }
 
 pub type Stage = planned | open | closed
@@ -214,7 +210,8 @@ pub State is saved_state.Stored {
     // This isn't an invariant, since an earlier release may have saved twins.
     no_new_twins = surveys.all_changes(before.surveys, (id, was, now) => {
       survey = now else return true
-      (was is some(earlier) and survey.is_like(earlier)) or not after.has_twin(id, survey)
+      (was is some(earlier) and survey.has_same_line_and_departure(earlier))
+        or not after.has_twin(id, survey)
     })
 
     tx.guard_rule("no change gives a train a second survey", no_new_twins)
@@ -324,4 +321,13 @@ fn State.was_shown_ticket(self, key: (Int, Text)) -> Bool {
 fn may_change_figures(before: State, after: State, survey_id: Int) -> Bool {
   now = after.surveys.get(survey_id) else return true
   now.stage is :open and before.surveys.get(survey_id)?.stage is some(:open) | none
+}
+
+// ## For claims
+
+// Whether everything is as it was in `before`, apart from one survey that's new.
+pub spec fn State.only_adds_survey(self, before: State, id: Int) -> Bool {
+  before.surveys.row(id) is none
+    and @surveys.differs_only_at(before.surveys, id)
+    and identical(self, State { ..before, surveys: @surveys, last_survey_id: id })
 }

@@ -3,7 +3,7 @@ import calls { Edit, Seen }
 import time
 import server/backend { Tx, User }
 import ../share/names { check_name_is_free, key_as_read, read_name }
-import ../share/timetable { to_the_minute }
+import ../share/timetable { is_same_minute, to_the_minute }
 import ./access
 import ./roles { Role }
 import ./state { State, max_mornings }
@@ -124,7 +124,7 @@ export mutation add_morning(
   id: Text,
   date: time.Date,
 ) -> Int {
-  claim if succeeds { db.only_adds_survey(old db, result) }
+  claim if succeeds { db.only_adds_morning(old db, id, result) }
 
   access.permit(tx, :study)
   mornings = access.mornings(db, user, access.study(db, user, id))
@@ -179,7 +179,7 @@ export mutation correct_time(
   mornings = access.mornings(db, user, study)
   present: MorningTime = to_the_minute(mornings[0].1.train.departs)
   seen.check_unchanged(present)
-  if to_the_minute(departs) == present { return }
+  if is_same_minute(departs, present) { return }
 
   // They're in date order, so a refusal names the earliest.
   for (survey_id, morning) in mornings {
@@ -189,7 +189,7 @@ export mutation correct_time(
   }
 
   db.set_departures(study.survey_ids, departs)
-  check_others_still_fit(db, user, study.survey_ids)
+  check_still_fit(db, user, study.survey_ids, subject: "These mornings")
 }
 
 export mutation delete(user: User, edit db: State, edit tx: Tx, seen: Seen<Study>) {
@@ -205,8 +205,22 @@ fn other_names(db: State, user: User, id: Str) -> List<Text> {
   access.studies(db, user).filter(it => it.0 != id).map(it => Text(it.1.name))
 }
 
-// Another study may have some of the corrected surveys, and some that still have the old time.
-fn check_others_still_fit(db: State, user: User, corrected: [Int]) {
+// As in "March 2, 2027".
+fn in_words(date: time.Date) -> Text {
+  "{time.month_names[date.month - 1]} {date.day}, {date.year}"
+}
+
+// ## Refusing what would break a study
+// study_rules.stet says which surveys fit together, and the store checks that again by itself.
+
+fn save(edit db: State, id: Str, study: state.Study) {
+  if db.clash_among(study.survey_ids) is some(clash) { fail calls.invalid(clash.rule) }
+  db.studies.put(id, study)
+}
+
+// For surveys whose trains have just been corrected, which the refusal calls `subject`. Failing
+// undoes that, since a call is one transaction.
+pub fn check_still_fit(db: State, user: User, corrected: [Int], subject: Str) {
   claim if succeeds {
     every id in corrected { db.fits_its_studies(id) }
   }
@@ -216,16 +230,20 @@ fn check_others_still_fit(db: State, user: User, corrected: [Int]) {
   })
 
   if broken.first() is some((_, study)) and db.clash_among(study.survey_ids) is some(clash) {
-    fail calls.invalid("These mornings would no longer fit {surveys.named(broken)}. {clash.rule}")
+    fail calls.invalid("{subject} would no longer fit {named(broken)}. {clash.rule}")
   }
 }
 
-// As in "March 2, 2027".
-fn in_words(date: time.Date) -> Text {
-  "{time.month_names[date.month - 1]} {date.day}, {date.year}"
+// For a survey that's about to be deleted.
+pub fn check_is_in_none(db: State, user: User, survey_id: Int) {
+  holding = access.studies_with(db, user, survey_id)
+  if not holding.is_empty() {
+    fail calls.invalid("This survey is in {named(holding)}. Take it out first.")
+  }
 }
 
-fn save(edit db: State, id: Str, study: state.Study) {
-  if db.clash_among(study.survey_ids) is some(clash) { fail calls.invalid(clash.rule) }
-  db.studies.put(id, study)
+// As in "the study “March”".
+fn named(studies: [(Text, state.Study)]) -> Text {
+  names = studies.map(((_, study)) => "“{study.name}”").join(", ")
+  if studies.size == 1 { "the study {names}" } else { "the studies {names}" }
 }

@@ -5,6 +5,7 @@ import ./access
 import ./results
 import ./results { Summary }
 import ./state { State }
+import ./studies
 
 pub type Train = state.Train
 pub type Stage = state.Stage
@@ -109,7 +110,7 @@ export mutation correct_train(
   was = access.survey(db, user, id)
   survey = state.Survey { ..was, train: change.over(was.train) }
   db.surveys.put(id, survey)
-  check_still_fits_studies(db, user, id)
+  studies.check_still_fit(db, user, [id], subject: "This survey")
   proof state.correcting_keeps_studies_sound(old db, db, id)
 
   // An earlier release may have let it have a twin, which is no reason to refuse its seats.
@@ -136,11 +137,7 @@ export mutation delete(user: User, edit db: State, edit tx: Tx, seen: Seen<Surve
 
   access.permit(tx, :plan)
   survey = as_seen(db, user, seen)
-  studies = access.studies_with(db, user, seen.value.id)
-  if not studies.is_empty() {
-    fail calls.invalid("This survey is in {named(studies)}. Take it out first.")
-  }
-
+  studies.check_is_in_none(db, user, seen.value.id)
   if survey.stage is :open {
     fail calls.invalid("Riders may be replying to this survey. Close it first.")
   }
@@ -163,21 +160,4 @@ fn runs_along(stops: [Text], stations: [Text]) -> Bool {
 
 fn check_is_only_survey(db: State, id: Int, survey: state.Survey) {
   if db.has_twin(id, survey) { fail calls.invalid("That train already has a survey.") }
-}
-
-// For a survey that has just been corrected. Failing undoes that, since a call is one transaction.
-fn check_still_fits_studies(db: State, user: User, id: Int) {
-  claim if succeeds { db.fits_its_studies(id) }
-
-  broken = access.studies_with(db, user, id)
-    .filter(((_, study)) => db.clash_among(study.survey_ids) is not none)
-  if broken.first() is some((_, study)) and db.clash_among(study.survey_ids) is some(clash) {
-    fail calls.invalid("This survey would no longer fit {named(broken)}. {clash.rule}")
-  }
-}
-
-// As in "the study “March”".
-pub fn named(studies: [(Text, state.Study)]) -> Text {
-  names = studies.map(((_, study)) => "“{study.name}”").join(", ")
-  if studies.size == 1 { "the study {names}" } else { "the studies {names}" }
 }

@@ -25,14 +25,14 @@ pub fn State.delete_line(edit self, id: Str, last_name: LineName) {
 pub fn State.has_twin(self, id: Int, survey: Survey) -> Bool {
   @surveys.all_with_key(it => it.date, survey.train.date).to_list().any(((other_id, other)) => {
     other_id != id
-      and survey.train.leaves_with(other.train)
+      and is_same_minute(survey.train.departs, other.train.departs)
       and is_same_as_read(survey.stops[0], other.stops[0])
       and @is_same_line(survey, other)
   })
 }
 
-// Whether it's known by the same line, date and time. Its stops can't have changed.
-fn Survey.is_like(self, earlier: Survey) -> Bool {
+// That's all that `has_twin` goes by, apart from its stops, which can't have changed.
+fn Survey.has_same_line_and_departure(self, earlier: Survey) -> Bool {
   @line_id == earlier.line_id
     and @line_name == earlier.line_name
     and @train.is_same_departure(earlier.train)

@@ -20,7 +20,7 @@ pub table Clash | rule: Str {
 pub fn Survey.clash_with(self, other: Survey) -> Clash? {
   claim (result is none) == are_two_mornings(self, other)
 
-  if not @train.leaves_with(other.train) { return :other_time }
+  if not is_same_minute(@train.departs, other.train.departs) { return :other_time }
   if not are_same_stops(@stops, other.stops) { return :other_stops }
   if @train.date == other.train.date { return :same_date }
   none
@@ -150,16 +150,10 @@ pub spec fn State.differs_only_in_studies(self, before: State) -> Bool {
   identical(self, State { ..before, studies: @studies })
 }
 
-// The same, apart from one survey that's new.
-pub spec fn State.only_adds_survey(self, before: State, id: Int) -> Bool {
-  before.surveys.row(id) is none
-    and @surveys.differs_only_at(before.surveys, id)
-    and identical(self, State {
-      ..before,
-      studies: @studies,
-      surveys: @surveys,
-      last_survey_id: id,
-    })
+// The same, apart from one survey that's new. No other study has changed either.
+pub spec fn State.only_adds_morning(self, before: State, study_id: Text, survey_id: Int) -> Bool {
+  @studies.differs_only_at(before.studies, study_id)
+    and @only_adds_survey(State { ..before, studies: @studies }, survey_id)
 }
 
 // Whether each of the study's mornings leaves in that minute.
