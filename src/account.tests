@@ -1,11 +1,7 @@
 import test_tabs { open_tab }
-import server/scenarios { Reply, anonymous, checkpoint }
-import ./helpers { invited, mailed_code, sign_in_by_form }
+import server/scenarios { anonymous, checkpoint, wait }
+import ./helpers { invited, sign_in_by_form }
 import ./main { play }
-
-fn post_join(name: Str, code: Text?) -> Reply {
-  anonymous().post_call(Server.account.join(name, "{name}@example.com", "a-password", code))
-}
 
 test "signing in takes the right password, which its owner can change" with scenarios, test_tabs {
   play(() => {
@@ -21,13 +17,17 @@ test "signing in takes the right password, which its owner can change" with scen
   })
 }
 
-test "nobody joins without the code that was mailed to their address" with scenarios {
+test "nobody joins without an invitation, or is mailed a code" with scenarios {
   play(() => {
-    since = checkpoint()
-    _ = post_join("ann", none)
-    code = if anyone_may_join { mailed_code("ann", since) } else { "" }
-    refusal = if anyone_may_join { "That code is wrong" } else { "You need an invitation" }
-    expect post_join("bo", code).contains(refusal)
+    (since, code) = (checkpoint(), each("null", `""`, `"123456"`))
+
+    // It's written out, so that it fails if the route or its fields are renamed.
+    fields = `"name":"bo","email":"bo@example.com","password":"a-password"`
+    visitor = anonymous().with_header("idempotency-key", "joining-call")
+    reply = visitor.post("/_calls/account/join", "\{{fields},\"code\":{code}}")
+    expect reply.status() == 403 and reply.contains("You need an invitation to join.")
+    wait(20s)
+    expect since.outgoing_calls("MAIL bo@example.com").is_empty()
     expect anonymous().send(Server.account.sign_in("bo@example.com", "a-password")) fails _
   })
 }
