@@ -7,21 +7,34 @@ import server/store
 import ./roles { Role }
 import ./state { HeadCount, Line, Sending, State, Study, Survey }
 
-pub table Action | least_role: Role | refusal: Str {
-  count          | :staff           | "Only staff can enter head counts."
-  invite         | :staff           | "Only staff can invite people."
-  plan           | :planner         | "Only a planner can change lines and surveys."
-  moderate       | :planner         | "Only a planner can set replies aside or put them back."
-  study          | :planner         | "Only a planner can change studies."
-  give_roles     | :admin           | "Only an admin can give roles."
-  let_back_in    | :admin           | "Only an admin can let a disabled person back in."
+// `invite` only tells the page what to offer. The exports in people.stet take a `Staff`, so Stet
+// refuses anyone else before they run.
+pub table Action | least_role: Role {
+  count          | :staff
+  invite         | :staff
+  plan           | :planner
+  moderate       | :planner
+  study          | :planner
+  give_roles     | :admin
+  let_back_in    | :admin
+}
+
+table refusal(action: Action) -> Str {
+  :count                 => "Only staff can enter head counts."
+  :plan                  => "Only a planner can change lines and surveys."
+  :moderate              => "Only a planner can set replies aside or put them back."
+  :study                 => "Only a planner can change studies."
+  :let_back_in           => "Only an admin can let a disabled person back in."
+  :invite or :give_roles => "You aren't allowed to do that."
 }
 
 pub fn may(rank: Int, action: Action) -> Bool { rank >= action.least_role.rank() }
 
 // This asks the transaction who is calling, since that's what `State.rules` goes by.
-pub fn permit(tx: Tx, action: Action) {
-  if not may(tx.role, action) { fail calls.forbidden(action.refusal) }
+pub fn permit(tx: Tx, action: Action) { permit_rank(tx.role, action) }
+
+fn permit_rank(rank: Int, action: Action) {
+  if not may(rank, action) { fail calls.forbidden(refusal(action)) }
 }
 
 // ## Lines
@@ -66,7 +79,7 @@ pub fn head_count(db: State, _user: User, survey_id: Int, stop: Int) -> HeadCoun
 pub fn sendings(db: State, user: User, survey_id: Int) -> List<Sending> {
   claim if succeeds { user.role >= Role.planner.rank() }
 
-  if not may(user.role, :moderate) { fail calls.forbidden(Action.moderate.refusal) }
+  permit_rank(user.role, :moderate)  // A query has no transaction.
   _ = survey(db, user, survey_id)
   db.all_sendings(user, survey_id)
 }

@@ -60,7 +60,7 @@ export mutation invite(
   role: Role,
 ) {
   account_mail.check_can_send()
-  if role is not :viewer { roles.check_at_least(staff.role, :admin) }
+  if role is not :viewer { access.permit(tx, :give_roles) }
   member = password_reset.invite(edit tx, email, members.as_staff(staff), database)
 
   // Someone who was invited before may have another role already.
@@ -86,9 +86,9 @@ export mutation set_role(staff: Staff, edit _db: State, edit tx: Tx, id: Text, r
 
 // main.stet claims that no other code sets a role.
 pub fn give_role(staff: Staff, edit tx: Tx, id: Str, role: Role) {
-  claim if succeeds { staff.role >= Role.admin.rank() }
+  claim if succeeds { old tx.role >= Role.admin.rank() }
 
-  roles.check_at_least(staff.role, :admin)
+  access.permit(tx, :give_roles)
   members.set_role(edit tx, id, role.rank(), members.as_staff(staff), database)
 }
 
