@@ -1,4 +1,4 @@
-// The figures that an estimate is made of, and what the page and the server both read from them.
+// The figures that an estimate is made of, and what the page and the server read from them.
 
 // The riders who boarded at one stop. `replies` and `trips` have an entry for each of the train's
 // stops, by where they got off. `counted` is none until staff have entered it.
@@ -27,6 +27,9 @@ pub fn uncounted_stops(origins: [Origin]) -> List<Int> {
 pub fn unallocated_stops(origins: [Origin]) -> List<Int> {
   stops_where(origins.size, stop => origins[stop].unallocated > 0)
 }
+
+// The unallocated riders who boarded at earlier stops, and so may have got off.
+pub fn maybe_aboard(stretch: Stretch) -> Int { stretch.load + stretch.unallocated - stretch.known }
 
 // Whether there may have been more riders aboard than the stretches show.
 pub fn is_minimum(origins: [Origin]) -> Bool {

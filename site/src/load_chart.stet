@@ -1,6 +1,7 @@
 // The load between stations, as bars that grow out of a strip map.
-import ../../share/figures { Origin, Stretch }
+import ../../share/figures { Origin, Stretch, maybe_aboard }
 import ../../src/results { Results }
+import ./bar_scale { full_scale, percent }
 
 pub view LoadChart(stops: [Text], seats: Int?, found: Results) {
   var picked = -1
@@ -100,21 +101,7 @@ view Bar(stretch: Stretch, followed: Int?, seats: Int?, scale: Int) {
   </div>
 }
 
-// The unallocated riders who boarded at earlier stops, and so may have got off.
-pub fn maybe_aboard(stretch: Stretch) -> Int { stretch.load + stretch.unallocated - stretch.known }
-
 fn has_trips(origin: Origin) -> Bool { origin.trips.sum() > 0 }
-
-// The number of riders that a bar of the full length stands for.
-pub fn full_scale(stretches: [Stretch], seats: Int) -> Int {
-  longest = stretches.map(stretch => stretch.load + stretch.unallocated).max() else 0
-  max(1, max(longest, seats))
-}
-
-// Rounded to a tenth, which is finer than the eye can tell.
-pub fn percent(riders: Int, scale: Int) -> F64 {
-  (1000.0 * F64(riders) / F64(scale)).round() / 10.0
-}
 
 // How many of those who boarded at `followed` leave `stop` on the train. It's none if nobody is
 // being followed.

@@ -1,6 +1,6 @@
 // The stations where more replies would help most.
 import ../../src/results { Need, Results }
-import ./load_chart { percent }
+import ./bar_scale { percent }
 import ./sharing
 
 // With an `open_survey_id`, each station has a link that brings its riders to that survey.

@@ -3,7 +3,8 @@ import editing { Draft }
 import router
 import ../../src/lines { Line }
 import ../../src/surveys { Train }
-import ./layout { Field, TeamLayout }
+import ./layout { TeamLayout }
+import ./train_fields { TrainFields }
 
 // `checked` is the revision of the line that the planner began with, or was last told of. It's in
 // the address, since what they've typed comes back after a reload or Back, and a var wouldn't.
@@ -103,10 +104,4 @@ view NewSurveyForm(line: Line, edit checked: Int?, children: view()) {
       <button type="button" on.click={router.push("/surveys")}>"Cancel"</button>
     </div>
   </form>
-}
-
-pub view TrainFields(edit train: Draft<Train>) {
-  <Field label="Date" type="date" value={edit @train.date} required/>
-  <Field label="Leaves its first stop at" type="time" value={edit @train.departs} required/>
-  <Field label="Seats (optional)" inputmode="numeric" value={edit @train.seats}/>
 }

@@ -2,7 +2,7 @@
 // and where to ask for more replies.
 import ../../share/figures
 import ../../src/results { Results, Summary }
-import ./load_chart { LoadChart, maybe_aboard }
+import ./load_chart { LoadChart }
 import ./needs_card { NeedsCard }
 import ./wording
 
@@ -70,7 +70,7 @@ view Caveats(stops: [Text], found: Results, is_pooled: Bool) {
         "Nobody has replied from"
       }
       " {stations}, which leaves {found.summary.unallocated.with_noun("rider", "riders")} unallocated. They aren't in the loads, but each is surely aboard as far as the next stop."
-      if found.summary.stretches.any(stretch => maybe_aboard(stretch) > 0) {
+      if found.summary.stretches.any(stretch => figures.maybe_aboard(stretch) > 0) {
         " They may ride on, so the train may be fuller, or fullest somewhere else."
       }
     </p>

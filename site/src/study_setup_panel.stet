@@ -8,8 +8,8 @@ import ../../share/timetable { to_the_minute }
 import ../../src/studies { MorningTime, NameForm, Study }
 import ../../src/surveys { Survey }
 import ./layout { Field }
+import ./stage_badge { StageBadge }
 import ./survey_picker { SurveyPicker }
-import ./surveys_screen { StageBadge }
 import ./wording
 
 pub view StudySetupPanel(study: Study, mornings: [Survey]) {

@@ -13,7 +13,7 @@ import ./layout { TeamLayout }
 import ./reply_times_panel { ReplyTimesPanel }
 import ./results_panel { ResultsPanel }
 import ./sharing
-import ./surveys_screen { StageBadge }
+import ./stage_badge { StageBadge }
 import ./train_panel { TrainPanel }
 import ./trips_panel { TripsPanel }
 import ./wording

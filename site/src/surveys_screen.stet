@@ -5,9 +5,10 @@ import ../../share/figures
 import ../../src/account
 import ../../src/results { Summary }
 import ../../src/sample
-import ../../src/surveys { Stage, Survey }
+import ../../src/surveys { Survey }
+import ./bar_scale { full_scale, percent }
 import ./layout { TeamLayout }
-import ./load_chart { full_scale, percent }
+import ./stage_badge { StageBadge }
 import ./wording
 
 view SurveysScreen(page: Text? = none) at "/surveys" in TeamLayout {
@@ -98,12 +99,4 @@ fn totals(summary: Summary) -> Text {
   }
 
   text
-}
-
-pub view StageBadge(stage: Stage) {
-  match stage {
-    :planned => <span class="badge warning">"Planned"</span>
-    :open => <span class="badge success">"Open"</span>
-    :closed => <span class="badge">"Closed"</span>
-  }
 }

@@ -5,8 +5,8 @@ import router
 import widgets/dialog
 import widgets/toasts
 import ../../src/surveys { Survey }
-import ./new_survey_screen { TrainFields }
 import ./route { Route }
+import ./train_fields { TrainFields }
 import ./wording
 
 pub view TrainPanel(survey: Survey) {
