@@ -78,7 +78,7 @@ The proofs take Stet's store, sign-in and live updates on trust, and say nothing
 - Stale screens, people acting at once, lost replies and crashes, and that a save which arrives after the page has given up changes nothing.
 - The largest survey, which has 40 stops and 10,000 replies, with 10,000 more set aside, through the built server. So is the largest study, of 20 such mornings, whose results have to come within a second.
 
-Three rules are checked on each save, and aren't proved: that no change gives a train a second survey, that only staff can set someone else's name, and that only a planner can change what's kept of a deleted line.
+One rule is checked on each save, and isn't proved: that no change gives a train a second survey.
 
 Names that differ only in capitals, spaces or invisible characters count as the same. Letters that merely look alike, such as a Latin and a Cyrillic "o", may still differ, so two lines can look alike and each have a survey of one train. Earlier releases didn't keep a deleted line's last name. So a line that was renamed after its latest survey, and then deleted under one of those, isn't recognized by that name when it's listed again.
 

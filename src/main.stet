@@ -58,6 +58,10 @@ fn main() {
     // After a deploy, a returning visitor then downloads only what has changed in the scripts.
     earlier_pages.remember(edit page, database.upload_folder().path)
     people.add_first_admin()
+
+    // Earlier releases kept no record of a deleted line, which is needed to stop its trains from
+    // getting second surveys. Nothing says which release saved the data, so every start fills in
+    // any that are missing.
     database.change(rules.no_caller(), (db, _) => db.recall_deleted_lines())
 
     // Up to four cores serve requests. They share what's provided above, and each has its own

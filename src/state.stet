@@ -142,16 +142,16 @@ pub State is saved_state.Stored {
     proved require kept_only_own_time
 
     // A rider may still replace or withdraw a reply that's set aside.
-    only_planners = after.sendings.all_changes(before.sendings, (key, was, now) => {
+    planners_set_aside = after.sendings.all_changes(before.sendings, (key, was, now) => {
       (was_aside, is_aside) = (was?.is_set_aside == true, now?.is_set_aside == true)
       was_aside == is_aside
         or tx.role >= Role.planner.rank()
         or (not is_aside and after.was_shown_ticket(key))
     })
 
-    kept_only_planners =
-      tx.keeps_rule("only a planner can set a reply aside or put it back", only_planners)
-    proved require kept_only_planners
+    kept_planners_set_aside =
+      tx.keeps_rule("only a planner can set a reply aside or put it back", planners_set_aside)
+    proved require kept_planners_set_aside
 
     _ = after.shown_tickets.remove_range(:all)
   }
@@ -159,16 +159,17 @@ pub State is saved_state.Stored {
   // This runs after every change, whichever mutation, job or sign-up made it. If a rule is broken,
   // nothing is saved. state.tests breaks them on purpose.
   fn rules(before: State, after: State, edit tx: saved_state.Tx) {
+    // A new table won't compile until it's listed here, so that it isn't left without a rule.
     State {
-      names,
-      lines,
-      deleted_lines,
-      surveys,
+      names: _,
+      lines: _,
+      deleted_lines: _,
+      surveys: _,
       last_survey_id: _,
-      counts,
-      studies,
-      replies,
-      sendings,
+      counts: _,
+      studies: _,
+      replies: _,
+      sendings: _,
       shown_tickets,
     } = after
 
@@ -177,72 +178,10 @@ pub State is saved_state.Stored {
       tx.keeps_rule("a ticket isn't kept after its change", shown_tickets.size() == 0)
     proved require kept_no_tickets
 
-    only_own_name = names.all_changes(before.names, (member_id, _, _) => member_id == tx.user_id)
-    tx.guard_rule(
-      "only staff can set someone else's name",
-      only_own_name or tx.role >= Role.staff.rank(),
-    )
-
-    is_planner = tx.role >= Role.planner.rank()
-    only_planners = lines.all_changes(before.lines, (_, _, _) => is_planner)
-      and surveys.all_changes(before.surveys, (_, _, _) => is_planner)
-    kept_only_planners =
-      tx.keeps_rule("only a planner can change a line or a survey", only_planners)
-    proved require kept_only_planners
-
-    // A start may add a line that an earlier release deleted, but can't change one.
-    only_planners_deleted =
-      deleted_lines.all_changes(before.deleted_lines, (_, was, _) => is_planner or was is none)
-    tx.guard_rule("only a planner can change a deleted line", only_planners_deleted)
-
-    only_planners_study = studies.all_changes(before.studies, (_, _, _) => is_planner)
-    kept_only_planners_study =
-      tx.keeps_rule("only a planner can change a study", only_planners_study)
-    proved require kept_only_planners_study
-
-    same_stops = surveys.all_changes(before.surveys, (_, old_survey, new_survey) => {
-      old_survey is none or new_survey is none or old_survey?.stops == new_survey?.stops
-    })
-
-    kept_same_stops = tx.keeps_rule("a survey's stops never change", same_stops)
-    proved require kept_same_stops
-
-    // This isn't an invariant, since an earlier release may have saved twins.
-    no_new_twins = surveys.all_changes(before.surveys, (id, was, now) => {
-      survey = now else return true
-      (was is some(earlier) and survey.has_same_line_and_departure(earlier))
-        or not after.has_twin(id, survey)
-    })
-
-    tx.guard_rule("no change gives a train a second survey", no_new_twins)
-
-    // Deleting a survey is the one way to remove replies without their tickets.
-    open_ones_stay = surveys.all_changes(before.surveys, (_, old_survey, new_survey) => {
-      new_survey is not none or old_survey?.stage is not some(:open)
-    })
-
-    kept_open_ones_stay = tx.keeps_rule("an open survey isn't deleted", open_ones_stay)
-    proved require kept_open_ones_stay
-
-    only_staff = counts.all_changes(before.counts, (_, _, _) => tx.role >= Role.staff.rank())
-    kept_only_staff = tx.keeps_rule("only staff can change a head count", only_staff)
-    proved require kept_only_staff
-
-    only_while_open = counts.all_changes(
-      before.counts,
-      ((id, _), _, _) => may_change_figures(before, after, id),
-    )
-      and replies.all_changes(
-        before.replies,
-        ((id, _), _, _) => may_change_figures(before, after, id),
-      )
-      and sendings.all_changes(
-        before.sendings,
-        ((id, _), _, _) => may_change_figures(before, after, id),
-      )
-    kept_only_while_open =
-      tx.keeps_rule("figures only change while their survey is open", only_while_open)
-    proved require kept_only_while_open
+    rules_for_people(before, after, edit tx)
+    rules_for_planning(before, after, edit tx)
+    rules_for_surveys(before, after, edit tx)
+    rules_for_figures(before, after, edit tx)
   }
 
   // These are true of all the rows. A new release also tests them on those that it starts with.
@@ -300,11 +239,14 @@ pub State is saved_state.Stored {
     kept_one_train = checks.keeps_rule("a study has different mornings of one train", one_train)
     proved require kept_one_train
 
-    // The proof can't follow that guard through the rows that a start finds, so this walks them.
-    // It has no test, since that guard refuses the same rows first.
+    // A start tests the rows that it finds by running this with an empty `before`. The proof can't
+    // follow the rule above through those, so this walks them. It's skipped once `before` has a
+    // study, since it would otherwise walk them all on every save. It has no test, since the rule
+    // above refuses the same rows first.
+    may_be_starting = before.studies.size() == 0
     checks.guard_rule(
       "each saved study has mornings of one train",
-      before.studies.size() > 0 or after.all_studies_fit(),
+      not may_be_starting or after.all_studies_fit(),
     )
     proved require if before.has_sound_studies() and checks.have_passed() {
       after.has_sound_studies()
@@ -314,6 +256,95 @@ pub State is saved_state.Stored {
 
 fn State.was_shown_ticket(self, key: (Int, Text)) -> Bool {
   @shown_tickets.get(key) is some(ticket) and rider_id(key.0, ticket) == key.1
+}
+
+// ## The parts of `State.rules`
+// Every rule is checked on each save. One that says `keeps_rule` is also proved of all the code.
+
+fn rules_for_people(before: State, after: State, edit tx: saved_state.Tx) {
+  only_own_name = tx.role >= Role.staff.rank()
+    or after.names.all_changes(before.names, (member_id, _, _) => member_id == tx.user_id)
+  kept_only_own_name = tx.keeps_rule("only staff can set someone else's name", only_own_name)
+  proved require kept_only_own_name
+}
+
+// Who may change lines, surveys and studies.
+fn rules_for_planning(before: State, after: State, edit tx: saved_state.Tx) {
+  State { lines, deleted_lines, surveys, studies, .. } = after
+
+  is_planner = tx.role >= Role.planner.rank()
+  planners_change_setup = lines.all_changes(before.lines, (_, _, _) => is_planner)
+    and surveys.all_changes(before.surveys, (_, _, _) => is_planner)
+  kept_planners_change_setup =
+    tx.keeps_rule("only a planner can change a line or a survey", planners_change_setup)
+  proved require kept_planners_change_setup
+
+  // A start may add a line that an earlier release deleted, but can't change one.
+  planners_change_deleted =
+    deleted_lines.all_changes(before.deleted_lines, (_, was, _) => is_planner or was is none)
+  kept_planners_change_deleted =
+    tx.keeps_rule("only a planner can change a deleted line", planners_change_deleted)
+  proved require kept_planners_change_deleted
+
+  planners_change_studies = studies.all_changes(before.studies, (_, _, _) => is_planner)
+  kept_planners_change_studies =
+    tx.keeps_rule("only a planner can change a study", planners_change_studies)
+  proved require kept_planners_change_studies
+}
+
+// What can't be done to a survey, even by a planner.
+fn rules_for_surveys(before: State, after: State, edit tx: saved_state.Tx) {
+  same_stops = after.surveys.all_changes(before.surveys, (_, old_survey, new_survey) => {
+    old_survey is none or new_survey is none or old_survey?.stops == new_survey?.stops
+  })
+
+  kept_same_stops = tx.keeps_rule("a survey's stops never change", same_stops)
+  proved require kept_same_stops
+
+  // This is only guarded. `has_twin` has no claims about how it compares names and follows deleted
+  // lines, so the prover can't tell that a mutation's own test still holds after its save. Nor is
+  // it an invariant, since an earlier release may have saved twins.
+  no_new_twins = after.surveys.all_changes(before.surveys, (id, was, now) => {
+    survey = now else return true
+    (was is some(earlier) and survey.has_same_line_and_departure(earlier))
+      or not after.has_twin(id, survey)
+  })
+
+  tx.guard_rule("no change gives a train a second survey", no_new_twins)
+
+  // Deleting a survey is the one way to remove replies without their tickets.
+  open_ones_stay = after.surveys.all_changes(before.surveys, (_, old_survey, new_survey) => {
+    new_survey is not none or old_survey?.stage is not some(:open)
+  })
+
+  kept_open_ones_stay = tx.keeps_rule("an open survey isn't deleted", open_ones_stay)
+  proved require kept_open_ones_stay
+}
+
+// Who may change head counts, and when those and the replies may change.
+fn rules_for_figures(before: State, after: State, edit tx: saved_state.Tx) {
+  State { counts, replies, sendings, .. } = after
+
+  staff_change_counts = counts.all_changes(before.counts, (_, _, _) => tx.role >= Role.staff.rank())
+  kept_staff_change_counts =
+    tx.keeps_rule("only staff can change a head count", staff_change_counts)
+  proved require kept_staff_change_counts
+
+  only_while_open = counts.all_changes(
+    before.counts,
+    ((id, _), _, _) => may_change_figures(before, after, id),
+  )
+    and replies.all_changes(
+      before.replies,
+      ((id, _), _, _) => may_change_figures(before, after, id),
+    )
+    and sendings.all_changes(
+      before.sendings,
+      ((id, _), _, _) => may_change_figures(before, after, id),
+    )
+  kept_only_while_open =
+    tx.keeps_rule("figures only change while their survey is open", only_while_open)
+  proved require kept_only_while_open
 }
 
 // A survey's figures go when it does. Otherwise it has to be open throughout the change, or made by
