@@ -64,7 +64,7 @@
   being of one line.
 - If a train already has two surveys, both go on working, and their seats can be corrected.
 - A survey is planned, open or closed. Its date does nothing by itself, so late replies and counts are
-  taken until it's closed. A closed survey can be reopened, and an open one can't be deleted.
+  taken until it's closed. A closed survey can be reopened.
 - The team's list has the latest dates first, and within a day, the surveys that were added last.
 
 ### Replies and head counts
@@ -82,14 +82,12 @@
   tie goes to the farther one, so that crowding isn't understated.
 - Unallocated riders aren't part of any load, even at the last stop but one. They're drawn beside it,
   as surely aboard on their first stretch, and then as perhaps aboard to the end of the line.
-- The headline, its number standing and the team's list go by known riders. Stretches that tie for the
-  most are all marked, and while every load is zero, none is.
-- Those figures say "at least" while any rider is unallocated, or any station but the last is
-  uncounted. So do a study's typical morning and each of its rows.
+- The headline, its number standing and the team's list go by known riders, which README.md explains.
+  They say "at least" while any rider is unallocated, or any station but the last is uncounted. So do
+  a study's typical morning and each of its rows.
 - A chart's bars take all the room that its widest figure leaves, and are all drawn to one scale.
 - The aim is one reply for every ten riders at each station. One reply is enough at the last stop but
-  one. Stations with no replies are the most in need, and then those with the most riders per reply.
-  A station isn't listed as in need until it's been counted.
+  one. Stations with no replies are the most in need.
 
 ### Setting replies aside
 - A planner sees how many replies were last sent in each minute that has any, and how many of those
@@ -144,7 +142,6 @@
   has its own seats. It names the stations that are uncounted or have unallocated riders. While its
   loads are all zero, it says "Not known yet". Its riders counted are blank until one of its stations
   has a count.
-- The busiest morning has the most known riders on its most crowded stretch, and ties are all marked.
 - "Riders stood on 1 of 3 mornings" counts just those that have both seats and a most crowded stretch.
   It adds "at least" if any of them says "at least" with nobody standing, and is omitted if there are
   none to count.

@@ -19,6 +19,7 @@ test "a planner loads the sample once, and staff can't" with scenarios, test_tab
   })
 }
 
+// README.md shows these figures.
 test "the sample's results name its most crowded stretch, and where replies are needed"
     with scenarios, test_tabs {
   play(() => {
