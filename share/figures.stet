@@ -13,6 +13,8 @@ pub data Stretch {
   is_most_crowded: Bool,
 }
 
+pub fn riders_counted(origins: [Origin]) -> Int { origins.sum(origin => origin.counted else 0) }
+
 // The riders known to be on the most crowded stretch. It's none while no stretch is marked.
 pub fn peak_riders(stretches: [Stretch]) -> Int? {
   stretches.first_where(stretch => stretch.is_most_crowded)?.known

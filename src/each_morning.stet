@@ -52,20 +52,20 @@ fn row(survey: Survey, counts: [Size?], replies: [List<Size>]) -> Morning {
   claim spreads(result, counts, replies)
 
   origins = estimate.origins_from_totals(counts, replies)
-  summary = results.summarize(origins, set_aside: 0)  // A row doesn't show that number.
-  peak = figures.peak_riders(summary.stretches).map(riders => Peak {
+  stretches = estimate.stretches(origins)
+  peak = figures.peak_riders(stretches).map(riders => Peak {
     riders,
     standing: survey.train.seats.map(seats => max(riders - seats, 0)),
   })
 
   Morning {
     survey,
-    riders: summary.riders,
-    stretches: take summary.stretches,
+    riders: figures.riders_counted(origins),
+    stretches,
     uncounted: figures.uncounted_stops(origins),
     unallocated: figures.unallocated_stops(origins),
     peak,
-    is_minimum: summary.is_minimum,
+    is_minimum: figures.is_minimum(origins),
   }
 }
 

@@ -77,5 +77,7 @@ fn read_line(typed: LineForm) -> state.Line {
 }
 
 fn other_names(db: State, user: User, id: Str) -> List<Text> {
-  access.lines(db, user).filter(it => it.0 != id).map(it => Text(it.1.name))
+  access.lines(db, user).filter_map(((other_id, other)) => {
+    if other_id == id { none } else { Text(other.name) }
+  })
 }

@@ -74,7 +74,7 @@ pub fn summarize(origins: [Origin], set_aside: Int) -> Summary {
 
   Summary {
     stretches: estimate.stretches(origins),
-    riders: origins.sum(origin => origin.counted else 0),
+    riders: figures.riders_counted(origins),
     replies: origins.sum(origin => origin.replies.sum()),
     set_aside,
     unallocated: origins.sum(origin => origin.unallocated),

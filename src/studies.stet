@@ -202,7 +202,9 @@ export mutation delete(user: User, edit db: State, edit tx: Tx, seen: Seen<Study
 }
 
 fn other_names(db: State, user: User, id: Str) -> List<Text> {
-  access.studies(db, user).filter(it => it.0 != id).map(it => Text(it.1.name))
+  access.studies(db, user).filter_map(((other_id, other)) => {
+    if other_id == id { none } else { Text(other.name) }
+  })
 }
 
 // As in "March 2, 2027".
