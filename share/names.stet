@@ -1,7 +1,8 @@
 // The names of lines, stations and studies, which the page and the server both check.
 //
-// There are two sets of rules. Those that end in `_as_saved` are the older and looser ones, and are
-// only for the types of saved data. Anything that's typed, compared or sorted goes by `_as_read`.
+// There are two sets of rules. Those that end in `_as_saved` are the older and looser ones, which
+// the types of saved data require. A name that's typed also has to pass those that end in
+// `_as_read`, and names are always compared and sorted by those.
 import calls
 import unicode
 
